@@ -73,14 +73,11 @@ fn is_shortened(question: Question, meant: Half, made: Half) -> Bool {
 
 // Each half that's left when one or more of this one's zeros are dropped.
 fn shortenings(half: Half) -> List<Half> {
-  text = half.text()
-  var found = List<Half>()
-  for at in 0..text.size {
-    if text[at] != '0' { continue }
-    shorter = Half.parse("{text[..at]}{text[at + 1..]}") else continue
-    found.push(shorter)
-    found.append(shortenings(shorter))
+  var spellings: List<Text> = [""]
+  for digit in half.text().chars {
+    longer = spellings.map(start => "{start}{digit}")
+    spellings = if digit == '0' { spellings + longer } else { longer }
   }
 
-  found
+  spellings.filter_map(text => Half.parse(text)).filter(short => short != half)
 }

@@ -1,0 +1,41 @@
+import ./grid { Point, Precision, reference }
+import ./question { Task }
+
+fn story(task: Task, east: grid.Metres, north: grid.Metres, answer: Str) -> Text {
+  question = Question { task, precision: :six, casualty: Point { east, north } }
+  diagnose(question, reference(answer))
+    .map(step => "{step.slip.name} {step.made.text()}")
+    .join(", ")
+}
+
+expect story(:read, 3420, 6720, "034 067") == ""
+expect story(:read, 3420, 6720, "067 034") == "swapped_halves 067 034"
+expect story(:read, 3420, 6720, "512 888") == ""
+
+test "two slips are told in the order that they were made" {
+  expect story(:read, 3480, 6720, "067 035") == "rounded_up 035 067, swapped_halves 067 035"
+  expect story(:read, 3420, 6720, "068 035") == "wrong_corner 035 068, swapped_halves 068 035"
+  expect story(:read, 3420, 6720, "67 34") == "swapped_halves 067 034, dropped_zeros 67 34"
+  expect story(:read, 3980, 6720, "40 67") == "rounded_up 040 067, dropped_zeros 40 67"
+  expect story(:plot, 3420, 6720, "066 033") == "wrong_corner 033 066, swapped_halves 066 033"
+}
+
+test "a pin isn't blamed on the zeros of the square next door" {
+  expect story(:plot, 21_020, 45_620, "295 456") == ""
+}
+
+test "two squares of miscounting aren't called two slips" {
+  expect story(:read, 3480, 6780, "036 067") == ""
+  expect story(:plot, 3480, 6780, "035 066") == ""
+}
+
+test "a swap isn't blamed where the halves are the same" (
+  task: Task,
+  precision: Precision,
+  metres: grid.Metres,
+) {
+  question = Question { task, precision, casualty: Point { east: metres, north: metres } }
+  for made in one_slip_from(question.reference()) {
+    expect diagnose(question, made).all(step => step.slip != :swapped_halves)
+  }
+}
