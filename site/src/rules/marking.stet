@@ -1,0 +1,78 @@
+// Says whether an answer is right, and otherwise where it sent the team and why.
+import ./diagnosis { diagnose }
+import ./grid { Point, Reference }
+import ./question { Question }
+import ./slips { Slip }
+
+pub type Answer = pin(Point) | figures(Reference)
+
+// The part of the team's error that's down to one slip.
+pub data Leg { slip: Slip, made: Reference, from: Point, to: Point }
+
+pub fn Leg.metres(self) -> Size { @from.distance_to(@to) }
+
+// The legs run from the casualty to the team, and there are none if no slip accounts for the miss.
+pub data Miss { made: Reference, team: Point, metres: Size, legs: List<Leg> }
+
+pub type Verdict = found | missed(Miss) | unanswered
+
+pub fn mark(question: Question, answer: Answer?) -> Verdict {
+  spec side = question.precision.side()
+  spec east = question.casualty.east / side
+  spec north = question.casualty.north / side
+  spec digits = question.precision.digits
+
+  // Any pin in the square to the north and east of the reference's point is right, and no other.
+  claim if answer is some(:pin(pin)) {
+    (result is :found)
+      == (east * side <= pin.east < (east + 1) * side
+        and north * side <= pin.north < (north + 1) * side)
+  }
+
+  // Figures are right if they're that point's, east first and at their full length.
+  claim if answer is some(:figures(figures)) {
+    (result is :found)
+      == (figures.east.number == east
+        and figures.north.number == north
+        and figures.east.digits == digits
+        and figures.north.digits == digits)
+  }
+
+  claim (result is :unanswered) == (answer is none)
+
+  // Nobody is praised for sending the team to search a square that the casualty isn't in.
+  claim if result is :found and answer is some(given) {
+    square_of(question, given).holds(question.casualty)
+  }
+
+  given = answer else return :unanswered
+  made = square_of(question, given)
+  if made == question.reference() { return :found }
+
+  team = match given {
+    :pin(pin) => pin
+    :figures(figures) => figures.middle()
+  }
+
+  metres = question.casualty.distance_to(team)
+  :missed(Miss { made, team, metres, legs: legs_to(question, made, team) })
+}
+
+// The square that the team would search.
+fn square_of(question: Question, answer: Answer) -> Reference {
+  match answer {
+    :pin(pin) => Reference.to(pin, question.precision)
+    :figures(figures) => figures
+  }
+}
+
+fn legs_to(question: Question, made: Reference, team: Point) -> List<Leg> {
+  var legs = List<Leg>(), from = question.casualty
+  for step in diagnose(question, made) {
+    to = if step.made == made { team } else { step.made.middle() }
+    legs.push(Leg { slip: step.slip, made: step.made, from, to })
+    from = to
+  }
+
+  legs
+}
