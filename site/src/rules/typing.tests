@@ -1,0 +1,43 @@
+import ./grid { Point, Precision }
+
+fn heard(east: grid.Metres, north: grid.Metres, typed: Str) -> Text {
+  question = Question { task: :read, precision: :six, casualty: Point { east, north } }
+  read_figures(question, typed).text()
+}
+
+test "the right number of figures is split in the middle, however it's spaced" {
+  typed = each("034067", "034 067", " 034,  067 ", "03 4 06 7", "0340 67", "034/067")
+  expect heard(3420, 6720, typed) == "034 067"
+}
+
+expect heard(3420, 6720, "999 000") == "999 000"
+
+test "figures that have lost zeros are taken as they are, and not mended" {
+  expect heard(3420, 6720, each("34 67", "3467")) == "34 67"
+  expect heard(3420, 6720, each("34 067", "34067")) == "34 067"
+  expect heard(3420, 6720, each("034 67", "03467")) == "034 67"
+  expect heard(320, 46_720, "3467") == "3 467"
+}
+
+test "where two splits would do, the gap that was typed decides" {
+  expect heard(10_020, 1020, each("10 10", "1010")) == "10 10"
+  expect heard(10_020, 1020, "1 010") == "1 010"
+}
+
+expect heard(3420, 6720, each("", "  ", ",")) fails Unclear.blank
+expect heard(3420, 6720, each("NY 034 067", "O34 067", "+34 067", "٠٣٤")) fails Unclear.not_figures
+expect heard(3420, 6720, "03 06") fails Unclear.wrong_count(4)
+expect heard(3420, 6720, "034 06") fails Unclear.wrong_count(5)
+expect heard(3420, 6720, "0342 0672") fails Unclear.wrong_count(8)
+expect heard(3420, 6720, "7") fails Unclear.wrong_count(1)
+
+test "the right reference always reads back" (precision: Precision, casualty: Point) {
+  question = Question { task: :read, precision, casualty }
+  right = question.reference()
+  expect read_figures(question, each(right.text(), right.text().replace(" ", ""))) == right
+}
+
+test "what's taken has just the digits that were typed" (question: Question, typed: Text) {
+  made = read_figures(question, typed) catch Unclear(_) { return }
+  expect made.text().replace(" ", "").bytes == typed.bytes.filter(byte => byte.is_digit())
+}
