@@ -46,11 +46,7 @@ pub fn diagnose(question: Question, made: Reference) -> List<Step> {
 fn one_slip_from(right: Reference) -> List<Reference> {
   var found: List<Reference> = [right.swapped()]
   for across in [i8(-1), 0, 1] {
-    for up in [i8(-1), 0, 1] {
-      east = right.east.moved(across) else continue
-      north = right.north.moved(up) else continue
-      found.push(Reference { east, north })
-    }
+    for up in [i8(-1), 0, 1] { found.push(right.moved(across, up) else continue) }
   }
 
   found

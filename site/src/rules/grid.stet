@@ -58,8 +58,7 @@ pub fn Half.start(self) -> Metres { @number * @step() }
 
 pub fn Half.covers(self, metres: Int) -> Bool { @start() <= metres < @start() + @step() }
 
-// The half that names a line so many further on, or none if that's off the ground.
-pub fn Half.moved(self, lines: i8) -> Half? {
+fn Half.moved(self, lines: i8) -> Half? {
   Half.at(try Metres.of(@start() + lines * @step()), @digits)
 }
 
@@ -96,6 +95,11 @@ pub fn Reference.middle(self) -> Point {
 // A square owns its south and west edges, and its neighbours own the other two.
 pub fn Reference.holds(self, point: Point) -> Bool {
   @east.covers(point.east) and @north.covers(point.north)
+}
+
+// The square so many squares away, or none if that's off the ground.
+pub fn Reference.moved(self, across: i8, up: i8) -> Reference? {
+  Reference { east: try @east.moved(across), north: try @north.moved(up) }
 }
 
 pub fn Reference.swapped(self) -> Reference { Reference { east: @north, north: @east } }

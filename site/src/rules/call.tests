@@ -1,0 +1,39 @@
+import ./grid { Point }
+
+const home = Sheet { west: 0, south: 0 }
+
+fn tests(
+  trap: Slip,
+  task: Task,
+  precision: Precision,
+  east: grid.Metres,
+  north: grid.Metres,
+) -> Bool {
+  Call(Question { task, precision, casualty: Point { east, north } }, home, trap) is not none
+}
+
+test "a place can't test for swapping at a precision where its halves are the same" {
+  task = each(Task.plot, Task.read)
+  expect not tests(:swapped_halves, task, :four, 2320, 2380)
+  expect not tests(:swapped_halves, task, :six, 2320, 2380)
+  expect tests(:swapped_halves, task, :eight, 2320, 2380)
+}
+
+test "rounding and the wrong corner are tested in places that tell them apart" {
+  expect tests(:rounded_up, :read, :six, 2370, 1420)
+    and not tests(:wrong_corner, :read, :six, 2370, 1420)
+  expect tests(:wrong_corner, :read, :six, 2320, 1420)
+    and not tests(:rounded_up, :read, :six, 2320, 1420)
+}
+
+test "a slip is tested by plotting only if it leads to a place on the sheet" {
+  expect tests(:wrong_corner, :plot, :four, 1200, 1200)
+    and not tests(:wrong_corner, :plot, :four, 200, 1200)
+  expect tests(:rounded_up, :plot, :four, 3200, 1200)
+    and not tests(:rounded_up, :plot, :four, 4200, 1200)
+  expect tests(:dropped_zeros, :plot, :six, 2720, 420)
+    and not tests(:dropped_zeros, :plot, :six, 2720, 520)
+  expect not tests(:dropped_zeros, :plot, :six, 20, 20)
+}
+
+expect not tests(:swapped_halves, :read, :six, 5000, 1420)

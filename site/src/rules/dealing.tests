@@ -1,0 +1,55 @@
+import ./grid { Half, Reference }
+import ./marking { Answer, mark }
+
+// What someone who always makes this slip would answer, worked out without the drill's own rules.
+pub fn answer_with(slip: Slip, question: Question, sheet: Sheet) -> Answer {
+  side = question.precision.side()
+  (east, north) = (question.casualty.east, question.casualty.north)
+  way = if question.task == :read { side } else { -side }
+  place = match (slip, question.task) {
+    (:swapped_halves, _) => Point { east: north, north: east }
+    (:wrong_corner, _) => Point { east: east + way, north: north + way }
+    (:rounded_up, :read) => Point { east: east + side / 2, north: north + side / 2 }
+    (:rounded_up, :plot) => Point { east: east + side, north: north + side }
+    (:dropped_zeros, :read) => return :figures(as_plain_numbers(question.reference()))
+    (:dropped_zeros, :plot) if sheet.west == 0 and east < 500 => Point { east: east * 10, north }
+    (:dropped_zeros, :plot) => Point { east, north: north * 10 }
+  }
+
+  if question.task == :plot {
+    :pin(place)
+  } else {
+    :figures(Reference.to(place, question.precision))
+  }
+}
+
+fn as_plain_numbers(right: Reference) -> Reference {
+  grid.reference("{right.east.number} {right.north.number}")
+}
+
+test "whoever has the slip that a call tests is caught, and told which it was" (seed: u32) {
+  var dice = random.new(seed)
+  for trap in Slip.all {
+    for task in Task.all {
+      for precision in Precision.all {
+        call = deal(trap, task, precision, edit dice)
+        answer = answer_with(trap, call.question, call.sheet)
+        if answer is :pin(pin) { expect call.sheet.holds(pin) }
+        :missed(miss) = mark(call.question, answer) else panic("the slip went unnoticed")
+        expect miss.legs.map(leg => leg.slip) == [trap]
+      }
+    }
+  }
+}
+
+test "a casualty is well inside its square" (
+  seed: u32,
+  trap: Slip,
+  task: Task,
+  precision: Precision,
+) {
+  var dice = random.new(seed)
+  casualty = deal(trap, task, precision, edit dice).question.casualty
+  side = precision.side()
+  expect each(casualty.east, casualty.north) % side * 10 / side is 2 | 3 | 7 | 8
+}
