@@ -1,0 +1,66 @@
+import random
+import ./dealing { deal }
+import ./grid { Point, reference }
+import ./marking { Leg, Miss }
+
+fn call_testing(trap: Slip) -> Call {
+  var dice = random.new(1)
+  deal(trap, :read, :six, edit dice)
+}
+
+// A miss in which this slip sent the team so far.
+pub fn slipped(slip: Slip, metres: grid.Metres) -> Verdict {
+  (from, to) = (Point { east: 0, north: 0 }, Point { east: metres, north: 0 })
+  made = reference("00 00")
+  :missed(Miss { made, team: to, metres, legs: [Leg { slip, made, from, to }] })
+}
+
+// Answers sixteen calls rightly, and gives the initial of each slip that came back, or a dot.
+fn returns(take board: Board) -> Text {
+  var pattern = ""
+  for _ in 0..16 {
+    due = board.due()
+    pattern.add(due?.name[..1] else ".")
+    board.record(call_testing(due else :dropped_zeros), :found)
+  }
+
+  pattern
+}
+
+fn after_swapping(metres: grid.Metres) -> Board {
+  var board = Board()
+  board.record(call_testing(:wrong_corner), slipped(:swapped_halves, metres))
+  board
+}
+
+expect returns(Board()) == "................"
+expect returns(after_swapping(each(1, 99))) == ".....s.........."
+expect returns(after_swapping(each(100, 999))) == "...s...s........"
+expect returns(after_swapping(each(1000, 9999))) == "..s..s..s......."
+expect returns(after_swapping(each(10_000, 99_999))) == ".s.s.s.s........"
+
+test "when two are due together, the one that went further goes first" {
+  var board = after_swapping(500)
+  board.record(call_testing(:wrong_corner), slipped(:rounded_up, 2000))
+  expect returns(board) == "..rs.r.sr......."
+}
+
+test "making a slip again starts it over, at the worse of the two distances" {
+  var board = after_swapping(2000)
+  board.record(call_testing(:swapped_halves), :found)
+  expect board.recalls.get(:swapped_halves)?.owed == 2
+  board.record(call_testing(:swapped_halves), slipped(:swapped_halves, 150))
+  expect board.recalls.get(:swapped_halves)
+    == Recall { task: :read, metres: 2000, owed: 3, wait: 2 }
+}
+
+test "a test that goes unanswered is still owed, after another wait" {
+  var board = after_swapping(20_000)
+  board.record(call_testing(:dropped_zeros), :found)
+  board.record(call_testing(:swapped_halves), :unanswered)
+  expect returns(board) == ".s.s.s.s........"
+}
+
+test "a board reads back from storage" (board: Board) {
+  expect json.try_decode<Board>(json.encode(board)) == board
+}
