@@ -1,0 +1,94 @@
+// A call-out is a run of ten calls, and the record of how each was answered.
+import json { Json }
+import random { Rng }
+import ./call { Call }
+import ./dealing { deal }
+import ./grid { Precision }
+import ./marking { Answer, Verdict, mark }
+import ./question { Task }
+import ./recall { Board }
+import ./slips { Slip }
+
+pub const length = 10
+
+pub type Level = mixed | only(Precision)
+pub Level is Json
+
+// `is_recall` says that the call was bringing back an earlier slip.
+pub data Report { call: Call, is_recall: Bool, answer: Answer?, verdict: Verdict }
+
+pub type CallOut {
+  level: Level,
+  dice: Rng,
+  pub readonly reports: List<Report> = [],
+  // The call that's waiting for its answer, if one is.
+  pub readonly open: Call? = none,
+}
+  claim @reports.size + (if @open is none { 0 } else { 1 }) <= length
+
+pub fn CallOut.new(level: Level, seed: u64) -> CallOut { CallOut { level, dice: random.new(seed) } }
+
+// Does nothing while a call is open, or after the last.
+pub fn CallOut.open_next(edit self, board: Board) {
+  claim @reports == old @reports
+  claim if old @open is not none { @open == old @open }
+
+  // A slip that's due is always what comes next.
+  claim if old @open is none and @reports.size < length {
+    @open is some(call) and (board.due() is none or board.due() == some(call.trap))
+  }
+
+  if @open is not none or @reports.size >= length { return }
+  trap = board.due() else @fresh_trap(board)
+  task = board.recalls.get(trap)?.task else @fresh_task()
+  @open = deal(trap, task, precision_at(@level, @reports.size), edit @dice)
+}
+
+// Closes the open call. It returns none if there isn't one, so an answer can't be counted twice.
+pub fn CallOut.answer(edit self, answer: Answer?, board: Board) -> Report? {
+  claim @open is none and (result is none) == (old @open is none)
+  claim if result is some(report) {
+    @reports == old @reports + [report]
+      and old @open == some(report.call)
+      and report.answer == answer
+      and report.verdict == mark(report.call.question, answer)
+  }
+
+  call = try @open
+  verdict = mark(call.question, answer)
+  report = Report { call, is_recall: board.recalls.has(call.trap), answer, verdict }
+  @open = none
+  @reports.push(report)
+  report
+}
+
+pub fn CallOut.is_over(self) -> Bool { @reports.size == length }
+
+pub fn CallOut.found(self) -> Size { @reports.count(report => report.verdict is :found) }
+
+pub fn CallOut.metres_astray(self) -> Int { @reports.sum(report => report.metres_astray()) }
+
+pub fn Report.metres_astray(self) -> Size {
+  if @verdict is :missed(miss) { miss.metres } else { 0 }
+}
+
+// New calls go round the slips that aren't waiting their turn. If all are, the worst comes early.
+fn CallOut.fresh_trap(edit self, board: Board) -> Slip {
+  var free = Slip.all.filter(slip => not board.recalls.has(slip))
+  @dice.shuffle(edit free)
+  free.min_by(slip => @reports.count(report => report.call.trap == slip))
+    else board.furthest_first()[0].0
+}
+
+fn CallOut.fresh_task(self) -> Task {
+  if @reports.last()?.call.question.task == Task.plot { :read } else { :plot }
+}
+
+fn precision_at(level: Level, position: Size) -> Precision {
+  match (level, position) {
+    (:only(precision), _) => precision
+    (:mixed, 0..=1) => :four
+    (:mixed, 2..=7) => :six
+    (:mixed, _) => :eight
+  }
+}

@@ -1,0 +1,69 @@
+import ./dealing { answer_with }
+
+fn right_answer(call: Call) -> Answer {
+  match call.question.task {
+    :plot => :pin(call.question.casualty)
+    :read => :figures(call.question.reference())
+  }
+}
+
+// Plays a call-out to its end, as someone who falls for every test of these slips.
+fn play(level: Level, seed: u64, habits: [Slip], edit board: Board) -> CallOut {
+  var callout = CallOut(level, seed)
+  while not callout.is_over() {
+    callout.open_next(board)
+    call = callout.open else panic("a call should be open")
+    answer = if habits.has(call.trap) {
+      answer_with(call.trap, call.question, call.sheet)
+    } else {
+      right_answer(call)
+    }
+
+    report = callout.answer(answer, board) else panic("the answer should be taken")
+    board.record(report.call, report.verdict)
+  }
+
+  callout
+}
+
+test "a clean call-out tries every slip, both tasks and each precision" (seed: u64) {
+  var board = Board()
+  callout = play(:mixed, seed, [], edit board)
+  expect callout.found() == 10 and callout.metres_astray() == 0 and board.recalls.size == 0
+  expect callout.reports.map(report => report.call.question.precision.digits)
+    == [2, 2, 3, 3, 3, 3, 3, 3, 4, 4]
+  expect Slip.all.all(slip => callout.reports.count(report => report.call.trap == slip) >= 2)
+  expect Task.all.all(
+    task => callout.reports.count(report => report.call.question.task == task) >= 4
+  )
+}
+
+test "a chosen precision is the only one asked for" (seed: u64, precision: Precision) {
+  var board = Board()
+  callout = play(:only(precision), seed, Slip.all, edit board)
+  expect callout.reports.all(report => report.call.question.precision == precision)
+  expect callout.found() == 0
+}
+
+test "a slip that costs kilometres comes back more than one that costs metres" (seed: u64) {
+  var board = Board()
+  callout = play(:only(:eight), seed, [Slip.dropped_zeros, Slip.rounded_up], edit board)
+  zeros = board.recalls.get(:dropped_zeros) else panic("the slip should be on the board")
+  expect board.recalls.get(:rounded_up)?.owed == 1 and zeros.owed > 1
+  expect callout.reports.count(report => report.is_recall and report.call.trap == :rounded_up) <= 1
+}
+
+test "every slip is cleared in the end by answering rightly" (saved: Board, seed: u32) {
+  var board = copy saved
+  for round in 0..4 { _ = play(:mixed, u64(seed + round), [], edit board) }
+  expect board.recalls.size == 0
+}
+
+test "a second answer to the same call is ignored" {
+  var callout = CallOut(:mixed, 1)
+  callout.open_next(Board())
+  call = callout.open else panic("a call should be open")
+  expect callout.answer(none, Board()) is not none
+  expect callout.answer(right_answer(call), Board()) is none
+  expect callout.reports.size == 1 and callout.found() == 0
+}
