@@ -33,40 +33,57 @@ pub fn invent(seed: u32, dry_spot: Spot) -> Land {
   loop {
     rough = raise_hills(attempt)
     drainage = drain(rough)
-    if drainage.depth.at(lattice.node_near(dry_spot)) == 0.0 {
-      return survey(rough, drainage, attempt)
-    }
-
+    is_dry = drainage.depth.at(lattice.node_near(dry_spot)) == 0.0
+    is_mostly_land = drainage.depth.values.count(depth => depth > tarn_depth) < lattice.size() / 12
+    if is_dry and is_mostly_land { return survey(rough, drainage, attempt) }
     attempt += 1
   }
 }
 
-// Broad swells, with sharper ridges laid over them.
+// Broad swells, with dales cut through them. The tussocks are too small to see, but they nudge
+// neighbouring streams together.
 fn raise_hills(seed: u64) -> Field {
-  swells = Noise { grid_spacing: 4200.0, seed: seed * 4, octaves: 2 }
-  ridges = Noise { grid_spacing: 3000.0, seed: seed * 4 + 1 }
-  knolls = Noise { grid_spacing: 1000.0, seed: seed * 4 + 2, octaves: 3, gain: 0.42 }
+  swells = Noise { grid_spacing: 7000.0, seed: seed * 8 }
+  dales = Noise { grid_spacing: 5200.0, seed: seed * 8 + 1 }
+  knolls = Noise { grid_spacing: 1700.0, seed: seed * 8 + 2, octaves: 4, gain: 0.4 }
+  tussocks = Noise { grid_spacing: 170.0, seed: seed * 8 + 3 }
   lattice.fill(node => {
     Spot { x, y } = lattice.spot_of(node)
-    swell = swells.sample(x, y)
-    ridge = 1.0 - ridges.sample(x, y).hypot(0.1)
-    360.0 + 250.0 * swell + (190.0 + 120.0 * swell) * ridge + 42.0 * knolls.sample(x, y)
+    above_dale = dales.sample(x, y).hypot(0.08)
+    260.0
+      + 150.0 * swells.sample(x, y)
+      + 520.0 * above_dale
+      + (45.0 + 120.0 * above_dale) * knolls.sample(x, y)
+      + 5.0 * tussocks.sample(x, y)
   })
 }
 
 fn survey(rough: Field, drainage: Drainage, seed: u64) -> Land {
   gullies = drainage.flow().blurred()
-  heights = lattice.fill(node => rough.at(node) - 34.0 * gullies.at(node))
+  heights = lattice.fill(node => rough.at(node) - 40.0 * gullies.at(node)).blurred()
   darkness = lattice.fill(node => darkness_at(heights, node)).blurred()
   trees = plant_trees(heights, seed)
   Land {
     contours: contours_of(heights, contour_interval),
     shadows: [0.0, 0.08, 0.16, 0.24, 0.32, 0.42].map(level => outline(darkness, level)),
     woods: outline(trees, 0.0),
-    becks: drainage.streams(60).map(stream => line_path(stream)).join(""),
-    rivers: drainage.streams(600).map(stream => line_path(stream)).join(""),
+    becks: streams_path(drainage.streams(70)),
+    rivers: streams_path(drainage.streams(600)),
     tarns: outline(drainage.depth, tarn_depth),
     labels: label_features(heights, drainage.depth, trees, seed),
+  }
+}
+
+fn streams_path(streams: [List<Spot>]) -> Text {
+  streams.map(stream => line_path(stream.map(meander))).join("")
+}
+
+// Water is routed from node to node, which would look ruled if it were drawn that way.
+fn meander(spot: Spot) -> Spot {
+  bends = Noise { grid_spacing: 330.0, octaves: 2 }
+  Spot {
+    x: spot.x + 34.0 * bends.sample(spot.x, spot.y),
+    y: spot.y + 34.0 * bends.sample(spot.y, -spot.x),
   }
 }
 
@@ -87,7 +104,7 @@ fn darkness_at(heights: Field, node: Node) -> F64 {
 
 // Trees grow where this is above zero, which is in patches of the low ground.
 fn plant_trees(heights: Field, seed: u64) -> Field {
-  patches = Noise { grid_spacing: 1500.0, seed: seed * 4 + 3, octaves: 3 }
+  patches = Noise { grid_spacing: 1500.0, seed: seed * 8 + 4, octaves: 3 }
   lattice.fill(node => {
     Spot { x, y } = lattice.spot_of(node)
     patches.sample(x, y) - 0.25 - max(heights.at(node) - 380.0, 0.0) / 220.0
@@ -96,8 +113,12 @@ fn plant_trees(heights: Field, seed: u64) -> Field {
 
 fn label_features(heights: Field, depth: Field, trees: Field, seed: u64) -> List<Label> {
   dry_trees = lattice.fill(node => trees.at(node) - depth.at(node))
-  features = peaks(depth, tarn_depth + 8.0).map(node => (Kind.tarn, node))
-    + peaks(heights, 420.0).map(node => (Kind.summit, node))
+  var deeps = peaks(depth, tarn_depth + 8.0)
+
+  // A tarn may have several deep places, so only the deepest of all gets a name.
+  deeps.truncate(1)
+  features = deeps.map(node => (Kind.tarn, node))
+    + peaks(heights, 480.0).map(node => (Kind.summit, node))
     + peaks(dry_trees, 0.25).map(node => (Kind.wood, node))
 
   var labels = List<Label>(), namer = Namer(seed)

@@ -1,0 +1,62 @@
+// Which grid lines are worth drawing from where the camera is, and the numbers that go on them.
+import ../rules/grid { ground_size }
+import ./camera { Camera, frame }
+
+// Lines of one spacing. They fade in as there comes to be room for them.
+pub data Mesh { key spacing: Int, path: Text, opacity: F64 }
+
+// `along` is the share of the way across the frame, or up it. `tenth` is for a 100 m line.
+pub data Numeral { key metres: Int, along: F64, kilometre: Text, tenth: Text }
+
+pub fn meshes(camera: Camera) -> List<Mesh> {
+  var found = List<Mesh>()
+  for spacing in [10, 50, 100, 500, 1000, 10_000] {
+    // Every fifth line is there to help with counting, so it comes and goes with the finer ones.
+    finest = if spacing is 50 | 500 { spacing / 5 } else { spacing }
+    opacity = ((45.0 - camera.span / F64(finest)) / 10.0).clamp(0.0, 1.0)
+    if opacity > 0.0 {
+      found.push(Mesh { spacing, path: mesh_path(camera, spacing), opacity })
+    }
+  }
+
+  found
+}
+
+fn mesh_path(camera: Camera, spacing: Int) -> Text {
+  var path = ""
+  for east in lines_from(camera.west(), camera.span, spacing) {
+    path.add("M{camera.x_of(F64(east)).to_fixed(1)} 0V{frame}")
+  }
+
+  for north in lines_from(camera.south(), camera.span, spacing) {
+    path.add("M0 {camera.y_of(F64(north)).to_fixed(1)}H{frame}")
+  }
+
+  path
+}
+
+// The numbers for a margin that begins `start` metres along the ground.
+pub fn numerals(start: F64, span: F64) -> List<Numeral> {
+  spacing = if span <= 1050.0 {
+    100
+  } else if span <= 13_000.0 {
+    1000
+  } else if span <= 45_000.0 {
+    5000
+  } else {
+    10_000
+  }
+
+  lines_from(start, span, spacing).map(metres => Numeral {
+    metres,
+    along: (F64(metres) - start) / span,
+    kilometre: (metres / 1000 % 100).zero_pad(2),
+    tenth: if spacing == 100 { "{metres / 100 % 10}" } else { "" },
+  })
+}
+
+fn lines_from(start: F64, span: F64, spacing: Int) -> List<Int> {
+  first = (start / F64(spacing)).ceil().to_int_clamped(0, ground_size)
+  last = ((start + span) / F64(spacing)).floor().to_int_clamped(-1, ground_size / spacing)
+  List.filled_by(max(last - first + 1, 0), i => (first + i) * spacing)
+}

@@ -1,0 +1,25 @@
+fn margin(start: F64, span: F64) -> List<Text> {
+  numerals(start, span).map(it => "{it.kilometre}{it.tenth} at {it.along.to_fixed(2)}")
+}
+
+expect margin(7500.0, 2500.0) == ["08 at 0.20", "09 at 0.60", "10 at 1.00"]
+expect margin(850.0, 250.0) == ["009 at 0.20", "010 at 0.60", "011 at 1.00"]
+
+test "nothing is numbered beyond the ground" {
+  expect numerals(-6000.0, 112_000.0).map(it => it.kilometre).join(" ")
+    == "00 10 20 30 40 50 60 70 80 90 00"
+}
+
+test "there's always a numbered line in sight" (start: u16, span: u16) {
+  expect not numerals(F64(start), 150.0 + F64(span)).is_empty()
+}
+
+test "finer lines appear as the camera closes in" {
+  (span, finest) = each((100_000.0, 10_000), (5000.0, 1000), (2000.0, 100), (300.0, 10))
+  expect meshes(Camera { east: 50_000.0, north: 50_000.0, span })[0].spacing == finest
+}
+
+test "a line is drawn where its distance is" {
+  camera = Camera { east: 23_100.0, north: 45_200.0, span: 1000.0 }
+  expect mesh_path(camera, 1000) == "M400.0 0V1000M0 700.0H1000"
+}
