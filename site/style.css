@@ -1,5 +1,6 @@
 @import "stet/look";
 @import "./styles/map.css";
+@import "./styles/marks.css";
 
 @palette { color: #ff7a1a; gray: cool }
 

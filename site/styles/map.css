@@ -69,3 +69,7 @@
 .place-name.is-summit { translate: -50% -0.45em; font-style: normal }
 .place-name.is-summit::before { content: "▲"; display: block; font-size: 0.7em; line-height: 1.3 }
 .place-name small { display: block; color: inherit; font-size: 0.8em }
+
+#map { cursor: grab; touch-action: none; outline: none }
+#map.takes-pin { cursor: crosshair }
+.window:has(#map:focus-visible) { outline: 3px solid var(--primary) }

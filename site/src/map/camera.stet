@@ -30,3 +30,63 @@ pub fn Camera.y_of(self, north: F64) -> F64 { frame - (north - @south()) * @scal
 pub fn Camera.position_of(self, point: Point) -> (F64, F64) {
   (@x_of(F64(point.east) + 0.5), @y_of(F64(point.north) + 0.5))
 }
+
+// The whole metres east and north of what's drawn here. They may be off the ground.
+pub fn Camera.ground_at(self, x: F64, y: F64) -> (Int, Int) {
+  east = @west() + x / @scale()
+  north = @south() + (frame - y) / @scale()
+  (east.floor().to_int_clamped(), north.floor().to_int_clamped())
+}
+
+// Whether the point is in the frame, and not right at its edge.
+pub fn Camera.shows(self, point: Point) -> Bool {
+  max((F64(point.east) - @east).abs(), (F64(point.north) - @north).abs()) < @span * 0.47
+}
+
+pub fn Camera.centred_on(point: Point, span: F64) -> Camera {
+  Camera { east: F64(point.east), north: F64(point.north), span }
+}
+
+// What's drawn at `x` and `y` stays there.
+pub fn Camera.zoomed_at(self, x: F64, y: F64, span: F64) -> Camera {
+  shrinkage = (@span - span) / frame
+  Camera {
+    east: @east + (x - frame / 2.0) * shrinkage,
+    north: @north - (y - frame / 2.0) * shrinkage,
+    span,
+  }
+}
+
+// The view after the ground has been dragged so far across the frame.
+pub fn Camera.dragged(self, dx: F64, dy: F64) -> Camera {
+  Camera { ..self, east: @east - dx / @scale(), north: @north + dy / @scale() }
+}
+
+// The nearest view to this one that shows nothing outside `limit`.
+pub fn Camera.within(self, limit: Camera) -> Camera {
+  span = min(@span, limit.span)
+  slack = (limit.span - span) / 2.0
+  Camera {
+    east: @east.clamp(limit.east - slack, limit.east + slack),
+    north: @north.clamp(limit.north - slack, limit.north + slack),
+    span,
+  }
+}
+
+// The view part of the way through a flight. The span changes by a steady factor, and the middle
+// moves in step with it, so that what's being closed in on doesn't swing out of the frame.
+pub fn Camera.toward(self, target: Camera, progress: F64) -> Camera {
+  if progress >= 1.0 { return target }
+  span = @span * (target.span / @span).pow(progress)
+  share = if target.span.is_near(@span, 1.0) {
+    progress
+  } else {
+    (span - @span) / (target.span - @span)
+  }
+
+  Camera {
+    east: @east + (target.east - @east) * share,
+    north: @north + (target.north - @north) * share,
+    span,
+  }
+}

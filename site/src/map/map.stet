@@ -1,34 +1,109 @@
 // The map: the land, the grid over it, and the numbers in its margins.
+import extra/gestures
+import extra/zoomable/buttons { Buttons }
 import ../land/land { Land }
+import ../rules/grid { Point, Precision, Reference }
 import ../rules/sheet { Sheet }
 import ./camera { Camera, frame }
 import ./graticule
 import ./placed { Placed }
 import ./terrain { Terrain }
+import ./viewport
 
-pub view MapFrame(land: Land, sheet: Sheet, camera: Camera) {
+// `subject` is the pin or the casualty, on which the buttons zoom. While `pin_precision` is given,
+// taps and the arrow keys send `on.pin`. The children are laid over the map.
+pub view MapFrame(
+  land: Land,
+  sheet: Sheet,
+  subject: Point?,
+  pin_precision: Precision?,
+  on.pin: Point,
+  children: view(),
+) {
+  var pointers = gestures.Pointers.new()
+
+  fn tap(event: PointerEvent) {
+    precision = pin_precision else return
+    units = frame / event.width
+    (east, north) = viewport.view.ground_at(event.x * units, event.y * units)
+    pin = sheet.nearest(east, north)
+    on.pin(pin)
+    viewport.close_in(pin, precision)
+  }
+
+  fn press_key(event: KeyEvent) {
+    motion = gestures.key(event, frame, frame) else return
+    event.prevent_default()
+    if motion.scale != 1.0 {
+      viewport.zoom(
+        if motion.scale > 1.0 { 2.5 } else if event.key == "0" { 0.0 } else { 0.4 },
+        subject,
+      )
+    } else if pin_precision is some(precision) {
+      pin = stepped(subject, sheet, precision, motion)
+      on.pin(pin)
+      viewport.keep_in_sight(pin)
+    } else {
+      viewport.follow(motion, frame)
+    }
+  }
+
   <div class="map">
     <div class="window">
-      <svg viewBox="0 0 {frame} {frame}" role="img" aria-label="Map">
-        <Terrain land={land} sheet={sheet} camera={camera}/>
-        for mesh in graticule.meshes(camera) {
+      <svg
+        id="map"
+        viewBox="0 0 {frame} {frame}"
+        role="application"
+        aria-label="Map"
+        tabindex="0"
+        class.takes-pin={pin_precision is not none}
+        on.pointerdown={if event.button == 0 { @pointers.press(event) }}
+        on.pointermove={
+          if @pointers.move(event) is some(motion) { viewport.follow(motion, event.width) }
+        }
+        on.pointerup={if @pointers.lift(event) { tap(event) }}
+        on.pointercancel={@pointers.cancel(event)}
+        on.wheel.prevent={viewport.follow(gestures.wheel(event, always_zooms: true), event.width)}
+        on.keydown={press_key(event)}
+      >
+        <Terrain land={land} sheet={sheet} camera={viewport.view}/>
+        for mesh in graticule.meshes(viewport.view) {
           <path class="mesh every-{mesh.spacing}" d={mesh.path} opacity={mesh.opacity}/>
         }
       </svg>
-      if camera.span < 8000.0 {
-        <PlaceNames land={land} sheet={sheet} camera={camera}/>
-      }
+      if viewport.view.span < 8000.0 { <PlaceNames land={land} sheet={sheet}/> }
+      children()
+      <Buttons
+        can_zoom_in={viewport.can_zoom_in}
+        can_zoom_out={viewport.can_zoom_out}
+        on.zoom={viewport.zoom(value, subject)}
+      />
     </div>
-    <Eastings camera={camera} class="south"/>
-    <Northings camera={camera} class="west"/>
-    <Eastings camera={camera} class="north" aria-hidden="true"/>
-    <Northings camera={camera} class="east" aria-hidden="true"/>
+    <Eastings camera={viewport.view} class="south"/>
+    <Northings camera={viewport.view} class="west"/>
+    <Eastings camera={viewport.view} class="north" aria-hidden="true"/>
+    <Northings camera={viewport.view} class="east" aria-hidden="true"/>
   </div>
 }
 
-view PlaceNames(land: Land, sheet: Sheet, camera: Camera) {
+// Where an arrow key takes the pin. The first press only puts one in the middle of the view.
+fn stepped(pin: Point?, sheet: Sheet, precision: Precision, motion: gestures.Motion) -> Point {
+  (east, north) = if pin is some(from) {
+    // The motion is the ground's, which is the opposite of the key's.
+    stride = viewport.stride(precision)
+    (from.east - stride * sign_of(motion.dx), from.north + stride * sign_of(motion.dy))
+  } else {
+    viewport.view.ground_at(frame / 2.0, frame / 2.0)
+  }
+
+  Reference.to(sheet.nearest(east, north), precision).middle()
+}
+
+fn sign_of(distance: F64) -> Int { distance.to_int_clamped(-1, 1) }
+
+view PlaceNames(land: Land, sheet: Sheet) {
   for label in land.labels key label.name {
-    <Placed point={terrain.point_of(label.spot, sheet)} camera={camera} aria-hidden="true">
+    <Placed point={terrain.point_of(label.spot, sheet)} aria-hidden="true">
       <span class="place-name is-{label.kind.name}">
         {label.name}
         if label.kind == :summit { <small>"{label.height} m"</small> }

@@ -1,9 +1,10 @@
 import ../rules/grid { Point }
-import ./camera { Camera, frame }
+import ./camera { frame }
+import ./viewport
 
 // Lays markup over a point of the map. It keeps its size, however far the map is zoomed.
-pub view Placed(point: Point, camera: Camera, children: view(), ...div) {
-  live position = camera.position_of(point)
+pub view Placed(point: Point, children: view(), ...div) {
+  live position = viewport.view.position_of(point)
 
   <div
     class="placed"
