@@ -1,8 +1,66 @@
 @import "stet/look";
 @import "./styles/map.css";
 @import "./styles/marks.css";
+@import "./styles/radio.css";
 
 @palette { color: #ff7a1a; gray: cool }
 
-.drill { display: flex; padding: 1rem }
-.map { width: calc(100dvh - 2rem) }
+:root {
+  --night: #0f1820;
+  --panel: #19252f;
+  --line: #2d3e4b;
+  --quiet: #a3b4c1;
+  --flare: #ff8a3d;
+  --found: #5fd694;
+  --missed: #ff7d7d;
+  --font-figures: ui-monospace, "SF Mono", Menlo, Consolas, "Liberation Mono", monospace;
+  --font-size: 15px;
+}
+
+html, body { background: var(--night) }
+.drill :is(p, h1, h2, h3) { margin: 0 }
+
+/* The map is as large as the window's height allows, and stays put while the rest scrolls. */
+.drill {
+  display: grid;
+  grid-template-areas: "map header" "map radio" "map notes";
+  grid-template-rows: auto auto 1fr;
+  grid-template-columns: minmax(0, calc(100dvh - 4.5rem)) minmax(24rem, 29rem);
+  justify-content: center;
+  align-items: start;
+  gap: 0.9rem 1.5rem;
+  padding: 1rem;
+  min-height: 100dvh;
+  background: var(--night);
+}
+
+.drill > header { grid-area: header; display: grid; gap: 0.4rem }
+.drill > .radio { grid-area: radio }
+.drill > .map { grid-area: map; position: sticky; top: 1rem }
+.drill > .notes { grid-area: notes; display: grid; gap: 0.9rem }
+
+h1 { display: flex; align-items: center; gap: 0.3em; font-size: 1.3rem; white-space: nowrap }
+h1 :is(span, svg) { color: var(--flare) }
+button.primary { background: var(--flare); color: #1d0d00; font-weight: 700 }
+button.primary:hover { background: #ffa162 }
+
+.is-found { --tone: var(--found) }
+.is-missed { --tone: var(--missed) }
+.is-unanswered { --tone: #b9a8ff }
+
+.progress { display: flex; align-items: center; gap: 0.75rem; color: var(--quiet); white-space: nowrap }
+.progress ol { display: flex; flex: 1; gap: 4px; margin: 0; padding: 0; list-style: none }
+.progress li { flex: 1; height: 6px; margin: 0; border-radius: 3px; background: var(--tone, var(--line)) }
+.progress .is-open { --tone: #fff }
+
+@media (max-width: 52rem) {
+  .drill {
+    grid-template-areas: "header" "radio" "map" "notes";
+    grid-template-columns: minmax(0, 40rem);
+    gap: 0.6rem;
+    padding: 0.6rem 0.5rem 2rem;
+  }
+
+  .drill > .map { position: static }
+  h1 { font-size: 1.1rem }
+}

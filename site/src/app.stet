@@ -1,32 +1,42 @@
-import ./land/field { Spot }
-import ./land/land
-import ./map/map { MapFrame }
-import ./map/marks { Overlay, Pin, Square }
-import ./map/viewport
-import ./rules/grid { Point, Precision, Reference }
-import ./rules/sheet { Sheet }
-
-const first_sheet = Sheet { west: 3, south: 4 }
-
-task unfold_the_map { viewport.unfold(first_sheet) }
+// A drill in grid references, which works back from each miss to the slip behind it.
+import icons { Icon }
+import ./drill
+import ./rules/callout { CallOut }
+import ./screens/asking { Asking }
+import ./screens/chart { Chart }
+import ./screens/verdict { Outcome, outcome_name }
 
 view Page() {
-  var pin: Point? = none
-  live hills = land.invent(1, Spot { x: 2500.0, y: 2500.0 })
-
-  <main class="dark drill">
-    <MapFrame
-      land={@hills}
-      sheet={first_sheet}
-      subject={@pin}
-      pin_precision={Precision.six}
-      on.pin={@pin = value}
-    >
-      if @pin is some(pin) {
-        <Overlay><Square reference={Reference.to(pin, :six)} class="chosen"/></Overlay>
-        <Pin point={pin}/>
-      }
-    </MapFrame>
-    if @pin is some(pin) { <output>{Reference.to(pin, :six).text()}</output> }
+  <main class="drill dark">
+    <header>
+      <h1><Icon name={icons.mountain}/>"Grid References " <span>"Under Pressure"</span></h1>
+      if drill.run is some(run) { <Progress run={run}/> }
+    </header>
+    match drill.stage {
+      :briefing => <button class="primary" on.click={drill.start(:mixed)}>
+        "Start a call-out"
+      </button>
+      :asking(call) => <Asking question={call.question}/>
+      :marked(report) => <Outcome report={report}/>
+    }
+    if drill.call_on_show is some(call) { <Chart call={call} is_open={drill.stage is :asking(_)}/> }
   </main>
+}
+
+view Progress(run: CallOut) {
+  live number = run.reports.size + (if run.open is none { 0 } else { 1 })
+
+  <div class="progress">
+    <p>"Call {@number} of {callout.length}"</p>
+    <ol aria-hidden="true">
+      for position in 0..callout.length {
+        if run.reports.get(position) is some(report) {
+          <li class="is-{outcome_name(report)}"></li>
+        } else {
+          <li class.is-open={position + 1 == @number}></li>
+        }
+      }
+    </ol>
+    <button class="ghost small" on.click={drill.leave()}>"Stand down"</button>
+  </div>
 }

@@ -1,41 +1,114 @@
-import test_tabs { css, open_tab, role, wait }
+import test_tabs { BrowserTab, css, open_tab, role, wait }
+import ./volunteer { answer, answer_rightly, halves, is_plotting, outcome, place_of, ruler, tap }
 
 with test_tabs
 
-test "the map's lines are numbered, with their leading zeros" {
+fn called_out() -> BrowserTab {
   tab = open_tab("/")
-  expect tab.texts(css(".margin.south span")) == ["03", "04", "05", "06", "07", "08"]
-  expect tab.texts(css(".margin.west span")) == ["04", "05", "06", "07", "08", "09"]
+  tab.set_frame_rate(5)
+  tab.click("Start a call-out")
+  tab
 }
 
-test "a tap drops the pin and closes in on it, and a drag only moves the map" {
-  tab = open_tab("/")
-  tab.point_at(css("#map"), 250.0, 330.0)
-  tab.pointer_down()
-  tab.pointer_up()
-  wait(1s)
-  expect tab.texts(css("output")) == ["042 073"]
-  expect tab.texts(css(".margin.south span")) == ["04", "05"]
+// The second call is always one to read, at four figures.
+fn asked_to_read() -> BrowserTab {
+  tab = called_out()
+  answer_rightly(tab)
+  tab.click("Next call")
+  tab
+}
 
-  tab.point_at(css("#map"), 750.0, 330.0)
+test "someone who goes by the margins finds all ten casualties" {
+  set_time_limit(120s)
+  tab = called_out()
+  for number in 1..=10 {
+    expect tab.is_visible("Call {number} of 10") and is_plotting(tab) == (number % 2 == 1)
+    expect tab.count(css(".casualty")) == (if is_plotting(tab) { 0 } else { 1 })
+    answer_rightly(tab)
+    expect outcome(tab) == "Found"
+    if number < 10 { tab.click("Next call") }
+  }
+
+  expect tab.count(css(".progress .is-found")) == 10
+}
+
+test "nothing is sent without a pin" {
+  tab = called_out()
+  tab.click("Send the team")
+  expect tab.texts(role(:alert)) == ["Put a pin on the map first."]
+  tap(tab, 500.0, 500.0)
+  expect tab.count(role(:alert)) == 0 and tab.is_visible("Call 1 of 10")
+}
+
+test "figures that can't be made out are asked for again, and aren't marked" {
+  tab = asked_to_read()
+  tab.press("enter")
+  expect tab.texts(role(:alert)) == ["Type the four figures first."]
+  tab.type("Grid reference", "123 456")
+  tab.press("enter")
+  expect tab.texts(role(:alert)) == ["Say again: control needs four figures, and heard 6."]
+  tab.type("Grid reference", "NY 12")
+  tab.press("enter")
+  expect tab.texts(role(:alert))
+    == ["Say again: control needs just the four figures, with no letters."]
+  answer_rightly(tab)
+  expect outcome(tab) == "Found"
+}
+
+test "sending twice doesn't skip the outcome" {
+  tab = called_out()
+  tap(tab, 500.0, 500.0)
+  if each(true, false) {
+    tab.double_click("Send the team")
+  } else {
+    for _ in 0..2 { tab.press("enter") }
+  }
+
+  expect tab.is_visible("Call 1 of 10") and tab.is_visible("Next call")
+}
+
+test "a drag moves the map and not the pin" {
+  tab = called_out()
+  tap(tab, 450.0, 450.0)
+  tab.click("Zoom in")
+  wait(1s)
+  (before, start) = (place_of(tab, ".pin"), ruler(tab, "south").start)
+  tab.point_at(css("#map"), 600.0, 300.0)
   tab.pointer_down()
-  tab.point_at(css("#map"), 250.0, 330.0)
+  tab.point_at(css("#map"), 400.0, 300.0)
   tab.pointer_up()
-  expect tab.texts(css("output")) == ["042 073"]
-  expect tab.texts(css(".margin.south span")) == ["05", "06"]
+  expect ruler(tab, "south").start.is_near(start + 500.0, 5.0)
+  expect place_of(tab, ".pin").0.is_near(before.0, 1.0)
 }
 
 test "a touch that's interrupted drops no pin" {
-  tab = open_tab("/")
+  tab = called_out()
   tab.finger_down(css("#map"), 250.0, 330.0)
   tab.cancel_touch()
   expect tab.count(css(".pin")) == 0
+  tab.tap(css("#map"))
+  expect tab.count(css(".pin")) == 1
 }
 
-test "the arrow keys move the pin by the finest lines that can be seen" {
-  tab = open_tab("/")
-  tab.press_in(css("#map"), "up")
-  expect tab.texts(css("output")) == ["055 065"]
-  for key in ["up", "left", "+", "right", "down", "down"] { tab.press(key) }
-  expect tab.texts(css("output")) == ["046 073"]
+test "a call can be answered with the keys alone" {
+  tab = called_out()
+  (east, north) = halves(tab)
+  tab.press("up")
+  while place_of(tab, ".pin").0 < volunteer.metres_of(east) { tab.press("right") }
+  while place_of(tab, ".pin").0 > volunteer.metres_of(east) + 1000.0 { tab.press("left") }
+  while place_of(tab, ".pin").1 < volunteer.metres_of(north) { tab.press("up") }
+  while place_of(tab, ".pin").1 > volunteer.metres_of(north) + 1000.0 { tab.press("down") }
+  tab.press("enter")
+  wait(1s)
+  expect outcome(tab) == "Found"
+  tab.press("enter")
+  expect tab.is_focused("Grid reference")
+}
+
+test "nothing of an abandoned answer is left for the next call-out" {
+  tab = called_out()
+  tap(tab, 500.0, 500.0)
+  tab.click("Stand down")
+  tab.click("Start a call-out")
+  expect tab.count(css(".pin")) == 0 and tab.is_visible("Call 1 of 10")
 }

@@ -7,8 +7,8 @@
   --margin: 2.1rem;
 
   display: grid;
-  grid-template: var(--margin) auto var(--margin) / var(--margin) 1fr var(--margin);
-  grid-template-areas: ". north ." "west window east" ". south .";
+  grid-template: var(--margin) auto var(--margin) auto / var(--margin) 1fr var(--margin);
+  grid-template-areas: ". north ." "west window east" ". south ." "legend legend legend";
   border-radius: 6px;
   background: var(--paper);
   color: var(--ink);
@@ -73,3 +73,25 @@
 #map { cursor: grab; touch-action: none; outline: none }
 #map.takes-pin { cursor: crosshair }
 .window:has(#map:focus-visible) { outline: 3px solid var(--primary) }
+
+.legend {
+  grid-area: legend;
+  display: flex;
+  align-items: center;
+  gap: 1.2rem;
+  height: 2.5rem;
+  padding: 0 0.4rem 0 0.8rem;
+  border-top: 1px solid #e2dcc8;
+  color: #5d564a;
+  font-size: 0.9rem;
+  color-scheme: light;
+}
+
+.legend > span { display: flex; align-items: center; gap: 0.25rem }
+.legend > :last-child { position: static; margin-inline-start: auto }
+
+@media (max-width: 30rem) {
+  .map { --margin: 1.6rem; grid-template: 0.7rem auto var(--margin) auto / var(--margin) 1fr 0.7rem }
+  .margin { font-size: 0.8rem }
+  .margin:is(.north, .east) { display: none }
+}

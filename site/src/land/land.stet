@@ -113,13 +113,11 @@ fn plant_trees(heights: Field, seed: u64) -> Field {
 
 fn label_features(heights: Field, depth: Field, trees: Field, seed: u64) -> List<Label> {
   dry_trees = lattice.fill(node => trees.at(node) - depth.at(node))
-  var deeps = peaks(depth, tarn_depth + 8.0)
 
   // A tarn may have several deep places, so only the deepest of all gets a name.
-  deeps.truncate(1)
-  features = deeps.map(node => (Kind.tarn, node))
-    + peaks(heights, 480.0).map(node => (Kind.summit, node))
-    + peaks(dry_trees, 0.25).map(node => (Kind.wood, node))
+  features = peaks(depth, tarn_depth + 8.0, most: 1).map(node => (Kind.tarn, node))
+    + peaks(heights, 480.0, most: 12).map(node => (Kind.summit, node))
+    + peaks(dry_trees, 0.25, most: 3).map(node => (Kind.wood, node))
 
   var labels = List<Label>(), namer = Namer(seed)
   for (kind, node) in features {
@@ -132,8 +130,8 @@ fn label_features(heights: Field, depth: Field, trees: Field, seed: u64) -> List
   labels
 }
 
-// The nodes that are above `least` and above all their neighbours, highest first.
-fn peaks(values: Field, least: F64) -> List<Node> {
+// The highest few nodes that are above `least` and above all their neighbours.
+fn peaks(values: Field, least: F64, most: Size = 1) -> List<Node> {
   var found = List<Node>()
   for index, value in values.values {
     node = lattice.node_at(index)
@@ -143,6 +141,7 @@ fn peaks(values: Field, least: F64) -> List<Node> {
   }
 
   found.sort_with((a, b) => values.at(a) > values.at(b))
+  found.truncate(most)
   found
 }
 

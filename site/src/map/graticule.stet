@@ -5,7 +5,7 @@ import ./camera { Camera, frame }
 // Lines of one spacing. They fade in as there comes to be room for them.
 pub data Mesh { key spacing: Int, path: Text, opacity: F64 }
 
-// `along` is the share of the way across the frame, or up it. `tenth` is for a 100 m line.
+// `along` is the share of the way across the frame, or up it. `tenth` is shown when close in.
 pub data Numeral { key metres: Int, along: F64, kilometre: Text, tenth: Text }
 
 pub fn meshes(camera: Camera) -> List<Mesh> {
@@ -37,22 +37,22 @@ fn mesh_path(camera: Camera, spacing: Int) -> Text {
 
 // The numbers for a margin that begins `start` metres along the ground.
 pub fn numerals(start: F64, span: F64) -> List<Numeral> {
-  spacing = if span <= 1050.0 {
-    100
-  } else if span <= 13_000.0 {
-    1000
-  } else if span <= 45_000.0 {
-    5000
-  } else {
-    10_000
-  }
-
+  spacing = numeral_spacing(span.to_int_clamped())
   lines_from(start, span, spacing).map(metres => Numeral {
     metres,
     along: (F64(metres) - start) / span,
     kilometre: (metres / 1000 % 100).zero_pad(2),
-    tenth: if spacing == 100 { "{metres / 100 % 10}" } else { "" },
+    tenth: if spacing < 1000 { "{metres / 100 % 10}" } else { "" },
   })
+}
+
+// At least two lines are numbered, so that it's plain which way the numbers run.
+table numeral_spacing(span: Int) -> Int {
+  ..=1050         => 100
+  1051..=1999     => 500
+  2000..=12_000   => 1000
+  12_001..=45_000 => 5000
+  else            => 10_000
 }
 
 fn lines_from(start: F64, span: F64, spacing: Int) -> List<Int> {

@@ -10,8 +10,8 @@ test "nothing is numbered beyond the ground" {
     == "00 10 20 30 40 50 60 70 80 90 00"
 }
 
-test "there's always a numbered line in sight" (start: u16, span: u16) {
-  expect not numerals(F64(start), 150.0 + F64(span)).is_empty()
+test "there are always two numbered lines in sight" (start: u16, span: u16) {
+  expect numerals(F64(start), 200.0 + F64(span)).size >= 2
 }
 
 test "finer lines appear as the camera closes in" {

@@ -1,6 +1,8 @@
 // The map: the land, the grid over it, and the numbers in its margins.
+import icons { Icon }
 import extra/gestures
 import extra/zoomable/buttons { Buttons }
+import ../wording
 import ../land/land { Land }
 import ../rules/grid { Point, Precision, Reference }
 import ../rules/sheet { Sheet }
@@ -18,9 +20,11 @@ pub view MapFrame(
   subject: Point?,
   pin_precision: Precision?,
   on.pin: Point,
+  on.enter,
   children: view(),
 ) {
   var pointers = gestures.Pointers.new()
+  live meshes = graticule.meshes(viewport.view)
 
   fn tap(event: PointerEvent) {
     precision = pin_precision else return
@@ -32,6 +36,12 @@ pub view MapFrame(
   }
 
   fn press_key(event: KeyEvent) {
+    if event.key == "Enter" and not event.repeat {
+      // Otherwise this same press would go on to click whatever takes the focus.
+      event.prevent_default()
+      return on.enter()
+    }
+
     motion = gestures.key(event, frame, frame) else return
     event.prevent_default()
     if motion.scale != 1.0 {
@@ -67,22 +77,26 @@ pub view MapFrame(
         on.keydown={press_key(event)}
       >
         <Terrain land={land} sheet={sheet} camera={viewport.view}/>
-        for mesh in graticule.meshes(viewport.view) {
+        for mesh in @meshes {
           <path class="mesh every-{mesh.spacing}" d={mesh.path} opacity={mesh.opacity}/>
         }
       </svg>
       if viewport.view.span < 8000.0 { <PlaceNames land={land} sheet={sheet}/> }
       children()
+    </div>
+    <Eastings camera={viewport.view} class="south"/>
+    <Northings camera={viewport.view} class="west"/>
+    <Eastings camera={viewport.view} class="north" aria-hidden="true"/>
+    <Northings camera={viewport.view} class="east" aria-hidden="true"/>
+    <div class="legend">
+      <span><Icon name={icons.navigation_2}/>"North"</span>
+      <span>"Lines every {wording.round_distance(@meshes[0].spacing)}"</span>
       <Buttons
         can_zoom_in={viewport.can_zoom_in}
         can_zoom_out={viewport.can_zoom_out}
         on.zoom={viewport.zoom(value, subject)}
       />
     </div>
-    <Eastings camera={viewport.view} class="south"/>
-    <Northings camera={viewport.view} class="west"/>
-    <Eastings camera={viewport.view} class="north" aria-hidden="true"/>
-    <Northings camera={viewport.view} class="east" aria-hidden="true"/>
   </div>
 }
 

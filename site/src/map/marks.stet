@@ -13,6 +13,15 @@ pub view Pin(point: Point) {
   </Placed>
 }
 
+pub view Casualty(point: Point) {
+  <Placed point={point} class="casualty">
+    <svg viewBox="-10 -10 20 20" aria-hidden="true">
+      <circle r="9"/>
+      <path d="M-6 0H6M0 -6V6"/>
+    </svg>
+  </Placed>
+}
+
 // A sheet of film over the map, for squares and lines.
 pub view Overlay(children: view()) {
   <svg class="overlay" viewBox="0 0 {frame} {frame}" aria-hidden="true">children()</svg>

@@ -4,7 +4,7 @@ import ../rules/grid { Point, Precision }
 import ../rules/sheet { Sheet }
 import ./camera { Camera, frame }
 
-const least_span = 150.0
+const least_span = 200.0
 const flight_ms = 650.0
 
 // The whole of the sheet that's on show.

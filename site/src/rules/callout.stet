@@ -1,7 +1,7 @@
 // A call-out is a run of ten calls, and the record of how each was answered.
 import json { Json }
 import random { Rng }
-import ./call { Call }
+import ./call { Call, task_to_test }
 import ./dealing { deal }
 import ./grid { Precision }
 import ./marking { Answer, Verdict, mark }
@@ -39,9 +39,10 @@ pub fn CallOut.open_next(edit self, board: Board) {
   }
 
   if @open is not none or @reports.size >= length { return }
-  trap = board.due() else @fresh_trap(board)
+  precision = precision_at(@level, @reports.size)
+  trap = board.due() else @fresh_trap(board, precision)
   task = board.recalls.get(trap)?.task else @fresh_task()
-  @open = deal(trap, task, precision_at(@level, @reports.size), edit @dice)
+  @open = deal(trap, task, precision, edit @dice)
 }
 
 // Closes the open call. It returns none if there isn't one, so an answer can't be counted twice.
@@ -72,12 +73,18 @@ pub fn Report.metres_astray(self) -> Size {
   if @verdict is :missed(miss) { miss.metres } else { 0 }
 }
 
-// New calls go round the slips that aren't waiting their turn. If all are, the worst comes early.
-fn CallOut.fresh_trap(edit self, board: Board) -> Slip {
+// New calls go round the slips that aren't waiting their turn, and prefer one that lets plotting
+// and reading alternate. If every slip is waiting, the worst comes early.
+fn CallOut.fresh_trap(edit self, board: Board, precision: Precision) -> Slip {
   var free = Slip.all.filter(slip => not board.recalls.has(slip))
   @dice.shuffle(edit free)
-  free.min_by(slip => @reports.count(report => report.call.trap == slip))
+  task = @fresh_task()
+  free.min_by(slip => (@times_tested(slip), task_to_test(slip, precision, task) != task))
     else board.furthest_first()[0].0
+}
+
+fn CallOut.times_tested(self, slip: Slip) -> Size {
+  @reports.count(report => report.call.trap == slip)
 }
 
 fn CallOut.fresh_task(self) -> Task {

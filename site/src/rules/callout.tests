@@ -33,9 +33,8 @@ test "a clean call-out tries every slip, both tasks and each precision" (seed: u
   expect callout.reports.map(report => report.call.question.precision.digits)
     == [2, 2, 3, 3, 3, 3, 3, 3, 4, 4]
   expect Slip.all.all(slip => callout.reports.count(report => report.call.trap == slip) >= 2)
-  expect Task.all.all(
-    task => callout.reports.count(report => report.call.question.task == task) >= 4
-  )
+  expect callout.reports.map(report => report.call.question.task.name).join(" ")
+    == "plot read plot read plot read plot read plot read"
 }
 
 test "a chosen precision is the only one asked for" (seed: u64, precision: Precision) {

@@ -1,0 +1,101 @@
+// The state of the drill, and all that changes it.
+import ./map/camera { Camera }
+import ./map/viewport
+import ./rules/call { Call }
+import ./rules/callout { CallOut, Level, Report }
+import ./rules/grid { Point }
+import ./rules/marking { Answer }
+import ./rules/recall { Board }
+import ./rules/typing { Unclear, read_figures }
+
+pub type Stage = briefing | asking(Call) | marked(Report)
+
+pub var run: CallOut? = none
+pub var board = Board()
+
+// The answer to the open call, as far as it has got.
+pub var pin: Point? = none
+pub var typed = ""
+pub var unclear: Unclear? = none
+
+pub live stage = stage_of(@run)
+
+pub live call_on_show: Call? = match @stage {
+  :briefing => none
+  :asking(call) => call
+  :marked(report) => report.call
+}
+
+fn stage_of(callout: CallOut?) -> Stage {
+  current = callout else return :briefing
+  if current.open is some(call) { return :asking(call) }
+  :marked(current.reports.last() else return :briefing)
+}
+
+pub fn start(level: Level) {
+  @run = CallOut(level, Random.bytes(8).load_le64(0))
+  open_call()
+}
+
+pub fn leave() { @run = none }
+
+pub fn move_pin(point: Point) {
+  @pin = point
+  @unclear = none
+}
+
+pub fn type_figures(text: Str) {
+  @typed = text
+  @unclear = none
+}
+
+pub fn send() {
+  :asking(call) = @stage else return
+  answer = answer_so_far(call) catch Unclear(why) {
+    @unclear = why
+    return
+  }
+
+  close_call(answer)
+}
+
+pub fn go_on() {
+  if settle.running { return }
+  if @run?.is_over() == true { leave() } else { open_call() }
+}
+
+fn answer_so_far(call: Call) -> Answer {
+  match call.question.task {
+    :plot => :pin(@pin else fail Unclear.blank)
+    :read => :figures(read_figures(call.question, @typed))
+  }
+}
+
+fn open_call() {
+  if edit @run is some(callout) { callout.open_next(@board) }
+  :asking(call) = @stage else return
+  (@pin, @typed, @unclear) = (none, "", none)
+  viewport.unfold(call.sheet)
+  match call.question.task {
+    :plot => Window.focus("map")
+    :read => viewport.fly_to(
+      Camera.centred_on(call.question.casualty, viewport.working_span(call.question.precision))
+    )
+  }
+}
+
+fn close_call(answer: Answer?) {
+  if edit @run is some(callout) {
+    report = callout.answer(answer, @board) else return
+    @board.record(report.call, report.verdict)
+    settle()
+  }
+}
+
+// "Next call" appears where "Send" was. It's deaf for a moment, so that a double click, or a press
+// that comes just too late, can't skip the verdict.
+action settle() {
+  restart if running
+
+  await sleep(500ms)
+}

@@ -1,0 +1,58 @@
+// The call that's waiting for an answer.
+import icons { Icon }
+import ../drill
+import ../rules/question { Question }
+import ../wording
+
+pub view Asking(question: Question) {
+  live side = wording.round_distance(question.precision.side())
+
+  <form class="radio" aria-label="The call" on.submit={drill.send()}>
+    match question.task {
+      :plot => <Plotting question={question}/>
+      :read => <Reading question={question}/>
+    }
+    if drill.unclear is some(why) {
+      <p class="hint say-again" role="alert">{wording.say_again(question, why)}</p>
+    } else if question.task == :plot {
+      <p class="hint">"Put a pin anywhere in that {@side} square."</p>
+    } else {
+      <p class="hint">"Name the {@side} square that the red cross is in."</p>
+    }
+  </form>
+}
+
+view Plotting(question: Question) {
+  <p class="message"><Icon name={icons.radio}/>"Control has {wording.casualty(question)} at"</p>
+  <div class="answer">
+    <h2 class="figures">{question.reference().text()}</h2>
+    <button class="primary">"Send the team"</button>
+  </div>
+}
+
+view Reading(question: Question) {
+  // On a phone, the keyboard would come up over the map before it had been read.
+  var has_keyboard = not Window.matches_media("(pointer: coarse)")
+
+  <p class="message">
+    <Icon name={icons.radio}/>
+    <span>
+      "You're with {wording.casualty(question)}. Control wants "
+      <strong>"{question.precision.name} figures"</strong>
+      "."
+    </span>
+  </p>
+  <div class="answer">
+    <input
+      class="figures"
+      aria-label="Grid reference"
+      inputmode="numeric"
+      autocomplete="off"
+      maxlength="20"
+      autofocus={@has_keyboard}
+      value={drill.typed}
+      on.input={drill.type_figures(value)}
+    />
+    <button class="primary">"Send the team"</button>
+  </div>
+}

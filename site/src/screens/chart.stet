@@ -1,0 +1,37 @@
+// The map, with whatever belongs on it at this stage of the drill.
+import ../drill
+import ../land/land
+import ../map/map { MapFrame }
+import ../map/marks { Casualty, Overlay, Pin, Square }
+import ../map/terrain
+import ../rules/call { Call }
+import ../rules/grid { Point, Precision, Reference }
+import ../rules/sheet { Sheet }
+
+pub view Chart(call: Call, is_open: Bool) {
+  live hills = hills_round(call.question.casualty, call.sheet)
+  live is_plotting = is_open and call.question.task == :plot
+  live precision = call.question.precision
+
+  <MapFrame
+    land={@hills}
+    sheet={call.sheet}
+    subject={if @is_plotting { drill.pin } else { some(call.question.casualty) }}
+    pin_precision={if @is_plotting { some(@precision) } else { none }}
+    on.pin={drill.move_pin(value)}
+    on.enter={drill.send()}
+  >
+    if drill.pin is some(pin) { <ChosenSquare pin={pin} precision={@precision}/> }
+    if not @is_plotting { <Casualty point={call.question.casualty}/> }
+  </MapFrame>
+}
+
+view ChosenSquare(pin: Point, precision: Precision) {
+  <Overlay><Square reference={Reference.to(pin, precision)} class="chosen"/></Overlay>
+  <Pin point={pin}/>
+}
+
+// The casualty's place is the seed, so a call has the same hills whenever it's looked at.
+fn hills_round(casualty: Point, sheet: Sheet) -> land.Land {
+  land.invent(u32.wrap(casualty.east * 40_503 + casualty.north), terrain.spot_of(casualty, sheet))
+}

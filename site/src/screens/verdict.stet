@@ -1,0 +1,62 @@
+// How a call turned out.
+import icons { Icon }
+import ../drill
+import ../rules/callout { Report }
+import ../wording
+
+pub view Outcome(report: Report) {
+  live question = report.call.question
+
+  <section class="radio is-{outcome_name(report)}" aria-label="The outcome">
+    <p class="message">
+      match report.verdict {
+        :found => {
+          <Icon name={icons.circle_check}/> "The team walked straight to them."
+        }
+        :missed(miss) => {
+          <Icon name={icons.footprints}/>
+          "The team went too far {wording.direction(@question.casualty, miss.team)}."
+        }
+        :unanswered => {
+          <Icon name={icons.moon}/> "The light went before the team could set off."
+        }
+      }
+    </p>
+    <div class="answer">
+      <h2 id="outcome">{headline(report)}</h2>
+      <button
+        class="primary"
+        autofocus
+        aria-describedby="outcome"
+        on.keydown={if event.repeat { event.prevent_default() }}
+        on.click={drill.go_on()}
+      >
+        if drill.run?.is_over() == true { "Debrief" } else { "Next call" }
+      </button>
+    </div>
+    <p class="hint">
+      "They were at {@question.reference().text()}"
+      if report.verdict is :missed(miss) {
+        ", {wording.walking_time(miss.metres)} away on foot."
+      } else {
+        "."
+      }
+    </p>
+  </section>
+}
+
+pub fn outcome_name(report: Report) -> Literal {
+  match report.verdict {
+    :found => "found"
+    :missed(_) => "missed"
+    :unanswered => "unanswered"
+  }
+}
+
+fn headline(report: Report) -> Text {
+  match report.verdict {
+    :found => "Found"
+    :missed(miss) => "{wording.distance(miss.metres)} astray"
+    :unanswered => "Too late"
+  }
+}

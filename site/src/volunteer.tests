@@ -1,0 +1,88 @@
+// A stand-in for the person at the page. It knows none of the drill's rules, and finds its way by
+// what's shown: the figures in the call, and the numbers in the map's margins.
+import test_tabs { BrowserTab, css, wait }
+
+// How the numbers in one margin turn a share of the frame into metres.
+pub data Ruler { start: F64, span: F64 }
+
+pub fn ruler(tab: BrowserTab, margin: Str) -> Ruler {
+  numbers = tab.texts(css(".margin.{margin} span"))
+  (low, high) = (metres_of(numbers[0]), metres_of(numbers[numbers.size - 1]))
+  side = if margin == "south" { "left" } else { "bottom" }
+  first = share(tab, ".margin.{margin} span:first-of-type", side)
+  last = share(tab, ".margin.{margin} span:last-of-type", side)
+  span = (high - low) / (last - first)
+  Ruler { start: low - first * span, span }
+}
+
+pub fn metres_of(figures: Str) -> F64 {
+  figures.pad_end(5, '0').to_float() else panic("not figures")
+}
+
+// Reads a style such as "left: 20%" as 0.2.
+fn share(tab: BrowserTab, selector: Str, side: Str) -> F64 {
+  style = tab.attribute(css(selector), "style") else ""
+  (_, some(rest)) = style.cut_text("{side}:") else panic("{selector} has no {side}")
+  (rest.cut('%').0.trim().to_float() else panic("not a percentage")) / 100.0
+}
+
+// How many metres east and north a mark is, going by the margins.
+pub fn place_of(tab: BrowserTab, mark: Str) -> (F64, F64) {
+  (across, up) = (ruler(tab, "south"), ruler(tab, "west"))
+  east = across.start + share(tab, mark, "left") * across.span
+  (east, up.start + (1.0 - share(tab, mark, "top")) * up.span)
+}
+
+pub fn is_plotting(tab: BrowserTab) -> Bool { tab.count(css("h2.figures")) == 1 }
+
+// The halves of the open call's reference: as they're given, or as they're read off the map.
+pub fn halves(tab: BrowserTab) -> (Text, Text) {
+  if is_plotting(tab) {
+    words = tab.texts(css("h2.figures"))[0].split_text(" ").map(word => "{word}")
+    return (words[0], words[1])
+  }
+
+  wait(1s)
+  asked = tab.texts(css(".message strong"))[0]
+  digits = if asked == "four figures" { 2 } else if asked == "six figures" { 3 } else { 4 }
+  (east, north) = place_of(tab, ".casualty")
+  (leading(east, digits), leading(north, digits))
+}
+
+fn leading(metres: F64, digits: Int) -> Text { metres.to_int_clamped().zero_pad(5)[..digits] }
+
+// Taps the middle of the square with these halves, and again each time that the map closes in.
+pub fn pin(tab: BrowserTab, east: Str, north: Str) {
+  for _ in 0..east.size - 1 {
+    (across, up) = (ruler(tab, "south"), ruler(tab, "west"))
+    x = (metres_of("{east}5") - across.start) / across.span
+    y = 1.0 - (metres_of("{north}5") - up.start) / up.span
+    tap(tab, x * 1000.0, y * 1000.0)
+  }
+}
+
+pub fn tap(tab: BrowserTab, x: F64, y: F64) {
+  tab.point_at(css("#map"), x, y)
+  tab.pointer_down()
+  tab.pointer_up()
+  wait(1s)
+}
+
+// Answers the open call with these halves, by pin or by typing.
+pub fn answer(tab: BrowserTab, east: Str, north: Str) {
+  if is_plotting(tab) {
+    pin(tab, east, north)
+  } else {
+    tab.type("Grid reference", "{east} {north}")
+  }
+
+  tab.click("Send the team")
+  wait(1s)
+}
+
+pub fn answer_rightly(tab: BrowserTab) {
+  (east, north) = halves(tab)
+  answer(tab, east, north)
+}
+
+pub fn outcome(tab: BrowserTab) -> Text { tab.texts(css("#outcome")).join("") }

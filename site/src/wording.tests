@@ -1,0 +1,18 @@
+expect [999, 1000, 4667, 68_238].map(distance) == ["999 m", "1.0 km", "4.7 km", "68.2 km"]
+
+expect [10, 500, 4667, 8000, 68_238].map(walking_time)
+  == ["1 minute", "8 minutes", "70 minutes", "2 hours", "17 hours"]
+
+test "a direction is the nearest of eight" {
+  (east, north, name) = each(
+    (510, 900, "north"),
+    (900, 800, "north-east"),
+    (900, 450, "east"),
+    (900, 200, "south-east"),
+    (490, 100, "south"),
+    (100, 200, "south-west"),
+    (100, 550, "west"),
+    (200, 900, "north-west"),
+  )
+  expect direction(Point { east: 500, north: 500 }, Point { east, north }) == name
+}

@@ -1,0 +1,30 @@
+/* The card that asks a question, and then gives its outcome. */
+.radio {
+  display: grid;
+  gap: 0.6rem;
+  max-width: none;
+  padding: 1rem 1.1rem;
+  border: 1px solid var(--tone, var(--line));
+  border-radius: 10px;
+  background: var(--panel);
+}
+
+.message { display: flex; gap: 0.55rem; min-height: 3em; line-height: 1.5 }
+.message svg { flex: none; margin-top: 0.2em; color: var(--tone, var(--flare)) }
+.message strong { color: var(--flare) }
+
+.answer { display: flex; align-items: center; gap: 0.75rem }
+.answer > :first-child { flex: 1; min-width: 0 }
+.answer h2 { color: var(--tone, inherit); font-size: 2rem; line-height: 1.1; white-space: nowrap }
+.answer button, .answer input { height: 3rem }
+.answer button { flex: none; min-width: 8.5rem }
+.answer .figures { font: 700 2.1rem / 1.1 var(--font-figures) }
+
+.hint { color: var(--quiet) }
+.say-again { color: #ffd166 }
+
+@media (max-width: 30rem) {
+  .radio { gap: 0.4rem; padding: 0.75rem }
+  .answer h2, .answer .figures { font-size: 1.6rem }
+  .answer button { min-width: 7.5rem }
+}
