@@ -2,6 +2,7 @@
 @import "./styles/map.css";
 @import "./styles/marks.css";
 @import "./styles/radio.css";
+@import "./styles/notes.css";
 
 @palette { color: #ff7a1a; gray: cool }
 

@@ -4,6 +4,7 @@ import ./drill
 import ./rules/callout { CallOut }
 import ./screens/asking { Asking }
 import ./screens/chart { Chart }
+import ./screens/inquiry { Inquiry }
 import ./screens/verdict { Outcome, outcome_name }
 
 view Page() {
@@ -20,6 +21,11 @@ view Page() {
       :marked(report) => <Outcome report={report}/>
     }
     if drill.call_on_show is some(call) { <Chart call={call} is_open={drill.stage is :asking(_)}/> }
+    <div class="notes">
+      if drill.stage is :marked(report) and report.verdict is :missed(miss) {
+        <Inquiry question={report.call.question} miss={miss}/>
+      }
+    </div>
   </main>
 }
 

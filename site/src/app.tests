@@ -1,22 +1,9 @@
-import test_tabs { BrowserTab, css, open_tab, role, wait }
-import ./volunteer { answer, answer_rightly, halves, is_plotting, outcome, place_of, ruler, tap }
+import test_tabs { css, role, wait }
+import ./volunteer {
+  answer_rightly, asked_to_read, called_out, halves, is_plotting, outcome, place_of, ruler, tap,
+}
 
 with test_tabs
-
-fn called_out() -> BrowserTab {
-  tab = open_tab("/")
-  tab.set_frame_rate(5)
-  tab.click("Start a call-out")
-  tab
-}
-
-// The second call is always one to read, at four figures.
-fn asked_to_read() -> BrowserTab {
-  tab = called_out()
-  answer_rightly(tab)
-  tab.click("Next call")
-  tab
-}
 
 test "someone who goes by the margins finds all ten casualties" {
   set_time_limit(120s)

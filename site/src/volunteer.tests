@@ -1,6 +1,6 @@
 // A stand-in for the person at the page. It knows none of the drill's rules, and finds its way by
 // what's shown: the figures in the call, and the numbers in the map's margins.
-import test_tabs { BrowserTab, css, wait }
+import test_tabs { BrowserTab, css, open_tab, wait }
 
 // How the numbers in one margin turn a share of the frame into metres.
 pub data Ruler { start: F64, span: F64 }
@@ -86,3 +86,23 @@ pub fn answer_rightly(tab: BrowserTab) {
 }
 
 pub fn outcome(tab: BrowserTab) -> Text { tab.texts(css("#outcome")).join("") }
+
+// The half that names a line so many further on.
+pub fn plus(half: Str, lines: Int) -> Text {
+  ((half.to_int() else panic("not figures")) + lines).zero_pad(half.size)
+}
+
+pub fn called_out() -> BrowserTab {
+  tab = open_tab("/")
+  tab.set_frame_rate(5)
+  tab.click("Start a call-out")
+  tab
+}
+
+// The second call is always one to read, at four figures.
+pub fn asked_to_read() -> BrowserTab {
+  tab = called_out()
+  answer_rightly(tab)
+  tab.click("Next call")
+  tab
+}

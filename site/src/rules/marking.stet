@@ -6,8 +6,8 @@ import ./slips { Slip }
 
 pub type Answer = pin(Point) | figures(Reference)
 
-// The part of the team's error that's down to one slip.
-pub data Leg { slip: Slip, made: Reference, from: Point, to: Point }
+// The part of the team's error that's down to one slip, which turned `meant` into `made`.
+pub data Leg { slip: Slip, meant: Reference, made: Reference, from: Point, to: Point }
 
 pub fn Leg.metres(self) -> Size { @from.distance_to(@to) }
 
@@ -67,11 +67,11 @@ fn square_of(question: Question, answer: Answer) -> Reference {
 }
 
 fn legs_to(question: Question, made: Reference, team: Point) -> List<Leg> {
-  var legs = List<Leg>(), from = question.casualty
+  var legs = List<Leg>(), meant = question.reference(), from = question.casualty
   for step in diagnose(question, made) {
     to = if step.made == made { team } else { step.made.middle() }
-    legs.push(Leg { slip: step.slip, made: step.made, from, to })
-    from = to
+    legs.push(Leg { slip: step.slip, meant, made: step.made, from, to })
+    (meant, from) = (step.made, to)
   }
 
   legs

@@ -12,7 +12,7 @@ fn call_testing(trap: Slip) -> Call {
 pub fn slipped(slip: Slip, metres: grid.Metres) -> Verdict {
   (from, to) = (Point { east: 0, north: 0 }, Point { east: metres, north: 0 })
   made = reference("00 00")
-  :missed(Miss { made, team: to, metres, legs: [Leg { slip, made, from, to }] })
+  :missed(Miss { made, team: to, metres, legs: [Leg { slip, meant: made, made, from, to }] })
 }
 
 // Answers sixteen calls rightly, and gives the initial of each slip that came back, or a dot.

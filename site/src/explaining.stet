@@ -1,0 +1,47 @@
+// Says what a slip was, and how to avoid it.
+import ./rules/grid { Reference }
+import ./rules/marking { Leg }
+import ./rules/question { Task }
+import ./rules/slips { Slip, squares_moved }
+
+pub fn what_happened(leg: Leg, task: Task) -> Text {
+  halves = changed_halves(leg)
+  match (leg.slip, task) {
+    (:swapped_halves, :read) => "You gave the distance north first."
+    (:swapped_halves, :plot) => "You took the first half up the map, and the second along it."
+    (:wrong_corner, :read) => "You named the square by its {corner_used(leg)} corner."
+    (:wrong_corner, :plot) => "You took the point for the square's {corner_used(leg)} corner."
+    (:rounded_up, :read) => "You rounded {halves} up to the nearer line."
+    (:rounded_up, :plot) => "You ran on to the next line for {halves}."
+    (:dropped_zeros, :read) => "You left a zero out of {halves}."
+    (:dropped_zeros, :plot) => "That's where the figures lead with a zero missing from {halves}."
+  }
+}
+
+pub table advice(slip: Slip) -> Str {
+  :swapped_halves => "East comes first: along the corridor, then up the stairs."
+  :wrong_corner   => "The figures name the south-west corner, so the square lies north and east of them."
+  :rounded_up     => "Stop at the last line that you've passed, however near the next one is."
+  :dropped_zeros  => "A zero holds the other figures in their places, so keep every one."
+}
+
+fn changed_halves(leg: Leg) -> Literal {
+  if leg.made.north == leg.meant.north { return "the easting" }
+  if leg.made.east == leg.meant.east { "the northing" } else { "both halves" }
+}
+
+fn corner_used(leg: Leg) -> Literal {
+  if leg.made.north == leg.meant.north { return "south-east" }
+  if leg.made.east == leg.meant.east { "north-west" } else { "north-east" }
+}
+
+// For a miss that isn't any of the slips.
+pub fn miscount(meant: Reference, made: Reference) -> Text {
+  (east, north) = squares_moved(meant, made) else return ""
+  "The easting is {how_far_out(east)}, and the northing is {how_far_out(north)}."
+}
+
+fn how_far_out(squares: Int) -> Text {
+  if squares == 0 { return "right" }
+  "{squares.abs()} too {if squares > 0 { "high" } else { "low" }}"
+}

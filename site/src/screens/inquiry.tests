@@ -1,0 +1,50 @@
+import test_tabs { css }
+import ../volunteer {
+  answer, answer_rightly, asked_to_read, halves, metres_of, outcome, place_of, plus,
+}
+
+with test_tabs
+
+test "swapped figures are traced, and measured to the middle of the square that they name" {
+  tab = asked_to_read()
+  (east, north) = halves(tab)
+  casualty = place_of(tab, ".casualty")
+  answer(tab, north, east)
+
+  metres = (metres_of("{north}5") - casualty.0).hypot(metres_of("{east}5") - casualty.1)
+  distance = "{(metres / 1000.0).to_fixed(1)} km"
+  expect outcome(tab) == "{distance} astray"
+  expect tab.texts(css(".stop")) == ["{north} {east} What you sent", "{east} {north} The casualty"]
+  expect tab.texts(css(".cause h4")) == ["Swapped halves {distance}"]
+  expect tab.texts(css(".tests li")) == [
+    "Swapped halves (made)",
+    "Wrong corner (ruled out)",
+    "Rounding up (ruled out)",
+    "Dropped zeros (ruled out)",
+  ]
+}
+
+test "two slips are undone in turn, the later one first" {
+  tab = asked_to_read()
+  (east, north) = halves(tab)
+  answer(tab, north, plus(east, 1))
+  expect tab.texts(css(".stop b"))
+    == ["{north} {plus(east, 1)}", "{plus(east, 1)} {north}", "{east} {north}"]
+  expect tab.texts(css(".cause h4"))[0].starts_with("Swapped halves")
+  expect tab.count(css(".tests .is-made")) == 2
+}
+
+test "a miscount isn't blamed on a slip" {
+  tab = asked_to_read()
+  (east, north) = halves(tab)
+  answer(tab, east, plus(north, 3))
+  expect tab.is_visible("The easting is right, and the northing is 3 too high.")
+  expect tab.is_visible("The team went too far north.")
+  expect tab.count(css(".tests .is-made")) == 0
+}
+
+test "a right answer has nothing to work back from" {
+  tab = asked_to_read()
+  answer_rightly(tab)
+  expect outcome(tab) == "Found" and tab.count(css(".inquiry")) == 0
+}

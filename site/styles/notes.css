@@ -1,0 +1,29 @@
+.notes h3 { color: var(--quiet); font-size: 0.8rem; font-weight: 600; letter-spacing: 0.08em; text-transform: uppercase }
+.notes section { display: grid; gap: 0.55rem }
+.notes :is(ul, ol) { margin: 0; padding: 0; list-style: none }
+.notes li { margin: 0 }
+
+.tests { display: flex; flex-wrap: wrap; gap: 0.3rem }
+
+.tests li {
+  display: flex;
+  align-items: center;
+  gap: 0.25rem;
+  padding: 0.15rem 0.45rem;
+  border: 1px solid var(--line);
+  border-radius: 1rem;
+  color: var(--quiet);
+  font-size: 0.76rem;
+}
+
+.tests .is-made { border-color: var(--missed); color: var(--missed); font-weight: 700 }
+
+/* The stops hang on one dashed line, as they do on the map. */
+.is-halfway { --tone: #ffd166 }
+.stop { display: flex; align-items: center; gap: 0.6rem; color: var(--quiet) }
+.stop b { color: var(--tone); font: 700 1.2rem / 1.4 var(--font-figures) }
+.stop::before { content: ""; width: 14px; height: 14px; border: 2px solid var(--tone) }
+.notes .cause { margin-left: 6px; padding: 0.35rem 0 0.45rem 1.05rem; border-left: 2px dashed #56697a }
+.cause h4 { margin: 0; font-size: 1rem }
+.cause h4 small { margin-left: 0.3em; color: var(--flare); font-size: 1em }
+.cause p { font-size: 0.92rem; line-height: 1.4 }
