@@ -20,9 +20,9 @@ view Page() {
       :asking(call) => <Asking question={call.question}/>
       :marked(report) => <Outcome report={report}/>
     }
-    if drill.call_on_show is some(call) { <Chart call={call} is_open={drill.stage is :asking(_)}/> }
+    if drill.call_on_show is some(call) { <Chart call={call} report={drill.report_on_show}/> }
     <div class="notes">
-      if drill.stage is :marked(report) and report.verdict is :missed(miss) {
+      if drill.report_on_show is some(report) and report.verdict is :missed(miss) {
         <Inquiry question={report.call.question} miss={miss}/>
       }
     </div>

@@ -20,11 +20,8 @@ pub var unclear: Unclear? = none
 
 pub live stage = stage_of(@run)
 
-pub live call_on_show: Call? = match @stage {
-  :briefing => none
-  :asking(call) => call
-  :marked(report) => report.call
-}
+pub live report_on_show: Report? = if @stage is :marked(report) { report } else { none }
+pub live call_on_show: Call? = if @stage is :asking(call) { call } else { @report_on_show?.call }
 
 fn stage_of(callout: CallOut?) -> Stage {
   current = callout else return :briefing
@@ -89,7 +86,13 @@ fn close_call(answer: Answer?) {
     report = callout.answer(answer, @board) else return
     @board.record(report.call, report.verdict)
     settle()
+    show_trail(report)
   }
+}
+
+fn show_trail(report: Report) {
+  question = report.call.question
+  viewport.take_in(report.verdict.places(question), report.call.sheet, question.precision)
 }
 
 // "Next call" appears where "Send" was. It's deaf for a moment, so that a double click, or a press

@@ -21,7 +21,7 @@ pub fn what_happened(leg: Leg, task: Task) -> Text {
 pub table advice(slip: Slip) -> Str {
   :swapped_halves => "East comes first: along the corridor, then up the stairs."
   :wrong_corner   => "The figures name the south-west corner, so the square lies north and east of them."
-  :rounded_up     => "Stop at the last line that you've passed, however near the next one is."
+  :rounded_up     => "Stop at the last line you passed, however near the next is."
   :dropped_zeros  => "A zero holds the other figures in their places, so keep every one."
 }
 

@@ -37,6 +37,8 @@
 .tarn { fill: #bfe2f3; stroke: var(--water); stroke-width: 1 }
 .neatline { fill: none; stroke: var(--ink); stroke-width: 1.5 }
 .distant :is(.contour, .beck) { display: none }
+.far-country path { stroke: #b4713a; stroke-width: 0.5; stroke-opacity: 0.3 }
+.far-country { opacity: 0.55 }
 
 .mesh { fill: none; stroke: var(--grid); stroke-width: 1.3 }
 .mesh.every-10000 { stroke-width: 1.6 }

@@ -33,3 +33,46 @@
 }
 
 @keyframes ripple { from { scale: 0.3; opacity: 1 } to { scale: 1.2; opacity: 0 } }
+
+.square.is-right { fill: #12a35a; stroke: #0b7a42 }
+.square.is-wrong { fill: #e0203c; stroke: #c8102e }
+.square.is-between { fill: #f5b400; stroke: #b07d00; stroke-dasharray: 5 4 }
+
+.bearing { stroke: #0b7a42; stroke-width: 3; stroke-opacity: 0.75 }
+
+.corner i {
+  width: 11px;
+  height: 11px;
+  translate: -50% -50%;
+  border: 2px solid #fff;
+  border-radius: 50%;
+  background: #0b7a42;
+}
+
+.casing { stroke: #fff; stroke-width: 6; stroke-linecap: round; stroke-opacity: 0.85 }
+.way-back { stroke: #26221c; stroke-width: 2.5; stroke-dasharray: 8 6 }
+
+.tag, .leg-label {
+  padding: 0.2em 0.55em;
+  border-radius: 5px;
+  color: #fff;
+  font-size: clamp(0.7rem, 2.1cqw, 0.95rem);
+  line-height: 1.3;
+  box-shadow: 0 1px 4px rgb(0 0 0 / 0.35);
+}
+
+.tag { top: 16px }
+.tag.above { top: auto; bottom: 16px }
+.tag.above.for-team { bottom: 42px }
+.tag b { font-family: var(--font-figures) }
+.tag.for-team { background: #c8102e }
+.tag.for-casualty { background: #0b7a42 }
+.leg-label { translate: -50% -50%; background: #26221c; text-align: center }
+.leg-label b { display: block; color: #ffb27a }
+
+/* The dashes run from the team back to the casualty. */
+@media (prefers-reduced-motion: no-preference) {
+  .way-back { animation: walk-back 0.7s linear 12 }
+}
+
+@keyframes walk-back { to { stroke-dashoffset: -14 } }

@@ -3,17 +3,17 @@
 .notes :is(ul, ol) { margin: 0; padding: 0; list-style: none }
 .notes li { margin: 0 }
 
-.tests { display: flex; flex-wrap: wrap; gap: 0.3rem }
+.tests { display: grid; grid-template-columns: repeat(auto-fit, minmax(11rem, 1fr)); gap: 0.3rem }
 
 .tests li {
   display: flex;
   align-items: center;
   gap: 0.25rem;
-  padding: 0.15rem 0.45rem;
+  padding: 0.1rem 0.6rem;
   border: 1px solid var(--line);
-  border-radius: 1rem;
+  border-radius: 6px;
   color: var(--quiet);
-  font-size: 0.76rem;
+  font-size: 0.82rem;
 }
 
 .tests .is-made { border-color: var(--missed); color: var(--missed); font-weight: 700 }

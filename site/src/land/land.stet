@@ -1,12 +1,13 @@
 // Invents the hills on a sheet. What comes out is ready to draw: SVG paths, and labels.
 import extra/perlin { Noise }
+import ../rules/grid { ground_size }
 import ../rules/sheet { sheet_size }
 import ./contours { line_path, outline }
 import ./field { Field, Lattice, Node, Spot }
 import ./names { Kind, Namer }
 import ./water { Drainage, drain }
 
-pub const contour_interval = 25
+const contour_interval = 25
 
 const lattice = Lattice.covering(sheet_size, 50)
 
@@ -38,6 +39,18 @@ pub fn invent(seed: u32, dry_spot: Spot) -> Land {
     if is_dry and is_mostly_land { return survey(rough, drainage, attempt) }
     attempt += 1
   }
+}
+
+// The rough shape of all the ground, for when a slip sends the team right off the sheet.
+pub fn far_country() -> List<Contour> {
+  coarse = Lattice.covering(ground_size, 1250)
+  ranges = Noise { grid_spacing: 42_000.0, seed: 3, octaves: 5 }
+  heights = coarse.fill(node => {
+    Spot { x, y } = coarse.spot_of(node)
+    430.0 + 520.0 * ranges.sample(x, y)
+  })
+
+  contours_of(heights, 100)
 }
 
 // Broad swells, with dales cut through them. The tussocks are too small to see, but they nudge
@@ -87,7 +100,7 @@ fn meander(spot: Spot) -> Spot {
   }
 }
 
-pub fn contours_of(heights: Field, interval: Int) -> List<Contour> {
+fn contours_of(heights: Field, interval: Int) -> List<Contour> {
   lowest = (heights.values.min() else 0.0).to_int_clamped(0, 10_000) / interval
   highest = (heights.values.max() else 0.0).to_int_clamped(0, 10_000) / interval
   List.filled_by(highest - lowest + 1, i => {

@@ -47,6 +47,21 @@ pub fn Camera.centred_on(point: Point, span: F64) -> Camera {
   Camera { east: F64(point.east), north: F64(point.north), span }
 }
 
+// A view of all these points, with room round them for their labels.
+pub fn Camera.framing(points: [Point], least_span: F64) -> Camera {
+  require not points.is_empty()
+
+  (west, east) = extent(points.map(point => F64(point.east)))
+  (south, north) = extent(points.map(point => F64(point.north)))
+  span = max(max(east - west, north - south) * 1.7, least_span)
+  Camera { east: (west + east) / 2.0, north: (south + north) / 2.0, span }
+}
+
+fn extent(values: [F64]) -> (F64, F64) {
+  sorted = values.sorted()
+  (sorted[0], sorted[sorted.size - 1])
+}
+
 // What's drawn at `x` and `y` stays there.
 pub fn Camera.zoomed_at(self, x: F64, y: F64, span: F64) -> Camera {
   shrinkage = (@span - span) / frame

@@ -30,3 +30,8 @@ test "a flight keeps its destination in sight" {
   close = Camera.centred_on(corner, 320.0)
   expect whole_sheet.toward(close, F64(each(0..=10)) / 10.0).shows(corner)
 }
+
+test "a framing shows every point" (first: Point, others: List<Point>) {
+  points = [first] + others
+  expect points.all(point => Camera.framing(points, 200.0).shows(point))
+}

@@ -13,7 +13,7 @@ pub fn meshes(camera: Camera) -> List<Mesh> {
   for spacing in [10, 50, 100, 500, 1000, 10_000] {
     // Every fifth line is there to help with counting, so it comes and goes with the finer ones.
     finest = if spacing is 50 | 500 { spacing / 5 } else { spacing }
-    opacity = ((45.0 - camera.span / F64(finest)) / 10.0).clamp(0.0, 1.0)
+    opacity = opacity_of(finest, camera.span)
     if opacity > 0.0 {
       found.push(Mesh { spacing, path: mesh_path(camera, spacing), opacity })
     }
@@ -22,18 +22,33 @@ pub fn meshes(camera: Camera) -> List<Mesh> {
   found
 }
 
+// The spacing of the finest lines that can be made out.
+pub fn finest_spacing(span: F64) -> Int {
+  [10, 100, 1000].first_where(spacing => opacity_of(spacing, span) >= 0.5) else 10_000
+}
+
+// Lines are clear while 35 of them cross the frame, and gone once it would take 45.
+fn opacity_of(spacing: Int, span: F64) -> F64 {
+  ((45.0 - span / F64(spacing)) / 10.0).clamp(0.0, 1.0)
+}
+
 fn mesh_path(camera: Camera, spacing: Int) -> Text {
+  // The lines stop where the ground does.
+  (left, right) = (in_frame(camera.x_of(0.0)), in_frame(camera.x_of(F64(ground_size))))
+  (top, bottom) = (in_frame(camera.y_of(F64(ground_size))), in_frame(camera.y_of(0.0)))
   var path = ""
   for east in lines_from(camera.west(), camera.span, spacing) {
-    path.add("M{camera.x_of(F64(east)).to_fixed(1)} 0V{frame}")
+    path.add("M{camera.x_of(F64(east)).to_fixed(1)} {top}V{bottom}")
   }
 
   for north in lines_from(camera.south(), camera.span, spacing) {
-    path.add("M0 {camera.y_of(F64(north)).to_fixed(1)}H{frame}")
+    path.add("M{left} {camera.y_of(F64(north)).to_fixed(1)}H{right}")
   }
 
   path
 }
+
+fn in_frame(position: F64) -> F64 { position.clamp(0.0, frame).round() }
 
 // The numbers for a margin that begins `start` metres along the ground.
 pub fn numerals(start: F64, span: F64) -> List<Numeral> {

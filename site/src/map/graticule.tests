@@ -17,6 +17,7 @@ test "there are always two numbered lines in sight" (start: u16, span: u16) {
 test "finer lines appear as the camera closes in" {
   (span, finest) = each((100_000.0, 10_000), (5000.0, 1000), (2000.0, 100), (300.0, 10))
   expect meshes(Camera { east: 50_000.0, north: 50_000.0, span })[0].spacing == finest
+  expect finest_spacing(span) == finest
 }
 
 test "a line is drawn where its distance is" {

@@ -9,7 +9,7 @@ import ../rules/sheet { Sheet }
 import ./camera { Camera, frame }
 import ./graticule
 import ./placed { Placed }
-import ./terrain { Terrain }
+import ./terrain { FarCountry, Terrain }
 import ./viewport
 
 // `subject` is the pin or the casualty, on which the buttons zoom. While `pin_precision` is given,
@@ -24,7 +24,6 @@ pub view MapFrame(
   children: view(),
 ) {
   var pointers = gestures.Pointers.new()
-  live meshes = graticule.meshes(viewport.view)
 
   fn tap(event: PointerEvent) {
     precision = pin_precision else return
@@ -76,8 +75,9 @@ pub view MapFrame(
         on.wheel.prevent={viewport.follow(gestures.wheel(event, always_zooms: true), event.width)}
         on.keydown={press_key(event)}
       >
+        if viewport.can_leave_sheet { <FarCountry camera={viewport.view}/> }
         <Terrain land={land} sheet={sheet} camera={viewport.view}/>
-        for mesh in @meshes {
+        for mesh in graticule.meshes(viewport.view) {
           <path class="mesh every-{mesh.spacing}" d={mesh.path} opacity={mesh.opacity}/>
         }
       </svg>
@@ -90,7 +90,9 @@ pub view MapFrame(
     <Northings camera={viewport.view} class="east" aria-hidden="true"/>
     <div class="legend">
       <span><Icon name={icons.navigation_2}/>"North"</span>
-      <span>"Lines every {wording.round_distance(@meshes[0].spacing)}"</span>
+      <span>
+        "Lines every {wording.round_distance(graticule.finest_spacing(viewport.view.span))}"
+      </span>
       <Buttons
         can_zoom_in={viewport.can_zoom_in}
         can_zoom_out={viewport.can_zoom_out}

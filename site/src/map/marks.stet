@@ -40,3 +40,25 @@ pub view Square(reference: Reference, ...rect) {
     ...
   />
 }
+
+pub view Line(from: Point, to: Point, ...line) {
+  live start = viewport.view.position_of(from)
+  live end = viewport.view.position_of(to)
+
+  <line x1={@start.0} y1={@start.1} x2={@end.0} y2={@end.1} .../>
+}
+
+// A label for a point. Near the side of the frame it hangs inward, so that it isn't cut off.
+pub view Tag(point: Point, is_above: Bool, children: view(), ...span) {
+  live across = viewport.view.position_of(point).0 / frame
+  live height = viewport.view.position_of(point).1 / frame
+  live goes_above = if is_above { @height > 0.16 } else { @height > 0.88 }
+
+  if 0.0 <= @across <= 1.0 {
+    <Placed point={point}>
+      <span class="tag" class.above={@goes_above} style.translate="{-100.0 * @across}%" ...>
+        children()
+      </span>
+    </Placed>
+  }
+}

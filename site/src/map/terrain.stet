@@ -1,7 +1,7 @@
 // Draws the land. Its paths are in metres from the sheet's north-west corner.
 import ../land/field { Spot }
-import ../land/land { Land }
-import ../rules/grid { Point }
+import ../land/land { Land, far_country }
+import ../rules/grid { Point, ground_size }
 import ../rules/sheet { Sheet, sheet_size }
 import ./camera { Camera }
 
@@ -30,6 +30,18 @@ pub view Terrain(land: Land, sheet: Sheet, camera: Camera) {
     <clipPath id="sheet-edge"><rect width={sheet_size} height={sheet_size}/></clipPath>
     <g clip-path="url(#sheet-edge)"><Features land={land}/></g>
     <rect class="neatline" width={sheet_size} height={sheet_size}/>
+  </g>
+}
+
+pub view FarCountry(camera: Camera) {
+  live contours = far_country()
+  live top = camera.y_of(F64(ground_size))
+
+  <g class="far-country" transform="translate({camera.x_of(0.0)} {@top}) scale({camera.scale()})">
+    <clipPath id="ground-edge"><rect width={ground_size} height={ground_size}/></clipPath>
+    <g clip-path="url(#ground-edge)">
+      for contour in @contours { <path d={contour.path} fill={tint(contour.height)}/> }
+    </g>
   </g>
 }
 

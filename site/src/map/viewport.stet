@@ -3,9 +3,13 @@ import extra/gestures { Motion }
 import ../rules/grid { Point, Precision }
 import ../rules/sheet { Sheet }
 import ./camera { Camera, frame }
+import ./graticule
 
 const least_span = 200.0
-const flight_ms = 650.0
+const flight_ms = 800.0
+
+// All the ground, with room round it for a label at its very edge.
+const far_off = Camera { east: 50_000.0, north: 50_000.0, span: 116_000.0 }
 
 // The whole of the sheet that's on show.
 var home = Camera.over(Sheet { west: 0, south: 0 })
@@ -18,6 +22,7 @@ pub var view = @home
 // Where the camera will be once it stops. Buttons count from here, so quick presses add up.
 var destination = @home
 
+pub live can_leave_sheet = @limit != @home
 pub live can_zoom_in = @destination.span > least_span
 pub live can_zoom_out = @destination.span < @limit.span
 
@@ -33,6 +38,12 @@ pub fn unfold(sheet: Sheet) {
   @home = Camera.over(sheet)
   @limit = @home
   cut_to(@home)
+}
+
+// Shows these places together, and lets the camera leave the sheet if one of them is off it.
+pub fn take_in(points: [Point], sheet: Sheet, precision: Precision) {
+  @limit = if points.all(point => sheet.holds(point)) { @home } else { far_off }
+  fly_to(Camera.framing(points, max(5.0 * F64(precision.side()), least_span)))
 }
 
 // `motion` is in pixels, of a frame that's `width` across.
@@ -68,15 +79,7 @@ pub fn keep_in_sight(point: Point) {
 
 // How far an arrow key moves a pin: to the next of the finest lines that can be seen.
 pub fn stride(precision: Precision) -> Int {
-  finest = if @destination.span > 4000.0 {
-    1000
-  } else if @destination.span > 400.0 {
-    100
-  } else {
-    10
-  }
-
-  max(finest, precision.side())
+  max(graticule.finest_spacing(@destination.span), precision.side())
 }
 
 pub action fly_to(target: Camera) {

@@ -16,6 +16,13 @@ pub data Miss { made: Reference, team: Point, metres: Size, legs: List<Leg> }
 
 pub type Verdict = found | missed(Miss) | unanswered
 
+// The casualty's place, and then each place that the answer led the team to.
+pub fn Verdict.places(self, question: Question) -> List<Point> {
+  :missed(miss) = self else return [question.casualty]
+  [question.casualty]
+    + (if miss.legs.is_empty() { [miss.team] } else { miss.legs.map(leg => leg.to) })
+}
+
 pub fn mark(question: Question, answer: Answer?) -> Verdict {
   spec side = question.precision.side()
   spec east = question.casualty.east / side

@@ -5,12 +5,15 @@ import ../map/map { MapFrame }
 import ../map/marks { Casualty, Overlay, Pin, Square }
 import ../map/terrain
 import ../rules/call { Call }
+import ../rules/callout { Report }
 import ../rules/grid { Point, Precision, Reference }
 import ../rules/sheet { Sheet }
+import ./trail { Trail }
 
-pub view Chart(call: Call, is_open: Bool) {
+// `report` is none while the call is open.
+pub view Chart(call: Call, report: Report?) {
   live hills = hills_round(call.question.casualty, call.sheet)
-  live is_plotting = is_open and call.question.task == :plot
+  live is_plotting = report is none and call.question.task == :plot
   live precision = call.question.precision
 
   <MapFrame
@@ -21,8 +24,13 @@ pub view Chart(call: Call, is_open: Bool) {
     on.pin={drill.move_pin(value)}
     on.enter={drill.send()}
   >
-    if drill.pin is some(pin) { <ChosenSquare pin={pin} precision={@precision}/> }
-    if not @is_plotting { <Casualty point={call.question.casualty}/> }
+    if report is some(marked) {
+      <Trail question={call.question} answer={marked.answer} verdict={marked.verdict}/>
+    } else if not @is_plotting {
+      <Casualty point={call.question.casualty}/>
+    } else if drill.pin is some(pin) {
+      <ChosenSquare pin={pin} precision={@precision}/>
+    }
   </MapFrame>
 }
 

@@ -11,11 +11,11 @@ pub view Outcome(report: Report) {
     <p class="message">
       match report.verdict {
         :found => {
-          <Icon name={icons.circle_check}/> "The team walked straight to them."
+          <Icon name={icons.circle_check}/> "The team walked straight to the casualty."
         }
         :missed(miss) => {
           <Icon name={icons.footprints}/>
-          "The team went too far {wording.direction(@question.casualty, miss.team)}."
+          "The team searched to the {wording.direction(@question.casualty, miss.team)}, and found nobody."
         }
         :unanswered => {
           <Icon name={icons.moon}/> "The light went before the team could set off."
@@ -35,7 +35,7 @@ pub view Outcome(report: Report) {
       </button>
     </div>
     <p class="hint">
-      "They were at {@question.reference().text()}"
+      "The casualty was at {@question.reference().text()}"
       if report.verdict is :missed(miss) {
         ", {wording.walking_time(miss.metres)} away on foot."
       } else {

@@ -1,0 +1,78 @@
+// Draws an outcome on the map: the right square, and the way back to it from where the team went.
+import ../map/marks { Casualty, Line, Overlay, Pin, Square, Tag }
+import ../map/placed { Placed }
+import ../map/viewport
+import ../rules/grid { Point, Reference }
+import ../rules/marking { Answer, Leg, Miss, Verdict }
+import ../rules/question { Question }
+import ../wording
+
+pub view Trail(question: Question, answer: Answer?, verdict: Verdict) {
+  live right = question.reference()
+
+  <Overlay>
+    <Bearings reference={@right}/>
+    <Square reference={@right} class="is-right"/>
+    if verdict is :missed(miss) { <WayBack casualty={question.casualty} miss={miss}/> }
+  </Overlay>
+  <Placed point={@right.corner()} class="corner"><i></i></Placed>
+  <Casualty point={question.casualty}/>
+  if verdict is :missed(miss) {
+    is_team_above = miss.team.north > question.casualty.north
+    for leg in miss.legs key leg.slip { <LegLabel leg={leg}/> }
+    <Pin point={miss.team}/>
+    <Tag point={miss.team} is_above={is_team_above} class="for-team">
+      "Team " <b>{miss.made.text()}</b>
+    </Tag>
+    <CasualtyTag question={question} is_above={not is_team_above}/>
+  } else {
+    if answer is some(:pin(pin)) { <Pin point={pin}/> }
+    <CasualtyTag question={question} is_above={false}/>
+  }
+}
+
+view CasualtyTag(question: Question, is_above: Bool) {
+  <Tag point={question.casualty} is_above={is_above} class="for-casualty">
+    "Casualty " <b>{question.reference().text()}</b>
+  </Tag>
+}
+
+// The two lines that a reference names, followed in from the margins to the corner where they meet.
+pub view Bearings(reference: Reference) {
+  live corner = reference.corner()
+  live x = viewport.view.x_of(F64(@corner.east))
+  live y = viewport.view.y_of(F64(@corner.north))
+
+  if viewport.view.shows(reference.middle()) {
+    <line class="bearing" x1={@x} y1="1000" x2={@x} y2={@y}/>
+    <line class="bearing" x1="0" y1={@y} x2={@x} y2={@y}/>
+  }
+}
+
+view WayBack(casualty: Point, miss: Miss) {
+  for leg in miss.legs key leg.slip {
+    if leg.made != miss.made { <Square reference={leg.made} class="is-between"/> }
+    <Stretch from={leg.to} to={leg.from}/>
+  }
+  if miss.legs.is_empty() { <Stretch from={miss.team} to={casualty}/> }
+  <Square reference={miss.made} class="is-wrong"/>
+}
+
+view Stretch(from: Point, to: Point) {
+  <Line from={from} to={to} class="casing"/>
+  <Line from={from} to={to} class="way-back"/>
+}
+
+// A leg is labelled only while it's long enough on the screen to have room for that.
+view LegLabel(leg: Leg) {
+  live middle = Point {
+    east: (leg.from.east + leg.to.east) / 2,
+    north: (leg.from.north + leg.to.north) / 2,
+  }
+
+  if F64(leg.metres()) > viewport.view.span * 0.36 {
+    <Placed point={@middle}>
+      <span class="leg-label">{leg.slip.title} <b>{wording.distance(leg.metres())}</b></span>
+    </Placed>
+  }
+}
