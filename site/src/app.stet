@@ -3,6 +3,7 @@ import icons { Icon }
 import ./drill
 import ./rules/callout { CallOut }
 import ./screens/asking { Asking }
+import ./screens/board { ComingBack, RecallNote }
 import ./screens/chart { Chart }
 import ./screens/inquiry { Inquiry }
 import ./screens/verdict { Outcome, outcome_name }
@@ -25,6 +26,8 @@ view Page() {
       if drill.report_on_show is some(report) and report.verdict is :missed(miss) {
         <Inquiry question={report.call.question} miss={miss}/>
       }
+      if drill.stage is :marked(report) { <RecallNote report={report} board={drill.board}/> }
+      <ComingBack board={drill.board}/>
     </div>
   </main>
 }

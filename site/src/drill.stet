@@ -1,4 +1,5 @@
 // The state of the drill, and all that changes it.
+import storage
 import ./map/camera { Camera }
 import ./map/viewport
 import ./rules/call { Call }
@@ -11,7 +12,9 @@ import ./rules/typing { Unclear, read_figures }
 pub type Stage = briefing | asking(Call) | marked(Report)
 
 pub var run: CallOut? = none
-pub var board = Board()
+
+live saved_board = storage.slot("recalls", Board())
+pub live board = @saved_board.value
 
 // The answer to the open call, as far as it has got.
 pub var pin: Point? = none
@@ -84,7 +87,7 @@ fn open_call() {
 fn close_call(answer: Answer?) {
   if edit @run is some(callout) {
     report = callout.answer(answer, @board) else return
-    @board.record(report.call, report.verdict)
+    @saved_board.change(board => board.record(report.call, report.verdict))
     settle()
     show_trail(report)
   }

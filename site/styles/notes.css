@@ -27,3 +27,12 @@
 .cause h4 { margin: 0; font-size: 1rem }
 .cause h4 small { margin-left: 0.3em; color: var(--flare); font-size: 1em }
 .cause p { font-size: 0.92rem; line-height: 1.4 }
+
+.board ul { display: grid; gap: 0.6rem }
+.board ul:empty { display: none }
+.board li { display: grid; grid-template-columns: auto 1fr auto; align-items: baseline; gap: 0.2rem 0.5rem }
+.board small { color: var(--quiet) }
+.board i { grid-column: 1 / -1; height: 5px; border-radius: 3px; background: var(--flare); transition: width 0.4s }
+.astray { color: var(--flare); font-weight: 700 }
+
+.recall-note { padding: 0.5rem 0.8rem; border-radius: 8px; background: var(--panel) }

@@ -1,0 +1,79 @@
+import test_tabs { BrowserTab, css, open_blank_tab }
+import ../volunteer { answer, answer_rightly, asked_to_read, halves, outcome }
+
+with test_tabs
+
+fn entries(tab: BrowserTab) -> List<Text> { tab.texts(css(".board li")) }
+
+fn opened_with(recalls: Str) -> BrowserTab {
+  tab = open_blank_tab()
+  tab.store(:local, "recalls", "\{\"recalls\":[{recalls}]}")
+  tab.visit("/")
+  tab.set_frame_rate(5)
+  tab
+}
+
+test "a slip of some kilometres is back every third call, until it has been got right three times" {
+  set_time_limit(120s)
+  tab = asked_to_read()
+  (east, north) = halves(tab)
+  answer(tab, north, east)
+  distance = outcome(tab).replace(" astray", "")
+  expect 1.0 <= (distance.replace(" km", "").to_float() else 0.0) < 10.0
+  expect entries(tab) == ["Swapped halves {distance} 3 right answers to clear"]
+
+  var notes = List<Text>()
+  for _ in 3..=8 {
+    tab.click("Next call")
+    answer_rightly(tab)
+    notes.push(
+      tab.texts(css(".recall-note")).join("").replace("Swapped halves came back in that call. ", "")
+    )
+  }
+
+  expect notes == ["", "", "2 more to clear it.", "", "", "1 more to clear it."]
+  tab.reload()
+  expect entries(tab) == ["Swapped halves {distance} 1 right answer to clear"]
+}
+
+test "the slip that went furthest is listed first, and tested first" {
+  tab = opened_with(
+    `["rounded_up",{"task":"read","metres":80,"owed":1,"wait":0}],`
+      + `["dropped_zeros",{"task":"read","metres":61000,"owed":1,"wait":0}]`
+  )
+  expect entries(tab)
+    == ["Dropped zeros 61.0 km 1 right answer to clear", "Rounding up 80 m 1 right answer to clear"]
+
+  tab.click("Start a call-out")
+  answer_rightly(tab)
+  expect tab.texts(css(".recall-note"))
+    == ["Dropped zeros came back in that call. You've cleared it."]
+  expect entries(tab) == ["Rounding up 80 m 1 right answer to clear"]
+}
+
+test "dropping the zeros again puts the slip back to the start" {
+  tab = opened_with(`["dropped_zeros",{"task":"read","metres":99000,"owed":1,"wait":0}]`)
+  tab.click("Start a call-out")
+  (east, north) = halves(tab)
+  answer(tab, east.trim_prefix("0"), north.trim_prefix("0"))
+  expect tab.texts(css(".recall-note"))
+    == ["Dropped zeros came back in that call. It'll be back again."]
+  expect entries(tab) == ["Dropped zeros 99.0 km 4 right answers to clear"]
+}
+
+test "a slip that's made in one tab is kept when another tab answers" {
+  first = asked_to_read()
+  second = asked_to_read()
+  (east, north) = halves(first)
+  answer(first, north, east)
+  answer_rightly(second)
+  expect entries(first).size == 1 and entries(second) == entries(first)
+}
+
+test "a damaged save doesn't stop the drill" {
+  tab = opened_with(`["rounded_up",{"task":"read","metres":80,"owed":0,"wait":77}]`)
+  expect entries(tab).is_empty()
+  tab.click("Start a call-out")
+  answer_rightly(tab)
+  expect outcome(tab) == "Found"
+}
