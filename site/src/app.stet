@@ -4,6 +4,7 @@ import ./drill
 import ./rules/callout { CallOut }
 import ./screens/asking { Asking }
 import ./screens/board { ComingBack, RecallNote }
+import ./screens/briefing { Briefing }
 import ./screens/chart { Chart }
 import ./screens/inquiry { Inquiry }
 import ./screens/verdict { Outcome, outcome_name }
@@ -15,9 +16,7 @@ view Page() {
       if drill.run is some(run) { <Progress run={run}/> }
     </header>
     match drill.stage {
-      :briefing => <button class="primary" on.click={drill.start(:mixed)}>
-        "Start a call-out"
-      </button>
+      :briefing => <Briefing/>
       :asking(call) => <Asking question={call.question}/>
       :marked(report) => <Outcome report={report}/>
     }

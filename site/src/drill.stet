@@ -1,9 +1,11 @@
 // The state of the drill, and all that changes it.
 import storage
+import ./daylight
+import ./settings
 import ./map/camera { Camera }
 import ./map/viewport
 import ./rules/call { Call }
-import ./rules/callout { CallOut, Level, Report }
+import ./rules/callout { CallOut, Report }
 import ./rules/grid { Point }
 import ./rules/marking { Answer }
 import ./rules/recall { Board }
@@ -12,6 +14,7 @@ import ./rules/typing { Unclear, read_figures }
 pub type Stage = briefing | asking(Call) | marked(Report)
 
 pub var run: CallOut? = none
+pub var is_timed = false
 
 live saved_board = storage.slot("recalls", Board())
 pub live board = @saved_board.value
@@ -32,8 +35,19 @@ fn stage_of(callout: CallOut?) -> Stage {
   :marked(current.reports.last() else return :briefing)
 }
 
-pub fn start(level: Level) {
-  @run = CallOut(level, Random.bytes(8).load_le64(0))
+// An answer that hasn't been sent isn't marked, since half of one could look like a slip.
+task race_the_light {
+  run while @stage is :asking(_) and @is_timed
+  restart on @stage
+
+  :asking(call) = @stage else return
+  await daylight.run_out(call.question.precision)
+  close_call(none)
+}
+
+pub fn start() {
+  @is_timed = settings.is_timed
+  @run = CallOut(settings.level, Random.bytes(8).load_le64(0))
   open_call()
 }
 

@@ -76,3 +76,12 @@
 }
 
 @keyframes walk-back { to { stroke-dashoffset: -14 } }
+
+/* Night closes in from the edges, but never so far that the lines can't be read. */
+.dusk {
+  position: absolute;
+  inset: 0;
+  background: radial-gradient(rgb(40 30 90 / 0.22), rgb(14 16 56 / 0.55));
+  pointer-events: none;
+  transition: opacity 0.25s linear;
+}

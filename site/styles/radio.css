@@ -28,3 +28,17 @@
   .answer h2, .answer .figures { font-size: 1.6rem }
   .answer button { min-width: 7.5rem }
 }
+
+.daylight { display: flex; align-items: center; gap: 0.6rem; color: var(--quiet); font-variant-numeric: tabular-nums }
+.daylight span { min-width: 7.2rem; text-align: end }
+.daylight div { flex: 1; height: 6px; border-radius: 3px; background: var(--line) }
+.daylight i { display: block; height: 100%; border-radius: 3px; background: #ffd166; transition: width 0.25s linear }
+.daylight.is-failing { color: var(--missed) }
+.daylight.is-failing i { background: var(--missed) }
+
+.setup { display: flex; flex-wrap: wrap; align-items: center; gap: 0.6rem 0.75rem }
+.setup > span { color: var(--quiet) }
+.setup .segmented { flex: 1 1 75%; display: flex }
+.setup .segmented button { flex: 1 }
+.setup label { flex: 1; margin: 0; white-space: nowrap }
+.setup .primary { height: 2.6rem }

@@ -1,5 +1,6 @@
 // The call that's waiting for an answer.
 import icons { Icon }
+import ../daylight
 import ../drill
 import ../rules/question { Question }
 import ../wording
@@ -19,7 +20,15 @@ pub view Asking(question: Question) {
     } else {
       <p class="hint">"Name the {@side} square that the red cross is in."</p>
     }
+    if drill.is_timed { <Daylight/> }
   </form>
+}
+
+view Daylight() {
+  <div class="daylight" class.is-failing={daylight.seconds_left <= 10}>
+    <div><i style.width="{(daylight.share_left * 100.0).round_to(1)}%"></i></div>
+    <span role="timer">"{daylight.seconds_left} s of daylight"</span>
+  </div>
 }
 
 view Plotting(question: Question) {

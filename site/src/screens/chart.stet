@@ -1,4 +1,5 @@
 // The map, with whatever belongs on it at this stage of the drill.
+import ../daylight
 import ../drill
 import ../land/land
 import ../map/map { MapFrame }
@@ -24,6 +25,9 @@ pub view Chart(call: Call, report: Report?) {
     on.pin={drill.move_pin(value)}
     on.enter={drill.send()}
   >
+    if report is none and drill.is_timed {
+      <div class="dusk" style.opacity={max(1.0 - 2.0 * daylight.share_left, 0.0)}></div>
+    }
     if report is some(marked) {
       <Trail question={call.question} answer={marked.answer} verdict={marked.verdict}/>
     } else if not @is_plotting {

@@ -1,0 +1,69 @@
+import test_tabs { BrowserTab, css, open_tab, role, wait }
+import ./volunteer { answer_rightly, asked_to_read, called_out, halves, outcome }
+
+with test_tabs
+
+fn timer(tab: BrowserTab) -> Text { tab.texts(role(:timer)).join("") }
+
+test "a call that isn't sent in time is lost, and blames no slip" {
+  tab = asked_to_read()
+  (east, north) = halves(tab)
+  tab.type("Grid reference", "{north} {east}")
+  wait(28s)
+  expect timer(tab) == "1 s of daylight"
+  wait(1500ms)
+  expect outcome(tab) == "Too late" and tab.count(css(".board li")) == 0
+  expect tab.texts(css(".tag")) == ["Casualty {east} {north}"]
+}
+
+test "a press that comes just too late doesn't skip the outcome" {
+  tab = called_out()
+  wait(30100ms)
+  tab.press("enter")
+  expect outcome(tab) == "Too late"
+}
+
+test "each call has all of its time, and none is spent on reading an outcome" {
+  tab = called_out()
+  wait(20s)
+  answer_rightly(tab)
+  wait(5m)
+  expect outcome(tab) == "Found"
+  tab.click("Next call")
+  expect timer(tab) == "30 s of daylight"
+}
+
+test "the light holds while the page is hidden" {
+  tab = called_out()
+  wait(10100ms)
+  tab.hide()
+  wait(5m)
+  tab.show()
+  expect timer(tab) == "20 s of daylight"
+}
+
+test "standing down stops the clock" {
+  tab = called_out()
+  wait(20s)
+  tab.click("Stand down")
+  tab.click("Start a call-out")
+  wait(20100ms)
+  expect timer(tab) == "10 s of daylight"
+}
+
+test "the choices are kept, and finer references are given longer" {
+  tab = open_tab("/")
+  (level, digits, time) = each(("Six", 3, "45 s of daylight"), ("Eight", 4, "75 s of daylight"))
+  tab.click(level)
+  tab.reload()
+  tab.click("Start a call-out")
+  expect halves(tab).0.size == digits and timer(tab) == time
+}
+
+test "without the clock, a call waits" {
+  tab = open_tab("/")
+  tab.click("Against the clock")
+  tab.click("Start a call-out")
+  wait(5m)
+  expect timer(tab) == "" and tab.is_visible("Send the team")
+}

@@ -1,0 +1,34 @@
+// The choices for a call-out, and the button that starts one.
+import icons { Icon }
+import ../drill
+import ../rules/callout { Level }
+import ../settings
+
+const levels: List<(Level, Text)> = [
+  (:mixed, "Mixed"), (:only(:four), "Four"), (:only(:six), "Six"), (:only(:eight), "Eight"),
+]
+
+pub view Setup(label: Str) {
+  <div class="setup">
+    <span id="figures-label">"Figures"</span>
+    <div class="segmented" role="group" aria-labelledby="figures-label">
+      for (level, name) in levels key name {
+        <button aria-pressed={level == settings.level} on.click={settings.choose_level(level)}>
+          {name}
+        </button>
+      }
+    </div>
+    <label>
+      <input
+        type="checkbox"
+        role="switch"
+        checked={settings.is_timed}
+        on.change={settings.choose_timing(checked)}
+      />
+      "Against the clock"
+    </label>
+    <button class="primary" on.click={drill.start()}>
+      {label} <Icon name={icons.arrow_right}/>
+    </button>
+  </div>
+}
