@@ -6,6 +6,7 @@ import ./screens/asking { Asking }
 import ./screens/board { ComingBack, RecallNote }
 import ./screens/briefing { Briefing }
 import ./screens/chart { Chart }
+import ./screens/debrief { Log, Summary }
 import ./screens/inquiry { Inquiry }
 import ./screens/verdict { Outcome, outcome_name }
 
@@ -19,9 +20,13 @@ view Page() {
       :briefing => <Briefing/>
       :asking(call) => <Asking question={call.question}/>
       :marked(report) => <Outcome report={report}/>
+      :debrief(_, _) => if drill.run is some(run) { <Summary run={run}/> }
     }
     if drill.call_on_show is some(call) { <Chart call={call} report={drill.report_on_show}/> }
     <div class="notes">
+      if drill.stage is :debrief(position, _) and drill.run is some(run) {
+        <Log reports={run.reports} shown={position}/>
+      }
       if drill.report_on_show is some(report) and report.verdict is :missed(miss) {
         <Inquiry question={report.call.question} miss={miss}/>
       }

@@ -17,6 +17,8 @@ test "someone who goes by the margins finds all ten casualties" {
   }
 
   expect tab.count(css(".progress .is-found")) == 10
+  tab.click("Debrief")
+  expect outcome(tab) == "10 of 10 found"
 }
 
 test "nothing is sent without a pin" {

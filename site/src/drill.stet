@@ -11,7 +11,7 @@ import ./rules/marking { Answer }
 import ./rules/recall { Board }
 import ./rules/typing { Unclear, read_figures }
 
-pub type Stage = briefing | asking(Call) | marked(Report)
+pub type Stage = briefing | asking(Call) | marked(Report) | debrief(position: Size, report: Report)
 
 pub var run: CallOut? = none
 pub var is_timed = false
@@ -24,14 +24,22 @@ pub var pin: Point? = none
 pub var typed = ""
 pub var unclear: Unclear? = none
 
-pub live stage = stage_of(@run)
+// The position of the report that's on the map, once the debrief has begun.
+var reviewed: Size? = none
 
-pub live report_on_show: Report? = if @stage is :marked(report) { report } else { none }
+pub live stage = stage_of(@run, @reviewed)
+
+pub live report_on_show: Report? = match @stage {
+  :marked(report) | :debrief(_, report) => report
+  else => none
+}
+
 pub live call_on_show: Call? = if @stage is :asking(call) { call } else { @report_on_show?.call }
 
-fn stage_of(callout: CallOut?) -> Stage {
+fn stage_of(callout: CallOut?, position: Size?) -> Stage {
   current = callout else return :briefing
   if current.open is some(call) { return :asking(call) }
+  if position is some(at) { return :debrief(at, current.reports[at]) }
   :marked(current.reports.last() else return :briefing)
 }
 
@@ -46,7 +54,7 @@ task race_the_light {
 }
 
 pub fn start() {
-  @is_timed = settings.is_timed
+  (@is_timed, @reviewed) = (settings.is_timed, none)
   @run = CallOut(settings.level, Random.bytes(8).load_le64(0))
   open_call()
 }
@@ -75,7 +83,17 @@ pub fn send() {
 
 pub fn go_on() {
   if settle.running { return }
-  if @run?.is_over() == true { leave() } else { open_call() }
+  callout = @run else return
+  if not callout.is_over() { return open_call() }
+  furthest = callout.reports.map(report => report.metres_astray()).max()
+  review(callout.reports.find_where(report => report.metres_astray() == furthest) else 0)
+}
+
+pub fn review(position: Size) {
+  report = @run?.reports.get(position) else return
+  @reviewed = position
+  viewport.unfold(report.call.sheet)
+  show_trail(report)
 }
 
 fn answer_so_far(call: Call) -> Answer {

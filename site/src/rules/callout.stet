@@ -69,6 +69,13 @@ pub fn CallOut.found(self) -> Size { @reports.count(report => report.verdict is 
 
 pub fn CallOut.metres_astray(self) -> Int { @reports.sum(report => report.metres_astray()) }
 
+// The slip that's answerable for the most metres, if any was made.
+pub fn CallOut.costliest_slip(self) -> Slip? {
+  legs = @reports.flat_map(report => if report.verdict is :missed(miss) { miss.legs } else { [] })
+  made = Slip.all.filter(slip => legs.any(leg => leg.slip == slip))
+  made.max_by(slip => legs.filter(leg => leg.slip == slip).sum(leg => leg.metres()))
+}
+
 pub fn Report.metres_astray(self) -> Size {
   if @verdict is :missed(miss) { miss.metres } else { 0 }
 }

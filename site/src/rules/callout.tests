@@ -30,6 +30,7 @@ test "a clean call-out tries every slip, both tasks and each precision" (seed: u
   var board = Board()
   callout = play(:mixed, seed, [], edit board)
   expect callout.found() == 10 and callout.metres_astray() == 0 and board.recalls.size == 0
+  expect callout.costliest_slip() is none
   expect callout.reports.map(report => report.call.question.precision.digits)
     == [2, 2, 3, 3, 3, 3, 3, 3, 4, 4]
   expect Slip.all.all(slip => callout.reports.count(report => report.call.trap == slip) >= 2)
@@ -47,6 +48,7 @@ test "a chosen precision is the only one asked for" (seed: u64, precision: Preci
 test "a slip that costs kilometres comes back more than one that costs metres" (seed: u64) {
   var board = Board()
   callout = play(:only(:eight), seed, [Slip.dropped_zeros, Slip.rounded_up], edit board)
+  expect callout.costliest_slip() == Slip.dropped_zeros
   zeros = board.recalls.get(:dropped_zeros) else panic("the slip should be on the board")
   expect board.recalls.get(:rounded_up)?.owed == 1 and zeros.owed > 1
   expect callout.reports.count(report => report.is_recall and report.call.trap == :rounded_up) <= 1
