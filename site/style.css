@@ -3,6 +3,7 @@
 @import "./styles/marks.css";
 @import "./styles/radio.css";
 @import "./styles/notes.css";
+@import "./styles/lesson.css";
 
 @palette { color: #ff7a1a; gray: cool }
 
@@ -14,11 +15,13 @@
   --flare: #ff8a3d;
   --found: #5fd694;
   --missed: #ff7d7d;
+  --background: var(--night);
+  --border: var(--line);
+  --muted: #23323e;
   --font-figures: ui-monospace, "SF Mono", Menlo, Consolas, "Liberation Mono", monospace;
   --font-size: 15px;
 }
 
-html, body { background: var(--night) }
 .drill :is(p, h1, h2, h3) { margin: 0 }
 
 /* The map is as large as the window's height allows, and stays put while the rest scrolls. */
@@ -32,7 +35,6 @@ html, body { background: var(--night) }
   gap: 0.9rem 1.5rem;
   padding: 1rem;
   min-height: 100dvh;
-  background: var(--night);
 }
 
 .drill > header { grid-area: header; display: grid; gap: 0.4rem }

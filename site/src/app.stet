@@ -8,6 +8,7 @@ import ./screens/briefing { Briefing }
 import ./screens/chart { Chart }
 import ./screens/debrief { Log, Summary }
 import ./screens/inquiry { Inquiry }
+import ./screens/lesson { Lesson, LessonChart }
 import ./screens/verdict { Outcome, outcome_name }
 
 view Page() {
@@ -22,8 +23,13 @@ view Page() {
       :marked(report) => <Outcome report={report}/>
       :debrief(_, _) => if drill.run is some(run) { <Summary run={run}/> }
     }
-    if drill.call_on_show is some(call) { <Chart call={call} report={drill.report_on_show}/> }
+    if drill.call_on_show is some(call) {
+      <Chart call={call} report={drill.report_on_show}/>
+    } else {
+      <LessonChart/>
+    }
     <div class="notes">
+      if drill.stage is :briefing { <Lesson/> }
       if drill.stage is :debrief(position, _) and drill.run is some(run) {
         <Log reports={run.reports} shown={position}/>
       }

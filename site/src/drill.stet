@@ -2,7 +2,6 @@
 import storage
 import ./daylight
 import ./settings
-import ./map/camera { Camera }
 import ./map/viewport
 import ./rules/call { Call }
 import ./rules/callout { CallOut, Report }
@@ -110,9 +109,7 @@ fn open_call() {
   viewport.unfold(call.sheet)
   match call.question.task {
     :plot => Window.focus("map")
-    :read => viewport.fly_to(
-      Camera.centred_on(call.question.casualty, viewport.working_span(call.question.precision))
-    )
+    :read => viewport.work_on(call.question.casualty, call.question.precision)
   }
 }
 

@@ -38,7 +38,7 @@
 .recall-note { padding: 0.5rem 0.8rem; border-radius: 8px; background: var(--panel) }
 
 .notes h3 small { margin-left: 0.5em; font-size: 1em; font-weight: 400; letter-spacing: 0; text-transform: none }
-.log { min-width: 0; --background: var(--night); --card: var(--night); --border: var(--line) }
+.log { min-width: 0 }
 .log :is(td, th) { height: auto; padding: 0.22rem 0.5rem }
 .log .row-link { color: inherit; font-family: var(--font-figures); text-decoration: none; white-space: nowrap }
 .log td:last-child { white-space: nowrap }

@@ -40,5 +40,5 @@
 .setup > span { color: var(--quiet) }
 .setup .segmented { flex: 1 1 75%; display: flex }
 .setup .segmented button { flex: 1 }
-.setup label { flex: 1; margin: 0; white-space: nowrap }
+.setup label { flex: 1 0 auto; margin: 0; white-space: nowrap }
 .setup .primary { height: 2.6rem }

@@ -30,8 +30,8 @@ pub view MapFrame(
     units = frame / event.width
     (east, north) = viewport.view.ground_at(event.x * units, event.y * units)
     pin = sheet.nearest(east, north)
-    on.pin(pin)
     viewport.close_in(pin, precision)
+    on.pin(pin)
   }
 
   fn press_key(event: KeyEvent) {
@@ -50,8 +50,8 @@ pub view MapFrame(
       )
     } else if pin_precision is some(precision) {
       pin = stepped(subject, sheet, precision, motion)
-      on.pin(pin)
       viewport.keep_in_sight(pin)
+      on.pin(pin)
     } else {
       viewport.follow(motion, frame)
     }
@@ -75,7 +75,7 @@ pub view MapFrame(
         on.wheel.prevent={viewport.follow(gestures.wheel(event, always_zooms: true), event.width)}
         on.keydown={press_key(event)}
       >
-        if viewport.can_leave_sheet { <FarCountry camera={viewport.view}/> }
+        if viewport.sees_beyond_sheet { <FarCountry camera={viewport.view}/> }
         <Terrain land={land} sheet={sheet} camera={viewport.view}/>
         for mesh in graticule.meshes(viewport.view) {
           <path class="mesh every-{mesh.spacing}" d={mesh.path} opacity={mesh.opacity}/>

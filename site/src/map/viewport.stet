@@ -22,12 +22,12 @@ pub var view = @home
 // Where the camera will be once it stops. Buttons count from here, so quick presses add up.
 var destination = @home
 
-pub live can_leave_sheet = @limit != @home
+pub live sees_beyond_sheet = @limit != @home or @view.span > @home.span
 pub live can_zoom_in = @destination.span > least_span
 pub live can_zoom_out = @destination.span < @limit.span
 
 // From this far off, squares of this precision are large enough to count and to tap.
-pub table working_span(precision: Precision) -> F64 {
+table working_span(precision: Precision) -> F64 {
   :four  => 5000.0
   :six   => 2000.0
   :eight => 320.0
@@ -38,6 +38,12 @@ pub fn unfold(sheet: Sheet) {
   @home = Camera.over(sheet)
   @limit = @home
   cut_to(@home)
+}
+
+// Brings a place on the sheet to the middle, near enough to count squares of this precision.
+pub fn work_on(point: Point, precision: Precision) {
+  @limit = @home
+  fly_to(Camera.centred_on(point, working_span(precision)))
 }
 
 // Shows these places together, and lets the camera leave the sheet if one of them is off it.
@@ -82,7 +88,7 @@ pub fn stride(precision: Precision) -> Int {
   max(graticule.finest_spacing(@destination.span), precision.side())
 }
 
-pub action fly_to(target: Camera) {
+action fly_to(target: Camera) {
   restart if running
 
   @destination = target.within(@limit)

@@ -15,30 +15,34 @@ pub view Inquiry(question: Question, miss: Miss) {
         <SlipTest slip={slip} is_made={miss.legs.any(leg => leg.slip == slip)}/>
       }
     </ul>
-    <ol class="trail">
-      <Stop reference={miss.made} class="is-missed">
-        if question.task == :plot { "Your pin's square" } else { "What you sent" }
-      </Stop>
-      for leg in miss.legs.reversed() key leg.slip {
-        <li class="cause">
-          <h4>{leg.slip.title} <small>" {wording.distance(leg.metres())}"</small></h4>
-          <p>{explaining.what_happened(leg, question.task)}</p>
-          <p class="hint">{explaining.advice(leg.slip)}</p>
-        </li>
-        if leg.meant != question.reference() {
-          <Stop reference={leg.meant} class="is-halfway">"With that undone"</Stop>
-        }
-      }
-      if miss.legs.is_empty() {
-        <li class="cause">
-          <h4>"None of the four slips leads there"</h4>
-          <p>{explaining.miscount(question.reference(), miss.made)}</p>
-          <p class="hint">"Find the numbered line first, and count on from it."</p>
-        </li>
-      }
-      <Stop reference={question.reference()} class="is-found">"The casualty"</Stop>
-    </ol>
+    <WorkingBack question={question} miss={miss}/>
   </section>
+}
+
+pub view WorkingBack(question: Question, miss: Miss) {
+  <ol class="trail">
+    <Stop reference={miss.made} class="is-missed">
+      if question.task == :plot { "Your pin's square" } else { "What you sent" }
+    </Stop>
+    for leg in miss.legs.reversed() key leg.slip {
+      <li class="cause">
+        <h4>{leg.slip.title} <small>" {wording.distance(leg.metres())}"</small></h4>
+        <p>{explaining.what_happened(leg, question.task)}</p>
+        <p class="hint">{explaining.advice(leg.slip)}</p>
+      </li>
+      if leg.meant != question.reference() {
+        <Stop reference={leg.meant} class="is-halfway">"With that undone"</Stop>
+      }
+    }
+    if miss.legs.is_empty() {
+      <li class="cause">
+        <h4>"None of the four slips leads there"</h4>
+        <p>{explaining.miscount(question.reference(), miss.made)}</p>
+        <p class="hint">"Find the numbered line first, and count on from it."</p>
+      </li>
+    }
+    <Stop reference={question.reference()} class="is-found">"The casualty"</Stop>
+  </ol>
 }
 
 view SlipTest(slip: Slip, is_made: Bool) {

@@ -1,0 +1,146 @@
+// A map to try references out on before the drill, with a worked example of each slip.
+import ../land/land
+import ../map/camera { frame }
+import ../map/map { MapFrame }
+import ../map/marks { Overlay, Pin, Square }
+import ../map/placed { Placed }
+import ../map/terrain
+import ../map/viewport
+import ../rules/grid { Half, Point, Precision, Reference }
+import ../rules/marking { Verdict, mark }
+import ../rules/question { Question }
+import ../rules/sheet { Sheet }
+import ../rules/slips { Slip }
+import ../wording
+import ./inquiry { WorkingBack }
+import ./trail { Trail }
+
+const lesson_sheet = Sheet { west: 2, south: 3 }
+
+const example = Question {
+  task: :read,
+  precision: :six,
+  casualty: Point { east: 4470, north: 6230 },
+}
+
+// What each slip makes of the example, whose right reference is 044 062.
+table slipped(slip: Slip) -> Reference {
+  :swapped_halves => figures(62, 44, 3)
+  :wrong_corner   => figures(45, 63, 3)
+  :rounded_up     => figures(45, 62, 3)
+  :dropped_zeros  => figures(44, 62, 2)
+}
+
+fn figures(east: Size, north: Size, digits: grid.Digits) -> Reference {
+  Reference { east: Half { number: east, digits }, north: Half { number: north, digits } }
+}
+
+var pin = example.casualty
+var precision = Precision.four
+var shown_slip: Slip? = none
+
+live verdict: Verdict? = @shown_slip.map(slip => mark(example, :figures(slipped(slip))))
+
+fn show_square(chosen: Precision) {
+  (@precision, @shown_slip) = (chosen, none)
+  viewport.work_on(@pin, chosen)
+}
+
+fn show_slip(slip: Slip) {
+  if @shown_slip == slip { return show_square(@precision) }
+  @shown_slip = slip
+  Window.scroll_into_view("map")
+  viewport.take_in(@verdict?.places(example) else return, lesson_sheet, example.precision)
+}
+
+fn move_pin(point: Point) {
+  @pin = point
+  if @shown_slip is not none { show_square(@precision) }
+}
+
+fn start_over() {
+  (@precision, @shown_slip) = (:four, none)
+  viewport.unfold(lesson_sheet)
+}
+
+pub view LessonChart() {
+  live hills = land.invent(1, terrain.spot_of(example.casualty, lesson_sheet))
+  task unfold { start_over() }
+
+  <MapFrame
+    land={@hills}
+    sheet={lesson_sheet}
+    subject={if @verdict is none { @pin } else { example.casualty }}
+    pin_precision={@precision}
+    on.pin={move_pin(value)}
+    on.enter={}
+  >
+    if @verdict is some(verdict) {
+      <Trail question={example} answer={none} verdict={verdict}/>
+    } else {
+      <Route reference={Reference.to(@pin, @precision)}/>
+      <Pin point={@pin}/>
+    }
+  </MapFrame>
+}
+
+// The way to a square's corner: east along the bottom of the map, and then north.
+view Route(reference: Reference) {
+  live x = viewport.view.x_of(F64(reference.corner().east))
+  live y = viewport.view.y_of(F64(reference.corner().north))
+  live floor = max(frame - 14.0, @y)
+
+  <Overlay>
+    <Square reference={reference} class="is-right"/>
+    <path class="casing" d="M0 {@floor}H{@x}V{@y}"/>
+    <path class="route eastward" d="M0 {@floor}H{@x}"/>
+    <path class="route northward" d="M{@x} {@floor}V{@y}"/>
+  </Overlay>
+  <Placed point={reference.corner()} class="corner"><i></i></Placed>
+  if viewport.view.shows(reference.middle()) {
+    <div
+      class="route-labels"
+      class.flipped={@x > frame * 0.7}
+      style.left="{@x / 10.0}%"
+      style.top="{min(@y + 20.0, 860.0) / 10.0}%"
+    >
+      <span class="tag northward">"then north to " <b>{reference.north.text()}</b></span>
+      <span class="tag eastward">"East to " <b>{reference.east.text()}</b></span>
+    </div>
+  }
+}
+
+pub view Lesson() {
+  <section aria-label="How a reference works">
+    <h3>"How a reference works" <small>" Tap the map to try one."</small></h3>
+    <div class="choices readings">
+      for choice in Precision.all {
+        reference = Reference.to(@pin, choice)
+        <button
+          aria-pressed={@shown_slip is none and choice == @precision}
+          on.click={show_square(choice)}
+        >
+          <b>
+            <span class="eastward">{reference.east.text()}</span>
+            " "
+            <span class="northward">{reference.north.text()}</span>
+          </b>
+          <small>"{wording.round_distance(choice.side())} square"</small>
+        </button>
+      }
+    </div>
+    <p class="hint">
+      "Go " <b class="eastward">"east"</b> " first, then " <b class="northward">"north"</b>
+      ". The figures name a point, and stand for the whole square to the north and east of it. Keep the zeros."
+    </p>
+  </section>
+  <section aria-label="The four slips">
+    <h3>"The four slips" <small>" See where each sends the team."</small></h3>
+    <div class="choices slips">
+      for slip in Slip.all {
+        <button aria-pressed={slip == @shown_slip} on.click={show_slip(slip)}>{slip.title}</button>
+      }
+    </div>
+  </section>
+  if @verdict is some(:missed(miss)) { <WorkingBack question={example} miss={miss}/> }
+}

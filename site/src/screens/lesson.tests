@@ -1,0 +1,70 @@
+import test_tabs { BrowserTab, css, open_tab, wait }
+import ../volunteer { tap }
+
+with test_tabs
+
+fn opened() -> BrowserTab {
+  tab = open_tab("/")
+  tab.set_frame_rate(5)
+  tab
+}
+
+fn readings(tab: BrowserTab) -> List<Text> { tab.texts(css(".readings b")) }
+
+test "a tap gives that place's reference at each precision" {
+  tab = opened()
+  expect tab.texts(css(".margin.south span")) == ["02", "03", "04", "05", "06", "07"]
+  expect readings(tab) == ["04 06", "044 062", "0447 0623"]
+
+  // This is 1.17 km east of line 02, and 0.85 km north of line 03.
+  tap(tab, 235.0, 829.0)
+  expect readings(tab) == ["03 03", "031 038", "0317 0385"]
+}
+
+test "choosing a precision shows the way to that square" {
+  tab = opened()
+  expect tab.texts(css(".tag")) == ["then north to 06", "East to 04"]
+  tab.click(css(".readings button", showing: "10 m square"))
+  wait(1s)
+  expect tab.texts(css(".tag")) == ["then north to 0623", "East to 0447"]
+  expect tab.is_visible("Lines every 10 m")
+}
+
+test "each example is diagnosed as the slip on its button" {
+  tab = opened()
+  (slip, team, distance) = each(
+    ("Swapped halves", "062 044", "2.5 km"),
+    ("Wrong corner", "045 063", "144 m"),
+    ("Rounding up", "045 062", "82 m"),
+    ("Dropped zeros", "44 62", "69.1 km"),
+  )
+
+  tab.click(css(".slips button", text: slip))
+  wait(1s)
+  expect tab.texts(css(".cause h4")) == ["{slip} {distance}"]
+  expect tab.texts(css(".tag")) == ["Team {team}", "Casualty 044 062"]
+
+  tab.click(css(".slips button", text: slip))
+  wait(1s)
+  expect tab.count(css(".cause")) == 0 and tab.is_disabled("Zoom out")
+}
+
+test "a tap on the map puts an example away" {
+  tab = opened()
+  tab.click(css(".slips button", text: "Dropped zeros"))
+  wait(1s)
+  tap(tab, 900.0, 100.0)
+  expect tab.count(css(".cause")) == 0
+    and readings(tab)[0] == "06 07"
+    and tab.is_disabled("Zoom out")
+}
+
+test "the lesson's sheet is back after a call-out" {
+  tab = opened()
+  tab.click(css(".slips button", text: "Dropped zeros"))
+  tab.click("Start a call-out")
+  tab.click("Stand down")
+  wait(1s)
+  expect tab.texts(css(".margin.west span")) == ["03", "04", "05", "06", "07", "08"]
+  expect tab.count(css(".cause")) == 0
+}
