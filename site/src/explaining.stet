@@ -1,8 +1,13 @@
 // Says what a slip was, and how to avoid it.
 import ./rules/grid { Reference }
-import ./rules/marking { Leg }
+import ./rules/marking { Leg, Miss }
 import ./rules/question { Task }
 import ./rules/slips { Slip, squares_moved }
+
+pub fn cause(miss: Miss) -> Text {
+  if miss.legs.is_empty() { return "Miscounted" }
+  miss.legs.map(leg => leg.slip.title).join(", ")
+}
 
 pub fn what_happened(leg: Leg, task: Task) -> Text {
   halves = changed_halves(leg)

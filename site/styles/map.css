@@ -4,7 +4,7 @@
   --ink: #26221c;
   --grid: #1273b0;
   --water: #3d9bd1;
-  --margin: 2.1rem;
+  --margin: 2.4rem;
 
   display: grid;
   grid-template: var(--margin) auto var(--margin) auto / var(--margin) 1fr var(--margin);
@@ -29,13 +29,14 @@
 .window > svg :is(path, rect, line) { vector-effect: non-scaling-stroke; fill-rule: evenodd }
 
 .woods { fill: #7fb866; opacity: 0.5 }
-.shadow { fill: #3a3d63; opacity: 0.055 }
+.shadow { fill: #3a3d63; opacity: 0.055; transition: opacity 0.4s }
 .contour { fill: none; stroke: #b4713a; stroke-width: 0.6; stroke-opacity: 0.55 }
 .contour.index { stroke-width: 1.1; stroke-opacity: 0.75 }
 .beck { fill: none; stroke: var(--water); stroke-width: 1; stroke-linecap: round }
 .beck.river { stroke-width: 2 }
 .tarn { fill: #bfe2f3; stroke: var(--water); stroke-width: 1 }
 .neatline { fill: none; stroke: var(--ink); stroke-width: 1.5 }
+.close .shadow { opacity: 0.02 }
 .distant :is(.contour, .beck) { display: none }
 .far-country path { stroke: #b4713a; stroke-width: 0.5; stroke-opacity: 0.3 }
 .far-country { opacity: 0.55 }
@@ -43,7 +44,7 @@
 .mesh { fill: none; stroke: var(--grid); stroke-width: 1.3 }
 .mesh.every-10000 { stroke-width: 1.6 }
 .mesh:is(.every-500, .every-100) { stroke-width: 0.9; stroke-opacity: 0.5 }
-.mesh:is(.every-50, .every-10) { stroke-width: 0.6; stroke-opacity: 0.35 }
+.mesh:is(.every-50, .every-10) { stroke-width: 0.7; stroke-opacity: 0.4 }
 
 .margin { position: relative; color: #0c5d92; font: 700 1rem/1 var(--font-sans); font-variant-numeric: tabular-nums }
 .margin.north { grid-area: north }
@@ -93,7 +94,13 @@
 .legend > :last-child { position: static; margin-inline-start: auto }
 
 @media (max-width: 30rem) {
-  .map { --margin: 1.6rem; grid-template: 0.7rem auto var(--margin) auto / var(--margin) 1fr 0.7rem }
+  .map {
+    --margin: 1.9rem;
+
+    grid-template-rows: 0.7rem auto var(--margin) auto;
+    grid-template-columns: var(--margin) 1fr 0.7rem;
+  }
+
   .margin { font-size: 0.8rem }
   .margin:is(.north, .east) { display: none }
 }

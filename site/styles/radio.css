@@ -11,7 +11,7 @@
 
 .message { display: flex; gap: 0.55rem; min-height: 3em; line-height: 1.5 }
 .message svg { flex: none; margin-top: 0.2em; color: var(--tone, var(--flare)) }
-.message strong { color: var(--flare) }
+.message strong { color: var(--tone, var(--flare)) }
 
 .answer { display: flex; align-items: center; gap: 0.75rem }
 .answer > :first-child { flex: 1; min-width: 0 }
@@ -41,4 +41,4 @@
 .setup .segmented { flex: 1 1 75%; display: flex }
 .setup .segmented button { flex: 1 }
 .setup label { flex: 1 0 auto; margin: 0; white-space: nowrap }
-.setup .primary { height: 2.6rem }
+.setup .primary { flex: 1 0 auto; height: 2.6rem }

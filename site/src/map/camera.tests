@@ -6,7 +6,7 @@ test "east is to the right and north is up" {
 }
 
 test "a tap on a point finds that point, at any zoom" (point: Point, middle: Point, span: u16) {
-  camera = Camera.centred_on(middle, 150.0 + F64(span))
+  camera = Camera.centred_on(middle, 50.0 + F64(span))
   (x, y) = camera.position_of(point)
   expect camera.ground_at(x, y) == (Int(point.east), Int(point.north))
 }

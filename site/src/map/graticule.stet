@@ -5,8 +5,9 @@ import ./camera { Camera, frame }
 // Lines of one spacing. They fade in as there comes to be room for them.
 pub data Mesh { key spacing: Int, path: Text, opacity: F64 }
 
-// `along` is the share of the way across the frame, or up it. `tenth` is shown when close in.
-pub data Numeral { key metres: Int, along: F64, kilometre: Text, tenth: Text }
+// `along` is the share of the way across the frame, or up it. `fraction` is the figures that follow
+// the kilometre, which are shown when close in.
+pub data Numeral { key metres: Int, along: F64, kilometre: Text, fraction: Text }
 
 pub fn meshes(camera: Camera) -> List<Mesh> {
   var found = List<Mesh>()
@@ -53,17 +54,20 @@ fn in_frame(position: F64) -> F64 { position.clamp(0.0, frame).round() }
 // The numbers for a margin that begins `start` metres along the ground.
 pub fn numerals(start: F64, span: F64) -> List<Numeral> {
   spacing = numeral_spacing(span.to_int_clamped())
+  places = if spacing < 100 { 2 } else if spacing < 1000 { 1 } else { 0 }
   lines_from(start, span, spacing).map(metres => Numeral {
     metres,
     along: (F64(metres) - start) / span,
     kilometre: (metres / 1000 % 100).zero_pad(2),
-    tenth: if spacing < 1000 { "{metres / 100 % 10}" } else { "" },
+    fraction: (metres % 1000).zero_pad(3)[..places],
   })
 }
 
 // At least two lines are numbered, so that it's plain which way the numbers run.
 table numeral_spacing(span: Int) -> Int {
-  ..=1050         => 100
+  ..=89           => 10
+  90..=199        => 50
+  200..=1050      => 100
   1051..=1999     => 500
   2000..=12_000   => 1000
   12_001..=45_000 => 5000

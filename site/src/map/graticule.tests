@@ -1,9 +1,10 @@
 fn margin(start: F64, span: F64) -> List<Text> {
-  numerals(start, span).map(it => "{it.kilometre}{it.tenth} at {it.along.to_fixed(2)}")
+  numerals(start, span).map(it => "{it.kilometre}{it.fraction} at {it.along.to_fixed(2)}")
 }
 
 expect margin(7500.0, 2500.0) == ["08 at 0.20", "09 at 0.60", "10 at 1.00"]
 expect margin(850.0, 250.0) == ["009 at 0.20", "010 at 0.60", "011 at 1.00"]
+expect margin(990.0, 100.0) == ["0100 at 0.10", "0105 at 0.60"]
 
 test "nothing is numbered beyond the ground" {
   expect numerals(-6000.0, 112_000.0).map(it => it.kilometre).join(" ")
@@ -11,7 +12,7 @@ test "nothing is numbered beyond the ground" {
 }
 
 test "there are always two numbered lines in sight" (start: u16, span: u16) {
-  expect numerals(F64(start), 200.0 + F64(span)).size >= 2
+  expect numerals(F64(start), 50.0 + F64(span)).size >= 2
 }
 
 test "finer lines appear as the camera closes in" {

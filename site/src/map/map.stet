@@ -132,7 +132,7 @@ view Eastings(camera: Camera, ...div) {
   <div class="margin eastings" ...>
     for numeral in graticule.numerals(camera.west(), camera.span) {
       <span style.left="{(numeral.along * 100.0).round_to(3)}%">
-        {numeral.kilometre}<small>{numeral.tenth}</small>
+        {numeral.kilometre}<small>{numeral.fraction}</small>
       </span>
     }
   </div>
@@ -142,7 +142,7 @@ view Northings(camera: Camera, ...div) {
   <div class="margin northings" ...>
     for numeral in graticule.numerals(camera.south(), camera.span) {
       <span style.bottom="{(numeral.along * 100.0).round_to(3)}%">
-        {numeral.kilometre}<small>{numeral.tenth}</small>
+        {numeral.kilometre}<small>{numeral.fraction}</small>
       </span>
     }
   </div>

@@ -24,6 +24,7 @@ pub view Terrain(land: Land, sheet: Sheet, camera: Camera) {
 
   <g
     class="terrain"
+    class.close={camera.span < 700.0}
     class.distant={camera.span > 12_000.0}
     transform="translate({@left} {@top}) scale({camera.scale()})"
   >

@@ -5,7 +5,7 @@ import ../rules/sheet { Sheet }
 import ./camera { Camera, frame }
 import ./graticule
 
-const least_span = 200.0
+const least_span = 50.0
 const flight_ms = 800.0
 
 // All the ground, with room round it for a label at its very edge.
@@ -27,10 +27,17 @@ pub live can_zoom_in = @destination.span > least_span
 pub live can_zoom_out = @destination.span < @limit.span
 
 // From this far off, squares of this precision are large enough to count and to tap.
-table working_span(precision: Precision) -> F64 {
-  :four  => 5000.0
-  :six   => 2000.0
-  :eight => 320.0
+table spans(precision: Precision, is_small_screen: Bool) -> F64 {
+  :four  | _     => 5000.0
+  :six   | false => 2000.0
+  :six   | true  => 1250.0
+  :eight | false => 320.0
+  :eight | true  => 160.0
+}
+
+fn working_span(precision: Precision) -> F64 {
+  (width, height) = Window.size()
+  spans(precision, min(width, height) < 600)
 }
 
 // Shows the whole of a new sheet, and keeps the camera on it.
@@ -73,7 +80,7 @@ pub fn zoom(factor: F64, subject: Point?) {
 
 // Goes a stage nearer to a pin, which stays under the pointer, so that the next tap can be finer.
 pub fn close_in(pin: Point, precision: Precision) {
-  span = max(@view.span / 4.0, working_span(precision))
+  span = max(@view.span / 6.0, working_span(precision))
   if span >= @view.span { return }
   (x, y) = @view.position_of(pin)
   fly_to(@view.zoomed_at(x, y, span))

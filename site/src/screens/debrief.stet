@@ -3,6 +3,7 @@ import fields
 import icons { Icon }
 import extra/data_table { column }
 import ../drill
+import ../explaining
 import ../rules/callout { CallOut, Report }
 import ../wording
 import ./verdict { outcome_name }
@@ -76,8 +77,7 @@ fn entry_for(number: Int, report: Report) -> Entry {
   outcome: Text = match report.verdict {
     :found => "Found"
     :unanswered => "Too late"
-    :missed(miss) if miss.legs.is_empty() => "Miscounted"
-    :missed(miss) => miss.legs.map(leg => leg.slip.title).join(", ")
+    :missed(miss) => explaining.cause(miss)
   }
 
   reference = report.call.question.reference().text()

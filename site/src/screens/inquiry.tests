@@ -39,7 +39,7 @@ test "a miscount isn't blamed on a slip" {
   (east, north) = halves(tab)
   answer(tab, east, plus(north, 3))
   expect tab.is_visible("The easting is right, and the northing is 3 too high.")
-  expect tab.is_visible("The team searched to the north, and found nobody.")
+  expect tab.texts(css(".message")) == ["Miscounted. The team searched too far north."]
   expect tab.count(css(".tests .is-made")) == 0
 }
 

@@ -18,7 +18,8 @@ pub view Trail(question: Question, answer: Answer?, verdict: Verdict) {
   <Placed point={@right.corner()} class="corner"><i></i></Placed>
   <Casualty point={question.casualty}/>
   if verdict is :missed(miss) {
-    is_team_above = miss.team.north > question.casualty.north
+    // A pin stands up from its point, so it counts as above even when it's a little below.
+    is_team_above = F64(miss.team.north - question.casualty.north) > -0.06 * viewport.view.span
     for leg in miss.legs key leg.slip { <LegLabel leg={leg}/> }
     <Pin point={miss.team}/>
     <Tag point={miss.team} is_above={is_team_above} class="for-team">

@@ -1,6 +1,7 @@
 // How a call turned out.
 import icons { Icon }
 import ../drill
+import ../explaining
 import ../rules/callout { Report }
 import ../wording
 
@@ -15,7 +16,10 @@ pub view Outcome(report: Report) {
         }
         :missed(miss) => {
           <Icon name={icons.footprints}/>
-          "The team searched to the {wording.direction(@question.casualty, miss.team)}, and found nobody."
+          <span>
+            <strong>"{explaining.cause(miss)}."</strong>
+            " The team searched too far {wording.direction(@question.casualty, miss.team)}."
+          </span>
         }
         :unanswered => {
           <Icon name={icons.moon}/> "The light went before the team could set off."

@@ -1,0 +1,47 @@
+import test_tabs { BrowserTab, css, open_blank_tab, wait }
+import ./volunteer { answer, answer_rightly, halves, outcome, ruler }
+
+with test_tabs
+
+fn on_a_phone() -> BrowserTab {
+  tab = open_blank_tab()
+  tab.add_touch_screen()
+  tab.resize(360, 700)
+  tab.visit("/")
+  tab.set_frame_rate(5)
+  tab
+}
+
+fn fits(tab: BrowserTab) -> Bool { not tab.overflows_horizontally(css("html, .radio, .answer")) }
+
+test "the numbers are beside the map, and the call and the map share one screen" {
+  tab = on_a_phone()
+  expect fits(tab)
+  tab.click("Eight")
+  tab.click("Start a call-out")
+  map = tab.bounding_box(css("#map"))
+  (south, west) = (tab.bounding_box(css(".margin.south")), tab.bounding_box(css(".margin.west")))
+  expect south.x == map.x and south.width == map.width and south.y.is_near(map.y + map.height, 1.0)
+  expect west.y == map.y and west.height == map.height and (west.x + west.width).is_near(map.x, 1.0)
+  expect fits(tab) and map.width > 290.0 and south.y + south.height < 700.0
+
+  answer_rightly(tab)
+  expect outcome(tab) == "Found"
+  tab.click("Next call")
+  expect not tab.is_focused("Grid reference")
+  (east, north) = halves(tab)
+  answer(tab, north, east)
+  expect fits(tab)
+}
+
+test "a pinch zooms, and drops no pin" {
+  tab = on_a_phone()
+  tab.click("Start a call-out")
+  tab.finger_down(css("#map"), 400.0, 500.0)
+  tab.finger_down(css("#map"), 600.0, 500.0, finger: 2)
+  tab.finger_move(css("#map"), 800.0, 500.0, finger: 2)
+  tab.finger_up(finger: 2)
+  tab.finger_up()
+  wait(1s)
+  expect ruler(tab, "south").span.is_near(2500.0, 100.0) and tab.count(css(".pin")) == 0
+}
