@@ -1,5 +1,6 @@
 // A drill in grid references, which works back from each miss to the slip behind it.
 import icons { Icon }
+import widgets/dialog { ConfirmDialog }
 import ./drill
 import ./rules/callout { CallOut }
 import ./screens/asking { Asking }
@@ -28,18 +29,24 @@ view Page() {
     } else {
       <LessonChart/>
     }
-    <div class="notes">
-      if drill.stage is :briefing { <Lesson/> }
-      if drill.stage is :debrief(position, _) and drill.run is some(run) {
-        <Log reports={run.reports} shown={position}/>
-      }
-      if drill.report_on_show is some(report) and report.verdict is :missed(miss) {
-        <Inquiry question={report.call.question} miss={miss}/>
-      }
-      if drill.stage is :marked(report) { <RecallNote report={report} board={drill.board}/> }
-      <ComingBack board={drill.board}/>
-    </div>
+    <Notes/>
+    <ConfirmDialog/>
   </main>
+}
+
+// All that goes below the radio.
+view Notes() {
+  <div class="notes">
+    if drill.stage is :briefing { <Lesson/> }
+    if drill.stage is :debrief(position, _) and drill.run is some(run) {
+      <Log reports={run.reports} shown={position}/>
+    }
+    if drill.report_on_show is some(report) and report.verdict is :missed(miss) {
+      <Inquiry question={report.call.question} miss={miss}/>
+    }
+    if drill.stage is :marked(report) { <RecallNote report={report} board={drill.board}/> }
+    <ComingBack board={drill.board} can_forget={drill.stage is :briefing}/>
+  </div>
 }
 
 view Progress(run: CallOut) {

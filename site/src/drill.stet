@@ -60,6 +60,8 @@ pub fn start() {
 
 pub fn leave() { @run = none }
 
+pub fn forget_slips() { @saved_board.set(Board()) }
+
 pub fn move_pin(point: Point) {
   @pin = point
   @unclear = none

@@ -43,3 +43,4 @@
 .log .row-link { color: inherit; font-family: var(--font-figures); text-decoration: none; white-space: nowrap }
 .log td:last-child { white-space: nowrap }
 .toned { color: var(--tone); white-space: normal }
+.board .link { justify-self: start; color: var(--quiet) }

@@ -1,10 +1,12 @@
 // The slips that are going to be brought back.
+import widgets/dialog
+import ../drill
 import ../rules/callout { Report }
 import ../rules/recall { Board, Recall }
 import ../rules/slips { Slip }
 import ../wording
 
-pub view ComingBack(board: Board) {
+pub view ComingBack(board: Board, can_forget: Bool) {
   <section class="board" aria-label="Coming back">
     <h3>"Coming back"</h3>
     if board.recalls.size == 0 {
@@ -15,7 +17,21 @@ pub view ComingBack(board: Board) {
     <ul>
       for (slip, recall) in board.furthest_first() key slip { <Entry slip={slip} recall={recall}/> }
     </ul>
+    if can_forget and board.recalls.size > 0 {
+      <button class="link" on.click={await ask_to_forget()}>"Forget these slips"</button>
+    }
   </section>
+}
+
+fn ask_to_forget() {
+  is_sure = await dialog.confirm(
+    "Forget these slips?",
+    detail: "They won't be brought back unless they're made again.",
+    accept: "Forget them",
+    is_destructive: true,
+  )
+
+  if is_sure { drill.forget_slips() }
 }
 
 view Entry(slip: Slip, recall: Recall) {
@@ -25,7 +41,7 @@ view Entry(slip: Slip, recall: Recall) {
   <li>
     <b>{slip.title}</b>
     <span class="astray">{wording.distance(recall.metres)}</span>
-    <small>"{recall.owed.with_noun("right answer", "right answers")} to clear"</small>
+    <small>"{recall.owed.with_noun("retest", "retests")} to pass"</small>
     <i style.width="{@reach.round()}%"></i>
   </li>
 }
@@ -36,11 +52,12 @@ pub view RecallNote(report: Report, board: Board) {
 
   if report.is_recall {
     <p class="recall-note">
-      <b>{@slip.title}</b>
-      " came back in that call. "
+      "That was a retest for "
+      <b>{@slip.title.lower_ascii()}</b>
+      ". "
       match (board.recalls.get(@slip), report.verdict) {
         (none, _) => "You've cleared it."
-        (some(recall), :found) => "{recall.owed} more to clear it."
+        (some(recall), :found) => "{recall.owed} more to pass."
         else => "It'll be back again."
       }
     </p>

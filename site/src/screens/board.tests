@@ -20,20 +20,20 @@ test "a slip of some kilometres is back every third call, until it has been got 
   answer(tab, north, east)
   distance = outcome(tab).replace(" astray", "")
   expect 1.0 <= (distance.replace(" km", "").to_float() else 0.0) < 10.0
-  expect entries(tab) == ["Swapped halves {distance} 3 right answers to clear"]
+  expect entries(tab) == ["Swapped halves {distance} 3 retests to pass"]
 
   var notes = List<Text>()
   for _ in 3..=8 {
     tab.click("Next call")
     answer_rightly(tab)
     notes.push(
-      tab.texts(css(".recall-note")).join("").replace("Swapped halves came back in that call. ", "")
+      tab.texts(css(".recall-note")).join("").replace("That was a retest for swapped halves. ", "")
     )
   }
 
-  expect notes == ["", "", "2 more to clear it.", "", "", "1 more to clear it."]
+  expect notes == ["", "", "2 more to pass.", "", "", "1 more to pass."]
   tab.reload()
-  expect entries(tab) == ["Swapped halves {distance} 1 right answer to clear"]
+  expect entries(tab) == ["Swapped halves {distance} 1 retest to pass"]
 }
 
 test "the slip that went furthest is listed first, and tested first" {
@@ -42,13 +42,13 @@ test "the slip that went furthest is listed first, and tested first" {
       + `["dropped_zeros",{"task":"read","metres":61000,"owed":1,"wait":0}]`
   )
   expect entries(tab)
-    == ["Dropped zeros 61.0 km 1 right answer to clear", "Rounding up 80 m 1 right answer to clear"]
+    == ["Dropped zeros 61.0 km 1 retest to pass", "Rounding up 80 m 1 retest to pass"]
 
   tab.click("Start a call-out")
   answer_rightly(tab)
   expect tab.texts(css(".recall-note"))
-    == ["Dropped zeros came back in that call. You've cleared it."]
-  expect entries(tab) == ["Rounding up 80 m 1 right answer to clear"]
+    == ["That was a retest for dropped zeros. You've cleared it."]
+  expect entries(tab) == ["Rounding up 80 m 1 retest to pass"]
 }
 
 test "dropping the zeros again puts the slip back to the start" {
@@ -57,8 +57,8 @@ test "dropping the zeros again puts the slip back to the start" {
   (east, north) = halves(tab)
   answer(tab, east.trim_prefix("0"), north.trim_prefix("0"))
   expect tab.texts(css(".recall-note"))
-    == ["Dropped zeros came back in that call. It'll be back again."]
-  expect entries(tab) == ["Dropped zeros 99.0 km 4 right answers to clear"]
+    == ["That was a retest for dropped zeros. It'll be back again."]
+  expect entries(tab) == ["Dropped zeros 99.0 km 4 retests to pass"]
 }
 
 test "a slip that's made in one tab is kept when another tab answers" {
@@ -76,4 +76,28 @@ test "a damaged save doesn't stop the drill" {
   tab.click("Start a call-out")
   answer_rightly(tab)
   expect outcome(tab) == "Found"
+}
+
+test "slips are forgotten only once that's confirmed" {
+  tab = opened_with(`["rounded_up",{"task":"read","metres":80,"owed":1,"wait":3}]`)
+  tab.click("Forget these slips")
+  tab.press("escape")
+  expect entries(tab).size == 1
+  tab.click("Forget these slips")
+  tab.click("Forget them")
+  tab.reload()
+  expect entries(tab).is_empty()
+}
+
+test "a slip still comes back when it can't be saved" {
+  tab = asked_to_read()
+  tab.set_storage_full(true)
+  (east, north) = halves(tab)
+  answer(tab, north, east)
+  for _ in 3..=5 {
+    tab.click("Next call")
+    answer_rightly(tab)
+  }
+
+  expect tab.texts(css(".recall-note")) == ["That was a retest for swapped halves. 2 more to pass."]
 }
