@@ -17,7 +17,6 @@
   --missed: #ff7d7d;
   --background: var(--night);
   --border: var(--line);
-  --muted: #23323e;
   --font-figures: ui-monospace, "SF Mono", Menlo, Consolas, "Liberation Mono", monospace;
   --font-size: 15px;
 }
@@ -40,7 +39,7 @@
 .drill > header { grid-area: header; display: grid; gap: 0.4rem }
 .drill > .radio { grid-area: radio }
 .drill > .map { grid-area: map; position: sticky; top: 1rem }
-.drill > .notes { grid-area: notes; display: grid; gap: 0.9rem }
+.drill > .notes { grid-area: notes; display: grid; gap: 1.25rem; padding-top: 0.25rem }
 
 h1 { display: flex; align-items: center; gap: 0.3em; font-size: 1.3rem; white-space: nowrap }
 h1 :is(span, svg) { color: var(--flare) }

@@ -8,6 +8,7 @@ import ./screens/board { ComingBack, RecallNote }
 import ./screens/briefing { Briefing }
 import ./screens/chart { Chart }
 import ./screens/debrief { Log, Summary }
+import ./screens/help { MapHelp }
 import ./screens/inquiry { Inquiry }
 import ./screens/lesson { Lesson, LessonChart }
 import ./screens/verdict { Outcome, outcome_name }
@@ -46,6 +47,7 @@ view Notes() {
     }
     if drill.stage is :marked(report) { <RecallNote report={report} board={drill.board}/> }
     <ComingBack board={drill.board} can_forget={drill.stage is :briefing}/>
+    if drill.stage is :asking(call) { <MapHelp question={call.question}/> }
   </div>
 }
 

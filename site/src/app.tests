@@ -1,4 +1,4 @@
-import test_tabs { css, role, wait }
+import test_tabs { css, open_tab, role, wait }
 import ./volunteer {
   answer_rightly, asked_to_read, called_out, halves, is_plotting, outcome, place_of, ruler, tap,
 }
@@ -92,6 +92,40 @@ test "a call can be answered with the keys alone" {
   expect outcome(tab) == "Found"
   tab.press("enter")
   expect tab.is_focused("Grid reference")
+}
+
+test "zooming in by key makes the pin's steps finer" {
+  tab = open_tab("/")
+  tab.set_frame_rate(5)
+  tab.click("Eight")
+  tab.click("Start a call-out")
+  tab.press("up")
+  var steps = List<F64>()
+  for zooms in [0, 1, 2] {
+    for _ in 0..zooms { tab.press("+") }
+    wait(1s)
+    before = place_of(tab, ".pin").1
+    tab.press("up")
+    wait(1s)
+    steps.push((place_of(tab, ".pin").1 - before).round())
+  }
+
+  expect steps == [1000.0, 100.0, 10.0]
+}
+
+test "the wheel zooms in, and Show all comes back out" {
+  tab = called_out()
+  tab.scroll_by(css("#map"), 0.0, -300.0)
+  expect ruler(tab, "south").span < 4500.0
+  tab.click("Show all")
+  wait(1s)
+  expect ruler(tab, "south").span.is_near(5000.0, 1.0)
+}
+
+test "nothing that's done at random breaks the page" {
+  set_time_limit(120s)
+  tab = if each(true, false) { called_out() } else { open_tab("/") }
+  tab.run_random_steps(60)
 }
 
 test "nothing of an abandoned answer is left for the next call-out" {

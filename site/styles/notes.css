@@ -44,3 +44,7 @@
 .log td:last-child { white-space: nowrap }
 .toned { color: var(--tone); white-space: normal }
 .board .link { justify-self: start; color: var(--quiet) }
+
+@media (pointer: coarse) {
+  .help .keys { display: none }
+}

@@ -18,12 +18,14 @@ pub view ComingBack(board: Board, can_forget: Bool) {
       for (slip, recall) in board.furthest_first() key slip { <Entry slip={slip} recall={recall}/> }
     </ul>
     if can_forget and board.recalls.size > 0 {
-      <button class="link" on.click={await ask_to_forget()}>"Forget these slips"</button>
+      <button class="link" on.click={ask_to_forget()}>"Forget these slips"</button>
     }
   </section>
 }
 
-fn ask_to_forget() {
+action ask_to_forget() {
+  skip if running
+
   is_sure = await dialog.confirm(
     "Forget these slips?",
     detail: "They won't be brought back unless they're made again.",

@@ -11,10 +11,10 @@ import ./verdict { outcome_name }
 pub view Summary(run: CallOut) {
   <section class="radio" aria-label="Debrief">
     <p class="message">
-      <Icon name={icons.clipboard_list}/><span id="summary">{summary(run)}</span>
+      <Icon name={icons.clipboard_list}/><span>{summary(run)}</span>
     </p>
     <div class="answer">
-      <h2 id="outcome">"{run.found()} of {callout.length} found"</h2>
+      <h2 id="outcome" tabindex="-1" autofocus>"{run.found()} of {callout.length} found"</h2>
       <button class="primary" on.click={drill.start()}>"Go out again"</button>
     </div>
   </section>

@@ -1,4 +1,5 @@
 // Draws an outcome on the map: the right square, and the way back to it from where the team went.
+import ../map/camera { frame }
 import ../map/marks { Casualty, Line, Overlay, Pin, Square, Tag }
 import ../map/placed { Placed }
 import ../map/viewport
@@ -25,27 +26,27 @@ pub view Trail(question: Question, answer: Answer?, verdict: Verdict) {
     <Tag point={miss.team} is_above={is_team_above} class="for-team">
       "Team " <b>{miss.made.text()}</b>
     </Tag>
-    <CasualtyTag question={question} is_above={not is_team_above}/>
+    <CasualtyTag right={@right} point={question.casualty} is_above={not is_team_above}/>
   } else {
     if answer is some(:pin(pin)) { <Pin point={pin}/> }
-    <CasualtyTag question={question} is_above={false}/>
+    <CasualtyTag right={@right} point={@right.corner()} is_above={false}/>
   }
 }
 
-view CasualtyTag(question: Question, is_above: Bool) {
-  <Tag point={question.casualty} is_above={is_above} class="for-casualty">
-    "Casualty " <b>{question.reference().text()}</b>
+view CasualtyTag(right: Reference, point: Point, is_above: Bool) {
+  <Tag point={point} is_above={is_above} class="for-casualty">
+    "Casualty " <b>{right.text()}</b>
   </Tag>
 }
 
 // The two lines that a reference names, followed in from the margins to the corner where they meet.
-pub view Bearings(reference: Reference) {
+view Bearings(reference: Reference) {
   live corner = reference.corner()
   live x = viewport.view.x_of(F64(@corner.east))
   live y = viewport.view.y_of(F64(@corner.north))
 
   if viewport.view.shows(reference.middle()) {
-    <line class="bearing" x1={@x} y1="1000" x2={@x} y2={@y}/>
+    <line class="bearing" x1={@x} y1={frame} x2={@x} y2={@y}/>
     <line class="bearing" x1="0" y1={@y} x2={@x} y2={@y}/>
   }
 }

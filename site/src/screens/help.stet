@@ -1,0 +1,22 @@
+// How to work the map, for while a call is open.
+import ../rules/question { Question }
+
+pub view MapHelp(question: Question) {
+  <section class="help" aria-label="Using the map">
+    <h3>"Using the map"</h3>
+    <p class="hint">
+      if question.task == :plot and question.precision != :four {
+        "Tap roughly, and the map closes in. Tap again to move the pin. "
+      } else if question.task == :plot {
+        "Tap to drop the pin, and again to move it. "
+      }
+      "Drag to look around, and scroll or pinch to zoom."
+    </p>
+    if question.task == :plot {
+      <p class="hint keys">
+        "Or move the pin with the arrow keys, zoom with " <kbd>"+"</kbd> " and " <kbd>"-"</kbd>
+        " for finer steps, and send with " <kbd>"Enter"</kbd> "."
+      </p>
+    }
+  </section>
+}
