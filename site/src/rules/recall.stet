@@ -69,6 +69,18 @@ pub fn Board.record(edit self, call: Call, verdict: Verdict) {
         and after.metres >= before.metres)
   }
 
+  // A right answer passes one retest, and a slip stays until it has none left.
+  claim if verdict is :found and (old @recalls).get(call.trap) is some(before) {
+    (@recalls.get(call.trap)?.owed else 0) == before.owed - 1
+  }
+
+  // Every call brings the other slips' turns nearer, unless they've just been made again.
+  claim every slip, before in old @recalls {
+    slip == call.trap
+      or (verdict is :missed(miss) and miss.legs.any(leg => leg.slip == slip))
+      or @recalls.get(slip)?.wait == some(max(before.wait - 1, 0))
+  }
+
   // Each slip that's made will come back at least as soon and as often as its distance asks.
   claim if verdict is :missed(miss) {
     every leg in miss.legs {

@@ -17,6 +17,19 @@ pub fn slip_between(question: Question, meant: Reference, made: Reference) -> Sl
     == (made.east == meant.north and made.north == meant.east and meant.east != meant.north)
   claim if made == meant { result is none }
 
+  // Only a square next door is put down to the wrong corner or to rounding.
+  claim if result == some(Slip.wrong_corner) or result == some(Slip.rounded_up) {
+    (made.east.start() - meant.east.start()).abs() <= meant.east.step()
+      and (made.north.start() - meant.north.start()).abs() <= meant.north.step()
+  }
+
+  // Nobody who's reading is told that they rounded up a half whose own line was the nearer.
+  spec side = question.precision.side()
+  claim if result == some(Slip.rounded_up) and question.task == :read {
+    (made.east == meant.east or 2 * (question.casualty.east % side) >= side)
+      and (made.north == meant.north or 2 * (question.casualty.north % side) >= side)
+  }
+
   if made == meant { return none }
   if made == meant.swapped() { return :swapped_halves }
   if squares_moved(meant, made) is some((east, north)) {
