@@ -40,6 +40,7 @@ test "the light holds while the page is hidden" {
   wait(5m)
   tab.show()
   expect timer(tab) == "20 s of daylight"
+  expect (tab.attribute(css(".daylight i"), "style") else "").contains("66.7%")
 }
 
 test "standing down stops the clock" {

@@ -1,4 +1,5 @@
 import ./dealing { answer_with }
+import ./recall { slipped }
 
 fn right_answer(call: Call) -> Answer {
   match call.question.task {
@@ -58,6 +59,24 @@ test "every slip is cleared in the end by answering rightly" (saved: Board, seed
   var board = copy saved
   for round in 0..4 { _ = play(:mixed, u64(seed + round), [], edit board) }
   expect board.recalls.size == 0
+}
+
+test "the costliest slip is the one with the most metres in all, and not the commonest" {
+  var dice = random.new(1), callout = CallOut(:mixed, 1)
+  call = deal(:rounded_up, :read, :six, edit dice)
+  for (slip, metres) in [
+    (Slip.rounded_up, 90), (Slip.rounded_up, 90), (Slip.rounded_up, 90),
+    (Slip.swapped_halves, 500), (Slip.wrong_corner, 300), (Slip.wrong_corner, 300),
+  ] {
+    callout.reports.push(Report {
+      call,
+      is_recall: false,
+      answer: none,
+      verdict: slipped(slip, metres),
+    })
+  }
+
+  expect callout.costliest_slip() == Slip.wrong_corner and callout.metres_astray() == 1370
 }
 
 test "a second answer to the same call is ignored" {

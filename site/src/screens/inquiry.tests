@@ -14,6 +14,10 @@ test "swapped figures are traced, and measured to the middle of the square that 
   metres = (metres_of("{north}5") - casualty.0).hypot(metres_of("{east}5") - casualty.1)
   distance = "{(metres / 1000.0).to_fixed(1)} km"
   expect outcome(tab) == "{distance} astray"
+  expect tab.is_visible(
+    "The casualty was at {east} {north}, {(metres / 4000.0 * 60.0).round()} minutes away on foot."
+  )
+  expect tab.texts(css(".leg-label")) == ["Swapped halves {distance}"]
   expect tab.texts(css(".stop")) == ["{north} {east} What you sent", "{east} {north} The casualty"]
   expect tab.texts(css(".cause h4")) == ["Swapped halves {distance}"]
   expect tab.texts(css(".tests li")) == [

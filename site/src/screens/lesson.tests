@@ -24,6 +24,8 @@ test "a tap gives that place's reference at each precision" {
 test "choosing a precision shows the way to that square" {
   tab = opened()
   expect tab.texts(css(".tag")) == ["then north to 06", "East to 04"]
+  expect tab.attribute(css(".route.eastward"), "d") == "M0 986H400"
+  expect tab.attribute(css(".route.northward"), "d") == "M400 986V400"
   tab.click(css(".readings button", showing: "10 m square"))
   wait(1s)
   expect tab.texts(css(".tag")) == ["then north to 0623", "East to 0447"]

@@ -28,6 +28,23 @@ fn is_square(tab: BrowserTab, shape: Str, east: Str, north: Str) -> Bool {
     and is_at(north_east, metres_of(east) + 1000.0, metres_of(north) + 1000.0)
 }
 
+test "every grid line is drawn where the margins say that it is" {
+  tab = asked_to_read()
+  tab.click("Zoom in")
+  wait(1s)
+  (spacing, least) = each((1000.0, 4), (100.0, 50))
+  path = tab.attribute(css(".mesh.every-{spacing}"), "d") else ""
+  lines = path.split_text("M").filter(line => not line.is_empty())
+  expect lines.size >= least
+  for line in lines {
+    [x, y, _] =
+      line.split_in(ascii_set(" VH")).filter_map(part => part.to_float()) else panic("not a line")
+    (east, north) = ground(tab, x, y)
+    metres = if line.has('V') { east } else { north }
+    expect metres.is_near((metres / spacing).round() * spacing, 1.0)
+  }
+}
+
 test "the pin's square is outlined as it's chosen" {
   tab = called_out()
   (east, north) = halves(tab)
@@ -41,6 +58,9 @@ test "a right answer shows the square and the corner that names it" {
   answer_rightly(tab)
   expect is_square(tab, ".square.is-right", east, north)
   expect is_at(place_of(tab, ".corner"), metres_of(east), metres_of(north))
+  expect number(tab, ".bearing:first-of-type", "x1") == number(tab, ".square.is-right", "x")
+  expect ground(tab, 0.0, number(tab, ".bearing:last-of-type", "y1")).1
+    .is_near(metres_of(north), 1.0)
   expect tab.texts(css(".tag")) == ["Casualty {east} {north}"] and tab.count(css(".way-back")) == 0
 }
 
