@@ -3,7 +3,7 @@ import icons { Icon }
 import widgets/dialog { ConfirmDialog }
 import ./drill
 import ./rules/callout { CallOut }
-import ./screens/asking { Asking }
+import ./screens/asking { Asking, catch_figure }
 import ./screens/board { ComingBack, RecallNote }
 import ./screens/briefing { Briefing }
 import ./screens/chart { Chart }
@@ -14,7 +14,7 @@ import ./screens/lesson { Lesson, LessonChart }
 import ./screens/verdict { Outcome, outcome_name }
 
 view Page() {
-  <main class="drill dark">
+  <main class="drill dark" on.keydown={catch_figure(event)}>
     <header>
       <h1><Icon name={icons.mountain}/>"Grid References " <span>"Under Pressure"</span></h1>
       if drill.run is some(run) { <Progress run={run}/> }

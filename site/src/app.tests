@@ -44,6 +44,13 @@ test "figures that can't be made out are asked for again, and aren't marked" {
   expect outcome(tab) == "Found"
 }
 
+test "figures that are typed after moving the map aren't lost" {
+  tab = asked_to_read()
+  if each(true, false) { tap(tab, 500.0, 500.0) } else { tab.click("Zoom in") }
+  for key in ["0", "3", "0", "7"] { tab.press(key) }
+  expect tab.value("Grid reference") == "0307" and tab.is_focused("Grid reference")
+}
+
 test "sending twice doesn't skip the outcome" {
   tab = called_out()
   tap(tab, 500.0, 500.0)

@@ -41,13 +41,12 @@ pub view MapFrame(
       return on.enter()
     }
 
+    // Zero would show the whole map, but here it's more likely to begin a reference.
+    if event.key == "0" { return }
     motion = gestures.key(event, frame, frame) else return
     event.prevent_default()
     if motion.scale != 1.0 {
-      viewport.zoom(
-        if motion.scale > 1.0 { 2.5 } else if event.key == "0" { 0.0 } else { 0.4 },
-        subject,
-      )
+      viewport.zoom(if motion.scale > 1.0 { 2.5 } else { 0.4 }, subject)
     } else if pin_precision is some(precision) {
       pin = stepped(subject, sheet, precision, motion)
       viewport.keep_in_sight(pin)

@@ -24,6 +24,16 @@ pub view Asking(question: Question) {
   </form>
 }
 
+// Moving the map takes the focus from the field, so a figure that's typed elsewhere is sent to it.
+pub fn catch_figure(event: KeyEvent) {
+  :asking(call) = drill.stage else return
+  is_figure = event.key.parse_digits(10) is not none and not (event.ctrl or event.meta or event.alt)
+  if call.question.task != :read or event.in_text_field or not is_figure { return }
+  event.prevent_default()
+  drill.type_figures(drill.typed + event.key)
+  Window.focus("figures")
+}
+
 view Daylight() {
   <div class="daylight" class.is-failing={daylight.seconds_left <= 10}>
     <div><i style.width="{(daylight.share_left * 100.0).round_to(1)}%"></i></div>
@@ -53,6 +63,7 @@ view Reading(question: Question) {
   </p>
   <div class="answer">
     <input
+      id="figures"
       class="figures"
       aria-label="Grid reference"
       inputmode="numeric"
