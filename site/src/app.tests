@@ -11,6 +11,9 @@ test "someone who goes by the margins finds all ten casualties" {
   for number in 1..=10 {
     expect tab.is_visible("Call {number} of 10") and is_plotting(tab) == (number % 2 == 1)
     expect tab.count(css(".casualty")) == (if is_plotting(tab) { 0 } else { 1 })
+    side = if number <= 2 { "1 km" } else if number <= 8 { "100 m" } else { "10 m" }
+    expect tab.has_text(css(".radio .hint"), " {side} square")
+    expect is_plotting(tab) or tab.value("Grid reference") == ""
     answer_rightly(tab)
     expect outcome(tab) == "Found"
     if number < 10 { tab.click("Next call") }

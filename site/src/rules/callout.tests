@@ -79,6 +79,14 @@ test "the costliest slip is the one with the most metres in all, and not the com
   expect callout.costliest_slip() == Slip.wrong_corner and callout.metres_astray() == 1370
 }
 
+test "a slip comes back in the task that it was made in" {
+  task = each(Task.plot, Task.read)
+  var dice = random.new(1), board = Board()
+  board.record(deal(:swapped_halves, task, :six, edit dice), slipped(:swapped_halves, 20_000))
+  retests = play(:mixed, 1, [], edit board).reports.filter(report => report.is_recall)
+  expect retests.map(report => report.call.question.task) == List.filled(4, task)
+}
+
 test "a second answer to the same call is ignored" {
   var callout = CallOut(:mixed, 1)
   callout.open_next(Board())

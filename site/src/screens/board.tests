@@ -44,6 +44,9 @@ test "the slip that went furthest is listed first, and tested first" {
   expect entries(tab)
     == ["Dropped zeros 61.0 km 1 retest to pass", "Rounding up 80 m 1 retest to pass"]
 
+  expect (tab.attribute(css(".board li:first-child i"), "style") else "").contains("96%")
+  expect (tab.attribute(css(".board li:last-child i"), "style") else "").contains("38%")
+
   tab.click("Start a call-out")
   answer_rightly(tab)
   expect tab.texts(css(".recall-note"))

@@ -54,6 +54,8 @@ test "the debrief adds up the call-out, and opens on its worst miss" {
   expect swapped > miscounted
     and tab.texts(css(".tag.for-casualty")) == ["Casualty {references[9]}"]
 
+  expect tab.texts(css(".log .is-missed")) == ["Miscounted", "Swapped halves"]
+
   // Sorting the log mustn't change which call a row stands for.
   tab.click("Astray")
   tab.click("Show call 2, at {references[1]}")

@@ -57,6 +57,7 @@ test "a right answer shows the square and the corner that names it" {
   (east, north) = halves(tab)
   answer_rightly(tab)
   expect is_square(tab, ".square.is-right", east, north)
+  expect is_at(place_of(tab, ".pin"), metres_of("{east}5"), metres_of("{north}5"))
   expect is_at(place_of(tab, ".corner"), metres_of(east), metres_of(north))
   expect number(tab, ".bearing:first-of-type", "x1") == number(tab, ".square.is-right", "x")
   expect ground(tab, 0.0, number(tab, ".bearing:last-of-type", "y1")).1
