@@ -1,7 +1,6 @@
 // The state of the drill, and all that changes it.
 import storage
 import ./daylight
-import ./settings
 import ./map/viewport
 import ./rules/call { Call }
 import ./rules/callout { CallOut, Report }
@@ -9,6 +8,7 @@ import ./rules/grid { Point }
 import ./rules/marking { Answer }
 import ./rules/recall { Board }
 import ./rules/typing { Unclear, read_figures }
+import ./settings
 
 pub type Stage = briefing | asking(Call) | marked(Report) | debrief(position: Size, report: Report)
 
@@ -85,9 +85,7 @@ pub fn send() {
 pub fn go_on() {
   if settle.running { return }
   callout = @run else return
-  if not callout.is_over() { return open_call() }
-  furthest = callout.reports.map(report => report.metres_astray()).max()
-  review(callout.reports.find_where(report => report.metres_astray() == furthest) else 0)
+  if callout.is_over() { review(callout.furthest_miss()) } else { open_call() }
 }
 
 pub fn review(position: Size) {

@@ -2,12 +2,13 @@
 import icons { Icon }
 import extra/gestures
 import extra/zoomable/buttons { Buttons }
-import ../wording
 import ../land/land { Land }
 import ../rules/grid { Point, Precision, Reference }
 import ../rules/sheet { Sheet }
-import ./camera { Camera, frame }
+import ../wording
+import ./camera { frame }
 import ./graticule
+import ./margins { Eastings, Northings }
 import ./placed { Placed }
 import ./terrain { FarCountry, Terrain }
 import ./viewport
@@ -125,24 +126,4 @@ view PlaceNames(land: Land, sheet: Sheet) {
       </span>
     </Placed>
   }
-}
-
-view Eastings(camera: Camera, ...div) {
-  <div class="margin eastings" ...>
-    for numeral in graticule.numerals(camera.west(), camera.span) {
-      <span style.left="{(numeral.along * 100.0).round_to(3)}%">
-        {numeral.kilometre}<small>{numeral.fraction}</small>
-      </span>
-    }
-  </div>
-}
-
-view Northings(camera: Camera, ...div) {
-  <div class="margin northings" ...>
-    for numeral in graticule.numerals(camera.south(), camera.span) {
-      <span style.bottom="{(numeral.along * 100.0).round_to(3)}%">
-        {numeral.kilometre}<small>{numeral.fraction}</small>
-      </span>
-    }
-  </div>
 }

@@ -69,6 +69,12 @@ pub fn CallOut.found(self) -> Size { @reports.count(report => report.verdict is 
 
 pub fn CallOut.metres_astray(self) -> Int { @reports.sum(report => report.metres_astray()) }
 
+// The position of the call that sent the team furthest astray, or of the first if none did.
+pub fn CallOut.furthest_miss(self) -> Size {
+  furthest = @reports.map(report => report.metres_astray()).max()
+  @reports.find_where(report => report.metres_astray() == furthest) else 0
+}
+
 // The slip that's answerable for the most metres, if any was made.
 pub fn CallOut.costliest_slip(self) -> Slip? {
   legs = @reports.flat_map(report => if report.verdict is :missed(miss) { miss.legs } else { [] })

@@ -7,6 +7,6 @@ pub view Briefing() {
       "Ten calls come over the radio. Turn figures into a pin, and places into figures. "
       "When you miss, the drill works back to the slip that did it."
     </p>
-    <Setup label="Start a call-out"/>
+    <Setup/>
   </section>
 }

@@ -8,7 +8,7 @@ const levels: List<(Level, Text)> = [
   (:mixed, "Mixed"), (:only(:four), "Four"), (:only(:six), "Six"), (:only(:eight), "Eight"),
 ]
 
-pub view Setup(label: Str) {
+pub view Setup() {
   <div class="setup">
     <span id="figures-label">"Figures"</span>
     <div class="segmented" role="group" aria-labelledby="figures-label">
@@ -28,7 +28,7 @@ pub view Setup(label: Str) {
       "Against the clock"
     </label>
     <button class="primary" on.click={drill.start()}>
-      {label} <Icon name={icons.arrow_right}/>
+      "Start a call-out" <Icon name={icons.arrow_right}/>
     </button>
   </div>
 }
