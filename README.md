@@ -46,7 +46,7 @@ These hold for every input. The claims are in site/src/rules.
 - A reference is written east first, and each half at its full length.
 - No call that tests for swapping can be made at a place whose halves are the same, and nobody is told that they swapped such halves.
 - Swapped halves are always recognised. The slips that are blamed lead, in order, to exactly the square that was given, and two are never blamed where one would do. Only a square next door is put down to a corner or to rounding. What else counts as each slip is only tested.
-- A slip that went further never waits longer, or has fewer retests. Every slip that's blamed is put down to come back, each call brings its turn nearer, and the furthest of those that are due is what's tested next. Only a right answer to a retest counts toward clearing it. The distances themselves are only tested.
+- The table above never gives a slip that went further a longer wait, or fewer retests. Every slip that's blamed is put down to come back at least that soon and that often. Each other call brings its turn nearer, and the furthest of those that are due is what's tested next. Only a right answer to a retest counts toward clearing it. The distances themselves are only tested.
 - A call can't be answered twice.
 
 ## What's only tested

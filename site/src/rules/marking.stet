@@ -1,5 +1,5 @@
 // Says whether an answer is right, and otherwise where it sent the team and why.
-import ./diagnosis { diagnose }
+import ./diagnosis { Step, diagnose }
 import ./grid { Point, Reference }
 import ./question { Question }
 import ./slips { Slip }
@@ -52,6 +52,11 @@ pub fn mark(question: Question, answer: Answer?) -> Verdict {
     square_of(question, given).holds(question.casualty)
   }
 
+  // A miss is blamed on just the slips that lead to the square that was given.
+  claim if result is :missed(miss) and answer is some(given) {
+    miss.made == square_of(question, given) and follows(miss.legs, diagnose(question, miss.made))
+  }
+
   given = answer else return :unanswered
   made = square_of(question, given)
   if made == question.reference() { return :found }
@@ -73,7 +78,15 @@ fn square_of(question: Question, answer: Answer) -> Reference {
   }
 }
 
+spec fn follows(legs: [Leg], steps: [Step]) -> Bool {
+  legs.size == steps.size and every i in 0..legs.size {
+    legs[i].slip == steps[i].slip and legs[i].made == steps[i].made
+  }
+}
+
 fn legs_to(question: Question, made: Reference, team: Point) -> List<Leg> {
+  claim follows(result, diagnose(question, made))
+
   var legs = List<Leg>(), meant = question.reference(), from = question.casualty
   for step in diagnose(question, made) {
     to = if step.made == made { team } else { step.made.middle() }

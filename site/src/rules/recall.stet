@@ -74,6 +74,9 @@ pub fn Board.record(edit self, call: Call, verdict: Verdict) {
     (@recalls.get(call.trap)?.owed else 0) == before.owed - 1
   }
 
+  // After a retest, the wait for the next is the one that the slip's distance asks.
+  claim if @recalls.get(call.trap) is some(recall) { recall.wait == gravity_of(recall.metres).wait }
+
   // Every call brings the other slips' turns nearer, unless they've just been made again.
   claim every slip, before in old @recalls {
     slip == call.trap
