@@ -31,8 +31,8 @@ table spans(precision: Precision, is_small_screen: Bool) -> F64 {
   :four  | _     => 5000.0
   :six   | false => 2000.0
   :six   | true  => 1250.0
-  :eight | false => 320.0
-  :eight | true  => 160.0
+  :eight | false => 200.0
+  :eight | true  => 140.0
 }
 
 fn working_span(precision: Precision) -> F64 {

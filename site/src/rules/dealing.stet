@@ -48,6 +48,6 @@ fn propose_sheet(trap: Slip, task: Task, edit dice: Rng) -> Sheet {
 fn propose_distance(edge: Int, precision: Precision, edit dice: Rng) -> Int {
   side = precision.side()
   rough = edge + dice.between(border, sheet_size - border - 1)
-  tenths = [2, 3, 7, 8][dice.below(4)]
+  tenths = if dice.chance(0.5) { 3 } else { 7 }
   rough - rough % side + tenths * side / 10
 }

@@ -51,5 +51,5 @@ test "a casualty is well inside its square" (
   var dice = random.new(seed)
   casualty = deal(trap, task, precision, edit dice).question.casualty
   side = precision.side()
-  expect each(casualty.east, casualty.north) % side * 10 / side is 2 | 3 | 7 | 8
+  expect each(casualty.east, casualty.north) % side * 10 / side is 3 | 7
 }
