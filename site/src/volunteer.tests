@@ -49,7 +49,7 @@ pub fn halves(tab: BrowserTab) -> (Text, Text) {
   (leading(east, digits), leading(north, digits))
 }
 
-fn leading(metres: F64, digits: Int) -> Text { metres.to_int_clamped().zero_pad(5)[..digits] }
+pub fn leading(metres: F64, digits: Int) -> Text { metres.to_int_clamped().zero_pad(5)[..digits] }
 
 // Taps the middle of the square with these halves, and again each time that the map closes in.
 pub fn pin(tab: BrowserTab, east: Str, north: Str) {

@@ -1,7 +1,7 @@
 // What's drawn on top of the map.
 import ../rules/grid { Point, Reference }
 import ./camera { frame }
-import ./placed { Placed }
+import ./placed { Placed, PlacedAt }
 import ./viewport
 
 pub view Pin(point: Point) {
@@ -20,6 +20,15 @@ pub view Casualty(point: Point) {
       <path d="M-6 0H6M0 -6V6"/>
     </svg>
   </Placed>
+}
+
+// The point that a reference names. It's where two lines cross, and not in the middle of a square
+// metre as a place is.
+pub view Corner(reference: Reference) {
+  live x = viewport.view.x_of(F64(reference.corner().east))
+  live y = viewport.view.y_of(F64(reference.corner().north))
+
+  <PlacedAt position={(@x, @y)} class="corner"><i></i></PlacedAt>
 }
 
 // A sheet of film over the map, for squares and lines.

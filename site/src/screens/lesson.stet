@@ -2,8 +2,7 @@
 import ../land/land
 import ../map/camera { frame }
 import ../map/map { MapFrame }
-import ../map/marks { Overlay, Pin, Square }
-import ../map/placed { Placed }
+import ../map/marks { Corner, Overlay, Pin, Square }
 import ../map/terrain
 import ../map/viewport
 import ../rules/grid { Half, Point, Precision, Reference }
@@ -96,7 +95,7 @@ view Route(reference: Reference) {
     <path class="route eastward" d="M0 {@floor}H{@x}"/>
     <path class="route northward" d="M{@x} {@floor}V{@y}"/>
   </Overlay>
-  <Placed point={reference.corner()} class="corner"><i></i></Placed>
+  <Corner reference={reference}/>
   if viewport.view.shows(reference.middle()) {
     <div
       class="route-labels"

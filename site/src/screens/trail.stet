@@ -1,6 +1,6 @@
 // Draws an outcome on the map: the right square, and the way back to it from where the team went.
 import ../map/camera { frame }
-import ../map/marks { Casualty, Line, Overlay, Pin, Square, Tag }
+import ../map/marks { Casualty, Corner, Line, Overlay, Pin, Square, Tag }
 import ../map/placed { Placed }
 import ../map/viewport
 import ../rules/grid { Point, Reference }
@@ -16,7 +16,7 @@ pub view Trail(question: Question, answer: Answer?, verdict: Verdict) {
     <Square reference={@right} class="is-right"/>
     if verdict is :missed(miss) { <WayBack casualty={question.casualty} miss={miss}/> }
   </Overlay>
-  <Placed point={@right.corner()} class="corner"><i></i></Placed>
+  <Corner reference={@right}/>
   <Casualty point={question.casualty}/>
   if verdict is :missed(miss) {
     // A pin stands up from its point, so it counts as above even when it's a little below.
