@@ -1,7 +1,7 @@
 // Brings slips back: the further one would have sent the team astray, the sooner and the oftener.
 import json { Json }
 import ./call { Call }
-import ./marking { Verdict }
+import ./marking { Leg, Verdict }
 import ./question { Task }
 import ./slips { Slip }
 
@@ -27,6 +27,12 @@ pub proof fn further_is_never_treated_more_lightly(near: Size, far: Size) {
   require near <= far
   claim gravity_of(far).owed >= gravity_of(near).owed
   claim gravity_of(far).wait <= gravity_of(near).wait
+}
+
+// This is the table in README.md.
+pub proof fn each_tenfold_step_adds_a_retest(metres: Size) {
+  spec band = [100, 1000, 10_000].count(edge => metres >= edge)
+  claim gravity_of(metres).owed == band + 1 and gravity_of(metres).wait == [5, 3, 2, 1][band]
 }
 
 // `metres` is the furthest that the slip has sent the team since it was last cleared.
@@ -80,7 +86,7 @@ pub fn Board.record(edit self, call: Call, verdict: Verdict) {
   // Every call brings the other slips' turns nearer, unless they've just been made again.
   claim every slip, before in old @recalls {
     slip == call.trap
-      or (verdict is :missed(miss) and miss.legs.any(leg => leg.slip == slip))
+      or is_blamed(slip, verdict)
       or @recalls.get(slip)?.wait == some(max(before.wait - 1, 0))
   }
 
@@ -94,11 +100,53 @@ pub fn Board.record(edit self, call: Call, verdict: Verdict) {
     }
   }
 
+  // Nobody is given a slip that they didn't make, or more to do for an old one.
+  claim every slip, after in @recalls {
+    is_blamed(slip, verdict)
+      or ((old @recalls).get(slip) is some(before)
+        and after.owed <= before.owed
+        and after.metres == before.metres
+        and after.task == before.task)
+  }
+
+  // A slip that's made starts over, in this call's task, at the furthest that it has sent the team.
+  claim if verdict is :missed(miss) {
+    every slip, after in @recalls {
+      if is_blamed(slip, verdict) {
+        starts_over(slip, (old @recalls).get(slip), after, call.question.task, miss.legs)
+      }
+    }
+  }
+
   for _, edit recall in @recalls { recall.wait = max(recall.wait - 1, 0) }
   @note_test(call.trap, is_passed: verdict is :found)
   if verdict is :missed(miss) {
-    for leg in miss.legs { @note_slip(leg.slip, call.question.task, leg.metres()) }
+    spec tested = @recalls
+    for at, leg in miss.legs {
+      invariant every slip: Slip {
+        if miss.legs[..at].any(done => done.slip == slip) {
+          @recalls.get(slip) is some(after)
+            and starts_over(slip, tested.get(slip), after, call.question.task, miss.legs[..at])
+        } else {
+          @recalls.get(slip) == tested.get(slip)
+        }
+      }
+
+      @note_slip(leg.slip, call.question.task, leg.metres())
+    }
   }
+}
+
+spec fn is_blamed(slip: Slip, verdict: Verdict) -> Bool {
+  verdict is :missed(miss) and miss.legs.any(leg => leg.slip == slip)
+}
+
+spec fn starts_over(slip: Slip, before: Recall?, after: Recall, task: Task, legs: [Leg]) -> Bool {
+  after.task == task
+    and after.wait == gravity_of(after.metres).wait
+    and after.owed == max(gravity_of(after.metres).owed, before?.owed else 1)
+    and (before?.metres == some(after.metres)
+      or any leg in legs { leg.slip == slip and leg.metres() == after.metres })
 }
 
 fn Board.note_test(edit self, slip: Slip, is_passed: Bool = false) {

@@ -1,7 +1,7 @@
 import random
 import ./dealing { deal }
 import ./grid { Point, reference }
-import ./marking { Leg, Miss }
+import ./marking { Miss }
 
 fn call_testing(trap: Slip) -> Call {
   var dice = random.new(1)
@@ -52,6 +52,18 @@ test "making a slip again starts it over, at the worse of the two distances" {
   board.record(call_testing(:swapped_halves), slipped(:swapped_halves, 150))
   expect board.recalls.get(:swapped_halves)
     == Recall { task: :read, metres: 2000, owed: 3, wait: 2 }
+}
+
+test "a slip comes back in the task that it was last made in" {
+  (first, last) = each((Task.plot, Task.read), (Task.read, Task.plot))
+  var dice = random.new(1), board = Board()
+  board.record(deal(:swapped_halves, first, :six, edit dice), slipped(:swapped_halves, 2000))
+  board.record(deal(:wrong_corner, last, :six, edit dice), slipped(:swapped_halves, 150))
+  expect board.recalls.get(:swapped_halves)?.task == last
+
+  // A retest in the other task doesn't change that, unless the slip is made in it.
+  board.record(deal(:swapped_halves, first, :six, edit dice), :found)
+  expect board.recalls.get(:swapped_halves)?.task == last
 }
 
 test "a test that goes unanswered is still owed, after another wait" {
