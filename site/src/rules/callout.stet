@@ -30,12 +30,37 @@ pub fn CallOut.new(level: Level, seed: u64) -> CallOut { CallOut { level, dice: 
 
 // Does nothing while a call is open, or after the last.
 pub fn CallOut.open_next(edit self, board: Board) {
-  claim @reports == old @reports
+  claim @reports == old @reports and @level == old @level
   claim if old @open is not none { @open == old @open }
 
   // A slip that's due is always what comes next.
   claim if old @open is none and @reports.size < length {
     @open is some(call) and (board.due() is none or board.due() == some(call.trap))
+  }
+
+  // No slip comes back before its turn, unless all four are waiting. Then it's the furthest.
+  claim if old @open is none
+      and @open is some(call)
+      and board.recalls.get(call.trap) is some(chosen) {
+    chosen.wait == 0 or every slip: Slip {
+      board.recalls.get(slip) is some(other) and other.wait > 0 and other.metres <= chosen.metres
+    }
+  }
+
+  // A retest is of the task that the slip was last made in, unless there'd be nowhere for the pin.
+  claim if old @open is none
+      and @open is some(call)
+      and board.recalls.get(call.trap) is some(recall) {
+    call.question.task
+      == if call.trap == :dropped_zeros and call.question.precision == :four {
+        Task.read
+      } else {
+        recall.task
+      }
+  }
+
+  claim if old @open is none and @open is some(call) and old @level is :only(chosen) {
+    call.question.precision == chosen
   }
 
   if @open is not none or @reports.size >= length { return }
@@ -48,9 +73,11 @@ pub fn CallOut.open_next(edit self, board: Board) {
 // Closes the open call. It returns none if there isn't one, so an answer can't be counted twice.
 pub fn CallOut.answer(edit self, answer: Answer?, board: Board) -> Report? {
   claim @open is none and (result is none) == (old @open is none)
+  claim if result is none { @reports == old @reports }
   claim if result is some(report) {
     @reports == old @reports + [report]
       and old @open == some(report.call)
+      and report.is_recall == board.recalls.has(report.call.trap)
       and report.answer == answer
       and report.verdict == mark(report.call.question, answer)
   }

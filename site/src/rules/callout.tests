@@ -87,6 +87,29 @@ test "a slip comes back in the task that it was made in" {
   expect retests.map(report => report.call.question.task) == List.filled(4, task)
 }
 
+test "when all four slips are waiting, the furthest comes early" {
+  furthest = each(Slip.all)
+  var dice = random.new(1), board = Board()
+  call = deal(:swapped_halves, :read, :six, edit dice)
+  for slip in Slip.all.filter(slip => slip != furthest) {
+    board.record(call, slipped(slip, 10 + Int(slip)))
+  }
+
+  board.record(call, slipped(furthest, 90))
+  expect board.recalls.size == 4 and board.due() is none
+
+  var callout = CallOut(:mixed, 1)
+  callout.open_next(board)
+  expect callout.open?.trap == furthest
+}
+
+test "dropped zeros are retested by reading at four figures, and then by plotting again" {
+  var dice = random.new(1), board = Board()
+  board.record(deal(:dropped_zeros, :plot, :six, edit dice), slipped(:dropped_zeros, 20_000))
+  retests = play(:mixed, 1, [], edit board).reports.filter(report => report.is_recall)
+  expect retests.map(report => report.call.question.task.name).join(" ") == "read plot plot plot"
+}
+
 test "a second answer to the same call is ignored" {
   var callout = CallOut(:mixed, 1)
   callout.open_next(Board())

@@ -13,6 +13,7 @@ const border = 200
 
 pub fn deal(trap: Slip, wanted: Task, precision: Precision, edit dice: Rng) -> Call {
   claim result.trap == trap and result.question.precision == precision
+  claim result.question.task == task_to_test(trap, precision, wanted)
 
   task = task_to_test(trap, precision, wanted)
   loop {
