@@ -10,10 +10,17 @@ pub data Point { east: Metres, north: Metres }
 
 // The straight distance between two places, to the nearest metre.
 pub fn Point.distance_to(self, other: Point) -> Size {
-  F64(other.east - @east)
-    .hypot(F64(other.north - @north))
-    .round()
-    .to_int_clamped(0, 2 * ground_size)
+  claim is_nearest_root(result, (other.east - @east).power(2) + (other.north - @north).power(2))
+
+  (across, up) = (other.east - @east, other.north - @north)
+  square = across * across + up * up
+  root = square.isqrt()
+  if square > root * (root + 1) { root + 1 } else { root }
+}
+
+// Whether the square root is within a half of `root`. Both sides are doubled to keep them whole.
+pub spec fn is_nearest_root(root: Int, square: Int) -> Bool {
+  max(2 * root - 1, 0).power(2) <= 4 * square < (2 * root + 1).power(2)
 }
 
 pub type Digits = Int where 1 <= it <= 4
@@ -89,6 +96,9 @@ pub fn Reference.to(point: Point, precision: Precision) -> Reference {
 pub fn Reference.corner(self) -> Point { Point { east: @east.start(), north: @north.start() } }
 
 pub fn Reference.middle(self) -> Point {
+  claim 2 * result.east == (2 * @east.number + 1) * @east.step()
+  claim 2 * result.north == (2 * @north.number + 1) * @north.step()
+
   Point { east: @east.start() + @east.step() / 2, north: @north.start() + @north.step() / 2 }
 }
 
@@ -109,6 +119,14 @@ pub fn Reference.text(self) -> Text {
   claim result == @east.text() + " " + @north.text()
 
   "{@east.text()} {@north.text()}"
+}
+
+// Other claims measure in these sides, so they're pinned to what each precision means on a map.
+pub proof fn squares_have_their_usual_sides() {
+  claim Precision.four.side() == 1000
+    and Precision.six.side() == 100
+    and Precision.eight.side() == 10
+  claim every half: Half { half.step() == 10.power(5 - half.digits) }
 }
 
 // The squares cover the ground without overlapping, so a place has just one right reference.

@@ -44,5 +44,10 @@ test "a half can't be moved off the ground" {
   expect edge.east.moved(1) == Half.parse("01") and edge.north.moved(-1) == Half.parse("98")
 }
 
+test "a distance is the one that floats would give" (from: Point, to: Point) {
+  exact = F64(to.east - from.east).hypot(F64(to.north - from.north))
+  expect F64(from.distance_to(to)) == exact.round()
+}
+
 expect Point { east: 400, north: 100 }.distance_to(Point { east: 100, north: 500 }) == 500
 expect Point { east: 0, north: 0 }.distance_to(Point { east: 99_999, north: 99_999 }) == 141_420

@@ -57,6 +57,17 @@ pub fn mark(question: Question, answer: Answer?) -> Verdict {
     miss.made == square_of(question, given) and follows(miss.legs, diagnose(question, miss.made))
   }
 
+  // The team goes to the pin, or to the middle of the square that the figures name.
+  claim if result is :missed(miss) {
+    (if answer is some(:pin(pin)) { miss.team == pin })
+      and (if answer is some(:figures(figures)) { miss.team == figures.middle() })
+      and miss.metres == question.casualty.distance_to(miss.team)
+      and lead_to(miss.legs, question, miss.team)
+  }
+
+  // A slip that's made alone answers for the whole miss, and no more.
+  claim if result is :missed(miss) and miss.legs is [leg] { leg.metres() == miss.metres }
+
   given = answer else return :unanswered
   made = square_of(question, given)
   if made == question.reference() { return :found }
@@ -84,8 +95,18 @@ spec fn follows(legs: [Leg], steps: [Step]) -> Bool {
   }
 }
 
+// The legs run without a gap from the casualty to the team, by the middle of any square between.
+spec fn lead_to(legs: [Leg], question: Question, team: Point) -> Bool {
+  every i, leg in legs {
+    leg.meant == (if i == 0 { question.reference() } else { legs[i - 1].made })
+      and leg.from == (if i == 0 { question.casualty } else { legs[i - 1].to })
+      and leg.to == (if i == legs.size - 1 { team } else { leg.made.middle() })
+  }
+}
+
 fn legs_to(question: Question, made: Reference, team: Point) -> List<Leg> {
   claim follows(result, diagnose(question, made))
+  claim lead_to(result, question, team)
 
   var legs = List<Leg>(), meant = question.reference(), from = question.casualty
   for step in diagnose(question, made) {
