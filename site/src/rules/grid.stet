@@ -52,6 +52,11 @@ pub fn Half.at(metres: Metres, digits: Digits) -> Half {
 
 // Returns none unless the text is one to four digits.
 pub fn Half.parse(text: Str) -> Half? {
+  // A half is read from just the figures that it's written with.
+  claim every half: Half { (result == some(half)) == (text.bytes == half.figures()) }
+  claim (result is not none)
+    == (1 <= text.size <= 4 and every byte in text.bytes { '0' <= byte <= '9' })
+
   digits = try Digits.of(text.size)
   number = try text.parse_digits(10)
   if number >= ground_size / step_of(digits) { return none }
@@ -73,8 +78,16 @@ pub fn Half.text(self) -> Text {
   // Leading zeros are kept.
   claim result.size == @digits
   claim result.parse_digits(10) == some(@number)
+  claim result.bytes == @figures()
 
   @number.zero_pad(@digits)
+}
+
+pub spec fn Half.figures(self) -> [u8] {
+  claim result.size == @digits and value_of_digits(result, 10) == @number
+  claim every byte in result { '0' <= byte <= '9' }
+
+  zero_padded(@number, @digits)
 }
 
 // The halves of a true reference are equally long. Those of one that has lost a zero may not be.

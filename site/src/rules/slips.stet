@@ -1,6 +1,6 @@
 // The four slips, and how to tell that one of them has turned one reference into another.
 import ./grid { Half, Reference }
-import ./question { Question }
+import ./question { Question, Task }
 
 pub table Slip   | title: Str {
   swapped_halves | "Swapped halves"
@@ -30,6 +30,37 @@ pub fn slip_between(question: Question, meant: Reference, made: Reference) -> Sl
       and (made.north == meant.north or 2 * (question.casualty.north % side) >= side)
   }
 
+  // A pin has rounded up if it's one square north or east, and has the wrong corner if south or
+  // west.
+  claim if question.task == :plot {
+    (result == some(Slip.rounded_up)) == is_one_off(meant, made, 1)
+      and (result == some(Slip.wrong_corner)) == is_one_off(meant, made, -1)
+  }
+
+  // Figures that are one too high have the wrong corner if a raised half's own line was nearer.
+  spec was_own_line_nearer = (made.east != meant.east
+      and 2 * (question.casualty.east % side) < side)
+    or (made.north != meant.north and 2 * (question.casualty.north % side) < side)
+  claim if question.task == :read {
+    (result == some(Slip.wrong_corner)) == (is_one_off(meant, made, 1) and was_own_line_nearer)
+      and (result == some(Slip.rounded_up))
+        == (is_one_off(meant, made, 1) and not was_own_line_nearer)
+  }
+
+  // Any other miss is dropped zeros just if each half that's wrong has lost some.
+  claim if made != meant and result is none | some(:dropped_zeros) {
+    (result is not none)
+      == ((made.east == meant.east or shows_lost_zeros(question.task, meant.east, made.east))
+        and (made.north == meant.north or shows_lost_zeros(question.task, meant.north, made.north)))
+  }
+
+  // Nobody is told that they dropped a zero when it's another figure that's missing or wrong.
+  claim if result == some(Slip.dropped_zeros) and question.task == :read {
+    made.east.digits + made.north.digits < meant.east.digits + meant.north.digits
+      and without_zeros(made.east.figures()) == without_zeros(meant.east.figures())
+      and without_zeros(made.north.figures()) == without_zeros(meant.north.figures())
+  }
+
   if made == meant { return none }
   if made == meant.swapped() { return :swapped_halves }
   if squares_moved(meant, made) is some((east, north)) {
@@ -40,6 +71,47 @@ pub fn slip_between(question: Question, meant: Reference, made: Reference) -> Sl
   if has_lost_zeros(question, meant, made) { return :dropped_zeros }
   none
 }
+
+// Whether one half, or both, has moved by `lines`, and nothing else has changed.
+pub spec fn is_one_off(meant: Reference, made: Reference, lines: Int) -> Bool {
+  made != meant
+    and made.east.digits == meant.east.digits
+    and made.north.digits == meant.north.digits
+    and (made.east == meant.east or made.east.number == meant.east.number + lines)
+    and (made.north == meant.north or made.north.number == meant.north.number + lines)
+}
+
+// Typed figures show it themselves. A pin shows it by lying where two or more figures that are left
+// would lead, if that isn't where the right ones do.
+pub spec fn shows_lost_zeros(task: Task, meant: Half, made: Half) -> Bool {
+  match task {
+    :read => is_short_of_zeros(made, meant)
+    :plot => any short: Half {
+      is_short_of_zeros(short, meant)
+        and short.digits >= 2
+        and made.start() / short.step() == short.number
+        and meant.start() / short.step() != short.number
+    }
+  }
+}
+
+pub spec fn is_short_of_zeros(short: Half, full: Half) -> Bool {
+  short.digits < full.digits and lacks_only_zeros(short.figures(), full.figures())
+}
+
+// Whether `full` can be turned into `short` by leaving out some of its zeros, or none of them.
+pub spec fn lacks_only_zeros(short: [u8], full: [u8]) -> Bool {
+  decreases full.size
+  claim if result { without_zeros(short) == without_zeros(full) }
+  claim if result { short.size < full.size or short == full }
+
+  last = full.last() else return short.is_empty()
+  earlier = full[..full.size - 1]
+  (last == '0' and lacks_only_zeros(short, earlier))
+    or (short.last() == some(last) and lacks_only_zeros(short[..short.size - 1], earlier))
+}
+
+pub spec fn without_zeros(figures: [u8]) -> [u8] { figures.filter(figure => figure != '0') }
 
 // How many squares east and north `made` is from `meant`, if their halves are of the same lengths.
 pub fn squares_moved(meant: Reference, made: Reference) -> (Int, Int)? {
@@ -78,6 +150,8 @@ fn has_lost_zeros(question: Question, meant: Reference, made: Reference) -> Bool
 // A pin can't be short of digits, but it can lie where the shorter figures lead. That's only a
 // sign of this slip if they name a line of the map, and lead away from the right place.
 fn is_shortened(question: Question, meant: Half, made: Half) -> Bool {
+  claim result == shows_lost_zeros(question.task, meant, made)
+
   shortenings(meant).any(short => match question.task {
     :read => short == made
     :plot => short.digits >= 2 and short.covers(made.start()) and not short.covers(meant.start())
@@ -86,10 +160,33 @@ fn is_shortened(question: Question, meant: Half, made: Half) -> Bool {
 
 // Each half that's left when one or more of this one's zeros are dropped.
 fn shortenings(half: Half) -> List<Half> {
+  claim every short: Half { result.has(short) == is_short_of_zeros(short, half) }
+
   var spellings: List<Text> = [""]
-  for digit in half.text().chars {
-    longer = spellings.map(start => "{start}{digit}")
-    spellings = if digit == '0' { spellings + longer } else { longer }
+  figures = half.text()
+  for at, figure in figures.bytes {
+    invariant every kept in spellings { lacks_only_zeros(kept.bytes, figures.bytes[..at]) }
+    invariant every kept: Text {
+      if lacks_only_zeros(kept.bytes, figures.bytes[..at]) { spellings.has(kept) }
+    }
+
+    prove figures.bytes[..at + 1][..at] == figures.bytes[..at]
+    digit = figures[at..at + 1]
+    prove digit.bytes == [figure]
+    longer = spellings.map(start => start + digit)
+    prove every kept in longer { lacks_only_zeros(kept.bytes, figures.bytes[..at + 1]) }
+    prove every kept: Text {
+      if kept.bytes.last() == some(figure)
+          and lacks_only_zeros(kept.bytes[..kept.size - 1], figures.bytes[..at]) {
+        spellings.has(kept[..kept.size - 1]) and longer.has(kept)
+      }
+    }
+
+    spellings = if figure == '0' { spellings + longer } else { longer }
+  }
+
+  prove every short: Half {
+    spellings.has(short.text()) == lacks_only_zeros(short.figures(), half.figures())
   }
 
   spellings.filter_map(text => Half.parse(text)).filter(short => short != half)

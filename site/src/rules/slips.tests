@@ -1,5 +1,4 @@
 import ./grid { Point, reference }
-import ./question { Task }
 
 // The slip behind a six-figure answer to a casualty at this place.
 fn blamed(task: Task, east: grid.Metres, north: grid.Metres, answer: Str) -> Slip? {
