@@ -1,7 +1,7 @@
 // Works back from a wrong answer to the slip, or the two slips, that would have led to it.
 import ./grid { Reference }
-import ./question { Question }
-import ./slips { Slip, slip_between }
+import ./question { Question, Task }
+import ./slips { Slip, is_one_off, slip_between }
 
 // A slip, and what it left the reference as.
 pub data Step { slip: Slip, made: Reference }
@@ -21,6 +21,13 @@ pub fn diagnose(question: Question, made: Reference) -> List<Step> {
   // If one slip is enough, it's found, and no other is blamed.
   claim (result.size == 1) == (slip_between(question, meant, made) is not none)
   claim if made == meant { result.is_empty() }
+
+  // Otherwise two are blamed if any two that go together lead there, so a miscount is a last
+  // resort.
+  claim if result.size == 2 { go_together(result[0].slip, result[1].slip, question.task) }
+  claim if result.is_empty() and made != meant {
+    every halfway: Reference { not is_halfway(question, halfway, made) }
+  }
 
   // Nobody is told that they swapped two halves that are the same.
   claim if meant.east == meant.north {
@@ -42,8 +49,27 @@ pub fn diagnose(question: Question, made: Reference) -> List<Step> {
   []
 }
 
+// Whether a first slip could leave this reference, and a second turn it into `made`.
+pub spec fn is_halfway(question: Question, halfway: Reference, made: Reference) -> Bool {
+  slip_between(question, question.reference(), halfway) is some(first)
+    and slip_between(question, halfway, made) is some(second)
+    and go_together(first, second, question.task)
+}
+
+// A swap goes with any other slip. Zeros go with a square next door only in typed figures.
+pub spec fn go_together(first: Slip, second: Slip, task: Task) -> Bool {
+  is_next_door = first is :wrong_corner | :rounded_up
+  (is_next_door and second == :swapped_halves)
+    or (second == :dropped_zeros and (first == :swapped_halves or (is_next_door and task == :read)))
+}
+
 // What a first slip may have left: the same halves swapped, or one of the squares next door.
 fn one_slip_from(right: Reference) -> List<Reference> {
+  claim result.has(right.swapped())
+  claim every next_door: Reference {
+    if is_one_off(right, next_door, 1) or is_one_off(right, next_door, -1) { result.has(next_door) }
+  }
+
   var found: List<Reference> = [right.swapped()]
   for across in [i8(-1), 0, 1] {
     for up in [i8(-1), 0, 1] { found.push(right.moved(across, up) else continue) }
@@ -54,7 +80,7 @@ fn one_slip_from(right: Reference) -> List<Reference> {
 
 // A square is chosen, then its halves are put in order, and then they're written down. Nearly any
 // pin could be blamed on a neighbouring square's zeros, so that pair is only for written answers.
-table can_follow(first: Slip, second: Slip, task: question.Task) -> Bool {
+table can_follow(first: Slip, second: Slip, task: Task) -> Bool {
   :wrong_corner or :rounded_up | :swapped_halves | _     => true
   :wrong_corner or :rounded_up | :dropped_zeros  | :read => true
   :swapped_halves              | :dropped_zeros  | _     => true

@@ -1,5 +1,4 @@
 import ./grid { Point, Precision, reference }
-import ./question { Task }
 
 fn story(task: Task, east: grid.Metres, north: grid.Metres, answer: Str) -> Text {
   question = Question { task, precision: :six, casualty: Point { east, north } }
@@ -17,7 +16,13 @@ test "two slips are told in the order that they were made" {
   expect story(:read, 3420, 6720, "068 035") == "wrong_corner 035 068, swapped_halves 068 035"
   expect story(:read, 3420, 6720, "67 34") == "swapped_halves 067 034, dropped_zeros 67 34"
   expect story(:read, 3980, 6720, "40 67") == "rounded_up 040 067, dropped_zeros 40 67"
+  expect story(:read, 3420, 6720, "35 68") == "wrong_corner 035 068, dropped_zeros 35 68"
   expect story(:plot, 3420, 6720, "066 033") == "wrong_corner 033 066, swapped_halves 066 033"
+}
+
+test "a pin can have swapped halves as well as rounding or a lost zero" {
+  expect story(:plot, 3420, 6720, "068 034") == "rounded_up 034 068, swapped_halves 068 034"
+  expect story(:plot, 420, 2720, "027 045") == "swapped_halves 027 004, dropped_zeros 027 045"
 }
 
 test "a pin isn't blamed on the zeros of the square next door" {
