@@ -51,11 +51,10 @@ pub fn Half.at(metres: Metres, digits: Digits) -> Half {
 }
 
 // Returns none unless the text is one to four digits.
-pub fn Half.parse(text: Str) -> Half? {
+pub fn Half.parse(text: [u8]) -> Half? {
   // A half is read from just the figures that it's written with.
-  claim every half: Half { (result == some(half)) == (text.bytes == half.figures()) }
-  claim (result is not none)
-    == (1 <= text.size <= 4 and every byte in text.bytes { '0' <= byte <= '9' })
+  claim every half: Half { (result == some(half)) == (text == half.figures()) }
+  claim (result is not none) == (1 <= text.size <= 4 and every byte in text { '0' <= byte <= '9' })
 
   digits = try Digits.of(text.size)
   number = try text.parse_digits(10)

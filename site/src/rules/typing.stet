@@ -2,6 +2,7 @@
 import ./diagnosis { diagnose }
 import ./grid { Half, Reference }
 import ./question { Question }
+import ./slips { is_short_of_zeros }
 
 // Why control can't take what was typed. None of these counts as a miss.
 pub type Unclear = blank | not_figures | wrong_count(Size)
@@ -11,10 +12,50 @@ const separators = ascii_set(" \t,./-")
 // Figures of the length that was asked for are split in the middle, wherever the gaps are. Fewer
 // are taken only if dropped zeros account for them, so that a mere slip of the finger isn't marked.
 pub fn read_figures(question: Question, typed: Str) -> Reference {
-  groups = typed.split_in(separators).filter(group => not group.is_empty())
-  figures = groups.join("")
+  spec heard = without_gaps(typed.bytes)
+  spec are_figures = not heard.is_empty() and every byte in heard { '0' <= byte <= '9' }
+  spec is_full_length = heard.size == 2 * question.precision.digits
+
+  // What's marked is just what was typed, so no zero is ever lost, or put back as a kindness.
+  claim if succeeds { figures_of(result) == heard }
+  claim if are_figures and is_full_length {
+    succeeds and result.east.digits == question.precision.digits
+  }
+
+  // Any other number of figures is marked if slips account for it, and the last is dropped zeros.
+  claim if succeeds and question.task == :read and not is_full_length {
+    diagnose(question, result).last() is some(step) and step.slip == :dropped_zeros
+  }
+
+  // Control never asks again for figures that they account for, and no fewer slips would do.
+  claim if question.task == :read and not is_full_length {
+    every made: Reference {
+      if figures_of(made) == heard and not diagnose(question, made).is_empty() {
+        succeeds and diagnose(question, result).size <= diagnose(question, made).size
+      }
+    }
+  }
+
+  // Whoever types the right figures is understood, and whoever only drops zeros is told just that.
+  spec right = question.reference()
+  claim if heard == figures_of(right) { succeeds and result == right }
+  claim every made: Reference {
+    if question.task == :read
+        and has_only_dropped_zeros(made, right)
+        and figures_of(made) == heard {
+      succeeds and diagnose(question, result) is [step] and step.slip == :dropped_zeros
+    }
+  }
+
+  // The reason that control gives is the true one.
+  claim (fails Unclear.blank) == heard.is_empty()
+  claim (fails Unclear.not_figures) == (not heard.is_empty() and not are_figures)
+  claim if fails Unclear.wrong_count(count) { count == heard.size and not is_full_length }
+
+  figures = typed.bytes.filter(byte => not separators.has(byte))
+  prove figures == heard
   if figures.is_empty() { fail Unclear.blank }
-  if not figures.bytes.all(byte => byte.is_digit()) { fail Unclear.not_figures }
+  if not figures.all(byte => byte.is_digit()) { fail Unclear.not_figures }
 
   middle = figures.size / 2
   wrong_count = Unclear.wrong_count(figures.size)
@@ -22,12 +63,39 @@ pub fn read_figures(question: Question, typed: Str) -> Reference {
     return split(figures, middle) else fail wrong_count
   }
 
+  groups = typed.split_in(separators).filter(group => not group.is_empty())
   gap = if groups.size == 2 { groups[0].size } else { middle }
   explained_split(question, figures, gap) else fail wrong_count
 }
 
+pub spec fn without_gaps(typed: [u8]) -> [u8] {
+  typed.filter(byte => byte is not ' ' | '\t' | ',' | '.' | '/' | '-')
+}
+
+pub spec fn figures_of(reference: Reference) -> [u8] {
+  reference.east.figures() + reference.north.figures()
+}
+
+pub spec fn has_only_dropped_zeros(made: Reference, right: Reference) -> Bool {
+  made != right
+    and (made.east == right.east or is_short_of_zeros(made.east, right.east))
+    and (made.north == right.north or is_short_of_zeros(made.north, right.north))
+}
+
 // The way to split these figures that needs the fewest slips, and then is nearest to `gap`.
-fn explained_split(question: Question, figures: Str, gap: Size) -> Reference? {
+fn explained_split(question: Question, figures: [u8], gap: Size) -> Reference? {
+  claim if result is some(made) {
+    figures_of(made) == figures and not diagnose(question, made).is_empty()
+  }
+
+  claim every other: Reference {
+    if figures_of(other) == figures
+        and other.east.digits <= question.precision.digits
+        and not diagnose(question, other).is_empty() {
+      result is some(made) and diagnose(question, made).size <= diagnose(question, other).size
+    }
+  }
+
   var candidates = List<Reference>()
   for at in 1..=question.precision.digits {
     candidate = split(figures, at) else continue
@@ -37,14 +105,22 @@ fn explained_split(question: Question, figures: Str, gap: Size) -> Reference? {
   candidates.min_by(made => (diagnose(question, made).size, (made.east.digits - gap).abs()))
 }
 
-fn split(figures: Str, at: Size) -> Reference? {
+fn split(figures: [u8], at: Size) -> Reference? {
   // No zero is lost or made up on the way in.
   claim if result is some(made) {
     made.east.digits == at and made.north.digits == figures.size - at
   }
 
-  Reference {
-    east: try Half.parse(try figures.slice(0, at)),
-    north: try Half.parse(try figures.slice(at, figures.size)),
+  claim every made: Reference {
+    (result == some(made)) == (made.east.digits == at and figures_of(made) == figures)
   }
+
+  claim if 1 <= at <= 4
+      and 1 <= figures.size - at <= 4
+      and (every byte in figures { '0' <= byte <= '9' }) {
+    result is not none
+  }
+
+  if at > figures.size { return none }
+  Reference { east: try Half.parse(figures[..at]), north: try Half.parse(figures[at..]) }
 }

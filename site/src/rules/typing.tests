@@ -29,6 +29,10 @@ expect heard(3420, 6720, each("NY 034 067", "O34 067", "+34 067", "٠٣٤")) fai
 expect heard(3420, 6720, "03 06") fails Unclear.wrong_count(4)
 expect heard(3420, 6720, "034 06") fails Unclear.wrong_count(5)
 expect heard(3420, 6720, "0342 0672") fails Unclear.wrong_count(8)
+
+// A half that has lost every figure can't be told from one that was forgotten.
+expect heard(20, 6720, "067") == "0 67"
+expect heard(20, 6720, "67") fails Unclear.wrong_count(2)
 expect heard(3420, 6720, "7") fails Unclear.wrong_count(1)
 
 test "the right reference always reads back" (precision: Precision, casualty: Point) {
