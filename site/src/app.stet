@@ -3,6 +3,7 @@ import icons { Icon }
 import widgets/dialog { ConfirmDialog }
 import ./drill
 import ./rules/callout { CallOut }
+import ./rules/recall { Board }
 import ./screens/asking { Asking, catch_figure }
 import ./screens/board { ComingBack, RecallNote }
 import ./screens/briefing { Briefing }
@@ -12,6 +13,16 @@ import ./screens/help { MapHelp }
 import ./screens/inquiry { Inquiry }
 import ./screens/lesson { Lesson, LessonChart }
 import ./screens/verdict { Outcome, outcome_name }
+
+// Whatever the page does, the board only hears of a call as it's closed, and with its own verdict.
+claim before Board.record(_, call, verdict) {
+  any CallOut.answer(_, _, _) returned some(report) {
+    report.call == call and report.verdict == verdict
+  }
+}
+
+// Slips are only forgotten once the volunteer has confirmed it.
+claim before drill.forget_slips() { dialog.confirm returned true }
 
 view Page() {
   <main class="drill dark" on.keydown={catch_figure(event)}>
