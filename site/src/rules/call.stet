@@ -2,7 +2,7 @@
 import ./grid { Half, Precision, Reference }
 import ./question { Question, Task }
 import ./sheet { Sheet }
-import ./slips { Slip, is_past_halfway }
+import ./slips { Slip, is_one_off, is_past_halfway }
 
 // Only `Call.new` can make one, so nothing else has to keep these claims.
 pub type Call {
@@ -16,6 +16,42 @@ pub type Call {
     @question.casualty.east / @question.precision.side()
       != @question.casualty.north / @question.precision.side()
   }
+  // A retest would be cleared for nothing if its slip couldn't be made there.
+  claim if @question.task == :read { tempts_reader(@trap, @question) }
+  claim if @question.task == :plot { has_room_for(@trap, @question.reference(), @sheet) }
+
+// Rounding needs a nearer next line, and the wrong corner is only told from it where there's none.
+pub spec fn tempts_reader(trap: Slip, question: Question) -> Bool {
+  (side, right) = (question.precision.side(), question.reference())
+  is_next_line_nearer =
+    2 * max(question.casualty.east % side, question.casualty.north % side) >= side
+  match trap {
+    :swapped_halves => right.east != right.north
+    :wrong_corner => not is_next_line_nearer
+    :rounded_up => is_next_line_nearer
+    :dropped_zeros => right.east.figures()[0] == '0' or right.north.figures()[0] == '0'
+  }
+}
+
+// Whether the slip would put the pin somewhere else on the sheet.
+pub spec fn has_room_for(trap: Slip, right: Reference, sheet: Sheet) -> Bool {
+  any made: Reference {
+    made != right and sheet.holds(made.middle()) and match trap {
+      :swapped_halves => made.east == right.north and made.north == right.east
+      :wrong_corner =>
+        is_one_off(right, made, -1) and made.east != right.east and made.north != right.north
+      :rounded_up =>
+        is_one_off(right, made, 1) and made.east != right.east and made.north != right.north
+      :dropped_zeros => (made.north == right.north
+          and is_without_leading_zero(made.east, right.east))
+        or (made.east == right.east and is_without_leading_zero(made.north, right.north))
+    }
+  }
+}
+
+pub spec fn is_without_leading_zero(short: Half, full: Half) -> Bool {
+  short.digits == full.digits - 1 and short.number == full.number and full.number > 0
+}
 
 // Returns none if someone could have this slip and still get the question right.
 pub fn Call.new(question: Question, sheet: Sheet, trap: Slip) -> Call? {

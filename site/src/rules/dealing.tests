@@ -42,14 +42,16 @@ test "whoever has the slip that a call tests is caught, and told which it was" (
   }
 }
 
-test "a casualty is well inside its square" (
+test "a casualty is well inside its square, and clear of the sheet's edge" (
   seed: u32,
   trap: Slip,
   task: Task,
   precision: Precision,
 ) {
   var dice = random.new(seed)
-  casualty = deal(trap, task, precision, edit dice).question.casualty
-  side = precision.side()
-  expect each(casualty.east, casualty.north) % side * 10 / side is 3 | 7
+  call = deal(trap, task, precision, edit dice)
+  (casualty, side) = (call.question.casualty, precision.side())
+  (metres, first_line) = each((casualty.east, call.sheet.west), (casualty.north, call.sheet.south))
+  expect metres % side * 10 / side is 3 | 7
+  expect 200 <= metres - first_line * 1000 <= 4800
 }
