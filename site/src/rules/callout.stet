@@ -98,6 +98,11 @@ pub fn CallOut.metres_astray(self) -> Int { @reports.sum(report => report.metres
 
 // The position of the call that sent the team furthest astray, or of the first if none did.
 pub fn CallOut.furthest_miss(self) -> Size {
+  claim if not @reports.is_empty() {
+    result < @reports.size
+      and every report in @reports { report.metres_astray() <= @reports[result].metres_astray() }
+  }
+
   furthest = @reports.map(report => report.metres_astray()).max()
   @reports.find_where(report => report.metres_astray() == furthest) else 0
 }

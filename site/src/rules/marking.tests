@@ -37,6 +37,12 @@ test "each of two slips answers only for its own part of the way" {
     == [(Slip.rounded_up, 76), (Slip.swapped_halves, 4525)]
 }
 
+test "the places to show are the casualty's, any between two slips, and the team's" {
+  places = mark(asked(:read), :figures(reference("067 035"))).places(asked(:read))
+  expect places.map(place => "{place.east} {place.north}")
+    == ["3480 6720", "3550 6750", "6750 3550"]
+}
+
 test "a miss that no slip explains still has a distance" {
   miss = missed(:plot, :pin(Point { east: 3780, north: 7120 }))
   expect miss.legs.is_empty() and miss.metres == 500
