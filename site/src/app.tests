@@ -1,4 +1,4 @@
-import test_tabs { css, open_tab, role, wait }
+import test_tabs { BrowserTab, css, open_tab, role, wait }
 import ./volunteer {
   answer_rightly, asked_to_read, called_out, halves, is_plotting, outcome, place_of, ruler, tap,
 }
@@ -121,6 +121,49 @@ test "zooming in by key makes the pin's steps finer" {
   }
 
   expect steps == [1000.0, 100.0, 10.0]
+}
+
+fn is_in_sight(tab: BrowserTab, mark: Str) -> Bool {
+  (east, north) = place_of(tab, mark)
+  (across, up) = (ruler(tab, "south"), ruler(tab, "west"))
+  0.0 < east - across.start < across.span and 0.0 < north - up.start < up.span
+}
+
+test "the map follows a pin that's moved by the keys" {
+  tab = called_out()
+  tab.press("up")
+  for _ in 0..2 { tab.press("+") }
+  wait(1s)
+  for key in ["left", "left", "down"] {
+    tab.press(key)
+    wait(1s)
+    expect is_in_sight(tab, ".pin")
+  }
+}
+
+test "zooming in keeps the pin in sight, and doesn't give away where the casualty is" {
+  tab = called_out()
+  middle = ruler(tab, "south").start + 2500.0
+  tab.click("Zoom in")
+  wait(1s)
+  closer = ruler(tab, "south")
+  expect closer.span < 4000.0 and (closer.start + closer.span / 2.0).is_near(middle, 1.0)
+
+  tab.click("Show all")
+  wait(1s)
+  tap(tab, 100.0, 100.0)
+  tab.click("Zoom in")
+  wait(1s)
+  expect ruler(tab, "south").span < 4000.0 and is_in_sight(tab, ".pin")
+}
+
+test "each call is on new hills, which stay the same while it's marked" {
+  tab = called_out()
+  first = tab.attribute(css(".woods"), "d")
+  answer_rightly(tab)
+  expect first is not none and tab.attribute(css(".woods"), "d") == first
+  tab.click("Next call")
+  expect tab.attribute(css(".woods"), "d") != first
 }
 
 test "the wheel zooms in, and Show all comes back out" {

@@ -1,5 +1,7 @@
 import test_tabs { BrowserTab, css, open_tab, role, wait }
-import ./volunteer { answer_rightly, asked_to_read, called_out, halves, outcome }
+import ./volunteer {
+  answer_rightly, asked_to_read, called_out, halves, metres_of, outcome, plus, ruler,
+}
 
 with test_tabs
 
@@ -14,6 +16,16 @@ test "a call that isn't sent in time is lost, and blames no slip" {
   wait(1500ms)
   expect outcome(tab) == "Too late" and tab.count(css(".board li")) == 0
   expect tab.texts(css(".tag")) == ["Casualty {east} {north}"]
+}
+
+test "a pin that isn't sent in time isn't marked, whether it's right or wrong" {
+  tab = called_out()
+  (east, north) = halves(tab)
+  inward = if metres_of(east) < ruler(tab, "south").start + 2500.0 { 1 } else { -1 }
+  volunteer.pin(tab, plus(east, each(0, inward)), north)
+  expect tab.count(css(".pin")) == 1
+  wait(30s)
+  expect outcome(tab) == "Too late" and tab.count(css(".board li")) == 0
 }
 
 test "a press that comes just too late doesn't skip the outcome" {

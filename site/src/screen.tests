@@ -206,7 +206,7 @@ test "someone who goes by the screen alone finds the casualty, by plotting and b
   expect outcome(tab) == "Found"
 }
 
-test "the way back is drawn from the team to the casualty" {
+test "the way back is drawn from the team to the casualty, and each has its label beside it" {
   set_time_limit(120s)
   tab = opened_on(each(Screen.all))
   tab.click(css(".slips button", text: "Swapped halves"))
@@ -220,4 +220,11 @@ test "the way back is drawn from the team to the casualty" {
     Pixel { x: casualty.x, y: team.y },
     Pixel { x: team.x, y: casualty.y },
   )
+
+  // The team's label has the pin's height to clear.
+  for (label, place) in [(".tag.for-team", team), (".tag.for-casualty", casualty)] {
+    box = tab.bounding_box(css(label))
+    expect box.x <= place.x <= box.x + box.width
+    expect 0.0 < max(box.y - place.y, place.y - box.y - box.height) < 45.0
+  }
 }
