@@ -170,11 +170,8 @@ fn shortenings(half: Half) -> List<Half> {
       if lacks_only_zeros(kept.bytes, figures.bytes[..at]) { spellings.has(kept) }
     }
 
-    prove figures.bytes[..at + 1][..at] == figures.bytes[..at]
     digit = figures[at..at + 1]
-    prove digit.bytes == [figure]
     longer = spellings.map(start => start + digit)
-    prove every kept in longer { lacks_only_zeros(kept.bytes, figures.bytes[..at + 1]) }
     prove every kept: Text {
       if kept.bytes.last() == some(figure)
           and lacks_only_zeros(kept.bytes[..kept.size - 1], figures.bytes[..at]) {
