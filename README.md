@@ -16,14 +16,14 @@ It's written in Stet, whose pages are experimental, and has been tried only in C
 - A reference gives east before north, and names the square to the north and east of its point. Any pin inside that square is right. A square includes its south and west edges.
 - Leading zeros are kept.
 - A place where swapping the halves changes nothing is never used to test that slip.
-- Each miss is tested for these four slips, and then for two together. If none fits, it's called a miscount, which isn't brought back.
+- Each miss is tested for these four slips, and then for two together: a swap with any other, or, in typed figures, dropped zeros with a wrong corner or rounding. If none fits, it's called a miscount, which isn't brought back.
 
 | Slip | In figures | With a pin |
 |-|-|-|
 | Swapped halves | North was given first | The same |
 | Wrong corner | A half is one too high, though its own line was nearer | One square south, west or both |
 | Rounding up | A half is one too high, and the next line was nearer | One square north, east or both |
-| Dropped zeros | Any zero was left out of a half | Where the figures would lead without that zero |
+| Dropped zeros | Any zeros were left out of a half, which still has a figure | Where two or more figures that are left would lead, unless the right ones lead there too |
 
 - The team goes to the pin, or to the middle of the square that the figures name. The further that is from the casualty, the sooner and the more often the slip comes back. Of two slips in one miss, each answers for its own part of the way.
 
@@ -34,26 +34,34 @@ It's written in Stet, whose pages are experimental, and has been tried only in C
 | Under 10 km | 2 | 3 |
 | 10 km or more | 1 | 4 |
 
-- If several slips are due, the furthest goes first. If all four are waiting, the furthest comes early. Making a slip again starts its retests over.
+- If several slips are due, the furthest goes first. If all four are waiting, the furthest comes early. Making a slip again starts its retests over, at the furthest that it has sent the team since it was last cleared.
+- A slip comes back in the task that it was last made in, plotting or reading. At four figures, dropped zeros always come back as reading, since the pin would be off the sheet.
 - The wrong number of figures is a miss only if dropped zeros account for it. Otherwise control asks again.
 - Against the clock, a call has 30, 45 or 75 seconds by its precision, which don't pass while the page is hidden. An answer that isn't sent in time isn't marked, since half of one could look like a slip.
 
 ## What's proved
 
-These hold for every input. The claims are in site/src/rules.
+These hold for every input. The claims are in site/src/rules, but for the last two, which are in app.stet and rely on Stet's model of a page.
 
-- A pin is marked right exactly when it's in the square north and east of the reference's point. Figures are marked right exactly when they're that point's, east first and at full length. Turning a tap into a place, and typed text into figures, is only tested.
-- A reference is written east first, and each half at its full length.
-- No call that tests for swapping can be made at a place whose halves are the same, and nobody is told that they swapped such halves.
-- Swapped halves are always recognised. The slips that are blamed lead, in order, to exactly the square that was given, and two are never blamed where one would do. Only a square next door is put down to a corner or to rounding. What else counts as each slip is only tested.
-- The table above never gives a slip that went further a longer wait, or fewer retests. Every slip that's blamed is put down to come back at least that soon and that often. Each other call brings its turn nearer, and the furthest of those that are due is what's tested next. Only a right answer to a retest counts toward clearing it. The distances themselves are only tested.
-- A call can't be answered twice.
+- **Marking.** A pin is marked right exactly when it's in the square north and east of the reference's point. Figures are marked right exactly when they're that point's, east first and at full length. A reference is written that way too. A call can't be answered twice. Turning a tap into a place is only tested.
+- **Typing.** What's marked has just the figures that were typed, so no zero is lost or put back. The right number of figures is always taken, and split in the middle. Any other number is marked exactly when dropped zeros account for it, alone or after another slip, and is split so as to blame the fewest slips. Otherwise control asks again, for the true reason. Choosing between two equally good splits, by the gap that was typed, is only tested.
+- **The slips.** A miss is put down to a slip exactly when the first table says so, in figures and with a pin. If a pin fits dropped zeros and another slip, it's the other. Nobody is told that they swapped halves that are the same.
+- **Two slips.** The slips that are blamed lead, in order, to exactly the square that was given. Two are never blamed where one would do, and a miss is a miscount only if no slip or pair of them leads there. If several pairs do, which is named isn't proved.
+- **Distances.** The team goes to the pin, or to the middle of the square that the figures name, and a miss is the straight distance from the casualty, to the nearest metre. Two slips meet in the middle of the square that the first one left, and each is measured over its own part.
+- **Fair calls.** No call tests for swapping at a place whose halves are the same. Every call gives its slip a chance to be made: a reading has a nearer next line for rounding, none for the wrong corner, and a leading zero to drop, and a plotting has the wrong place on its sheet. That such a place is always found is only tested.
+- **Retests.** A slip that's blamed starts over with the wait and the retests in the second table, and no slip is added that wasn't blamed. (If a save was edited to ask for more retests, those stand.) Each other call brings its turn nearer, and only a right answer to a call that tests it counts toward clearing it.
+- **The next call** is the furthest of the slips that are due, in the task that the rules give. None comes early unless all four are waiting, and then it's the furthest. The order of the other calls is only tested.
+- The page only records a call against the slips as it's closed, and with that call's own verdict. That it always does so, and just once, is only tested.
+- "Forget these slips" only acts once it's confirmed.
 
 ## What's only tested
 
 - That someone who has a slip is caught by each call that tests it, and told the right one.
-- All that the page shows and does: the map, the margins, the marks, the wording, the clock, the debrief and saving. The page tests use a stand-in volunteer, which finds its way by the numbers in the margins alone.
-- The hills. How they look was only judged by eye.
+- All that the page shows and does: the map, the margins, the marks, the wording, the clock, the debrief and saving. Most page tests use a stand-in volunteer, which finds its way by the numbers in the margins, and by the positions that the page asks for.
+- Where things are really drawn. screen.tests measures the numbers, the grid lines, the pin, the cross, the squares and the way back in Chromium, to a pixel, on four sizes of screen. It also plots and reads at each precision by those pixels alone.
+- That there are hills, and new ones for each call.
+
+No test sees colour, so the look of the hills, and that the lines and marks stand out from them, were only judged by eye.
 
 The drill can't be done without seeing the map.
 
