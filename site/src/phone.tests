@@ -45,3 +45,11 @@ test "a pinch zooms, and drops no pin" {
   wait(1s)
   expect ruler(tab, "south").span.is_near(2500.0, 100.0) and tab.count(css(".pin")) == 0
 }
+
+test "the figures are in sight on a small phone that's held sideways" {
+  tab = on_a_phone()
+  tab.resize(740, 360)
+  tab.click("Start a call-out")
+  wait(1s)
+  expect 0.0 <= tab.bounding_box(css("h2.figures")).y < 300.0
+}
