@@ -1,0 +1,68 @@
+// The clock is running from the moment that a call opens, so all that it takes to answer has to be
+// in the window without scrolling.
+import test_tabs { BoundingBox, BrowserTab, css, open_blank_tab, wait }
+import ./volunteer { answer, halves, plus }
+
+with test_tabs
+
+data WindowSize { width: Int, height: Int }
+
+fn WindowSize.holds(self, box: BoundingBox) -> Bool {
+  0.0 <= box.x <= F64(@width) - box.width and 0.0 <= box.y <= F64(@height) - box.height
+}
+
+// The smallest are those of a small phone, held either way.
+fn windows(width: Int) -> List<WindowSize> {
+  [320, 390, 480, 568, 650, 800, 1000]
+    .filter(height => max(width, height) >= 568)
+    .map(height => WindowSize { width, height })
+}
+
+// A slip is due, so that the first call is of this task. It's of eight figures, which are the
+// widest.
+fn about_to(task: Str) -> BrowserTab {
+  tab = open_blank_tab()
+  recall = "\{\"task\":\"{task}\",\"metres\":50,\"owed\":1,\"wait\":0}"
+  tab.store(:local, "recalls", "\{\"recalls\":[[\"rounded_up\",{recall}]]}")
+  tab.visit("/")
+  tab.set_frame_rate(2)
+  tab.click("Eight")
+  tab
+}
+
+fn out_of_sight(tab: BrowserTab, window: WindowSize) -> List<Text> {
+  parts: List<Text> = [".radio", ".window", ".margin.south", ".margin.west"]
+  parts.filter(part => not window.holds(tab.bounding_box(css(part))))
+}
+
+test "a call, its map and the margins' numbers are in sight together, in a window of any shape" {
+  set_time_limit(120s)
+  tab = about_to(each("plot", "read"))
+  for window in windows(each(320, 375, 500, 568, 683, 820, 844, 1280)) {
+    tab.resize(window.width, window.height)
+    tab.click("Start a call-out")
+    expect (window, out_of_sight(tab, window)) == (window, [])
+    expect (window, tab.overflows_horizontally(css("html, .radio, .answer, .legend")))
+      == (window, false)
+
+    // The map isn't made to fit by shrinking it to nothing.
+    side = tab.bounding_box(css(".window")).width
+    expect (window, side >= 0.5 * F64(min(window.width, window.height))) == (window, true)
+    tab.click("Stand down")
+  }
+}
+
+test "the next call is in sight, even if the page was scrolled down to read about the last" {
+  set_time_limit(120s)
+  tab = about_to("read")
+  window = each(WindowSize { width: 700, height: 1000 }, WindowSize { width: 844, height: 390 })
+  tab.resize(window.width, window.height)
+  tab.click("Start a call-out")
+  (east, north) = halves(tab)
+  answer(tab, north, plus(east, 1))
+  tab.scroll_by(css(".inquiry"), 0.0, 900.0)
+  wait(1s)
+  expect out_of_sight(tab, window).has(".radio")
+  tab.press("enter")
+  expect tab.is_visible("Call 2 of 10") and out_of_sight(tab, window) == []
+}
