@@ -55,14 +55,36 @@ button.primary:hover { background: #ffa162 }
 .progress li { flex: 1; height: 6px; margin: 0; border-radius: 3px; background: var(--tone, var(--line)) }
 .progress .is-open { --tone: #fff }
 
-@media (max-width: 52rem) {
+/* The clock runs from the start of a call, so the call and the map always share the window. */
+@media (max-width: 64rem) {
   .drill {
-    grid-template-areas: "header" "radio" "map" "notes";
-    grid-template-columns: minmax(0, 40rem);
+    grid-template-columns: minmax(0, calc(100dvh - 3.5rem)) minmax(19rem, 1fr);
     gap: 0.6rem;
-    padding: 0.6rem 0.5rem 2rem;
+    padding: 0.5rem;
   }
 
-  .drill > .map { position: static }
+  .drill > .map { top: 0.5rem }
   h1 { font-size: 1.1rem }
+}
+
+/* The map goes under the call where that leaves it larger, and takes the height that's left. */
+@media (max-width: 35rem), (max-width: 64rem) and (min-height: 32rem) and (max-aspect-ratio: 6 / 5) {
+  .drill {
+    --call-height: 16.5rem;
+
+    grid-template-areas: "header" "radio" "map" "notes";
+    grid-template-columns: minmax(0, 40rem);
+    padding-bottom: 2rem;
+  }
+
+  .drill > .map {
+    position: static;
+    justify-self: center;
+    width: min(100%, max(100svh - var(--call-height), 15rem));
+  }
+}
+
+/* On the narrowest phones, the call's sentences run on to more lines. */
+@media (max-width: 22rem) {
+  .drill { --call-height: 19.5rem }
 }

@@ -111,6 +111,10 @@ fn open_call() {
     :plot => Window.focus("map")
     :read => viewport.work_on(call.question.casualty, call.question.precision)
   }
+
+  // The call is at the top, and the page may have been scrolled away from it, by hand or by the
+  // focus.
+  Window.scroll("html", 0, 0)
 }
 
 fn close_call(answer: Answer?) {

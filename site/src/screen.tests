@@ -125,7 +125,7 @@ test "every number is level with its own grid line, in every margin and at every
   set_time_limit(120s)
   screen = each(Screen.all)
   tab = opened_on(screen)
-  margins: List<Text> = if screen == :phone {
+  margins: List<Text> = if screen is :phone | :sideways_phone {
     ["south", "west"]
   } else {
     ["south", "west", "north", "east"]

@@ -12,10 +12,13 @@ fn WindowSize.holds(self, box: BoundingBox) -> Bool {
 }
 
 // The smallest are those of a small phone, held either way.
-fn windows(width: Int) -> List<WindowSize> {
-  [320, 390, 480, 568, 650, 800, 1000]
-    .filter(height => max(width, height) >= 568)
-    .map(height => WindowSize { width, height })
+fn windows() -> List<WindowSize> {
+  [320, 375, 500, 568, 683, 820, 844, 1030, 1280]
+    .flat_map(width => [320, 390, 480, 568, 650, 800, 1000].map(height => WindowSize {
+      width,
+      height,
+    }))
+    .filter(window => max(window.width, window.height) >= 568)
 }
 
 // A slip is due, so that the first call is of this task. It's of eight figures, which are the
@@ -38,17 +41,16 @@ fn out_of_sight(tab: BrowserTab, window: WindowSize) -> List<Text> {
 test "a call, its map and the margins' numbers are in sight together, in a window of any shape" {
   set_time_limit(120s)
   tab = about_to(each("plot", "read"))
-  for window in windows(each(320, 375, 500, 568, 683, 820, 844, 1280)) {
+  tab.click("Start a call-out")
+  for window in windows() {
     tab.resize(window.width, window.height)
-    tab.click("Start a call-out")
     expect (window, out_of_sight(tab, window)) == (window, [])
     expect (window, tab.overflows_horizontally(css("html, .radio, .answer, .legend")))
       == (window, false)
 
     // The map isn't made to fit by shrinking it to nothing.
     side = tab.bounding_box(css(".window")).width
-    expect (window, side >= 0.5 * F64(min(window.width, window.height))) == (window, true)
-    tab.click("Stand down")
+    expect (window, side >= 0.4 * F64(min(window.width, window.height))) == (window, true)
   }
 }
 

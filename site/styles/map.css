@@ -88,12 +88,18 @@
   color: #5d564a;
   font-size: 0.9rem;
   color-scheme: light;
+  container-type: inline-size;
 }
 
 .legend > span { display: flex; align-items: center; gap: 0.25rem }
 .legend > :last-child { position: static; margin-inline-start: auto }
 
-@media (max-width: 30rem) {
+@container (max-width: 15rem) {
+  .legend > :first-child { display: none }
+}
+
+/* Where the map has to be small, it's numbered on two sides only. */
+@media (max-width: 30rem), (max-height: 30rem), (max-width: 52rem) and (max-height: 52rem) {
   .map {
     --margin: 1.9rem;
 
@@ -103,4 +109,5 @@
 
   .margin { font-size: 0.8rem }
   .margin:is(.north, .east) { display: none }
+  .legend { gap: 0.5rem; padding-left: 0.5rem; font-size: 0.8rem; line-height: 1.1 }
 }

@@ -24,7 +24,7 @@
 .hint { color: var(--quiet) }
 .say-again { color: #ffd166 }
 
-@media (max-width: 30rem) {
+@media (max-width: 64rem) {
   .radio { gap: 0.4rem; padding: 0.75rem }
   .answer h2, .answer .figures { font-size: 1.6rem }
   .answer button { min-width: 7.5rem }
