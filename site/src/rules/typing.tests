@@ -24,6 +24,11 @@ test "where two splits would do, the gap that was typed decides" {
   expect heard(10_020, 1020, "1 010") == "1 010"
 }
 
+test "a swap isn't hidden by moving the gap that was typed" {
+  expect heard(320, 3320, "33 3") == "33 3"
+  expect heard(320, 3320, each("3 33", "333")) == "3 33"
+}
+
 expect heard(3420, 6720, each("", "  ", ",")) fails Unclear.blank
 expect heard(3420, 6720, each("NY 034 067", "O34 067", "+34 067", "٠٣٤")) fails Unclear.not_figures
 expect heard(3420, 6720, "03 06") fails Unclear.wrong_count(4)
