@@ -36,6 +36,17 @@ pub fn read_figures(question: Question, typed: Str) -> Reference {
     }
   }
 
+  // If slips account for the halves as they were typed, no figure is moved across the gap.
+  claim if question.task == :read and not is_full_length {
+    every made: Reference {
+      if figures_of(made) == heard
+          and is_parted_at(typed.bytes, made.east.digits)
+          and not diagnose(question, made).is_empty() {
+        succeeds and is_parted_at(typed.bytes, result.east.digits)
+      }
+    }
+  }
+
   // Whoever types the right figures is understood, and whoever only drops zeros is told just that.
   spec right = question.reference()
   claim if heard == figures_of(right) { succeeds and result == right }
@@ -68,8 +79,13 @@ pub fn read_figures(question: Question, typed: Str) -> Reference {
   explained_split(question, figures, gap) else fail wrong_count
 }
 
-pub spec fn without_gaps(typed: [u8]) -> [u8] {
-  typed.filter(byte => byte is not ' ' | '\t' | ',' | '.' | '/' | '-')
+pub spec fn is_gap(byte: u8) -> Bool { byte is ' ' | '\t' | ',' | '.' | '/' | '-' }
+
+pub spec fn without_gaps(typed: [u8]) -> [u8] { typed.filter(byte => not is_gap(byte)) }
+
+// Whether a gap was typed after just so many figures.
+pub spec fn is_parted_at(typed: [u8], count: Int) -> Bool {
+  any at, byte in typed { is_gap(byte) and without_gaps(typed[..at]).size == count }
 }
 
 pub spec fn figures_of(reference: Reference) -> [u8] {
