@@ -1,7 +1,7 @@
 // Works back from a wrong answer to the slip, or the two slips, that would have led to it.
 import ./grid { Reference }
 import ./question { Question, Task }
-import ./slips { Slip, is_one_off, slip_between }
+import ./slips { Slip, has_only_dropped_zeros, is_one_off, slip_between }
 
 // A slip, and what it left the reference as.
 pub data Step { slip: Slip, made: Reference }
@@ -21,6 +21,9 @@ pub fn diagnose(question: Question, made: Reference) -> List<Step> {
   // If one slip is enough, it's found, and no other is blamed.
   claim (result.size == 1) == (slip_between(question, meant, made) is not none)
   claim if made == meant { result.is_empty() }
+  claim if question.task == :read and has_only_dropped_zeros(made, meant) {
+    result is [step] and step.slip == :dropped_zeros
+  }
 
   // Otherwise two are blamed if any two that go together lead there, so a miscount is a last
   // resort.

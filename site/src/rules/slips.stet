@@ -95,6 +95,12 @@ pub spec fn shows_lost_zeros(task: Task, meant: Half, made: Half) -> Bool {
   }
 }
 
+pub spec fn has_only_dropped_zeros(made: Reference, right: Reference) -> Bool {
+  made != right
+    and (made.east == right.east or is_short_of_zeros(made.east, right.east))
+    and (made.north == right.north or is_short_of_zeros(made.north, right.north))
+}
+
 pub spec fn is_short_of_zeros(short: Half, full: Half) -> Bool {
   short.digits < full.digits and lacks_only_zeros(short.figures(), full.figures())
 }

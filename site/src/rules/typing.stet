@@ -2,7 +2,7 @@
 import ./diagnosis { diagnose }
 import ./grid { Half, Reference }
 import ./question { Question }
-import ./slips { is_short_of_zeros }
+import ./slips { has_only_dropped_zeros }
 
 // Why control can't take what was typed. None of these counts as a miss.
 pub type Unclear = blank | not_figures | wrong_count(Size)
@@ -14,6 +14,7 @@ const separators = ascii_set(" \t,./-")
 pub fn read_figures(question: Question, typed: Str) -> Reference {
   spec heard = without_gaps(typed.bytes)
   spec are_figures = not heard.is_empty() and every byte in heard { '0' <= byte <= '9' }
+  spec gaps = gaps_in(typed.bytes)
   spec is_full_length = heard.size == 2 * question.precision.digits
 
   // What's marked is just what was typed, so no zero is ever lost, or put back as a kindness.
@@ -27,34 +28,33 @@ pub fn read_figures(question: Question, typed: Str) -> Reference {
     diagnose(question, result).last() is some(step) and step.slip == :dropped_zeros
   }
 
-  // Control never asks again for figures that they account for, and no fewer slips would do.
+  // Control never asks again for figures that they account for. If they account for the halves as
+  // they were typed, no figure is moved across the gap. Apart from that, no fewer slips would do.
   claim if question.task == :read and not is_full_length {
     every made: Reference {
       if figures_of(made) == heard and not diagnose(question, made).is_empty() {
-        succeeds and diagnose(question, result).size <= diagnose(question, made).size
+        succeeds
+          and if gaps.has(result.east.digits) == gaps.has(made.east.digits) {
+            diagnose(question, result).size <= diagnose(question, made).size
+          } else {
+            gaps.has(result.east.digits)
+          }
       }
     }
   }
 
-  // If slips account for the halves as they were typed, no figure is moved across the gap.
-  claim if question.task == :read and not is_full_length {
-    every made: Reference {
-      if figures_of(made) == heard
-          and is_parted_at(typed.bytes, made.east.digits)
-          and not diagnose(question, made).is_empty() {
-        succeeds and is_parted_at(typed.bytes, result.east.digits)
-      }
-    }
-  }
-
-  // Whoever types the right figures is understood, and whoever only drops zeros is told just that.
+  // Whoever types the right figures is understood, and whoever only drops zeros is told just that,
+  // unless there's a gap inside a half.
   spec right = question.reference()
   claim if heard == figures_of(right) { succeeds and result == right }
   claim every made: Reference {
     if question.task == :read
         and has_only_dropped_zeros(made, right)
-        and figures_of(made) == heard {
-      succeeds and diagnose(question, result) is [step] and step.slip == :dropped_zeros
+        and figures_of(made) == heard
+        and (every gap in gaps { gap == 0 or gap == made.east.digits or gap == heard.size }) {
+      if diagnose(question, made) returns _ {
+        succeeds and diagnose(question, result) is [step] and step.slip == :dropped_zeros
+      }
     }
   }
 
@@ -68,15 +68,13 @@ pub fn read_figures(question: Question, typed: Str) -> Reference {
   if figures.is_empty() { fail Unclear.blank }
   if not figures.all(byte => byte.is_digit()) { fail Unclear.not_figures }
 
-  middle = figures.size / 2
   wrong_count = Unclear.wrong_count(figures.size)
   if figures.size == 2 * question.precision.digits {
-    return split(figures, middle) else fail wrong_count
+    return split(figures, figures.size / 2) else fail wrong_count
   }
 
-  groups = typed.split_in(separators).filter(group => not group.is_empty())
-  gap = if groups.size == 2 { groups[0].size } else { middle }
-  explained_split(question, figures, gap) else fail wrong_count
+  if explained_split(question, figures, gaps_in(typed.bytes)) is some(as_typed) { return as_typed }
+  explained_split(question, figures, [1, 2, 3, 4]) else fail wrong_count
 }
 
 pub spec fn is_gap(byte: u8) -> Bool { byte is ' ' | '\t' | ',' | '.' | '/' | '-' }
@@ -92,33 +90,53 @@ pub spec fn figures_of(reference: Reference) -> [u8] {
   reference.east.figures() + reference.north.figures()
 }
 
-pub spec fn has_only_dropped_zeros(made: Reference, right: Reference) -> Bool {
-  made != right
-    and (made.east == right.east or is_short_of_zeros(made.east, right.east))
-    and (made.north == right.north or is_short_of_zeros(made.north, right.north))
+// How many figures come before each gap.
+fn gaps_in(typed: [u8]) -> List<Size> {
+  claim every count: Size { result.has(count) == is_parted_at(typed, count) }
+
+  var gaps = List<Size>(), figures: Size = 0
+  for at, byte in typed {
+    invariant figures == without_gaps(typed[..at]).size
+    invariant every count: Size { gaps.has(count) == is_parted_at(typed[..at], count) }
+
+    if separators.has(byte) { gaps.push(figures) } else { figures += 1 }
+  }
+
+  gaps
 }
 
-// The way to split these figures that needs the fewest slips, and then is nearest to `gap`.
-fn explained_split(question: Question, figures: [u8], gap: Size) -> Reference? {
+// The way to split these figures at one of `places` that needs the fewest slips, and then is
+// nearest to the middle.
+fn explained_split(question: Question, figures: [u8], places: [Size]) -> Reference? {
   claim if result is some(made) {
-    figures_of(made) == figures and not diagnose(question, made).is_empty()
+    figures_of(made) == figures
+      and places.has(made.east.digits)
+      and not diagnose(question, made).is_empty()
   }
 
   claim every other: Reference {
     if figures_of(other) == figures
-        and other.east.digits <= question.precision.digits
+        and places.has(other.east.digits)
         and not diagnose(question, other).is_empty() {
       result is some(made) and diagnose(question, made).size <= diagnose(question, other).size
     }
   }
 
   var candidates = List<Reference>()
-  for at in 1..=question.precision.digits {
+  for i, at in places {
+    invariant every made: Reference {
+      candidates.has(made)
+        == (figures_of(made) == figures
+          and places[..i].has(made.east.digits)
+          and not diagnose(question, made).is_empty())
+    }
+
     candidate = split(figures, at) else continue
     if not diagnose(question, candidate).is_empty() { candidates.push(candidate) }
   }
 
-  candidates.min_by(made => (diagnose(question, made).size, (made.east.digits - gap).abs()))
+  middle = figures.size / 2
+  candidates.min_by(made => (diagnose(question, made).size, (made.east.digits - middle).abs()))
 }
 
 fn split(figures: [u8], at: Size) -> Reference? {
