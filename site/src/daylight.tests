@@ -35,6 +35,17 @@ test "a press that comes just too late doesn't skip the outcome" {
   expect outcome(tab) == "Too late"
 }
 
+test "the gap in a reference that's still being typed doesn't skip the outcome" {
+  tab = asked_to_read()
+  wait(29800ms)
+  for key in ["2", "3", "space"] {
+    tab.press(key)
+    wait(400ms)
+  }
+
+  expect outcome(tab) == "Too late"
+}
+
 test "each call has all of its time, and none is spent on reading an outcome" {
   tab = called_out()
   wait(20s)
