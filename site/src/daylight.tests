@@ -46,6 +46,25 @@ test "the gap in a reference that's still being typed doesn't skip the outcome" 
   expect outcome(tab) == "Too late"
 }
 
+test "no key that belongs to an answer skips a lost call's outcome, however late it comes" {
+  set_time_limit(120s)
+  tab = if each(true, false) { asked_to_read() } else { called_out() }
+  wait(30100ms)
+  progress = tab.texts(css(".progress p"))
+  for pause in [0ms, 600ms, 5s] {
+    wait(pause)
+    for key in ["0", "7", "space", ",", "backspace", "left", "+", "enter"] {
+      tab.press(key)
+      expect outcome(tab) == "Too late"
+    }
+  }
+
+  // The keys alone still lead on.
+  tab.press("tab")
+  tab.press("enter")
+  expect outcome(tab) == "" and tab.texts(css(".progress p")) != progress
+}
+
 test "each call has all of its time, and none is spent on reading an outcome" {
   tab = called_out()
   wait(20s)
