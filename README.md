@@ -37,7 +37,7 @@ It's written in Stet, whose pages are experimental, and has been tried only in C
 - If several slips are due, the furthest goes first. If all four are waiting, the furthest comes early. Making a slip again starts its retests over, at the furthest that it has sent the team since it was last cleared.
 - A slip comes back in the task that it was last made in, plotting or reading. At four figures, dropped zeros always come back as reading, since the pin would be off the sheet.
 - The wrong number of figures is a miss only if dropped zeros account for it. Otherwise control asks again.
-- Against the clock, a call has 30, 45 or 75 seconds by its precision, which don't pass while the page is hidden. An answer that isn't sent in time isn't marked, since half of one could look like a slip.
+- Against the clock, a call has 30, 45 or 75 seconds by its precision, which don't pass while the page is hidden. An answer that isn't sent in time isn't marked, since half of one could look like a slip. Keys that come too late do nothing, so it then takes Tab and Enter, or a click, to go on.
 
 ## What's proved
 

@@ -8,6 +8,9 @@ import ../wording
 pub view Outcome(report: Report) {
   live question = report.call.question
 
+  // Someone who ran out of time may still be typing, and their keys mustn't press a button.
+  live is_late = report.verdict is :unanswered
+
   <section class="radio is-{outcome_name(report)}" aria-label="The outcome">
     <p class="message">
       match report.verdict {
@@ -27,10 +30,12 @@ pub view Outcome(report: Report) {
       }
     </p>
     <div class="answer">
-      <h2 id="outcome">{headline(report)}</h2>
+      <h2 id="outcome" tabindex="-1" autofocus={@is_late} on.keydown.space.prevent={}>
+        {headline(report)}
+      </h2>
       <button
         class="primary"
-        autofocus
+        autofocus={not @is_late}
         aria-describedby="outcome"
         on.keydown={if event.repeat { event.prevent_default() }}
         on.click={drill.go_on()}
