@@ -1,4 +1,5 @@
 expect [999, 1000, 4667, 68_238].map(distance) == ["999 m", "1.0 km", "4.7 km", "68.2 km"]
+expect distance(9970) == "9.9 km"
 
 expect [10, 500, 4667, 8000, 68_238].map(walking_time)
   == ["1 minute", "8 minutes", "70 minutes", "2 hours", "17 hours"]
