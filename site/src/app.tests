@@ -157,6 +157,14 @@ test "zooming in keeps the pin in sight, and doesn't give away where the casualt
   expect ruler(tab, "south").span < 4000.0 and is_in_sight(tab, ".pin")
 }
 
+test "zooming in keeps a pin at the edge of the sheet in sight" {
+  tab = called_out()
+  tap(tab, 20.0, 500.0)
+  tab.click("Zoom in")
+  wait(1s)
+  expect is_in_sight(tab, ".pin")
+}
+
 test "each call is on new hills, which stay the same while it's marked" {
   tab = called_out()
   first = tab.attribute(css(".woods"), "d")
