@@ -165,6 +165,24 @@ test "zooming in keeps a pin at the edge of the sheet in sight" {
   expect is_in_sight(tab, ".pin")
 }
 
+test "wherever the pin is in the view, it's still in sight after zooming" {
+  set_time_limit(120s)
+  tab = open_tab("/")
+  tab.set_frame_rate(2)
+  tab.click(css(".readings button", showing: each("1 km square", "10 m square")))
+  wait(1s)
+  for x in [2.0, 500.0, 998.0] {
+    for y in [2.0, 500.0, 998.0] {
+      tap(tab, x, y)
+      for button in ["Zoom in", "Zoom out"] {
+        tab.click(button)
+        wait(2s)
+        expect is_in_sight(tab, ".pin")
+      }
+    }
+  }
+}
+
 test "each call is on new hills, which stay the same while it's marked" {
   tab = called_out()
   first = tab.attribute(css(".woods"), "d")
