@@ -38,6 +38,12 @@ pub fn Camera.ground_at(self, x: F64, y: F64) -> (Int, Int) {
   (east.floor().to_int_clamped(), north.floor().to_int_clamped())
 }
 
+// Whether any of the point's square metre is in the frame.
+pub fn Camera.holds(self, point: Point) -> Bool {
+  (x, y) = @position_of(point)
+  max((x - frame / 2.0).abs(), (y - frame / 2.0).abs()) <= (frame + @scale()) / 2.0
+}
+
 // Whether the point is in the frame, and not right at its edge.
 pub fn Camera.shows(self, point: Point) -> Bool {
   max((F64(point.east) - @east).abs(), (F64(point.north) - @north).abs()) < @span * 0.47

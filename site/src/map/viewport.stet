@@ -71,7 +71,7 @@ pub fn follow(motion: Motion, width: F64) {
 pub fn zoom(factor: F64, subject: Point?) {
   if factor == 0.0 { return fly_to(@home) }
   span = allowed(@destination.span / factor)
-  if subject is some(point) and @destination.shows(point) {
+  if subject is some(point) and @destination.holds(point) {
     fly_to(Camera.centred_on(point, span))
   } else {
     fly_to(Camera { ..@destination, span })
