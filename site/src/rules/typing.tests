@@ -29,6 +29,10 @@ test "a swap isn't hidden by moving the gap that was typed" {
   expect heard(320, 3320, each("3 33", "333")) == "3 33"
 }
 
+test "halves that no two slips account for aren't made into ones that they do" {
+  expect heard(44_320, 4320, "44 444") fails Unclear.wrong_count(5)
+}
+
 test "a gap that no slip accounts for is taken for a slip of the finger" {
   expect heard(3420, 6720, each("3 467", "346 7", "3 4 6 7", " 3467 ")) == "34 67"
 }
