@@ -28,33 +28,29 @@ pub fn read_figures(question: Question, typed: Str) -> Reference {
     diagnose(question, result).last() is some(step) and step.slip == :dropped_zeros
   }
 
-  // Control never asks again for figures that they account for. If they account for the halves as
-  // they were typed, no figure is moved across the gap. Apart from that, no fewer slips would do.
+  // Nobody is told that they sent halves other than the ones that they typed.
+  claim if succeeds and not is_full_length { is_as_typed(result, gaps) }
+
+  // Control never asks again for halves that slips account for, and no fewer slips would do.
   claim if question.task == :read and not is_full_length {
     every made: Reference {
-      if figures_of(made) == heard and not diagnose(question, made).is_empty() {
-        succeeds
-          and if gaps.has(result.east.digits) == gaps.has(made.east.digits) {
-            diagnose(question, result).size <= diagnose(question, made).size
-          } else {
-            gaps.has(result.east.digits)
-          }
+      if figures_of(made) == heard
+          and is_as_typed(made, gaps)
+          and not diagnose(question, made).is_empty() {
+        succeeds and diagnose(question, result).size <= diagnose(question, made).size
       }
     }
   }
 
-  // Whoever types the right figures is understood, and whoever only drops zeros is told just that,
-  // unless there's a gap inside a half.
+  // Whoever types the right figures is understood, and whoever only drops zeros is told just that.
   spec right = question.reference()
   claim if heard == figures_of(right) { succeeds and result == right }
   claim every made: Reference {
     if question.task == :read
         and has_only_dropped_zeros(made, right)
         and figures_of(made) == heard
-        and (every gap in gaps { gap == 0 or gap == made.east.digits or gap == heard.size }) {
-      if diagnose(question, made) returns _ {
-        succeeds and diagnose(question, result) is [step] and step.slip == :dropped_zeros
-      }
+        and is_as_typed(made, gaps) {
+      succeeds and diagnose(question, result) is [step] and step.slip == :dropped_zeros
     }
   }
 
@@ -84,6 +80,12 @@ pub spec fn without_gaps(typed: [u8]) -> [u8] { typed.filter(byte => not is_gap(
 // Whether a gap was typed after just so many figures.
 pub spec fn is_parted_at(typed: [u8], count: Int) -> Bool {
   any at, byte in typed { is_gap(byte) and without_gaps(typed[..at]).size == count }
+}
+
+// The halves meet at a gap, unless the figures were all run together.
+pub spec fn is_as_typed(made: Reference, gaps: [Size]) -> Bool {
+  gaps.has(made.east.digits)
+    or every gap in gaps { gap == 0 or gap >= made.east.digits + made.north.digits }
 }
 
 pub spec fn figures_of(reference: Reference) -> [u8] {
