@@ -44,7 +44,7 @@ It's written in Stet, whose pages are experimental, and has been tried only in C
 These hold for every input. The claims are in site/src/rules, but for the last two, which are in app.stet and rely on Stet's model of a page.
 
 - **Marking.** A pin is marked right exactly when it's in the square north and east of the reference's point. Figures are marked right exactly when they're that point's, east first and at full length. A reference is written that way too. A call can't be answered twice. Turning a tap into a place is only tested.
-- **Typing.** What's marked has just the figures that were typed, so no zero is lost or put back. The right number of figures is always taken, and split in the middle. Any other number is marked exactly when dropped zeros account for it, alone or after another slip. It's split at a gap that was typed, if slips account for those halves, and otherwise so as to blame the fewest slips. Which of two equally good splits is taken is only tested. When control asks again, it gives the true reason.
+- **Typing.** What's marked has just the figures that were typed, so no zero is lost or put back. The right number of figures is always taken, and split in the middle. Any other number is split at the gap that was typed, and is marked exactly when dropped zeros account for those halves, alone or after another slip. If there's no gap, or several, the split that blames the fewest slips is taken. Which of two equally good ones is only tested. When control asks again, it gives the true reason.
 - **The slips.** A miss is put down to a slip exactly when the first table says so, in figures and with a pin. If a pin fits dropped zeros and another slip, it's the other. Nobody is told that they swapped halves that are the same.
 - **Two slips.** The slips that are blamed lead, in order, to exactly the square that was given. Two are never blamed where one would do, and a miss is a miscount only if no slip or pair of them leads there. If several pairs do, which is named isn't proved.
 - **Distances.** The team goes to the pin, or to the middle of the square that the figures name, and a miss is the straight distance from the casualty, to the nearest metre. Two slips meet in the middle of the square that the first one left, and each is measured over its own part.

@@ -50,7 +50,9 @@ pub fn read_figures(question: Question, typed: Str) -> Reference {
         and has_only_dropped_zeros(made, right)
         and figures_of(made) == heard
         and is_as_typed(made, gaps) {
-      succeeds and diagnose(question, result) is [step] and step.slip == :dropped_zeros
+      if diagnose(question, made) returns _ {
+        succeeds and diagnose(question, result) is [step] and step.slip == :dropped_zeros
+      }
     }
   }
 
@@ -69,8 +71,9 @@ pub fn read_figures(question: Question, typed: Str) -> Reference {
     return split(figures, figures.size / 2) else fail wrong_count
   }
 
-  if explained_split(question, figures, gaps_in(typed.bytes)) is some(as_typed) { return as_typed }
-  explained_split(question, figures, [1, 2, 3, 4]) else fail wrong_count
+  var places = gaps_in(typed.bytes)
+  if not places.any(gap => 0 < gap < figures.size) { places = [1, 2, 3, 4] }
+  explained_split(question, figures, places) else fail wrong_count
 }
 
 pub spec fn is_gap(byte: u8) -> Bool { byte is ' ' | '\t' | ',' | '.' | '/' | '-' }

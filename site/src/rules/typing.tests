@@ -33,8 +33,9 @@ test "halves that no two slips account for aren't made into ones that they do" {
   expect heard(44_320, 4320, "44 444") fails Unclear.wrong_count(5)
 }
 
-test "a gap that no slip accounts for is taken for a slip of the finger" {
-  expect heard(3420, 6720, each("3 467", "346 7", "3 4 6 7", " 3467 ")) == "34 67"
+test "short figures are split at one of their gaps, if they have any between them" {
+  expect heard(3420, 6720, each("3 4 6 7", " 3467 ")) == "34 67"
+  expect heard(3420, 6720, each("3 467", "346 7")) fails Unclear.wrong_count(4)
 }
 
 expect heard(3420, 6720, each("", "  ", ",")) fails Unclear.blank
