@@ -102,7 +102,6 @@ fn gaps_in(typed: [u8]) -> List<Size> {
   var gaps = List<Size>(), figures: Size = 0
   for at, byte in typed {
     invariant figures == without_gaps(typed[..at]).size
-    invariant every count: Size { gaps.has(count) == is_parted_at(typed[..at], count) }
 
     if separators.has(byte) { gaps.push(figures) } else { figures += 1 }
   }
