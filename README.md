@@ -11,6 +11,16 @@ The first screen has a map to try references on, and an example of each slip. Ta
 
 It's written in Stet, whose pages are experimental, and has been tried only in Chromium. There's no server. Your choices, and the slips that are coming back, are kept in the browser. A reload ends a call-out.
 
+## Open questions
+
+The spec doesn't settle these. Each says what the page does today.
+
+- **Should two grave slips be able to take every call?** Someone who keeps making two slips of 10 km or more gets them turn about, and no other slip is tested until they put one right. A slip that has been due for long could go first instead.
+- **Should a plotting leave room for a zero to be dropped from both halves?** When it tests dropped zeros, both halves begin with a zero, but usually only one can lose it and still be on the sheet. Someone who drops both finds no such place, and may get it right for that reason.
+- **Is "340 670" for 034 067 dropped zeros?** It's called a miscount, and isn't brought back, since it has all six figures.
+- **Should short figures be a miss when no slips account for them?** Control asks again, so there's a free second try after a dropped zero with a miscount or with two other slips, and after "67" for 000 067.
+- **Should a gap in the wrong place matter at full length?** "0340 67" for 034 067 is marked right.
+
 ## The rules
 
 - A reference gives east before north, and names the square to the north and east of its point. Any pin inside that square is right. A square includes its south and west edges.
@@ -36,7 +46,7 @@ It's written in Stet, whose pages are experimental, and has been tried only in C
 
 - If several slips are due, the furthest goes first. If all four are waiting, the furthest comes early. Making a slip again starts its retests over, at the furthest that it has sent the team since it was last cleared.
 - A slip comes back in the task that it was last made in, plotting or reading. At four figures, dropped zeros always come back as reading, since the pin would be off the sheet.
-- The wrong number of figures is a miss only if dropped zeros account for it. Otherwise control asks again.
+- The wrong number of figures is a miss only if dropped zeros account for the halves as they were typed. Otherwise control asks again.
 - Against the clock, a call has 30, 45 or 75 seconds by its precision, which don't pass while the page is hidden. An answer that isn't sent in time isn't marked, since half of one could look like a slip. Keys that come too late do nothing, so it then takes Tab and Enter, or a click, to go on.
 
 ## What's proved
@@ -48,7 +58,7 @@ These hold for every input. The claims are in site/src/rules, but for the last t
 - **The slips.** A miss is put down to a slip exactly when the first table says so, in figures and with a pin. If a pin fits dropped zeros and another slip, it's the other. Nobody is told that they swapped halves that are the same.
 - **Two slips.** The slips that are blamed lead, in order, to exactly the square that was given. Two are never blamed where one would do, and a miss is a miscount only if no slip or pair of them leads there. If several pairs do, which is named isn't proved.
 - **Distances.** The team goes to the pin, or to the middle of the square that the figures name, and a miss is the straight distance from the casualty, to the nearest metre. Two slips meet in the middle of the square that the first one left, and each is measured over its own part.
-- **Fair calls.** No call tests for swapping at a place whose halves are the same. Every call gives its slip a chance to be made: a reading has a nearer next line for rounding, none for the wrong corner, and a leading zero to drop, and a plotting has the wrong place on its sheet. That such a place is always found is only tested.
+- **Fair calls.** No call tests for swapping at a place whose halves are the same. Every call gives its slip a chance to be made: a reading has a nearer next line for rounding, none for the wrong corner, and a leading zero to drop, and a plotting has the wrong place on its sheet. For dropped zeros, that's the place with a zero missing from one half. That such a place is always found is only tested.
 - **Retests.** A slip that's blamed starts over with the wait and the retests in the second table, and no slip is added that wasn't blamed. (If a save was edited to ask for more retests, those stand.) Each other call brings its turn nearer, and only a right answer to a call that tests it counts toward clearing it.
 - **The next call** is the furthest of the slips that are due, in the task that the rules give. None comes early unless all four are waiting, and then it's the furthest. The order of the other calls is only tested.
 - The page only records a call against the slips as it's closed, and with that call's own verdict. That it always does so, and just once, is only tested.
@@ -56,9 +66,10 @@ These hold for every input. The claims are in site/src/rules, but for the last t
 
 ## What's only tested
 
-- That someone who has a slip is caught by each call that tests it, and told the right one.
+- That someone who has a slip is caught by each call that tests it, and told the right one. In plotting, that person drops a zero from just one half.
 - All that the page shows and does: the map, the margins, the marks, the wording, the clock, the debrief and saving. Most page tests use a stand-in volunteer, which finds its way by the numbers in the margins, and by the positions that the page asks for.
 - Where things are really drawn. screen.tests measures the numbers, the grid lines, the pin, the cross, the squares and the way back in Chromium, to a pixel, on four sizes of screen. It also plots and reads at each precision by those pixels alone.
+- That a call, its map and the margins' numbers open in sight together. sight.tests tries windows from a small phone's, held either way, to a laptop's.
 - That there are hills, and new ones for each call.
 
 No test sees colour, so the look of the hills, and that the lines and marks stand out from them, were only judged by eye.
