@@ -11,21 +11,12 @@ The first screen has a map to try references on, and an example of each slip. Ta
 
 It's written in Stet, whose pages are experimental, and has been tried only in Chromium. There's no server. Your choices, and the slips that are coming back, are kept in the browser. A reload ends a call-out.
 
-## Open questions
-
-The spec doesn't settle these. Each says what the page does today.
-
-- **Should two grave slips be able to take every call?** Someone who keeps making two slips of 10 km or more gets them turn about, and no other slip is tested until they put one right. A slip that has been due for long could go first instead.
-- **Should a plotting leave room for a zero to be dropped from both halves?** When it tests dropped zeros, both halves begin with a zero, but usually only one can lose it and still be on the sheet. Someone who drops both finds no such place, and may get it right for that reason.
-- **Is "340 670" for 034 067 dropped zeros?** It's called a miscount, and isn't brought back, since it has all six figures.
-- **Should short figures be a miss when no slips account for them?** Control asks again, so there's a free second try after a dropped zero with a miscount or with two other slips, and after "67" for 000 067.
-- **Should a gap in the wrong place matter at full length?** "0340 67" for 034 067 is marked right.
-
 ## The rules
 
 - A reference gives east before north, and names the square to the north and east of its point. Any pin inside that square is right. A square includes its south and west edges.
 - Leading zeros are kept.
 - A place where swapping the halves changes nothing is never used to test that slip.
+- A plotting tests dropped zeros only if dropping one leading zero from every half that has one leads to a different square, on the sheet. Whoever does that is caught by every call that tests the slip.
 - Each miss is tested for these four slips, and then for two together: a swap with any other, or, in typed figures, dropped zeros with a wrong corner or rounding. If none fits, it's called a miscount, which isn't brought back.
 
 | Slip | In figures | With a pin |
@@ -33,7 +24,7 @@ The spec doesn't settle these. Each says what the page does today.
 | Swapped halves | North was given first | The same |
 | Wrong corner | A half is one too high, though its own line was nearer | One square south, west or both |
 | Rounding up | A half is one too high, and the next line was nearer | One square north, east or both |
-| Dropped zeros | Any zeros were left out of a half, which still has a figure | Where two or more figures that are left would lead, unless the right ones lead there too |
+| Dropped zeros | Any zeros were left out of a half, which still has a figure. Or a half has its full length, with one or more of its leading zeros moved to its end | Where two or more figures that are left would lead, unless the right ones lead there too |
 
 - The team goes to the pin, or to the middle of the square that the figures name. The further that is from the casualty, the sooner and the more often the slip comes back. Of two slips in one miss, each answers for its own part of the way.
 
@@ -44,9 +35,11 @@ The spec doesn't settle these. Each says what the page does today.
 | Under 10 km | 2 | 3 |
 | 10 km or more | 1 | 4 |
 
-- If several slips are due, the furthest goes first. If all four are waiting, the furthest comes early. Making a slip again starts its retests over, at the furthest that it has sent the team since it was last cleared.
+- A slip is passed over when it's due as a call opens, and that call tests another. As with a wait, a call counts once it's answered or too late, and not if it's abandoned. The count lasts across call-outs and reloads, and starts again when the slip is retested or made again. A slip that was saved with no count has one of nought.
+- A slip that has been passed over five times goes next. If several have, the one passed over most goes first, and then the furthest. Otherwise the furthest that's due goes first. So a slip that's due is retested within eight calls, unless it's made again first.
+- If all four slips are waiting, the furthest comes early. Making a slip again starts its retests over, at the furthest that it has sent the team since it was last cleared.
 - A slip comes back in the task that it was last made in, plotting or reading. At four figures, dropped zeros always come back as reading, since the pin would be off the sheet.
-- The wrong number of figures is a miss only if dropped zeros account for the halves as they were typed. Otherwise control asks again.
+- The wrong number of figures is a miss only if dropped zeros account for the halves as they were typed. Otherwise control asks again. At full length, it doesn't matter where the gap is.
 - Against the clock, a call has 30, 45 or 75 seconds by its precision, which don't pass while the page is hidden. An answer that isn't sent in time isn't marked, since half of one could look like a slip. Keys that come too late do nothing, so it then takes Tab and Enter, or a click, to go on.
 
 ## What's proved
@@ -72,7 +65,7 @@ These hold for every input. The claims are in site/src/rules, but for the last t
 - That a call, its map and the margins' numbers open in sight together. sight.tests tries windows from a small phone's, held either way, to a laptop's.
 - That there are hills, and new ones for each call.
 
-No test sees colour, so the look of the hills, and that the lines and marks stand out from them, were only judged by eye.
+No test sees colour, so the look of the hills, and that the lines and marks stand out from them, are judged by eye.
 
 The drill can't be done without seeing the map.
 
