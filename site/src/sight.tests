@@ -1,7 +1,7 @@
 // The clock is running from the moment that a call opens, so all that it takes to answer has to be
 // in the window without scrolling.
-import test_tabs { BoundingBox, BrowserTab, css, open_blank_tab, wait }
-import ./volunteer { answer, halves, plus }
+import test_tabs { BoundingBox, BrowserTab, css, wait }
+import ./volunteer { about_to_retest, answer, halves, plus }
 
 with test_tabs
 
@@ -21,17 +21,8 @@ fn windows() -> List<WindowSize> {
     .filter(window => max(window.width, window.height) >= 568)
 }
 
-// A slip is due, so that the first call is of this task. It's of eight figures, which are the
-// widest.
-fn about_to(task: Str) -> BrowserTab {
-  tab = open_blank_tab()
-  recall = "\{\"task\":\"{task}\",\"metres\":50,\"owed\":1,\"wait\":0}"
-  tab.store(:local, "recalls", "\{\"recalls\":[[\"rounded_up\",{recall}]]}")
-  tab.visit("/")
-  tab.set_frame_rate(2)
-  tab.click("Eight")
-  tab
-}
+// Eight figures are the widest.
+fn about_to(task: Str) -> BrowserTab { about_to_retest("rounded_up", task, "Eight") }
 
 fn out_of_sight(tab: BrowserTab, window: WindowSize) -> List<Text> {
   parts: List<Text> = [".radio", ".window", ".margin.south", ".margin.west"]

@@ -1,6 +1,6 @@
 // A stand-in for the person at the page. It knows none of the drill's rules, and finds its way by
 // what's shown: the figures in the call, and the numbers in the map's margins.
-import test_tabs { BrowserTab, css, open_tab, wait }
+import test_tabs { BrowserTab, css, open_blank_tab, open_tab, wait }
 
 // How the numbers in one margin turn a share of the frame into metres.
 pub data Ruler { start: F64, span: F64 }
@@ -104,5 +104,16 @@ pub fn asked_to_read() -> BrowserTab {
   tab = called_out()
   answer_rightly(tab)
   tab.click("Next call")
+  tab
+}
+
+// A slip is due, so that the first call tests it in this task, at the level with this button.
+pub fn about_to_retest(slip: Str, task: Str, level: Str) -> BrowserTab {
+  tab = open_blank_tab()
+  recall = "\{\"task\":\"{task}\",\"metres\":50,\"owed\":1,\"wait\":0}"
+  tab.store(:local, "recalls", "\{\"recalls\":[[\"{slip}\",{recall}]]}")
+  tab.visit("/")
+  tab.set_frame_rate(2)
+  tab.click(level)
   tab
 }
