@@ -1,5 +1,5 @@
-import test_tabs { BrowserTab }
-import ../volunteer { about_to_retest, halves, outcome, plus, tap }
+import test_tabs { BrowserTab, css, wait }
+import ../volunteer { about_to_retest, halves, outcome, plus, ruler, tap }
 
 with test_tabs
 
@@ -27,4 +27,53 @@ test "a figure can be put right, and the gap typed, after clicking the map" {
   expect tab.value("Grid reference") == "{east} {north}"
   tab.press("enter")
   expect outcome(tab) == "Found"
+}
+
+type Touch = click | drag | margin | zoom_in | zoom_out
+
+fn touch_map(tab: BrowserTab, touch: Touch) {
+  match touch {
+    :click => tap(tab, 500.0, 500.0)
+    :drag => {
+      tab.point_at(css("#map"), 600.0, 300.0)
+      tab.pointer_down()
+      tab.point_at(css("#map"), 400.0, 300.0)
+      tab.pointer_up()
+    }
+    :margin => tab.click(css(".margin.south"))
+    :zoom_in => tab.click("Zoom in")
+    :zoom_out => tab.click("Zoom out")
+  }
+}
+
+test "each key of an answer does what it does in the field, however the map was touched" {
+  set_time_limit(120s)
+  touch = each(Touch.all)
+  tab = reading()
+  for before in ["33", "3é"] {
+    for key in ["0", "7", "space", ",", ".", "/", "backspace"] {
+      tab.type("Grid reference", before)
+      tab.press(key)
+      untouched = tab.value("Grid reference")
+
+      tab.type("Grid reference", before)
+      touch_map(tab, touch)
+      tab.press(key)
+      expect (key, tab.value("Grid reference")) == (key, untouched)
+      expect tab.is_focused("Grid reference")
+      if tab.is_enabled("Show all") and touch == :zoom_in { tab.click("Show all") }
+      if touch == :zoom_out { tab.click("Zoom in") }
+    }
+  }
+}
+
+test "the map's keys, and Space on a button that the keys have reached, aren't typed" {
+  tab = reading()
+  tab.type("Grid reference", "33")
+  (target, key) = each((css("#map"), "-"), ("Zoom out", "space"))
+  wait(2s)
+  span = ruler(tab, "south").span
+  tab.press_in(target, key)
+  wait(2s)
+  expect ruler(tab, "south").span > 1.5 * span and tab.value("Grid reference") == "33"
 }
