@@ -4,7 +4,7 @@ import widgets/dialog { ConfirmDialog }
 import ./drill
 import ./rules/callout { CallOut }
 import ./rules/recall { Board }
-import ./screens/asking { Asking, catch_figure }
+import ./screens/asking { Asking, catch_typing }
 import ./screens/board { ComingBack, RecallNote }
 import ./screens/briefing { Briefing }
 import ./screens/chart { Chart }
@@ -25,7 +25,7 @@ claim before Board.record(_, call, verdict) {
 claim before drill.forget_slips() { dialog.confirm returned true }
 
 view Page() {
-  <main class="drill dark" on.keydown={catch_figure(event)}>
+  <main class="drill dark" on.keydown={catch_typing(event)}>
     <header>
       <h1><Icon name={icons.mountain}/>"Grid References " <span>"Under Pressure"</span></h1>
       if drill.run is some(run) { <Progress run={run}/> }

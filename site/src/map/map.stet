@@ -14,12 +14,14 @@ import ./terrain { FarCountry, Terrain }
 import ./viewport
 
 // `subject` is the pin or the casualty, on which the buttons zoom. While `pin_precision` is given,
-// taps and the arrow keys send `on.pin`. The children are laid over the map.
+// taps and the arrow keys send `on.pin`. `is_typing` says that keys belong to an answer that's
+// being typed. The children are laid over the map.
 pub view MapFrame(
   land: Land,
   sheet: Sheet,
   subject: Point?,
   pin_precision: Precision?,
+  is_typing: Bool = false,
   on.pin: Point,
   on.enter,
   children: view(),
@@ -57,6 +59,13 @@ pub view MapFrame(
     }
   }
 
+  // A button that kept the focus after a click would take the answer's next Space for a press.
+  fn press_legend(event: PointerEvent) {
+    if not is_typing { return }
+    event.prevent_default()
+    Window.focus("map")
+  }
+
   <div class="map">
     <div class="window">
       <svg
@@ -88,7 +97,7 @@ pub view MapFrame(
     <Northings camera={viewport.view} class="west"/>
     <Eastings camera={viewport.view} class="north" aria-hidden="true"/>
     <Northings camera={viewport.view} class="east" aria-hidden="true"/>
-    <div class="legend">
+    <div class="legend" on.mousedown={press_legend(event)}>
       <span><Icon name={icons.navigation_2}/>"North"</span>
       <span>
         "Lines every {wording.round_distance(graticule.finest_spacing(viewport.view.span))}"

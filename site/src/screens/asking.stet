@@ -24,14 +24,27 @@ pub view Asking(question: Question) {
   </form>
 }
 
-// Moving the map takes the focus from the field, so a figure that's typed elsewhere is sent to it.
-pub fn catch_figure(event: KeyEvent) {
+// Moving the map takes the focus from the field, so a key that's typed elsewhere is sent to it.
+pub fn catch_typing(event: KeyEvent) {
   :asking(call) = drill.stage else return
-  is_figure = event.key.parse_digits(10) is not none and not (event.ctrl or event.meta or event.alt)
-  if call.question.task != :read or event.in_text_field or not is_figure { return }
+  is_shortcut = event.ctrl or event.meta or event.alt
+  if call.question.task != :read or event.in_text_field or is_shortcut { return }
+  if event.key == " " and not Window.find("button:focus", "").is_empty() { return }
+  drill.type_figures(with_key(drill.typed, event.key) else return)
   event.prevent_default()
-  drill.type_figures(drill.typed + event.key)
   Window.focus("figures")
+}
+
+// Returns none if the key is no part of an answer. A hyphen is left to the map, which zooms out.
+fn with_key(take typed: Text, key: Str) -> Text? {
+  match key {
+    "Backspace" => _ = typed.pop()
+    " " | "," | "." | "/" => typed.add(key)
+    _ if key.parse_digits(10) is not none => typed.add(key)
+    else => return none
+  }
+
+  typed
 }
 
 view Daylight() {

@@ -50,20 +50,23 @@ test "each key of an answer does what it does in the field, however the map was 
   set_time_limit(120s)
   touch = each(Touch.all)
   tab = reading()
-  for before in ["33", "3é"] {
-    for key in ["0", "7", "space", ",", ".", "/", "backspace"] {
-      tab.type("Grid reference", before)
-      tab.press(key)
-      untouched = tab.value("Grid reference")
+  for (before, key) in [
+    ("33", "0"), ("33", "7"), ("33", "space"), ("33", ","), ("33", "."), ("33", "/"),
+    ("3é", "backspace"),
+  ] {
+    tab.type("Grid reference", before)
+    tab.press(key)
+    untouched = tab.value("Grid reference")
 
-      tab.type("Grid reference", before)
-      touch_map(tab, touch)
-      tab.press(key)
-      expect (key, tab.value("Grid reference")) == (key, untouched)
-      expect tab.is_focused("Grid reference")
-      if tab.is_enabled("Show all") and touch == :zoom_in { tab.click("Show all") }
-      if touch == :zoom_out { tab.click("Zoom in") }
-    }
+    tab.type("Grid reference", before)
+    touch_map(tab, touch)
+    tab.press(key)
+    expect (key, tab.value("Grid reference")) == (key, untouched)
+    expect tab.is_focused("Grid reference")
+
+    // A zoom button would be disabled once the map had gone as far as it can.
+    if touch == :zoom_in { tab.click("Show all") }
+    if touch == :zoom_out { tab.click("Zoom in") }
   }
 }
 

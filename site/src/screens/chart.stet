@@ -22,6 +22,7 @@ pub view Chart(call: Call, report: Report?) {
     sheet={call.sheet}
     subject={if @is_plotting { drill.pin } else { some(call.question.casualty) }}
     pin_precision={if @is_plotting { some(@precision) } else { none }}
+    is_typing={report is none and not @is_plotting}
     on.pin={drill.move_pin(value)}
     on.enter={drill.send()}
   >
