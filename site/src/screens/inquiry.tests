@@ -1,6 +1,7 @@
 import test_tabs { css }
 import ../volunteer {
-  answer, answer_rightly, asked_to_read, halves, metres_of, outcome, place_of, plus,
+  about_to_retest, answer, answer_rightly, asked_to_read, halves, metres_of, outcome, place_of,
+  plus, ruler, tap,
 }
 
 with test_tabs
@@ -51,4 +52,16 @@ test "a right answer has nothing to work back from" {
   tab = asked_to_read()
   answer_rightly(tab)
   expect outcome(tab) == "Found" and tab.count(css(".inquiry")) == 0
+}
+
+test "a pin whose northing is right is only too far east, wherever it is in its square" {
+  tab = about_to_retest("rounded_up", "plot", "Four")
+  tab.click("Start a call-out")
+  (east, north) = halves(tab)
+  (across, up) = (ruler(tab, "south"), ruler(tab, "west"))
+  x = (metres_of(east) + 1020.0 - across.start) / across.span
+  y = 1.0 - (metres_of(north) + each(20.0, 980.0) - up.start) / up.span
+  tap(tab, x * 1000.0, y * 1000.0)
+  tab.click("Send the team")
+  expect tab.texts(css(".message")) == ["Rounding up. The team searched too far east."]
 }
