@@ -1,12 +1,18 @@
 // Says what a slip was, and how to avoid it.
 import ./rules/grid { Reference }
 import ./rules/marking { Leg, Miss }
-import ./rules/question { Task }
+import ./rules/question { Question, Task }
 import ./rules/slips { Slip, squares_moved }
+import ./wording
 
 pub fn cause(miss: Miss) -> Text {
   if miss.legs.is_empty() { return "Miscounted" }
   miss.legs.map(leg => leg.slip.title).join(", ")
+}
+
+// Which way the team went wrong.
+pub fn way_astray(question: Question, miss: Miss) -> Text {
+  wording.direction(question.casualty, miss.team)
 }
 
 pub fn what_happened(leg: Leg, task: Task) -> Text {

@@ -1,6 +1,5 @@
-import ./rules/grid { Point, reference }
-import ./rules/marking { mark }
-import ./rules/question { Question }
+import ./rules/grid { Metres, Point, Reference, reference }
+import ./rules/marking { Answer, mark }
 
 // What's said about this answer to a casualty at 004 027, who is well to the east of that square.
 fn said(task: Task, answer: Str) -> Text {
@@ -30,3 +29,45 @@ expect miscount(reference("004 027"), reference("004 024"))
 
 expect miscount(reference("004 027"), reference("014 027"))
   == "The easting is 10 too high, and the northing is right."
+
+fn way(question: Question, answer: Answer) -> Text {
+  :missed(miss) = mark(question, answer) else panic("the answer should be a miss")
+  way_astray(question, miss)
+}
+
+test "a pin in the south-west of 72 23, for 71 23, is too far east" {
+  casualty = Point { east: 71_700, north: 23_700 }
+  question = Question { task: :plot, precision: :four, casualty }
+  expect way(question, :pin(Point { east: 72_050, north: 23_100 })) == "east"
+}
+
+test "a half that's right is never named, and two that are wrong give the bearing" (
+  question: Question,
+  across: i8,
+  up: i8,
+) {
+  // The team is within two squares or so, where its place in its square counts for most.
+  (from, side) = (question.casualty, question.precision.side())
+  pin = Point {
+    east: Metres.of(from.east + across * side / 50) else return,
+    north: Metres.of(from.north + up * side / 50) else return,
+  }
+
+  made = Reference.to(pin, question.precision)
+  (answer, team) = each((Answer.pin(pin), pin), (Answer.figures(made), made.middle()))
+  wanted: Text = match (pin.east / side - from.east / side, pin.north / side - from.north / side) {
+    (0, 0) => return
+    (east, 0) => if east > 0 { "east" } else { "west" }
+    (0, north) => if north > 0 { "north" } else { "south" }
+    else => wording.direction(from, team)
+  }
+
+  expect way(question, answer) == wanted
+}
+
+test "a half that has lost a zero is wrong in the way that it sent the team" {
+  casualty = Point { east: 23_020, north: 45_090 }
+  question = Question { task: :read, precision: :six, casualty }
+  expect way(question, :figures(reference("23 450"))) == "east"
+  expect way(question, :figures(reference("230 45"))) == "north"
+}

@@ -21,7 +21,7 @@ pub view Outcome(report: Report) {
           <Icon name={icons.footprints}/>
           <span>
             <strong>"{explaining.cause(miss)}."</strong>
-            " The team searched too far {wording.direction(@question.casualty, miss.team)}."
+            " The team searched too far {explaining.way_astray(@question, miss)}."
           </span>
         }
         :unanswered => {
