@@ -27,6 +27,7 @@ It's written in Stet, whose pages are experimental, and has been tried only in C
 | Dropped zeros | Any zeros were left out of a half, which still has a figure. Or a half has its full length, with one or more of its leading zeros moved to its end | Where two or more figures that are left would lead, unless the right ones lead there too |
 
 - The team goes to the pin, or to the middle of the square that the figures name. The further that is from the casualty, the sooner and the more often the slip comes back. Of two slips in one miss, each answers for its own part of the way.
+- If only one half is wrong, the outcome names only its direction: east, west, north or south. Otherwise it names the nearest of eight.
 
 | Furthest astray | Calls before each retest | Retests to pass |
 |-|-:|-:|

@@ -10,9 +10,19 @@ pub fn cause(miss: Miss) -> Text {
   miss.legs.map(leg => leg.slip.title).join(", ")
 }
 
-// Which way the team went wrong.
+// Which way the team went wrong. A half that's right has no part in that, wherever the team and the
+// casualty are within it.
 pub fn way_astray(question: Question, miss: Miss) -> Text {
-  wording.direction(question.casualty, miss.team)
+  (right, from, to) = (question.reference(), question.casualty, miss.team)
+  if miss.made.north == right.north {
+    return if to.east > from.east { "east" } else { "west" }
+  }
+
+  if miss.made.east == right.east {
+    return if to.north > from.north { "north" } else { "south" }
+  }
+
+  wording.direction(from, to)
 }
 
 pub fn what_happened(leg: Leg, task: Task) -> Text {
