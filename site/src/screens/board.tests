@@ -1,5 +1,5 @@
-import test_tabs { BrowserTab, css, open_blank_tab }
-import ../volunteer { answer, answer_rightly, asked_to_read, halves, outcome }
+import test_tabs { BrowserTab, css, open_blank_tab, open_tab }
+import ../volunteer { answer, answer_rightly, asked_to_read, halves, outcome, plus }
 
 with test_tabs
 
@@ -103,4 +103,19 @@ test "a slip still comes back when it can't be saved" {
   }
 
   expect tab.texts(css(".recall-note")) == ["That was a retest for swapped halves. 2 more to pass."]
+}
+
+test "a failed retest isn't called cleared when another tab forgets the slips" {
+  tab = opened_with(`["swapped_halves",{"task":"read","metres":80,"owed":1,"wait":0}]`)
+  tab.click("Start a call-out")
+  (east, north) = halves(tab)
+  answer(tab, east, plus(north, 2))
+  expect tab.has_text(css(".recall-note"), "It'll be back again.")
+
+  other = open_tab("/")
+  other.click("Forget these slips")
+  other.click("Forget them")
+  expect entries(tab).is_empty()
+  expect tab.texts(css(".recall-note"))
+    == ["That was a retest for swapped halves. It's no longer coming back."]
 }
