@@ -119,3 +119,34 @@ test "a failed retest isn't called cleared when another tab forgets the slips" {
   expect tab.texts(css(".recall-note"))
     == ["That was a retest for swapped halves. It's no longer coming back."]
 }
+
+// Saves a board as another tab would. With nothing owed, the slip is gone.
+fn save_elsewhere(tab: BrowserTab, owed: Int, is_heard: Bool = true) {
+  recall = "[\"swapped_halves\",\{\"task\":\"read\",\"metres\":500,\"owed\":{owed},\"wait\":0}]"
+  tab.store(
+    :local,
+    "recalls",
+    "\{\"recalls\":[{if owed > 0 { recall } else { "" }}]}",
+    is_heard: is_heard,
+  )
+}
+
+test "only an answer that passes the last retest is said to clear it, whatever other tabs do" {
+  set_time_limit(120s)
+  (is_right, is_heard) = (each(true, false), each(true, false))
+  tab = opened_with("")
+  for owed in [0, 1, 2] {
+    // The call opens with the other number of retests left, so the page can't go by that.
+    save_elsewhere(tab, if owed == 1 { 2 } else { 1 })
+    tab.click("Start a call-out")
+    (east, north) = halves(tab)
+    save_elsewhere(tab, owed, is_heard: is_heard)
+    answer(tab, east, if is_right { north } else { plus(north, 2) })
+
+    is_cleared = is_right and owed == 1
+    expect (owed, tab.has_text(css(".notes"), "cleared")) == (owed, is_cleared)
+    save_elsewhere(tab, 0)
+    expect (owed, tab.has_text(css(".notes"), "cleared")) == (owed, is_cleared)
+    tab.click("Stand down")
+  }
+}
