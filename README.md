@@ -39,6 +39,7 @@ It's written in Stet, whose pages are experimental, and has been tried only in C
 - A slip is passed over when it's due as a call opens, and that call tests another. As with a wait, a call counts once it's answered or too late, and not if it's abandoned. The count lasts across call-outs and reloads, and starts again when the slip is retested or made again. A slip that was saved with no count has one of nought.
 - A slip that has been passed over five times goes next. If several have, the one passed over most goes first, and then the furthest. Otherwise the furthest that's due goes first. So a slip that's due is retested within eight calls, unless it's made again first.
 - If all four slips are waiting, the furthest comes early. Making a slip again starts its retests over, at the furthest that it has sent the team since it was last cleared.
+- "You've cleared it" is said only of a slip that this answer cleared. One that another tab has forgotten or cleared is "no longer coming back".
 - A slip comes back in the task that it was last made in, plotting or reading. At four figures, dropped zeros always come back as reading, since the pin would be off the sheet.
 - The wrong number of figures is a miss only if dropped zeros account for the halves as they were typed. Otherwise control asks again. At full length, it doesn't matter where the gap is.
 - While reading, figures, gaps and Backspace go to the end of the answer, even after the map or its buttons have been clicked. A hyphen still zooms the map out, and Space still presses a button that was reached by Tab.

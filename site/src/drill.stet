@@ -23,6 +23,9 @@ pub var pin: Point? = none
 pub var typed = ""
 pub var unclear: Unclear? = none
 
+// Whether the last answer cleared a slip. The board can't say, since another tab may change it.
+pub var has_cleared = false
+
 // The position of the report that's on the map, once the debrief has begun.
 var reviewed: Size? = none
 
@@ -120,7 +123,7 @@ fn open_call() {
 fn close_call(answer: Answer?) {
   if edit @run is some(callout) {
     report = callout.answer(answer, @board) else return
-    @saved_board.change(board => board.record(report.call, report.verdict))
+    @has_cleared = @saved_board.change(board => board.record(report.call, report.verdict))
     settle()
     show_trail(report)
   }

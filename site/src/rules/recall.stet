@@ -65,8 +65,10 @@ pub fn Board.furthest_first(self) -> List<(Slip, Recall)> {
   @recalls.map((slip, recall) => (slip, recall)).sorted_by(((_, recall)) => -recall.metres)
 }
 
-// Takes account of one answered call.
-pub fn Board.record(edit self, call: Call, verdict: Verdict) {
+// Takes account of one answered call, and returns whether that cleared the slip that it tested.
+pub fn Board.record(edit self, call: Call, verdict: Verdict) -> ignorable Bool {
+  claim result == (verdict is :found and (old @recalls).get(call.trap)?.owed == some(1))
+
   // Nothing but a right answer to a fair test of a slip does anything to clear it.
   claim every slip, before in old @recalls {
     (slip == call.trap and verdict is :found)
@@ -118,6 +120,7 @@ pub fn Board.record(edit self, call: Call, verdict: Verdict) {
     }
   }
 
+  was_owed = @recalls.has(call.trap)
   for _, edit recall in @recalls { recall.wait = max(recall.wait - 1, 0) }
   @note_test(call.trap, is_passed: verdict is :found)
   if verdict is :missed(miss) {
@@ -135,6 +138,8 @@ pub fn Board.record(edit self, call: Call, verdict: Verdict) {
       @note_slip(leg.slip, call.question.task, leg.metres())
     }
   }
+
+  was_owed and not @recalls.has(call.trap)
 }
 
 spec fn is_blamed(slip: Slip, verdict: Verdict) -> Bool {

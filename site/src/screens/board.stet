@@ -49,7 +49,7 @@ view Entry(slip: Slip, recall: Recall) {
 }
 
 // Says what an answer did for the slip that its call was bringing back.
-pub view RecallNote(report: Report, board: Board) {
+pub view RecallNote(report: Report, board: Board, has_cleared: Bool) {
   live slip = report.call.trap
 
   if report.is_recall {
@@ -58,7 +58,8 @@ pub view RecallNote(report: Report, board: Board) {
       <b>{@slip.title.lower_ascii()}</b>
       ". "
       match (board.recalls.get(@slip), report.verdict) {
-        (none, _) => "You've cleared it."
+        (none, _) if has_cleared => "You've cleared it."
+        (none, _) => "It's no longer coming back."
         (some(recall), :found) => "{recall.owed} more to pass."
         else => "It'll be back again."
       }
