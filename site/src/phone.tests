@@ -53,3 +53,14 @@ test "the figures are in sight on a small phone that's held sideways" {
   wait(1s)
   expect 0.0 <= tab.bounding_box(css("h2.figures")).y < 300.0
 }
+
+test "a line can't break inside the 10 m of a call's hint, or of the legend" {
+  tab = on_a_phone()
+  tab.resize(320, 568)
+  tab.click("Eight")
+  tab.click("Start a call-out")
+  answer_rightly(tab)
+  expect tab.is_visible("Lines every 10\u{a0}m")
+  tab.click("Next call")
+  expect tab.has_text(css(".radio .hint"), "10\u{a0}m")
+}
