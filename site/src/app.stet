@@ -56,7 +56,9 @@ view Notes() {
     if drill.report_on_show is some(report) and report.verdict is :missed(miss) {
       <Inquiry question={report.call.question} miss={miss}/>
     }
-    if drill.stage is :marked(report) { <RecallNote report={report} board={drill.board} has_cleared={drill.has_cleared}/> }
+    if drill.stage is :marked(report) {
+      <RecallNote report={report} board={drill.board} has_cleared={drill.has_cleared}/>
+    }
     <ComingBack board={drill.board} can_forget={drill.stage is :briefing}/>
     if drill.stage is :asking(call) { <MapHelp question={call.question}/> }
   </div>

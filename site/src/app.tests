@@ -11,7 +11,7 @@ test "someone who goes by the margins finds all ten casualties" {
   for number in 1..=10 {
     expect tab.is_visible("Call {number} of 10") and is_plotting(tab) == (number % 2 == 1)
     expect tab.count(css(".casualty")) == (if is_plotting(tab) { 0 } else { 1 })
-    side = if number <= 2 { "1 km" } else if number <= 8 { "100 m" } else { "10 m" }
+    side = if number <= 2 { "1\u{a0}km" } else if number <= 8 { "100\u{a0}m" } else { "10\u{a0}m" }
     expect tab.has_text(css(".radio .hint"), " {side} square")
     expect is_plotting(tab) or tab.value("Grid reference") == ""
     answer_rightly(tab)
@@ -169,7 +169,7 @@ test "wherever the pin is in the view, it's still in sight after zooming" {
   set_time_limit(120s)
   tab = open_tab("/")
   tab.set_frame_rate(2)
-  tab.click(css(".readings button", showing: each("1 km square", "10 m square")))
+  tab.click(css(".readings button", showing: each("1\u{a0}km square", "10\u{a0}m square")))
   wait(1s)
   for x in [2.0, 500.0, 998.0] {
     for y in [2.0, 500.0, 998.0] {

@@ -131,7 +131,11 @@ test "every number is level with its own grid line, in every margin and at every
     ["south", "west", "north", "east"]
   }
 
-  for (square, spacing) in [("1 km square", 1000), ("100 m square", 100), ("10 m square", 10)] {
+  for (square, spacing) in [
+    ("1\u{a0}km square", 1000),
+    ("100\u{a0}m square", 100),
+    ("10\u{a0}m square", 10),
+  ] {
     tab.click(css(".readings button", showing: square))
     wait(1s)
     for margin in margins {
@@ -155,7 +159,7 @@ test "every number is level with its own grid line, in every margin and at every
 test "the numbers are clear of the map and of each other" {
   set_time_limit(120s)
   tab = opened_on(each(Screen.all))
-  for square in ["1 km square", "100 m square", "10 m square"] {
+  for square in ["1\u{a0}km square", "100\u{a0}m square", "10\u{a0}m square"] {
     tab.click(css(".readings button", showing: square))
     wait(1s)
     (paper, map) = (tab.bounding_box(css(".map")), tab.bounding_box(css("#map")))

@@ -3,12 +3,13 @@ import ./rules/grid { Point }
 import ./rules/question { Question }
 import ./rules/typing { Unclear }
 
+// The space is one that a line never breaks at.
 pub fn distance(metres: Int) -> Text {
-  if metres < 1000 { return "{metres} m" }
+  if metres < 1000 { return "{metres}\u{a0}m" }
 
   // A miss of 10 km earns another retest, so a shorter one isn't rounded up to that.
   shown = if metres < 10_000 { min(metres, 9900) } else { metres }
-  "{(F64(shown) / 1000.0).to_fixed(1)} km"
+  "{(F64(shown) / 1000.0).to_fixed(1)}\u{a0}km"
 }
 
 // For the side of a square, which is a whole number of kilometres if it's that large.

@@ -1,10 +1,12 @@
 import ./rules/recall { gravity_of }
 
-expect [999, 1000, 4667, 68_238].map(distance) == ["999 m", "1.0 km", "4.7 km", "68.2 km"]
-expect distance(9970) == "9.9 km"
+expect [999, 1000, 4667, 68_238].map(distance)
+  == ["999\u{a0}m", "1.0\u{a0}km", "4.7\u{a0}km", "68.2\u{a0}km"]
+
+expect distance(9970) == "9.9\u{a0}km"
 
 fn metres_in(shown: Str) -> Size {
-  (number, some(unit)) = shown.cut(' ') else panic("no unit")
+  (number, some(unit)) = shown.cut_text("\u{a0}") else panic("no unit")
   scale = if unit == "km" { 1000.0 } else { 1.0 }
   ((number.to_float() else panic("not a number")) * scale).round().to_int_clamped(0, 1_000_000)
 }

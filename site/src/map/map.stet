@@ -131,7 +131,7 @@ view PlaceNames(land: Land, sheet: Sheet) {
     <Placed point={terrain.point_of(label.spot, sheet)} aria-hidden="true">
       <span class="place-name is-{label.kind.name}">
         {label.name}
-        if label.kind == :summit { <small>"{label.height} m"</small> }
+        if label.kind == :summit { <small>"{label.height}\u{a0}m"</small> }
       </span>
     </Placed>
   }

@@ -47,9 +47,9 @@ test "the debrief adds up the call-out, and opens on its worst miss" {
 
   wait(1s)
   expect outcome(tab) == "7 of 10 found" and tab.texts(css(".log tbody tr")) == log
-  expect tab.is_visible(
-    "The team was sent {kilometres(swapped + miscounted)} astray in all. Your costliest slip was swapped halves."
-  )
+  expect tab.texts(css(".message")) == [
+    "The team was sent {kilometres(swapped + miscounted)} astray in all. Your costliest slip was swapped halves.",
+  ]
 
   expect swapped > miscounted
     and tab.texts(css(".tag.for-casualty")) == ["Casualty {references[9]}"]

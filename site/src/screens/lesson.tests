@@ -26,10 +26,10 @@ test "choosing a precision shows the way to that square" {
   expect tab.texts(css(".tag")) == ["then north to 06", "East to 04"]
   expect tab.attribute(css(".route.eastward"), "d") == "M0 986H400"
   expect tab.attribute(css(".route.northward"), "d") == "M400 986V400"
-  tab.click(css(".readings button", showing: "10 m square"))
+  tab.click(css(".readings button", showing: "10\u{a0}m square"))
   wait(1s)
   expect tab.texts(css(".tag")) == ["then north to 0623", "East to 0447"]
-  expect tab.is_visible("Lines every 10 m")
+  expect tab.is_visible("Lines every 10\u{a0}m")
 }
 
 test "each example is diagnosed as the slip on its button" {
