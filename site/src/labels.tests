@@ -1,6 +1,6 @@
 // Where an outcome's labels really are, in Chromium.
-import test_tabs { BrowserTab, css }
-import ./volunteer { about_to_retest, answer, halves, plus }
+import test_tabs { BrowserTab, css, wait }
+import ./volunteer { about_to_retest, answer, halves, metres_of, plus, ruler, tap }
 
 with test_tabs
 
@@ -16,4 +16,75 @@ test "the corner's dot can be seen on a phone, after a miss by one square" {
   (east, north) = halves(tab)
   answer(tab, east, plus(north, 1))
   expect labels_on_the_dot(tab) == 0
+}
+
+// Resizing leaves the view as it opened, so one outcome can be tried in each window.
+fn expect_clear_labels(tab: BrowserTab) {
+  for (width, height) in [(320, 568), (390, 800), (844, 390), (1280, 800)] {
+    tab.resize(width, height)
+    wait(500ms)
+    (map, tags) = (tab.bounding_box(css("#map")), tab.bounding_boxes(css(".tag")))
+    case = (width, tab.texts(css(".tag")))
+    expect (case, labels_on_the_dot(tab)) == (case, 0)
+
+    // The dot isn't cleared by pushing a label off the map, or under the other.
+    is_on_map = tags.all(tag => map.y <= tag.y and tag.y + tag.height <= map.y + map.height)
+    expect (case, is_on_map, tags.size == 2 and tags[0].overlaps(tags[1])) == (case, true, false)
+  }
+}
+
+// Makes the first call of a new call-out a retest of the wrong corner, or of rounding up.
+fn next_call(tab: BrowserTab, task: Str, number: Int) {
+  slip = if number % 2 == 0 { "wrong_corner" } else { "rounded_up" }
+  recall = "\{\"task\":\"{task}\",\"metres\":50,\"owed\":1,\"wait\":0}"
+  tab.store(:local, "recalls", "\{\"recalls\":[[\"{slip}\",{recall}]]}")
+  tab.click("Start a call-out")
+}
+
+const ways = [(-1, -1), (-1, 0), (-1, 1), (0, -1), (0, 0), (0, 1), (1, -1), (1, 0), (1, 1)]
+
+test "no label covers the dot, whichever way and however far the figures are out" {
+  set_time_limit(120s)
+  (level, squares) = each(("Four", 1), ("Six", 1), ("Eight", 3))
+  tab = about_to_retest("wrong_corner", "read", level)
+  for number, (across, up) in ways {
+    next_call(tab, "read", number)
+    (east, north) = halves(tab)
+    answer(tab, moved(east, across * squares), moved(north, up * squares))
+    expect_clear_labels(tab)
+    tab.click("Stand down")
+  }
+}
+
+// There's no line before the first, so the miss then goes the other way.
+fn moved(half: Str, lines: Int) -> Text {
+  plus(half, if plus(half, lines).has('-') { -lines } else { lines })
+}
+
+test "no label covers the dot, wherever a pin is in the squares round it" {
+  set_time_limit(120s)
+  reach = each(0.55, 1.45)
+  tab = about_to_retest("wrong_corner", "plot", "Four")
+  for number, (across, up) in ways {
+    next_call(tab, "plot", number)
+    (east, north) = halves(tab)
+    (eastings, northings) = (ruler(tab, "south"), ruler(tab, "west"))
+    x = metres_of("{east}5") + F64(across) * reach * 1000.0 - eastings.start
+    y = metres_of("{north}5") + F64(up) * reach * 1000.0 - northings.start
+    tap(tab, (x / 5.0).clamp(5.0, 995.0), (1000.0 - y / 5.0).clamp(5.0, 995.0))
+    tab.click("Send the team")
+    wait(2s)
+    expect_clear_labels(tab)
+    tab.click("Stand down")
+  }
+}
+
+test "no label covers the dot in the lesson's examples" {
+  set_time_limit(120s)
+  tab = about_to_retest("wrong_corner", "read", "Six")
+  for slip in ["Swapped halves", "Wrong corner", "Rounding up", "Dropped zeros"] {
+    tab.click(css(".slips button", text: slip))
+    wait(2s)
+    expect_clear_labels(tab)
+  }
 }
