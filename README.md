@@ -44,6 +44,7 @@ It's written in Stet, whose pages are experimental, and has been tried only in C
 - The wrong number of figures is a miss only if dropped zeros account for the halves as they were typed. Otherwise control asks again. At full length, it doesn't matter where the gap is.
 - While reading, figures, gaps and Backspace go to the end of the answer, even after the map or its buttons have been clicked. A hyphen still zooms the map out, and Space still presses a button that was reached by Tab.
 - Against the clock, a call has 30, 45 or 75 seconds by its precision, which don't pass while the page is hidden. An answer that isn't sent in time isn't marked, since half of one could look like a slip. Keys that come too late do nothing, so it then takes Tab and Enter, or a click, to go on.
+- No label covers the dot on the right square's corner. The names of hills and woods are printed under it.
 - A distance is never parted from its unit at the end of a line.
 
 ## What's proved

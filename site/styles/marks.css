@@ -61,9 +61,6 @@
   box-shadow: 0 1px 4px rgb(0 0 0 / 0.35);
 }
 
-.tag { top: 16px }
-.tag.above { top: auto; bottom: 16px }
-.tag.above.for-team { bottom: 42px }
 .tag b { font-family: var(--font-figures) }
 .tag.for-team { background: #c8102e }
 .tag.for-casualty { background: #0b7a42 }

@@ -32,8 +32,8 @@ pub view Corner(reference: Reference) {
 }
 
 // A sheet of film over the map, for squares and lines.
-pub view Overlay(children: view()) {
-  <svg class="overlay" viewBox="0 0 {frame} {frame}" aria-hidden="true">children()</svg>
+pub view Overlay(children: view(), ...svg) {
+  <svg class="overlay" viewBox="0 0 {frame} {frame}" aria-hidden="true" ...>children()</svg>
 }
 
 pub view Square(reference: Reference, ...rect) {
@@ -57,15 +57,14 @@ pub view Line(from: Point, to: Point, ...line) {
   <line x1={@start.0} y1={@start.1} x2={@end.0} y2={@end.1} .../>
 }
 
-// A label for a point. Near the side of the frame it hangs inward, so that it isn't cut off.
-pub view Tag(point: Point, is_above: Bool, children: view(), ...span) {
+// A label for a point, with its top `drop` pixels below it. Near the side of the frame it hangs
+// inward, so that it isn't cut off.
+pub view Tag(point: Point, drop: Int, children: view(), ...span) {
   live across = viewport.view.position_of(point).0 / frame
-  live height = viewport.view.position_of(point).1 / frame
-  live goes_above = if is_above { @height > 0.16 } else { @height > 0.88 }
 
   if 0.0 <= @across <= 1.0 {
     <Placed point={point}>
-      <span class="tag" class.above={@goes_above} style.translate="{-100.0 * @across}%" ...>
+      <span class="tag" style.top="{drop}px" style.translate="{-100.0 * @across}%" ...>
         children()
       </span>
     </Placed>

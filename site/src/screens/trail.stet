@@ -1,4 +1,5 @@
 // Draws an outcome on the map: the right square, and the way back to it from where the team went.
+import browser
 import ../map/camera { frame }
 import ../map/marks { Casualty, Corner, Line, Overlay, Pin, Square, Tag }
 import ../map/placed { Placed }
@@ -7,36 +8,52 @@ import ../rules/grid { Point, Reference }
 import ../rules/marking { Answer, Leg, Miss, Verdict }
 import ../rules/question { Question }
 import ../wording
+import ./labelling { Drawing, Label }
 
 pub view Trail(question: Question, answer: Answer?, verdict: Verdict) {
+  var side = 0
+  var tag_height = 0
   live right = question.reference()
+  live drawing = Drawing { camera: viewport.view, side: @side, tag_height: @tag_height }
+  live labels = labelling.lay_out(@drawing, question, verdict)
 
-  <Overlay>
+  // The style sheets size both of these by the window.
+  fn measure_map(element: Element) {
+    ResizeObserver(_ => @side = height_of(element)).observe(element)
+  }
+
+  fn measure_tag(element: Element) {
+    ResizeObserver(_ => @tag_height = height_of(element)).observe(element)
+  }
+
+  <Overlay on.mount={measure_map(element)}>
     <Bearings reference={@right}/>
     <Square reference={@right} class="is-right"/>
     if verdict is :missed(miss) { <WayBack casualty={question.casualty} miss={miss}/> }
   </Overlay>
   <Corner reference={@right}/>
   <Casualty point={question.casualty}/>
-  if verdict is :missed(miss) {
-    // A pin stands up from its point, so it counts as above even when it's a little below.
-    is_team_above = F64(miss.team.north - question.casualty.north) > -0.06 * viewport.view.span
-    for leg in miss.legs key leg.slip { <LegLabel leg={leg}/> }
+  for (leg, label) in @labels.legs key leg.slip { <LegLabel leg={leg} label={label}/> }
+  if verdict is :missed(miss) and @labels.team is some(label) {
     <Pin point={miss.team}/>
-    <Tag point={miss.team} is_above={is_team_above} class="for-team">
+    <Tag point={label.point} drop={label.rows.top - label.row} class="for-team">
       "Team " <b>{miss.made.text()}</b>
     </Tag>
-    <CasualtyTag right={@right} point={question.casualty} is_above={not is_team_above}/>
-  } else {
-    if answer is some(:pin(pin)) { <Pin point={pin}/> }
-    <CasualtyTag right={@right} point={@right.corner()} is_above={false}/>
+  } else if answer is some(:pin(pin)) {
+    <Pin point={pin}/>
   }
+  <Tag
+    point={@labels.casualty.point}
+    drop={@labels.casualty.rows.top - @labels.casualty.row}
+    class="for-casualty"
+    on.mount={measure_tag(element)}
+  >
+    "Casualty " <b>{@right.text()}</b>
+  </Tag>
 }
 
-view CasualtyTag(right: Reference, point: Point, is_above: Bool) {
-  <Tag point={point} is_above={is_above} class="for-casualty">
-    "Casualty " <b>{right.text()}</b>
-  </Tag>
+fn height_of(element: Element) -> Int {
+  element.get_bounding_client_rect().height.ceil().to_int_clamped()
 }
 
 // The two lines that a reference names, followed in from the margins to the corner where they meet.
@@ -65,16 +82,10 @@ view Stretch(from: Point, to: Point) {
   <Line from={from} to={to} class="way-back"/>
 }
 
-// A leg is labelled only while it's long enough on the screen to have room for that.
-view LegLabel(leg: Leg) {
-  live middle = Point {
-    east: (leg.from.east + leg.to.east) / 2,
-    north: (leg.from.north + leg.to.north) / 2,
-  }
-
-  if F64(leg.metres()) > viewport.view.span * 0.36 {
-    <Placed point={@middle}>
-      <span class="leg-label">{leg.slip.title} <b>{wording.distance(leg.metres())}</b></span>
-    </Placed>
-  }
+view LegLabel(leg: Leg, label: Label) {
+  <Placed point={label.point}>
+    <span class="leg-label" style.top="{label.rows.middle() - label.row}px">
+      {leg.slip.title} <b>{wording.distance(leg.metres())}</b>
+    </span>
+  </Placed>
 }
