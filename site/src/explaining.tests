@@ -1,5 +1,6 @@
 import ./rules/grid { Metres, Point, Reference, reference }
 import ./rules/marking { Answer, mark }
+import ./rules/recall { gravity_of }
 
 // What's said about this answer to a casualty at 004 027, who is well to the east of that square.
 fn said(task: Task, answer: Str) -> Text {
@@ -17,6 +18,9 @@ expect said(:read, "004 028") == "You named the square by its north-west corner.
 expect said(:read, "005 027") == "You rounded the easting up to the nearer line."
 expect said(:plot, "004 028") == "You ran on to the next line for the northing."
 expect said(:read, "4 27") == "You left a zero out of both halves."
+
+expect said(:read, "400 027")
+  == "You left a zero out of the easting. One at the end doesn't make up for one at the front."
 
 expect said(:plot, "040 027")
   == "That's where the figures lead with a zero missing from the easting."
@@ -70,4 +74,16 @@ test "a half that has lost a zero is wrong in the way that it sent the team" {
   question = Question { task: :read, precision: :six, casualty }
   expect way(question, :figures(reference("23 450"))) == "east"
   expect way(question, :figures(reference("230 45"))) == "north"
+}
+
+test "430 597, for 043 597, is dropped zeros that send the team 38.7 km too far east" {
+  question = Question {
+    task: :read,
+    precision: :six,
+    casualty: Point { east: 4330, north: 59_730 },
+  }
+
+  :missed(miss) = mark(question, :figures(reference("430 597"))) else panic("it should be a miss")
+  expect cause(miss) == "Dropped zeros" and way_astray(question, miss) == "east"
+  expect wording.distance(miss.metres) == "38.7\u{a0}km" and gravity_of(miss.metres).owed == 4
 }

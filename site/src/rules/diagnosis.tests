@@ -20,6 +20,13 @@ test "two slips are told in the order that they were made" {
   expect story(:plot, 3420, 6720, "066 033") == "wrong_corner 033 066, swapped_halves 066 033"
 }
 
+test "zeros that are moved to the end go with other slips as dropped zeros do" {
+  expect story(:read, 4330, 59_730, "597 430") == "swapped_halves 597 043, dropped_zeros 597 430"
+  expect story(:read, 4330, 59_730, "440 597") == "wrong_corner 044 597, dropped_zeros 440 597"
+  expect story(:read, 4370, 59_730, "440 597") == "rounded_up 044 597, dropped_zeros 440 597"
+  expect story(:read, 4330, 59_730, "403 597") == ""
+}
+
 test "a pin can have swapped halves as well as rounding or a lost zero" {
   expect story(:plot, 3420, 6720, "068 034") == "rounded_up 034 068, swapped_halves 068 034"
   expect story(:plot, 420, 2720, "027 045") == "swapped_halves 027 004, dropped_zeros 027 045"

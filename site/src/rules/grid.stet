@@ -89,6 +89,26 @@ pub spec fn Half.figures(self) -> [u8] {
   zero_padded(@number, @digits)
 }
 
+// A half's number, with the worth of each of its figures written out.
+pub proof fn spell_out(half: Half) {
+  spec figures = half.figures()
+  claim if half.digits == 1 { half.number == worth(figures, 0, 1) }
+  claim if half.digits == 2 { half.number == worth(figures, 0, 10) + worth(figures, 1, 1) }
+  claim if half.digits == 3 {
+    half.number == worth(figures, 0, 100) + worth(figures, 1, 10) + worth(figures, 2, 1)
+  }
+
+  claim if half.digits == 4 {
+    half.number
+      == worth(figures, 0, 1000)
+        + worth(figures, 1, 100)
+        + worth(figures, 2, 10)
+        + worth(figures, 3, 1)
+  }
+}
+
+pub spec fn worth(figures: [u8], at: Int, place: Int) -> Int { (Int(figures[at]) - '0') * place }
+
 // The halves of a true reference are equally long. Those of one that has lost a zero may not be.
 pub data Reference { east: Half, north: Half }
 

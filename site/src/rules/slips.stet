@@ -56,7 +56,8 @@ pub fn slip_between(question: Question, meant: Reference, made: Reference) -> Sl
 
   // Nobody is told that they dropped a zero when it's another figure that's missing or wrong.
   claim if result == some(Slip.dropped_zeros) and question.task == :read {
-    made.east.digits + made.north.digits < meant.east.digits + meant.north.digits
+    made.east.digits <= meant.east.digits
+      and made.north.digits <= meant.north.digits
       and without_zeros(made.east.figures()) == without_zeros(meant.east.figures())
       and without_zeros(made.north.figures()) == without_zeros(meant.north.figures())
   }
@@ -85,7 +86,7 @@ pub spec fn is_one_off(meant: Reference, made: Reference, lines: Int) -> Bool {
 // would lead, if that isn't where the right ones do.
 pub spec fn shows_lost_zeros(task: Task, meant: Half, made: Half) -> Bool {
   match task {
-    :read => is_short_of_zeros(made, meant)
+    :read => is_short_of_zeros(made, meant) or has_zeros_moved(made, meant)
     :plot => any short: Half {
       is_short_of_zeros(short, meant)
         and short.digits >= 2
@@ -97,12 +98,30 @@ pub spec fn shows_lost_zeros(task: Task, meant: Half, made: Half) -> Bool {
 
 pub spec fn has_only_dropped_zeros(made: Reference, right: Reference) -> Bool {
   made != right
-    and (made.east == right.east or is_short_of_zeros(made.east, right.east))
-    and (made.north == right.north or is_short_of_zeros(made.north, right.north))
+    and (made.east == right.east or shows_lost_zeros(:read, right.east, made.east))
+    and (made.north == right.north or shows_lost_zeros(:read, right.north, made.north))
 }
 
 pub spec fn is_short_of_zeros(short: Half, full: Half) -> Bool {
   short.digits < full.digits and lacks_only_zeros(short.figures(), full.figures())
+}
+
+// Whether `made` is `meant` with one or more of its leading zeros moved to its end.
+pub spec fn has_zeros_moved(made: Half, meant: Half) -> Bool {
+  // So it's never mistaken for the square next door, and two such halves are never a swap.
+  claim if result {
+    made.digits == meant.digits and made.number > meant.number + 1
+  } by {
+    grid.spell_out(meant)
+    grid.spell_out(made)
+    cases meant.digits
+  }
+
+  figures = meant.figures()
+  made != meant and any count in 1..figures.size {
+    (every figure in figures[..count] { figure == '0' })
+      and made.figures() == figures[count..] + figures[..count]
+  }
 }
 
 // Whether `full` can be turned into `short` by leaving out some of its zeros, or none of them.
@@ -149,19 +168,64 @@ fn is_other_corner(question: Question, east: Int, north: Int) -> Bool {
 }
 
 fn has_lost_zeros(question: Question, meant: Reference, made: Reference) -> Bool {
-  (made.east == meant.east or is_shortened(question, meant.east, made.east))
-    and (made.north == meant.north or is_shortened(question, meant.north, made.north))
+  (made.east == meant.east or shows_dropped_zeros(question, meant.east, made.east))
+    and (made.north == meant.north or shows_dropped_zeros(question, meant.north, made.north))
 }
 
 // A pin can't be short of digits, but it can lie where the shorter figures lead. That's only a
 // sign of this slip if they name a line of the map, and lead away from the right place.
-fn is_shortened(question: Question, meant: Half, made: Half) -> Bool {
+fn shows_dropped_zeros(question: Question, meant: Half, made: Half) -> Bool {
   claim result == shows_lost_zeros(question.task, meant, made)
+  claim if result and question.task == :read {
+    without_zeros(made.figures()) == without_zeros(meant.figures())
+  }
 
-  shortenings(meant).any(short => match question.task {
-    :read => short == made
-    :plot => short.digits >= 2 and short.covers(made.start()) and not short.covers(meant.start())
-  })
+  match question.task {
+    :read => shortenings(meant).has(made) or is_padded(meant, made)
+    :plot => shortenings(meant).any(short => {
+      short.digits >= 2 and short.covers(made.start()) and not short.covers(meant.start())
+    })
+  }
+}
+
+pub fn has_padded_half(meant: Reference, made: Reference) -> Bool {
+  is_padded(meant.east, made.east) or is_padded(meant.north, made.north)
+}
+
+// Whether leading zeros were dropped, and the length made up again with zeros at the end.
+fn is_padded(meant: Half, made: Half) -> Bool {
+  claim result == has_zeros_moved(made, meant)
+  claim if result {
+    without_zeros(made.figures()) == without_zeros(meant.figures())
+  }
+
+  proof grid.spell_out(meant)
+  proof grid.spell_out(made)
+  spec (before, after) = (meant.figures(), made.figures())
+  prove if made.digits == meant.digits and meant.digits > 1 {
+    (made.number == meant.number * 10) == (before[0] == '0' and after == before[1..] + before[..1])
+  } by {
+    cases meant.digits
+  }
+
+  prove if made.digits == meant.digits and meant.digits > 2 {
+    (made.number == meant.number * 100)
+      == (before[0] == '0' and before[1] == '0' and after == before[2..] + before[..2])
+  } by {
+    cases meant.digits
+  }
+
+  prove if made.digits == meant.digits and meant.digits > 3 {
+    (made.number == meant.number * 1000)
+      == (before[0] == '0'
+        and before[1] == '0'
+        and before[2] == '0'
+        and after == before[3..] + before[..3])
+  }
+
+  made.digits == meant.digits
+    and meant.number > 0
+    and [10, 100, 1000].any(scale => made.number == meant.number * scale)
 }
 
 // Each half that's left when one or more of this one's zeros are dropped.

@@ -33,6 +33,36 @@ test "a zero may be dropped from anywhere in either half" {
   expect blamed(:read, 3420, 6720, each("03 06", "34 68")) is none
 }
 
+test "leading zeros that are moved to the end of a half have been dropped" {
+  expect blamed(:read, 3420, 6720, each("340 670", "340 67", "34 670", "034 670"))
+    == Slip.dropped_zeros
+  expect blamed(:read, 3420, 6720, each("304 067", "430 067", "3400 067", "340 068")) is none
+
+  casualty = Point { east: 253, north: 46_283 }
+  question = Question { task: :read, precision: :eight, casualty }
+  made = reference(each("0250 4628", "2500 4628"))
+  expect slip_between(question, reference("0025 4628"), made) == Slip.dropped_zeros
+}
+
+test "of all halves at full length, just those with leading zeros moved show dropped zeros" {
+  question = Question { task: :read, precision: :six, casualty: Point { east: 0, north: 0 } }
+  for number in 0..120 {
+    meant = number.zero_pad(3)
+    var moved = List<Text>(), figures = copy meant
+    while number > 0 and figures.starts_with("0") {
+      figures = figures[1..] + "0"
+      moved.push(figures)
+    }
+
+    found = List.filled_by(1000, other => other.zero_pad(3)).filter(made => {
+      slip_between(question, reference("{meant} 555"), reference("{made} 555"))
+        == Slip.dropped_zeros
+    })
+
+    expect found == moved
+  }
+}
+
 test "a pin has dropped a zero if it's where the shorter figures lead" {
   expect blamed(:plot, 420, 2720, each("040 027", "045 027", "049 027")) == Slip.dropped_zeros
   expect blamed(:plot, 420, 2720, each("050 027", "039 027", "045 028")) is none

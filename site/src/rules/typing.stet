@@ -2,7 +2,7 @@
 import ./diagnosis { diagnose }
 import ./grid { Half, Reference }
 import ./question { Question }
-import ./slips { has_only_dropped_zeros }
+import ./slips { has_only_dropped_zeros, has_padded_half }
 
 // Why control can't take what was typed. None of these counts as a miss.
 pub type Unclear = blank | not_figures | wrong_count(Size)
@@ -109,8 +109,8 @@ fn gaps_in(typed: [u8]) -> List<Size> {
   gaps
 }
 
-// The way to split these figures at one of `places` that needs the fewest slips, and then is
-// nearest to the middle.
+// The way to split these figures at one of `places` that needs the fewest slips, then that has no
+// zeros moved, and then is nearest to the middle.
 fn explained_split(question: Question, figures: [u8], places: [Size]) -> Reference? {
   claim if result is some(made) {
     figures_of(made) == figures
@@ -140,7 +140,11 @@ fn explained_split(question: Question, figures: [u8], places: [Size]) -> Referen
   }
 
   middle = figures.size / 2
-  candidates.min_by(made => (diagnose(question, made).size, (made.east.digits - middle).abs()))
+  candidates.min_by(made => {
+    steps = diagnose(question, made)
+    meant = if steps is [first, _] { first.made } else { question.reference() }
+    (steps.size, has_padded_half(meant, made), (made.east.digits - middle).abs())
+  })
 }
 
 fn split(figures: [u8], at: Size) -> Reference? {

@@ -19,6 +19,16 @@ test "figures that have lost zeros are taken as they are, and not mended" {
   expect heard(320, 46_720, "3467") == "3 467"
 }
 
+test "a half whose zero was moved to its end is taken as it was typed" {
+  expect heard(3420, 6720, each("340 670", "340670")) == "340 670"
+  expect heard(3420, 6720, "340 67") == "340 67"
+}
+
+test "with no gap, zeros are only taken to have moved if that blames fewer slips" {
+  expect heard(20, 1020, "00110") == "001 10"
+  expect heard(20, 120, "00100") == "00 100"
+}
+
 test "where two splits would do, the gap that was typed decides" {
   expect heard(10_020, 1020, each("10 10", "1010")) == "10 10"
   expect heard(10_020, 1020, "1 010") == "1 010"
