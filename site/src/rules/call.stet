@@ -1,8 +1,8 @@
 // A call is a question on a sheet of map, with a place that's chosen to tempt one slip.
-import ./grid { Half, Precision, Reference }
+import ./grid { Half, Point, Precision, Reference }
 import ./question { Question, Task }
 import ./sheet { Sheet }
-import ./slips { Slip, is_one_off, is_past_halfway }
+import ./slips { Slip, is_one_off, is_past_halfway, slip_between }
 
 // Only `Call.new` can make one, so nothing else has to keep these claims.
 pub type Call {
@@ -42,15 +42,21 @@ pub spec fn has_room_for(trap: Slip, right: Reference, sheet: Sheet) -> Bool {
         is_one_off(right, made, -1) and made.east != right.east and made.north != right.north
       :rounded_up =>
         is_one_off(right, made, 1) and made.east != right.east and made.north != right.north
-      :dropped_zeros => (made.north == right.north
-          and is_without_leading_zero(made.east, right.east))
-        or (made.east == right.east and is_without_leading_zero(made.north, right.north))
+      :dropped_zeros =>
+        has_lost_leading_zeros(made, right) and right.east.number > 0 and right.north.number > 0
     }
   }
 }
 
+// Whether one leading zero has been dropped from every half that has one.
+pub spec fn has_lost_leading_zeros(made: Reference, right: Reference) -> Bool {
+  is_without_leading_zero(made.east, right.east)
+    and is_without_leading_zero(made.north, right.north)
+}
+
 pub spec fn is_without_leading_zero(short: Half, full: Half) -> Bool {
-  short.digits == full.digits - 1 and short.number == full.number and full.number > 0
+  short.number == full.number
+    and short.digits == full.digits - (if full.figures()[0] == '0' { 1 } else { 0 })
 }
 
 // Returns none if someone could have this slip and still get the question right.
@@ -97,8 +103,7 @@ fn can_test_by_plotting(trap: Slip, right: Reference, sheet: Sheet) -> Bool {
     :swapped_halves => is_on(sheet, right.swapped())
     :wrong_corner => is_on(sheet, right.moved(-1, -1))
     :rounded_up => is_on(sheet, right.moved(1, 1))
-    :dropped_zeros => is_on(sheet, east_without_zero(right))
-      or is_on(sheet, east_without_zero(right.swapped())?.swapped())
+    :dropped_zeros => is_on(sheet, without_leading_zeros(right))
   }
 }
 
@@ -106,9 +111,81 @@ fn is_on(sheet: Sheet, square: Reference?) -> Bool {
   sheet.holds((square else return false).middle())
 }
 
-// Returns none unless the easting has a leading zero that makes a difference.
-fn east_without_zero(right: Reference) -> Reference? {
-  if right.east.number == 0 { return none }
-  east = try Half.parse(try right.east.text().strip_prefix("0"))
-  Reference { east, north: right.north }
+// Where someone who drops leading zeros would go, or none if that makes no difference.
+fn without_leading_zeros(right: Reference) -> Reference? {
+  (east, north) = (try without_leading_zero(right.east), try without_leading_zero(right.north))
+  if east == right.east and north == right.north { none } else { Reference { east, north } }
+}
+
+// Returns none for a half that's all zeros. It leads to the same line without one, so a pin could
+// show no sign of the slip.
+fn without_leading_zero(half: Half) -> Half? {
+  if half.number == 0 { return none }
+  if half.start() >= 10_000 { return half }
+  Half { number: half.number, digits: half.digits - 1 }
+}
+
+// Whoever drops a leading zero from every half that has one misses, and it's put down to that.
+pub proof fn dropped_zeros_are_caught(call: Call, short: Reference, pin: Point) {
+  spec (question, right) = (call.question, call.question.reference())
+  spec made = Reference.to(pin, question.precision)
+
+  require call.trap == :dropped_zeros and has_lost_leading_zeros(short, right)
+
+  claim if question.task == :read { shows_the_slip(question, short) }
+  claim if question.task == :plot and short.holds(pin) {
+    call.sheet.holds(pin) and shows_the_slip(question, made)
+  }
+
+  is_short_without_leading_zero(short.east, right.east)
+  is_short_without_leading_zero(short.north, right.north)
+  if question.task == :plot and short.holds(pin) {
+    prove call.sheet.holds(short.middle()) and short != right
+    prove right.east.number > 0 and right.north.number > 0
+    prove question.precision != :four
+    prove if short.east == right.east {
+      made.east == right.east
+    } else {
+      made.east.start() / short.east.step() == short.east.number
+        and right.east.start() / short.east.step() != short.east.number
+        and made.east.number > right.east.number + 1
+    }
+
+    prove if short.north == right.north {
+      made.north == right.north
+    } else {
+      made.north.start() / short.north.step() == short.north.number
+        and right.north.start() / short.north.step() != short.north.number
+        and made.north.number > right.north.number + 1
+    }
+
+    prove made.east == right.east or slips.shows_lost_zeros(:plot, right.east, made.east)
+    prove made.north == right.north or slips.shows_lost_zeros(:plot, right.north, made.north)
+  }
+}
+
+proof fn is_short_without_leading_zero(short: Half, full: Half) {
+  require is_without_leading_zero(short, full)
+  claim short == full or slips.is_short_of_zeros(short, full)
+
+  if short != full {
+    grid.spell_out(short)
+    grid.spell_out(full)
+    prove short.figures() == full.figures()[1..] by { cases full.digits }
+    lacks_only_leading_zero(full.figures())
+  }
+}
+
+proof fn lacks_only_leading_zero(figures: [u8]) {
+  require figures.first() == some('0')
+  claim slips.lacks_only_zeros(figures[1..], figures)
+
+  if figures.size > 1 { lacks_only_leading_zero(figures[..figures.size - 1]) }
+}
+
+pub spec fn shows_the_slip(question: Question, made: Reference) -> Bool {
+  made != question.reference()
+    and if slip_between(question, question.reference(), made) returns slip {
+      slip == some(Slip.dropped_zeros)
+    }
 }

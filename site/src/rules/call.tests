@@ -1,4 +1,4 @@
-import ./grid { Point }
+import ./marking { mark }
 
 const home = Sheet { west: 0, south: 0 }
 
@@ -31,9 +31,28 @@ test "a slip is tested by plotting only if it leads to a place on the sheet" {
     and not tests(:wrong_corner, :plot, :four, 200, 1200)
   expect tests(:rounded_up, :plot, :four, 3200, 1200)
     and not tests(:rounded_up, :plot, :four, 4200, 1200)
-  expect tests(:dropped_zeros, :plot, :six, 2720, 420)
-    and not tests(:dropped_zeros, :plot, :six, 2720, 520)
+  expect tests(:dropped_zeros, :plot, :six, 320, 420)
+    and not tests(:dropped_zeros, :plot, :six, 320, 520)
   expect not tests(:dropped_zeros, :plot, :six, 20, 20)
+}
+
+fn plotting(east: grid.Metres, north: grid.Metres) -> Question {
+  Question { task: :plot, precision: :six, casualty: Point { east, north } }
+}
+
+test "003 038 and 000 438 never test dropped zeros by plotting, on any sheet" {
+  for south in 0..=94 {
+    sheet = Sheet { west: 0, south }
+    expect Call(plotting(330, 3830), sheet, :dropped_zeros) is none
+    expect Call(plotting(30, 43_830), sheet, :dropped_zeros) is none
+  }
+}
+
+test "003 438 may, and a pin in 030 438 is then dropped zeros" {
+  question = plotting(330, 43_830)
+  expect Call(question, Sheet { west: 0, south: 41 }, :dropped_zeros) is not none
+  expect mark(question, :pin(Point { east: 3050, north: 43_850 })) is :missed(miss)
+    and miss.legs.map(leg => leg.slip) == [Slip.dropped_zeros]
 }
 
 expect not tests(:swapped_halves, :read, :six, 5000, 1420)

@@ -15,7 +15,7 @@ fn play(level: Level, seed: u64, habits: [Slip], edit board: Board) -> CallOut {
     callout.open_next(board)
     call = callout.open else panic("a call should be open")
     answer = if habits.has(call.trap) {
-      answer_with(call.trap, call.question, call.sheet)
+      answer_with(call.trap, call.question)
     } else {
       right_answer(call)
     }

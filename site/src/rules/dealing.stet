@@ -31,7 +31,7 @@ fn propose_sheet(trap: Slip, task: Task, edit dice: Rng) -> Sheet {
   anywhere = dice.between(0, last_first_line)
   (first, second) = match (trap, task) {
     (:swapped_halves, :plot) => (anywhere, min(anywhere + dice.below(2), last_first_line))
-    (:dropped_zeros, :plot) => (0, dice.below(6))
+    (:dropped_zeros, :plot) => (0, if dice.chance(0.5) { 0 } else { anywhere })
     (:dropped_zeros, :read) =>
       (dice.below(6), if dice.chance(0.5) { dice.below(6) } else { anywhere })
     else => (anywhere, dice.between(0, last_first_line))

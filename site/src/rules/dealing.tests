@@ -2,7 +2,7 @@ import ./grid { Half, Reference }
 import ./marking { Answer, mark }
 
 // What someone who always makes this slip would answer, worked out without the drill's own rules.
-pub fn answer_with(slip: Slip, question: Question, sheet: Sheet) -> Answer {
+pub fn answer_with(slip: Slip, question: Question) -> Answer {
   side = question.precision.side()
   (east, north) = (question.casualty.east, question.casualty.north)
   way = if question.task == :read { side } else { -side }
@@ -12,8 +12,7 @@ pub fn answer_with(slip: Slip, question: Question, sheet: Sheet) -> Answer {
     (:rounded_up, :read) => Point { east: east + side / 2, north: north + side / 2 }
     (:rounded_up, :plot) => Point { east: east + side, north: north + side }
     (:dropped_zeros, :read) => return :figures(as_plain_numbers(question.reference()))
-    (:dropped_zeros, :plot) if sheet.west == 0 and east < 500 => Point { east: east * 10, north }
-    (:dropped_zeros, :plot) => Point { east, north: north * 10 }
+    (:dropped_zeros, :plot) => Point { east: without_zero(east), north: without_zero(north) }
   }
 
   if question.task == :plot {
@@ -21,6 +20,10 @@ pub fn answer_with(slip: Slip, question: Question, sheet: Sheet) -> Answer {
   } else {
     :figures(Reference.to(place, question.precision))
   }
+}
+
+fn without_zero(metres: Int) -> Int {
+  if metres < 10_000 { metres * 10 } else { metres }
 }
 
 fn as_plain_numbers(right: Reference) -> Reference {
@@ -33,7 +36,7 @@ test "whoever has the slip that a call tests is caught, and told which it was" (
     for task in Task.all {
       for precision in Precision.all {
         call = deal(trap, task, precision, edit dice)
-        answer = answer_with(trap, call.question, call.sheet)
+        answer = answer_with(trap, call.question)
         if answer is :pin(pin) { expect call.sheet.holds(pin) }
         :missed(miss) = mark(call.question, answer) else panic("the slip went unnoticed")
         expect miss.legs.map(leg => leg.slip) == [trap]
@@ -54,4 +57,19 @@ test "a casualty is well inside its square, and clear of the sheet's edge" (
   (metres, first_line) = each((casualty.east, call.sheet.west), (casualty.north, call.sheet.south))
   expect metres % side * 10 / side is 3 | 7
   expect 200 <= metres - first_line * 1000 <= 4800
+}
+
+test "plottings that test dropped zeros are at varied places, with the zero in either half" {
+  precision = each(Precision.six, Precision.eight)
+  var dice = random.new(1), places = List<Point>()
+  for _ in 0..200 {
+    call = deal(:dropped_zeros, :plot, precision, edit dice)
+    expect call.question.task == :plot
+    places.push(call.question.casualty)
+  }
+
+  expect places.count(place => place.east < 10_000 and place.north >= 10_000) > 60
+  expect places.count(place => place.north < 10_000 and place.east >= 10_000) > 60
+  expect places.any(place => place.east < 10_000 and place.north < 10_000)
+  expect Set.of(places.map(place => Reference.to(place, :four).text())).size > 90
 }
