@@ -16,7 +16,7 @@ It's written in Stet, whose pages are experimental, and has been tried only in C
 - A reference gives east before north, and names the square to the north and east of its point. Any pin inside that square is right. A square includes its south and west edges.
 - Leading zeros are kept.
 - A place where swapping the halves changes nothing is never used to test that slip.
-- A plotting tests dropped zeros only if dropping one leading zero from every half that has one leads to a different square, on the sheet. Whoever does that is caught by every call that tests the slip.
+- A plotting tests dropped zeros only if dropping one leading zero from every half that has one leads to a different square, on the sheet. Whoever does that is caught by every call that tests the slip. So a half that's all zeros is never in such a plotting, and is never a reading's only half with a leading zero, since moving its zero would change nothing.
 - Each miss is tested for these four slips, and then for two together: a swap with any other, or, in typed figures, dropped zeros with a wrong corner or rounding. If none fits, it's called a miscount, which isn't brought back.
 
 | Slip | In figures | With a pin |

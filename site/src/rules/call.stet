@@ -29,9 +29,12 @@ pub spec fn tempts_reader(trap: Slip, question: Question) -> Bool {
     :swapped_halves => right.east != right.north
     :wrong_corner => not is_next_line_nearer
     :rounded_up => is_next_line_nearer
-    :dropped_zeros => right.east.figures()[0] == '0' or right.north.figures()[0] == '0'
+    :dropped_zeros => has_zero_to_drop(right.east) or has_zero_to_drop(right.north)
   }
 }
+
+// A half that's all zeros is still right if one of them is moved to its end.
+pub spec fn has_zero_to_drop(half: Half) -> Bool { half.figures()[0] == '0' and half.number > 0 }
 
 // Whether the slip would put the pin somewhere else on the sheet.
 pub spec fn has_room_for(trap: Slip, right: Reference, sheet: Sheet) -> Bool {
@@ -93,7 +96,8 @@ fn can_test_by_reading(trap: Slip, question: Question) -> Bool {
     :swapped_halves => true
     :wrong_corner => not could_round
     :rounded_up => could_round
-    :dropped_zeros => min(casualty.east, casualty.north) < 10_000
+    :dropped_zeros =>
+      [casualty.east, casualty.north].any(metres => question.precision.side() <= metres < 10_000)
   }
 }
 

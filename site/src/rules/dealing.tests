@@ -45,6 +45,20 @@ test "whoever has the slip that a call tests is caught, and told which it was" (
   }
 }
 
+test "whoever moves a leading zero to the end is caught by each reading that tests for it" (
+  seed: u32,
+  precision: Precision,
+) {
+  var dice = random.new(seed)
+  question = deal(:dropped_zeros, :read, precision, edit dice).question
+  halves = question.reference()
+    .text()
+    .split_text(" ")
+    .map(half => if half.starts_with("0") { "{half[1..]}0" } else { "{half}" })
+  expect mark(question, :figures(grid.reference(halves.join(" ")))) is :missed(miss)
+    and miss.legs.map(leg => leg.slip) == [Slip.dropped_zeros]
+}
+
 test "a casualty is well inside its square, and clear of the sheet's edge" (
   seed: u32,
   trap: Slip,
