@@ -123,7 +123,9 @@ fn open_call() {
 fn close_call(answer: Answer?) {
   if edit @run is some(callout) {
     report = callout.answer(answer, @board) else return
-    @has_cleared = @saved_board.change(board => board.record(report.call, report.verdict))
+    @has_cleared = @saved_board.change(
+      board => board.record(report.call, report.verdict, passed_over: report.passed_over)
+    )
     settle()
     show_trail(report)
   }

@@ -14,8 +14,15 @@ pub const length = 10
 pub type Level = mixed | only(Precision)
 pub Level is Json
 
-// `is_recall` says that the call was bringing back an earlier slip.
-pub data Report { call: Call, is_recall: Bool, answer: Answer?, verdict: Verdict }
+// `is_recall` says that the call was bringing back an earlier slip. `passed_over` is the other
+// slips that were due as it opened.
+pub data Report {
+  call: Call,
+  is_recall: Bool,
+  passed_over: List<Slip>,
+  answer: Answer?,
+  verdict: Verdict,
+}
 
 pub type CallOut {
   level: Level,
@@ -23,6 +30,8 @@ pub type CallOut {
   pub readonly reports: List<Report> = [],
   // The call that's waiting for its answer, if one is.
   pub readonly open: Call? = none,
+  // The slips that it passed over. Another tab may change which are due before it's answered.
+  passed_over: List<Slip> = [],
 }
   claim @reports.size + (if @open is none { 0 } else { 1 }) <= length
 
@@ -31,11 +40,17 @@ pub fn CallOut.new(level: Level, seed: u64) -> CallOut { CallOut { level, dice: 
 // Does nothing while a call is open, or after the last.
 pub fn CallOut.open_next(edit self, board: Board) {
   claim @reports == old @reports and @level == old @level
-  claim if old @open is not none { @open == old @open }
+  claim if old @open is not none { @open == old @open and @passed_over == old @passed_over }
 
   // A slip that's due is always what comes next.
   claim if old @open is none and @reports.size < length {
     @open is some(call) and (board.due() is none or board.due() == some(call.trap))
+  }
+
+  claim if old @open is none and @open is some(call) {
+    every slip: Slip {
+      @passed_over.has(slip) == (slip != call.trap and board.recalls.get(slip)?.wait == some(0))
+    }
   }
 
   // No slip comes back before its turn, unless all four are waiting. Then it's the furthest.
@@ -68,6 +83,7 @@ pub fn CallOut.open_next(edit self, board: Board) {
   trap = board.due() else @fresh_trap(board, precision)
   task = board.recalls.get(trap)?.task else @fresh_task()
   @open = deal(trap, task, precision, edit @dice)
+  @passed_over = board.due_besides(trap)
 }
 
 // Closes the open call. It returns none if there isn't one, so an answer can't be counted twice.
@@ -78,13 +94,21 @@ pub fn CallOut.answer(edit self, answer: Answer?, board: Board) -> Report? {
     @reports == old @reports + [report]
       and old @open == some(report.call)
       and report.is_recall == board.recalls.has(report.call.trap)
+      and report.passed_over == old @passed_over
       and report.answer == answer
       and report.verdict == mark(report.call.question, answer)
   }
 
   call = try @open
   verdict = mark(call.question, answer)
-  report = Report { call, is_recall: board.recalls.has(call.trap), answer, verdict }
+  report = Report {
+    call,
+    is_recall: board.recalls.has(call.trap),
+    passed_over: @passed_over,
+    answer,
+    verdict,
+  }
+
   @open = none
   @reports.push(report)
   report

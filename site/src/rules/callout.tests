@@ -13,18 +13,22 @@ fn play(level: Level, seed: u64, habits: [Slip], edit board: Board) -> CallOut {
   var callout = CallOut(level, seed)
   while not callout.is_over() {
     callout.open_next(board)
-    call = callout.open else panic("a call should be open")
-    answer = if habits.has(call.trap) {
-      answer_with(call.trap, call.question)
-    } else {
-      right_answer(call)
-    }
-
-    report = callout.answer(answer, board) else panic("the answer should be taken")
-    board.record(report.call, report.verdict)
+    finish(edit callout, habits, edit board)
   }
 
   callout
+}
+
+fn finish(edit callout: CallOut, habits: [Slip], edit board: Board) {
+  call = callout.open else panic("a call should be open")
+  answer = if habits.has(call.trap) {
+    answer_with(call.trap, call.question)
+  } else {
+    right_answer(call)
+  }
+
+  report = callout.answer(answer, board) else panic("the answer should be taken")
+  board.record(report.call, report.verdict, passed_over: report.passed_over)
 }
 
 test "a clean call-out tries every slip, both tasks and each precision" (seed: u64) {
@@ -71,6 +75,7 @@ test "the costliest slip is the one with the most metres in all, and not the com
     callout.reports.push(Report {
       call,
       is_recall: false,
+      passed_over: [],
       answer: none,
       verdict: slipped(slip, metres),
     })
@@ -117,4 +122,76 @@ test "a second answer to the same call is ignored" {
   expect callout.answer(none, Board()) is not none
   expect callout.answer(right_answer(call), Board()) is none
   expect callout.reports.size == 1 and callout.found() == 0
+}
+
+const grave_slips = [Slip.swapped_halves, Slip.dropped_zeros]
+
+// A board as it was saved before there were counts, with two grave slips and these others.
+fn crowded(others: Str) -> Board {
+  grave = `["swapped_halves",{"task":"read","metres":60000,"owed":4,"wait":0}],`
+    + `["dropped_zeros",{"task":"read","metres":40000,"owed":4,"wait":1}]`
+  json.decode<Board>("\{\"recalls\":[{grave},{others}]}")
+}
+
+const rounding = `["rounded_up",{"task":"plot","metres":150,"owed":2,"wait":0}]`
+const corner = `["wrong_corner",{"task":"read","metres":120,"owed":2,"wait":0}]`
+
+// The initial of the slip that each call tested.
+fn initials(callout: CallOut) -> Text {
+  callout.reports.map(report => report.call.trap.name[..1]).join("")
+}
+
+test "a slip that has been passed over five times goes next" (seed: u64, level: Level) {
+  var board = crowded(rounding)
+  expect board.recalls.size == 3 and board.recalls.all((_, recall) => recall.passed_over == 0)
+  expect initials(play(level, seed, grave_slips, edit board))[..6] == "sdsdsr"
+}
+
+test "of two that have been passed over as often, the furthest goes first" (seed: u64) {
+  var board = crowded(each("{rounding},{corner}", "{corner},{rounding}"))
+  expect initials(play(:mixed, seed, grave_slips, edit board))[..7] == "sdsdsrw"
+}
+
+test "the slip that has been passed over most goes before one that went further" {
+  var board = crowded(
+    `["rounded_up",{"task":"plot","metres":150,"owed":2,"wait":0,"passed_over":5}],`
+      + `["wrong_corner",{"task":"read","metres":120,"owed":2,"wait":0,"passed_over":6}]`
+  )
+  expect initials(play(:mixed, 1, grave_slips, edit board))[..3] == "wrs"
+}
+
+test "a call only passes over what was due as it opened, when two tabs share the board" {
+  var board = crowded(rounding), first = CallOut(:mixed, 1), second = CallOut(:mixed, 2)
+  first.open_next(board)
+  second.open_next(board)
+  finish(edit first, [], edit board)
+  finish(edit second, [], edit board)
+  expect board.recalls.get(:rounded_up)?.passed_over == 2
+  expect board.recalls.get(:dropped_zeros) is some(zeros)
+    and zeros.wait == 0
+    and zeros.passed_over == 0
+}
+
+test "a slip that another tab has just retested isn't passed over by an older call" {
+  var board =
+    crowded(`["rounded_up",{"task":"plot","metres":150,"owed":2,"wait":0,"passed_over":4}]`)
+  var slow = CallOut(:mixed, 1), quick = CallOut(:mixed, 2)
+  slow.open_next(board)
+  for _ in 0..2 {
+    quick.open_next(board)
+    finish(edit quick, [], edit board)
+  }
+
+  finish(edit slow, [], edit board)
+  expect initials(quick) == "sr" and board.recalls.get(:rounded_up)?.passed_over == 0
+}
+
+test "whatever was saved, a slip that's due is retested within eight calls" (
+  saved: Board,
+  habits: List<Slip>,
+  seed: u64,
+) {
+  var board = copy saved
+  tested = play(:mixed, seed, habits, edit board).reports[..8].map(report => report.call.trap)
+  expect saved.recalls.all((slip, recall) => recall.wait > 0 or tested.has(slip))
 }

@@ -36,7 +36,16 @@ pub proof fn each_tenfold_step_adds_a_retest(metres: Size) {
 }
 
 // `metres` is the furthest that the slip has sent the team since it was last cleared.
-pub data Recall { task: Task, metres: Size, owed: Owed, wait: Wait }
+// `passed_over` counts the calls that have tested another while it was due.
+pub data Recall { task: Task, metres: Size, owed: Owed, wait: Wait, passed_over: Size = 0 }
+
+// A slip that has been passed over this many times goes before any that went further.
+const patience = 5
+
+// Of the slips that are due, the one with the highest rank goes first.
+fn Recall.rank(self) -> (Size, Size) {
+  (if @passed_over >= patience { @passed_over } else { 0 }, @metres)
+}
 
 pub type Board { pub readonly recalls: Map<Slip, Recall> = Map() }
 pub Board is Json
@@ -47,18 +56,37 @@ pub fn Board.new() -> Board { Board {} }
 pub fn Board.due(self) -> Slip? {
   claim (result is none) == every _, recall in @recalls { recall.wait > 0 }
 
-  // Of those that are due, the one that went furthest astray goes first.
+  // Of those that are due, one that has been passed over five times goes first, the most often
+  // first. Otherwise, and between equals, it's the one that went furthest astray.
   claim if result is some(slip) {
-    @recalls.get(slip) is some(chosen)
-      and chosen.wait == 0
-      and every _, other in @recalls { other.wait > 0 or other.metres <= chosen.metres }
+    @recalls.get(slip) is some(chosen) and chosen.wait == 0 and every _, other in @recalls {
+      other.wait > 0
+        or if max(chosen.passed_over, other.passed_over) >= 5
+            and chosen.passed_over != other.passed_over {
+              chosen.passed_over > other.passed_over
+            } else {
+              other.metres <= chosen.metres
+            }
+    }
   }
 
-  for (slip, recall) in @furthest_first() {
-    if recall.wait == 0 { return slip }
+  var first: (Slip, Recall)? = none
+  for slip, recall in @recalls {
+    if recall.wait > 0 { continue }
+    if first is some((_, best)) and best.rank() >= recall.rank() { continue }
+    first = (slip, recall)
   }
 
-  none
+  first?.0
+}
+
+// The slips that a call passes over, if it opens now and tests `trap`.
+pub fn Board.due_besides(self, trap: Slip) -> List<Slip> {
+  claim every slip: Slip {
+    result.has(slip) == (slip != trap and @recalls.get(slip)?.wait == some(0))
+  }
+
+  Slip.all.filter(slip => slip != trap and @recalls.get(slip)?.wait == 0)
 }
 
 pub fn Board.furthest_first(self) -> List<(Slip, Recall)> {
@@ -66,7 +94,13 @@ pub fn Board.furthest_first(self) -> List<(Slip, Recall)> {
 }
 
 // Takes account of one answered call, and returns whether that cleared the slip that it tested.
-pub fn Board.record(edit self, call: Call, verdict: Verdict) -> ignorable Bool {
+// `passed_over` is the other slips that were due as it opened.
+pub fn Board.record(
+  edit self,
+  call: Call,
+  verdict: Verdict,
+  passed_over: [Slip] = [],
+) -> ignorable Bool {
   claim result == (verdict is :found and (old @recalls).get(call.trap)?.owed == some(1))
 
   // Nothing but a right answer to a fair test of a slip does anything to clear it.
@@ -120,11 +154,39 @@ pub fn Board.record(edit self, call: Call, verdict: Verdict) -> ignorable Bool {
     }
   }
 
+  // A count starts again when its slip is retested or made. It grows if the slip was passed over,
+  // unless another tab has given it a new wait since.
+  claim every slip, after in @recalls {
+    if slip == call.trap or is_blamed(slip, verdict) {
+      after.passed_over == 0
+    } else {
+      (old @recalls).get(slip) is some(before)
+        and after.passed_over
+          == if passed_over.has(slip) and before.wait == 0 {
+            one_more(before.passed_over)
+          } else {
+            before.passed_over
+          }
+    }
+  }
+
+  claim if (old self).is_fair() and (old self).would_open(call.trap, passed_over) { @is_fair() }
+
+  spec at_first = self
   was_owed = @recalls.has(call.trap)
-  for _, edit recall in @recalls { recall.wait = max(recall.wait - 1, 0) }
+  @note_call(passed_over)
   @note_test(call.trap, is_passed: verdict is :found)
+  spec tested = @recalls
+  prove every slip, after in tested {
+    if slip == call.trap {
+      after.passed_over == 0
+    } else {
+      at_first.recalls.get(slip) is some(before)
+        and after == before.after_call(passed_over.has(slip))
+    }
+  }
+
   if verdict is :missed(miss) {
-    spec tested = @recalls
     for at, leg in miss.legs {
       invariant every slip: Slip {
         if miss.legs[..at].any(done => done.slip == slip) {
@@ -139,8 +201,64 @@ pub fn Board.record(edit self, call: Call, verdict: Verdict) -> ignorable Bool {
     }
   }
 
+  prove every slip, after in @recalls {
+    if is_blamed(slip, verdict) { after.passed_over == 0 } else { tested.get(slip) == some(after) }
+  }
+
+  prove every slip, before in at_first.recalls {
+    slip == call.trap
+      or is_blamed(slip, verdict)
+      or @recalls.get(slip) == some(before.after_call(passed_over.has(slip)))
+  }
+
+  prove if at_first.is_fair() and at_first.would_open(call.trap, passed_over) { @is_fair() } by {
+    stays_fair(at_first, self, call.trap, passed_over)
+  }
+
   was_owed and not @recalls.has(call.trap)
 }
+
+// Counts of nought are fair, and `record` keeps them so while calls are answered one at a time. So
+// no slip is passed over more than seven times, and one that's due is retested within eight calls.
+pub proof fn every_slip_gets_its_turn(board: Board) {
+  claim if every slip: Slip { board.count(slip) == 0 } { board.is_fair() }
+  claim if board.is_fair() {
+    every slip: Slip { board.count(slip) <= 7 }
+  }
+}
+
+// Whether a call that tests `trap`, and passes over these slips, is one that this board would open.
+pub spec fn Board.would_open(self, trap: Slip, passed_over: [Slip]) -> Bool {
+  (@due() is none or @due() == some(trap)) and every slip: Slip {
+    passed_over.has(slip) == (slip != trap and @recalls.get(slip)?.wait == some(0))
+  }
+}
+
+proof fn stays_fair(before: Board, after: Board, trap: Slip, passed_over: [Slip]) {
+  require before.is_fair() and before.would_open(trap, passed_over)
+  require every slip, recall in after.recalls {
+    recall.passed_over == 0
+      or (recall.wait == 0
+        and passed_over.has(slip)
+        and recall.passed_over == before.count(slip) + 1)
+  }
+
+  claim after.is_fair()
+}
+
+// Whether each slip that's overdue has time to wait for all of those that might go before it.
+pub spec fn Board.is_fair(self) -> Bool {
+  every slip, recall in @recalls {
+    ahead = Slip.all.count(other => other != slip and @count(other) >= recall.passed_over)
+    (recall.wait == 0 or recall.passed_over == 0)
+      and (recall.passed_over < 5 or recall.passed_over + ahead <= 7)
+  }
+}
+
+pub spec fn Board.count(self, slip: Slip) -> Int { @recalls.get(slip)?.passed_over else 0 }
+
+// Only a save that was edited could have a count that's too large to add to.
+fn one_more(count: Size) -> Size { Size.of(count + 1) else count }
 
 spec fn is_blamed(slip: Slip, verdict: Verdict) -> Bool {
   verdict is :missed(miss) and miss.legs.any(leg => leg.slip == slip)
@@ -148,10 +266,36 @@ spec fn is_blamed(slip: Slip, verdict: Verdict) -> Bool {
 
 spec fn starts_over(slip: Slip, before: Recall?, after: Recall, task: Task, legs: [Leg]) -> Bool {
   after.task == task
+    and after.passed_over == 0
     and after.wait == gravity_of(after.metres).wait
     and after.owed == max(gravity_of(after.metres).owed, before?.owed else 1)
     and (before?.metres == some(after.metres)
       or any leg in legs { leg.slip == slip and leg.metres() == after.metres })
+}
+
+fn Board.note_call(edit self, passed_over: [Slip]) {
+  claim every slip: Slip {
+    @recalls.get(slip)
+      == (old @recalls).get(slip).map(before => before.after_call(passed_over.has(slip)))
+  }
+
+  for slip, edit recall in @recalls {
+    invariant every other: Slip {
+      @recalls.get(other)
+        == if _rest.has(other) {
+          (old @recalls).get(other)
+        } else {
+          (old @recalls).get(other).map(before => before.after_call(passed_over.has(other)))
+        }
+    }
+
+    recall = recall.after_call(passed_over.has(slip))
+  }
+}
+
+fn Recall.after_call(self, is_passed_over: Bool) -> Recall {
+  passed_over = if is_passed_over and @wait == 0 { one_more(@passed_over) } else { @passed_over }
+  Recall { ..self, wait: max(@wait - 1, 0), passed_over }
 }
 
 fn Board.note_test(edit self, slip: Slip, is_passed: Bool = false) {
@@ -160,7 +304,7 @@ fn Board.note_test(edit self, slip: Slip, is_passed: Bool = false) {
   if owed == 0 {
     _ = @recalls.swap_remove(slip)
   } else {
-    @recalls[slip] = Recall { ..recall, owed, wait: gravity_of(recall.metres).wait }
+    @recalls[slip] = Recall { ..recall, owed, wait: gravity_of(recall.metres).wait, passed_over: 0 }
   }
 }
 
@@ -168,5 +312,5 @@ fn Board.note_slip(edit self, slip: Slip, task: Task, astray: Size) {
   metres = max(astray, @recalls.get(slip)?.metres else 0)
   gravity = gravity_of(metres)
   owed = max(gravity.owed, @recalls.get(slip)?.owed else 1)
-  @recalls[slip] = Recall { task, metres, owed, wait: gravity.wait }
+  @recalls[slip] = Recall { task, metres, owed, wait: gravity.wait, passed_over: 0 }
 }

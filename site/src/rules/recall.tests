@@ -21,7 +21,8 @@ fn returns(take board: Board) -> Text {
   for _ in 0..16 {
     due = board.due()
     pattern.add(due?.name[..1] else ".")
-    board.record(call_testing(due else :dropped_zeros), :found)
+    trap = due else :dropped_zeros
+    board.record(call_testing(trap), :found, passed_over: board.due_besides(trap))
   }
 
   pattern
@@ -71,6 +72,26 @@ test "a test that goes unanswered is still owed, after another wait" {
   board.record(call_testing(:dropped_zeros), :found)
   board.record(call_testing(:swapped_halves), :unanswered)
   expect returns(board) == ".s.s.s.s........"
+}
+
+test "a count grows even if the call is lost, and starts again when the slip is tested or made" {
+  var board = after_swapping(20_000)
+  for count in [0, 1, 2] {
+    board.record(
+      call_testing(:rounded_up),
+      :unanswered,
+      passed_over: board.due_besides(:rounded_up),
+    )
+    expect board.recalls.get(:swapped_halves)?.passed_over == count
+  }
+
+  (trap, verdict) = each(
+    (Slip.swapped_halves, Verdict.found),
+    (Slip.swapped_halves, Verdict.unanswered),
+    (Slip.rounded_up, slipped(:swapped_halves, 50)),
+  )
+  board.record(call_testing(trap), verdict, passed_over: board.due_besides(trap))
+  expect board.recalls.get(:swapped_halves)?.passed_over == 0
 }
 
 test "a board reads back from storage" (board: Board) {

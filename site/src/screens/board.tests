@@ -1,5 +1,5 @@
 import test_tabs { BrowserTab, css, open_blank_tab, open_tab }
-import ../volunteer { answer, answer_rightly, asked_to_read, halves, outcome, plus }
+import ../volunteer { answer, answer_rightly, asked_to_read, halves, is_plotting, outcome, plus }
 
 with test_tabs
 
@@ -149,4 +149,36 @@ test "only an answer that passes the last retest is said to clear it, whatever o
     expect (owed, tab.has_text(css(".notes"), "cleared")) == (owed, is_cleared)
     tab.click("Stand down")
   }
+}
+
+test "a slip's count lasts through a reload, and a call that's abandoned doesn't add to it" {
+  set_time_limit(120s)
+  tab = opened_with(
+    `["swapped_halves",{"task":"read","metres":60000,"owed":4,"wait":0}],`
+      + `["dropped_zeros",{"task":"read","metres":40000,"owed":4,"wait":1}],`
+      + `["rounded_up",{"task":"plot","metres":150,"owed":2,"wait":0}]`
+  )
+
+  var tested = List<Text>()
+  for _ in 0..2 {
+    tab.click("Start a call-out")
+    for _ in 0..3 {
+      (east, north) = halves(tab)
+      if is_plotting(tab) {
+        answer(tab, east, north)
+      } else if tested.size % 2 == 0 {
+        answer(tab, north, east)
+      } else {
+        answer(tab, east.trim_prefix("0"), north.trim_prefix("0"))
+      }
+
+      tested.push(tab.texts(css(".recall-note b")).join(""))
+      tab.click("Next call")
+    }
+
+    tab.reload()
+  }
+
+  expect tested.join(", ")
+    == "swapped halves, dropped zeros, swapped halves, dropped zeros, swapped halves, rounding up"
 }
