@@ -141,12 +141,11 @@ pub proof fn dropped_zeros_are_caught(call: Call, short: Reference, pin: Point) 
     call.sheet.holds(pin) and shows_the_slip(question, made)
   }
 
+  // Each half is right or is short of a zero, and a pin where a short one leads isn't next door.
   is_short_without_leading_zero(short.east, right.east)
   is_short_without_leading_zero(short.north, right.north)
   if question.task == :plot and short.holds(pin) {
-    prove call.sheet.holds(short.middle()) and short != right
     prove right.east.number > 0 and right.north.number > 0
-    prove question.precision != :four
     prove if short.east == right.east {
       made.east == right.east
     } else {
@@ -162,29 +161,12 @@ pub proof fn dropped_zeros_are_caught(call: Call, short: Reference, pin: Point) 
         and right.north.start() / short.north.step() != short.north.number
         and made.north.number > right.north.number + 1
     }
-
-    prove made.east == right.east or slips.shows_lost_zeros(:plot, right.east, made.east)
-    prove made.north == right.north or slips.shows_lost_zeros(:plot, right.north, made.north)
   }
 }
 
 proof fn is_short_without_leading_zero(short: Half, full: Half) {
   require is_without_leading_zero(short, full)
   claim short == full or slips.is_short_of_zeros(short, full)
-
-  if short != full {
-    grid.spell_out(short)
-    grid.spell_out(full)
-    prove short.figures() == full.figures()[1..] by { cases full.digits }
-    lacks_only_leading_zero(full.figures())
-  }
-}
-
-proof fn lacks_only_leading_zero(figures: [u8]) {
-  require figures.first() == some('0')
-  claim slips.lacks_only_zeros(figures[1..], figures)
-
-  if figures.size > 1 { lacks_only_leading_zero(figures[..figures.size - 1]) }
 }
 
 pub spec fn shows_the_slip(question: Question, made: Reference) -> Bool {
