@@ -1,5 +1,5 @@
 import test_tabs { BrowserTab, css, open_blank_tab, wait }
-import ./volunteer { answer, answer_rightly, halves, outcome, ruler }
+import ./volunteer { about_to_retest, answer, answer_rightly, halves, outcome, ruler }
 
 with test_tabs
 
@@ -99,4 +99,13 @@ test "no distance can be parted from its unit, on any screen" {
   }
 
   expect breakable_distances(tab) == [] and tab.has_text(css(".radio"), "\u{a0}km astray in all")
+}
+
+test "the outcome of a far miss fits the narrowest phone" {
+  tab = about_to_retest("dropped_zeros", "read", "Six")
+  tab.resize(320, 568)
+  tab.click("Start a call-out")
+  (east, north) = halves(tab)
+  answer(tab, east.trim_prefix("0"), north.trim_prefix("0"))
+  expect tab.has_text(css(".message"), "Dropped zeros") and fits(tab)
 }
