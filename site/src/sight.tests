@@ -45,6 +45,19 @@ test "a call, its map and the margins' numbers are in sight together, in a windo
   }
 }
 
+test "the outcome of the furthest miss fits across a window of any shape" {
+  set_time_limit(120s)
+  tab = about_to("read")
+  tab.click("Start a call-out")
+  (east, north) = halves(tab)
+  answer(tab, if east < "5" { "9999" } else { "0000" }, if north < "5" { "9999" } else { "0000" })
+  for window in windows() {
+    tab.resize(window.width, window.height)
+    expect (window, tab.overflows_horizontally(css("html, .radio, .answer, .legend")))
+      == (window, false)
+  }
+}
+
 test "the next call is in sight, even if the page was scrolled down to read about the last" {
   set_time_limit(120s)
   tab = about_to("read")
