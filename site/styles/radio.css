@@ -17,6 +17,7 @@
 .answer > :first-child { flex: 1; min-width: 0 }
 .answer h2 { color: var(--tone, inherit); font-size: 2rem; line-height: 1.1; white-space: nowrap }
 .answer h2:focus { outline: none }
+.answer #outcome { white-space: normal }
 .answer button, .answer input { height: 3rem }
 .answer button { flex: none; min-width: 8.5rem }
 .answer .figures { font: 700 2.1rem / 1.1 var(--font-figures) }
