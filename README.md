@@ -59,7 +59,7 @@ These hold for every input. The claims are in site/src/rules, but for those on l
 - **Fair calls.** No call tests for swapping at a place whose halves are the same. Every call gives its slip a chance to be made: a reading has a nearer next line for rounding, none for the wrong corner, and a leading zero to drop, and a plotting has the wrong place on its sheet. For dropped zeros, that's the place with a leading zero missing from every half that has one. Those figures, or any pin in their square, are a miss that shows dropped zeros. That such a call is always found is only tested.
 - **Retests.** A slip that's blamed starts over with the wait and the retests in the second table, and no slip is added that wasn't blamed. (If a save was edited to ask for more retests, those stand.) Each other call brings its turn nearer, and only a right answer to a call that tests it counts toward clearing it. The board reports a slip as cleared exactly when its last retest is passed. That the note says so is only tested.
 - **The next call** is the due slip that the rules put first, in the task that they give. None comes early unless all four are waiting, and then it's the furthest. The order of the other calls is only tested.
-- **Turns.** A slip's count grows by one for each call that passes it over, unless another tab has given it a new wait meanwhile, and goes back to nought when it's retested or made. Starting from counts of nought, no slip is passed over more than seven times, so it's retested within eight calls. That's for calls that are answered one at a time. Calls that are open together in several tabs each count, and can pass a slip over more often.
+- **Turns.** A slip's count grows by one for each call that passes it over, unless another tab has given it a new wait meanwhile, and goes back to nought when it's retested or made. Starting from counts of nought, no slip is passed over more than seven times, so it's retested within eight calls. That's for calls that are answered one at a time, and that the page opens each on the latest board is only tested. Calls that are open together in several tabs each count, and can pass a slip over more often.
 - **Labels.** The rows of pixels that an outcome's labels are given never meet those of the corner's dot, and the team's never meet the casualty's. Measuring the map, and drawing the labels in those rows, are only tested.
 - The page only records a call against the slips as it's closed, and with that call's own verdict and the slips that it passed over. That it always does so, and just once, is only tested.
 - "Forget these slips" only acts once it's confirmed.

@@ -170,6 +170,7 @@ pub fn Board.record(
     }
   }
 
+  // No slip is left waiting for ever. See `every_slip_gets_its_turn`.
   claim if (old self).is_fair() and (old self).would_open(call.trap, passed_over) { @is_fair() }
 
   spec at_first = self
