@@ -2,6 +2,8 @@
 
 A map reference drill for rescue volunteers. A call-out is ten calls, each on newly invented hills. Either control gives you four, six or eight figures and you drop a pin, or you're with the casualty and type the figures. When you miss, the page works back from where the team went to the slip that sent it there, and draws the way. That slip then comes back until you've got it right.
 
+The drill is on a training grid, which draws every line that a reference can name, or on a paper map, which has kilometre lines alone, and a romer to measure the tenths with.
+
 The first screen has a map to try references on, and an example of each slip. Tap to pin, drag to move, and scroll or pinch to zoom. The arrow keys, `+`, `-` and Enter work too. The clock can be turned off.
 
     stet run --watch    # serves it at http://127.0.0.1:8080
@@ -17,7 +19,7 @@ It's written in Stet, whose pages are experimental, and has been tried only in C
 - Leading zeros are kept.
 - A place where swapping the halves changes nothing is never used to test that slip.
 - A plotting tests dropped zeros only if dropping one leading zero from every half that has one leads to a different square, on the sheet. Whoever does that is caught by every call that tests the slip. So a half that's all zeros is never in such a plotting, and is never a reading's only half with a leading zero, since moving its zero would change nothing.
-- Each miss is tested for these four slips, and then for two together: a swap with any other, or, in typed figures, dropped zeros with a wrong corner or rounding. If none fits, it's called a miscount, which isn't brought back.
+- Each miss is tested for these four slips, and then for two together: a swap with any other, or, in typed figures, dropped zeros with a wrong corner or rounding. If none fits, it's called a miscount, which isn't brought back. Paper has a fifth slip, below.
 
 | Slip | In figures | With a pin |
 |-|-|-|
@@ -37,15 +39,40 @@ It's written in Stet, whose pages are experimental, and has been tried only in C
 | 10 km or more | 1 | 4 |
 
 - A slip is passed over when it's due as a call opens, and that call tests another. As with a wait, a call counts once it's answered or too late, and not if it's abandoned. The count lasts across call-outs and reloads, and starts again when the slip is retested or made again. A slip that was saved with no count has one of nought.
-- A slip that has been passed over five times goes next. If several have, the one passed over most goes first, and then the furthest. Otherwise the furthest that's due goes first. So a slip that's due is retested within eight calls, unless it's made again first.
+- A slip that has been passed over five times goes next. If several have, the one passed over most goes first, and then the furthest. Otherwise the furthest that's due goes first. So a slip that's due is retested within eight of the calls that could test it, unless it's made again first.
 - If all four slips are waiting, the furthest comes early. Making a slip again starts its retests over, at the furthest that it has sent the team since it was last cleared.
 - "You've cleared it" is said only of a slip that this answer cleared. One that another tab has forgotten or cleared is "no longer coming back".
 - A slip comes back in the task that it was last made in, plotting or reading. At four figures, dropped zeros always come back as reading, since the pin would be off the sheet.
 - The wrong number of figures is a miss only if dropped zeros account for the halves as they were typed. Otherwise control asks again. At full length, it doesn't matter where the gap is.
 - While reading, figures, gaps and Backspace go to the end of the answer, even after the map or its buttons have been clicked. A hyphen still zooms the map out, and Space still presses a button that was reached by Tab.
-- Against the clock, a call has 30, 45 or 75 seconds by its precision, which don't pass while the page is hidden. An answer that isn't sent in time isn't marked, since half of one could look like a slip. Keys that come too late do nothing, so it then takes Tab and Enter, or a click, to go on.
+- Against the clock, a call has 30, 45 or 75 seconds by its precision, or 60 for six figures on paper, which don't pass while the page is hidden. An answer that isn't sent in time isn't marked, since half of one could look like a slip. Keys that come too late do nothing, so it then takes Tab and Enter, or a click, to go on.
 - No label covers the dot on the right square's corner. The names of hills and woods are printed under it.
 - A distance is never parted from its unit at the end of a line.
+
+### The paper map
+
+- The training grid is the default. The choice is remembered, and a call-out keeps the map that it began with. The same answers are right on both.
+- While a paper call is open, nothing but the romer shows where the tenths lie. Only kilometre lines are drawn and numbered, and the pin neither lights up its square nor snaps to one. An arrow key's step depends on the zoom, and never divides a tenth evenly, so presses can't be counted off in tenths. Shift makes it longer. Outcomes show the finer lines.
+- A reading opens with the casualty's whole kilometre square in sight, with its numbers. A tap or an arrow key does the same for the pin. Zoom stops while such a square still fits.
+- Paper has no eight-figure calls. "Eight" and "Mixed" give six figures in their place.
+- A call tests swapping only where the halves' kilometres differ.
+
+### The romer
+
+- In six-figure paper calls, and on the first screen's paper map, "Romer" brings it out or puts it away. It's away at first, and then as that button last left it, even after a reload.
+- Its arms run a kilometre west and south from its corner, and are marked in tenths. With the corner on a place, the last mark before each grid line is that half's third figure, at any zoom and on any screen. Where the marks are too close for every number, only some are numbered.
+- A tap puts its corner there. A drag that starts on it moves it and leaves the map still, and any other drag moves the map. The arrow keys move it too, but in the answer's field they still move the caret.
+- It never snaps, or finds the casualty by itself. It comes out on the pin, or where it was left in this call, if that's in sight. Otherwise it comes out north-east of the middle of the view.
+- While plotting, moving it puts the pin at its corner. The pin stays when it's put away.
+
+### Misjudged tenths
+
+- On paper at six figures, a pin or a full-length answer that misses, but is in the casualty's kilometre square, is misjudged tenths, unless it's swapped halves. The outcome gives each wrong tenth, and the right one.
+- If the romer was out at any time in the call, rounding up and the wrong corner also come before it. **By eye, the drill can't tell those two from a poor guess** within the kilometre square. It then blames misjudged tenths alone, and the outcome only says when one of them would fit too.
+- A miss that no single slip explains, but that would be misjudged tenths with its halves swapped back, is both slips. Every other miss is as on the training grid.
+- It's measured and brought back like the others, but only on paper at six figures. Any other call is dealt as if it weren't there, and leaves its wait and its count alone.
+- It's tested only when it's due. If the other four are all waiting and it isn't due, the furthest of those four comes early.
+- Six-figure paper retests of it, of rounding up and of the wrong corner open with the romer out, for that call alone.
 
 ## What's proved
 
