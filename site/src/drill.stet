@@ -51,13 +51,13 @@ task race_the_light {
   restart on @stage
 
   :asking(call) = @stage else return
-  await daylight.run_out(call.question.precision)
+  await daylight.run_out(call.question)
   close_call(none)
 }
 
 pub fn start() {
   (@is_timed, @reviewed) = (settings.is_timed, none)
-  @run = CallOut(settings.level, Random.bytes(8).load_le64(0))
+  @run = CallOut(settings.level, Random.bytes(8).load_le64(0), map: settings.map)
   open_call()
 }
 

@@ -39,8 +39,9 @@
 .daylight.is-failing i { background: var(--missed) }
 
 .setup { display: flex; flex-wrap: wrap; align-items: center; gap: 0.6rem 0.75rem }
-.setup > span { color: var(--quiet) }
-.setup .segmented { flex: 1 1 75%; display: flex }
+.setup > span { width: 3.2rem; color: var(--quiet) }
+.setup .hint { flex: 1 0 100% }
+.setup .segmented { flex: 1 1 calc(100% - 4rem); display: flex }
 .setup .segmented button { flex: 1 }
 .setup label { flex: 1 0 auto; margin: 0; white-space: nowrap }
 .setup .primary { flex: 1 0 auto; height: 2.6rem }

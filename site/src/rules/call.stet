@@ -16,6 +16,10 @@ pub type Call {
     @question.casualty.east / @question.precision.side()
       != @question.casualty.north / @question.precision.side()
   }
+  // On paper, a swap within one kilometre square would look like a poor guess at the tenths.
+  claim if @trap == :swapped_halves and @question.map == :paper {
+    @question.casualty.east / 1000 != @question.casualty.north / 1000
+  }
   // A retest would be cleared for nothing if its slip couldn't be made there.
   claim if @question.task == :read { tempts_reader(@trap, @question) }
   claim if @question.task == :plot { has_room_for(@trap, @question.reference(), @sheet) }
@@ -80,7 +84,8 @@ pub table task_to_test(trap: Slip, precision: Precision, wanted: Task) -> Task {
 
 fn can_test(trap: Slip, question: Question, sheet: Sheet) -> Bool {
   right = question.reference()
-  if trap == :swapped_halves and right.east == right.north { return false }
+  drawn = if question.map == :paper { Reference.to(question.casualty, :four) } else { right }
+  if trap == :swapped_halves and drawn.east == drawn.north { return false }
 
   match question.task {
     :read => can_test_by_reading(trap, question)

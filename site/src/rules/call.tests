@@ -56,3 +56,13 @@ test "003 438 may, and a pin in 030 438 is then dropped zeros" {
 }
 
 expect not tests(:swapped_halves, :read, :six, 5000, 1420)
+
+test "on paper, swapping is tested only where the kilometres differ" {
+  (task, sheet) = (each(Task.plot, Task.read), Sheet { west: 32, south: 32 })
+  question = Question { task, precision: :six, casualty: Point { east: 34_330, north: 34_730 } }
+  expect Call(question, sheet, :swapped_halves) is not none
+  expect Call(Question { ..question, map: :paper }, sheet, :swapped_halves) is none
+
+  casualty = Point { east: 34_930, north: 35_030 }
+  expect Call(Question { ..question, casualty, map: :paper }, sheet, :swapped_halves) is not none
+}

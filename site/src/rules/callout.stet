@@ -5,7 +5,7 @@ import ./call { Call, task_to_test }
 import ./dealing { deal }
 import ./grid { Precision }
 import ./marking { Answer, Verdict, mark }
-import ./question { Task }
+import ./question { MapKind, Task }
 import ./recall { Board }
 import ./slips { Slip }
 
@@ -26,6 +26,7 @@ pub data Report {
 
 pub type CallOut {
   level: Level,
+  map: MapKind,
   dice: Rng,
   pub readonly reports: List<Report> = [],
   // The call that's waiting for its answer, if one is.
@@ -34,12 +35,18 @@ pub type CallOut {
   passed_over: List<Slip> = [],
 }
   claim @reports.size + (if @open is none { 0 } else { 1 }) <= length
+  // Every call is on the map that the call-out began with, and none on paper has eight figures.
+  claim if @open is some(call) {
+    call.question.map == @map and (@map == :training or call.question.precision != :eight)
+  }
 
-pub fn CallOut.new(level: Level, seed: u64) -> CallOut { CallOut { level, dice: random.new(seed) } }
+pub fn CallOut.new(level: Level, seed: u64, map: MapKind = :training) -> CallOut {
+  CallOut { level, map, dice: random.new(seed) }
+}
 
 // Does nothing while a call is open, or after the last.
 pub fn CallOut.open_next(edit self, board: Board) {
-  claim @reports == old @reports and @level == old @level
+  claim @reports == old @reports and @level == old @level and @map == old @map
   claim if old @open is not none { @open == old @open and @passed_over == old @passed_over }
 
   // A slip that's due is always what comes next.
@@ -75,20 +82,22 @@ pub fn CallOut.open_next(edit self, board: Board) {
   }
 
   claim if old @open is none and @open is some(call) and old @level is :only(chosen) {
-    call.question.precision == chosen
+    call.question.precision
+      == if @map == :paper and chosen == :eight { Precision.six } else { chosen }
   }
 
   if @open is not none or @reports.size >= length { return }
-  precision = precision_at(@level, @reports.size)
+  wanted = precision_at(@level, @reports.size)
+  precision = if @map.offers(wanted) { wanted } else { Precision.six }
   trap = board.due() else @fresh_trap(board, precision)
   task = board.recalls.get(trap)?.task else @fresh_task()
-  @open = deal(trap, task, precision, edit @dice)
+  @open = deal(trap, task, precision, edit @dice, map: @map)
   @passed_over = board.due_besides(trap)
 }
 
 // Closes the open call. It returns none if there isn't one, so an answer can't be counted twice.
 pub fn CallOut.answer(edit self, answer: Answer?, board: Board) -> Report? {
-  claim @open is none and (result is none) == (old @open is none)
+  claim @open is none and (result is none) == (old @open is none) and @map == old @map
   claim if result is none { @reports == old @reports }
   claim if result is some(report) {
     @reports == old @reports + [report]

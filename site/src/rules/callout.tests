@@ -9,8 +9,14 @@ fn right_answer(call: Call) -> Answer {
 }
 
 // Plays a call-out to its end, as someone who falls for every test of these slips.
-fn play(level: Level, seed: u64, habits: [Slip], edit board: Board) -> CallOut {
-  var callout = CallOut(level, seed)
+fn play(
+  level: Level,
+  seed: u64,
+  habits: [Slip],
+  edit board: Board,
+  map: MapKind = :training,
+) -> CallOut {
+  var callout = CallOut(level, seed, map: map)
   while not callout.is_over() {
     callout.open_next(board)
     finish(edit callout, habits, edit board)
@@ -48,6 +54,21 @@ test "a chosen precision is the only one asked for" (seed: u64, precision: Preci
   callout = play(:only(precision), seed, Slip.all, edit board)
   expect callout.reports.all(report => report.call.question.precision == precision)
   expect callout.found() == 0
+}
+
+test "paper gives six figures in place of eight" (seed: u64) {
+  (level, digits) = each(
+    (Level.mixed, "2233333333"),
+    (Level.only(:four), "2222222222"),
+    (Level.only(:six), "3333333333"),
+    (Level.only(:eight), "3333333333"),
+  )
+
+  var board = Board()
+  questions =
+    play(level, seed, [], edit board, map: :paper).reports.map(report => report.call.question)
+  expect questions.map(question => "{question.precision.digits}").join("") == digits
+  expect questions.all(question => question.map == :paper)
 }
 
 test "a slip that costs kilometres comes back more than one that costs metres" (seed: u64) {

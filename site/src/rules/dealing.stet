@@ -2,7 +2,7 @@
 import random { Rng }
 import ./call { Call, task_to_test }
 import ./grid { Point, Precision }
-import ./question { Question, Task }
+import ./question { MapKind, Question, Task }
 import ./sheet { Sheet, sheet_kilometres, sheet_size }
 import ./slips { Slip }
 
@@ -11,8 +11,16 @@ const last_first_line: Int = 99 - sheet_kilometres
 // Casualties are kept this far from a sheet's edge, so that their markers aren't cut off.
 const border = 200
 
-pub fn deal(trap: Slip, wanted: Task, precision: Precision, edit dice: Rng) -> Call {
-  claim result.trap == trap and result.question.precision == precision
+pub fn deal(
+  trap: Slip,
+  wanted: Task,
+  precision: Precision,
+  edit dice: Rng,
+  map: MapKind = :training,
+) -> Call {
+  claim result.trap == trap
+    and result.question.precision == precision
+    and result.question.map == map
   claim result.question.task == task_to_test(trap, precision, wanted)
 
   task = task_to_test(trap, precision, wanted)
@@ -23,7 +31,7 @@ pub fn deal(trap: Slip, wanted: Task, precision: Precision, edit dice: Rng) -> C
       north: propose_distance(sheet.corner().north, precision, edit dice),
     }
 
-    if Call(Question { task, precision, casualty }, sheet, trap) is some(call) { return call }
+    if Call(Question { task, precision, casualty, map }, sheet, trap) is some(call) { return call }
   }
 }
 

@@ -2,6 +2,7 @@
 import icons { Icon }
 import ../drill
 import ../rules/callout { Level }
+import ../rules/question { MapKind }
 import ../settings
 
 const levels: List<(Level, Text)> = [
@@ -10,6 +11,12 @@ const levels: List<(Level, Text)> = [
 
 pub view Setup() {
   <div class="setup">
+    <span id="map-label">"Map"</span>
+    <div class="segmented" role="group" aria-labelledby="map-label">
+      for map in MapKind.all {
+        <button aria-pressed={map == settings.map} on.click={settings.choose_map(map)}>{map.title}</button>
+      }
+    </div>
     <span id="figures-label">"Figures"</span>
     <div class="segmented" role="group" aria-labelledby="figures-label">
       for (level, name) in levels key name {
@@ -18,6 +25,9 @@ pub view Setup() {
         </button>
       }
     </div>
+    if settings.map == :paper {
+      <p class="hint">"Paper has no eight-figure calls. Eight and Mixed give six instead."</p>
+    }
     <label>
       <input
         type="checkbox"
