@@ -94,7 +94,7 @@ pub fn go_on() {
 pub fn review(position: Size) {
   report = @run?.reports.get(position) else return
   @reviewed = position
-  viewport.unfold(report.call.sheet)
+  viewport.unfold(report.call.sheet, report.call.question.map)
   show_trail(report)
 }
 
@@ -109,7 +109,7 @@ fn open_call() {
   if edit @run is some(callout) { callout.open_next(@board) }
   :asking(call) = @stage else return
   (@pin, @typed, @unclear) = (none, "", none)
-  viewport.unfold(call.sheet)
+  viewport.unfold(call.sheet, call.question.map)
   match call.question.task {
     :plot => Window.focus("map")
     :read => viewport.work_on(call.question.casualty, call.question.precision)

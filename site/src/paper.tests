@@ -1,6 +1,9 @@
 // Call-outs on the paper map.
 import test_tabs { BrowserTab, css, open_blank_tab, open_tab, role, wait }
-import ./volunteer { answer_rightly, halves }
+import ./volunteer {
+  answer_rightly, halves, leading, metres_of, outcome, place_of, retested_on_paper, ruler,
+  shows_square, tap, tap_at,
+}
 
 with test_tabs
 
@@ -50,4 +53,90 @@ test "a call-out keeps its map when another tab chooses the other" {
   expect timer(tab) == "60 s of daylight"
   tab.click("Stand down")
   expect chosen(tab) == ["Training grid", "Six"]
+}
+
+fn has_only_kilometres(tab: BrowserTab) -> Bool {
+  tab.count(css(".mesh:not(.every-1000, .every-10000), .square")) == 0
+    and tab.texts(css(".margin span")).all(number => number.size == 2)
+    and tab.is_visible("Lines every 1\u{a0}km")
+}
+
+test "a reading opens on its kilometre square, and no zoom brings a finer line until it's marked" {
+  set_time_limit(120s)
+  tab = retested_on_paper("dropped_zeros", "read", level: each("Four", "Six"))
+  (east, north) = halves(tab)
+  expect shows_square(tab, east, north) and has_only_kilometres(tab)
+  while tab.is_enabled("Zoom in") {
+    tab.click("Zoom in")
+    wait(2s)
+    expect shows_square(tab, east, north) and has_only_kilometres(tab)
+  }
+
+  nearest = tab.attribute(css(".mesh.every-1000"), "d")
+  tab.scroll_by(css("#map"), 0.0, -3000.0)
+  tab.press_in(css("#map"), "+")
+  wait(2s)
+  expect tab.attribute(css(".mesh.every-1000"), "d") == nearest and has_only_kilometres(tab)
+
+  answer_rightly(tab)
+  expect outcome(tab) == "Found"
+  tab.click("Zoom in")
+  wait(2s)
+  expect tab.count(css(".mesh.every-100")) == 1 and not has_only_kilometres(tab)
+}
+
+test "a tap closes in on the pin's whole square, which isn't lit, and the pin stays where it's put" {
+  set_time_limit(120s)
+  tab = retested_on_paper("swapped_halves", "plot")
+  (west, south) = (ruler(tab, "south").start, ruler(tab, "west").start)
+  for (across, up) in [(20.0, 20.0), (4980.0, 4980.0), (1020.0, 3980.0), (3910.0, 1110.0)] {
+    (east, north) = (west + across, south + up)
+    tap_at(tab, east, north)
+    expect ruler(tab, "south").span < 2000.0 and has_only_kilometres(tab)
+    expect shows_square(tab, leading(east, 2), leading(north, 2))
+    expect place_of(tab, ".pin").0.is_near(east, 8.0)
+      and place_of(tab, ".pin").1.is_near(north, 8.0)
+    tab.click("Show all")
+    wait(2s)
+  }
+
+  // A second tap may be over the line.
+  tap_at(tab, west + 2500.0, south + 2500.0)
+  tap_at(tab, west + 3100.0, south + 2500.0)
+  expect shows_square(tab, leading(west + 3100.0, 2), leading(south + 2500.0, 2))
+}
+
+test "the keys move the pin by steps that aren't tenths, and can still find the casualty" {
+  set_time_limit(120s)
+  tab = retested_on_paper("swapped_halves", "plot")
+  tab.press("up")
+  var steps = List<F64>()
+  for (zoom, key) in [("-", "up"), ("-", "shift+up"), ("+", "up"), ("+", "shift+up")] {
+    tab.press(zoom)
+    wait(2s)
+    before = place_of(tab, ".pin").1
+    tab.press(key)
+    wait(2s)
+    steps.push((place_of(tab, ".pin").1 - before).round())
+  }
+
+  expect steps == [59.0, 354.0, 23.0, 138.0]
+  (east, north) = halves(tab)
+  volunteer.steer(tab, ".pin", metres_of("{east}5"), metres_of("{north}5"))
+  expect shows_square(tab, east, north) and has_only_kilometres(tab)
+  tab.press("enter")
+  expect outcome(tab) == "Found"
+}
+
+test "the first screen's map follows the choice" {
+  tab = open_tab("/")
+  tab.set_frame_rate(2)
+  tab.click("Paper map")
+  expect tab.texts(css(".readings b")) == ["04 06", "044 062"]
+  for (map, spacing) in [("Paper map", "1\u{a0}km"), ("Training grid", "100\u{a0}m")] {
+    tab.click(map)
+    tab.click(css(".readings button", showing: "100\u{a0}m square"))
+    wait(2s)
+    expect tab.is_visible("Lines every {spacing}")
+  }
 }

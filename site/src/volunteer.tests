@@ -117,3 +117,48 @@ pub fn about_to_retest(slip: Str, task: Str, level: Str) -> BrowserTab {
   tab.click(level)
   tab
 }
+
+// A call-out on paper has begun, and its first call is a retest of this slip.
+pub fn retested_on_paper(slip: Str, task: Str, level: Str = "Six") -> BrowserTab {
+  tab = about_to_retest(slip, task, level)
+  tab.click("Paper map")
+  tab.click("Start a call-out")
+  wait(2s)
+  tab
+}
+
+// Whether the numbers of all four lines round these halves' kilometre square are in the margins.
+pub fn shows_square(tab: BrowserTab, east: Str, north: Str) -> Bool {
+  (eastings, northings) = (tab.texts(css(".margin.south span")), tab.texts(css(".margin.west span")))
+  [0, 1].all(line => eastings.has(plus(east[..2], line)) and northings.has(plus(north[..2], line)))
+}
+
+// Moves the pointer to so many metres east and north, going by the margins.
+pub fn point_to(tab: BrowserTab, east: F64, north: F64) {
+  (x, y) = position_of(tab, east, north)
+  tab.point_at(css("#map"), x, y)
+}
+
+pub fn position_of(tab: BrowserTab, east: F64, north: F64) -> (F64, F64) {
+  (across, up) = (ruler(tab, "south"), ruler(tab, "west"))
+  ((east - across.start) / across.span * 1000.0, (1.0 - (north - up.start) / up.span) * 1000.0)
+}
+
+pub fn tap_at(tab: BrowserTab, east: F64, north: F64) {
+  (x, y) = position_of(tab, east, north)
+  tap(tab, x, y)
+}
+
+// Presses the arrow keys until a mark on a paper map, which is close in, is at this place.
+pub fn steer(tab: BrowserTab, mark: Str, east: F64, north: F64) {
+  for (modifier, stride) in [("shift+", 138.0), ("", 23.0)] {
+    (from_east, from_north) = place_of(tab, mark)
+    for (metres, back, forth) in [(east - from_east, "left", "right"), (north - from_north, "down", "up")] {
+      for _ in 0..(metres.abs() / stride).round().to_int_clamped() {
+        tab.press("{modifier}{if metres < 0.0 { back } else { forth }}")
+      }
+    }
+
+    wait(2s)
+  }
+}

@@ -27,6 +27,7 @@ path.casing { fill: none; stroke-width: 8; stroke-linejoin: round }
 .choices button:hover { background: var(--panel) }
 .choices button[aria-pressed="true"] { border-color: var(--flare); background: var(--panel) }
 .readings { grid-template-columns: 4fr 5fr 6fr }
+.readings:not(:has(> :nth-child(3))) { grid-template-columns: 1fr 1fr }
 .readings button { display: grid; gap: 0.1rem }
 .readings b { font: 700 1.15rem / 1.3 var(--font-figures) }
 .readings small { color: var(--quiet); font-weight: 400 }

@@ -1,9 +1,12 @@
 // Which square of ground fills the map's frame.
-import ../rules/grid { Point }
+import ../rules/grid { Point, Reference }
 import ../rules/sheet { Sheet, sheet_size }
 
 // The frame's side, in the drawing's units.
 pub const frame = 1000.0
+
+// The narrowest view of a kilometre square that leaves room round it for its numbers.
+pub const square_span = 1200.0
 
 // `east` and `north` are the middle of the view, and `span` is its side. All are in metres.
 pub data Camera { east: F64, north: F64, span: F64 }
@@ -92,6 +95,14 @@ pub fn Camera.within(self, limit: Camera) -> Camera {
     north: @north.clamp(limit.north - slack, limit.north + slack),
     span,
   }
+}
+
+// The nearest view to this one that has all of the point's kilometre square in it.
+pub fn Camera.with_square_of(self, point: Point) -> Camera {
+  span = max(@span, square_span)
+  Camera { ..self, span }.within(
+    Camera.centred_on(Reference.to(point, :four).middle(), 2.0 * span - square_span)
+  )
 }
 
 // The view part of the way through a flight. The span changes by a steady factor, and the middle

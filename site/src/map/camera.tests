@@ -35,3 +35,15 @@ test "a framing shows every point" (first: Point, others: List<Point>) {
   points = [first] + others
   expect points.all(point => Camera.framing(points, 200.0).shows(point))
 }
+
+test "a view can be moved to hold any place's kilometre square" (
+  point: Point,
+  middle: Point,
+  span: u16,
+) {
+  camera = Camera.centred_on(middle, 50.0 + F64(span)).with_square_of(point)
+  (west, south) = (F64(point.east / 1000 * 1000), F64(point.north / 1000 * 1000))
+  expect camera.west() < west and west + 1000.0 < camera.west() + camera.span
+  expect camera.south() < south and south + 1000.0 < camera.south() + camera.span
+  expect camera.with_square_of(point) == camera
+}

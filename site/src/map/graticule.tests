@@ -25,3 +25,16 @@ test "a line is drawn where its distance is" {
   camera = Camera { east: 23_100.0, north: 45_200.0, span: 1000.0 }
   expect mesh_path(camera, 1000) == "M400.0 0V1000M0 700.0H1000"
 }
+
+test "paper has kilometre lines and numbers alone, at any zoom" (start: u16, span: u8) {
+  camera = Camera { east: 5000.0 + F64(start), north: 59_500.0, span: 1200.0 + 15.0 * F64(span) }
+  expect meshes(camera, is_paper: true).map(mesh => mesh.spacing) == [1000, 10_000]
+  expect finest_spacing(camera.span, is_paper: true) == 1000
+  numbers = numerals(camera.west(), camera.span, is_paper: true)
+  expect not numbers.is_empty() and numbers.all(it => it.metres % 1000 == 0 and it.fraction == "")
+}
+
+test "a line at the edge of the view is numbered, in spite of a rounding error" {
+  expect numerals(4000.000000001, 1300.0, is_paper: true).map(it => it.kilometre) == ["04", "05"]
+  expect numerals(3699.999999999, 1300.0, is_paper: true).map(it => it.kilometre) == ["04", "05"]
+}

@@ -27,6 +27,7 @@ pub view MapFrame(
   children: view(),
 ) {
   var pointers = gestures.Pointers.new()
+  live spacing = graticule.finest_spacing(viewport.view.span, is_paper: viewport.is_paper)
 
   fn tap(event: PointerEvent) {
     precision = pin_precision else return
@@ -51,9 +52,16 @@ pub view MapFrame(
     if motion.scale != 1.0 {
       viewport.zoom(if motion.scale > 1.0 { 2.5 } else { 0.4 }, subject)
     } else if pin_precision is some(precision) {
-      pin = stepped(subject, sheet, precision, motion)
-      viewport.keep_in_sight(pin)
-      on.pin(pin)
+      if viewport.is_paper {
+        pin = stepped(subject, sheet, viewport.paper_stride(event.shift), motion)
+        viewport.keep_square_in_sight(pin)
+        on.pin(pin)
+      } else {
+        place = stepped(subject, sheet, viewport.stride(precision), motion)
+        pin = Reference.to(place, precision).middle()
+        viewport.keep_in_sight(pin)
+        on.pin(pin)
+      }
     } else {
       viewport.follow(motion, frame)
     }
@@ -86,22 +94,20 @@ pub view MapFrame(
       >
         if viewport.sees_beyond_sheet { <FarCountry camera={viewport.view}/> }
         <Terrain land={land} sheet={sheet} camera={viewport.view}/>
-        for mesh in graticule.meshes(viewport.view) {
+        for mesh in graticule.meshes(viewport.view, is_paper: viewport.is_paper) {
           <path class="mesh every-{mesh.spacing}" d={mesh.path} opacity={mesh.opacity}/>
         }
       </svg>
       if viewport.view.span < 8000.0 { <PlaceNames land={land} sheet={sheet}/> }
       children()
     </div>
-    <Eastings camera={viewport.view} class="south"/>
-    <Northings camera={viewport.view} class="west"/>
-    <Eastings camera={viewport.view} class="north" aria-hidden="true"/>
-    <Northings camera={viewport.view} class="east" aria-hidden="true"/>
+    <Eastings camera={viewport.view} is_paper={viewport.is_paper} class="south"/>
+    <Northings camera={viewport.view} is_paper={viewport.is_paper} class="west"/>
+    <Eastings camera={viewport.view} is_paper={viewport.is_paper} class="north" aria-hidden="true"/>
+    <Northings camera={viewport.view} is_paper={viewport.is_paper} class="east" aria-hidden="true"/>
     <div class="legend" on.mousedown={press_legend(event)}>
       <span><Icon name={icons.navigation_2}/>"North"</span>
-      <span>
-        "Lines every {wording.round_distance(graticule.finest_spacing(viewport.view.span))}"
-      </span>
+      <span>"Lines every {wording.round_distance(@spacing)}"</span>
       <Buttons
         can_zoom_in={viewport.can_zoom_in}
         can_zoom_out={viewport.can_zoom_out}
@@ -112,16 +118,15 @@ pub view MapFrame(
 }
 
 // Where an arrow key takes the pin. The first press only puts one in the middle of the view.
-fn stepped(pin: Point?, sheet: Sheet, precision: Precision, motion: gestures.Motion) -> Point {
+fn stepped(pin: Point?, sheet: Sheet, stride: Int, motion: gestures.Motion) -> Point {
   (east, north) = if pin is some(from) {
     // The motion is the ground's, which is the opposite of the key's.
-    stride = viewport.stride(precision)
     (from.east - stride * sign_of(motion.dx), from.north + stride * sign_of(motion.dy))
   } else {
     viewport.view.ground_at(frame / 2.0, frame / 2.0)
   }
 
-  Reference.to(sheet.nearest(east, north), precision).middle()
+  sheet.nearest(east, north)
 }
 
 fn sign_of(distance: F64) -> Int { distance.to_int_clamped(-1, 1) }

@@ -1,11 +1,13 @@
 // Where the map's camera is, and the ways that it moves.
 import extra/gestures { Motion }
-import ../rules/grid { Point, Precision }
+import ../rules/grid { Point, Precision, Reference }
+import ../rules/question { MapKind }
 import ../rules/sheet { Sheet }
-import ./camera { Camera, frame }
+import ./camera { Camera, frame, square_span }
 import ./graticule
 
 const least_span = 50.0
+const paper_span = 1500.0
 const flight_ms = 800.0
 
 // All the ground, with room round it for a label at its very edge.
@@ -19,11 +21,18 @@ var limit = @home
 
 pub var view = @home
 
+var map = MapKind.training
+var shows_outcome = false
+
+// An outcome has the training grid's lines, and its zoom, whichever map the call was on.
+pub live is_paper = @map == :paper and not @shows_outcome
+live nearest_span = if @is_paper { square_span } else { least_span }
+
 // Where the camera will be once it stops. Buttons count from here, so quick presses add up.
 var destination = @home
 
 pub live sees_beyond_sheet = @limit != @home or @view.span > @home.span
-pub live can_zoom_in = @destination.span > least_span
+pub live can_zoom_in = @destination.span > @nearest_span
 pub live can_zoom_out = @destination.span < @limit.span
 
 // From this far off, squares of this precision are large enough to count and to tap.
@@ -36,25 +45,30 @@ table spans(precision: Precision, is_small_screen: Bool) -> F64 {
 }
 
 fn working_span(precision: Precision) -> F64 {
+  if @is_paper and precision != :four { return paper_span }
   (width, height) = Window.size()
   spans(precision, min(width, height) < 600)
 }
 
 // Shows the whole of a new sheet, and keeps the camera on it.
-pub fn unfold(sheet: Sheet) {
+pub fn unfold(sheet: Sheet, map: MapKind) {
+  (@map, @shows_outcome) = (map, false)
   @home = Camera.over(sheet)
   @limit = @home
   cut_to(@home)
 }
 
-// Brings a place on the sheet to the middle, near enough to count squares of this precision.
+// Brings a place on the sheet to the middle, near enough to count squares of this precision. On
+// paper it's the place's kilometre square that goes there.
 pub fn work_on(point: Point, precision: Precision) {
-  @limit = @home
-  fly_to(Camera.centred_on(point, working_span(precision)))
+  (@limit, @shows_outcome) = (@home, false)
+  middle = if @is_paper { Reference.to(point, :four).middle() } else { point }
+  fly_to(Camera.centred_on(middle, working_span(precision)))
 }
 
 // Shows these places together, and lets the camera leave the sheet if one of them is off it.
 pub fn take_in(points: [Point], sheet: Sheet, precision: Precision) {
+  @shows_outcome = true
   @limit = if points.all(point => sheet.holds(point)) { @home } else { far_off }
   fly_to(Camera.framing(points, max(5.0 * F64(precision.side()), least_span)))
 }
@@ -72,7 +86,8 @@ pub fn zoom(factor: F64, subject: Point?) {
   if factor == 0.0 { return fly_to(@home) }
   span = allowed(@destination.span / factor)
   if subject is some(point) and @destination.holds(point) {
-    fly_to(Camera.centred_on(point, span))
+    closer = Camera.centred_on(point, span)
+    fly_to(if @is_paper { closer.with_square_of(point) } else { closer })
   } else {
     fly_to(Camera { ..@destination, span })
   }
@@ -81,9 +96,17 @@ pub fn zoom(factor: F64, subject: Point?) {
 // Goes a stage nearer to a pin, which stays under the pointer, so that the next tap can be finer.
 pub fn close_in(pin: Point, precision: Precision) {
   span = max(@view.span / 6.0, working_span(precision))
-  if span >= @view.span { return }
   (x, y) = @view.position_of(pin)
-  fly_to(@view.zoomed_at(x, y, span))
+  if @is_paper {
+    fly_to(@view.zoomed_at(x, y, min(span, @view.span)).with_square_of(pin))
+  } else if span < @view.span {
+    fly_to(@view.zoomed_at(x, y, span))
+  }
+}
+
+pub fn keep_square_in_sight(point: Point) {
+  wanted = @destination.with_square_of(point).within(@limit)
+  if wanted != @destination { fly_to(wanted) }
 }
 
 pub fn keep_in_sight(point: Point) {
@@ -93,6 +116,11 @@ pub fn keep_in_sight(point: Point) {
 // How far an arrow key moves a pin: to the next of the finest lines that can be seen.
 pub fn stride(precision: Precision) -> Int {
   max(graticule.finest_spacing(@destination.span), precision.side())
+}
+
+// Neither of paper's steps divides a tenth evenly, so presses can't be counted off in tenths.
+pub fn paper_stride(is_long: Bool) -> Int {
+  (if @destination.span > 2500.0 { 59 } else { 23 }) * (if is_long { 6 } else { 1 })
 }
 
 action fly_to(target: Camera) {
@@ -114,4 +142,4 @@ fn cut_to(target: Camera) {
   @view = @destination
 }
 
-fn allowed(span: F64) -> F64 { span.clamp(least_span, @limit.span) }
+fn allowed(span: F64) -> F64 { span.clamp(@nearest_span, @limit.span) }

@@ -7,7 +7,7 @@ import ../map/marks { Casualty, Overlay, Pin, Square }
 import ../map/terrain
 import ../rules/call { Call }
 import ../rules/callout { Report }
-import ../rules/grid { Point, Precision, Reference }
+import ../rules/grid { Point, Reference }
 import ../rules/sheet { Sheet }
 import ./trail { Trail }
 
@@ -34,14 +34,12 @@ pub view Chart(call: Call, report: Report?) {
     } else if not @is_plotting {
       <Casualty point={call.question.casualty}/>
     } else if drill.pin is some(pin) {
-      <ChosenSquare pin={pin} precision={@precision}/>
+      if call.question.map == :training {
+        <Overlay><Square reference={Reference.to(pin, @precision)} class="chosen"/></Overlay>
+      }
+      <Pin point={pin}/>
     }
   </MapFrame>
-}
-
-view ChosenSquare(pin: Point, precision: Precision) {
-  <Overlay><Square reference={Reference.to(pin, precision)} class="chosen"/></Overlay>
-  <Pin point={pin}/>
 }
 
 // The casualty's place is the seed, so a call has the same hills whenever it's looked at.

@@ -16,6 +16,7 @@ pub view MapHelp(question: Question) {
       <p class="hint keys">
         "Or move the pin with the arrow keys, zoom with " <kbd>"+"</kbd> " and " <kbd>"-"</kbd>
         " for finer steps, and send with " <kbd>"Enter"</kbd> "."
+        if question.map == :paper { " Hold " <kbd>"Shift"</kbd> " for longer steps." }
       </p>
     }
   </section>

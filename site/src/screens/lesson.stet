@@ -10,6 +10,7 @@ import ../rules/marking { Verdict, mark }
 import ../rules/question { Question }
 import ../rules/sheet { Sheet }
 import ../rules/slips { Slip }
+import ../settings
 import ../wording
 import ./inquiry { WorkingBack }
 import ./trail { Trail }
@@ -59,12 +60,17 @@ fn move_pin(point: Point) {
 
 fn start_over() {
   (@precision, @shown_slip) = (:four, none)
-  viewport.unfold(lesson_sheet)
+  viewport.unfold(lesson_sheet, settings.map)
 }
 
 pub view LessonChart() {
   live hills = land.invent(1, terrain.spot_of(example.casualty, lesson_sheet))
-  task unfold { start_over() }
+
+  task unfold {
+    restart on settings.map
+
+    start_over()
+  }
 
   <MapFrame
     land={@hills}
@@ -113,7 +119,7 @@ pub view Lesson() {
   <section aria-label="How a reference works">
     <h3>"How a reference works" <small>" Tap the map to try one."</small></h3>
     <div class="choices readings">
-      for choice in Precision.all {
+      for choice in Precision.all if settings.map.offers(choice) {
         reference = Reference.to(@pin, choice)
         <button
           aria-pressed={@shown_slip is none and choice == @precision}
