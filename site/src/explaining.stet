@@ -38,6 +38,7 @@ pub fn what_happened(leg: Leg, task: Task) -> Text {
       "You left a zero out of {halves}. One at the end doesn't make up for one at the front."
     (:dropped_zeros, :read) => "You left a zero out of {halves}."
     (:dropped_zeros, :plot) => "That's where the figures lead with a zero missing from {halves}."
+    (:misjudged_tenths, _) => wrong_tenths(leg, task)
   }
 }
 
@@ -46,6 +47,19 @@ pub table advice(slip: Slip) -> Str {
   :wrong_corner   => "The figures name the south-west corner, so the square lies north and east of them."
   :rounded_up     => "Stop at the last line you passed, however near the next is."
   :dropped_zeros  => "A zero holds the other figures in their places, so keep every one."
+  :misjudged_tenths => "With the romer's corner on the place, each tenth is the last mark before the grid line."
+}
+
+fn wrong_tenths(leg: Leg, task: Task) -> Text {
+  how = if task == :read { "given" } else { "plotted" }
+  var sentences = List<Text>()
+  for (name, made, meant) in [("easting", leg.made.east, leg.meant.east), ("northing", leg.made.north, leg.meant.north)] {
+    if made != meant {
+      sentences.push("The {name}'s tenth was {how} as {made.number % 10} and is {meant.number % 10}.")
+    }
+  }
+
+  sentences.join(" ")
 }
 
 fn changed_halves(leg: Leg) -> Literal {

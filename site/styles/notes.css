@@ -32,6 +32,7 @@
 .board ul:empty { display: none }
 .board li { display: grid; grid-template-columns: auto 1fr auto; align-items: baseline; gap: 0.2rem 0.5rem }
 .board small { color: var(--quiet) }
+.board .only { grid-column: 1 / -1 }
 .board i { grid-column: 1 / -1; height: 5px; border-radius: 3px; background: var(--flare); transition: width 0.4s }
 .astray { color: var(--flare); font-weight: 700 }
 

@@ -21,6 +21,7 @@ pub type Call {
     @question.casualty.east / 1000 != @question.casualty.north / 1000
   }
   // A retest would be cleared for nothing if its slip couldn't be made there.
+  claim if @trap == :misjudged_tenths { @question.map == :paper and @question.precision == :six }
   claim if @question.task == :read { tempts_reader(@trap, @question) }
   claim if @question.task == :plot { has_room_for(@trap, @question.reference(), @sheet) }
 
@@ -34,6 +35,7 @@ pub spec fn tempts_reader(trap: Slip, question: Question) -> Bool {
     :wrong_corner => not is_next_line_nearer
     :rounded_up => is_next_line_nearer
     :dropped_zeros => has_zero_to_drop(right.east) or has_zero_to_drop(right.north)
+    :misjudged_tenths => true
   }
 }
 
@@ -51,6 +53,7 @@ pub spec fn has_room_for(trap: Slip, right: Reference, sheet: Sheet) -> Bool {
         is_one_off(right, made, 1) and made.east != right.east and made.north != right.north
       :dropped_zeros =>
         has_lost_leading_zeros(made, right) and right.east.number > 0 and right.north.number > 0
+      :misjudged_tenths => made.east.start() / 1000 == right.east.start() / 1000 and made.north == right.north
     }
   }
 }
@@ -83,6 +86,7 @@ pub table task_to_test(trap: Slip, precision: Precision, wanted: Task) -> Task {
 }
 
 fn can_test(trap: Slip, question: Question, sheet: Sheet) -> Bool {
+  if not trap.is_in_play(question.has_tenths()) { return false }
   right = question.reference()
   drawn = if question.map == :paper { Reference.to(question.casualty, :four) } else { right }
   if trap == :swapped_halves and drawn.east == drawn.north { return false }
@@ -98,7 +102,7 @@ fn can_test_by_reading(trap: Slip, question: Question) -> Bool {
   could_round =
     is_past_halfway(question, casualty.east) or is_past_halfway(question, casualty.north)
   match trap {
-    :swapped_halves => true
+    :swapped_halves | :misjudged_tenths => true
     :wrong_corner => not could_round
     :rounded_up => could_round
     :dropped_zeros =>
@@ -113,6 +117,7 @@ fn can_test_by_plotting(trap: Slip, right: Reference, sheet: Sheet) -> Bool {
     :wrong_corner => is_on(sheet, right.moved(-1, -1))
     :rounded_up => is_on(sheet, right.moved(1, 1))
     :dropped_zeros => is_on(sheet, without_leading_zeros(right))
+    :misjudged_tenths => true
   }
 }
 

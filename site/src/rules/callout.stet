@@ -51,21 +51,23 @@ pub fn CallOut.open_next(edit self, board: Board) {
 
   // A slip that's due is always what comes next.
   claim if old @open is none and @reports.size < length {
-    @open is some(call) and (board.due() is none or board.due() == some(call.trap))
+    @open is some(call) and board.would_open(call.trap, @passed_over, call.question.has_tenths())
   }
 
-  claim if old @open is none and @open is some(call) {
-    every slip: Slip {
-      @passed_over.has(slip) == (slip != call.trap and board.recalls.get(slip)?.wait == some(0))
-    }
+  // Misjudged tenths is only ever tested when it's due.
+  claim if old @open is none and @open is some(call) and call.trap == :misjudged_tenths {
+    board.recalls.get(call.trap)?.wait == some(0)
   }
 
-  // No slip comes back before its turn, unless all four are waiting. Then it's the furthest.
+  // No other slip comes back before its turn, unless all four are waiting. Then it's the furthest.
   claim if old @open is none
       and @open is some(call)
       and board.recalls.get(call.trap) is some(chosen) {
     chosen.wait == 0 or every slip: Slip {
-      board.recalls.get(slip) is some(other) and other.wait > 0 and other.metres <= chosen.metres
+      slip == :misjudged_tenths
+        or (board.recalls.get(slip) is some(other)
+          and other.wait > 0
+          and other.metres <= chosen.metres)
     }
   }
 
@@ -89,10 +91,11 @@ pub fn CallOut.open_next(edit self, board: Board) {
   if @open is not none or @reports.size >= length { return }
   wanted = precision_at(@level, @reports.size)
   precision = if @map.offers(wanted) { wanted } else { Precision.six }
-  trap = board.due() else @fresh_trap(board, precision)
+  has_tenths = @map.has_tenths(precision)
+  trap = board.due(has_tenths: has_tenths) else @fresh_trap(board, precision)
   task = board.recalls.get(trap)?.task else @fresh_task()
   @open = deal(trap, task, precision, edit @dice, map: @map)
-  @passed_over = board.due_besides(trap)
+  @passed_over = board.due_besides(trap, has_tenths: has_tenths)
 }
 
 // Closes the open call. It returns none if there isn't one, so an answer can't be counted twice.
@@ -152,13 +155,14 @@ pub fn Report.metres_astray(self) -> Size {
 }
 
 // New calls go round the slips that aren't waiting their turn, and prefer one that lets plotting
-// and reading alternate. If every slip is waiting, the worst comes early.
+// and reading alternate. If all four are waiting, the worst comes early. Misjudged tenths needs no
+// call of its own, since any with tenths to judge can catch it.
 fn CallOut.fresh_trap(edit self, board: Board, precision: Precision) -> Slip {
-  var free = Slip.all.filter(slip => not board.recalls.has(slip))
+  var free = Slip.all.filter(slip => slip != :misjudged_tenths and not board.recalls.has(slip))
   @dice.shuffle(edit free)
   task = @fresh_task()
   free.min_by(slip => (@times_tested(slip), task_to_test(slip, precision, task) != task))
-    else board.furthest_first()[0].0
+    else board.furthest_first().filter(((slip, _)) => slip != :misjudged_tenths)[0].0
 }
 
 fn CallOut.times_tested(self, slip: Slip) -> Size {

@@ -1,4 +1,4 @@
-import ./dealing { answer_with }
+import ./dealing { answer_with, four_slips }
 import ./recall { slipped }
 
 fn right_answer(call: Call) -> Answer {
@@ -44,7 +44,7 @@ test "a clean call-out tries every slip, both tasks and each precision" (seed: u
   expect callout.costliest_slip() is none
   expect callout.reports.map(report => report.call.question.precision.digits)
     == [2, 2, 3, 3, 3, 3, 3, 3, 4, 4]
-  expect Slip.all.all(slip => callout.reports.count(report => report.call.trap == slip) >= 2)
+  expect four_slips.all(slip => callout.reports.count(report => report.call.trap == slip) >= 2)
   expect callout.reports.map(report => report.call.question.task.name).join(" ")
     == "plot read plot read plot read plot read plot read"
 }
@@ -83,6 +83,11 @@ test "a slip that costs kilometres comes back more than one that costs metres" (
 test "every slip is cleared in the end by answering rightly" (saved: Board, seed: u32) {
   var board = copy saved
   for round in 0..4 { _ = play(:mixed, u64(seed + round), [], edit board) }
+  expect four_slips.all(slip => not board.recalls.has(slip))
+  for round in 0..3 {
+    _ = play(:only(:six), u64(seed + round), [], edit board, map: :paper)
+  }
+
   expect board.recalls.size == 0
 }
 
@@ -114,10 +119,10 @@ test "a slip comes back in the task that it was made in" {
 }
 
 test "when all four slips are waiting, the furthest comes early" {
-  furthest = each(Slip.all)
+  furthest = each(four_slips)
   var dice = random.new(1), board = Board()
   call = deal(:swapped_halves, :read, :six, edit dice)
-  for slip in Slip.all.filter(slip => slip != furthest) {
+  for slip in four_slips.filter(slip => slip != furthest) {
     board.record(call, slipped(slip, 10 + Int(slip)))
   }
 
@@ -214,5 +219,76 @@ test "whatever was saved, a slip that's due is retested within eight calls" (
 ) {
   var board = copy saved
   tested = play(:mixed, seed, habits, edit board).reports[..8].map(report => report.call.trap)
-  expect saved.recalls.all((slip, recall) => recall.wait > 0 or tested.has(slip))
+  expect four_slips.all(slip => saved.recalls.get(slip)?.wait != 0 or tested.has(slip))
+
+  board = copy saved
+  on_paper = play(:only(:six), seed, habits, edit board, map: :paper).reports[..8]
+    .map(report => report.call.trap)
+  expect saved.recalls.all((slip, recall) => recall.wait > 0 or on_paper.has(slip))
+}
+
+fn board_of(recalls: Str) -> Board { json.decode<Board>("\{\"recalls\":[{recalls}]}") }
+
+const tenths = `["misjudged_tenths",{"task":"plot","metres":150,"owed":2,"wait":0}]`
+
+test "misjudged tenths waits for six figures on paper, and only those calls count" (seed: u64) {
+  saved = board_of(`["misjudged_tenths",{"task":"read","metres":122,"owed":2,"wait":0}]`)
+  var board = copy saved
+  expect not initials(play(:mixed, seed, [], edit board)).has('m') and board == saved
+
+  reports = play(:mixed, seed, [], edit board, map: :paper).reports
+  expect reports
+      .map(report => if report.is_recall { report.call.question.task.name } else { "." })
+      .join(" ")
+    == ". . read . . . read . . ."
+  expect board.recalls.size == 0
+}
+
+test "a call with no tenths to judge is dealt as if that slip weren't there" (
+  seed: u64,
+  level: Level,
+  wait: recall.Wait,
+  count: u8,
+  habits: List<Slip>,
+) {
+  (map, chosen) = each((MapKind.training, level), (MapKind.paper, Level.only(:four)))
+  saved = board_of(tenths.replace(`"wait":0`, "\"wait\":{wait},\"passed_over\":{count}"))
+  var without = Board(), beside = copy saved
+  expect play(chosen, seed, habits, edit beside, map: map).reports
+    == play(chosen, seed, habits, edit without, map: map).reports
+  expect beside.recalls.get(:misjudged_tenths) == saved.recalls.get(:misjudged_tenths)
+}
+
+// Answers so many calls at six figures, with the grave slips, and stands down.
+fn spell(map: MapKind, calls: Int, seed: u64, edit board: Board) -> Text {
+  var callout = CallOut(:only(:six), seed, map: map)
+  for _ in 0..calls {
+    callout.open_next(board)
+    finish(edit callout, grave_slips, edit board)
+  }
+
+  initials(callout)
+}
+
+test "misjudged tenths goes next after five calls that could have tested it" (seed: u64) {
+  var board = crowded(tenths)
+  expect spell(:paper, 6, seed, edit board) == "sdsdsm"
+
+  board = crowded(tenths)
+  expect spell(:paper, 3, seed, edit board) == "sds"
+  expect spell(:training, 4, seed, edit board) == "dsds"
+  expect spell(:paper, 3, seed, edit board) == "dsm"
+}
+
+test "three slips that fall due together are all retested by the eighth call" (seed: u64) {
+  var board = crowded("{corner},{tenths},{rounding.replace("150", "130")}")
+  expect spell(:paper, 8, seed, edit board) == "sdsdsmrw"
+}
+
+test "misjudged tenths never comes early, though it went furthest" {
+  waiting = Slip.all.map(
+    slip => "[\"{slip.name}\",\{\"task\":\"read\",\"metres\":{100 + Int(slip)},\"owed\":2,\"wait\":2}]"
+  )
+  var board = board_of(waiting.join(","))
+  expect spell(:paper, 1, 1, edit board) == "d"
 }

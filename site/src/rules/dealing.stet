@@ -18,6 +18,7 @@ pub fn deal(
   edit dice: Rng,
   map: MapKind = :training,
 ) -> Call {
+  require trap.is_in_play(map.has_tenths(precision))
   claim result.trap == trap
     and result.question.precision == precision
     and result.question.map == map

@@ -1,6 +1,9 @@
 import ./grid { Half, Reference }
 import ./marking { Answer, mark }
 
+// The slips that a call on either map can test.
+pub const four_slips = [Slip.swapped_halves, Slip.wrong_corner, Slip.rounded_up, Slip.dropped_zeros]
+
 // What someone who always makes this slip would answer, worked out without the drill's own rules.
 pub fn answer_with(slip: Slip, question: Question) -> Answer {
   side = question.precision.side()
@@ -13,6 +16,7 @@ pub fn answer_with(slip: Slip, question: Question) -> Answer {
     (:rounded_up, :plot) => Point { east: east + side, north: north + side }
     (:dropped_zeros, :read) => return :figures(as_plain_numbers(question.reference()))
     (:dropped_zeros, :plot) => Point { east: without_zero(east), north: without_zero(north) }
+    (:misjudged_tenths, _) => Point { east: east / 1000 * 1000 + (east + 500) % 1000, north }
   }
 
   if question.task == :plot {
@@ -32,7 +36,7 @@ fn as_plain_numbers(right: Reference) -> Reference {
 
 test "whoever has the slip that a call tests is caught, and told which it was" (seed: u32) {
   var dice = random.new(seed)
-  for trap in Slip.all {
+  for trap in four_slips {
     for task in Task.all {
       for precision in Precision.all {
         call = deal(trap, task, precision, edit dice)
@@ -66,8 +70,13 @@ test "a casualty is well inside its square, and clear of the sheet's edge" (
   precision: Precision,
 ) {
   var dice = random.new(seed)
-  call = deal(trap, task, precision, edit dice)
-  (casualty, side) = (call.question.casualty, precision.side())
+  call = if trap == :misjudged_tenths {
+    deal(trap, task, :six, edit dice, map: :paper)
+  } else {
+    deal(trap, task, precision, edit dice)
+  }
+
+  (casualty, side) = (call.question.casualty, call.question.precision.side())
   (metres, first_line) = each((casualty.east, call.sheet.west), (casualty.north, call.sheet.south))
   expect metres % side * 10 / side is 3 | 7
   expect 200 <= metres - first_line * 1000 <= 4800

@@ -13,6 +13,11 @@ pub table MapKind | title: Str {
 // Nobody could judge 10 m on paper.
 pub fn MapKind.offers(self, precision: Precision) -> Bool { self == :training or precision != :eight }
 
+// Whether a call's last figures are tenths that no line shows, and that have to be judged.
+pub fn MapKind.has_tenths(self, precision: Precision) -> Bool { self == :paper and precision == :six }
+
 pub data Question { task: Task, precision: Precision, casualty: Point, map: MapKind = :training }
 
 pub fn Question.reference(self) -> Reference { Reference.to(@casualty, @precision) }
+
+pub fn Question.has_tenths(self) -> Bool { @map.has_tenths(@precision) }

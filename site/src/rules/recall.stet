@@ -52,27 +52,34 @@ pub Board is Json
 
 pub fn Board.new() -> Board { Board {} }
 
-// The slip that the next call has to test, if any has waited long enough.
-pub fn Board.due(self) -> Slip? {
-  claim (result is none) == every _, recall in @recalls { recall.wait > 0 }
+// Whether a slip has waited long enough, and the next call could test it.
+pub spec fn Board.is_due(self, slip: Slip, has_tenths: Bool) -> Bool {
+  @recalls.get(slip)?.wait == some(0) and (slip != :misjudged_tenths or has_tenths)
+}
+
+// The slip that the next call has to test, if any is due.
+pub fn Board.due(self, has_tenths: Bool = false) -> Slip? {
+  claim (result is none) == every slip: Slip { not @is_due(slip, has_tenths) }
 
   // Of those that are due, one that has been passed over five times goes first, the most often
   // first. Otherwise, and between equals, it's the one that went furthest astray.
   claim if result is some(slip) {
-    @recalls.get(slip) is some(chosen) and chosen.wait == 0 and every _, other in @recalls {
-      other.wait > 0
-        or if max(chosen.passed_over, other.passed_over) >= 5
-            and chosen.passed_over != other.passed_over {
-              chosen.passed_over > other.passed_over
-            } else {
-              other.metres <= chosen.metres
-            }
-    }
+    @recalls.get(slip) is some(chosen)
+      and @is_due(slip, has_tenths)
+      and every rival, other in @recalls {
+        not @is_due(rival, has_tenths)
+          or if max(chosen.passed_over, other.passed_over) >= 5
+              and chosen.passed_over != other.passed_over {
+                chosen.passed_over > other.passed_over
+              } else {
+                other.metres <= chosen.metres
+              }
+      }
   }
 
   var first: (Slip, Recall)? = none
   for slip, recall in @recalls {
-    if recall.wait > 0 { continue }
+    if recall.wait > 0 or not slip.is_in_play(has_tenths) { continue }
     if first is some((_, best)) and best.rank() >= recall.rank() { continue }
     first = (slip, recall)
   }
@@ -81,12 +88,14 @@ pub fn Board.due(self) -> Slip? {
 }
 
 // The slips that a call passes over, if it opens now and tests `trap`.
-pub fn Board.due_besides(self, trap: Slip) -> List<Slip> {
+pub fn Board.due_besides(self, trap: Slip, has_tenths: Bool = false) -> List<Slip> {
   claim every slip: Slip {
-    result.has(slip) == (slip != trap and @recalls.get(slip)?.wait == some(0))
+    result.has(slip) == (slip != trap and @is_due(slip, has_tenths))
   }
 
-  Slip.all.filter(slip => slip != trap and @recalls.get(slip)?.wait == 0)
+  Slip.all.filter(
+    slip => slip != trap and slip.is_in_play(has_tenths) and @recalls.get(slip)?.wait == 0
+  )
 }
 
 pub fn Board.furthest_first(self) -> List<(Slip, Recall)> {
@@ -101,6 +110,7 @@ pub fn Board.record(
   verdict: Verdict,
   passed_over: [Slip] = [],
 ) -> ignorable Bool {
+  spec has_tenths = call.question.map == :paper and call.question.precision == :six
   claim result == (verdict is :found and (old @recalls).get(call.trap)?.owed == some(1))
 
   // Nothing but a right answer to a fair test of a slip does anything to clear it.
@@ -119,11 +129,16 @@ pub fn Board.record(
   // After a retest, the wait for the next is the one that the slip's distance asks.
   claim if @recalls.get(call.trap) is some(recall) { recall.wait == gravity_of(recall.metres).wait }
 
-  // Every call brings the other slips' turns nearer, unless they've just been made again.
+  // Every call brings the other slips' turns nearer, unless they've just been made again. But one
+  // that has no tenths to judge leaves misjudged tenths just as it was.
   claim every slip, before in old @recalls {
     slip == call.trap
       or is_blamed(slip, verdict)
-      or @recalls.get(slip)?.wait == some(max(before.wait - 1, 0))
+      or if slip == :misjudged_tenths and not has_tenths {
+        @recalls.get(slip) == some(before)
+      } else {
+        @recalls.get(slip)?.wait == some(max(before.wait - 1, 0))
+      }
   }
 
   // Each slip that's made will come back at least as soon and as often as its distance asks.
@@ -162,7 +177,7 @@ pub fn Board.record(
     } else {
       (old @recalls).get(slip) is some(before)
         and after.passed_over
-          == if passed_over.has(slip) and before.wait == 0 {
+          == if passed_over.has(slip) and (old self).is_due(slip, has_tenths) {
             one_more(before.passed_over)
           } else {
             before.passed_over
@@ -171,11 +186,13 @@ pub fn Board.record(
   }
 
   // No slip is left waiting for ever. See `every_slip_gets_its_turn`.
-  claim if (old self).is_fair() and (old self).would_open(call.trap, passed_over) { @is_fair() }
+  claim if (old self).is_fair() and (old self).would_open(call.trap, passed_over, has_tenths) {
+    @is_fair()
+  }
 
   spec at_first = self
   was_owed = @recalls.has(call.trap)
-  @note_call(passed_over)
+  @note_call(passed_over, call.question.has_tenths())
   @note_test(call.trap, is_passed: verdict is :found)
   spec tested = @recalls
   prove every slip, after in tested {
@@ -183,7 +200,7 @@ pub fn Board.record(
       after.passed_over == 0
     } else {
       at_first.recalls.get(slip) is some(before)
-        and after == before.after_call(passed_over.has(slip))
+        and after == before.after_call(slip, passed_over, has_tenths)
     }
   }
 
@@ -209,18 +226,21 @@ pub fn Board.record(
   prove every slip, before in at_first.recalls {
     slip == call.trap
       or is_blamed(slip, verdict)
-      or @recalls.get(slip) == some(before.after_call(passed_over.has(slip)))
+      or @recalls.get(slip) == some(before.after_call(slip, passed_over, has_tenths))
   }
 
-  prove if at_first.is_fair() and at_first.would_open(call.trap, passed_over) { @is_fair() } by {
-    stays_fair(at_first, self, call.trap, passed_over)
+  prove if at_first.is_fair() and at_first.would_open(call.trap, passed_over, has_tenths) {
+    @is_fair()
+  } by {
+    stays_fair(at_first, self, call.trap, passed_over, has_tenths)
   }
 
   was_owed and not @recalls.has(call.trap)
 }
 
 // Counts of nought are fair, and `record` keeps them so while calls are answered one at a time. So
-// no slip is passed over more than seven times, and one that's due is retested within eight calls.
+// no slip is passed over more than seven times, and one that's due is retested within eight of the
+// calls that could test it.
 pub proof fn every_slip_gets_its_turn(board: Board) {
   claim if every slip: Slip { board.count(slip) == 0 } { board.is_fair() }
   claim if board.is_fair() {
@@ -229,16 +249,25 @@ pub proof fn every_slip_gets_its_turn(board: Board) {
 }
 
 // Whether a call that tests `trap`, and passes over these slips, is one that this board would open.
-pub spec fn Board.would_open(self, trap: Slip, passed_over: [Slip]) -> Bool {
-  (@due() is none or @due() == some(trap)) and every slip: Slip {
-    passed_over.has(slip) == (slip != trap and @recalls.get(slip)?.wait == some(0))
-  }
+pub spec fn Board.would_open(self, trap: Slip, passed_over: [Slip], has_tenths: Bool) -> Bool {
+  (@due(has_tenths: has_tenths) is none or @due(has_tenths: has_tenths) == some(trap))
+    and every slip: Slip {
+      passed_over.has(slip) == (slip != trap and @is_due(slip, has_tenths))
+    }
 }
 
-proof fn stays_fair(before: Board, after: Board, trap: Slip, passed_over: [Slip]) {
-  require before.is_fair() and before.would_open(trap, passed_over)
+proof fn stays_fair(
+  before: Board,
+  after: Board,
+  trap: Slip,
+  passed_over: [Slip],
+  has_tenths: Bool,
+) {
+  require before.is_fair() and before.would_open(trap, passed_over, has_tenths)
+  require not after.is_due(trap, true)
   require every slip, recall in after.recalls {
     recall.passed_over == 0
+      or (slip == :misjudged_tenths and not has_tenths and before.recalls.get(slip) == some(recall))
       or (recall.wait == 0
         and passed_over.has(slip)
         and recall.passed_over == before.count(slip) + 1)
@@ -247,13 +276,15 @@ proof fn stays_fair(before: Board, after: Board, trap: Slip, passed_over: [Slip]
   claim after.is_fair()
 }
 
-// Whether each slip that's overdue has time to wait for all of those that might go before it.
+// Whether each slip that's overdue has time to wait for all of those that might go before it. The
+// slip that was last tested isn't due, so it can't keep the other four waiting together.
 pub spec fn Board.is_fair(self) -> Bool {
-  every slip, recall in @recalls {
-    ahead = Slip.all.count(other => other != slip and @count(other) >= recall.passed_over)
-    (recall.wait == 0 or recall.passed_over == 0)
-      and (recall.passed_over < 5 or recall.passed_over + ahead <= 7)
-  }
+  ((every slip: Slip { @count(slip) == 0 }) or (any slip: Slip { not @is_due(slip, true) }))
+    and every slip, recall in @recalls {
+      ahead = Slip.all.count(other => other != slip and @count(other) >= recall.passed_over)
+      (recall.wait == 0 or recall.passed_over == 0)
+        and (recall.passed_over < 5 or recall.passed_over + ahead <= 7)
+    }
 }
 
 pub spec fn Board.count(self, slip: Slip) -> Int { @recalls.get(slip)?.passed_over else 0 }
@@ -274,10 +305,10 @@ spec fn starts_over(slip: Slip, before: Recall?, after: Recall, task: Task, legs
       or any leg in legs { leg.slip == slip and leg.metres() == after.metres })
 }
 
-fn Board.note_call(edit self, passed_over: [Slip]) {
+fn Board.note_call(edit self, passed_over: [Slip], has_tenths: Bool) {
   claim every slip: Slip {
     @recalls.get(slip)
-      == (old @recalls).get(slip).map(before => before.after_call(passed_over.has(slip)))
+      == (old @recalls).get(slip).map(before => before.after_call(slip, passed_over, has_tenths))
   }
 
   for slip, edit recall in @recalls {
@@ -286,17 +317,18 @@ fn Board.note_call(edit self, passed_over: [Slip]) {
         == if _rest.has(other) {
           (old @recalls).get(other)
         } else {
-          (old @recalls).get(other).map(before => before.after_call(passed_over.has(other)))
+          (old @recalls).get(other).map(before => before.after_call(other, passed_over, has_tenths))
         }
     }
 
-    recall = recall.after_call(passed_over.has(slip))
+    recall = recall.after_call(slip, passed_over, has_tenths)
   }
 }
 
-fn Recall.after_call(self, is_passed_over: Bool) -> Recall {
-  passed_over = if is_passed_over and @wait == 0 { one_more(@passed_over) } else { @passed_over }
-  Recall { ..self, wait: max(@wait - 1, 0), passed_over }
+fn Recall.after_call(self, slip: Slip, passed_over: [Slip], has_tenths: Bool) -> Recall {
+  if not slip.is_in_play(has_tenths) { return self }
+  count = if passed_over.has(slip) and @wait == 0 { one_more(@passed_over) } else { @passed_over }
+  Recall { ..self, wait: max(@wait - 1, 0), passed_over: count }
 }
 
 fn Board.note_test(edit self, slip: Slip, is_passed: Bool = false) {

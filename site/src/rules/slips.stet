@@ -1,4 +1,4 @@
-// The four slips, and how to tell that one of them has turned one reference into another.
+// The slips, and how to tell that one of the first four has turned one reference into another.
 import ./grid { Half, Reference }
 import ./question { Question, Task }
 
@@ -7,7 +7,11 @@ pub table Slip   | title: Str {
   wrong_corner   | "Wrong corner"
   rounded_up     | "Rounding up"
   dropped_zeros  | "Dropped zeros"
+  misjudged_tenths | "Misjudged tenths"
 }
+
+// Whether a call can test this slip, or be blamed on it.
+pub fn Slip.is_in_play(self, has_tenths: Bool) -> Bool { has_tenths or self != :misjudged_tenths }
 
 // The slip that would turn `meant` into `made`, if there's one. For a pin, `made` is the square
 // that it's in.
@@ -16,6 +20,7 @@ pub fn slip_between(question: Question, meant: Reference, made: Reference) -> Sl
   claim (result == some(Slip.swapped_halves))
     == (made.east == meant.north and made.north == meant.east and meant.east != meant.north)
   claim if made == meant { result is none }
+  claim result != some(Slip.misjudged_tenths)
 
   // Only a square next door is put down to the wrong corner or to rounding.
   claim if result == some(Slip.wrong_corner) or result == some(Slip.rounded_up) {

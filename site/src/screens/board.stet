@@ -44,6 +44,9 @@ view Entry(slip: Slip, recall: Recall) {
     <b>{slip.title}</b>
     <span class="astray">{wording.distance(recall.metres)}</span>
     <small>"{recall.owed.with_noun("retest", "retests")} to pass"</small>
+    if slip == :misjudged_tenths {
+      <small class="only">"Comes back only on paper, at six figures."</small>
+    }
     <i style.width="{@reach.round()}%"></i>
   </li>
 }

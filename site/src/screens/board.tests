@@ -182,3 +182,20 @@ test "a slip's count lasts through a reload, and a call that's abandoned doesn't
   expect tested.join(", ")
     == "swapped halves, dropped zeros, swapped halves, dropped zeros, swapped halves, rounding up"
 }
+
+test "the board says that misjudged tenths only comes back on paper, at six figures" {
+  tab = opened_with(`["misjudged_tenths",{"task":"read","metres":122,"owed":2,"wait":0}]`)
+  entry = "Misjudged tenths 122 m 2 retests to pass Comes back only on paper, at six figures."
+  expect entries(tab) == [entry]
+  tab.click("Six")
+  tab.click("Start a call-out")
+  answer_rightly(tab)
+  expect tab.count(css(".recall-note")) == 0 and entries(tab) == [entry]
+
+  tab.click("Stand down")
+  tab.click("Paper map")
+  tab.click("Start a call-out")
+  answer_rightly(tab)
+  expect tab.texts(css(".recall-note"))
+    == ["That was a retest for misjudged tenths. 1 more to pass."]
+}

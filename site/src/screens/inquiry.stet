@@ -11,7 +11,7 @@ pub view Inquiry(question: Question, miss: Miss) {
   <section class="inquiry" aria-label="Working back">
     <h3>"Working back"</h3>
     <ul class="tests">
-      for slip in Slip.all {
+      for slip in Slip.all if slip.is_in_play(question.has_tenths()) {
         <SlipTest slip={slip} is_made={miss.legs.any(leg => leg.slip == slip)}/>
       }
     </ul>

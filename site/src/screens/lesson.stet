@@ -29,6 +29,7 @@ table slipped(slip: Slip) -> Reference {
   :wrong_corner   => figures(45, 63, 3)
   :rounded_up     => figures(45, 62, 3)
   :dropped_zeros  => figures(44, 62, 2)
+  :misjudged_tenths => figures(42, 62, 3)
 }
 
 fn figures(east: Size, north: Size, digits: grid.Digits) -> Reference {
@@ -142,7 +143,7 @@ pub view Lesson() {
   <section aria-label="The four slips">
     <h3>"The four slips" <small>" See where each sends the team."</small></h3>
     <div class="choices slips">
-      for slip in Slip.all {
+      for slip in Slip.all if slip != :misjudged_tenths {
         <button aria-pressed={slip == @shown_slip} on.click={show_slip(slip)}>{slip.title}</button>
       }
     </div>
