@@ -43,23 +43,34 @@ pub fn what_happened(leg: Leg, task: Task) -> Text {
 }
 
 pub table advice(slip: Slip) -> Str {
-  :swapped_halves => "East comes first: along the corridor, then up the stairs."
-  :wrong_corner   => "The figures name the south-west corner, so the square lies north and east of them."
-  :rounded_up     => "Stop at the last line you passed, however near the next is."
-  :dropped_zeros  => "A zero holds the other figures in their places, so keep every one."
+  :swapped_halves   => "East comes first: along the corridor, then up the stairs."
+  :wrong_corner     => "The figures name the south-west corner, so the square lies north and east of them."
+  :rounded_up       => "Stop at the last line you passed, however near the next is."
+  :dropped_zeros    => "A zero holds the other figures in their places, so keep every one."
   :misjudged_tenths => "With the romer's corner on the place, each tenth is the last mark before the grid line."
 }
 
 fn wrong_tenths(leg: Leg, task: Task) -> Text {
   how = if task == :read { "given" } else { "plotted" }
   var sentences = List<Text>()
-  for (name, made, meant) in [("easting", leg.made.east, leg.meant.east), ("northing", leg.made.north, leg.meant.north)] {
+  for (name, made, meant) in [
+    ("easting", leg.made.east, leg.meant.east),
+    ("northing", leg.made.north, leg.meant.north),
+  ] {
     if made != meant {
-      sentences.push("The {name}'s tenth was {how} as {made.number % 10} and is {meant.number % 10}.")
+      sentences.push(
+        "The {name}'s tenth was {how} as {made.number % 10} and is {meant.number % 10}."
+      )
     }
   }
 
   sentences.join(" ")
+}
+
+// For a slip that was set aside in favour of misjudged tenths.
+pub fn would_fit(slip: Slip) -> Text {
+  name = if slip == :wrong_corner { "The wrong corner" } else { slip.title }
+  "{name} would fit too, but without the romer it can't be told from a poor guess."
 }
 
 fn changed_halves(leg: Leg) -> Literal {

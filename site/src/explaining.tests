@@ -1,6 +1,7 @@
 import ./rules/grid { Metres, Point, Reference, reference }
 import ./rules/marking { Answer, mark }
 import ./rules/recall { gravity_of }
+import ./rules/tenths { on_paper }
 
 // What's said about this answer to a casualty at 004 027, who is well to the east of that square.
 fn said(task: Task, answer: Str) -> Text {
@@ -86,4 +87,20 @@ test "430 597, for 043 597, is dropped zeros that send the team 38.7 km too far 
   :missed(miss) = mark(question, :figures(reference("430 597"))) else panic("it should be a miss")
   expect cause(miss) == "Dropped zeros" and way_astray(question, miss) == "east"
   expect wording.distance(miss.metres) == "38.7\u{a0}km" and gravity_of(miss.metres).owed == 4
+}
+
+test "042 597, for 043 597 on paper, is a tenth too far west, with one retest to pass" {
+  question = on_paper(:read, 4330, 59_730)
+  :missed(miss) = mark(question, :figures(reference("042 597"))) else panic("it should be a miss")
+  expect cause(miss) == "Misjudged tenths" and way_astray(question, miss) == "west"
+  expect wording.distance(miss.metres) == "82\u{a0}m" and gravity_of(miss.metres).owed == 1
+  expect what_happened(miss.legs[0], :read) == "The easting's tenth was given as 2 and is 3."
+}
+
+test "each wrong tenth is given, as it was before any swap" {
+  question = on_paper(:plot, 26_270, 81_730)
+  :missed(miss) = mark(question, :pin(reference(each("265 810", "810 265")).middle()))
+    else panic("it should be a miss")
+  expect what_happened(miss.legs[0], :plot)
+    == "The easting's tenth was plotted as 5 and is 2. The northing's tenth was plotted as 0 and is 7."
 }

@@ -99,7 +99,7 @@ pub fn CallOut.open_next(edit self, board: Board) {
 }
 
 // Closes the open call. It returns none if there isn't one, so an answer can't be counted twice.
-pub fn CallOut.answer(edit self, answer: Answer?, board: Board) -> Report? {
+pub fn CallOut.answer(edit self, answer: Answer?, board: Board, had_romer: Bool = false) -> Report? {
   claim @open is none and (result is none) == (old @open is none) and @map == old @map
   claim if result is none { @reports == old @reports }
   claim if result is some(report) {
@@ -108,11 +108,11 @@ pub fn CallOut.answer(edit self, answer: Answer?, board: Board) -> Report? {
       and report.is_recall == board.recalls.has(report.call.trap)
       and report.passed_over == old @passed_over
       and report.answer == answer
-      and report.verdict == mark(report.call.question, answer)
+      and report.verdict == mark(report.call.question, answer, had_romer: had_romer)
   }
 
   call = try @open
-  verdict = mark(call.question, answer)
+  verdict = mark(call.question, answer, had_romer: had_romer)
   report = Report {
     call,
     is_recall: board.recalls.has(call.trap),

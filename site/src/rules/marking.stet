@@ -1,8 +1,9 @@
 // Says whether an answer is right, and otherwise where it sent the team and why.
-import ./diagnosis { Step, diagnose }
+import ./diagnosis { Step }
 import ./grid { Point, Reference }
 import ./question { Question }
 import ./slips { Slip }
+import ./tenths { blame }
 
 pub type Answer = pin(Point) | figures(Reference)
 
@@ -23,7 +24,8 @@ pub fn Verdict.places(self, question: Question) -> List<Point> {
     + (if miss.legs.is_empty() { [miss.team] } else { miss.legs.map(leg => leg.to) })
 }
 
-pub fn mark(question: Question, answer: Answer?) -> Verdict {
+// `had_romer` says that the romer was out at some time in the call.
+pub fn mark(question: Question, answer: Answer?, had_romer: Bool = false) -> Verdict {
   spec side = question.precision.side()
   spec east = question.casualty.east / side
   spec north = question.casualty.north / side
@@ -54,7 +56,8 @@ pub fn mark(question: Question, answer: Answer?) -> Verdict {
 
   // A miss is blamed on just the slips that lead to the square that was given.
   claim if result is :missed(miss) and answer is some(given) {
-    miss.made == square_of(question, given) and follows(miss.legs, diagnose(question, miss.made))
+    miss.made == square_of(question, given)
+      and follows(miss.legs, blame(question, miss.made, had_romer))
   }
 
   // The team goes to the pin, or to the middle of the square that the figures name.
@@ -78,7 +81,7 @@ pub fn mark(question: Question, answer: Answer?) -> Verdict {
   }
 
   metres = question.casualty.distance_to(team)
-  :missed(Miss { made, team, metres, legs: legs_to(question, made, team) })
+  :missed(Miss { made, team, metres, legs: legs_to(question, made, team, had_romer) })
 }
 
 // The square that the team would search.
@@ -104,12 +107,12 @@ spec fn lead_to(legs: [Leg], question: Question, team: Point) -> Bool {
   }
 }
 
-fn legs_to(question: Question, made: Reference, team: Point) -> List<Leg> {
-  claim follows(result, diagnose(question, made))
+fn legs_to(question: Question, made: Reference, team: Point, had_romer: Bool) -> List<Leg> {
+  claim follows(result, blame(question, made, had_romer))
   claim lead_to(result, question, team)
 
   var legs = List<Leg>(), meant = question.reference(), from = question.casualty
-  for step in diagnose(question, made) {
+  for step in blame(question, made, had_romer) {
     to = if step.made == made { team } else { step.made.middle() }
     legs.push(Leg { slip: step.slip, meant, made: step.made, from, to })
     (meant, from) = (step.made, to)

@@ -5,6 +5,7 @@ import ../rules/grid { Reference }
 import ../rules/marking { Miss }
 import ../rules/question { Question }
 import ../rules/slips { Slip }
+import ../rules/tenths { also_fits }
 import ../wording
 
 pub view Inquiry(question: Question, miss: Miss) {
@@ -12,7 +13,11 @@ pub view Inquiry(question: Question, miss: Miss) {
     <h3>"Working back"</h3>
     <ul class="tests">
       for slip in Slip.all if slip.is_in_play(question.has_tenths()) {
-        <SlipTest slip={slip} is_made={miss.legs.any(leg => leg.slip == slip)}/>
+        <SlipTest
+          slip={slip}
+          is_made={miss.legs.any(leg => leg.slip == slip)}
+          would_fit={miss.legs.any(leg => also_fits(question, leg.slip, leg.made) == slip)}
+        />
       }
     </ul>
     <WorkingBack question={question} miss={miss}/>
@@ -28,6 +33,9 @@ pub view WorkingBack(question: Question, miss: Miss) {
       <li class="cause">
         <h4>{leg.slip.title} <small>" {wording.distance(leg.metres())}"</small></h4>
         <p>{explaining.what_happened(leg, question.task)}</p>
+        if also_fits(question, leg.slip, leg.made) is some(other) {
+          <p>{explaining.would_fit(other)}</p>
+        }
         <p class="hint">{explaining.advice(leg.slip)}</p>
       </li>
       if leg.meant != question.reference() {
@@ -36,7 +44,9 @@ pub view WorkingBack(question: Question, miss: Miss) {
     }
     if miss.legs.is_empty() {
       <li class="cause">
-        <h4>"None of the four slips leads there"</h4>
+        <h4>
+          "None of the {if question.has_tenths() { "five" } else { "four" }} slips leads there"
+        </h4>
         <p>{explaining.miscount(question.reference(), miss.made)}</p>
         <p class="hint">"Find the numbered line first, and count on from it."</p>
       </li>
@@ -45,12 +55,22 @@ pub view WorkingBack(question: Question, miss: Miss) {
   </ol>
 }
 
-view SlipTest(slip: Slip, is_made: Bool) {
+view SlipTest(slip: Slip, is_made: Bool, would_fit: Bool) {
   <li class.is-made={is_made}>
-    <Icon name={if is_made { icons.triangle_alert } else { icons.minus }}/>
+    <Icon
+      name={
+        if is_made {
+          icons.triangle_alert
+        } else if would_fit {
+          icons.circle_question_mark
+        } else {
+          icons.minus
+        }
+      }
+    />
     {slip.title}
     <span class="sr-only">
-      if is_made { "(made)" } else { "(ruled out)" }
+      if is_made { "(made)" } else if would_fit { "(would fit too)" } else { "(ruled out)" }
     </span>
   </li>
 }

@@ -1,7 +1,7 @@
 import test_tabs { css }
 import ../volunteer {
   about_to_retest, answer, answer_rightly, asked_to_read, halves, metres_of, outcome, place_of,
-  plus, ruler, tap,
+  plus, retested_on_paper, ruler, tap,
 }
 
 with test_tabs
@@ -64,4 +64,33 @@ test "a pin whose northing is right is only too far east, wherever it is in its 
   tap(tab, x * 1000.0, y * 1000.0)
   tab.click("Send the team")
   expect tab.texts(css(".message")) == ["Rounding up. The team searched too far east."]
+}
+
+test "by eye, the wrong corner is only said to fit, and misjudged tenths goes on the board" {
+  tab = retested_on_paper("swapped_halves", "read")
+  (east, north) = halves(tab)
+  answer(tab, plus(east, 1), north)
+  expect east[2..] != "9" and place_of(tab, ".casualty").0 - metres_of(east) < 50.0
+  expect tab.texts(css(".message")) == ["Misjudged tenths. The team searched too far east."]
+  expect tab.texts(css(".cause p:not(.hint)")) == [
+    "The easting's tenth was given as {plus(east, 1)[2..]} and is {east[2..]}.",
+    "The wrong corner would fit too, but without the romer it can't be told from a poor guess.",
+  ]
+
+  expect tab.texts(css(".tests li")) == [
+    "Swapped halves (ruled out)",
+    "Wrong corner (would fit too)",
+    "Rounding up (ruled out)",
+    "Dropped zeros (ruled out)",
+    "Misjudged tenths (made)",
+  ]
+
+  expect tab.texts(css(".board li b")) == ["Misjudged tenths", "Swapped halves"]
+}
+
+test "a miscount on paper is none of five slips" {
+  tab = retested_on_paper("dropped_zeros", "read")
+  (east, north) = halves(tab)
+  answer(tab, east, plus(north, 20))
+  expect tab.texts(css(".cause h4")) == ["None of the five slips leads there"]
 }
