@@ -1,6 +1,7 @@
 @import "stet/look";
 @import "./styles/map.css";
 @import "./styles/marks.css";
+@import "./styles/romer.css";
 @import "./styles/radio.css";
 @import "./styles/notes.css";
 @import "./styles/lesson.css";
@@ -82,6 +83,9 @@ button.primary:hover { background: #ffa162 }
     justify-self: center;
     width: min(100%, max(100svh - var(--call-height), 15rem));
   }
+
+  /* The romer's button is under the map, and has to be in sight too. */
+  .drill.has-romer > .map { width: min(100%, max(100svh - var(--call-height) - 2.1rem, 13rem)) }
 }
 
 /* On the narrowest phones, the call's sentences run on to more lines. */

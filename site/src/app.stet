@@ -25,7 +25,9 @@ claim before Board.record(_, call, verdict, passed_over) {
 claim before drill.forget_slips() { dialog.confirm returned true }
 
 view Page() {
-  <main class="drill dark" on.keydown={catch_typing(event)}>
+  live has_romer = drill.call_on_show?.question.has_tenths() == true
+
+  <main class="drill dark" class.has-romer={@has_romer} on.keydown={catch_typing(event)}>
     <header>
       <h1><Icon name={icons.mountain}/>"Grid References " <span>"Under Pressure"</span></h1>
       if drill.run is some(run) { <Progress run={run}/> }

@@ -1,6 +1,7 @@
 // The state of the drill, and all that changes it.
 import storage
 import ./daylight
+import ./map/romer
 import ./map/viewport
 import ./rules/call { Call }
 import ./rules/callout { CallOut, Report }
@@ -115,6 +116,11 @@ fn open_call() {
     :read => viewport.work_on(call.question.casualty, call.question.precision)
   }
 
+  romer.start_over()
+  if @board.lends_romer(call) or (call.question.has_tenths() and settings.is_romer_out) {
+    romer.bring_out(call.sheet, none)
+  }
+
   // The call is at the top, and the page may have been scrolled away from it, by hand or by the
   // focus.
   Window.scroll("html", 0, 0)
@@ -122,7 +128,7 @@ fn open_call() {
 
 fn close_call(answer: Answer?) {
   if edit @run is some(callout) {
-    report = callout.answer(answer, @board) else return
+    report = callout.answer(answer, @board, had_romer: romer.has_been_out) else return
     @has_cleared = @saved_board.change(
       board => board.record(report.call, report.verdict, passed_over: report.passed_over)
     )

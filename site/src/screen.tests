@@ -232,3 +232,56 @@ test "the way back is drawn from the team to the casualty, and each has its labe
     expect 0.0 < max(box.y - place.y, place.y - box.y - box.height) < 45.0
   }
 }
+
+// The last of the romer's marks before a grid line, going out from its corner along one arm.
+fn last_mark(tab: BrowserTab, arm: Str, line: F64) -> Int {
+  along = tab.bounding_boxes(css(".romer line.{arm}"))
+    .map(box => if arm == "west" { middle(box).x } else { middle(box).y })
+  expect along.size == 10
+
+  // A mark that has a number has its own, level with it.
+  numbers = css(".romer-numbers .{arm}")
+  (texts, middles) = (tab.texts(numbers), tab.bounding_boxes(numbers).map(middle))
+  expect texts.size >= 4
+  for i, text in texts {
+    mark = along[(text.to_int() else panic("not a number")) - 1]
+    expect mark.is_near(if arm == "west" { middles[i].x } else { middles[i].y }, 1.0)
+  }
+
+  along.count(mark => if arm == "west" { mark > line } else { mark < line })
+}
+
+// The figures that the romer gives, by the grid lines that its arms cross, and their numbers.
+fn romer_reading(tab: BrowserTab) -> Text {
+  corner = top_right(tab.bounding_box(css(".romer path")))
+  west = numbers_in(tab, "south").last_where(it => it.pixel < corner.x) else panic("no line")
+  south = numbers_in(tab, "west").last_where(it => it.pixel > corner.y) else panic("no line")
+  upright =
+    grid_lines(tab, 1000, true).first_where(it => it.is_near(west.pixel, 1.0)) else panic("no line")
+  level = grid_lines(tab, 1000, false).first_where(it => it.is_near(south.pixel, 1.0))
+    else panic("no line")
+  "{leading(west.metres, 2)}{last_mark(tab, "west", upright)} {leading(south.metres, 2)}{last_mark(tab, "south", level)}"
+}
+
+test "with its corner on the cross, the romer gives the right figures at any zoom" {
+  set_time_limit(120s)
+  screen = each(Screen.all)
+  tab = volunteer.about_to_retest("misjudged_tenths", "read", "Six")
+  tab.resize(screen.width, screen.height)
+  tab.click("Paper map")
+  tab.click("Start a call-out")
+  wait(2s)
+  (east, north) = halves(tab)
+  expect volunteer.shows_square(tab, east, north)
+  click_on(tab, middle_of(tab, ".casualty circle"))
+  for button in ["Zoom in", "Zoom out", "Show all"] {
+    expect romer_reading(tab) == "{east} {north}"
+    tab.click(button)
+    wait(2s)
+    expect top_right(tab.bounding_box(css(".romer path"))).is_on(middle_of(tab, ".casualty circle"))
+  }
+
+  tab.type("Grid reference", romer_reading(tab))
+  tab.click("Send the team")
+  expect outcome(tab) == "Found"
+}

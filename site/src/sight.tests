@@ -72,3 +72,18 @@ test "the next call is in sight, even if the page was scrolled down to read abou
   tab.press("enter")
   expect tab.is_visible("Call 2 of 10") and out_of_sight(tab, window) == []
 }
+
+test "the romer's button is in sight with a paper call and its map, in a window of any shape" {
+  set_time_limit(120s)
+  tab = volunteer.retested_on_paper("rounded_up", each("plot", "read"))
+  for window in windows() {
+    tab.resize(window.width, window.height)
+    expect (window, out_of_sight(tab, window)) == (window, [])
+    expect (window, window.holds(tab.bounding_box("Romer"))) == (window, true)
+    expect (window, tab.overflows_horizontally(css("html, .radio, .answer, .legend")))
+      == (window, false)
+
+    side = tab.bounding_box(css(".window")).width
+    expect (window, side >= 0.4 * F64(min(window.width, window.height))) == (window, true)
+  }
+}

@@ -129,7 +129,8 @@ pub fn retested_on_paper(slip: Str, task: Str, level: Str = "Six") -> BrowserTab
 
 // Whether the numbers of all four lines round these halves' kilometre square are in the margins.
 pub fn shows_square(tab: BrowserTab, east: Str, north: Str) -> Bool {
-  (eastings, northings) = (tab.texts(css(".margin.south span")), tab.texts(css(".margin.west span")))
+  (eastings, northings) =
+    (tab.texts(css(".margin.south span")), tab.texts(css(".margin.west span")))
   [0, 1].all(line => eastings.has(plus(east[..2], line)) and northings.has(plus(north[..2], line)))
 }
 
@@ -153,7 +154,10 @@ pub fn tap_at(tab: BrowserTab, east: F64, north: F64) {
 pub fn steer(tab: BrowserTab, mark: Str, east: F64, north: F64) {
   for (modifier, stride) in [("shift+", 138.0), ("", 23.0)] {
     (from_east, from_north) = place_of(tab, mark)
-    for (metres, back, forth) in [(east - from_east, "left", "right"), (north - from_north, "down", "up")] {
+    for (metres, back, forth) in [
+      (east - from_east, "left", "right"),
+      (north - from_north, "down", "up"),
+    ] {
       for _ in 0..(metres.abs() / stride).round().to_int_clamped() {
         tab.press("{modifier}{if metres < 0.0 { back } else { forth }}")
       }
@@ -161,4 +165,13 @@ pub fn steer(tab: BrowserTab, mark: Str, east: F64, north: F64) {
 
     wait(2s)
   }
+}
+
+pub fn is_romer_out(tab: BrowserTab) -> Bool { tab.count(css(".romer")) == 1 }
+
+// How many metres east and north the romer's corner is, going by the margins.
+pub fn romer_corner(tab: BrowserTab) -> (F64, F64) {
+  (across, up) = (ruler(tab, "south"), ruler(tab, "west"))
+  east = across.start + (1.0 - share(tab, ".romer-numbers", "right")) * across.span
+  (east, up.start + (1.0 - share(tab, ".romer-numbers", "top")) * up.span)
 }

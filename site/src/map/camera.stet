@@ -41,6 +41,12 @@ pub fn Camera.ground_at(self, x: F64, y: F64) -> (Int, Int) {
   (east.floor().to_int_clamped(), north.floor().to_int_clamped())
 }
 
+// Somewhere in sight for the romer's corner. The middle won't do, since the casualty may be there.
+pub fn Camera.off_middle(self) -> (Int, Int) {
+  reach = min(0.43 * frame, 640.0 * @scale())
+  @ground_at(frame / 2.0 + reach, frame / 2.0 - reach)
+}
+
 // Whether any of the point's square metre is in the frame.
 pub fn Camera.holds(self, point: Point) -> Bool {
   (x, y) = @position_of(point)

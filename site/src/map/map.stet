@@ -10,32 +10,41 @@ import ./camera { frame }
 import ./graticule
 import ./margins { Eastings, Northings }
 import ./placed { Placed }
+import ./romer { Romer }
 import ./terrain { FarCountry, Terrain }
 import ./viewport
 
 // `subject` is the pin or the casualty, on which the buttons zoom. While `pin_precision` is given,
 // taps and the arrow keys send `on.pin`. `is_typing` says that keys belong to an answer that's
-// being typed. The children are laid over the map.
+// being typed. `has_romer` offers the romer, which taps and keys move while it's out. The children
+// are laid over the map.
 pub view MapFrame(
   land: Land,
   sheet: Sheet,
   subject: Point?,
   pin_precision: Precision?,
   is_typing: Bool = false,
+  has_romer: Bool = false,
   on.pin: Point,
   on.enter,
   children: view(),
 ) {
   var pointers = gestures.Pointers.new()
   live spacing = graticule.finest_spacing(viewport.view.span, is_paper: viewport.is_paper)
+  live romer_corner = if has_romer { romer.corner } else { none }
+
+  fn put(place: Point) {
+    romer.move_to(place)
+    if pin_precision is not none { on.pin(place) }
+  }
 
   fn tap(event: PointerEvent) {
-    precision = pin_precision else return
+    if pin_precision is none and @romer_corner is none { return }
     units = frame / event.width
     (east, north) = viewport.view.ground_at(event.x * units, event.y * units)
-    pin = sheet.nearest(east, north)
-    viewport.close_in(pin, precision)
-    on.pin(pin)
+    place = sheet.nearest(east, north)
+    if pin_precision is some(precision) { viewport.close_in(place, precision) }
+    put(place)
   }
 
   fn press_key(event: KeyEvent) {
@@ -69,9 +78,7 @@ pub view MapFrame(
 
   // A button that kept the focus after a click would take the answer's next Space for a press.
   fn press_legend(event: PointerEvent) {
-    if not is_typing { return }
-    event.prevent_default()
-    Window.focus("map")
+    if is_typing { keep_focus_on_map(event) }
   }
 
   <div class="map">
@@ -82,7 +89,7 @@ pub view MapFrame(
         role="application"
         aria-label="Map"
         tabindex="0"
-        class.takes-pin={pin_precision is not none}
+        class.takes-pin={pin_precision is not none or @romer_corner is not none}
         on.pointerdown={if event.button == 0 { @pointers.press(event) }}
         on.pointermove={
           if @pointers.move(event) is some(motion) { viewport.follow(motion, event.width) }
@@ -100,6 +107,7 @@ pub view MapFrame(
       </svg>
       if viewport.view.span < 8000.0 { <PlaceNames land={land} sheet={sheet}/> }
       children()
+      if @romer_corner is some(corner) { <Romer at={corner}/> }
     </div>
     <Eastings camera={viewport.view} is_paper={viewport.is_paper} class="south"/>
     <Northings camera={viewport.view} is_paper={viewport.is_paper} class="west"/>
@@ -108,6 +116,16 @@ pub view MapFrame(
     <div class="legend" on.mousedown={press_legend(event)}>
       <span><Icon name={icons.navigation_2}/>"North"</span>
       <span>"Lines every {wording.round_distance(@spacing)}"</span>
+      if has_romer {
+        <button
+          class="romer-button small"
+          aria-pressed={@romer_corner is not none}
+          on.mousedown={keep_focus_on_map(event)}
+          on.click={romer.toggle(sheet, if pin_precision is none { none } else { subject })}
+        >
+          "Romer"
+        </button>
+      }
       <Buttons
         can_zoom_in={viewport.can_zoom_in}
         can_zoom_out={viewport.can_zoom_out}
@@ -115,6 +133,11 @@ pub view MapFrame(
       />
     </div>
   </div>
+}
+
+fn keep_focus_on_map(event: PointerEvent) {
+  event.prevent_default()
+  Window.focus("map")
 }
 
 // Where an arrow key takes the pin. The first press only puts one in the middle of the view.

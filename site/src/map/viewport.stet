@@ -29,7 +29,7 @@ pub live is_paper = @map == :paper and not @shows_outcome
 live nearest_span = if @is_paper { square_span } else { least_span }
 
 // Where the camera will be once it stops. Buttons count from here, so quick presses add up.
-var destination = @home
+pub var destination = @home
 
 pub live sees_beyond_sheet = @limit != @home or @view.span > @home.span
 pub live can_zoom_in = @destination.span > @nearest_span

@@ -53,7 +53,8 @@ pub spec fn has_room_for(trap: Slip, right: Reference, sheet: Sheet) -> Bool {
         is_one_off(right, made, 1) and made.east != right.east and made.north != right.north
       :dropped_zeros =>
         has_lost_leading_zeros(made, right) and right.east.number > 0 and right.north.number > 0
-      :misjudged_tenths => made.east.start() / 1000 == right.east.start() / 1000 and made.north == right.north
+      :misjudged_tenths =>
+        made.east.start() / 1000 == right.east.start() / 1000 and made.north == right.north
     }
   }
 }

@@ -99,7 +99,12 @@ pub fn CallOut.open_next(edit self, board: Board) {
 }
 
 // Closes the open call. It returns none if there isn't one, so an answer can't be counted twice.
-pub fn CallOut.answer(edit self, answer: Answer?, board: Board, had_romer: Bool = false) -> Report? {
+pub fn CallOut.answer(
+  edit self,
+  answer: Answer?,
+  board: Board,
+  had_romer: Bool = false,
+) -> Report? {
   claim @open is none and (result is none) == (old @open is none) and @map == old @map
   claim if result is none { @reports == old @reports }
   claim if result is some(report) {

@@ -98,6 +98,14 @@ pub fn Board.due_besides(self, trap: Slip, has_tenths: Bool = false) -> List<Sli
   )
 }
 
+// Whether this call opens with the romer out, whatever was chosen. A retest of the tenths is a
+// chance to learn it, and the other two can only be told from a poor guess with it.
+pub fn Board.lends_romer(self, call: Call) -> Bool {
+  call.question.has_tenths()
+    and @recalls.has(call.trap)
+    and call.trap is :misjudged_tenths | :rounded_up | :wrong_corner
+}
+
 pub fn Board.furthest_first(self) -> List<(Slip, Recall)> {
   @recalls.map((slip, recall) => (slip, recall)).sorted_by(((_, recall)) => -recall.metres)
 }

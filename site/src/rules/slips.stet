@@ -2,11 +2,11 @@
 import ./grid { Half, Reference }
 import ./question { Question, Task }
 
-pub table Slip   | title: Str {
-  swapped_halves | "Swapped halves"
-  wrong_corner   | "Wrong corner"
-  rounded_up     | "Rounding up"
-  dropped_zeros  | "Dropped zeros"
+pub table Slip     | title: Str {
+  swapped_halves   | "Swapped halves"
+  wrong_corner     | "Wrong corner"
+  rounded_up       | "Rounding up"
+  dropped_zeros    | "Dropped zeros"
   misjudged_tenths | "Misjudged tenths"
 }
 

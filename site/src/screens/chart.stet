@@ -23,6 +23,7 @@ pub view Chart(call: Call, report: Report?) {
     subject={if @is_plotting { drill.pin } else { some(call.question.casualty) }}
     pin_precision={if @is_plotting { some(@precision) } else { none }}
     is_typing={report is none and not @is_plotting}
+    has_romer={report is none and call.question.has_tenths()}
     on.pin={drill.move_pin(value)}
     on.enter={drill.send()}
   >

@@ -25,10 +25,10 @@ const example = Question {
 
 // What each slip makes of the example, whose right reference is 044 062.
 table slipped(slip: Slip) -> Reference {
-  :swapped_halves => figures(62, 44, 3)
-  :wrong_corner   => figures(45, 63, 3)
-  :rounded_up     => figures(45, 62, 3)
-  :dropped_zeros  => figures(44, 62, 2)
+  :swapped_halves   => figures(62, 44, 3)
+  :wrong_corner     => figures(45, 63, 3)
+  :rounded_up       => figures(45, 62, 3)
+  :dropped_zeros    => figures(44, 62, 2)
   :misjudged_tenths => figures(42, 62, 3)
 }
 

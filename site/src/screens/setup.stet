@@ -14,7 +14,9 @@ pub view Setup() {
     <span id="map-label">"Map"</span>
     <div class="segmented" role="group" aria-labelledby="map-label">
       for map in MapKind.all {
-        <button aria-pressed={map == settings.map} on.click={settings.choose_map(map)}>{map.title}</button>
+        <button aria-pressed={map == settings.map} on.click={settings.choose_map(map)}>
+          {map.title}
+        </button>
       }
     </div>
     <span id="figures-label">"Figures"</span>
