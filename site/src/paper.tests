@@ -122,7 +122,7 @@ test "the keys move the pin by steps that aren't tenths, and can still find the 
 
   expect steps == [59.0, 354.0, 23.0, 138.0]
   (east, north) = halves(tab)
-  volunteer.steer(tab, ".pin", metres_of("{east}5"), metres_of("{north}5"))
+  volunteer.steer(tab, metres_of("{east}5"), metres_of("{north}5"))
   expect shows_square(tab, east, north) and has_only_kilometres(tab)
   tab.press("enter")
   expect outcome(tab) == "Found"

@@ -1,8 +1,8 @@
 // Working the romer. screen.tests measures what it then reads.
 import test_tabs { BrowserTab, css, open_blank_tab, wait }
 import ./volunteer {
-  answer, answer_rightly, halves, is_romer_out, metres_of, outcome, place_of, plus,
-  retested_on_paper, romer_corner, ruler, shows_square, tap_at,
+  answer, answer_rightly, halves, is_romer_out, metres_of, outcome, place_of, position_of, plus,
+  retested_on_paper, romer_corner, ruler, shows_square, steer, tap_at,
 }
 
 with test_tabs
@@ -132,6 +132,110 @@ test "while plotting, it comes out on the pin and takes it along, and leaves it 
   expect is_at(romer_corner(tab), exact) and shows_square(tab, east, north)
   tab.click("Romer")
   expect not is_romer_out(tab) and is_at(place_of(tab, ".pin"), exact)
+  tab.press("enter")
+  expect outcome(tab) == "Found"
+}
+
+type Hand = mouse | finger
+
+// Drags from one position in the drawing to another.
+fn drag(tab: BrowserTab, hand: Hand, from: (F64, F64), to: (F64, F64)) {
+  if hand == :finger {
+    tab.finger_down(css("#map"), from.0, from.1)
+    tab.finger_move(css("#map"), to.0, to.1)
+    tab.finger_up()
+  } else {
+    tab.point_at(css("#map"), from.0, from.1)
+    tab.pointer_down()
+    tab.point_at(css("#map"), to.0, to.1)
+    tab.pointer_up()
+  }
+
+  wait(1s)
+}
+
+// Takes hold of the romer a little inside its corner, and brings that to a place.
+fn slide_to(tab: BrowserTab, hand: Hand, place: (F64, F64)) {
+  corner = romer_corner(tab)
+  from = position_of(tab, corner.0 - 150.0, corner.1 - 100.0)
+  drag(tab, hand, from, position_of(tab, place.0 - 150.0, place.1 - 100.0))
+}
+
+test "dragging the romer leaves the map still, and typing goes on where it left off" {
+  set_time_limit(120s)
+  tab = retested_on_paper("misjudged_tenths", "read")
+  (east, north) = halves(tab)
+  (casualty, across, up) = (place_of(tab, ".casualty"), ruler(tab, "south"), ruler(tab, "west"))
+  for key in east[..2].chars { tab.press("{key}") }
+  slide_to(tab, each(Hand.all), casualty)
+  expect is_at(romer_corner(tab), casualty)
+    and ruler(tab, "south") == across
+    and ruler(tab, "west") == up
+  for key in "{east[2..]} {north}".chars {
+    tab.press(if key == ' ' { "space" } else { "{key}" })
+  }
+
+  expect tab.value("Grid reference") == "{east} {north}"
+  tab.press("enter")
+  wait(2s)
+  expect outcome(tab) == "Found" and tab.is_visible("Lines every 100\u{a0}m")
+}
+
+test "a nudge isn't taken for a tap, and a drag beside the romer moves the map" {
+  set_time_limit(120s)
+  (tab, hand) = (retested_on_paper("misjudged_tenths", "read"), each(Hand.all))
+  tab.resize(390, 800)
+  volunteer.tap(tab, 500.0, 500.0)
+  corner = romer_corner(tab)
+
+  // That's four pixels.
+  drag(tab, hand, (300.0, 700.0), (312.0, 700.0))
+  nudged = romer_corner(tab)
+  expect is_at(nudged, (corner.0 + 18.0, corner.1))
+
+  west = ruler(tab, "south").start
+  drag(tab, hand, (800.0, 200.0), (900.0, 200.0))
+  expect is_at(romer_corner(tab), nudged) and ruler(tab, "south").start.is_near(west - 150.0, 8.0)
+}
+
+test "a pinch that begins on the romer zooms the map, and leaves the romer where it is" {
+  tab = retested_on_paper("misjudged_tenths", "read")
+  (corner, span) = (romer_corner(tab), ruler(tab, "south").span)
+  tab.finger_down(css("#map"), 400.0, 400.0)
+  tab.finger_down(css("#map"), 800.0, 400.0, finger: 2)
+  tab.finger_move(css("#map"), 600.0, 400.0, finger: 2)
+  tab.finger_up(finger: 2)
+  tab.finger_up()
+  expect ruler(tab, "south").span > 1.8 * span and is_at(romer_corner(tab), corner)
+}
+
+test "a plotting can be dragged into its square, by mouse or by touch" {
+  set_time_limit(120s)
+  tab = retested_on_paper("misjudged_tenths", "plot")
+  (east, north) = halves(tab)
+  slide_to(tab, each(Hand.all), (metres_of("{east}5"), metres_of("{north}5")))
+  expect is_at(place_of(tab, ".pin"), romer_corner(tab))
+  tab.click("Send the team")
+  expect outcome(tab) == "Found"
+}
+
+test "the romer can be worked by the keys alone" {
+  set_time_limit(120s)
+  task = each("plot", "read")
+  tab = retested_on_paper("swapped_halves", task)
+  (east, north) = halves(tab)
+  if task == "plot" { tab.press("+") }
+  wait(2s)
+  while not tab.is_focused("Romer") { tab.press("tab") }
+  tab.press("space")
+  place = (metres_of("{east}5"), metres_of("{north}5"))
+  steer(tab, place.0, place.1)
+  expect (romer_corner(tab).0 - place.0).hypot(romer_corner(tab).1 - place.1) < 20.0
+  expect shows_square(tab, east, north)
+  if task == "read" {
+    for key in "{east}{north}".chars { tab.press("{key}") }
+  }
+
   tab.press("enter")
   expect outcome(tab) == "Found"
 }

@@ -150,10 +150,16 @@ pub fn tap_at(tab: BrowserTab, east: F64, north: F64) {
   tap(tab, x, y)
 }
 
-// Presses the arrow keys until a mark on a paper map, which is close in, is at this place.
-pub fn steer(tab: BrowserTab, mark: Str, east: F64, north: F64) {
+// Presses the arrow keys until the romer, or else the pin, is at this place on a paper map that's
+// close in.
+pub fn steer(tab: BrowserTab, east: F64, north: F64) {
   for (modifier, stride) in [("shift+", 138.0), ("", 23.0)] {
-    (from_east, from_north) = place_of(tab, mark)
+    (from_east, from_north) = if is_romer_out(tab) {
+      romer_corner(tab)
+    } else {
+      place_of(tab, ".pin")
+    }
+
     for (metres, back, forth) in [
       (east - from_east, "left", "right"),
       (north - from_north, "down", "up"),

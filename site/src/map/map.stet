@@ -8,6 +8,7 @@ import ../rules/sheet { Sheet }
 import ../wording
 import ./camera { frame }
 import ./graticule
+import ./grip { Grip }
 import ./margins { Eastings, Northings }
 import ./placed { Placed }
 import ./romer { Romer }
@@ -30,12 +31,39 @@ pub view MapFrame(
   children: view(),
 ) {
   var pointers = gestures.Pointers.new()
+  var grip: Grip? = none
   live spacing = graticule.finest_spacing(viewport.view.span, is_paper: viewport.is_paper)
   live romer_corner = if has_romer { romer.corner } else { none }
 
   fn put(place: Point) {
     romer.move_to(place)
     if pin_precision is not none { on.pin(place) }
+  }
+
+  // A second finger lets go of the romer, and pinches the map.
+  fn press(event: PointerEvent) {
+    @pointers.press(event)
+    @grip = if @romer_corner is some(corner) and @pointers.count() == 1 {
+      Grip(event, viewport.view, corner)
+    } else {
+      none
+    }
+  }
+
+  fn drag(event: PointerEvent) {
+    motion = @pointers.move(event)
+    if @romer_corner is not none and edit @grip is some(held) {
+      (x, y) = held.follow(event) else return
+      (east, north) = viewport.view.ground_at(x, y)
+      put(sheet.nearest(east, north))
+    } else {
+      viewport.follow(motion else return, event.width)
+    }
+  }
+
+  fn lift(event: PointerEvent) {
+    was_dragged = @grip.take()?.has_moved == true
+    if @pointers.lift(event) and not was_dragged { tap(event) }
   }
 
   fn tap(event: PointerEvent) {
@@ -60,20 +88,33 @@ pub view MapFrame(
     event.prevent_default()
     if motion.scale != 1.0 {
       viewport.zoom(if motion.scale > 1.0 { 2.5 } else { 0.4 }, subject)
-    } else if pin_precision is some(precision) {
-      if viewport.is_paper {
-        pin = stepped(subject, sheet, viewport.paper_stride(event.shift), motion)
-        viewport.keep_square_in_sight(pin)
-        on.pin(pin)
-      } else {
-        place = stepped(subject, sheet, viewport.stride(precision), motion)
-        pin = Reference.to(place, precision).middle()
-        viewport.keep_in_sight(pin)
-        on.pin(pin)
-      }
-    } else {
+    } else if pin_precision is none and @romer_corner is none {
       viewport.follow(motion, frame)
+    } else if pin_precision is some(precision) and not viewport.is_paper {
+      place = stepped(subject, sheet, viewport.stride(precision), motion)
+      pin = Reference.to(place, precision).middle()
+      viewport.keep_in_sight(pin)
+      on.pin(pin)
+    } else {
+      from = if @romer_corner is none { subject } else { @romer_corner }
+      place = stepped(from, sheet, viewport.paper_stride(event.shift), motion)
+
+      // While reading, a jump to the corner's square could lose sight of the casualty.
+      if pin_precision is none {
+        viewport.keep_in_sight(place)
+      } else {
+        viewport.keep_square_in_sight(place)
+      }
+
+      put(place)
     }
+  }
+
+  // Whoever has reached the romer's button by Tab can go straight on to move it.
+  fn pass_on_arrow(event: KeyEvent) {
+    if not event.key.starts_with("Arrow") { return }
+    Window.focus("map")
+    press_key(event)
   }
 
   // A button that kept the focus after a click would take the answer's next Space for a press.
@@ -90,12 +131,13 @@ pub view MapFrame(
         aria-label="Map"
         tabindex="0"
         class.takes-pin={pin_precision is not none or @romer_corner is not none}
-        on.pointerdown={if event.button == 0 { @pointers.press(event) }}
-        on.pointermove={
-          if @pointers.move(event) is some(motion) { viewport.follow(motion, event.width) }
+        on.pointerdown={if event.button == 0 { press(event) }}
+        on.pointermove={drag(event)}
+        on.pointerup={lift(event)}
+        on.pointercancel={
+          @pointers.cancel(event)
+          @grip = none
         }
-        on.pointerup={if @pointers.lift(event) { tap(event) }}
-        on.pointercancel={@pointers.cancel(event)}
         on.wheel.prevent={viewport.follow(gestures.wheel(event, always_zooms: true), event.width)}
         on.keydown={press_key(event)}
       >
@@ -121,6 +163,7 @@ pub view MapFrame(
           class="romer-button small"
           aria-pressed={@romer_corner is not none}
           on.mousedown={keep_focus_on_map(event)}
+          on.keydown={pass_on_arrow(event)}
           on.click={romer.toggle(sheet, if pin_precision is none { none } else { subject })}
         >
           "Romer"

@@ -12,9 +12,25 @@ pub view MapHelp(question: Question) {
       }
       "Drag to look around, and scroll or pinch to zoom."
     </p>
+    if question.has_tenths() {
+      <p class="hint">
+        "Judge the tenths by eye, or bring out the romer. Tap to put its corner there, or drag it. "
+        "The last mark before each grid line is that half's third figure."
+      </p>
+    }
+    if question.task == :read and question.has_tenths() {
+      <p class="hint keys">
+        "Or "
+        <kbd>"Tab"</kbd>
+        " to the map, and move the romer with the arrow keys. Hold "
+        <kbd>"Shift"</kbd>
+        " for longer steps."
+      </p>
+    }
     if question.task == :plot {
       <p class="hint keys">
-        "Or move the pin with the arrow keys, zoom with " <kbd>"+"</kbd> " and " <kbd>"-"</kbd>
+        "Or move the pin" if question.has_tenths() { ", and the romer," }
+        " with the arrow keys, zoom with " <kbd>"+"</kbd> " and " <kbd>"-"</kbd>
         " for finer steps, and send with " <kbd>"Enter"</kbd> "."
         if question.map == :paper { " Hold " <kbd>"Shift"</kbd> " for longer steps." }
       </p>
