@@ -140,3 +140,9 @@ test "the first screen's map follows the choice" {
     expect tab.is_visible("Lines every {spacing}")
   }
 }
+
+test "nothing that's done at random breaks the page, on paper" {
+  set_time_limit(120s)
+  tab = retested_on_paper("misjudged_tenths", each("plot", "read"))
+  tab.run_random_steps(60)
+}

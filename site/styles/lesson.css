@@ -32,3 +32,4 @@ path.casing { fill: none; stroke-width: 8; stroke-linejoin: round }
 .readings b { font: 700 1.15rem / 1.3 var(--font-figures) }
 .readings small { color: var(--quiet); font-weight: 400 }
 .slips { grid-template-columns: 1fr 1fr }
+.slips > :nth-child(odd):last-child { grid-column: 1 / -1 }

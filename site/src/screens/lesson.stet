@@ -3,6 +3,7 @@ import ../land/land
 import ../map/camera { frame }
 import ../map/map { MapFrame }
 import ../map/marks { Corner, Overlay, Pin, Square }
+import ../map/romer
 import ../map/terrain
 import ../map/viewport
 import ../rules/grid { Half, Point, Precision, Reference }
@@ -17,11 +18,9 @@ import ./trail { Trail }
 
 const lesson_sheet = Sheet { west: 2, south: 3 }
 
-const example = Question {
-  task: :read,
-  precision: :six,
-  casualty: Point { east: 4470, north: 6230 },
-}
+const casualty = Point { east: 4470, north: 6230 }
+
+live example = Question { task: :read, precision: :six, casualty, map: settings.map }
 
 // What each slip makes of the example, whose right reference is 044 062.
 table slipped(slip: Slip) -> Reference {
@@ -36,11 +35,13 @@ fn figures(east: Size, north: Size, digits: grid.Digits) -> Reference {
   Reference { east: Half { number: east, digits }, north: Half { number: north, digits } }
 }
 
-var pin = example.casualty
+var pin = casualty
 var precision = Precision.four
 var shown_slip: Slip? = none
 
-live verdict: Verdict? = @shown_slip.map(slip => mark(example, :figures(slipped(slip))))
+// On paper, it takes the romer to tell rounding and the wrong corner from misjudged tenths.
+live verdict: Verdict? =
+  @shown_slip.map(slip => mark(@example, :figures(slipped(slip)), had_romer: true))
 
 fn show_square(chosen: Precision) {
   (@precision, @shown_slip) = (chosen, none)
@@ -51,7 +52,13 @@ fn show_slip(slip: Slip) {
   if @shown_slip == slip { return show_square(@precision) }
   @shown_slip = slip
   Window.scroll_into_view("map")
-  viewport.take_in(@verdict?.places(example) else return, lesson_sheet, example.precision)
+  viewport.take_in(@verdict?.places(@example) else return, lesson_sheet, @example.precision)
+}
+
+fn show_romer() {
+  show_square(:six)
+  romer.bring_out(lesson_sheet, @pin)
+  Window.scroll_into_view("map")
 }
 
 fn move_pin(point: Point) {
@@ -62,10 +69,12 @@ fn move_pin(point: Point) {
 fn start_over() {
   (@precision, @shown_slip) = (:four, none)
   viewport.unfold(lesson_sheet, settings.map)
+  romer.start_over()
+  if settings.map == :paper and settings.is_romer_out { romer.bring_out(lesson_sheet, @pin) }
 }
 
 pub view LessonChart() {
-  live hills = land.invent(1, terrain.spot_of(example.casualty, lesson_sheet))
+  live hills = land.invent(1, terrain.spot_of(casualty, lesson_sheet))
 
   task unfold {
     restart on settings.map
@@ -76,15 +85,20 @@ pub view LessonChart() {
   <MapFrame
     land={@hills}
     sheet={lesson_sheet}
-    subject={if @verdict is none { @pin } else { example.casualty }}
+    subject={if @verdict is none { @pin } else { casualty }}
     pin_precision={@precision}
+    has_romer={settings.map == :paper and @verdict is none}
     on.pin={move_pin(value)}
     on.enter={}
   >
     if @verdict is some(verdict) {
-      <Trail question={example} answer={none} verdict={verdict}/>
+      <Trail question={@example} answer={none} verdict={verdict}/>
     } else {
-      <Route reference={Reference.to(@pin, @precision)}/>
+      if romer.corner is none {
+        <Route reference={Reference.to(@pin, @precision)}/>
+      } else {
+        <Overlay><Square reference={Reference.to(@pin, @precision)} class="is-right"/></Overlay>
+      }
       <Pin point={@pin}/>
     }
   </MapFrame>
@@ -117,6 +131,8 @@ view Route(reference: Reference) {
 }
 
 pub view Lesson() {
+  live heading = if @example.has_tenths() { "The five slips" } else { "The four slips" }
+
   <section aria-label="How a reference works">
     <h3>"How a reference works" <small>" Tap the map to try one."</small></h3>
     <div class="choices readings">
@@ -140,13 +156,39 @@ pub view Lesson() {
       ". The figures name a point, and stand for the whole square to the north and east of it. Keep the zeros."
     </p>
   </section>
-  <section aria-label="The four slips">
-    <h3>"The four slips" <small>" See where each sends the team."</small></h3>
+  if settings.map == :paper { <RomerLesson reference={Reference.to(@pin, :six)}/> }
+  <section aria-label={@heading}>
+    <h3>{@heading} <small>" See where each sends the team."</small></h3>
     <div class="choices slips">
-      for slip in Slip.all if slip != :misjudged_tenths {
+      for slip in Slip.all if slip.is_in_play(@example.has_tenths()) {
         <button aria-pressed={slip == @shown_slip} on.click={show_slip(slip)}>{slip.title}</button>
       }
     </div>
   </section>
-  if @verdict is some(:missed(miss)) { <WorkingBack question={example} miss={miss}/> }
+  if @verdict is some(:missed(miss)) { <WorkingBack question={@example} miss={miss}/> }
+}
+
+view RomerLesson(reference: Reference) {
+  <section class="romer-lesson" aria-label="How the romer works">
+    <h3>"How the romer works" <small>" Tap the map, or drag it."</small></h3>
+    <p class="hint">
+      <b>"To read,"</b>
+      " put its corner on the place, and take the last mark before each line. At the pin, "
+      "{crossing(reference.east)} of the west arm, which gives "
+      <b class="eastward">{reference.east.text()}</b>
+      ", and {crossing(reference.north)} of the south arm, which gives "
+      <b class="northward">{reference.north.text()}</b> "."
+    </p>
+    <p class="hint">
+      <b>"To plot {reference.text()},"</b>
+      " slide it until {crossing(reference.east)}, and {crossing(reference.north)}. The pin goes to its corner."
+    </p>
+    <div class="choices"><button on.click={show_romer()}>"Show it on the pin"</button></div>
+  </section>
+}
+
+// Where a six-figure half's kilometre line crosses the romer's arm.
+fn crossing(half: Half) -> Text {
+  tenth = half.number % 10
+  "line {half.text()[..2]} falls between marks {tenth} and {tenth + 1}"
 }

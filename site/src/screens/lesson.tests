@@ -1,5 +1,5 @@
 import test_tabs { BrowserTab, css, open_tab, wait }
-import ../volunteer { tap }
+import ../volunteer { is_romer_out, place_of, romer_corner, shows_square, tap, tap_at }
 
 with test_tabs
 
@@ -69,4 +69,61 @@ test "the lesson's sheet is back after a call-out" {
   wait(1s)
   expect tab.texts(css(".margin.west span")) == ["03", "04", "05", "06", "07", "08"]
   expect tab.count(css(".cause")) == 0
+}
+
+fn on_paper() -> BrowserTab {
+  tab = opened()
+  tab.click("Paper map")
+  tab
+}
+
+test "on paper, there's an example of each of five slips" {
+  set_time_limit(120s)
+  tab = on_paper()
+  for (slip, distance) in [
+    ("Swapped halves", "2.5 km"), ("Wrong corner", "144 m"), ("Rounding up", "82 m"),
+    ("Dropped zeros", "69.1 km"), ("Misjudged tenths", "221 m"),
+  ] {
+    tab.click(css(".slips button", text: slip))
+    wait(1s)
+    expect tab.texts(css(".cause h4")) == ["{slip} {distance}"]
+  }
+
+  expect tab.is_visible("The easting's tenth was given as 2 and is 4.")
+  expect tab.is_visible("Lines every 100\u{a0}m")
+  tab.click("Training grid")
+  expect tab.count(css(".slips button")) == 4 and tab.count(css(".cause, .romer-lesson")) == 0
+}
+
+test "the lesson says how to read and plot the pin's place with the romer" {
+  tab = on_paper()
+  tab.click("Show it on the pin")
+  wait(1s)
+  expect romer_corner(tab).0.is_near(4470.5, 1.0) and romer_corner(tab).1.is_near(6230.5, 1.0)
+  expect shows_square(tab, "044", "062")
+
+  tap_at(tab, 4050.0, 6950.0)
+  expect romer_corner(tab).0.is_near(place_of(tab, ".pin").0, 1.0)
+  expect tab.texts(css(".romer-lesson p")) == [
+    "To read, put its corner on the place, and take the last mark before each line. At the pin, "
+      + "line 04 falls between marks 0 and 1 of the west arm, which gives 040, "
+      + "and line 06 falls between marks 9 and 10 of the south arm, which gives 069.",
+    "To plot 040 069, slide it until line 04 falls between marks 0 and 1, "
+      + "and line 06 falls between marks 9 and 10. The pin goes to its corner.",
+  ]
+}
+
+test "the romer's own button is a choice for the calls, and being shown it isn't" {
+  set_time_limit(120s)
+  tab = on_paper()
+  button = each("Romer", "Show it on the pin")
+  tab.click(button)
+  expect is_romer_out(tab)
+  tab.click("Six")
+  tab.click("Start a call-out")
+  expect is_romer_out(tab) == (button == "Romer")
+  tab.click("Stand down")
+  expect is_romer_out(tab) == (button == "Romer")
+  tab.click("Training grid")
+  expect not is_romer_out(tab) and not tab.is_visible("Romer") and tab.count(css(".route")) == 2
 }
