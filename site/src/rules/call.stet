@@ -77,7 +77,28 @@ pub fn Call.new(question: Question, sheet: Sheet, trap: Slip) -> Call? {
   }
 
   if not sheet.holds(question.casualty) or not can_test(trap, question, sheet) { return none }
+  if trap == :misjudged_tenths {
+    proof has_another_tenth(question, sheet)
+  }
+
   Call { question, sheet, trap }
+}
+
+proof fn has_another_tenth(question: Question, sheet: Sheet) {
+  require question.precision == :six and sheet.holds(question.casualty)
+  claim has_room_for(:misjudged_tenths, question.reference(), sheet)
+
+  spec right = question.reference()
+  spec number = if right.east.number % 10 == 0 {
+    right.east.number + 1
+  } else {
+    right.east.number - 1
+  }
+
+  spec made = Reference { ..right, east: Half { number, digits: 3 } }
+  prove made != right
+    and sheet.holds(made.middle())
+    and made.east.start() / 1000 == right.east.start() / 1000
 }
 
 // At four figures, a dropped zero leads off any sheet, so there would be nowhere to put the pin.

@@ -79,6 +79,16 @@ pub fn Board.due(self, has_tenths: Bool = false) -> Slip? {
 
   var first: (Slip, Recall)? = none
   for slip, recall in @recalls {
+    invariant if first is some((chosen, best)) {
+      @recalls.get(chosen) == some(best) and @is_due(chosen, has_tenths)
+    }
+
+    invariant every rival, other in @recalls {
+      _rest.has(rival)
+        or not @is_due(rival, has_tenths)
+        or (first is some((_, best)) and best.rank() >= other.rank())
+    }
+
     if recall.wait > 0 or not slip.is_in_play(has_tenths) { continue }
     if first is some((_, best)) and best.rank() >= recall.rank() { continue }
     first = (slip, recall)

@@ -1,7 +1,7 @@
 // Adds the fifth slip to a diagnosis, where a call's tenths had to be judged.
 import ./diagnosis { Step, diagnose }
-import ./grid { Reference }
-import ./question { Question }
+import ./grid { Half, Reference }
+import ./question { Question, Task }
 import ./slips { Slip, slip_between }
 
 // The steps from the right reference to `made`, on either map. `had_romer` says that the romer was
@@ -40,10 +40,33 @@ pub fn blame(question: Question, made: Reference, had_romer: Bool) -> List<Step>
     every step in result { step.slip != :swapped_halves }
   }
 
+  proof zeros_leave_the_square(question, made, had_romer)
   if is_misjudged(question, made, had_romer) { return [Step { slip: :misjudged_tenths, made }] }
   steps = diagnose(question, made)
   if steps.size == 1 or not is_misjudged(question, made.swapped(), had_romer) { return steps }
   [Step { slip: :misjudged_tenths, made: made.swapped() }, Step { slip: :swapped_halves, made }]
+}
+
+proof fn zeros_leave_the_square(question: Question, made: Reference, had_romer: Bool) {
+  spec right = question.reference()
+  claim if has_misjudged(question, made, had_romer) {
+    (made.east == right.east or not slips.shows_lost_zeros(question.task, right.east, made.east))
+      and (made.north == right.north
+        or not slips.shows_lost_zeros(question.task, right.north, made.north))
+  }
+
+  if has_misjudged(question, made, had_romer) {
+    no_zero_is_lost(question.task, right.east, made.east)
+    no_zero_is_lost(question.task, right.north, made.north)
+  }
+}
+
+proof fn no_zero_is_lost(task: Task, meant: Half, made: Half) {
+  require meant.digits == 3 and made.digits == 3 and made.number / 10 == meant.number / 10
+  claim not slips.shows_lost_zeros(task, meant, made)
+
+  grid.spell_out(meant)
+  grid.spell_out(made)
 }
 
 // This is the rule in README.md.

@@ -2,7 +2,6 @@ import random
 import ./dealing { answer_with, deal }
 import ./grid { Point, reference }
 import ./marking { Answer, mark }
-import ./question { Task }
 import ./typing { Unclear, read_figures }
 
 pub fn on_paper(task: Task, east: grid.Metres, north: grid.Metres) -> Question {
