@@ -47,6 +47,7 @@ pub fn blame(question: Question, made: Reference, had_romer: Bool) -> List<Step>
   [Step { slip: :misjudged_tenths, made: made.swapped() }, Step { slip: :swapped_halves, made }]
 }
 
+// Dropping a zero always changes a half's kilometre.
 proof fn zeros_leave_the_square(question: Question, made: Reference, had_romer: Bool) {
   spec right = question.reference()
   claim if has_misjudged(question, made, had_romer) {
@@ -56,6 +57,7 @@ proof fn zeros_leave_the_square(question: Question, made: Reference, had_romer: 
   }
 
   if has_misjudged(question, made, had_romer) {
+    // The same reasoning serves for each half.
     no_zero_is_lost(question.task, right.east, made.east)
     no_zero_is_lost(question.task, right.north, made.north)
   }
@@ -65,7 +67,6 @@ proof fn no_zero_is_lost(task: Task, meant: Half, made: Half) {
   require meant.digits == 3 and made.digits == 3 and made.number / 10 == meant.number / 10
   claim not slips.shows_lost_zeros(task, meant, made)
 
-  grid.spell_out(meant)
   grid.spell_out(made)
 }
 
