@@ -94,7 +94,7 @@ pub view MapFrame(
       place = stepped(subject, sheet, viewport.stride(precision), motion)
       pin = Reference.to(place, precision).middle()
       viewport.keep_in_sight(pin)
-      on.pin(pin)
+      put(pin)
     } else {
       from = if @romer_corner is none { subject } else { @romer_corner }
       place = stepped(from, sheet, viewport.paper_stride(event.shift), motion)

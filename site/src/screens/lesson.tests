@@ -127,3 +127,14 @@ test "the romer's own button is a choice for the calls, and being shown it isn't
   tab.click("Training grid")
   expect not is_romer_out(tab) and not tab.is_visible("Romer") and tab.count(css(".route")) == 2
 }
+
+test "an arrow key that puts an example away takes the romer along with the pin" {
+  tab = on_paper()
+  tab.click("Romer")
+  tab.click(css(".slips button", text: "Misjudged tenths"))
+  wait(1s)
+  tab.press_in(css("#map"), "right")
+  wait(1s)
+  expect place_of(tab, ".pin").0 > 4480.0
+    and romer_corner(tab).0.is_near(place_of(tab, ".pin").0, 1.0)
+}
