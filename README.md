@@ -60,7 +60,7 @@ It's written in Stet, whose pages are experimental, and has been tried only in C
 ### The romer
 
 - In six-figure paper calls, and on the first screen's paper map, "Romer" brings it out or puts it away. It's away at first, and then as that button last left it, even after a reload.
-- Its arms run a kilometre west and south from its corner, and are marked in tenths. With the corner on a place, the last mark before each grid line is that half's third figure, at any zoom and on any screen. Where the marks are too close for every number, only some are numbered.
+- Its arms run a kilometre west and south from its corner, and are marked in tenths. With the corner on a place, the last mark before each grid line is that half's third figure, at any zoom and on any screen. Where the marks are too close for every number, only 2, 4, 6 and 8 are numbered. A line at the sheet's edge is the map's frame, so the mark beyond it can't be seen.
 - A tap puts its corner there. A drag that starts on it moves it and leaves the map still, and any other drag moves the map. The arrow keys move it too, but in the answer's field they still move the caret.
 - It never snaps, or finds the casualty by itself. It comes out on the pin, or where it was left in this call, if that's in sight. Otherwise it comes out north-east of the middle of the view.
 - While plotting, moving it puts the pin at its corner. The pin stays when it's put away.
@@ -76,28 +76,31 @@ It's written in Stet, whose pages are experimental, and has been tried only in C
 
 ## What's proved
 
-These hold for every input. The claims are in site/src/rules, but for those on labels, which are in screens/labelling.stet, and the last two, which are in app.stet and rely on Stet's model of a page.
+These hold for every input. The claims are in site/src/rules, but for those on paper's lines, which are in map/graticule.stet, those on labels, which are in screens/labelling.stet, and the last two, which are in app.stet and rely on Stet's model of a page.
 
-- **Marking.** A pin is marked right exactly when it's in the square north and east of the reference's point. Figures are marked right exactly when they're that point's, east first and at full length. A reference is written that way too. A call can't be answered twice. Turning a tap into a place is only tested.
+- **Marking.** A pin is marked right exactly when it's in the square north and east of the reference's point. Figures are marked right exactly when they're that point's, east first and at full length. That's so on both maps. A reference is written that way too. A call can't be answered twice. Turning a tap into a place is only tested.
 - **Typing.** What's marked has just the figures that were typed, so no zero is lost or put back. The right number of figures is always taken, and split in the middle. Any other number is split at the gap that was typed, and is marked exactly when dropped zeros account for those halves, alone or after another slip. If there's no gap, or several, the split that blames the fewest slips is taken. Which of two equally good ones is only tested: one with no zeros moved goes first, and then the one nearer the middle. When control asks again, it gives the true reason.
-- **The slips.** A miss is put down to a slip exactly when the first table says so, in figures and with a pin. If a pin fits dropped zeros and another slip, it's the other. Nobody is told that they swapped halves that are the same.
+- **The slips.** Unless it's misjudged tenths, a miss is put down to a slip exactly when the first table says so, in figures and with a pin. If a pin fits dropped zeros and another slip, it's the other. Nobody is told that they swapped halves that are the same.
+- **Misjudged tenths** is blamed, alone or with a swap, exactly when its rules say so, and every other miss is as on the training grid. It's never blamed but on paper at six figures, and never hides a plain swap or dropped zeros. That the page knows whether the romer was out, and says what else would fit, is only tested.
 - **Two slips.** The slips that are blamed lead, in order, to exactly the square that was given. Two are never blamed where one would do, and a miss is a miscount only if no slip or pair of them leads there. If several pairs do, which is named isn't proved.
 - **Distances.** The team goes to the pin, or to the middle of the square that the figures name, and a miss is the straight distance from the casualty, to the nearest metre. Two slips meet in the middle of the square that the first one left, and each is measured over its own part.
-- **Fair calls.** No call tests for swapping at a place whose halves are the same. Every call gives its slip a chance to be made: a reading has a nearer next line for rounding, none for the wrong corner, and a leading zero to drop, and a plotting has the wrong place on its sheet. For dropped zeros, that's the place with a leading zero missing from every half that has one. Those figures, or any pin in their square, are a miss that shows dropped zeros. That such a call is always found is only tested.
-- **Retests.** A slip that's blamed starts over with the wait and the retests in the second table, and no slip is added that wasn't blamed. (If a save was edited to ask for more retests, those stand.) Each other call brings its turn nearer, and only a right answer to a call that tests it counts toward clearing it. The board reports a slip as cleared exactly when its last retest is passed. That the note says so is only tested.
-- **The next call** is the due slip that the rules put first, in the task that they give. None comes early unless all four are waiting, and then it's the furthest. The order of the other calls is only tested.
-- **Turns.** A slip's count grows by one for each call that passes it over, unless another tab has given it a new wait meanwhile, and goes back to nought when it's retested or made. Starting from counts of nought, no slip is passed over more than seven times, so it's retested within eight calls. That's for calls that are answered one at a time, and that the page opens each on the latest board is only tested. Calls that are open together in several tabs each count, and can pass a slip over more often.
+- **Fair calls.** No call tests for swapping at a place whose halves are the same, or on paper at one whose kilometres are. Every call gives its slip a chance to be made: a reading has a nearer next line for rounding, none for the wrong corner, and a leading zero to drop, and a plotting has the wrong place on its sheet. For dropped zeros, that's the place with a leading zero missing from every half that has one. Those figures, or any pin in their square, are a miss that shows dropped zeros. That such a call is always found is only tested.
+- **Retests.** A slip that's blamed starts over with the wait and the retests in the second table, and no slip is added that wasn't blamed. (If a save was edited to ask for more retests, those stand.) Each other call that could test it brings its turn nearer, and one that couldn't leaves it as it was. Only a right answer to a call that tests it counts toward clearing it. The board reports a slip as cleared exactly when its last retest is passed. That the note says so is only tested.
+- **The next call** is the due slip that the rules put first, in the task that they give. Misjudged tenths is tested only on paper at six figures, and only when it's due. None of the other four comes early unless all four are waiting, and then it's the furthest of them. A call-out's calls are all on its own map, and none on paper has eight figures. The order of the other calls, and which open with the romer, are only tested.
+- **Turns.** A slip's count grows by one for each call that passes it over, unless another tab has given it a new wait meanwhile, and goes back to nought when it's retested or made. Starting from counts of nought, no slip is passed over more than seven times, so it's retested within eight of the calls that could test it, however the two maps are mixed. That's for calls that are answered one at a time, and that the page opens each on the latest board is only tested. Calls that are open together in several tabs each count, and can pass a slip over more often.
+- **Paper's lines.** The lines and numbers that are worked out for paper are whole kilometres, at any zoom. That an open paper call draws those, and nothing else that shows the tenths, is only tested.
 - **Labels.** The rows of pixels that an outcome's labels are given never meet those of the corner's dot, and the team's never meet the casualty's. Measuring the map, and drawing the labels in those rows, are only tested.
 - The page only records a call against the slips as it's closed, and with that call's own verdict and the slips that it passed over. That it always does so, and just once, is only tested.
 - "Forget these slips" only acts once it's confirmed.
 
 ## What's only tested
 
-- That someone who has a slip is caught by each call that tests it, and told the right one. For a leading zero that's left out, that's proved above.
+- That someone who has a slip is caught by each call that tests it, and told the right one, which on paper can take the romer. For a leading zero that's left out, that's proved above.
 - That plottings of dropped zeros come at varied places, with the zero in either half, and that counts last through a reload.
 - All that the page shows and does: the map, the margins, the marks, the wording, the keys, the clock, the debrief and saving. Most page tests use a stand-in volunteer, which finds its way by the numbers in the margins, and by the positions that the page asks for.
 - Where things are really drawn. screen.tests measures the numbers, the grid lines, the pin, the cross, the squares and the way back in Chromium, to a pixel, on four sizes of screen. It also plots and reads at each precision by those pixels alone. labels.tests measures the labels against the dot, for misses each way, in four windows.
-- That a call, its map and the margins' numbers open in sight together. sight.tests tries windows from a small phone's, held either way, to a laptop's.
+- The romer. romer.tests works it by mouse, touch and keys, and screen.tests reads the figures off its pixels, on four sizes of screen and at four zooms.
+- That a call, its map, the margins' numbers and the romer's button open in sight together. sight.tests tries windows from a small phone's, held either way, to a laptop's.
 - That there are hills, and new ones for each call.
 
 No test sees colour, so the look of the hills, and that the lines and marks stand out from them, are judged by eye.
@@ -112,3 +115,5 @@ The page uses Stet's look, icons, dialog, data_table, gestures and zoomable's bu
 
 - zoomable's frame enlarges a fixed picture. Here the grid gains lines as you close in, the margins stay put, and the view has to leave the sheet to follow a lost team.
 - shortcuts is for commands across a page. The few keys here belong to the map, and gestures reads them.
+
+A drag of the romer doesn't go through gestures, whose slack could take a nudge of a few pixels for a tap.
