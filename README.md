@@ -71,6 +71,7 @@ It's written in Stet, whose pages are experimental, and has been tried only in C
 - If the romer was out at any time in the call, rounding up and the wrong corner also come before it. **By eye, the drill can't tell those two from a poor guess** within the kilometre square. It then blames misjudged tenths alone, and the outcome only says when one of them would fit too.
 - A miss that no single slip explains, but that would be misjudged tenths with its halves swapped back, is both slips. Every other miss is as on the training grid.
 - It's measured and brought back like the others, but only on paper at six figures. Any other call is dealt as if it weren't there, and leaves its wait and its count alone.
+- Like the others, it starts over whenever it's made. So someone who misjudges the tenths in most calls keeps putting off its retest.
 - It's tested only when it's due. If the other four are all waiting and it isn't due, the furthest of those four comes early.
 - Six-figure paper retests of it, of rounding up and of the wrong corner open with the romer out, for that call alone.
 

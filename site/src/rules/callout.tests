@@ -33,7 +33,8 @@ fn finish(edit callout: CallOut, habits: [Slip], edit board: Board) {
     right_answer(call)
   }
 
-  report = callout.answer(answer, board) else panic("the answer should be taken")
+  report = callout.answer(answer, board, had_romer: board.lends_romer(call))
+    else panic("the answer should be taken")
   board.record(report.call, report.verdict, passed_over: report.passed_over)
 }
 
@@ -291,4 +292,27 @@ test "misjudged tenths never comes early, though it went furthest" {
   )
   var board = board_of(waiting.join(","))
   expect spell(:paper, 1, 1, edit board) == "d"
+}
+
+test "rounding with the lent romer leaves misjudged tenths due, and by eye starts it over" (
+  seed: u64,
+) {
+  var board = board_of("{tenths},{rounding.replace("150", "160")}")
+  var callout = CallOut(:only(:six), seed, map: :paper)
+  callout.open_next(board)
+  call = callout.open else panic("a call should be open")
+  expect call.trap == :rounded_up and board.lends_romer(call)
+
+  // In the next kilometre square, it would be rounding either way.
+  if [call.question.casualty.east, call.question.casualty.north].any(
+    metres => metres % 1000 >= 900
+  ) {
+    return
+  }
+
+  (had_romer, wait) = each((true, 0), (false, 3))
+  report = callout.answer(answer_with(:rounded_up, call.question), board, had_romer: had_romer)
+    else panic("the answer should be taken")
+  board.record(report.call, report.verdict, passed_over: report.passed_over)
+  expect board.recalls.get(:misjudged_tenths)?.wait == wait
 }
