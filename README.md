@@ -4,7 +4,7 @@ A map reference drill for rescue volunteers. A call-out is ten calls, each on ne
 
 The drill is on a training grid, which draws every line that a reference can name, or on a paper map, which has kilometre lines alone, and a romer to measure the tenths with.
 
-The first screen has a map to try references on, and an example of each slip. Tap to pin, drag to move, and scroll or pinch to zoom. The arrow keys, `+`, `-` and Enter work too. The clock can be turned off.
+The first screen has a map to try references on, and an example of each slip, from which a slip can be practised for a whole call-out. Tap to pin, drag to move, and scroll or pinch to zoom. The arrow keys, `+`, `-` and Enter work too. The clock can be turned off.
 
     stet run --watch    # serves it at http://127.0.0.1:8080
     stet test           # needs Node 22.15 or later, and Chromium
@@ -40,7 +40,7 @@ It's written in Stet, whose pages are experimental, and has been tried only in C
 
 - A slip is passed over when it's due as a call opens, and that call tests another. As with a wait, a call counts once it's answered or too late, and not if it's abandoned. The count lasts across call-outs and reloads, and starts again when the slip is retested or made again. A slip that was saved with no count has one of nought.
 - A slip that has been passed over five times goes next. If several have, the one passed over most goes first, and then the furthest. Otherwise the furthest that's due goes first. So a slip that's due is retested within eight of the calls that could test it, unless it's made again first.
-- If all four slips are waiting, the furthest comes early. Making a slip again starts its retests over, at the furthest that it has sent the team since it was last cleared.
+- If all four slips are waiting, the furthest comes early, except in practice. Making a slip again starts its retests over, at the furthest that it has sent the team since it was last cleared.
 - "You've cleared it" is said only of a slip that this answer cleared. One that another tab has forgotten or cleared is "no longer coming back".
 - A slip comes back in the task that it was last made in, plotting or reading. At four figures, dropped zeros always come back as reading, since the pin would be off the sheet.
 - The wrong number of figures is a miss only if dropped zeros account for the halves as they were typed. Otherwise control asks again. At full length, it doesn't matter where the gap is.
@@ -59,7 +59,7 @@ It's written in Stet, whose pages are experimental, and has been tried only in C
 
 ### The romer
 
-- In six-figure paper calls, and on the first screen's paper map, "Romer" brings it out or puts it away. It's away at first, and then as that button last left it, even after a reload.
+- In six-figure paper calls, and on the first screen's paper map, "Romer" brings it out or puts it away. The button is outlined while the romer is away, and filled while it's out. The romer is away at first, and then as that button last left it, even after a reload.
 - Its arms run a kilometre west and south from its corner, and are marked in tenths. With the corner on a place, the last mark before each grid line is that half's third figure, at any zoom and on any screen. Where the marks are too close for every number, only 2, 4, 6 and 8 are numbered. A line at the sheet's edge is the map's frame, so the mark beyond it can't be seen.
 - A tap puts its corner there. A drag that starts on it moves it and leaves the map still, and any other drag moves the map. The arrow keys move it too, but in the answer's field they still move the caret.
 - It never snaps, or finds the casualty by itself. It comes out on the pin, or where it was left in this call, if that's in sight. Otherwise it comes out north-east of the middle of the view.
@@ -71,9 +71,19 @@ It's written in Stet, whose pages are experimental, and has been tried only in C
 - If the romer was out at any time in the call, rounding up and the wrong corner also come before it. **By eye, the drill can't tell those two from a poor guess** within the kilometre square. It then blames misjudged tenths alone, and the outcome only says when one of them would fit too.
 - A miss that no single slip explains, but that would be misjudged tenths with its halves swapped back, is both slips. Every other miss is as on the training grid.
 - It's measured and brought back like the others, but only on paper at six figures. Any other call is dealt as if it weren't there, and leaves its wait and its count alone.
-- Like the others, it starts over whenever it's made. So someone who misjudges the tenths in most calls keeps putting off its retest.
+- Like the others, it starts over whenever it's made. So someone who misjudges the tenths in most calls keeps putting off its retest. That's meant, since the romer is always there to be brought out.
 - It's tested only when it's due. If the other four are all waiting and it isn't due, the furthest of those four comes early.
 - Six-figure paper retests of it, of rounding up and of the wrong corner open with the romer out, for that call alone.
+
+### Practice
+
+- The example of each slip but misjudged tenths has "Practise this slip". It starts a call-out on the chosen map, with the chosen figures and clock, whose calls are set to tempt that slip. The heading names the slip until the volunteer stands down, and "Go out again" practises it again.
+- Plotting comes first, and then whichever task the last call wasn't. A retest is in its own task, and at four figures dropped zeros are always read.
+- Answers are marked as in any call, and any slip that's made goes on the board.
+- If the practised slip is due, the call is its retest. Otherwise it's only practice, which shortens every wait as any call does, passes no retest, and isn't called one. With several tabs, the slip has to be due both as the call opens and as it's answered.
+- On paper at six figures, practice of rounding up and of the wrong corner opens with the romer out, for that call alone.
+- **Practice gives way to a slip that can't wait any longer,** since one that's due has to be retested within eight calls. A practice call passes over the other slips that are due, as any call does, and one that has been passed over five times goes next. That call is an ordinary retest, its outcome says why it came, and practice then goes on.
+- If all four of the other slips have been passed over four times, the first of them goes then, or the last would wait for a ninth call. Three times is enough if the practised slip is one call from due, since it could then go ahead of them all.
 
 ## What's proved
 
