@@ -22,7 +22,8 @@
   .romer-numbers .minor { display: none }
 }
 
-.legend .romer-button { margin-inline-start: auto; border-color: var(--romer); background: none; color: var(--romer) }
+/* The look's buttons have no border of their own to colour. */
+.legend .romer-button { margin-inline-start: auto; border: 1px solid var(--romer); background: #f0e4fb; color: var(--romer) }
 .legend .romer-button[aria-pressed="true"] { background: var(--romer); color: #fff }
 .legend .romer-button + :last-child { margin-inline-start: 0 }
 
