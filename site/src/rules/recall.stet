@@ -52,6 +52,20 @@ pub Board is Json
 
 pub fn Board.new() -> Board { Board {} }
 
+// Why a call tempts its slip: because the drill chose that one, or because the volunteer did.
+// `was_due` says that the slip was due as the call opened.
+pub type Purpose = ordinary | practice(was_due: Bool)
+
+// The board's entry for a call's slip, if the call is a retest of it. Another tab may have given
+// a practised slip a new wait since its call opened.
+pub fn Board.retested(self, trap: Slip, purpose: Purpose) -> Recall? {
+  recall = try @recalls.get(trap)
+  match purpose {
+    :ordinary => recall
+    :practice(was_due) => if was_due and recall.wait == 0 { recall } else { none }
+  }
+}
+
 // Whether a slip has waited long enough, and the next call could test it.
 pub spec fn Board.is_due(self, slip: Slip, has_tenths: Bool) -> Bool {
   @recalls.get(slip)?.wait == some(0) and (slip != :misjudged_tenths or has_tenths)
@@ -110,9 +124,9 @@ pub fn Board.due_besides(self, trap: Slip, has_tenths: Bool = false) -> List<Sli
 
 // Whether this call opens with the romer out, whatever was chosen. A retest of the tenths is a
 // chance to learn it, and the other two can only be told from a poor guess with it.
-pub fn Board.lends_romer(self, call: Call) -> Bool {
+pub fn Board.lends_romer(self, call: Call, purpose: Purpose = :ordinary) -> Bool {
   call.question.has_tenths()
-    and @recalls.has(call.trap)
+    and (@recalls.has(call.trap) or purpose is :practice(_))
     and call.trap is :misjudged_tenths | :rounded_up | :wrong_corner
 }
 
@@ -127,30 +141,35 @@ pub fn Board.record(
   call: Call,
   verdict: Verdict,
   passed_over: [Slip] = [],
+  purpose: Purpose = :ordinary,
 ) -> ignorable Bool {
   spec has_tenths = call.question.map == :paper and call.question.precision == :six
-  claim result == (verdict is :found and (old @recalls).get(call.trap)?.owed == some(1))
+  spec is_test = purpose == :ordinary
+    or (purpose == :practice(true) and (old @recalls).get(call.trap)?.wait == some(0))
+  claim result == (is_test and verdict is :found and (old @recalls).get(call.trap)?.owed == some(1))
 
   // Nothing but a right answer to a fair test of a slip does anything to clear it.
   claim every slip, before in old @recalls {
-    (slip == call.trap and verdict is :found)
+    (slip == call.trap and is_test and verdict is :found)
       or (@recalls.get(slip) is some(after)
         and after.owed >= before.owed
         and after.metres >= before.metres)
   }
 
   // A right answer passes one retest, and a slip stays until it has none left.
-  claim if verdict is :found and (old @recalls).get(call.trap) is some(before) {
+  claim if is_test and verdict is :found and (old @recalls).get(call.trap) is some(before) {
     (@recalls.get(call.trap)?.owed else 0) == before.owed - 1
   }
 
   // After a retest, the wait for the next is the one that the slip's distance asks.
-  claim if @recalls.get(call.trap) is some(recall) { recall.wait == gravity_of(recall.metres).wait }
+  claim if is_test and @recalls.get(call.trap) is some(recall) {
+    recall.wait == gravity_of(recall.metres).wait
+  }
 
-  // Every call brings the other slips' turns nearer, unless they've just been made again. But one
-  // that has no tenths to judge leaves misjudged tenths just as it was.
+  // Every call brings nearer the turns of the slips that it doesn't retest, unless they've just
+  // been made again. But one that has no tenths to judge leaves misjudged tenths just as it was.
   claim every slip, before in old @recalls {
-    slip == call.trap
+    (slip == call.trap and is_test)
       or is_blamed(slip, verdict)
       or if slip == :misjudged_tenths and not has_tenths {
         @recalls.get(slip) == some(before)
@@ -190,7 +209,7 @@ pub fn Board.record(
   // A count starts again when its slip is retested or made. It grows if the slip was passed over,
   // unless another tab has given it a new wait since.
   claim every slip, after in @recalls {
-    if slip == call.trap or is_blamed(slip, verdict) {
+    if (slip == call.trap and is_test) or is_blamed(slip, verdict) {
       after.passed_over == 0
     } else {
       (old @recalls).get(slip) is some(before)
@@ -204,17 +223,19 @@ pub fn Board.record(
   }
 
   // No slip is left waiting for ever. See `every_slip_gets_its_turn`.
-  claim if (old self).is_fair() and (old self).would_open(call.trap, passed_over, has_tenths) {
+  claim if purpose == :ordinary
+      and (old self).is_fair()
+      and (old self).would_open(call.trap, passed_over, has_tenths) {
     @is_fair()
   }
 
   spec at_first = self
-  was_owed = @recalls.has(call.trap)
+  is_retest = @retested(call.trap, purpose) is not none
   @note_call(passed_over, call.question.has_tenths())
-  @note_test(call.trap, is_passed: verdict is :found)
+  if is_retest { @note_test(call.trap, is_passed: verdict is :found) }
   spec tested = @recalls
   prove every slip, after in tested {
-    if slip == call.trap {
+    if slip == call.trap and is_test {
       after.passed_over == 0
     } else {
       at_first.recalls.get(slip) is some(before)
@@ -242,18 +263,20 @@ pub fn Board.record(
   }
 
   prove every slip, before in at_first.recalls {
-    slip == call.trap
+    (slip == call.trap and is_test)
       or is_blamed(slip, verdict)
       or @recalls.get(slip) == some(before.after_call(slip, passed_over, has_tenths))
   }
 
-  prove if at_first.is_fair() and at_first.would_open(call.trap, passed_over, has_tenths) {
+  prove if purpose == :ordinary
+      and at_first.is_fair()
+      and at_first.would_open(call.trap, passed_over, has_tenths) {
     @is_fair()
   } by {
     stays_fair(at_first, self, call.trap, passed_over, has_tenths)
   }
 
-  was_owed and not @recalls.has(call.trap)
+  is_retest and not @recalls.has(call.trap)
 }
 
 // Counts of nought are fair, and `record` keeps them so while calls are answered one at a time. So

@@ -97,3 +97,34 @@ test "a count grows even if the call is lost, and starts again when the slip is 
 test "a board reads back from storage" (board: Board) {
   expect json.try_decode<Board>(json.encode(board)) == board
 }
+
+test "practice while a slip is waiting only shortens its wait, however it's answered" {
+  var board = after_swapping(80)
+  verdict = each(Verdict.found, Verdict.unanswered, slipped(:rounded_up, 50))
+  for wait in reverse 0..5 {
+    expect not board.record(call_testing(:swapped_halves), verdict, purpose: :practice(false))
+    expect board.recalls.get(:swapped_halves) == Recall { task: :read, metres: 80, owed: 1, wait }
+  }
+
+  expect board.record(call_testing(:swapped_halves), :found, purpose: :practice(true))
+  expect not board.recalls.has(:swapped_halves)
+}
+
+test "a slip that's made in practice starts over" {
+  var board = after_swapping(2000)
+  board.record(
+    call_testing(:swapped_halves),
+    slipped(:swapped_halves, 150),
+    purpose: :practice(false),
+  )
+  expect board == after_swapping(2000)
+}
+
+test "practice passes no retest if another tab changed whether the slip is due" {
+  var board = after_swapping(20_000)
+  was_due = each(true, false)
+  if not was_due { board.record(call_testing(:rounded_up), :found) }
+  expect (board.due() is none) == was_due
+  board.record(call_testing(:swapped_halves), :found, purpose: :practice(was_due))
+  expect board.recalls.get(:swapped_halves)?.owed == 4 and board.due() == Slip.swapped_halves
+}
