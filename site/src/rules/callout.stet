@@ -6,8 +6,8 @@ import ./dealing { deal }
 import ./grid { Precision }
 import ./marking { Answer, Verdict, mark }
 import ./question { MapKind, Task }
-import ./recall { Board }
-import ./slips { Slip }
+import ./recall { Board, Purpose }
+import ./slips { Practisable, Slip }
 
 pub const length = 10
 
@@ -18,6 +18,7 @@ pub Level is Json
 // slips that were due as it opened.
 pub data Report {
   call: Call,
+  purpose: Purpose = :ordinary,
   is_recall: Bool,
   passed_over: List<Slip>,
   answer: Answer?,
@@ -27,10 +28,12 @@ pub data Report {
 pub type CallOut {
   level: Level,
   map: MapKind,
+  pub readonly practised: Practisable?,
   dice: Rng,
   pub readonly reports: List<Report> = [],
   // The call that's waiting for its answer, if one is.
   pub readonly open: Call? = none,
+  pub readonly purpose: Purpose = :ordinary,
   // The slips that it passed over. Another tab may change which are due before it's answered.
   passed_over: List<Slip> = [],
 }
@@ -40,17 +43,25 @@ pub type CallOut {
     call.question.map == @map and (@map == :training or call.question.precision != :eight)
   }
 
-pub fn CallOut.new(level: Level, seed: u64, map: MapKind = :training) -> CallOut {
-  CallOut { level, map, dice: random.new(seed) }
+pub fn CallOut.new(
+  level: Level,
+  seed: u64,
+  map: MapKind = :training,
+  practised: Practisable? = none,
+) -> CallOut {
+  CallOut { level, map, practised, dice: random.new(seed) }
 }
 
 // Does nothing while a call is open, or after the last.
 pub fn CallOut.open_next(edit self, board: Board) {
   claim @reports == old @reports and @level == old @level and @map == old @map
-  claim if old @open is not none { @open == old @open and @passed_over == old @passed_over }
+  claim @practised == old @practised
+  claim if old @open is not none {
+    @open == old @open and @passed_over == old @passed_over and @purpose == old @purpose
+  }
 
   // A slip that's due is always what comes next.
-  claim if old @open is none and @reports.size < length {
+  claim if old @open is none and @reports.size < length and @practised is none {
     @open is some(call) and board.would_open(call.trap, @passed_over, call.question.has_tenths())
   }
 
@@ -61,6 +72,7 @@ pub fn CallOut.open_next(edit self, board: Board) {
 
   // No other slip comes back before its turn, unless all four are waiting. Then it's the furthest.
   claim if old @open is none
+      and @purpose != :practice(false)
       and @open is some(call)
       and board.recalls.get(call.trap) is some(chosen) {
     chosen.wait == 0 or every slip: Slip {
@@ -73,6 +85,7 @@ pub fn CallOut.open_next(edit self, board: Board) {
 
   // A retest is of the task that the slip was last made in, unless there'd be nowhere for the pin.
   claim if old @open is none
+      and @purpose != :practice(false)
       and @open is some(call)
       and board.recalls.get(call.trap) is some(recall) {
     call.question.task
@@ -92,8 +105,19 @@ pub fn CallOut.open_next(edit self, board: Board) {
   wanted = precision_at(@level, @reports.size)
   precision = if @map.offers(wanted) { wanted } else { Precision.six }
   has_tenths = @map.has_tenths(precision)
-  trap = board.due(has_tenths: has_tenths) else @fresh_trap(board, precision)
-  task = board.recalls.get(trap)?.task else @fresh_task()
+  trap = if @practised is some(slip) {
+    slip
+  } else {
+    board.due(has_tenths: has_tenths) else @fresh_trap(board, precision)
+  }
+
+  @purpose = if @practised == trap {
+    :practice(board.recalls.get(trap)?.wait == 0)
+  } else {
+    :ordinary
+  }
+
+  task = board.retested(trap, @purpose)?.task else @fresh_task()
   @open = deal(trap, task, precision, edit @dice, map: @map)
   @passed_over = board.due_besides(trap, has_tenths: has_tenths)
 }
@@ -110,7 +134,11 @@ pub fn CallOut.answer(
   claim if result is some(report) {
     @reports == old @reports + [report]
       and old @open == some(report.call)
-      and report.is_recall == board.recalls.has(report.call.trap)
+      and report.purpose == old @purpose
+      and report.is_recall == match report.purpose {
+        :ordinary => board.recalls.has(report.call.trap)
+        :practice(was_due) => was_due and board.recalls.get(report.call.trap)?.wait == some(0)
+      }
       and report.passed_over == old @passed_over
       and report.answer == answer
       and report.verdict == mark(report.call.question, answer, had_romer: had_romer)
@@ -120,7 +148,8 @@ pub fn CallOut.answer(
   verdict = mark(call.question, answer, had_romer: had_romer)
   report = Report {
     call,
-    is_recall: board.recalls.has(call.trap),
+    purpose: @purpose,
+    is_recall: board.retested(call.trap, @purpose) is not none,
     passed_over: @passed_over,
     answer,
     verdict,

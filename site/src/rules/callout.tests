@@ -15,8 +15,9 @@ fn play(
   habits: [Slip],
   edit board: Board,
   map: MapKind = :training,
+  practised: Practisable? = none,
 ) -> CallOut {
-  var callout = CallOut(level, seed, map: map)
+  var callout = CallOut(level, seed, map: map, practised: practised)
   while not callout.is_over() {
     callout.open_next(board)
     finish(edit callout, habits, edit board)
@@ -33,9 +34,17 @@ fn finish(edit callout: CallOut, habits: [Slip], edit board: Board) {
     right_answer(call)
   }
 
-  report = callout.answer(answer, board, had_romer: board.lends_romer(call))
-    else panic("the answer should be taken")
-  board.record(report.call, report.verdict, passed_over: report.passed_over)
+  report = callout.answer(
+    answer,
+    board,
+    had_romer: board.lends_romer(call, purpose: callout.purpose),
+  ) else panic("the answer should be taken")
+  board.record(
+    report.call,
+    report.verdict,
+    passed_over: report.passed_over,
+    purpose: report.purpose,
+  )
 }
 
 test "a clean call-out tries every slip, both tasks and each precision" (seed: u64) {
@@ -315,4 +324,93 @@ test "rounding with the lent romer leaves misjudged tenths due, and by eye start
     else panic("the answer should be taken")
   board.record(report.call, report.verdict, passed_over: report.passed_over)
   expect board.recalls.get(:misjudged_tenths)?.wait == wait
+}
+
+// The initial of each call's task, which is a capital for a retest.
+fn tasks(callout: CallOut) -> Text {
+  callout.reports
+    .map(report => {
+      initial = report.call.question.task.name[..1]
+      if report.is_recall { initial.upper_ascii() } else { "{initial}" }
+    })
+    .join("")
+}
+
+test "practice tempts one slip ten times, and plotting and reading take turns" (
+  seed: u64,
+  slip: Practisable,
+  level: Level,
+  map: MapKind,
+) {
+  var board = Board()
+  callout = play(level, seed, [], edit board, map: map, practised: slip)
+  expect callout.found() == 10 and board.recalls.size == 0
+  expect callout.reports.all(report => report.call.trap == slip)
+  expect tasks(callout) == match (slip, level) {
+    (:dropped_zeros, :only(:four)) => "rrrrrrrrrr"
+    (:dropped_zeros, :mixed) => "rrprprprpr"
+    else => "prprprprpr"
+  }
+}
+
+test "whoever has the practised slip is caught by all ten calls, and told which it was" (
+  seed: u64,
+  slip: Practisable,
+  level: Level,
+  map: MapKind,
+) {
+  var board = Board()
+  for report in play(level, seed, [slip], edit board, map: map, practised: slip).reports {
+    expect report.verdict is :missed(miss) and miss.legs.map(leg => leg.slip) == [slip]
+    expect not report.is_recall
+  }
+
+  expect board.recalls.keys() == [slip]
+}
+
+test "practice of swapped halves at four figures always leaves room for a swap" (
+  seed: u64,
+  map: MapKind,
+) {
+  var board = Board()
+  for report in play(
+    :only(:four),
+    seed,
+    [],
+    edit board,
+    map: map,
+    practised: :swapped_halves,
+  ).reports {
+    (call, right) = (report.call, report.call.question.reference())
+    expect right.east != right.north
+    expect call.question.task == :read or call.sheet.holds(right.swapped().middle())
+  }
+}
+
+test "a practised slip is retested in its own task, and only when it's due" (seed: u64) {
+  var board = board_of(`["swapped_halves",{"task":"read","metres":60000,"owed":4,"wait":0}]`)
+  callout = play(:only(:six), seed, [], edit board, practised: :swapped_halves)
+  expect tasks(callout) == "RpRpRpRprp" and initials(callout) == "ssssssssss"
+  expect board.recalls.size == 0
+}
+
+test "a practised slip doesn't come early, though all four are waiting" (slip: Practisable) {
+  waiting = four_slips.map(
+    each_slip => "[\"{each_slip.name}\",\{\"task\":\"read\",\"metres\":50,\"owed\":1,\"wait\":5}]"
+  )
+  var board = board_of(waiting.join(","))
+  expect tasks(play(:only(:six), 1, [], edit board, practised: slip)) == "prprpRprpr"
+  expect board.recalls.size == 3 and not board.recalls.has(slip)
+}
+
+test "two tabs that practise a slip pass one retest between them each time that it's due" {
+  var board = board_of(`["swapped_halves",{"task":"read","metres":60000,"owed":4,"wait":0}]`)
+  var first = CallOut(:mixed, 1, practised: :swapped_halves)
+  var second = CallOut(:mixed, 2, practised: :swapped_halves)
+  first.open_next(board)
+  second.open_next(board)
+  finish(edit first, [], edit board)
+  finish(edit second, [], edit board)
+  expect (tasks(first), tasks(second)) == ("R", "r")
+  expect board.recalls.get(:swapped_halves)?.owed == 3
 }

@@ -10,6 +10,9 @@ pub table Slip     | title: Str {
   misjudged_tenths | "Misjudged tenths"
 }
 
+// Misjudged tenths needs no practice of its own, since any call with tenths to judge tempts it.
+pub type Practisable = Slip where it != :misjudged_tenths
+
 // Whether a call can test this slip, or be blamed on it.
 pub fn Slip.is_in_play(self, has_tenths: Bool) -> Bool { has_tenths or self != :misjudged_tenths }
 
