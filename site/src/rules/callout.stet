@@ -106,7 +106,7 @@ pub fn CallOut.open_next(edit self, board: Board) {
   precision = if @map.offers(wanted) { wanted } else { Precision.six }
   has_tenths = @map.has_tenths(precision)
   trap = if @practised is some(slip) {
-    slip
+    board.next_in_practice(slip, has_tenths)
   } else {
     board.due(has_tenths: has_tenths) else @fresh_trap(board, precision)
   }

@@ -414,3 +414,82 @@ test "two tabs that practise a slip pass one retest between them each time that 
   expect (tasks(first), tasks(second)) == ("R", "r")
   expect board.recalls.get(:swapped_halves)?.owed == 3
 }
+
+test "practice gives way to a slip that it has passed over five times, and then goes on" (
+  seed: u64,
+) {
+  var board = board_of(rounding)
+  callout = play(:only(:six), seed, [], edit board, practised: :dropped_zeros)
+  expect initials(callout) == "dddddrdddd" and tasks(callout) == "prprpPrprp"
+  expect board.recalls.get(:rounded_up) is some(recall)
+    and recall.owed == 1
+    and recall.passed_over == 1
+}
+
+test "practice gives way to misjudged tenths only where there are tenths to judge" (seed: u64) {
+  (map, expected) = each((MapKind.paper, "sssssmssss"), (MapKind.training, "ssssssssss"))
+  var board = board_of(tenths)
+  expect initials(play(:only(:six), seed, [], edit board, map: map, practised: :swapped_halves))
+    == expected
+  expect map == :paper or board == board_of(tenths)
+}
+
+// Four slips that are due. They went furthest in the order swapped, tenths, rounding, corner.
+fn four_due() -> Text {
+  swapping = `["swapped_halves",{"task":"read","metres":900,"owed":2,"wait":0}]`
+  "{swapping},{corner},{tenths},{rounding.replace("150", "130")}"
+}
+
+test "four slips that are due together are all retested by the eighth call of a practice" (
+  seed: u64,
+) {
+  var board = board_of(four_due())
+  callout = play(:only(:six), seed, [], edit board, map: :paper, practised: :dropped_zeros)
+  expect initials(callout) == "ddddsmrwdd"
+}
+
+test "practice that's abandoned as its slip falls due doesn't put four others off too long" (
+  seed: u64,
+) {
+  var board =
+    board_of(`["dropped_zeros",{"task":"read","metres":990,"owed":2,"wait":4}],` + four_due())
+  var callout = CallOut(:only(:six), seed, map: :paper, practised: :dropped_zeros)
+  for _ in 0..4 {
+    callout.open_next(board)
+    finish(edit callout, [], edit board)
+  }
+
+  expect initials(callout) == "ddds" and spell(:paper, 4, seed, edit board) == "dmrw"
+}
+
+// Some calls of one call-out, after which the volunteer stands down.
+data Outing { map: MapKind, level: Level, practised: Practisable?, calls: recall.Wait }
+
+test "however practice and other call-outs are mixed, a due slip is retested within eight calls" (
+  outings: List<Outing>,
+  habits: List<Slip>,
+  wait: recall.Wait,
+  seed: u64,
+) {
+  var board = board_of(
+    "[\"dropped_zeros\",\{\"task\":\"read\",\"metres\":60000,\"owed\":4,\"wait\":{wait}}],{four_due()}"
+  )
+  var missed_turns = List.filled(Slip.all.size, 0)
+  for outing in outings {
+    var callout = CallOut(outing.level, seed, map: outing.map, practised: outing.practised)
+    for _ in 0..outing.calls {
+      callout.open_next(board)
+      call = callout.open else panic("a call should be open")
+      for slip, recall in board.recalls {
+        if slip == call.trap or recall.wait > 0 {
+          missed_turns[Int(slip)] = 0
+        } else if slip != :misjudged_tenths or call.question.has_tenths() {
+          missed_turns[Int(slip)] += 1
+        }
+      }
+
+      expect missed_turns.all(count => count <= 7)
+      finish(edit callout, habits, edit board)
+    }
+  }
+}

@@ -111,6 +111,22 @@ pub fn Board.due(self, has_tenths: Bool = false) -> Slip? {
   first?.0
 }
 
+// The slip that the next call of a practice has to tempt. That's the practised one, unless putting
+// off the slip that's due could leave one waiting for more than eight calls.
+pub fn Board.next_in_practice(self, practised: Slip, has_tenths: Bool) -> Slip {
+  first = @due(has_tenths: has_tenths) else return practised
+
+  // Four slips can't all be retested in time if they all run out of patience together. A practised
+  // slip that's about to fall due could put them off for one call more.
+  limit = if @recalls.get(practised)?.wait == 1 { patience - 2 } else { patience - 1 }
+  is_crowded = Slip.all.all(slip => slip == practised or @has_been_passed_over(slip, limit))
+  if is_crowded or @has_been_passed_over(first, patience) { first } else { practised }
+}
+
+fn Board.has_been_passed_over(self, slip: Slip, times: Int) -> Bool {
+  @recalls.get(slip) is some(recall) and recall.passed_over >= times
+}
+
 // The slips that a call passes over, if it opens now and tests `trap`.
 pub fn Board.due_besides(self, trap: Slip, has_tenths: Bool = false) -> List<Slip> {
   claim every slip: Slip {
