@@ -15,9 +15,9 @@ import ./screens/lesson { Lesson, LessonChart }
 import ./screens/verdict { Outcome, outcome_name }
 
 // Whatever the page does, the board only hears of a call as it's closed, and with its own verdict.
-claim before Board.record(_, call, verdict, passed_over) {
+claim before Board.record(_, call, verdict, passed_over, purpose) {
   any CallOut.answer(_, _, _) returned some(report) {
-    report.call == call and report.verdict == verdict and report.passed_over == passed_over
+    report.call == call and report.verdict == verdict and report.passed_over == passed_over and report.purpose == purpose
   }
 }
 
@@ -29,7 +29,15 @@ view Page() {
 
   <main class="drill dark" class.has-romer={@has_romer} on.keydown={catch_typing(event)}>
     <header>
-      <h1><Icon name={icons.mountain}/>"Grid References " <span>"Under Pressure"</span></h1>
+      <h1>
+        <Icon name={icons.mountain}/>
+        // This takes the title's place, since a small phone has no room for another line.
+        if drill.run?.practised is some(slip) {
+          "Practising " <span>{slip.title.lower_ascii()}</span>
+        } else {
+          "Grid References " <span>"Under Pressure"</span>
+        }
+      </h1>
       if drill.run is some(run) { <Progress run={run}/> }
     </header>
     match drill.stage {

@@ -8,6 +8,7 @@ import ./rules/callout { CallOut, Report }
 import ./rules/grid { Point }
 import ./rules/marking { Answer }
 import ./rules/recall { Board }
+import ./rules/slips { Practisable }
 import ./rules/typing { Unclear, read_figures }
 import ./settings
 
@@ -56,9 +57,9 @@ task race_the_light {
   close_call(none)
 }
 
-pub fn start() {
+pub fn start(practised: Practisable? = none) {
   (@is_timed, @reviewed) = (settings.is_timed, none)
-  @run = CallOut(settings.level, Random.bytes(8).load_le64(0), map: settings.map)
+  @run = CallOut(settings.level, Random.bytes(8).load_le64(0), map: settings.map, practised: practised)
   open_call()
 }
 
@@ -109,6 +110,7 @@ fn answer_so_far(call: Call) -> Answer {
 fn open_call() {
   if edit @run is some(callout) { callout.open_next(@board) }
   :asking(call) = @stage else return
+  purpose = @run?.purpose else return
   (@pin, @typed, @unclear) = (none, "", none)
   viewport.unfold(call.sheet, call.question.map)
   match call.question.task {
@@ -117,7 +119,7 @@ fn open_call() {
   }
 
   romer.start_over()
-  if @board.lends_romer(call) or (call.question.has_tenths() and settings.is_romer_out) {
+  if @board.lends_romer(call, purpose: purpose) or (call.question.has_tenths() and settings.is_romer_out) {
     romer.bring_out(call.sheet, none)
   }
 
@@ -130,7 +132,7 @@ fn close_call(answer: Answer?) {
   if edit @run is some(callout) {
     report = callout.answer(answer, @board, had_romer: romer.has_been_out) else return
     @has_cleared = @saved_board.change(
-      board => board.record(report.call, report.verdict, passed_over: report.passed_over)
+      board => board.record(report.call, report.verdict, passed_over: report.passed_over, purpose: report.purpose)
     )
     settle()
     show_trail(report)

@@ -87,3 +87,14 @@ test "the romer's button is in sight with a paper call and its map, in a window 
     expect (window, side >= 0.4 * F64(min(window.width, window.height))) == (window, true)
   }
 }
+
+test "a practice call is in sight with its map and the slip's name, in a window of any shape" {
+  set_time_limit(120s)
+  tab = volunteer.practising("Swapped halves", ["Paper map", "Six"])
+  for window in windows() {
+    tab.resize(window.width, window.height)
+    expect (window, out_of_sight(tab, window)) == (window, [])
+    expect (window, window.holds(tab.bounding_box(css("h1 span")))) == (window, true)
+    expect (window, tab.overflows_horizontally(css("html, h1"))) == (window, false)
+  }
+}

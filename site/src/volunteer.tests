@@ -127,6 +127,19 @@ pub fn retested_on_paper(slip: Str, task: Str, level: Str = "Six") -> BrowserTab
   tab
 }
 
+// The volunteer has made these choices, opened this slip's example, and chosen to practise it.
+pub fn practising(slip: Str, choices: [Str], recalls: Str = "") -> BrowserTab {
+  tab = open_blank_tab()
+  tab.store(:local, "recalls", "\{\"recalls\":[{recalls}]}")
+  tab.visit("/")
+  tab.set_frame_rate(2)
+  for choice in choices { tab.click(choice) }
+  tab.click(css(".slips button", text: slip))
+  tab.click("Practise this slip")
+  wait(1s)
+  tab
+}
+
 // Whether the numbers of all four lines round these halves' kilometre square are in the margins.
 pub fn shows_square(tab: BrowserTab, east: Str, north: Str) -> Bool {
   (eastings, northings) =

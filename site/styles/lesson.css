@@ -33,3 +33,5 @@ path.casing { fill: none; stroke-width: 8; stroke-linejoin: round }
 .readings small { color: var(--quiet); font-weight: 400 }
 .slips { grid-template-columns: 1fr 1fr }
 .slips > :nth-child(odd):last-child { grid-column: 1 / -1 }
+.practise { height: 2.6rem; border: 1px solid var(--flare); background: var(--panel); color: var(--flare); font-weight: 700 }
+.practise:hover { background: var(--line) }

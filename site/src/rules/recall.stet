@@ -139,7 +139,8 @@ pub fn Board.due_besides(self, trap: Slip, has_tenths: Bool = false) -> List<Sli
 }
 
 // Whether this call opens with the romer out, whatever was chosen. A retest of the tenths is a
-// chance to learn it, and the other two can only be told from a poor guess with it.
+// chance to learn it, and the other two, retested or practised, can only be told from a poor guess
+// with it.
 pub fn Board.lends_romer(self, call: Call, purpose: Purpose = :ordinary) -> Bool {
   call.question.has_tenths()
     and (@recalls.has(call.trap) or purpose is :practice(_))

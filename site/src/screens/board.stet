@@ -66,6 +66,9 @@ pub view RecallNote(report: Report, board: Board, has_cleared: Bool) {
         (some(recall), :found) => "{recall.owed} more to pass."
         else => "It'll be back again."
       }
+      if drill.run?.practised is not none and report.purpose == :ordinary {
+        " It couldn't wait for the end of your practice."
+      }
     </p>
   }
 }

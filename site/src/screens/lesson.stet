@@ -1,4 +1,6 @@
 // A map to try references out on before the drill, with a worked example of each slip.
+import icons { Icon }
+import ../drill
 import ../land/land
 import ../map/camera { frame }
 import ../map/map { MapFrame }
@@ -10,7 +12,7 @@ import ../rules/grid { Half, Point, Precision, Reference }
 import ../rules/marking { Verdict, mark }
 import ../rules/question { Question }
 import ../rules/sheet { Sheet }
-import ../rules/slips { Slip }
+import ../rules/slips { Practisable, Slip }
 import ../settings
 import ../wording
 import ./inquiry { WorkingBack }
@@ -166,6 +168,11 @@ pub view Lesson() {
     </div>
   </section>
   if @verdict is some(:missed(miss)) { <WorkingBack question={@example} miss={miss}/> }
+  if @shown_slip is some(shown) and Practisable.of(shown) is some(slip) {
+    <button class="practise" on.click={drill.start(practised: slip)}>
+      "Practise this slip" <Icon name={icons.arrow_right}/>
+    </button>
+  }
 }
 
 view RomerLesson(reference: Reference) {
