@@ -59,7 +59,8 @@ task race_the_light {
 
 pub fn start(practised: Practisable? = none) {
   (@is_timed, @reviewed) = (settings.is_timed, none)
-  @run = CallOut(settings.level, Random.bytes(8).load_le64(0), map: settings.map, practised: practised)
+  @run =
+    CallOut(settings.level, Random.bytes(8).load_le64(0), map: settings.map, practised: practised)
   open_call()
 }
 
@@ -119,7 +120,8 @@ fn open_call() {
   }
 
   romer.start_over()
-  if @board.lends_romer(call, purpose: purpose) or (call.question.has_tenths() and settings.is_romer_out) {
+  if @board.lends_romer(call, purpose: purpose)
+      or (call.question.has_tenths() and settings.is_romer_out) {
     romer.bring_out(call.sheet, none)
   }
 
@@ -132,7 +134,12 @@ fn close_call(answer: Answer?) {
   if edit @run is some(callout) {
     report = callout.answer(answer, @board, had_romer: romer.has_been_out) else return
     @has_cleared = @saved_board.change(
-      board => board.record(report.call, report.verdict, passed_over: report.passed_over, purpose: report.purpose)
+      board => board.record(
+        report.call,
+        report.verdict,
+        passed_over: report.passed_over,
+        purpose: report.purpose,
+      )
     )
     settle()
     show_trail(report)

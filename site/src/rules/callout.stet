@@ -33,6 +33,7 @@ pub type CallOut {
   pub readonly reports: List<Report> = [],
   // The call that's waiting for its answer, if one is.
   pub readonly open: Call? = none,
+  // Whether that call is practice.
   pub readonly purpose: Purpose = :ordinary,
   // The slips that it passed over. Another tab may change which are due before it's answered.
   passed_over: List<Slip> = [],
@@ -60,9 +61,26 @@ pub fn CallOut.open_next(edit self, board: Board) {
     @open == old @open and @passed_over == old @passed_over and @purpose == old @purpose
   }
 
-  // A slip that's due is always what comes next.
-  claim if old @open is none and @reports.size < length and @practised is none {
-    @open is some(call) and board.would_open(call.trap, @passed_over, call.question.has_tenths())
+  // A slip that's due is always what comes next, unless another is being practised and it can wait.
+  claim if old @open is none and @reports.size < length {
+    @open is some(call)
+      and board.would_open(call.trap, @purpose, @passed_over, call.question.has_tenths())
+  }
+
+  // A call is practice just if it tempts the slip that the volunteer chose.
+  claim if old @open is none and @open is some(call) {
+    (@purpose is :practice(_)) == (@practised == some(call.trap))
+      and if @practised is some(slip) {
+        call.trap == board.next_in_practice(slip, call.question.has_tenths())
+      }
+  }
+
+  // Practice that's no retest is a plotting, unless the last call was or there'd be nowhere for the
+  // pin.
+  claim if old @open is none and @open is some(call) and @purpose == :practice(false) {
+    (call.question.task == :read)
+      == (@reports.last()?.call.question.task == some(Task.plot)
+        or (call.trap == :dropped_zeros and call.question.precision == :four))
   }
 
   // Misjudged tenths is only ever tested when it's due.
@@ -130,6 +148,7 @@ pub fn CallOut.answer(
   had_romer: Bool = false,
 ) -> Report? {
   claim @open is none and (result is none) == (old @open is none) and @map == old @map
+  claim @practised == old @practised
   claim if result is none { @reports == old @reports }
   claim if result is some(report) {
     @reports == old @reports + [report]

@@ -114,6 +114,23 @@ pub fn Board.due(self, has_tenths: Bool = false) -> Slip? {
 // The slip that the next call of a practice has to tempt. That's the practised one, unless putting
 // off the slip that's due could leave one waiting for more than eight calls.
 pub fn Board.next_in_practice(self, practised: Slip, has_tenths: Bool) -> Slip {
+  spec is_overdue = any slip: Slip { @is_due(slip, has_tenths) and @count(slip) >= 5 }
+  spec are_four_waiting = every slip: Slip {
+    slip == practised
+      or @count(slip) >= 4
+      or (@count(slip) == 3 and @recalls.get(practised)?.wait == some(1))
+  }
+
+  claim result
+    == if is_overdue or are_four_waiting {
+      @due(has_tenths: has_tenths) else practised
+    } else {
+      practised
+    }
+
+  // Practice is never interrupted for a slip that isn't due, or that has only just fallen due.
+  claim result == practised or (@is_due(result, has_tenths) and @count(result) >= 3)
+
   first = @due(has_tenths: has_tenths) else return practised
 
   // Four slips can't all be retested in time if they all run out of patience together. A practised
@@ -171,6 +188,13 @@ pub fn Board.record(
       or (@recalls.get(slip) is some(after)
         and after.owed >= before.owed
         and after.metres >= before.metres)
+  }
+
+  // Practice does nothing to clear any slip that wasn't due, even if it's answered rightly.
+  claim every slip, before in old @recalls {
+    if purpose is :practice(was_due) and (not was_due or before.wait > 0) {
+      @recalls.get(slip) is some(after) and after.owed >= before.owed
+    }
   }
 
   // A right answer passes one retest, and a slip stays until it has none left.
@@ -240,9 +264,8 @@ pub fn Board.record(
   }
 
   // No slip is left waiting for ever. See `every_slip_gets_its_turn`.
-  claim if purpose == :ordinary
-      and (old self).is_fair()
-      and (old self).would_open(call.trap, passed_over, has_tenths) {
+  claim if (old self).is_fair()
+      and (old self).would_open(call.trap, purpose, passed_over, has_tenths) {
     @is_fair()
   }
 
@@ -285,12 +308,10 @@ pub fn Board.record(
       or @recalls.get(slip) == some(before.after_call(slip, passed_over, has_tenths))
   }
 
-  prove if purpose == :ordinary
-      and at_first.is_fair()
-      and at_first.would_open(call.trap, passed_over, has_tenths) {
+  prove if at_first.is_fair() and at_first.would_open(call.trap, purpose, passed_over, has_tenths) {
     @is_fair()
   } by {
-    stays_fair(at_first, self, call.trap, passed_over, has_tenths)
+    stays_fair(at_first, self, call.trap, purpose, passed_over, has_tenths)
   }
 
   is_retest and not @recalls.has(call.trap)
@@ -307,22 +328,36 @@ pub proof fn every_slip_gets_its_turn(board: Board) {
 }
 
 // Whether a call that tests `trap`, and passes over these slips, is one that this board would open.
-pub spec fn Board.would_open(self, trap: Slip, passed_over: [Slip], has_tenths: Bool) -> Bool {
-  (@due(has_tenths: has_tenths) is none or @due(has_tenths: has_tenths) == some(trap))
-    and every slip: Slip {
-      passed_over.has(slip) == (slip != trap and @is_due(slip, has_tenths))
-    }
+pub spec fn Board.would_open(
+  self,
+  trap: Slip,
+  purpose: Purpose,
+  passed_over: [Slip],
+  has_tenths: Bool,
+) -> Bool {
+  is_next = match purpose {
+    :ordinary => @due(has_tenths: has_tenths) is none or @due(has_tenths: has_tenths) == some(trap)
+    :practice(was_due) => trap != :misjudged_tenths
+      and was_due == @is_due(trap, has_tenths)
+      and @next_in_practice(trap, has_tenths) == trap
+  }
+
+  is_next and every slip: Slip {
+    passed_over.has(slip) == (slip != trap and @is_due(slip, has_tenths))
+  }
 }
 
 proof fn stays_fair(
   before: Board,
   after: Board,
   trap: Slip,
+  purpose: Purpose,
   passed_over: [Slip],
   has_tenths: Bool,
 ) {
-  require before.is_fair() and before.would_open(trap, passed_over, has_tenths)
+  require before.is_fair() and before.would_open(trap, purpose, passed_over, has_tenths)
   require not after.is_due(trap, true)
+    or (purpose == :practice(false) and before.recalls.get(trap)?.wait == some(1))
   require every slip, recall in after.recalls {
     recall.passed_over == 0
       or (slip == :misjudged_tenths and not has_tenths and before.recalls.get(slip) == some(recall))
@@ -334,10 +369,10 @@ proof fn stays_fair(
   claim after.is_fair()
 }
 
-// Whether each slip that's overdue has time to wait for all of those that might go before it. The
-// slip that was last tested isn't due, so it can't keep the other four waiting together.
+// Whether each slip that's overdue has time to wait for all of those that might go before it. While
+// four are about to be overdue together, the fifth isn't due, so it can't keep them all waiting.
 pub spec fn Board.is_fair(self) -> Bool {
-  ((every slip: Slip { @count(slip) == 0 }) or (any slip: Slip { not @is_due(slip, true) }))
+  (Slip.all.count(slip => @count(slip) >= 4) < 4 or (any slip: Slip { not @is_due(slip, true) }))
     and every slip, recall in @recalls {
       ahead = Slip.all.count(other => other != slip and @count(other) >= recall.passed_over)
       (recall.wait == 0 or recall.passed_over == 0)

@@ -15,7 +15,9 @@ pub view Summary(run: CallOut) {
     </p>
     <div class="answer">
       <h2 id="outcome" tabindex="-1" autofocus>"{run.found()} of {callout.length} found"</h2>
-      <button class="primary" on.click={drill.start(practised: run.practised)}>"Go out again"</button>
+      <button class="primary" on.click={drill.start(practised: run.practised)}>
+        "Go out again"
+      </button>
     </div>
   </section>
 }
