@@ -59,7 +59,7 @@ It's written in Stet, whose pages are experimental, and has been tried only in C
 
 ### The romer
 
-- In six-figure paper calls, and on the first screen's paper map, "Romer" brings it out or puts it away. The button is outlined while the romer is away, and filled while it's out. The romer is away at first, and then as that button last left it, even after a reload.
+- In six-figure paper calls, and on the first screen's paper map, "Romer" brings it out or puts it away. The button is pale and outlined while the romer is away, and solid while it's out. The romer is away at first, and then as that button last left it, even after a reload.
 - Its arms run a kilometre west and south from its corner, and are marked in tenths. With the corner on a place, the last mark before each grid line is that half's third figure, at any zoom and on any screen. Where the marks are too close for every number, only 2, 4, 6 and 8 are numbered. A line at the sheet's edge is the map's frame, so the mark beyond it can't be seen.
 - A tap puts its corner there. A drag that starts on it moves it and leaves the map still, and any other drag moves the map. The arrow keys move it too, but in the answer's field they still move the caret.
 - It never snaps, or finds the casualty by itself. It comes out on the pin, or where it was left in this call, if that's in sight. Otherwise it comes out north-east of the middle of the view.
@@ -96,12 +96,13 @@ These hold for every input. The claims are in site/src/rules, but for those on p
 - **Two slips.** The slips that are blamed lead, in order, to exactly the square that was given. Two are never blamed where one would do, and a miss is a miscount only if no slip or pair of them leads there. If several pairs do, which is named isn't proved.
 - **Distances.** The team goes to the pin, or to the middle of the square that the figures name, and a miss is the straight distance from the casualty, to the nearest metre. Two slips meet in the middle of the square that the first one left, and each is measured over its own part.
 - **Fair calls.** No call tests for swapping at a place whose halves are the same, or on paper at one whose kilometres are. Every call gives its slip a chance to be made: a reading has a nearer next line for rounding, none for the wrong corner, and a leading zero to drop, and a plotting has the wrong place on its sheet. For dropped zeros, that's the place with a leading zero missing from every half that has one. Those figures, or any pin in their square, are a miss that shows dropped zeros. That such a call is always found is only tested.
-- **Retests.** A slip that's blamed starts over with the wait and the retests in the second table, and no slip is added that wasn't blamed. (If a save was edited to ask for more retests, those stand.) Each other call that could test it brings its turn nearer, and one that couldn't leaves it as it was. Only a right answer to a call that tests it counts toward clearing it. The board reports a slip as cleared exactly when its last retest is passed. That the note says so is only tested.
-- **The next call** is the due slip that the rules put first, in the task that they give. Misjudged tenths is tested only on paper at six figures, and only when it's due. None of the other four comes early unless all four are waiting, and then it's the furthest of them. A call-out's calls are all on its own map, and none on paper has eight figures. The order of the other calls, and which open with the romer, are only tested.
-- **Turns.** A slip's count grows by one for each call that passes it over, unless another tab has given it a new wait meanwhile, and goes back to nought when it's retested or made. Starting from counts of nought, no slip is passed over more than seven times, so it's retested within eight of the calls that could test it, however the two maps are mixed. That's for calls that are answered one at a time, and that the page opens each on the latest board is only tested. Calls that are open together in several tabs each count, and can pass a slip over more often.
+- **Retests.** A slip that's blamed starts over with the wait and the retests in the second table, and no slip is added that wasn't blamed. (If a save was edited to ask for more retests, those stand.) Each other call that could test it brings its turn nearer, practice included, and one that couldn't leaves it as it was. Only a right answer to a call that retests it counts toward clearing it. The board reports a slip as cleared exactly when its last retest is passed. That the note says so is only tested.
+- **The next call,** outside practice, is the due slip that the rules put first, in the task that they give. Misjudged tenths is tested only on paper at six figures, and only when it's due. None of the other four comes early unless all four are waiting, and then it's the furthest of them. A call-out's calls are all on its own map, and none on paper has eight figures. The order of the other calls, and which open with the romer, are only tested.
+- **Practice.** Each call tempts the practised slip, and is a fair call for it, unless the rules say to give way, and then it's the due slip that they put first. A call of the practised slip is a retest, in that slip's task, exactly when the slip is due. Any other passes no retest, shortens the wait, and takes its turn at plotting or reading. That the page starts the practice that was chosen, names it, lends the romer and words the outcome is only tested.
+- **Turns.** A slip's count grows by one for each call that passes it over, unless another tab has given it a new wait meanwhile, and goes back to nought when it's retested or made. Starting from counts of nought, no slip is passed over more than seven times, so it's retested within eight of the calls that could test it, however the two maps, practice and other call-outs are mixed. That's for calls that are answered one at a time, and that the page opens each on the latest board is only tested. Calls that are open together in several tabs each count, and can pass a slip over more often.
 - **Paper's lines.** The lines and numbers that are worked out for paper are whole kilometres, at any zoom. That an open paper call draws those, and nothing else that shows the tenths, is only tested.
 - **Labels.** The rows of pixels that an outcome's labels are given never meet those of the corner's dot, and the team's never meet the casualty's. Measuring the map, and drawing the labels in those rows, are only tested.
-- The page only records a call against the slips as it's closed, and with that call's own verdict and the slips that it passed over. That it always does so, and just once, is only tested.
+- The page only records a call against the slips as it's closed, and with that call's own verdict, the slips that it passed over, and whether it was practice. That it always does so, and just once, is only tested.
 - "Forget these slips" only acts once it's confirmed.
 
 ## What's only tested
@@ -114,7 +115,7 @@ These hold for every input. The claims are in site/src/rules, but for those on p
 - That a call, its map, the margins' numbers and the romer's button open in sight together. sight.tests tries windows from a small phone's, held either way, to a laptop's.
 - That there are hills, and new ones for each call.
 
-No test sees colour, so the look of the hills, and that the lines and marks stand out from them, are judged by eye.
+No test sees colour, so the look of the hills, that the lines and marks stand out from them, and the outline and fill of the romer's button are judged by eye.
 
 The drill can't be done without seeing the map.
 
