@@ -211,6 +211,13 @@ pub fn Report.metres_astray(self) -> Size {
 // and reading alternate. If all four are waiting, the worst comes early. Misjudged tenths needs no
 // call of its own, since any with tenths to judge can catch it.
 fn CallOut.fresh_trap(edit self, board: Board, precision: Precision) -> Slip {
+  claim if board.recalls.get(result) is some(chosen) {
+    every slip: Slip {
+      slip == :misjudged_tenths
+        or (board.recalls.get(slip) is some(other) and other.metres <= chosen.metres)
+    }
+  }
+
   var free = Slip.all.filter(slip => slip != :misjudged_tenths and not board.recalls.has(slip))
   @dice.shuffle(edit free)
   task = @fresh_task()
