@@ -87,27 +87,33 @@ It's written in Stet, whose pages are experimental, and has been tried only in C
 
 ## What's proved
 
-These hold for every input. The claims are in site/src/rules, but for those on paper's lines, which are in map/graticule.stet, those on labels, which are in screens/labelling.stet, and the last two, which are in app.stet and rely on Stet's model of a page.
+These hold for every input. They're proved of the rules, and not of the page round them. So it's only tested that the page hands the rules what the volunteer chose, tapped and typed, whether the romer was out, and the latest board. So is all that it then draws, says and saves.
 
-- **Marking.** A pin is marked right exactly when it's in the square north and east of the reference's point. Figures are marked right exactly when they're that point's, east first and at full length. That's so on both maps. A reference is written that way too. A call can't be answered twice. Turning a tap into a place is only tested.
-- **Typing.** What's marked has just the figures that were typed, so no zero is lost or put back. The right number of figures is always taken, and split in the middle. Any other number is split at the gap that was typed, and is marked exactly when dropped zeros account for those halves, alone or after another slip. If there's no gap, or several, the split that blames the fewest slips is taken. Which of two equally good ones is only tested: one with no zeros moved goes first, and then the one nearer the middle. When control asks again, it gives the true reason.
+- **Marking.** On both maps, a pin is marked right exactly when it's in the square north and east of the reference's point. Figures are marked right exactly when they're that point's, east first and at full length, which is also how a reference is written. A call can't be answered twice.
+- **Typing.** What's marked has just the figures that were typed, so no zero is lost or put back. The right number of figures is always taken, and split in the middle. Any other number is split at the gap that was typed, and is marked exactly when dropped zeros account for those halves, alone or after another slip. Otherwise control asks again, for the true reason.
+- **Short figures with no gap, or several,** are split so as to blame the fewest slips. That may not be the split that the volunteer meant. How a tie is settled isn't proved: a split with no zeros moved goes first, then the one nearer the middle, and then the shorter easting.
 - **The slips.** Unless it's misjudged tenths, a miss is put down to a slip exactly when the first table says so, in figures and with a pin. If a pin fits dropped zeros and another slip, it's the other. Nobody is told that they swapped halves that are the same.
-- **Misjudged tenths** is blamed, alone or with a swap, exactly when its rules say so, and every other miss is as on the training grid. It's never blamed but on paper at six figures, and never hides a plain swap or dropped zeros. That the page knows whether the romer was out, and says what else would fit, is only tested.
-- **Two slips.** The slips that are blamed lead, in order, to exactly the square that was given. Two are never blamed where one would do, and a miss is a miscount only if no slip or pair of them leads there. If several pairs do, which is named isn't proved.
-- **Distances.** The team goes to the pin, or to the middle of the square that the figures name, and a miss is the straight distance from the casualty, to the nearest metre. Two slips meet in the middle of the square that the first one left, and each is measured over its own part.
-- **Fair calls.** No call tests for swapping at a place whose halves are the same, or on paper at one whose kilometres are. Every call gives its slip a chance to be made: a reading has a nearer next line for rounding, none for the wrong corner, and a leading zero to drop, and a plotting has the wrong place on its sheet. For dropped zeros, that's the place with a leading zero missing from every half that has one. Those figures, or any pin in their square, are a miss that shows dropped zeros. That such a call is always found is only tested.
-- **Retests.** A slip that's blamed starts over with the wait and the retests in the second table, and no slip is added that wasn't blamed. (If a save was edited to ask for more retests, those stand.) Each other call that could test it brings its turn nearer, practice included, and one that couldn't leaves it as it was. Only a right answer to a call that retests it counts toward clearing it. The board reports a slip as cleared exactly when its last retest is passed. That the note says so is only tested.
-- **The next call,** outside practice, is the due slip that the rules put first, in the task that they give. Misjudged tenths is tested only on paper at six figures, and only when it's due. None of the other four comes early unless all four are waiting, and then it's the furthest of them. A call-out's calls are all on its own map, and none on paper has eight figures. The order of the other calls, and which open with the romer, are only tested.
-- **Practice.** Each call tempts the practised slip, and is a fair call for it, unless the rules say to give way, and then it's the due slip that they put first. A call of the practised slip is a retest, in that slip's task, exactly when the slip is due. Any other passes no retest, shortens the wait, and takes its turn at plotting or reading. That the page starts the practice that was chosen, names it, lends the romer and words the outcome is only tested.
-- **Turns.** A slip's count grows by one for each call that passes it over, unless another tab has given it a new wait meanwhile, and goes back to nought when it's retested or made. Starting from counts of nought, no slip is passed over more than seven times, so it's retested within eight of the calls that could test it, however the two maps, practice and other call-outs are mixed. That's for calls that are answered one at a time, and that the page opens each on the latest board is only tested. Calls that are open together in several tabs each count, and can pass a slip over more often.
-- **Paper's lines.** The lines and numbers that are worked out for paper are whole kilometres, at any zoom. That an open paper call draws those, and nothing else that shows the tenths, is only tested.
-- **Labels.** The rows of pixels that an outcome's labels are given never meet those of the corner's dot, and the team's never meet the casualty's. Measuring the map, and drawing the labels in those rows, are only tested.
-- The page only records a call against the slips as it's closed, and with that call's own verdict, the slips that it passed over, and whether it was practice. That it always does so, and just once, is only tested.
-- "Forget these slips" only acts once it's confirmed.
+- **Misjudged tenths** is blamed, alone or with a swap, exactly when its rules say so, and so only on paper at six figures. It's never blamed where a swap alone, or dropped zeros alone, would explain the miss. Every other miss is as on the training grid.
+- **Two slips.** The slips that are blamed lead, in order, to exactly the square that was given. Two are never blamed where one would do. A miss is a miscount only if no single slip leads there, and none of the pairs that the rules list. Other pairs, such as dropped zeros with a misjudged tenth, aren't looked for. If several pairs fit, which is named isn't proved.
+- **Distances.** The team goes to the pin, or to the middle of the square that the figures name. A miss is the straight distance from there to the casualty, to the nearest metre. Two slips meet in the middle of the square that the first one led to, and each is measured over its own part.
+- **Fair calls.** No call tests for swapping at a place whose halves are the same, or on paper at one whose kilometres are. Every call gives its slip a chance to be made. A reading has a nearer next line for rounding up, none for the wrong corner, and a leading zero for dropped zeros. A plotting has the wrong place on its sheet. That the drill can always come up with such a call is only tested.
+- **Dropped zeros are caught.** In a call that tests them, whoever drops a leading zero from every half that has one, and makes no other mistake, misses and is blamed for that slip.
+- **Retests.** A slip that's blamed starts over, with the wait and the retests in the second table, and no other slip is added. (If a save was edited to ask for more retests, those stand.) Any other call that could test it shortens its wait, practice included, and one that couldn't leaves it alone. Only a right answer to its retest counts toward clearing it, and it's cleared exactly when the last is passed.
+- **The next call,** outside practice, is the due slip that the rules put first, in the task that they give. Misjudged tenths is tested only on paper at six figures, and only when it's due. None of the other four comes early unless all four are waiting, and then it's the furthest of them. A call-out keeps to one map, and has no eight-figure calls on paper. The order of the other calls, and which open with the romer, are only tested.
+- **Practice.** Each call tempts the practised slip, unless the rules say to give way. Then it retests the due slip that they put first. A call of the practised slip is its retest, in its own task, exactly when the slip is due. Otherwise it passes no retest, shortens the wait, and takes its turn at plotting or reading.
+- **Turns.** A slip's count grows by one for each call that passes it over, and goes back to nought when it's retested or made. Starting from counts of nought, no slip is passed over more than seven times. So one that's due is retested within eight of the answered calls that could test it, unless it's made again first. That's so however the two maps, practice and other call-outs are mixed.
+- **Paper's lines.** Paper is never given a grid that's finer than a kilometre, or a number between two kilometres, at any zoom. That its lines are there, in the right places and rightly numbered, and that nothing else shows the tenths, is only tested.
+- **Labels.** An outcome's labels are given places that are clear of the corner's dot, and the team's is clear of the casualty's. Working out where the dot is, and how large the labels are, is only tested. A slip's label may still lie under another, or run off the map.
+- **Recording.** The page changes the board for a call only as that call is closed, and with its own verdict. That it always does so, and just once, is only tested.
+- **"Forget these slips"** acts only once it's confirmed.
+
+**Waits and turns are proved for one call at a time.** Calls that are open together in several tabs each count. They can pass a slip over more than seven times, and outside practice they can pass its retests with no wait between.
+
+The claims are in site/src/rules, with three exceptions. Paper's lines are in map/graticule.stet, and labels in screens/labelling.stet. Recording and forgetting are in app.stet, and rely on Stet's experimental model of a page.
 
 ## What's only tested
 
-- That someone who has a slip is caught by each call that tests it, and told the right one, which on paper can take the romer. For a leading zero that's left out, that's proved above.
+- That someone who has a slip is caught by each call that tests it, and told the right one, which on paper can take the romer. It's proved only for a leading zero that's left out, with no other mistake.
 - That plottings of dropped zeros come at varied places, with the zero in either half, and that counts last through a reload.
 - All that the page shows and does: the map, the margins, the marks, the wording, the keys, the clock, the debrief and saving. Most page tests use a stand-in volunteer, which finds its way by the numbers in the margins, and by the positions that the page asks for.
 - Where things are really drawn. screen.tests measures the numbers, the grid lines, the pin, the cross, the squares and the way back in Chromium, to a pixel, on four sizes of screen. It also plots and reads at each precision by those pixels alone. labels.tests measures the labels against the dot, for misses each way, in four windows.
