@@ -1,0 +1,43 @@
+#!/usr/bin/env node
+// Every figure of a call can be read before the team is sent, with larger text as with the usual.
+import { withTab } from "./support/chromium.mjs"
+
+const smallWindows = [[360, 640, 20], [390, 800, 24], [288, 512, 16]]
+
+// The first call is a retest, so it's in this task.
+async function startCall(tab, task, choices) {
+  await tab.visit({ recalls: { recalls: [["rounded_up", { task, metres: 50, owed: 1, wait: 0 }]] } })
+  for (const label of [...choices, "Start a call-out"]) await tab.click(label)
+  await tab.waitFor(".answer")
+}
+
+// This runs in the page, and lists what can't be read or pressed.
+function faults() {
+  const [figures, button] = [".answer .figures", ".answer button"].map(it => document.querySelector(it))
+  const isInSight = (element, { left, right, top, bottom }) =>
+    [left + 1, (left + right) / 2, right - 1].every(x => document.elementFromPoint(x, (top + bottom) / 2) === element)
+
+  const ink = document.createRange()
+  ink.selectNodeContents(figures)
+  return [
+    !isInSight(figures, ink.getBoundingClientRect()) && "figures are covered, or out of the window",
+    !isInSight(button, button.getBoundingClientRect()) && "the button can't be pressed",
+  ].filter(Boolean)
+}
+
+async function check(tab, call, windows) {
+  for (const [width, height, font] of windows) {
+    await tab.resize({ width, height, font })
+    for (const fault of await tab.run(faults)) {
+      console.log(`${call}, at ${width} by ${height} with a ${font} px font: ${fault}`)
+      process.exitCode = 1
+    }
+  }
+}
+
+await withTab(process.env.SITE, async tab => {
+  for (const choices of [["Eight"], ["Paper map", "Six"]]) {
+    await startCall(tab, "plot", choices)
+    await check(tab, `Plotting (${choices})`, smallWindows)
+  }
+})
