@@ -4,6 +4,12 @@ import { withTab } from "./support/chromium.mjs"
 
 const smallWindows = [[360, 640, 20], [390, 800, 24], [288, 512, 16]]
 
+// The style sheets change at so many rems, so each width is tried with each font, short and tall.
+const widths = [288, 300, 320, 340, 360, 375, 390, 430, 500, 568, 667, 720, 844, 1024, 1030, 1300, 1560]
+const everyWindow = [16, 18, 20, 22, 24].flatMap(font => widths
+  .filter(width => font === 16 || width >= 360)
+  .flatMap(width => [320, 512, 768, 1100].map(height => [width, height, font])))
+
 // The first call is a retest, so it's in this task.
 async function startCall(tab, task, choices) {
   await tab.visit({ recalls: { recalls: [["rounded_up", { task, metres: 50, owed: 1, wait: 0 }]] } })
@@ -13,15 +19,20 @@ async function startCall(tab, task, choices) {
 
 // This runs in the page, and lists what can't be read or pressed.
 function faults() {
-  const [figures, button] = [".answer .figures", ".answer button"].map(it => document.querySelector(it))
+  const [figures, button] = [".answer h2", ".answer button"].map(it => document.querySelector(it))
   const isInSight = (element, { left, right, top, bottom }) =>
     [left + 1, (left + right) / 2, right - 1].every(x => document.elementFromPoint(x, (top + bottom) / 2) === element)
 
+  // With larger text in a short window, it may take scrolling down, but never sideways.
+  figures.parentElement.scrollIntoView({ block: "center" })
+  const page = document.documentElement
   const ink = document.createRange()
   ink.selectNodeContents(figures)
   return [
     !isInSight(figures, ink.getBoundingClientRect()) && "figures are covered, or out of the window",
     !isInSight(button, button.getBoundingClientRect()) && "the button can't be pressed",
+    (button.scrollWidth > button.clientWidth || button.scrollHeight > button.clientHeight) && "the button's words spill out",
+    page.scrollWidth > page.clientWidth && "the page scrolls sideways",
   ].filter(Boolean)
 }
 
@@ -38,6 +49,13 @@ async function check(tab, call, windows) {
 await withTab(process.env.SITE, async tab => {
   for (const choices of [["Eight"], ["Paper map", "Six"]]) {
     await startCall(tab, "plot", choices)
-    await check(tab, `Plotting (${choices})`, smallWindows)
+    await check(tab, `Plotting (${choices})`, [...smallWindows, ...everyWindow])
   }
+
+  // An outcome's distance has the same place beside the button.
+  await startCall(tab, "read", ["Eight"])
+  await tab.type("9999 9999")
+  await tab.click("Send the team")
+  await tab.waitFor("#outcome")
+  await check(tab, "A far miss", everyWindow)
 })

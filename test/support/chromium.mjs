@@ -61,12 +61,17 @@ class Tab {
     }
   }
 
-  // Loads the page afresh, with just this in its storage.
-  async visit(saved) {
+  // Loads the page afresh, with just this in its storage. The seed settles which calls are dealt.
+  async visit(saved, seed = 0) {
     const { identifier } = await this.send("Page.addScriptToEvaluateOnNewDocument", {
       source: `localStorage.clear()
         for (const [key, value] of Object.entries(${JSON.stringify(saved)})) {
           localStorage.setItem(key, JSON.stringify(value))
+        }
+
+        crypto.getRandomValues = bytes => {
+          new DataView(bytes.fill(0).buffer).setUint32(bytes.byteOffset, ${seed}, true)
+          return bytes
         }`,
     })
 
