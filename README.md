@@ -7,7 +7,7 @@ The drill is on a training grid, which draws every line that a reference can nam
 The first screen has a map to try references on, and an example of each slip, from which a slip can be practised for a whole call-out. Tap to pin, drag to move, and scroll or pinch to zoom. The arrow keys, `+`, `-` and Enter work too. The clock can be turned off.
 
     stet run --watch    # serves it at http://127.0.0.1:8080
-    stet test           # needs Node 22.15 or later, and Chromium
+    stet test --scripts # needs Node 22.15 or later, and Chromium
     stet prove
     stet release        # writes the site to site/dist
 
@@ -46,6 +46,7 @@ It's written in Stet, whose pages are experimental, and has been tried only in C
 - The wrong number of figures is a miss only if dropped zeros account for the halves as they were typed. Otherwise control asks again. At full length, it doesn't matter where the gap is.
 - While reading, figures, gaps and Backspace go to the end of the answer, even after the map or its buttons have been clicked. A hyphen still zooms the map out, and Space still presses a button that was reached by Tab.
 - Against the clock, a call has 30, 45 or 75 seconds by its precision, or 60 for six figures on paper, which don't pass while the page is hidden. An answer that isn't sent in time isn't marked, since half of one could look like a slip. Keys that come too late do nothing, so it then takes Tab and Enter, or a click, to go on.
+- Every figure of the reference that's to be plotted shows, from 288 pixels wide with the usual font, and from 360 wide with fonts up to 24 px. "Send the team" narrows to make room. With larger text it may go underneath, and the map may take scrolling to.
 - No label covers the dot on the right square's corner. The names of hills and woods are printed under it.
 - A distance is never parted from its unit at the end of a line.
 
@@ -119,6 +120,7 @@ The claims are in site/src/rules, with three exceptions. Paper's lines are in ma
 - Where things are really drawn. screen.tests measures the numbers, the grid lines, the pin, the cross, the squares and the way back in Chromium, to a pixel, on four sizes of screen. It also plots and reads at each precision by those pixels alone. labels.tests measures the labels against the dot, for misses each way, in four windows.
 - The romer. romer.tests works it by mouse, touch and keys, and screen.tests reads the figures off its pixels, on four sizes of screen and at four zooms.
 - That a call, its map, the margins' numbers and the romer's button open in sight together. sight.tests tries windows from a small phone's, held either way, to a laptop's.
+- That every figure can be read. test/legible.mjs drives Chromium itself, to change its default font, and tries 17 widths with five fonts.
 - That there are hills, and new ones for each call.
 
 No test sees colour, so the look of the hills, that the lines and marks stand out from them, and the outline and fill of the romer's button are judged by eye.

@@ -65,7 +65,7 @@ button.primary:hover { background: #ffa162 }
   }
 
   .drill > .map { top: 0.5rem }
-  h1 { font-size: 1.1rem }
+  h1 { font-size: min(1.1rem, 5.5vw) }
 }
 
 /* The map goes under the call where that leaves it larger, and takes the height that's left. */

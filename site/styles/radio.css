@@ -13,14 +13,19 @@
 .message svg { flex: none; margin-top: 0.2em; color: var(--tone, var(--flare)) }
 .message strong { color: var(--tone, var(--flare)) }
 
-.answer { display: flex; align-items: center; gap: 0.75rem }
-.answer > :first-child { flex: 1; min-width: 0 }
+/* The button goes underneath if it would leave too little room for what's beside it. */
+.answer { display: flex; flex-wrap: wrap; align-items: center; gap: 0.4rem 0.75rem }
+.answer > :first-child { flex: 1 }
 .answer h2 { color: var(--tone, inherit); font-size: 2rem; line-height: 1.1; white-space: nowrap }
 .answer h2:focus { outline: none }
 .answer #outcome { white-space: normal }
 .answer button, .answer input { height: 3rem }
+.answer input { min-width: 0 }
 .answer button { flex: none; min-width: 8.5rem }
 .answer .figures { font: 700 2.1rem / 1.1 var(--font-figures) }
+
+/* That would push a call's map out of sight, so this one first narrows to two lines of words. */
+.answer button.send { flex: 1000; min-width: 4.75rem; max-width: 8.5rem; padding: 0 0.25rem; line-height: 1.15; white-space: normal }
 
 .hint { color: var(--quiet) }
 .say-again { color: #ffd166 }
@@ -29,6 +34,7 @@
   .radio { gap: 0.4rem; padding: 0.75rem }
   .answer h2, .answer .figures { font-size: 1.6rem }
   .answer button { min-width: 7.5rem }
+  .answer button.send { max-width: 8rem }
 }
 
 .daylight { display: flex; align-items: center; gap: 0.6rem; color: var(--quiet); font-variant-numeric: tabular-nums }

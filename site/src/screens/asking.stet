@@ -58,7 +58,7 @@ view Plotting(question: Question) {
   <p class="message"><Icon name={icons.radio}/>"Control has {wording.casualty(question)} at"</p>
   <div class="answer">
     <h2 class="figures">{question.reference().text()}</h2>
-    <button class="primary">"Send the team"</button>
+    <button class="primary send">"Send the team"</button>
   </div>
 }
 
@@ -86,6 +86,6 @@ view Reading(question: Question) {
       value={drill.typed}
       on.input={drill.type_figures(value)}
     />
-    <button class="primary">"Send the team"</button>
+    <button class="primary send">"Send the team"</button>
   </div>
 }
