@@ -1,8 +1,10 @@
 #!/usr/bin/env node
 // Every figure of a call can be read before the team is sent, with larger text as with the usual.
+import assert from "node:assert/strict"
 import { withTab } from "./support/chromium.mjs"
 
 const smallWindows = [[360, 640, 20], [390, 800, 24], [288, 512, 16]]
+const usualWindows = [[1024, 768, 16], [320, 568, 16], [568, 320, 16], [667, 375, 16], [360, 700, 16]]
 
 // The style sheets change at so many rems, so each width is tried with each font, short and tall.
 const widths = [288, 300, 320, 340, 360, 375, 390, 430, 500, 568, 667, 720, 844, 1024, 1030, 1300, 1560]
@@ -17,19 +19,27 @@ async function startCall(tab, task, choices) {
   await tab.waitFor(".answer")
 }
 
+async function retype(tab, figures) {
+  await tab.run(() => document.querySelector("#figures").select())
+  await tab.type(figures)
+  assert.equal(await tab.run(() => document.querySelector("#figures").value), figures)
+}
+
 // This runs in the page, and lists what can't be read or pressed.
 function faults() {
-  const [figures, button] = [".answer h2", ".answer button"].map(it => document.querySelector(it))
+  const [figures, button] = [".answer :is(h2, input)", ".answer button"].map(it => document.querySelector(it))
   const isInSight = (element, { left, right, top, bottom }) =>
     [left + 1, (left + right) / 2, right - 1].every(x => document.elementFromPoint(x, (top + bottom) / 2) === element)
 
   // With larger text in a short window, it may take scrolling down, but never sideways.
-  figures.parentElement.scrollIntoView({ block: "center" })
+  figures.closest(".answer").scrollIntoView({ block: "center" })
   const page = document.documentElement
   const ink = document.createRange()
-  ink.selectNodeContents(figures)
+  if (figures.matches("input")) ink.selectNode(figures)
+  else ink.selectNodeContents(figures)
   return [
     !isInSight(figures, ink.getBoundingClientRect()) && "figures are covered, or out of the window",
+    (figures.scrollLeft > 0 || figures.scrollWidth > figures.clientWidth) && "figures are scrolled out of sight",
     !isInSight(button, button.getBoundingClientRect()) && "the button can't be pressed",
     (button.scrollWidth > button.clientWidth || button.scrollHeight > button.clientHeight) && "the button's words spill out",
     page.scrollWidth > page.clientWidth && "the page scrolls sideways",
@@ -38,7 +48,7 @@ function faults() {
 
 async function check(tab, call, windows) {
   for (const [width, height, font] of windows) {
-    await tab.resize({ width, height, font })
+    await tab.resize(width, height, font)
     for (const fault of await tab.run(faults)) {
       console.log(`${call}, at ${width} by ${height} with a ${font} px font: ${fault}`)
       process.exitCode = 1
@@ -52,9 +62,19 @@ await withTab(process.env.SITE, async tab => {
     await check(tab, `Plotting (${choices})`, [...smallWindows, ...everyWindow])
   }
 
+  // The field scrolls as keys are pressed, so they're pressed afresh in each window.
+  for (const [level, figures] of [["Eight", "0361 0743"], ["Six", "079 405"]]) {
+    await startCall(tab, "read", [level])
+    for (const [width, height, font] of [...usualWindows, ...smallWindows]) {
+      await tab.resize(width, height, font)
+      await retype(tab, figures)
+      await check(tab, `Typing ${figures}`, [[width, height, font]])
+    }
+  }
+
   // An outcome's distance has the same place beside the button.
   await startCall(tab, "read", ["Eight"])
-  await tab.type("9999 9999")
+  await retype(tab, "9999 9999")
   await tab.click("Send the team")
   await tab.waitFor("#outcome")
   await check(tab, "A far miss", everyWindow)

@@ -81,7 +81,7 @@ class Tab {
     await this.send("Page.removeScriptToEvaluateOnNewDocument", { identifier })
   }
 
-  async resize({ width, height, font }) {
+  async resize(width, height, font) {
     await this.send("Page.setFontSizes", { fontSizes: { standard: font } })
     await this.send("Emulation.setDeviceMetricsOverride", { width, height, deviceScaleFactor: 1, mobile: false })
   }
