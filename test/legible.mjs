@@ -72,8 +72,14 @@ await withTab(process.env.SITE, async tab => {
     }
   }
 
-  // An outcome's distance has the same place beside the button.
+  // A gap may be several keys long. The last of these is as much as the field will take.
   await startCall(tab, "read", ["Eight"])
+  for (const figures of ["0361 0743", "0361, 0743", " 0 3 6 1 / 0 7 4 3 ."]) {
+    await retype(tab, figures)
+    await check(tab, `Typing ${figures}`, everyWindow)
+  }
+
+  // An outcome's distance has the same place beside the button.
   await retype(tab, "9999 9999")
   await tab.click("Send the team")
   await tab.waitFor("#outcome")
