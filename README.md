@@ -46,7 +46,7 @@ It's written in Stet, whose pages are experimental, and has been tried only in C
 - The wrong number of figures is a miss only if dropped zeros account for the halves as they were typed. Otherwise control asks again. At full length, it doesn't matter where the gap is.
 - While reading, figures, gaps and Backspace go to the end of the answer, even after the map or its buttons have been clicked. A hyphen still zooms the map out, and Space still presses a button that was reached by Tab.
 - Against the clock, a call has 30, 45 or 75 seconds by its precision, or 60 for six figures on paper, which don't pass while the page is hidden. An answer that isn't sent in time isn't marked, since half of one could look like a slip. Keys that come too late do nothing, so it then takes Tab and Enter, or a click, to go on.
-- Every figure of the reference that's to be plotted shows, from 288 pixels wide with the usual font, and from 360 wide with fonts up to 24 px. "Send the team" narrows to make room. With larger text it may go underneath, and the map may take scrolling to.
+- Every figure that's given or typed shows, from 288 pixels wide with the usual font, and from 360 wide with fonts up to 24 px. The field's type shrinks to fit what's in it, and "Send the team" narrows to make room. With larger text the button may go underneath, and the map may take scrolling to.
 - No label covers the dot on the right square's corner. The names of hills and woods are printed under it.
 - A distance is never parted from its unit at the end of a line.
 

@@ -15,8 +15,11 @@ const everyWindow = [16, 18, 20, 22, 24].flatMap(font => widths
 // The first call is a retest, so it's in this task.
 async function startCall(tab, task, choices) {
   await tab.visit({ recalls: { recalls: [["rounded_up", { task, metres: 50, owed: 1, wait: 0 }]] } })
-  for (const label of [...choices, "Start a call-out"]) await tab.click(label)
+  for (const label of [...choices, "Against the clock", "Start a call-out"]) await tab.click(label)
   await tab.waitFor(".answer")
+
+  // Painting the hills afresh in each window would take most of the time.
+  await tab.run(() => { document.querySelector("#map").style.visibility = "hidden" })
 }
 
 async function retype(tab, figures) {

@@ -14,17 +14,26 @@
 .message strong { color: var(--tone, var(--flare)) }
 
 /* The button goes underneath if it would leave too little room for what's beside it. */
-.answer { display: flex; flex-wrap: wrap; align-items: center; gap: 0.4rem 0.75rem }
+.answer { --figure-size: 2.1rem; display: flex; flex-wrap: wrap; align-items: center; gap: 0.4rem 0.75rem }
 .answer > :first-child { flex: 1 }
 .answer h2 { color: var(--tone, inherit); font-size: 2rem; line-height: 1.1; white-space: nowrap }
 .answer h2:focus { outline: none }
 .answer #outcome { white-space: normal }
 .answer button, .answer input { height: 3rem }
-.answer input { min-width: 0 }
 .answer button { flex: none; min-width: 8.5rem }
-.answer .figures { font: 700 2.1rem / 1.1 var(--font-figures) }
+.answer .figures { font: 700 var(--figure-size) / 1.1 var(--font-figures) }
 
-/* That would push a call's map out of sight, so this one first narrows to two lines of words. */
+/* The field never scrolls. Its type is sized for nine characters of 0.62em, or for all that's been
+   typed if that's more, with 1rem for the edges and the caret. */
+.answer .field { min-width: 8.75rem; container-type: inline-size }
+
+.answer .field .figures {
+  width: 100%;
+  padding-inline: 0.35rem;
+  font-size: min(var(--figure-size), (100cqw - 1rem) / max(var(--typed), 9) / 0.62);
+}
+
+/* Going underneath would push a call's map out of sight, so this first narrows to two lines. */
 .answer button.send { flex: 1000; min-width: 4.75rem; max-width: 8.5rem; padding: 0 0.25rem; line-height: 1.15; white-space: normal }
 
 .hint { color: var(--quiet) }
@@ -32,7 +41,8 @@
 
 @media (max-width: 64rem) {
   .radio { gap: 0.4rem; padding: 0.75rem }
-  .answer h2, .answer .figures { font-size: 1.6rem }
+  .answer { --figure-size: 1.6rem }
+  .answer h2 { font-size: 1.6rem }
   .answer button { min-width: 7.5rem }
   .answer button.send { max-width: 8rem }
 }

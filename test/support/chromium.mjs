@@ -75,6 +75,7 @@ class Tab {
         }`,
     })
 
+    this.font = undefined
     await this.send("Page.navigate", { url: "about:blank" })
     await this.send("Page.navigate", { url: this.address })
     await this.waitFor("main")
@@ -82,13 +83,14 @@ class Tab {
   }
 
   async resize(width, height, font) {
-    await this.send("Page.setFontSizes", { fontSizes: { standard: font } })
+    if (font !== this.font) await this.send("Page.setFontSizes", { fontSizes: { standard: font } })
+    this.font = font
     await this.send("Emulation.setDeviceMetricsOverride", { width, height, deviceScaleFactor: 1, mobile: false })
   }
 
   click(label) {
     return this.run(text => {
-      [...document.querySelectorAll("button")].find(button => button.textContent.trim() === text).click()
+      [...document.querySelectorAll("button, label")].find(control => control.textContent.trim() === text).click()
     }, label)
   }
 
@@ -116,6 +118,9 @@ export async function withTab(site, use) {
     const { sessionId } = await send("Target.attachToTarget", { targetId, flatten: true })
     const tab = new Tab((method, params) => send(method, params, sessionId), `http://127.0.0.1:${server.address().port}/`)
     await tab.send("Page.enable")
+
+    // The map then goes straight to where it settles.
+    await tab.send("Emulation.setEmulatedMedia", { features: [{ name: "prefers-reduced-motion", value: "reduce" }] })
     await Promise.race([use(tab), closed.then(() => Promise.reject(new Error("Chromium stopped")))])
   } finally {
     send("Browser.close")

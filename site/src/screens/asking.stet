@@ -75,17 +75,19 @@ view Reading(question: Question) {
     </span>
   </p>
   <div class="answer">
-    <input
-      id="figures"
-      class="figures"
-      aria-label="Grid reference"
-      inputmode="numeric"
-      autocomplete="off"
-      maxlength="20"
-      autofocus={@has_keyboard}
-      value={drill.typed}
-      on.input={drill.type_figures(value)}
-    />
+    <div class="field" style.--typed={drill.typed.char_count()}>
+      <input
+        id="figures"
+        class="figures"
+        aria-label="Grid reference"
+        inputmode="numeric"
+        autocomplete="off"
+        maxlength="20"
+        autofocus={@has_keyboard}
+        value={drill.typed}
+        on.input={drill.type_figures(value)}
+      />
+    </div>
     <button class="primary send">"Send the team"</button>
   </div>
 }
