@@ -104,3 +104,33 @@ test "each wrong tenth is given, as it was before any swap" {
   expect what_happened(miss.legs[0], :plot)
     == "The easting's tenth was plotted as 5 and is 2. The northing's tenth was plotted as 0 and is 7."
 }
+
+// Each slip that's blamed for this answer at six figures, and what's said of it.
+fn blamed(task: Task, right: Str, answer: Str) -> List<(Slip, Text)> {
+  question = Question { task, precision: :six, casualty: reference(right).middle() }
+  made = reference(answer)
+  :missed(miss) = mark(question, if task == :plot { :pin(made.middle()) } else { :figures(made) })
+    else panic("the answer should be a miss")
+  miss.legs.map(leg => (leg.slip, what_happened(leg, task)))
+}
+
+test "after a swap, a zero is said to be left out of the half that had it" {
+  (right, answer, halves) = each(
+    ("039 381", "381 39", "the easting"),
+    ("039 381", "381 390", "the easting"),
+    ("634 036", "36 634", "the northing"),
+    ("039 081", "81 39", "both halves"),
+  )
+
+  [(first, _), (second, words)] = blamed(:read, right, answer) else panic("it should be two slips")
+  expect (first, second) == (:swapped_halves, :dropped_zeros)
+  expect words.cut('.').0 == "You left a zero out of {halves}"
+}
+
+expect blamed(:read, "039 381", "39 381")
+  == [(:dropped_zeros, "You left a zero out of the easting.")]
+
+expect blamed(:plot, "004 038", "038 040") == [
+  (:swapped_halves, "You took the first half up the map, and the second along it."),
+  (:dropped_zeros, "That's where the figures lead with a zero missing from the easting."),
+]

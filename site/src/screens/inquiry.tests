@@ -94,3 +94,13 @@ test "a miscount on paper is none of five slips" {
   answer(tab, east, plus(north, 20))
   expect tab.texts(css(".cause h4")) == ["None of the five slips leads there"]
 }
+
+test "a zero that's dropped after a swap is traced to its half of the right reference" {
+  tab = about_to_retest("dropped_zeros", "read", "Six")
+  tab.click("Start a call-out")
+  (east, north) = halves(tab)
+  expect north.starts_with("0")
+  answer(tab, north[1..], east)
+  expect tab.texts(css(".cause p:not(.hint)"))
+    == ["You left a zero out of the northing.", "You gave the distance north first."]
+}
