@@ -1,5 +1,6 @@
-import ./rules/grid { Metres, Point, Reference, reference }
+import ./rules/grid { Metres, Point, Precision, Reference, reference }
 import ./rules/marking { Answer, mark }
+import ./rules/question { MapKind }
 import ./rules/recall { gravity_of }
 import ./rules/tenths { on_paper }
 
@@ -134,3 +135,72 @@ expect blamed(:plot, "004 038", "038 040") == [
   (:swapped_halves, "You took the first half up the map, and the second along it."),
   (:dropped_zeros, "That's where the figures lead with a zero missing from the easting."),
 ]
+
+// The half itself, and what a slip could make of it.
+fn slips_of(half: Text) -> List<Text> {
+  number = half.to_int() else panic("not figures")
+  spellings: List<Text> = [
+    half,
+    (number + 1).zero_pad(half.size),
+    (number - 1).zero_pad(half.size),
+    half.trim_prefix("0"),
+    half.trim_suffix("0"),
+    half.trim_prefix("0").pad_end(half.size, '0'),
+  ]
+
+  Set.of(spellings).keys()
+}
+
+// Whether the words find fault with the easting, and whether with the northing. The south-west
+// corner is the right one, so any other is at fault on the sides where it differs.
+fn halves_named(words: Str) -> (Bool, Bool) {
+  is_both = words.contains("both halves")
+  (
+    is_both or words.contains("easting") or words.contains("-east corner"),
+    is_both
+      or words.contains("northing")
+      or words.contains("'s north-")
+      or words.contains("its north-"),
+  )
+}
+
+test "a slip names just the halves of the right reference that it spoilt, swapped or not" {
+  (task, map) = (each(Task.all), each(MapKind.all))
+  (precision, halves) = each(
+    (Precision.four, "04 09 30 57"),
+    (Precision.six, "004 039 081 380 634"),
+    (Precision.eight, "0036 0361 0743 4120 5569"),
+  )
+
+  is_past_halfway = each(true, false)
+  var zeros_after_swaps = 0
+  for east in halves.words() {
+    for north in halves.words() {
+      right = reference("{east} {north}")
+      casualty = if is_past_halfway { right.middle() } else { right.corner() }
+      question = Question { task, precision, casualty, map }
+      for made in answers_near(question) {
+        :missed(miss) = mark(question, made) else continue
+        [leg] = miss.legs.filter(it => it.slip != :swapped_halves) else continue
+        is_swapped = miss.legs.size == 2
+        sent = if is_swapped { miss.made.swapped() } else { miss.made }
+        case = (right.text(), miss.made.text())
+        expect (case, halves_named(what_happened(leg, task)))
+          == (case, (sent.east != right.east, sent.north != right.north))
+        if is_swapped and leg.slip == :dropped_zeros { zeros_after_swaps += 1 }
+      }
+    }
+  }
+
+  // At four figures, no pin can show a dropped zero.
+  expect zeros_after_swaps > 0 or (task == :plot and precision == :four)
+}
+
+// Every answer with a slip in either half or both, in either order.
+fn answers_near(question: Question) -> List<Answer> {
+  right = question.reference()
+  slips_of(right.east.text())
+    .flat_map(east => slips_of(right.north.text()).map(north => reference("{east} {north}")))
+    .flat_map(made => [made, made.swapped()])
+    .map(made => if question.task == :plot { Answer.pin(made.middle()) } else { :figures(made) })
+}
