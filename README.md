@@ -29,6 +29,7 @@ It's written in Stet, whose pages are experimental, and has been tried only in C
 | Dropped zeros | Any zeros were left out of a half, which still has a figure. Or a half has its full length, with one or more of its leading zeros moved to its end | Where two or more figures that are left would lead, unless the right ones lead there too |
 
 - The team goes to the pin, or to the middle of the square that the figures name. The further that is from the casualty, the sooner and the more often the slip comes back. Of two slips in one miss, each answers for its own part of the way.
+- In what's said of a slip, "the easting" and "the northing" are the halves of the right reference, even if they were sent swapped.
 - If only one half is wrong, the outcome names only its direction: east, west, north or south. Otherwise it names the nearest of eight.
 
 | Furthest astray | Calls before each retest | Retests to pass |
@@ -115,6 +116,7 @@ The claims are in site/src/rules, with three exceptions. Paper's lines are in ma
 ## What's only tested
 
 - That someone who has a slip is caught by each call that tests it, and told the right one, which on paper can take the romer. It's proved only for a leading zero that's left out, with no other mistake.
+- That what's said of a slip names just the halves that it spoilt, with a swap or without.
 - That plottings of dropped zeros come at varied places, with the zero in either half, and that counts last through a reload.
 - All that the page shows and does: the map, the margins, the marks, the wording, the keys, the clock, the debrief and saving. Most page tests use a stand-in volunteer, which finds its way by the numbers in the margins, and by the positions that the page asks for.
 - Where things are really drawn. screen.tests measures the numbers, the grid lines, the pin, the cross, the squares and the way back in Chromium, to a pixel, on four sizes of screen. It also plots and reads at each precision by those pixels alone. labels.tests measures the labels against the dot, for misses each way, in four windows.

@@ -2,7 +2,7 @@
 import ./rules/grid { Reference }
 import ./rules/marking { Leg, Miss }
 import ./rules/question { Question, Task }
-import ./rules/slips { Slip, has_padded_half, squares_moved }
+import ./rules/slips { Slip, has_padded_half, slip_between, squares_moved }
 import ./wording
 
 pub fn cause(miss: Miss) -> Text {
@@ -25,8 +25,8 @@ pub fn way_astray(question: Question, miss: Miss) -> Text {
   wording.direction(from, to)
 }
 
-pub fn what_happened(leg: Leg, task: Task) -> Text {
-  halves = changed_halves(leg)
+pub fn what_happened(question: Question, leg: Leg) -> Text {
+  (task, halves) = (question.task, changed_halves(question, leg))
   match (leg.slip, task) {
     (:swapped_halves, :read) => "You gave the distance north first."
     (:swapped_halves, :plot) => "You took the first half up the map, and the second along it."
@@ -73,9 +73,16 @@ pub fn would_fit(slip: Slip) -> Text {
   "{name} would fit too, but without the romer it can't be told from a poor guess."
 }
 
-fn changed_halves(leg: Leg) -> Literal {
-  if leg.made.north == leg.meant.north { return "the easting" }
-  if leg.made.east == leg.meant.east { "the northing" } else { "both halves" }
+// The halves are those of the right reference, though an earlier slip may have swapped them.
+fn changed_halves(question: Question, leg: Leg) -> Literal {
+  (meant, made) = if slip_between(question, question.reference(), leg.meant) == :swapped_halves {
+    (leg.meant.swapped(), leg.made.swapped())
+  } else {
+    (leg.meant, leg.made)
+  }
+
+  if made.north == meant.north { return "the easting" }
+  if made.east == meant.east { "the northing" } else { "both halves" }
 }
 
 fn corner_used(leg: Leg) -> Literal {

@@ -10,7 +10,7 @@ fn said(task: Task, answer: Str) -> Text {
   made = reference(answer)
   :missed(miss) = mark(question, if task == :plot { :pin(made.middle()) } else { :figures(made) })
     else panic("the answer should be a miss")
-  miss.legs.map(leg => what_happened(leg, task)).join(" ")
+  miss.legs.map(leg => what_happened(question, leg)).join(" ")
 }
 
 expect said(:plot, "003 027") == "You took the point for the square's south-east corner."
@@ -95,14 +95,14 @@ test "042 597, for 043 597 on paper, is a tenth too far west, with one retest to
   :missed(miss) = mark(question, :figures(reference("042 597"))) else panic("it should be a miss")
   expect cause(miss) == "Misjudged tenths" and way_astray(question, miss) == "west"
   expect wording.distance(miss.metres) == "82\u{a0}m" and gravity_of(miss.metres).owed == 1
-  expect what_happened(miss.legs[0], :read) == "The easting's tenth was given as 2 and is 3."
+  expect what_happened(question, miss.legs[0]) == "The easting's tenth was given as 2 and is 3."
 }
 
 test "each wrong tenth is given, as it was before any swap" {
   question = on_paper(:plot, 26_270, 81_730)
   :missed(miss) = mark(question, :pin(reference(each("265 810", "810 265")).middle()))
     else panic("it should be a miss")
-  expect what_happened(miss.legs[0], :plot)
+  expect what_happened(question, miss.legs[0])
     == "The easting's tenth was plotted as 5 and is 2. The northing's tenth was plotted as 0 and is 7."
 }
 
@@ -112,7 +112,7 @@ fn blamed(task: Task, right: Str, answer: Str) -> List<(Slip, Text)> {
   made = reference(answer)
   :missed(miss) = mark(question, if task == :plot { :pin(made.middle()) } else { :figures(made) })
     else panic("the answer should be a miss")
-  miss.legs.map(leg => (leg.slip, what_happened(leg, task)))
+  miss.legs.map(leg => (leg.slip, what_happened(question, leg)))
 }
 
 test "after a swap, a zero is said to be left out of the half that had it" {
@@ -185,7 +185,7 @@ test "a slip names just the halves of the right reference that it spoilt, swappe
         is_swapped = miss.legs.size == 2
         sent = if is_swapped { miss.made.swapped() } else { miss.made }
         case = (right.text(), miss.made.text())
-        expect (case, halves_named(what_happened(leg, task)))
+        expect (case, halves_named(what_happened(question, leg)))
           == (case, (sent.east != right.east, sent.north != right.north))
         if is_swapped and leg.slip == :dropped_zeros { zeros_after_swaps += 1 }
       }

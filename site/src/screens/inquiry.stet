@@ -32,7 +32,7 @@ pub view WorkingBack(question: Question, miss: Miss) {
     for leg in miss.legs.reversed() key leg.slip {
       <li class="cause">
         <h4>{leg.slip.title} <small>" {wording.distance(leg.metres())}"</small></h4>
-        <p>{explaining.what_happened(leg, question.task)}</p>
+        <p>{explaining.what_happened(question, leg)}</p>
         if also_fits(question, leg.slip, leg.made) is some(other) {
           <p>{explaining.would_fit(other)}</p>
         }
