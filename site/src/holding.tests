@@ -1,8 +1,8 @@
 // A hand that's still on the map as that turns to something else.
 import test_tabs { BrowserTab, css, wait }
 import ./volunteer {
-  about_to_retest, halves, metres_of, outcome, place_of, position_of, retested_on_paper,
-  romer_corner, ruler, tap,
+  Ruler, about_to_retest, answer_rightly, halves, metres_of, outcome, place_of, position_of,
+  retested_on_paper, romer_corner, ruler, tap,
 }
 
 with test_tabs
@@ -78,4 +78,103 @@ test "if the light goes during a drag of the romer, the map goes to the casualty
   tab.finger_up()
   wait(2s)
   expect shows_casualty(tab) and tab.count(css(".pin")) == 0
+}
+
+// A pinch on a trackpad comes to the page as turns of the wheel.
+type Gesture = press | drag | finger_drag | pinch | wheel
+
+fn Gesture.begin(self, tab: BrowserTab) {
+  if self is :finger_drag | :pinch {
+    tab.finger_down(css("#map"), 300.0, 500.0)
+    if self == :pinch { tab.finger_down(css("#map"), 500.0, 500.0, finger: 2) }
+  } else {
+    tab.point_at(css("#map"), 300.0, 500.0)
+    if self != :wheel { tab.pointer_down() }
+  }
+
+  @carry_on(tab, 0)
+}
+
+fn Gesture.carry_on(self, tab: BrowserTab, step: Int) {
+  x = 270.0 - 3.0 * F64(step)
+  match self {
+    :press => {}
+    :drag => tab.point_at(css("#map"), x, 500.0)
+    :finger_drag | :pinch => tab.finger_move(css("#map"), x, 500.0)
+    :wheel => tab.scroll_by(css("#map"), 0.0, -5.0)
+  }
+}
+
+fn Gesture.end(self, tab: BrowserTab) {
+  if self == :pinch { tab.finger_up(finger: 2) }
+  if self is :finger_drag | :pinch { tab.finger_up() } else if self != :wheel { tab.pointer_up() }
+  wait(2s)
+}
+
+// All that turns the map to something else.
+type Turn = dusk | sending | next_call | example
+
+// The page's calls come from this, so two tabs are dealt the same.
+type SameDice {}
+
+SameDice is Random {
+  fn below(self, _n: Int) -> Int { 0 }
+
+  fn bytes(self, n: Int) -> List<u8> { List.filled(n, u8(1)) }
+}
+
+// Where the map and its marks end up, if this gesture begins before the turn and goes on after it.
+fn settled(turn: Turn, gesture: Gesture?) -> (Ruler, Ruler, Int) {
+  tab = about_to_retest("rounded_up", if turn == :sending { "read" } else { "plot" }, "Six")
+  if turn != :example { tab.click("Start a call-out") }
+  match turn {
+    :dusk => wait_for_dusk(tab)
+    :sending => tab.type("Grid reference", "500 500")
+    :next_call => answer_rightly(tab)
+    :example => {}
+  }
+
+  if gesture is some(held) { held.begin(tab) }
+  match turn {
+    :dusk => {}
+    :sending => tab.press_in(css("#map"), "enter")
+    :next_call => tab.press_in("Next call", "enter")
+    :example => tab.press_in(css(".slips button", text: "Rounding up"), "enter")
+  }
+
+  for step in 1..=(if turn == :dusk { 15 } else { 3 }) {
+    if gesture is some(held) { held.carry_on(tab, step) }
+    wait(200ms)
+  }
+
+  if gesture is some(held) { held.end(tab) } else { wait(2s) }
+  view = (ruler(tab, "south"), ruler(tab, "west"), tab.count(css(".pin")))
+  tab.close()
+  view
+}
+
+test "a gesture has no effect on anything that the map turns to after it began"
+    with Random = SameDice {} {
+  set_time_limit(300s)
+  turn = each(Turn.all)
+  untouched = settled(turn, none)
+  for gesture in Gesture.all {
+    expect (gesture, settled(turn, gesture)) == (gesture, untouched)
+  }
+}
+
+test "a fresh gesture moves an outcome's map, after one that began during the call" {
+  set_time_limit(120s)
+  gesture = each(Gesture.drag, :finger_drag, :pinch, :wheel)
+  tab = about_to_retest("rounded_up", "read", "Six")
+  tab.click("Start a call-out")
+  (east, north) = halves(tab)
+  tab.type("Grid reference", "{east} {north}")
+  gesture.begin(tab)
+  tab.press_in(css("#map"), "enter")
+  gesture.end(tab)
+  before = ruler(tab, "south")
+  gesture.begin(tab)
+  gesture.end(tab)
+  expect outcome(tab) == "Found" and ruler(tab, "south") != before
 }
