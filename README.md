@@ -47,6 +47,7 @@ It's written in Stet, whose pages are experimental, and has been tried only in C
 - The wrong number of figures is a miss only if dropped zeros account for the halves as they were typed. Otherwise control asks again. At full length, it doesn't matter where the gap is.
 - While reading, figures, gaps and Backspace go to the end of the answer, even after the map or its buttons have been clicked. A hyphen still zooms the map out, and Space still presses a button that was reached by Tab.
 - Against the clock, a call has 30, 45 or 75 seconds by its precision, or 60 for six figures on paper, which don't pass while the page is hidden. An answer that isn't sent in time isn't marked, since half of one could look like a slip. Keys that come too late do nothing, so it then takes Tab and Enter, or a click, to go on.
+- An outcome's map goes to the casualty, whatever a hand is doing. A press, a drag or a pinch, of the map or the romer, has no effect once the call, outcome or example that it began in has given way to another. Scrolling, which is how a trackpad pinches, counts as one gesture until it pauses for 0.3 seconds.
 - Every figure that's given or typed shows, from 288 pixels wide with the usual font, and from 360 wide with fonts up to 24 px. The field's type shrinks to fit what's in it, and "Send the team" narrows to make room. With larger text the button may go underneath, and the map may take scrolling to.
 - No label covers the dot on the right square's corner. The names of hills and woods are printed under it.
 - A distance is never parted from its unit at the end of a line.
@@ -122,6 +123,7 @@ The claims are in site/src/rules, with three exceptions. Paper's lines are in ma
 - Where things are really drawn. screen.tests measures the numbers, the grid lines, the pin, the cross, the squares and the way back in Chromium, to a pixel, on four sizes of screen. It also plots and reads at each precision by those pixels alone. labels.tests measures the labels against the dot, for misses each way, in four windows.
 - The romer. romer.tests works it by mouse, touch and keys, and screen.tests reads the figures off its pixels, on four sizes of screen and at four zooms.
 - That a call, its map, the margins' numbers and the romer's button open in sight together. sight.tests tries windows from a small phone's, held either way, to a laptop's.
+- That no gesture carries over. holding.tests keeps each kind going as the light goes, an answer is sent, a call opens and an example is chosen.
 - That every figure can be read. test/legible.mjs drives Chromium itself, to change its default font, and tries 17 widths with five fonts.
 - That there are hills, and new ones for each call.
 

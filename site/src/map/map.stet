@@ -15,6 +15,9 @@ import ./romer { Romer }
 import ./terrain { FarCountry, Terrain }
 import ./viewport
 
+// A trackpad's pinch comes as turns of the wheel, and only a pause says that it's over.
+const wheel_pause_ms = 300.0
+
 // `subject` is the pin or the casualty, on which the buttons zoom. While `pin_precision` is given,
 // taps and the arrow keys send `on.pin`. `is_typing` says that keys belong to an answer that's
 // being typed. `has_romer` offers the romer, which taps and keys move while it's out. The children
@@ -32,8 +35,24 @@ pub view MapFrame(
 ) {
   var pointers = gestures.Pointers.new()
   var grip: Grip? = none
+  var wheeled_at = -wheel_pause_ms
+  var wheeled_scene = 0
   live spacing = graticule.finest_spacing(viewport.view.span, is_paper: viewport.is_paper)
   live romer_corner = if has_romer { romer.corner } else { none }
+
+  // A gesture belongs to the scene that it began in. Otherwise it would stop the flight to the next.
+  task let_go {
+    restart on viewport.scene
+
+    (@pointers, @grip) = (gestures.Pointers.new(), none)
+  }
+
+  fn turn_wheel(event: PointerEvent) {
+    if event.time_stamp - @wheeled_at >= wheel_pause_ms { @wheeled_scene = viewport.scene }
+    @wheeled_at = event.time_stamp
+    if @wheeled_scene != viewport.scene { return }
+    viewport.follow(gestures.wheel(event, always_zooms: true), event.width)
+  }
 
   fn put(place: Point) {
     romer.move_to(place)
@@ -138,7 +157,7 @@ pub view MapFrame(
           @pointers.cancel(event)
           @grip = none
         }
-        on.wheel.prevent={viewport.follow(gestures.wheel(event, always_zooms: true), event.width)}
+        on.wheel.prevent={turn_wheel(event)}
         on.keydown={press_key(event)}
       >
         if viewport.sees_beyond_sheet { <FarCountry camera={viewport.view}/> }

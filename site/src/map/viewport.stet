@@ -24,6 +24,9 @@ pub var view = @home
 var map = MapKind.training
 var shows_outcome = false
 
+// Counts the times that the map has turned to something new: a sheet, or an outcome.
+pub var scene = 0
+
 // An outcome has the training grid's lines, and its zoom, whichever map the call was on.
 pub live is_paper = @map == :paper and not @shows_outcome
 live nearest_span = if @is_paper { square_span } else { least_span }
@@ -52,6 +55,7 @@ fn working_span(precision: Precision) -> F64 {
 
 // Shows the whole of a new sheet, and keeps the camera on it.
 pub fn unfold(sheet: Sheet, map: MapKind) {
+  @scene += 1
   (@map, @shows_outcome) = (map, false)
   @home = Camera.over(sheet)
   @limit = @home
@@ -68,6 +72,7 @@ pub fn work_on(point: Point, precision: Precision) {
 
 // Shows these places together, and lets the camera leave the sheet if one of them is off it.
 pub fn take_in(points: [Point], sheet: Sheet, precision: Precision) {
+  @scene += 1
   @shows_outcome = true
   @limit = if points.all(point => sheet.holds(point)) { @home } else { far_off }
   fly_to(Camera.framing(points, max(5.0 * F64(precision.side()), least_span)))
