@@ -88,3 +88,48 @@ test "no label covers the dot in the lesson's examples" {
     expect_clear_labels(tab)
   }
 }
+
+// What's wrong with each label that shows.
+fn faults(tab: BrowserTab) -> List<Text> {
+  target = css(".tag, .leg-label")
+  (texts, labels) = (tab.texts(target), tab.bounding_boxes(target))
+  (map, dot) = (tab.bounding_box(css("#map")), tab.bounding_box(css(".corner i")))
+  var found = List<Text>()
+  for i, label in labels {
+    is_on_map = map.x <= label.x <= map.x + map.width - label.width
+      and map.y <= label.y <= map.y + map.height - label.height
+    if not is_on_map { found.push("{texts[i]} is cut off") }
+    if labels[..i].any(other => other.overlaps(label)) { found.push("{texts[i]} overlaps another") }
+    if label.overlaps(dot) { found.push("{texts[i]} covers the dot") }
+  }
+
+  found
+}
+
+// This is the first screen on the smallest phone, with its whole sheet in sight.
+fn lesson_on_a_phone() -> BrowserTab {
+  tab = about_to_retest("wrong_corner", "read", "Six")
+  tab.resize(320, 568)
+  tab.set_reduced_motion(true)
+  tab
+}
+
+test "the lesson's labels are whole after a tap in any square, at each precision" {
+  set_time_limit(120s)
+  (reading, digits) =
+    each(("1\u{a0}km square", 2), ("100\u{a0}m square", 3), ("10\u{a0}m square", 4))
+  tab = lesson_on_a_phone()
+  for east in 2..7 {
+    for north in 3..8 {
+      tab.click(css(".readings button", showing: "1\u{a0}km square"))
+      tap(tab, F64(east - 2) * 200.0 + 100.0, 900.0 - F64(north - 3) * 200.0)
+      tab.click(css(".readings button", showing: reading))
+      wait(1s)
+      [along, up] =
+        tab.texts(css(".readings b"))[digits - 2].split_text(" ") else panic("no halves")
+      expect along.starts_with("0{east}") and up.starts_with("0{north}")
+      expect tab.texts(css(".tag")) == ["then north to {up}", "East to {along}"]
+      expect faults(tab) == []
+    }
+  }
+}
