@@ -1,4 +1,4 @@
-// Where an outcome's labels really are, in Chromium.
+// Where the map's labels really are, in Chromium.
 import test_tabs { BrowserTab, css, wait }
 import ./volunteer { about_to_retest, answer, halves, metres_of, plus, ruler, tap }
 
@@ -18,27 +18,46 @@ test "the corner's dot can be seen on a phone, after a miss by one square" {
   expect labels_on_the_dot(tab) == 0
 }
 
-// Resizing leaves the view as it opened, so one outcome can be tried in each window.
+// What's wrong with each label that shows.
+fn faults(tab: BrowserTab) -> List<Text> {
+  target = css(".tag, .leg-label")
+  (texts, labels) = (tab.texts(target), tab.bounding_boxes(target))
+  map = tab.bounding_box(css("#map"))
+  marks = tab.bounding_boxes(css(".corner i, .casualty circle"))
+  var found = List<Text>()
+  for i, label in labels {
+    is_on_map = map.x <= label.x <= map.x + map.width - label.width
+      and map.y <= label.y <= map.y + map.height - label.height
+    if not is_on_map { found.push("{texts[i]} is cut off") }
+    if labels[..i].any(other => other.overlaps(label)) { found.push("{texts[i]} overlaps another") }
+    if marks.any(mark => mark.overlaps(label)) { found.push("{texts[i]} covers a mark") }
+  }
+
+  found
+}
+
+// Resizing leaves the view as it opened, so one outcome can be tried in each window. A label that
+// the largest has must be in them all.
 fn expect_clear_labels(tab: BrowserTab) {
-  for (width, height) in [(320, 568), (390, 800), (844, 390), (1280, 800)] {
+  var wanted = List<Text>()
+  for (width, height) in [(1280, 800), (320, 568), (390, 800), (568, 320), (667, 375), (844, 390)] {
     tab.resize(width, height)
     wait(500ms)
-    (map, tags) = (tab.bounding_box(css("#map")), tab.bounding_boxes(css(".tag")))
-    case = (width, tab.texts(css(".tag")))
-    expect (case, labels_on_the_dot(tab)) == (case, 0)
-
-    // The dot isn't cleared by pushing a label off the map, or under the other.
-    is_on_map = tags.all(tag => map.y <= tag.y and tag.y + tag.height <= map.y + map.height)
-    expect (case, is_on_map, tags.size == 2 and tags[0].overlaps(tags[1])) == (case, true, false)
+    shown = tab.texts(css(".tag, .leg-label"))
+    if wanted.is_empty() { wanted = shown }
+    expect (width, shown, faults(tab)) == (width, wanted, [])
   }
 }
 
-// Makes the first call of a new call-out a retest of the wrong corner, or of rounding up.
-fn next_call(tab: BrowserTab, task: Str, number: Int) {
-  slip = if number % 2 == 0 { "wrong_corner" } else { "rounded_up" }
+// Makes the first call of a new call-out a retest of this slip.
+fn next_call(tab: BrowserTab, slip: Str, task: Str) {
   recall = "\{\"task\":\"{task}\",\"metres\":50,\"owed\":1,\"wait\":0}"
   tab.store(:local, "recalls", "\{\"recalls\":[[\"{slip}\",{recall}]]}")
   tab.click("Start a call-out")
+}
+
+fn near_slip(number: Int) -> Literal {
+  if number % 2 == 0 { "wrong_corner" } else { "rounded_up" }
 }
 
 const ways = [(-1, -1), (-1, 0), (-1, 1), (0, -1), (0, 0), (0, 1), (1, -1), (1, 0), (1, 1)]
@@ -48,7 +67,7 @@ test "no label covers the dot, whichever way and however far the figures are out
   (level, squares) = each(("Four", 1), ("Six", 1), ("Eight", 3))
   tab = about_to_retest("wrong_corner", "read", level)
   for number, (across, up) in ways {
-    next_call(tab, "read", number)
+    next_call(tab, near_slip(number), "read")
     (east, north) = halves(tab)
     answer(tab, moved(east, across * squares), moved(north, up * squares))
     expect_clear_labels(tab)
@@ -66,7 +85,7 @@ test "no label covers the dot, wherever a pin is in the squares round it" {
   reach = each(0.55, 1.45)
   tab = about_to_retest("wrong_corner", "plot", "Four")
   for number, (across, up) in ways {
-    next_call(tab, "plot", number)
+    next_call(tab, near_slip(number), "plot")
     (east, north) = halves(tab)
     (eastings, northings) = (ruler(tab, "south"), ruler(tab, "west"))
     x = metres_of("{east}5") + F64(across) * reach * 1000.0 - eastings.start
@@ -89,21 +108,28 @@ test "no label covers the dot in the lesson's examples" {
   }
 }
 
-// What's wrong with each label that shows.
-fn faults(tab: BrowserTab) -> List<Text> {
-  target = css(".tag, .leg-label")
-  (texts, labels) = (tab.texts(target), tab.bounding_boxes(target))
-  (map, dot) = (tab.bounding_box(css("#map")), tab.bounding_box(css(".corner i")))
-  var found = List<Text>()
-  for i, label in labels {
-    is_on_map = map.x <= label.x <= map.x + map.width - label.width
-      and map.y <= label.y <= map.y + map.height - label.height
-    if not is_on_map { found.push("{texts[i]} is cut off") }
-    if labels[..i].any(other => other.overlaps(label)) { found.push("{texts[i]} overlaps another") }
-    if label.overlaps(dot) { found.push("{texts[i]} covers the dot") }
+test "every label of a long miss is whole and clear, whether it has one slip or two" {
+  set_time_limit(120s)
+  (map, level) = each(("Training grid", "Eight"), ("Training grid", "Four"), ("Paper map", "Six"))
+  tab = about_to_retest("dropped_zeros", "read", level)
+  tab.click(map)
+  var slips_labelled = 0
+  for number in 0..9 {
+    next_call(tab, "dropped_zeros", "read")
+    (east, north) = halves(tab)
+    (short_east, short_north) = (east.trim_prefix("0"), north.trim_prefix("0"))
+    match number % 3 {
+      0 => answer(tab, short_east, short_north)
+      1 => answer(tab, north, east)
+      else => answer(tab, short_north, short_east)
+    }
+
+    expect_clear_labels(tab)
+    slips_labelled += tab.count(css(".leg-label"))
+    tab.click("Stand down")
   }
 
-  found
+  expect slips_labelled >= 9
 }
 
 // This is the first screen on the smallest phone, with its whole sheet in sight.
@@ -131,5 +157,16 @@ test "the lesson's labels are whole after a tap in any square, at each precision
       expect tab.texts(css(".tag")) == ["then north to {up}", "East to {along}"]
       expect faults(tab) == []
     }
+  }
+}
+
+test "the lesson's labels are whole after a tap at its map's very edge, however close in that is" {
+  set_time_limit(120s)
+  tab = lesson_on_a_phone()
+  tab.click(css(".readings button", showing: each("1\u{a0}km", "100\u{a0}m", "10\u{a0}m")))
+  for (across, up) in ways {
+    tap(tab, 500.0 + 490.0 * F64(across), 500.0 - 490.0 * F64(up))
+    expect (across, up, tab.count(css(".tag"))) == (across, up, 2)
+    expect_clear_labels(tab)
   }
 }
