@@ -49,7 +49,9 @@ It's written in Stet, whose pages are experimental, and has been tried only in C
 - Against the clock, a call has 30, 45 or 75 seconds by its precision, or 60 for six figures on paper, which don't pass while the page is hidden. An answer that isn't sent in time isn't marked, since half of one could look like a slip. Keys that come too late do nothing, so it then takes Tab and Enter, or a click, to go on.
 - An outcome's map goes to the casualty, whatever a hand is doing. A press, a drag or a pinch, of the map or the romer, has no effect once the call, outcome or example that it began in has given way to another. Scrolling, which is how a trackpad pinches, counts as one gesture until it pauses for 0.3 seconds.
 - Every figure that's given or typed shows, from 288 pixels wide with the usual font, and from 360 wide with fonts up to 24 px. The field's type shrinks to fit what's in it, and "Send the team" narrows to make room. With larger text the button may go underneath, and the map may take scrolling to.
-- No label covers the dot on the right square's corner. The names of hills and woods are printed under it.
+- From 320 by 568 up, held either way and with the usual font, each label of an outcome or of the lesson is whole, on the map and clear of the others, once the map has settled. It takes the nearest room to where it belongs, and on a crowded map they're all pushed together. A label goes when its place is moved out of sight.
+- A slip is labelled if its part of the way is longer than about a third of the map, unless no room can be found.
+- No label covers the dot on the right square's corner, the cross, or the pin of a miss. The names of hills and woods are printed under them.
 - A distance is never parted from its unit at the end of a line.
 
 ### The paper map
@@ -106,13 +108,13 @@ These hold for every input. They're proved of the rules, and not of the page rou
 - **Practice.** Each call tempts the practised slip, unless the rules say to give way. Then it retests the due slip that they put first. A call of the practised slip is its retest, in its own task, exactly when the slip is due. Otherwise it passes no retest, shortens the wait, and takes its turn at plotting or reading.
 - **Turns.** A slip's count grows by one for each call that passes it over, and goes back to nought when it's retested or made. Starting from counts of nought, no slip is passed over more than seven times. So one that's due is retested within eight of the answered calls that could test it, unless it's made again first. That's so however the two maps, practice and other call-outs are mixed.
 - **Paper's lines.** Paper is never given a grid that's finer than a kilometre, or a number between two kilometres, at any zoom. That its lines are there, in the right places and rightly numbered, and that nothing else shows the tenths, is only tested.
-- **Labels.** An outcome's labels are given places that are clear of the corner's dot, and the team's is clear of the casualty's. Working out where the dot is, and how large the labels are, is only tested. A slip's label may still lie under another, or run off the map.
+- **Labels.** An outcome's labels, and the lesson's, are given places that overlap neither each other nor the marks that they're told of. For an outcome, those include the dot and the cross. Each is wholly on the map, unless there's no room for it beside the others as they've been placed. Only a slip's is then left out. That the smallest maps do have room is only tested, as is working out where the marks are, and how large the labels are.
 - **Recording.** The page changes the board for a call only as that call is closed, and with its own verdict. That it always does so, and just once, is only tested.
 - **"Forget these slips"** acts only once it's confirmed.
 
 **Waits and turns are proved for one call at a time.** Calls that are open together in several tabs each count. They can pass a slip over more than seven times, and outside practice they can pass its retests with no wait between.
 
-The claims are in site/src/rules, with three exceptions. Paper's lines are in map/graticule.stet, and labels in screens/labelling.stet. Recording and forgetting are in app.stet, and rely on Stet's experimental model of a page.
+The claims are in site/src/rules, with three exceptions. Paper's lines are in map/graticule.stet, and labels in map/room.stet and screens/labelling.stet. Recording and forgetting are in app.stet, and rely on Stet's experimental model of a page.
 
 ## What's only tested
 
@@ -120,7 +122,7 @@ The claims are in site/src/rules, with three exceptions. Paper's lines are in ma
 - That what's said of a slip names just the halves that it spoilt, with a swap or without.
 - That plottings of dropped zeros come at varied places, with the zero in either half, and that counts last through a reload.
 - All that the page shows and does: the map, the margins, the marks, the wording, the keys, the clock, the debrief and saving. Most page tests use a stand-in volunteer, which finds its way by the numbers in the margins, and by the positions that the page asks for.
-- Where things are really drawn. screen.tests measures the numbers, the grid lines, the pin, the cross, the squares and the way back in Chromium, to a pixel, on four sizes of screen. It also plots and reads at each precision by those pixels alone. labels.tests measures the labels against the dot, for misses each way, in four windows.
+- Where things are really drawn. screen.tests measures the numbers, the grid lines, the pin, the cross, the squares and the way back in Chromium, to a pixel, on four sizes of screen. It also plots and reads at each precision by those pixels alone. labels.tests measures the labels against the map's edges, the dot, the cross and each other, for near and far misses and the lesson, in six windows. test/labels.mjs does so for four chosen calls.
 - The romer. romer.tests works it by mouse, touch and keys, and screen.tests reads the figures off its pixels, on four sizes of screen and at four zooms.
 - That a call, its map, the margins' numbers and the romer's button open in sight together. sight.tests tries windows from a small phone's, held either way, to a laptop's.
 - That no gesture carries over. holding.tests keeps each kind going as the light goes, an answer is sent, a call opens and an example is chosen.

@@ -52,19 +52,23 @@
 .casing { stroke: #fff; stroke-width: 6; stroke-linecap: round; stroke-opacity: 0.85 }
 .way-back { stroke: #26221c; stroke-width: 2.5; stroke-dasharray: 8 6 }
 
-.tag, .leg-label {
+.label {
+  position: absolute;
   padding: 0.2em 0.55em;
   border-radius: 5px;
   color: #fff;
   font-size: clamp(0.7rem, 2.1cqw, 0.95rem);
   line-height: 1.3;
+  white-space: nowrap;
   box-shadow: 0 1px 4px rgb(0 0 0 / 0.35);
+  pointer-events: none;
 }
 
+.label.left-out { visibility: hidden }
 .tag b { font-family: var(--font-figures) }
 .tag.for-team { background: #c8102e }
 .tag.for-casualty { background: #0b7a42 }
-.leg-label { translate: -50% -50%; background: #26221c; text-align: center }
+.leg-label { background: #26221c; text-align: center }
 .leg-label b { display: block; color: #ffb27a }
 
 /* The dashes run from the team back to the casualty. */

@@ -1,4 +1,5 @@
 // The map: the land, the grid over it, and the numbers in its margins.
+import browser
 import icons { Icon }
 import extra/gestures
 import extra/zoomable/buttons { Buttons }
@@ -9,6 +10,7 @@ import ../wording
 import ./camera { frame }
 import ./graticule
 import ./grip { Grip }
+import ./label { measure_map }
 import ./margins { Eastings, Northings }
 import ./placed { Placed }
 import ./romer { Romer }
@@ -40,7 +42,8 @@ pub view MapFrame(
   live spacing = graticule.finest_spacing(viewport.view.span, is_paper: viewport.is_paper)
   live romer_corner = if has_romer { romer.corner } else { none }
 
-  // A gesture belongs to the scene that it began in. Otherwise it would stop the flight to the next.
+  // A gesture belongs to the scene that it began in. Otherwise it would stop the flight to the
+  // next.
   task let_go {
     restart on viewport.scene
 
@@ -142,7 +145,7 @@ pub view MapFrame(
   }
 
   <div class="map">
-    <div class="window">
+    <div class="window" on.mount={measure_map(element)}>
       <svg
         id="map"
         viewBox="0 0 {frame} {frame}"

@@ -56,17 +56,3 @@ pub view Line(from: Point, to: Point, ...line) {
 
   <line x1={@start.0} y1={@start.1} x2={@end.0} y2={@end.1} .../>
 }
-
-// A label for a point, with its top `drop` pixels below it. Near the side of the frame it hangs
-// inward, so that it isn't cut off.
-pub view Tag(point: Point, drop: Int, children: view(), ...span) {
-  live across = viewport.view.position_of(point).0 / frame
-
-  if 0.0 <= @across <= 1.0 {
-    <Placed point={point}>
-      <span class="tag" style.top="{drop}px" style.translate="{-100.0 * @across}%" ...>
-        children()
-      </span>
-    </Placed>
-  }
-}

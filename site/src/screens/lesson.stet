@@ -3,6 +3,7 @@ import icons { Icon }
 import ../drill
 import ../land/land
 import ../map/camera { frame }
+import ../map/label { Label }
 import ../map/map { MapFrame }
 import ../map/marks { Corner, Overlay, Pin, Square }
 import ../map/romer
@@ -16,6 +17,7 @@ import ../rules/slips { Practisable, Slip }
 import ../settings
 import ../wording
 import ./inquiry { WorkingBack }
+import ./labelling { Drawing }
 import ./trail { Trail }
 
 const lesson_sheet = Sheet { west: 2, south: 3 }
@@ -119,17 +121,21 @@ view Route(reference: Reference) {
     <path class="route northward" d="M{@x} {@floor}V{@y}"/>
   </Overlay>
   <Corner reference={reference}/>
-  if viewport.view.shows(reference.middle()) {
-    <div
-      class="route-labels"
-      class.flipped={@x > frame * 0.7}
-      style.left="{@x / 10.0}%"
-      style.top="{min(@y + 20.0, 860.0) / 10.0}%"
-    >
-      <span class="tag northward">"then north to " <b>{reference.north.text()}</b></span>
-      <span class="tag eastward">"East to " <b>{reference.east.text()}</b></span>
-    </div>
+  if viewport.view.shows(reference.middle()) or viewport.view.holds(@pin) {
+    <RouteLabels reference={reference}/>
   }
+}
+
+view RouteLabels(reference: Reference) {
+  live drawing = Drawing { camera: viewport.view, side: label.map_side, extents: label.extents }
+  live boxes = labelling.lay_out_route(@drawing, reference, @pin)
+
+  <Label name={:north} boxes={@boxes} class="tag northward">
+    "then north to " <b>{reference.north.text()}</b>
+  </Label>
+  <Label name={:east} boxes={@boxes} class="tag eastward">
+    "East to " <b>{reference.east.text()}</b>
+  </Label>
 }
 
 pub view Lesson() {

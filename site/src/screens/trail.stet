@@ -1,59 +1,42 @@
 // Draws an outcome on the map: the right square, and the way back to it from where the team went.
-import browser
 import ../map/camera { frame }
-import ../map/marks { Casualty, Corner, Line, Overlay, Pin, Square, Tag }
-import ../map/placed { Placed }
+import ../map/label { Label }
+import ../map/marks { Casualty, Corner, Line, Overlay, Pin, Square }
 import ../map/viewport
 import ../rules/grid { Point, Reference }
-import ../rules/marking { Answer, Leg, Miss, Verdict }
+import ../rules/marking { Answer, Miss, Verdict }
 import ../rules/question { Question }
 import ../wording
-import ./labelling { Drawing, Label }
+import ./labelling { Drawing }
 
 pub view Trail(question: Question, answer: Answer?, verdict: Verdict) {
-  var side = 0
-  var tag_height = 0
   live right = question.reference()
-  live drawing = Drawing { camera: viewport.view, side: @side, tag_height: @tag_height }
-  live labels = labelling.lay_out(@drawing, question, verdict)
+  live drawing = Drawing { camera: viewport.view, side: label.map_side, extents: label.extents }
+  live boxes = labelling.lay_out(@drawing, question, verdict)
 
-  // The style sheets size both of these by the window.
-  fn measure_map(element: Element) {
-    ResizeObserver(_ => @side = height_of(element)).observe(element)
-  }
-
-  fn measure_tag(element: Element) {
-    ResizeObserver(_ => @tag_height = height_of(element)).observe(element)
-  }
-
-  <Overlay on.mount={measure_map(element)}>
+  <Overlay>
     <Bearings reference={@right}/>
     <Square reference={@right} class="is-right"/>
     if verdict is :missed(miss) { <WayBack casualty={question.casualty} miss={miss}/> }
   </Overlay>
   <Corner reference={@right}/>
   <Casualty point={question.casualty}/>
-  for (leg, label) in @labels.legs key leg.slip { <LegLabel leg={leg} label={label}/> }
-  if verdict is :missed(miss) and @labels.team is some(label) {
+  for leg in labelling.long_legs(viewport.view, verdict) key leg.slip {
+    <Label name={:slip(leg.slip)} boxes={@boxes} class="leg-label">
+      {leg.slip.title} <b>{wording.distance(leg.metres())}</b>
+    </Label>
+  }
+  if verdict is :missed(miss) {
     <Pin point={miss.team}/>
-    <Tag point={label.point} drop={label.rows.top - label.row} class="for-team">
+    <Label name={:team} boxes={@boxes} class="tag for-team">
       "Team " <b>{miss.made.text()}</b>
-    </Tag>
+    </Label>
   } else if answer is some(:pin(pin)) {
     <Pin point={pin}/>
   }
-  <Tag
-    point={@labels.casualty.point}
-    drop={@labels.casualty.rows.top - @labels.casualty.row}
-    class="for-casualty"
-    on.mount={measure_tag(element)}
-  >
+  <Label name={:casualty} boxes={@boxes} class="tag for-casualty">
     "Casualty " <b>{@right.text()}</b>
-  </Tag>
-}
-
-fn height_of(element: Element) -> Int {
-  element.get_bounding_client_rect().height.ceil().to_int_clamped()
+  </Label>
 }
 
 // The two lines that a reference names, followed in from the margins to the corner where they meet.
@@ -80,12 +63,4 @@ view WayBack(casualty: Point, miss: Miss) {
 view Stretch(from: Point, to: Point) {
   <Line from={from} to={to} class="casing"/>
   <Line from={from} to={to} class="way-back"/>
-}
-
-view LegLabel(leg: Leg, label: Label) {
-  <Placed point={label.point}>
-    <span class="leg-label" style.top="{label.rows.middle() - label.row}px">
-      {leg.slip.title} <b>{wording.distance(leg.metres())}</b>
-    </span>
-  </Placed>
 }
