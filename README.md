@@ -1,6 +1,6 @@
 # Grid References Under Pressure
 
-A map reference drill for rescue volunteers. A call-out is ten calls, each on newly invented hills. Either control gives you four, six or eight figures and you drop a pin, or you're with the casualty and type the figures. When you miss, the page works back from where the team went to the slip that sent it there, and draws the way. That slip then comes back until you've got it right.
+A map reference drill for rescue volunteers. A call-out is ten calls, on hills that are invented for each place. Either control gives you four, six or eight figures and you drop a pin, or you're with the casualty and type the figures. When you miss, the page works back from where the team went to the slip that sent it there, and draws the way. That slip then comes back until you've got it right.
 
 The drill is on a training grid, which draws every line that a reference can name, or on a paper map, which has kilometre lines alone, and a romer to measure the tenths with.
 
@@ -90,6 +90,18 @@ It's written in Stet, whose pages are experimental, and has been tried only in C
 - **Practice gives way to a slip that can't wait any longer,** since one that's due has to be retested within eight calls. A practice call passes over the other slips that are due, as any call does, and one that has been passed over five times goes next. That call is an ordinary retest, its outcome says why it came, and practice then goes on.
 - If all four of the other slips have been passed over four times, the first of them goes then, or the last would wait for a ninth call. Three times is enough if the practised slip is one call from due, since it could then go ahead of them all.
 
+### Limits
+
+These are known, and are meant to stay.
+
+- A practice can be interrupted by another slip's retest, under the same heading, as above.
+- Short figures with no gap may not be split as they were meant. `55049`, for 550 049, is taken as `55 049`, so the zero is said to be missing from the easting.
+- On paper, dropped zeros aren't caught together with a misjudged tenth. Such a pin is a miscount. For such figures control asks again, unless they also fit dropped zeros with rounding up or the wrong corner, which are then blamed.
+- A retest that's open in two tabs counts twice, with no wait between, unless it's in practice.
+- Plottings of dropped zeros use few halves, since the wrong place has to be on the sheet. A half with a leading zero is 002, 003 or 004 at six figures, and from 0020 to 0049 at eight.
+- While plotting, a click on a zoom button or a margin takes the keys from the map, so the arrow keys and Enter don't move or send the pin until the map has the focus again. While reading, Enter doesn't send the answer after a click on a margin.
+- A call-out may come to the same place twice, and it then has the same hills.
+
 ## What's proved
 
 These hold for every input. They're proved of the rules, and not of the page round them. So it's only tested that the page hands the rules what the volunteer chose, tapped and typed, whether the romer was out, and the latest board. So is all that it then draws, says and saves.
@@ -127,7 +139,7 @@ The claims are in site/src/rules, with three exceptions. Paper's lines are in ma
 - That a call, its map, the margins' numbers and the romer's button open in sight together. sight.tests tries windows from a small phone's, held either way, to a laptop's.
 - That no gesture carries over. holding.tests keeps each kind going as the light goes, an answer is sent, a call opens and an example is chosen.
 - That every figure can be read. test/legible.mjs drives Chromium itself, to change its default font, and tries 17 widths with five fonts.
-- That there are hills, and new ones for each call.
+- That there are hills, and new ones for each place.
 
 No test sees colour, so the look of the hills, that the lines and marks stand out from them, and the outline and fill of the romer's button are judged by eye.
 
