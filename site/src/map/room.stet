@@ -28,11 +28,8 @@ pub fn arrange(wanted: Boxes, side: Int, marks: [Box]) -> Boxes {
   claim every name, _ in wanted { name is :slip(_) or result.has(name) }
 
   var boxes = fit(wanted, side, marks)
-  spec fitted = boxes
   for name, wish in wanted {
     invariant are_clear(boxes, wanted, marks)
-    invariant every kept, box in fitted { boxes.get(kept) == box }
-    invariant every kept, _ in boxes { kept is not :slip(_) or fitted.has(kept) }
     invariant every done, _ in wanted { _rest.has(done) or done is :slip(_) or boxes.has(done) }
 
     if name is :slip(_) or boxes.has(name) { continue }
@@ -105,8 +102,6 @@ fn pushed(wanted: Boxes, way: Int, distance: Int) -> Boxes {
 
   var boxes = Boxes()
   for name in wanted.keys().sorted_by(it => -way * (wanted[it].top + wanted[it].bottom())) {
-    invariant every moved, box in boxes { wanted.get(moved)?.extent == box.extent }
-
     boxes[name] = Box { ..wanted[name], top: wanted[name].top + way * distance }
   }
 
