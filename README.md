@@ -120,7 +120,7 @@ These hold for every input. They're proved of the rules, and not of the page rou
 - **Practice.** Each call tempts the practised slip, unless the rules say to give way. Then it retests the due slip that they put first. A call of the practised slip is its retest, in its own task, exactly when the slip is due. Otherwise it passes no retest, shortens the wait, and takes its turn at plotting or reading.
 - **Turns.** A slip's count grows by one for each call that passes it over, and goes back to nought when it's retested or made. Starting from counts of nought, no slip is passed over more than seven times. So one that's due is retested within eight of the answered calls that could test it, unless it's made again first. That's so however the two maps, practice and other call-outs are mixed.
 - **Paper's lines.** Paper is never given a grid that's finer than a kilometre, or a number between two kilometres, at any zoom. That its lines are there, in the right places and rightly numbered, and that nothing else shows the tenths, is only tested.
-- **Labels.** An outcome's labels, and the lesson's, are given places that overlap neither each other nor the marks that they're told of. For an outcome, those include the dot and the cross. Each is wholly on the map, unless there's no room for it beside the others as they've been placed. Only a slip's is then left out. That the smallest maps do have room is only tested, as is working out where the marks are, and how large the labels are.
+- **Labels.** An outcome's labels are given places that overlap neither each other, the dot nor the cross. The casualty's and the team's have one just while their places are in sight. Any label that's handed over to be arranged, the lesson's included, is put wholly on the map and clear of the rest, unless there's no room for it beside them as they've been placed. Only a slip's is then left out. That the smallest maps do have room is only tested. So is handing over the right labels, and working out where the marks are and how large the map and the labels are.
 - **Recording.** The page changes the board for a call only as that call is closed, and with its own verdict. That it always does so, and just once, is only tested.
 - **"Forget these slips"** acts only once it's confirmed.
 
@@ -134,7 +134,7 @@ The claims are in site/src/rules, with three exceptions. Paper's lines are in ma
 - That what's said of a slip names just the halves that it spoilt, with a swap or without.
 - That plottings of dropped zeros come at varied places, with the zero in either half, and that counts last through a reload.
 - All that the page shows and does: the map, the margins, the marks, the wording, the keys, the clock, the debrief and saving. Most page tests use a stand-in volunteer, which finds its way by the numbers in the margins, and by the positions that the page asks for.
-- Where things are really drawn. screen.tests measures the numbers, the grid lines, the pin, the cross, the squares and the way back in Chromium, to a pixel, on four sizes of screen. It also plots and reads at each precision by those pixels alone. labels.tests measures the labels against the map's edges, the dot, the cross and each other, for near and far misses and the lesson, in six windows. test/labels.mjs does so for four chosen calls.
+- Where things are really drawn. screen.tests measures the numbers, the grid lines, the pin, the cross, the squares and the way back in Chromium, to a pixel, on four sizes of screen. It also plots and reads at each precision by those pixels alone. labels.tests measures the labels against the map's edges, the marks and each other, for near and far misses and the lesson, in six windows. test/labels.mjs does so for four chosen calls.
 - The romer. romer.tests works it by mouse, touch and keys, and screen.tests reads the figures off its pixels, on four sizes of screen and at four zooms.
 - That a call, its map, the margins' numbers and the romer's button open in sight together. sight.tests tries windows from a small phone's, held either way, to a laptop's.
 - That no gesture carries over. holding.tests keeps each kind going as the light goes, an answer is sent, a call opens and an example is chosen.

@@ -37,6 +37,7 @@ function faults() {
   // With larger text in a short window, it may take scrolling down, but never sideways.
   figures.closest(".answer").scrollIntoView({ block: "center" })
   const page = document.documentElement
+  const isUsualCall = figures.matches(".figures") && getComputedStyle(page).fontSize === "16px"
   const ink = document.createRange()
   if (figures.matches("input")) ink.selectNode(figures)
   else ink.selectNodeContents(figures)
@@ -45,6 +46,7 @@ function faults() {
     (figures.scrollLeft > 0 || figures.scrollWidth > figures.clientWidth) && "figures are scrolled out of sight",
     !isInSight(button, button.getBoundingClientRect()) && "the button can't be pressed",
     (button.scrollWidth > button.clientWidth || button.scrollHeight > button.clientHeight) && "the button's words spill out",
+    isUsualCall && button.getBoundingClientRect().top > ink.getBoundingClientRect().bottom && "the button has pushed the map down",
     page.scrollWidth > page.clientWidth && "the page scrolls sideways",
   ].filter(Boolean)
 }

@@ -1,6 +1,6 @@
 // Where the map's labels really are, in Chromium.
 import test_tabs { BrowserTab, css, wait }
-import ./volunteer { about_to_retest, answer, halves, metres_of, plus, ruler, tap }
+import ./volunteer { about_to_retest, answer, halves, metres_of, outcome, plus, ruler, tap }
 
 with test_tabs
 
@@ -23,7 +23,8 @@ fn faults(tab: BrowserTab) -> List<Text> {
   target = css(".tag, .leg-label")
   (texts, labels) = (tab.texts(target), tab.bounding_boxes(target))
   map = tab.bounding_box(css("#map"))
-  marks = tab.bounding_boxes(css(".corner i, .casualty circle"))
+  pin = if outcome(tab) == "Found" { "" } else { ", .pin path" }
+  marks = tab.bounding_boxes(css(".corner i, .casualty circle{pin}"))
   var found = List<Text>()
   for i, label in labels {
     is_on_map = map.x <= label.x <= map.x + map.width - label.width
