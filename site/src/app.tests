@@ -1,6 +1,7 @@
 import test_tabs { BrowserTab, css, open_tab, role, wait }
 import ./volunteer {
-  answer_rightly, asked_to_read, called_out, halves, is_plotting, outcome, place_of, ruler, tap,
+  about_to_retest, answer_rightly, asked_to_read, called_out, halves, is_plotting, outcome,
+  place_of, ruler, tap,
 }
 
 with test_tabs
@@ -64,6 +65,38 @@ test "sending twice doesn't skip the outcome" {
   }
 
   expect tab.is_visible("Call 1 of 10") and tab.is_visible("Next call")
+}
+
+test "an Enter that's held down doesn't skip the outcome" {
+  tab = about_to_retest("rounded_up", "read", "Six")
+  tab.click("Start a call-out")
+  (east, north) = halves(tab)
+  tab.type("Grid reference", "{east} {north}")
+  tab.key_down("enter")
+  for _ in 0..20 {
+    wait(100ms)
+    tab.key_repeat("enter")
+  }
+
+  expect outcome(tab) == "Found" and tab.is_visible("Call 1 of 10")
+  tab.key_up("enter")
+  tab.press("enter")
+  expect outcome(tab) == "" and tab.is_visible("Call 2 of 10")
+}
+
+test "a right click puts no pin, and 0 leaves the pin and the view as they are" {
+  tab = about_to_retest("rounded_up", "plot", "Six")
+  tab.click("Start a call-out")
+  tab.right_click(css("#map"))
+  expect tab.count(css(".pin")) == 0
+
+  tap(tab, 400.0, 400.0)
+  wait(1s)
+  before = (place_of(tab, ".pin"), ruler(tab, "south"), ruler(tab, "west"))
+  expect ruler(tab, "south").span < 2500.0
+  tab.press_in(css("#map"), "0")
+  wait(2s)
+  expect (place_of(tab, ".pin"), ruler(tab, "south"), ruler(tab, "west")) == before
 }
 
 test "a drag moves the map and not the pin" {

@@ -110,3 +110,28 @@ test "without the clock, a call waits" {
   wait(5m)
   expect timer(tab) == "" and tab.is_visible("Send the team")
 }
+
+test "the warning comes with ten seconds left" {
+  tab = called_out()
+  wait(19100ms)
+  expect timer(tab) == "11 s of daylight" and tab.count(css(".daylight.is-failing")) == 0
+  wait(1s)
+  expect timer(tab) == "10 s of daylight" and tab.count(css(".daylight.is-failing")) == 1
+}
+
+fn darkness(tab: BrowserTab) -> F64 {
+  style = tab.attribute(css(".dusk"), "style") else ""
+  (_, some(opacity)) = style.cut_text("opacity:") else panic("the dusk has no opacity")
+  opacity.cut(';').0.trim().to_float() else panic("not a number")
+}
+
+test "the map darkens through the second half of a call" {
+  tab = called_out()
+  wait(14100ms)
+  expect timer(tab) == "16 s of daylight" and darkness(tab) == 0.0
+  wait(2s)
+  at_first = darkness(tab)
+  expect timer(tab) == "14 s of daylight" and at_first > 0.0
+  wait(9s)
+  expect timer(tab) == "5 s of daylight" and darkness(tab) > at_first
+}

@@ -90,6 +90,12 @@ test "430 597, for 043 597, is dropped zeros that send the team 38.7 km too far 
   expect wording.distance(miss.metres) == "38.7\u{a0}km" and gravity_of(miss.metres).owed == 4
 }
 
+test "03 05, for a casualty at 03300 02700, is a miscount of 2.8 km" {
+  question = Question { task: :read, precision: :four, casualty: Point { east: 3300, north: 2700 } }
+  :missed(miss) = mark(question, :figures(reference("03 05"))) else panic("it should be a miss")
+  expect cause(miss) == "Miscounted" and wording.distance(miss.metres) == "2.8\u{a0}km"
+}
+
 test "042 597, for 043 597 on paper, is a tenth too far west, with one retest to pass" {
   question = on_paper(:read, 4330, 59_730)
   :missed(miss) = mark(question, :figures(reference("042 597"))) else panic("it should be a miss")

@@ -80,3 +80,16 @@ test "the map's keys, and Space on a button that the keys have reached, aren't t
   wait(2s)
   expect ruler(tab, "south").span > 1.5 * span and tab.value("Grid reference") == "33"
 }
+
+test "a figure isn't typed with Ctrl, Alt or Meta held" {
+  tab = reading()
+  tab.type("Grid reference", "33")
+  tap(tab, 500.0, 500.0)
+  for modifier in ["ctrl", "alt", "meta"] {
+    tab.press("{modifier}+7")
+    expect (modifier, tab.value("Grid reference")) == (modifier, "33")
+  }
+
+  tab.press("7")
+  expect tab.value("Grid reference") == "337"
+}

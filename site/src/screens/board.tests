@@ -81,6 +81,22 @@ test "a damaged save doesn't stop the drill" {
   expect outcome(tab) == "Found"
 }
 
+test "damaged choices are put back to the usual ones, and the board is kept" {
+  tab = opened_with(`["swapped_halves",{"task":"read","metres":60000,"owed":4,"wait":0}]`)
+  tab.store(:local, "settings", `{"level":{"only":"ten"},"is_timed":false,"map":"paper"}`)
+  tab.reload()
+  expect tab.texts(css(".setup [aria-pressed=true]")) == ["Training grid", "Mixed"]
+  expect tab.is_checked("Against the clock")
+  expect entries(tab) == ["Swapped halves 60.0 km 4 retests to pass"]
+}
+
+test "slips can be forgotten on the first screen, and not during a call" {
+  tab = opened_with(`["rounded_up",{"task":"read","metres":80,"owed":1,"wait":3}]`)
+  expect tab.is_visible("Forget these slips")
+  tab.click("Start a call-out")
+  expect entries(tab).size == 1 and not tab.is_visible("Forget these slips")
+}
+
 test "slips are forgotten only once that's confirmed" {
   tab = opened_with(`["rounded_up",{"task":"read","metres":80,"owed":1,"wait":3}]`)
   tab.click("Forget these slips")

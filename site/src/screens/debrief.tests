@@ -78,3 +78,27 @@ test "a call-out in which nothing is answered has a debrief too" {
   expect outcome(tab) == "0 of 10 found"
   expect tab.is_visible("Nobody was sent astray, but not every call was in time.")
 }
+
+test "ten found wastes no step, and a miscount alone has no costliest slip" {
+  set_time_limit(120s)
+  (is_miscounted, summary) = each(
+    (false, "Everyone's off the hill, and not a step was wasted."),
+    (true, "The team was sent 2.8 km astray in all."),
+  )
+
+  tab = at_four_figures()
+  for number in 1..=10 {
+    (east, north) = halves(tab)
+    if is_miscounted and number == 2 {
+      // The casualty is 200 m off the middle of its square, so three squares that way is 2.8 km.
+      is_north_of_middle = place_of(tab, ".casualty").1 > metres_of("{north}5")
+      answer(tab, east, plus(north, if is_north_of_middle { 3 } else { -3 }))
+    } else {
+      answer(tab, east, north)
+    }
+
+    tab.click(if number < 10 { "Next call" } else { "Debrief" })
+  }
+
+  expect tab.texts(css(".message")) == [summary]
+}

@@ -77,6 +77,18 @@ fn on_paper() -> BrowserTab {
   tab
 }
 
+test "choosing paper goes back to four figures and the whole sheet" {
+  tab = opened()
+  tab.click(css(".readings button", showing: "10\u{a0}m square"))
+  wait(1s)
+  expect tab.texts(css(".readings [aria-pressed=true] b")) == ["0447 0623"]
+  tab.click("Paper map")
+  wait(1s)
+  expect readings(tab) == ["04 06", "044 062"]
+  expect tab.texts(css(".readings [aria-pressed=true] b")) == ["04 06"]
+  expect tab.texts(css(".margin.south span")) == ["02", "03", "04", "05", "06", "07"]
+}
+
 test "on paper, there's an example of each of five slips" {
   set_time_limit(120s)
   tab = on_paper()
