@@ -59,8 +59,7 @@ task race_the_light {
 
 pub fn start(practised: Practisable? = none) {
   (@is_timed, @reviewed) = (settings.is_timed, none)
-  @run =
-    CallOut(settings.level, Random.bytes(8).load_le64(0), map: settings.map, practised: practised)
+  @run = CallOut(settings.level, Random.bytes(8).load_le64(0), settings.map, practised)
   open_call()
 }
 

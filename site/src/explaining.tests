@@ -1,15 +1,17 @@
 import ./rules/grid { Metres, Point, Precision, Reference, reference }
 import ./rules/marking { Answer, mark }
-import ./rules/question { MapKind }
+import ./rules/question { MapKind, on_grid, on_paper }
 import ./rules/recall { gravity_of }
-import ./rules/tenths { on_paper }
 
 // What's said about this answer to a casualty at 004 027, who is well to the east of that square.
 fn said(task: Task, answer: Str) -> Text {
-  question = Question { task, precision: :six, casualty: Point { east: 480, north: 2720 } }
+  question = on_grid(task, :six, 480, 2720)
   made = reference(answer)
-  :missed(miss) = mark(question, if task == :plot { :pin(made.middle()) } else { :figures(made) })
-    else panic("the answer should be a miss")
+  :missed(miss) = mark(
+    question,
+    if task == :plot { :pin(made.middle()) } else { :figures(made) },
+    had_romer: false,
+  ) else panic("the answer should be a miss")
   miss.legs.map(leg => what_happened(question, leg)).join(" ")
 }
 
@@ -37,13 +39,13 @@ expect miscount(reference("004 027"), reference("014 027"))
   == "The easting is 10 too high, and the northing is right."
 
 fn way(question: Question, answer: Answer) -> Text {
-  :missed(miss) = mark(question, answer) else panic("the answer should be a miss")
+  :missed(miss) = mark(question, answer, had_romer: false) else panic("the answer should be a miss")
   way_astray(question, miss)
 }
 
 test "a pin in the south-west of 72 23, for 71 23, is too far east" {
   casualty = Point { east: 71_700, north: 23_700 }
-  question = Question { task: :plot, precision: :four, casualty }
+  question = Question { task: :plot, precision: :four, casualty, map: :training }
   expect way(question, :pin(Point { east: 72_050, north: 23_100 })) == "east"
 }
 
@@ -73,32 +75,30 @@ test "a half that's right is never named, and two that are wrong give the bearin
 
 test "a half that has lost a zero is wrong in the way that it sent the team" {
   casualty = Point { east: 23_020, north: 45_090 }
-  question = Question { task: :read, precision: :six, casualty }
+  question = Question { task: :read, precision: :six, casualty, map: :training }
   expect way(question, :figures(reference("23 450"))) == "east"
   expect way(question, :figures(reference("230 45"))) == "north"
 }
 
 test "430 597, for 043 597, is dropped zeros that send the team 38.7 km too far east" {
-  question = Question {
-    task: :read,
-    precision: :six,
-    casualty: Point { east: 4330, north: 59_730 },
-  }
-
-  :missed(miss) = mark(question, :figures(reference("430 597"))) else panic("it should be a miss")
+  question = on_grid(:read, :six, 4330, 59_730)
+  :missed(miss) = mark(question, :figures(reference("430 597")), had_romer: false)
+    else panic("it should be a miss")
   expect cause(miss) == "Dropped zeros" and way_astray(question, miss) == "east"
   expect wording.distance(miss.metres) == "38.7\u{a0}km" and gravity_of(miss.metres).owed == 4
 }
 
 test "03 05, for a casualty at 03300 02700, is a miscount of 2.8 km" {
-  question = Question { task: :read, precision: :four, casualty: Point { east: 3300, north: 2700 } }
-  :missed(miss) = mark(question, :figures(reference("03 05"))) else panic("it should be a miss")
+  question = on_grid(:read, :four, 3300, 2700)
+  :missed(miss) =
+    mark(question, :figures(reference("03 05")), had_romer: false) else panic("it should be a miss")
   expect cause(miss) == "Miscounted" and wording.distance(miss.metres) == "2.8\u{a0}km"
 }
 
 test "042 597, for 043 597 on paper, is a tenth too far west, with one retest to pass" {
   question = on_paper(:read, 4330, 59_730)
-  :missed(miss) = mark(question, :figures(reference("042 597"))) else panic("it should be a miss")
+  :missed(miss) = mark(question, :figures(reference("042 597")), had_romer: false)
+    else panic("it should be a miss")
   expect cause(miss) == "Misjudged tenths" and way_astray(question, miss) == "west"
   expect wording.distance(miss.metres) == "82\u{a0}m" and gravity_of(miss.metres).owed == 1
   expect what_happened(question, miss.legs[0]) == "The easting's tenth was given as 2 and is 3."
@@ -106,18 +106,24 @@ test "042 597, for 043 597 on paper, is a tenth too far west, with one retest to
 
 test "each wrong tenth is given, as it was before any swap" {
   question = on_paper(:plot, 26_270, 81_730)
-  :missed(miss) = mark(question, :pin(reference(each("265 810", "810 265")).middle()))
-    else panic("it should be a miss")
+  :missed(miss) = mark(
+    question,
+    :pin(reference(each("265 810", "810 265")).middle()),
+    had_romer: false,
+  ) else panic("it should be a miss")
   expect what_happened(question, miss.legs[0])
     == "The easting's tenth was plotted as 5 and is 2. The northing's tenth was plotted as 0 and is 7."
 }
 
 // Each slip that's blamed for this answer at six figures, and what's said of it.
 fn blamed(task: Task, right: Str, answer: Str) -> List<(Slip, Text)> {
-  question = Question { task, precision: :six, casualty: reference(right).middle() }
+  question = Question { task, precision: :six, casualty: reference(right).middle(), map: :training }
   made = reference(answer)
-  :missed(miss) = mark(question, if task == :plot { :pin(made.middle()) } else { :figures(made) })
-    else panic("the answer should be a miss")
+  :missed(miss) = mark(
+    question,
+    if task == :plot { :pin(made.middle()) } else { :figures(made) },
+    had_romer: false,
+  ) else panic("the answer should be a miss")
   miss.legs.map(leg => (leg.slip, what_happened(question, leg)))
 }
 
@@ -186,7 +192,7 @@ test "a slip names just the halves of the right reference that it spoilt, swappe
       casualty = if is_past_halfway { right.middle() } else { right.corner() }
       question = Question { task, precision, casualty, map }
       for made in answers_near(question) {
-        :missed(miss) = mark(question, made) else continue
+        :missed(miss) = mark(question, made, had_romer: false) else continue
         [leg] = miss.legs.filter(it => it.slip != :swapped_halves) else continue
         is_swapped = miss.legs.size == 2
         sent = if is_swapped { miss.made.swapped() } else { miss.made }

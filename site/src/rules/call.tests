@@ -1,4 +1,5 @@
 import ./marking { mark }
+import ./question { on_grid }
 
 const home = Sheet { west: 0, south: 0 }
 
@@ -9,7 +10,7 @@ fn tests(
   east: grid.Metres,
   north: grid.Metres,
 ) -> Bool {
-  Call(Question { task, precision, casualty: Point { east, north } }, home, trap) is not none
+  Call(on_grid(task, precision, east, north), home, trap) is not none
 }
 
 test "a place can't test for swapping at a precision where its halves are the same" {
@@ -36,9 +37,7 @@ test "a slip is tested by plotting only if it leads to a place on the sheet" {
   expect not tests(:dropped_zeros, :plot, :six, 20, 20)
 }
 
-fn plotting(east: grid.Metres, north: grid.Metres) -> Question {
-  Question { task: :plot, precision: :six, casualty: Point { east, north } }
-}
+fn plotting(east: grid.Metres, north: grid.Metres) -> Question { on_grid(:plot, :six, east, north) }
 
 test "003 038 and 000 438 never test dropped zeros by plotting, on any sheet" {
   for south in 0..=94 {
@@ -51,7 +50,8 @@ test "003 038 and 000 438 never test dropped zeros by plotting, on any sheet" {
 test "003 438 may, and a pin in 030 438 is then dropped zeros" {
   question = plotting(330, 43_830)
   expect Call(question, Sheet { west: 0, south: 41 }, :dropped_zeros) is not none
-  expect mark(question, :pin(Point { east: 3050, north: 43_850 })) is :missed(miss)
+  expect mark(question, :pin(Point { east: 3050, north: 43_850 }), had_romer: false)
+      is :missed(miss)
     and miss.legs.map(leg => leg.slip) == [Slip.dropped_zeros]
 }
 
@@ -59,7 +59,7 @@ expect not tests(:swapped_halves, :read, :six, 5000, 1420)
 
 test "on paper, swapping is tested only where the kilometres differ" {
   (task, sheet) = (each(Task.plot, Task.read), Sheet { west: 32, south: 32 })
-  question = Question { task, precision: :six, casualty: Point { east: 34_330, north: 34_730 } }
+  question = on_grid(task, :six, 34_330, 34_730)
   expect Call(question, sheet, :swapped_halves) is not none
   expect Call(Question { ..question, map: :paper }, sheet, :swapped_halves) is none
 

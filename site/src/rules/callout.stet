@@ -44,12 +44,7 @@ pub type CallOut {
     call.question.map == @map and (@map == :training or call.question.precision != :eight)
   }
 
-pub fn CallOut.new(
-  level: Level,
-  seed: u64,
-  map: MapKind = :training,
-  practised: Practisable? = none,
-) -> CallOut {
+pub fn CallOut.new(level: Level, seed: u64, map: MapKind, practised: Practisable?) -> CallOut {
   CallOut { level, map, practised, dice: random.new(seed) }
 }
 
@@ -126,7 +121,7 @@ pub fn CallOut.open_next(edit self, board: Board) {
   trap = if @practised is some(slip) {
     board.next_in_practice(slip, has_tenths)
   } else {
-    board.due(has_tenths: has_tenths) else @fresh_trap(board, precision)
+    board.due(has_tenths) else @fresh_trap(board, precision)
   }
 
   @purpose = if @practised == trap {
@@ -136,17 +131,12 @@ pub fn CallOut.open_next(edit self, board: Board) {
   }
 
   task = board.retested(trap, @purpose)?.task else @fresh_task()
-  @open = deal(trap, task, precision, edit @dice, map: @map)
-  @passed_over = board.due_besides(trap, has_tenths: has_tenths)
+  @open = deal(trap, task, precision, edit @dice, @map)
+  @passed_over = board.due_besides(trap, has_tenths)
 }
 
 // Closes the open call. It returns none if there isn't one, so an answer can't be counted twice.
-pub fn CallOut.answer(
-  edit self,
-  answer: Answer?,
-  board: Board,
-  had_romer: Bool = false,
-) -> Report? {
+pub fn CallOut.answer(edit self, answer: Answer?, board: Board, had_romer: Bool) -> Report? {
   claim @open is none and (result is none) == (old @open is none) and @map == old @map
   claim @practised == old @practised
   claim if result is none { @reports == old @reports }
@@ -160,11 +150,11 @@ pub fn CallOut.answer(
       }
       and report.passed_over == old @passed_over
       and report.answer == answer
-      and report.verdict == mark(report.call.question, answer, had_romer: had_romer)
+      and report.verdict == mark(report.call.question, answer, had_romer)
   }
 
   call = try @open
-  verdict = mark(call.question, answer, had_romer: had_romer)
+  verdict = mark(call.question, answer, had_romer)
   report = Report {
     call,
     purpose: @purpose,

@@ -17,7 +17,7 @@ fn play(
   map: MapKind = :training,
   practised: Practisable? = none,
 ) -> CallOut {
-  var callout = CallOut(level, seed, map: map, practised: practised)
+  var callout = CallOut(level, seed, map, practised)
   while not callout.is_over() {
     callout.open_next(board)
     finish(edit callout, habits, edit board)
@@ -102,8 +102,8 @@ test "every slip is cleared in the end by answering rightly" (saved: Board, seed
 }
 
 test "the costliest slip is the one with the most metres in all, and not the commonest" {
-  var dice = random.new(1), callout = CallOut(:mixed, 1)
-  call = deal(:rounded_up, :read, :six, edit dice)
+  var dice = random.new(1), callout = CallOut(:mixed, 1, :training, practised: none)
+  call = deal(:rounded_up, :read, :six, edit dice, :training)
   for (slip, metres) in [
     (Slip.rounded_up, 90), (Slip.rounded_up, 90), (Slip.rounded_up, 90),
     (Slip.swapped_halves, 500), (Slip.wrong_corner, 300), (Slip.wrong_corner, 300),
@@ -123,7 +123,10 @@ test "the costliest slip is the one with the most metres in all, and not the com
 test "a slip comes back in the task that it was made in" {
   task = each(Task.plot, Task.read)
   var dice = random.new(1), board = Board()
-  board.record(deal(:swapped_halves, task, :six, edit dice), slipped(:swapped_halves, 20_000))
+  board.record(
+    deal(:swapped_halves, task, :six, edit dice, :training),
+    slipped(:swapped_halves, 20_000),
+  )
   retests = play(:mixed, 1, [], edit board).reports.filter(report => report.is_recall)
   expect retests.map(report => report.call.question.task) == List.filled(4, task)
 }
@@ -131,32 +134,35 @@ test "a slip comes back in the task that it was made in" {
 test "when all four slips are waiting, the furthest comes early" {
   furthest = each(four_slips)
   var dice = random.new(1), board = Board()
-  call = deal(:swapped_halves, :read, :six, edit dice)
+  call = deal(:swapped_halves, :read, :six, edit dice, :training)
   for slip in four_slips.filter(slip => slip != furthest) {
     board.record(call, slipped(slip, 10 + Int(slip)))
   }
 
   board.record(call, slipped(furthest, 90))
-  expect board.recalls.size == 4 and board.due() is none
+  expect board.recalls.size == 4 and board.due(has_tenths: false) is none
 
-  var callout = CallOut(:mixed, 1)
+  var callout = CallOut(:mixed, 1, :training, practised: none)
   callout.open_next(board)
   expect callout.open?.trap == furthest
 }
 
 test "dropped zeros are retested by reading at four figures, and then by plotting again" {
   var dice = random.new(1), board = Board()
-  board.record(deal(:dropped_zeros, :plot, :six, edit dice), slipped(:dropped_zeros, 20_000))
+  board.record(
+    deal(:dropped_zeros, :plot, :six, edit dice, :training),
+    slipped(:dropped_zeros, 20_000),
+  )
   retests = play(:mixed, 1, [], edit board).reports.filter(report => report.is_recall)
   expect retests.map(report => report.call.question.task.name).join(" ") == "read plot plot plot"
 }
 
 test "a second answer to the same call is ignored" {
-  var callout = CallOut(:mixed, 1)
+  var callout = CallOut(:mixed, 1, :training, practised: none)
   callout.open_next(Board())
   call = callout.open else panic("a call should be open")
-  expect callout.answer(none, Board()) is not none
-  expect callout.answer(right_answer(call), Board()) is none
+  expect callout.answer(none, Board(), had_romer: false) is not none
+  expect callout.answer(right_answer(call), Board(), had_romer: false) is none
   expect callout.reports.size == 1 and callout.found() == 0
 }
 
@@ -197,7 +203,9 @@ test "the slip that has been passed over most goes before one that went further"
 }
 
 test "a call only passes over what was due as it opened, when two tabs share the board" {
-  var board = crowded(rounding), first = CallOut(:mixed, 1), second = CallOut(:mixed, 2)
+  var board = crowded(rounding)
+  var first = CallOut(:mixed, 1, :training, practised: none)
+  var second = CallOut(:mixed, 2, :training, practised: none)
   first.open_next(board)
   second.open_next(board)
   finish(edit first, [], edit board)
@@ -211,7 +219,8 @@ test "a call only passes over what was due as it opened, when two tabs share the
 test "a slip that another tab has just retested isn't passed over by an older call" {
   var board =
     crowded(`["rounded_up",{"task":"plot","metres":150,"owed":2,"wait":0,"passed_over":4}]`)
-  var slow = CallOut(:mixed, 1), quick = CallOut(:mixed, 2)
+  var slow = CallOut(:mixed, 1, :training, practised: none)
+  var quick = CallOut(:mixed, 2, :training, practised: none)
   slow.open_next(board)
   for _ in 0..2 {
     quick.open_next(board)
@@ -271,7 +280,7 @@ test "a call with no tenths to judge is dealt as if that slip weren't there" (
 
 // Answers so many calls at six figures, with the grave slips, and stands down.
 fn spell(map: MapKind, calls: Int, seed: u64, edit board: Board) -> Text {
-  var callout = CallOut(:only(:six), seed, map: map)
+  var callout = CallOut(:only(:six), seed, map, practised: none)
   for _ in 0..calls {
     callout.open_next(board)
     finish(edit callout, grave_slips, edit board)
@@ -307,7 +316,7 @@ test "rounding with the lent romer leaves misjudged tenths due, and by eye start
   seed: u64,
 ) {
   var board = board_of("{tenths},{rounding.replace("150", "160")}")
-  var callout = CallOut(:only(:six), seed, map: :paper)
+  var callout = CallOut(:only(:six), seed, :paper, practised: none)
   callout.open_next(board)
   call = callout.open else panic("a call should be open")
   expect call.trap == :rounded_up and board.lends_romer(call)
@@ -320,7 +329,7 @@ test "rounding with the lent romer leaves misjudged tenths due, and by eye start
   }
 
   (had_romer, wait) = each((true, 0), (false, 3))
-  report = callout.answer(answer_with(:rounded_up, call.question), board, had_romer: had_romer)
+  report = callout.answer(answer_with(:rounded_up, call.question), board, had_romer)
     else panic("the answer should be taken")
   board.record(report.call, report.verdict, passed_over: report.passed_over)
   expect board.recalls.get(:misjudged_tenths)?.wait == wait
@@ -405,8 +414,8 @@ test "a practised slip doesn't come early, though all four are waiting" (slip: P
 
 test "two tabs that practise a slip pass one retest between them each time that it's due" {
   var board = board_of(`["swapped_halves",{"task":"read","metres":60000,"owed":4,"wait":0}]`)
-  var first = CallOut(:mixed, 1, practised: :swapped_halves)
-  var second = CallOut(:mixed, 2, practised: :swapped_halves)
+  var first = CallOut(:mixed, 1, :training, practised: :swapped_halves)
+  var second = CallOut(:mixed, 2, :training, practised: :swapped_halves)
   first.open_next(board)
   second.open_next(board)
   finish(edit first, [], edit board)
@@ -453,7 +462,7 @@ test "practice that's abandoned as its slip falls due doesn't put four others of
 ) {
   var board =
     board_of(`["dropped_zeros",{"task":"read","metres":990,"owed":2,"wait":4}],` + four_due())
-  var callout = CallOut(:only(:six), seed, map: :paper, practised: :dropped_zeros)
+  var callout = CallOut(:only(:six), seed, :paper, practised: :dropped_zeros)
   for _ in 0..4 {
     callout.open_next(board)
     finish(edit callout, [], edit board)
@@ -476,7 +485,7 @@ test "however practice and other call-outs are mixed, a due slip is retested wit
   )
   var missed_turns = List.filled(Slip.all.size, 0)
   for outing in outings {
-    var callout = CallOut(outing.level, seed, map: outing.map, practised: outing.practised)
+    var callout = CallOut(outing.level, seed, outing.map, outing.practised)
     for _ in 0..outing.calls {
       callout.open_next(board)
       call = callout.open else panic("a call should be open")

@@ -11,13 +11,7 @@ const last_first_line: Int = 99 - sheet_kilometres
 // Casualties are kept this far from a sheet's edge, so that their markers aren't cut off.
 const border = 200
 
-pub fn deal(
-  trap: Slip,
-  wanted: Task,
-  precision: Precision,
-  edit dice: Rng,
-  map: MapKind = :training,
-) -> Call {
+pub fn deal(trap: Slip, wanted: Task, precision: Precision, edit dice: Rng, map: MapKind) -> Call {
   require trap.is_in_play(map.has_tenths(precision))
   claim result.trap == trap
     and result.question.precision == precision

@@ -39,10 +39,11 @@ test "whoever has the slip that a call tests is caught, and told which it was" (
   for trap in four_slips {
     for task in Task.all {
       for precision in Precision.all {
-        call = deal(trap, task, precision, edit dice)
+        call = deal(trap, task, precision, edit dice, :training)
         answer = answer_with(trap, call.question)
         if answer is :pin(pin) { expect call.sheet.holds(pin) }
-        :missed(miss) = mark(call.question, answer) else panic("the slip went unnoticed")
+        :missed(miss) =
+          mark(call.question, answer, had_romer: false) else panic("the slip went unnoticed")
         expect miss.legs.map(leg => leg.slip) == [trap]
       }
     }
@@ -54,12 +55,13 @@ test "whoever moves a leading zero to the end is caught by each reading that tes
   precision: Precision,
 ) {
   var dice = random.new(seed)
-  question = deal(:dropped_zeros, :read, precision, edit dice).question
+  question = deal(:dropped_zeros, :read, precision, edit dice, :training).question
   halves = question.reference()
     .text()
     .split_text(" ")
     .map(half => if half.starts_with("0") { "{half[1..]}0" } else { "{half}" })
-  expect mark(question, :figures(grid.reference(halves.join(" ")))) is :missed(miss)
+  expect mark(question, :figures(grid.reference(halves.join(" "))), had_romer: false)
+      is :missed(miss)
     and miss.legs.map(leg => leg.slip) == [Slip.dropped_zeros]
 }
 
@@ -71,9 +73,9 @@ test "a casualty is well inside its square, and clear of the sheet's edge" (
 ) {
   var dice = random.new(seed)
   call = if trap == :misjudged_tenths {
-    deal(trap, task, :six, edit dice, map: :paper)
+    deal(trap, task, :six, edit dice, :paper)
   } else {
-    deal(trap, task, precision, edit dice)
+    deal(trap, task, precision, edit dice, :training)
   }
 
   (casualty, side) = (call.question.casualty, call.question.precision.side())
@@ -86,7 +88,7 @@ test "plottings that test dropped zeros are at varied places, with the zero in e
   precision = each(Precision.six, Precision.eight)
   var dice = random.new(1), places = List<Point>()
   for _ in 0..200 {
-    call = deal(:dropped_zeros, :plot, precision, edit dice)
+    call = deal(:dropped_zeros, :plot, precision, edit dice, :training)
     expect call.question.task == :plot
     places.push(call.question.casualty)
   }

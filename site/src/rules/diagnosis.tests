@@ -1,7 +1,8 @@
 import ./grid { Point, Precision, reference }
+import ./question { on_grid }
 
 fn story(task: Task, east: grid.Metres, north: grid.Metres, answer: Str) -> Text {
-  question = Question { task, precision: :six, casualty: Point { east, north } }
+  question = on_grid(task, :six, east, north)
   diagnose(question, reference(answer))
     .map(step => "{step.slip.name} {step.made.text()}")
     .join(", ")
@@ -46,7 +47,7 @@ test "a swap isn't blamed where the halves are the same" (
   precision: Precision,
   metres: grid.Metres,
 ) {
-  question = Question { task, precision, casualty: Point { east: metres, north: metres } }
+  question = on_grid(task, precision, metres, metres)
   for made in one_slip_from(question.reference()) {
     expect diagnose(question, made).all(step => step.slip != :swapped_halves)
   }

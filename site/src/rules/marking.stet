@@ -25,7 +25,7 @@ pub fn Verdict.places(self, question: Question) -> List<Point> {
 }
 
 // `had_romer` says that the romer was out at some time in the call.
-pub fn mark(question: Question, answer: Answer?, had_romer: Bool = false) -> Verdict {
+pub fn mark(question: Question, answer: Answer?, had_romer: Bool) -> Verdict {
   spec side = question.precision.side()
   spec east = question.casualty.east / side
   spec north = question.casualty.north / side

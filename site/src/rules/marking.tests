@@ -1,23 +1,22 @@
 import ./grid { reference }
-import ./question { Task }
+import ./question { Task, on_grid }
 
-fn asked(task: Task) -> Question {
-  Question { task, precision: :six, casualty: Point { east: 3480, north: 6720 } }
-}
+fn asked(task: Task) -> Question { on_grid(task, :six, 3480, 6720) }
 
 fn missed(task: Task, answer: Answer) -> Miss {
-  :missed(miss) = mark(asked(task), answer) else panic("the answer should be a miss")
+  :missed(miss) =
+    mark(asked(task), answer, had_romer: false) else panic("the answer should be a miss")
   miss
 }
 
 test "a pin is right in every corner of the square, and wrong a metre outside it" {
   pin = Point { east: each(3399, 3400, 3499, 3500), north: each(6699, 6700, 6799, 6800) }
   is_inside = pin.east is 3400 | 3499 and pin.north is 6700 | 6799
-  expect (mark(asked(:plot), :pin(pin)) is :found) == is_inside
+  expect (mark(asked(:plot), :pin(pin), had_romer: false) is :found) == is_inside
 }
 
-expect mark(asked(:read), :figures(reference("034 067"))) is :found
-expect mark(asked(:read), none) is :unanswered
+expect mark(asked(:read), :figures(reference("034 067")), had_romer: false) is :found
+expect mark(asked(:read), none, had_romer: false) is :unanswered
 
 test "a pin sends the team to the pin" {
   miss = missed(:plot, :pin(Point { east: 6780, north: 3420 }))
@@ -38,7 +37,7 @@ test "each of two slips answers only for its own part of the way" {
 }
 
 test "the places to show are the casualty's, any between two slips, and the team's" {
-  places = mark(asked(:read), :figures(reference("067 035"))).places(asked(:read))
+  places = mark(asked(:read), :figures(reference("067 035")), had_romer: false).places(asked(:read))
   expect places.map(place => "{place.east} {place.north}")
     == ["3480 6720", "3550 6750", "6750 3550"]
 }

@@ -20,7 +20,7 @@ pub fn MapKind.has_tenths(self, precision: Precision) -> Bool {
   self == :paper and precision == :six
 }
 
-pub data Question { task: Task, precision: Precision, casualty: Point, map: MapKind = :training }
+pub data Question { task: Task, precision: Precision, casualty: Point, map: MapKind }
 
 pub fn Question.reference(self) -> Reference { Reference.to(@casualty, @precision) }
 

@@ -72,7 +72,7 @@ pub spec fn Board.is_due(self, slip: Slip, has_tenths: Bool) -> Bool {
 }
 
 // The slip that the next call has to test, if any is due.
-pub fn Board.due(self, has_tenths: Bool = false) -> Slip? {
+pub fn Board.due(self, has_tenths: Bool) -> Slip? {
   claim (result is none) == every slip: Slip { not @is_due(slip, has_tenths) }
 
   // Of those that are due, one that has been passed over five times goes first, the most often
@@ -122,16 +122,12 @@ pub fn Board.next_in_practice(self, practised: Slip, has_tenths: Bool) -> Slip {
   }
 
   claim result
-    == if is_overdue or are_four_waiting {
-      @due(has_tenths: has_tenths) else practised
-    } else {
-      practised
-    }
+    == if is_overdue or are_four_waiting { @due(has_tenths) else practised } else { practised }
 
   // Practice is never interrupted for a slip that isn't due, or that has only just fallen due.
   claim result == practised or (@is_due(result, has_tenths) and @count(result) >= 3)
 
-  first = @due(has_tenths: has_tenths) else return practised
+  first = @due(has_tenths) else return practised
 
   // Four slips can't all be retested in time if they all run out of patience together. A practised
   // slip that's about to fall due could put them off for one call more.
@@ -145,7 +141,7 @@ fn Board.has_been_passed_over(self, slip: Slip, times: Int) -> Bool {
 }
 
 // The slips that a call passes over, if it opens now and tests `trap`.
-pub fn Board.due_besides(self, trap: Slip, has_tenths: Bool = false) -> List<Slip> {
+pub fn Board.due_besides(self, trap: Slip, has_tenths: Bool) -> List<Slip> {
   claim every slip: Slip {
     result.has(slip) == (slip != trap and @is_due(slip, has_tenths))
   }
@@ -336,7 +332,7 @@ pub spec fn Board.would_open(
   has_tenths: Bool,
 ) -> Bool {
   is_next = match purpose {
-    :ordinary => @due(has_tenths: has_tenths) is none or @due(has_tenths: has_tenths) == some(trap)
+    :ordinary => @due(has_tenths) is none or @due(has_tenths) == some(trap)
     :practice(was_due) => trap != :misjudged_tenths
       and was_due == @is_due(trap, has_tenths)
       and @next_in_practice(trap, has_tenths) == trap

@@ -5,7 +5,7 @@ import ./marking { Miss }
 
 fn call_testing(trap: Slip) -> Call {
   var dice = random.new(1)
-  deal(trap, :read, :six, edit dice)
+  deal(trap, :read, :six, edit dice, :training)
 }
 
 // A miss in which this slip sent the team so far.
@@ -19,10 +19,14 @@ pub fn slipped(slip: Slip, metres: grid.Metres) -> Verdict {
 fn returns(take board: Board) -> Text {
   var pattern = ""
   for _ in 0..16 {
-    due = board.due()
+    due = board.due(has_tenths: false)
     pattern.add(due?.name[..1] else ".")
     trap = due else :dropped_zeros
-    board.record(call_testing(trap), :found, passed_over: board.due_besides(trap))
+    board.record(
+      call_testing(trap),
+      :found,
+      passed_over: board.due_besides(trap, has_tenths: false),
+    )
   }
 
   pattern
@@ -58,12 +62,15 @@ test "making a slip again starts it over, at the worse of the two distances" {
 test "a slip comes back in the task that it was last made in" {
   (first, last) = each((Task.plot, Task.read), (Task.read, Task.plot))
   var dice = random.new(1), board = Board()
-  board.record(deal(:swapped_halves, first, :six, edit dice), slipped(:swapped_halves, 2000))
-  board.record(deal(:wrong_corner, last, :six, edit dice), slipped(:swapped_halves, 150))
+  board.record(
+    deal(:swapped_halves, first, :six, edit dice, :training),
+    slipped(:swapped_halves, 2000),
+  )
+  board.record(deal(:wrong_corner, last, :six, edit dice, :training), slipped(:swapped_halves, 150))
   expect board.recalls.get(:swapped_halves)?.task == last
 
   // A retest in the other task doesn't change that, unless the slip is made in it.
-  board.record(deal(:swapped_halves, first, :six, edit dice), :found)
+  board.record(deal(:swapped_halves, first, :six, edit dice, :training), :found)
   expect board.recalls.get(:swapped_halves)?.task == last
 }
 
@@ -80,7 +87,7 @@ test "a count grows even if the call is lost, and starts again when the slip is 
     board.record(
       call_testing(:rounded_up),
       :unanswered,
-      passed_over: board.due_besides(:rounded_up),
+      passed_over: board.due_besides(:rounded_up, has_tenths: false),
     )
     expect board.recalls.get(:swapped_halves)?.passed_over == count
   }
@@ -90,7 +97,7 @@ test "a count grows even if the call is lost, and starts again when the slip is 
     (Slip.swapped_halves, Verdict.unanswered),
     (Slip.rounded_up, slipped(:swapped_halves, 50)),
   )
-  board.record(call_testing(trap), verdict, passed_over: board.due_besides(trap))
+  board.record(call_testing(trap), verdict, passed_over: board.due_besides(trap, has_tenths: false))
   expect board.recalls.get(:swapped_halves)?.passed_over == 0
 }
 
@@ -124,7 +131,8 @@ test "practice passes no retest if another tab changed whether the slip is due" 
   var board = after_swapping(20_000)
   was_due = each(true, false)
   if not was_due { board.record(call_testing(:rounded_up), :found) }
-  expect (board.due() is none) == was_due
+  expect (board.due(has_tenths: false) is none) == was_due
   board.record(call_testing(:swapped_halves), :found, purpose: :practice(was_due))
-  expect board.recalls.get(:swapped_halves)?.owed == 4 and board.due() == Slip.swapped_halves
+  expect board.recalls.get(:swapped_halves)?.owed == 4
+    and board.due(has_tenths: false) == Slip.swapped_halves
 }

@@ -1,8 +1,9 @@
 import ./grid { Point, reference }
+import ./question { on_grid }
 
 // The slip behind a six-figure answer to a casualty at this place.
 fn blamed(task: Task, east: grid.Metres, north: grid.Metres, answer: Str) -> Slip? {
-  question = Question { task, precision: :six, casualty: Point { east, north } }
+  question = on_grid(task, :six, east, north)
   slip_between(question, question.reference(), reference(answer))
 }
 
@@ -39,13 +40,13 @@ test "leading zeros that are moved to the end of a half have been dropped" {
   expect blamed(:read, 3420, 6720, each("304 067", "430 067", "3400 067", "340 068")) is none
 
   casualty = Point { east: 253, north: 46_283 }
-  question = Question { task: :read, precision: :eight, casualty }
+  question = Question { task: :read, precision: :eight, casualty, map: :training }
   made = reference(each("0250 4628", "2500 4628"))
   expect slip_between(question, reference("0025 4628"), made) == Slip.dropped_zeros
 }
 
 test "of all halves at full length, just those with leading zeros moved show dropped zeros" {
-  question = Question { task: :read, precision: :six, casualty: Point { east: 0, north: 0 } }
+  question = on_grid(:read, :six, 0, 0)
   for number in 0..120 {
     meant = number.zero_pad(3)
     var moved = List<Text>(), figures = copy meant

@@ -2,15 +2,12 @@ import random
 import ./dealing { answer_with, deal }
 import ./grid { Point, reference }
 import ./marking { Answer, mark }
+import ./question { on_paper }
 import ./typing { Unclear, read_figures }
-
-pub fn on_paper(task: Task, east: grid.Metres, north: grid.Metres) -> Question {
-  Question { task, precision: :six, casualty: Point { east, north }, map: :paper }
-}
 
 // Each slip that's blamed, with the metres that it answers for.
 fn story(question: Question, answer: Answer, had_romer: Bool) -> Text {
-  :missed(miss) = mark(question, answer, had_romer: had_romer) else return "found"
+  :missed(miss) = mark(question, answer, had_romer) else return "found"
   miss.legs.map(leg => "{leg.slip.name} {leg.metres()}").join(", ")
 }
 
@@ -66,11 +63,11 @@ test "whoever has the slip that a paper call tests is caught, and with the romer
   task: Task,
 ) {
   var dice = random.new(seed)
-  question = deal(trap, task, :six, edit dice, map: :paper).question
+  question = deal(trap, task, :six, edit dice, :paper).question
   answer = answer_with(trap, question)
   expect mark(question, answer, had_romer: true) is :missed(miss)
     and miss.legs.map(leg => leg.slip) == [trap]
-  expect mark(question, answer) is :missed(by_eye)
+  expect mark(question, answer, had_romer: false) is :missed(by_eye)
     and by_eye.legs is [leg]
     and (leg.slip == trap or also_fits(question, leg.slip, leg.made) == trap)
 }

@@ -1,7 +1,8 @@
 import ./grid { Point, Precision }
+import ./question { on_grid }
 
 fn heard(east: grid.Metres, north: grid.Metres, typed: Str) -> Text {
-  question = Question { task: :read, precision: :six, casualty: Point { east, north } }
+  question = on_grid(:read, :six, east, north)
   read_figures(question, typed).text()
 }
 
@@ -60,7 +61,7 @@ expect heard(20, 6720, "67") fails Unclear.wrong_count(2)
 expect heard(3420, 6720, "7") fails Unclear.wrong_count(1)
 
 test "the right reference always reads back" (precision: Precision, casualty: Point) {
-  question = Question { task: :read, precision, casualty }
+  question = Question { task: :read, precision, casualty, map: :training }
   right = question.reference()
   expect read_figures(question, each(right.text(), right.text().replace(" ", ""))) == right
 }

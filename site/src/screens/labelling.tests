@@ -2,6 +2,7 @@ import random
 import ../rules/dealing { deal }
 import ../rules/grid { Precision, reference }
 import ../rules/marking { mark }
+import ../rules/question { on_grid }
 import ../rules/slips { Slip }
 
 // The labels are as large as they are on a phone, with the usual font.
@@ -16,8 +17,8 @@ fn drawing_of(camera: Camera, side: Int, precision: Precision) -> Drawing {
 test "the labels of a miss by one square are clear of its corner, on a screen 390 wide" {
   (precision, east, north, sent) =
     each((Precision.six, 60_970, 27_030, "609 271"), (Precision.four, 16_700, 43_300, "17 43"))
-  question = Question { task: :read, precision, casualty: Point { east, north } }
-  verdict = mark(question, :figures(reference(sent)))
+  question = on_grid(:read, precision, east, north)
+  verdict = mark(question, :figures(reference(sent)), had_romer: false)
   camera = Camera.framing(verdict.places(question), 5.0 * F64(precision.side()))
   drawing = drawing_of(camera, 335, precision)
   boxes = lay_out(drawing, question, verdict)
@@ -35,10 +36,10 @@ test "the smallest map has room for all four labels of a swap with dropped zeros
   (side, precision) = each((180, Precision.six), (197, Precision.eight))
   var dice = random.new(1), crowded = 0
   for _ in 0..1000 {
-    question = deal(:dropped_zeros, :read, precision, edit dice).question
+    question = deal(:dropped_zeros, :read, precision, edit dice, :training).question
     right = question.reference()
     sent = "{right.north.text().trim_prefix("0")} {right.east.text().trim_prefix("0")}"
-    verdict = mark(question, :figures(reference(sent)))
+    verdict = mark(question, :figures(reference(sent)), had_romer: false)
     camera = Camera.framing(verdict.places(question), 5.0 * F64(precision.side()))
       .within(Camera { east: 50_000.0, north: 50_000.0, span: 116_000.0 })
     boxes = lay_out(drawing_of(camera, side, precision), question, verdict)
@@ -51,13 +52,8 @@ test "the smallest map has room for all four labels of a swap with dropped zeros
 }
 
 test "a label goes when the map is moved away from its point" {
-  question = Question {
-    task: :read,
-    precision: :six,
-    casualty: Point { east: 5770, north: 38_330 },
-  }
-
-  verdict = mark(question, :figures(reference("57 383")))
+  question = on_grid(:read, :six, 5770, 38_330)
+  verdict = mark(question, :figures(reference("57 383")), had_romer: false)
   camera = Camera.centred_on(question.casualty, 20_000.0)
   expect lay_out(drawing_of(camera, 335, :six), question, verdict).keys() == [:casualty]
 }
