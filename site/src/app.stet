@@ -15,13 +15,8 @@ import ./screens/lesson { Lesson, LessonChart }
 import ./screens/verdict { Outcome, outcome_name }
 
 // Whatever the page does, the board only hears of a call as it's closed, and with its own verdict.
-claim before Board.record(_, call, verdict, passed_over, purpose) {
-  any CallOut.answer(_, _, _) returned some(report) {
-    report.call == call
-      and report.verdict == verdict
-      and report.passed_over == passed_over
-      and report.purpose == purpose
-  }
+claim before Board.record(_, recorded) {
+  any CallOut.answer(_, _, _) returned some(report) { report == recorded }
 }
 
 // Slips are only forgotten once the volunteer has confirmed it.

@@ -4,10 +4,11 @@ import ./daylight
 import ./map/romer
 import ./map/viewport
 import ./rules/call { Call }
-import ./rules/callout { CallOut, Report }
+import ./rules/callout { CallOut }
 import ./rules/grid { Point }
 import ./rules/marking { Answer }
 import ./rules/recall { Board }
+import ./rules/report { Report }
 import ./rules/slips { Practisable }
 import ./rules/typing { Unclear, read_figures }
 import ./settings
@@ -110,7 +111,7 @@ fn answer_so_far(call: Call) -> Answer {
 fn open_call() {
   if edit @run is some(callout) { callout.open_next(@board) }
   :asking(call) = @stage else return
-  purpose = @run?.purpose else return
+  opening = @run?.opening else return
   (@pin, @typed, @unclear) = (none, "", none)
   viewport.unfold(call.sheet, call.question.map)
   match call.question.task {
@@ -119,8 +120,7 @@ fn open_call() {
   }
 
   romer.start_over()
-  if @board.lends_romer(call, purpose: purpose)
-      or (call.question.has_tenths() and settings.is_romer_out) {
+  if @board.lends_romer(call, opening) or (call.question.has_tenths() and settings.is_romer_out) {
     romer.bring_out(call.sheet, none)
   }
 
@@ -132,14 +132,7 @@ fn open_call() {
 fn close_call(answer: Answer?) {
   if edit @run is some(callout) {
     report = callout.answer(answer, @board, had_romer: romer.has_been_out) else return
-    @has_cleared = @saved_board.change(
-      board => board.record(
-        report.call,
-        report.verdict,
-        passed_over: report.passed_over,
-        purpose: report.purpose,
-      )
-    )
+    @has_cleared = @saved_board.change(board => board.record(report))
     settle()
     show_trail(report)
   }

@@ -6,7 +6,8 @@ import ./dealing { deal }
 import ./grid { Precision }
 import ./marking { Answer, Verdict, mark }
 import ./question { MapKind, Task }
-import ./recall { Board, Purpose }
+import ./recall { Board }
+import ./report { Opening, Report }
 import ./slips { Practisable, Slip }
 
 pub const length = 10
@@ -14,29 +15,15 @@ pub const length = 10
 pub type Level = mixed | only(Precision)
 pub Level is Json
 
-// `is_recall` says that the call was bringing back an earlier slip. `passed_over` is the other
-// slips that were due as it opened.
-pub data Report {
-  call: Call,
-  purpose: Purpose = :ordinary,
-  is_recall: Bool,
-  passed_over: List<Slip>,
-  answer: Answer?,
-  verdict: Verdict,
-}
-
 pub type CallOut {
   level: Level,
   map: MapKind,
   pub readonly practised: Practisable?,
   dice: Rng,
   pub readonly reports: List<Report> = [],
-  // The call that's waiting for its answer, if one is.
+  // The call that's waiting for its answer, if one is, and how things stood as it opened.
   pub readonly open: Call? = none,
-  // Whether that call is practice.
-  pub readonly purpose: Purpose = :ordinary,
-  // The slips that it passed over. Another tab may change which are due before it's answered.
-  passed_over: List<Slip> = [],
+  pub readonly opening: Opening = Opening { is_practice: false, due: [] },
 }
   claim @reports.size + (if @open is none { 0 } else { 1 }) <= length
   // Every call is on the map that the call-out began with, and none on paper has eight figures.
@@ -52,27 +39,25 @@ pub fn CallOut.new(level: Level, seed: u64, map: MapKind, practised: Practisable
 pub fn CallOut.open_next(edit self, board: Board) {
   claim @reports == old @reports and @level == old @level and @map == old @map
   claim @practised == old @practised
-  claim if old @open is not none {
-    @open == old @open and @passed_over == old @passed_over and @purpose == old @purpose
-  }
+  claim if old @open is not none { @open == old @open and @opening == old @opening }
 
   // A slip that's due is always what comes next, unless another is being practised and it can wait.
   claim if old @open is none and @reports.size < length {
-    @open is some(call)
-      and board.would_open(call.trap, @purpose, @passed_over, call.question.has_tenths())
+    @open is some(call) and board.would_open(call.trap, @opening, call.question.has_tenths())
   }
 
   // A call is practice just if it tempts the slip that the volunteer chose.
   claim if old @open is none and @open is some(call) {
-    (@purpose is :practice(_)) == (@practised == some(call.trap))
+    @opening.is_practice == (@practised == some(call.trap))
       and if @practised is some(slip) {
         call.trap == board.next_in_practice(slip, call.question.has_tenths())
       }
   }
 
-  // Practice that's no retest is a plotting, unless the last call was or there'd be nowhere for the
-  // pin.
-  claim if old @open is none and @open is some(call) and @purpose == :practice(false) {
+  // A call that's no retest is a plotting, unless the last was or there'd be nowhere for the pin.
+  claim if old @open is none
+      and @open is some(call)
+      and not board.is_retest_by_rule(call.trap, @opening) {
     (call.question.task == :read)
       == (@reports.last()?.call.question.task == some(Task.plot)
         or (call.trap == :dropped_zeros and call.question.precision == :four))
@@ -85,8 +70,8 @@ pub fn CallOut.open_next(edit self, board: Board) {
 
   // No other slip comes back before its turn, unless all four are waiting. Then it's the furthest.
   claim if old @open is none
-      and @purpose != :practice(false)
       and @open is some(call)
+      and board.is_retest_by_rule(call.trap, @opening)
       and board.recalls.get(call.trap) is some(chosen) {
     chosen.wait == 0 or every slip: Slip {
       slip == :misjudged_tenths
@@ -98,8 +83,8 @@ pub fn CallOut.open_next(edit self, board: Board) {
 
   // A retest is of the task that the slip was last made in, unless there'd be nowhere for the pin.
   claim if old @open is none
-      and @purpose != :practice(false)
       and @open is some(call)
+      and board.is_retest_by_rule(call.trap, @opening)
       and board.recalls.get(call.trap) is some(recall) {
     call.question.task
       == if call.trap == :dropped_zeros and call.question.precision == :four {
@@ -121,18 +106,12 @@ pub fn CallOut.open_next(edit self, board: Board) {
   trap = if @practised is some(slip) {
     board.next_in_practice(slip, has_tenths)
   } else {
-    board.due(has_tenths) else @fresh_trap(board, precision)
+    board.first_due(has_tenths) else @fresh_trap(board, precision)
   }
 
-  @purpose = if @practised == trap {
-    :practice(board.recalls.get(trap)?.wait == 0)
-  } else {
-    :ordinary
-  }
-
-  task = board.retested(trap, @purpose)?.task else @fresh_task()
+  @opening = Opening { is_practice: @practised == trap, due: board.due_slips(has_tenths) }
+  task = if board.is_retest(trap, @opening) { board.recalls[trap].task } else { @fresh_task() }
   @open = deal(trap, task, precision, edit @dice, @map)
-  @passed_over = board.due_besides(trap, has_tenths)
 }
 
 // Closes the open call. It returns none if there isn't one, so an answer can't be counted twice.
@@ -143,27 +122,16 @@ pub fn CallOut.answer(edit self, answer: Answer?, board: Board, had_romer: Bool)
   claim if result is some(report) {
     @reports == old @reports + [report]
       and old @open == some(report.call)
-      and report.purpose == old @purpose
-      and report.is_recall == match report.purpose {
-        :ordinary => board.recalls.has(report.call.trap)
-        :practice(was_due) => was_due and board.recalls.get(report.call.trap)?.wait == some(0)
-      }
-      and report.passed_over == old @passed_over
+      and report.opening == old @opening
+      and report.is_retest == board.is_retest_by_rule(report.call.trap, report.opening)
       and report.answer == answer
       and report.verdict == mark(report.call.question, answer, had_romer)
   }
 
   call = try @open
   verdict = mark(call.question, answer, had_romer)
-  report = Report {
-    call,
-    purpose: @purpose,
-    is_recall: board.retested(call.trap, @purpose) is not none,
-    passed_over: @passed_over,
-    answer,
-    verdict,
-  }
-
+  is_retest = board.is_retest(call.trap, @opening)
+  report = Report { call, opening: @opening, is_retest, answer, verdict }
   @open = none
   @reports.push(report)
   report
@@ -191,10 +159,6 @@ pub fn CallOut.costliest_slip(self) -> Slip? {
   legs = @reports.flat_map(report => if report.verdict is :missed(miss) { miss.legs } else { [] })
   made = Slip.all.filter(slip => legs.any(leg => leg.slip == slip))
   made.max_by(slip => legs.filter(leg => leg.slip == slip).sum(leg => leg.metres()))
-}
-
-pub fn Report.metres_astray(self) -> Size {
-  if @verdict is :missed(miss) { miss.metres } else { 0 }
 }
 
 // New calls go round the slips that aren't waiting their turn, and prefer one that lets plotting

@@ -1,5 +1,5 @@
 import ./dealing { answer_with, four_slips }
-import ./recall { slipped }
+import ./recall { closed, slipped }
 
 fn right_answer(call: Call) -> Answer {
   match call.question.task {
@@ -34,17 +34,8 @@ fn finish(edit callout: CallOut, habits: [Slip], edit board: Board) {
     right_answer(call)
   }
 
-  report = callout.answer(
-    answer,
-    board,
-    had_romer: board.lends_romer(call, purpose: callout.purpose),
-  ) else panic("the answer should be taken")
-  board.record(
-    report.call,
-    report.verdict,
-    passed_over: report.passed_over,
-    purpose: report.purpose,
-  )
+  had_romer = board.lends_romer(call, callout.opening)
+  board.record(callout.answer(answer, board, had_romer) else panic("the answer should be taken"))
 }
 
 test "a clean call-out tries every slip, both tasks and each precision" (seed: u64) {
@@ -87,7 +78,7 @@ test "a slip that costs kilometres comes back more than one that costs metres" (
   expect callout.costliest_slip() == Slip.dropped_zeros
   zeros = board.recalls.get(:dropped_zeros) else panic("the slip should be on the board")
   expect board.recalls.get(:rounded_up)?.owed == 1 and zeros.owed > 1
-  expect callout.reports.count(report => report.is_recall and report.call.trap == :rounded_up) <= 1
+  expect callout.reports.count(report => report.is_retest and report.call.trap == :rounded_up) <= 1
 }
 
 test "every slip is cleared in the end by answering rightly" (saved: Board, seed: u32) {
@@ -108,13 +99,7 @@ test "the costliest slip is the one with the most metres in all, and not the com
     (Slip.rounded_up, 90), (Slip.rounded_up, 90), (Slip.rounded_up, 90),
     (Slip.swapped_halves, 500), (Slip.wrong_corner, 300), (Slip.wrong_corner, 300),
   ] {
-    callout.reports.push(Report {
-      call,
-      is_recall: false,
-      passed_over: [],
-      answer: none,
-      verdict: slipped(slip, metres),
-    })
+    callout.reports.push(closed(call, slipped(slip, metres)))
   }
 
   expect callout.costliest_slip() == Slip.wrong_corner and callout.metres_astray() == 1370
@@ -124,10 +109,12 @@ test "a slip comes back in the task that it was made in" {
   task = each(Task.plot, Task.read)
   var dice = random.new(1), board = Board()
   board.record(
-    deal(:swapped_halves, task, :six, edit dice, :training),
-    slipped(:swapped_halves, 20_000),
+    closed(
+      deal(:swapped_halves, task, :six, edit dice, :training),
+      slipped(:swapped_halves, 20_000),
+    )
   )
-  retests = play(:mixed, 1, [], edit board).reports.filter(report => report.is_recall)
+  retests = play(:mixed, 1, [], edit board).reports.filter(report => report.is_retest)
   expect retests.map(report => report.call.question.task) == List.filled(4, task)
 }
 
@@ -136,11 +123,11 @@ test "when all four slips are waiting, the furthest comes early" {
   var dice = random.new(1), board = Board()
   call = deal(:swapped_halves, :read, :six, edit dice, :training)
   for slip in four_slips.filter(slip => slip != furthest) {
-    board.record(call, slipped(slip, 10 + Int(slip)))
+    board.record(closed(call, slipped(slip, 10 + Int(slip))))
   }
 
-  board.record(call, slipped(furthest, 90))
-  expect board.recalls.size == 4 and board.due(has_tenths: false) is none
+  board.record(closed(call, slipped(furthest, 90)))
+  expect board.recalls.size == 4 and board.first_due(has_tenths: false) is none
 
   var callout = CallOut(:mixed, 1, :training, practised: none)
   callout.open_next(board)
@@ -150,10 +137,9 @@ test "when all four slips are waiting, the furthest comes early" {
 test "dropped zeros are retested by reading at four figures, and then by plotting again" {
   var dice = random.new(1), board = Board()
   board.record(
-    deal(:dropped_zeros, :plot, :six, edit dice, :training),
-    slipped(:dropped_zeros, 20_000),
+    closed(deal(:dropped_zeros, :plot, :six, edit dice, :training), slipped(:dropped_zeros, 20_000))
   )
-  retests = play(:mixed, 1, [], edit board).reports.filter(report => report.is_recall)
+  retests = play(:mixed, 1, [], edit board).reports.filter(report => report.is_retest)
   expect retests.map(report => report.call.question.task.name).join(" ") == "read plot plot plot"
 }
 
@@ -257,7 +243,7 @@ test "misjudged tenths waits for six figures on paper, and only those calls coun
 
   reports = play(:mixed, seed, [], edit board, map: :paper).reports
   expect reports
-      .map(report => if report.is_recall { report.call.question.task.name } else { "." })
+      .map(report => if report.is_retest { report.call.question.task.name } else { "." })
       .join(" ")
     == ". . read . . . read . . ."
   expect board.recalls.size == 0
@@ -319,7 +305,7 @@ test "rounding with the lent romer leaves misjudged tenths due, and by eye start
   var callout = CallOut(:only(:six), seed, :paper, practised: none)
   callout.open_next(board)
   call = callout.open else panic("a call should be open")
-  expect call.trap == :rounded_up and board.lends_romer(call)
+  expect call.trap == :rounded_up and board.lends_romer(call, callout.opening)
 
   // In the next kilometre square, it would be rounding either way.
   if [call.question.casualty.east, call.question.casualty.north].any(
@@ -331,7 +317,7 @@ test "rounding with the lent romer leaves misjudged tenths due, and by eye start
   (had_romer, wait) = each((true, 0), (false, 3))
   report = callout.answer(answer_with(:rounded_up, call.question), board, had_romer)
     else panic("the answer should be taken")
-  board.record(report.call, report.verdict, passed_over: report.passed_over)
+  board.record(report)
   expect board.recalls.get(:misjudged_tenths)?.wait == wait
 }
 
@@ -340,7 +326,7 @@ fn tasks(callout: CallOut) -> Text {
   callout.reports
     .map(report => {
       initial = report.call.question.task.name[..1]
-      if report.is_recall { initial.upper_ascii() } else { "{initial}" }
+      if report.is_retest { initial.upper_ascii() } else { "{initial}" }
     })
     .join("")
 }
@@ -371,7 +357,7 @@ test "whoever has the practised slip is caught by all ten calls, and told which 
   var board = Board()
   for report in play(level, seed, [slip], edit board, map: map, practised: slip).reports {
     expect report.verdict is :missed(miss) and miss.legs.map(leg => leg.slip) == [slip]
-    expect not report.is_recall
+    expect not report.is_retest
   }
 
   expect board.recalls.keys() == [slip]

@@ -1,8 +1,8 @@
 // The slips that are going to be brought back.
 import widgets/dialog
 import ../drill
-import ../rules/callout { Report }
 import ../rules/recall { Board, Recall }
+import ../rules/report { Report }
 import ../rules/slips { Slip }
 import ../wording
 
@@ -55,7 +55,7 @@ view Entry(slip: Slip, recall: Recall) {
 pub view RecallNote(report: Report, board: Board, has_cleared: Bool) {
   live slip = report.call.trap
 
-  if report.is_recall {
+  if report.is_retest {
     <p class="recall-note">
       "That was a retest for "
       <b>{@slip.title.lower_ascii()}</b>
@@ -66,7 +66,7 @@ pub view RecallNote(report: Report, board: Board, has_cleared: Bool) {
         (some(recall), :found) => "{recall.owed} more to pass."
         else => "It'll be back again."
       }
-      if drill.run?.practised is not none and report.purpose == :ordinary {
+      if drill.run?.practised is not none and not report.opening.is_practice {
         " It couldn't wait for the end of your practice."
       }
     </p>

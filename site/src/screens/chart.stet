@@ -6,8 +6,8 @@ import ../map/map { MapFrame }
 import ../map/marks { Casualty, Overlay, Pin, Square }
 import ../map/terrain
 import ../rules/call { Call }
-import ../rules/callout { Report }
 import ../rules/grid { Point, Reference }
+import ../rules/report { Report }
 import ../rules/sheet { Sheet }
 import ./trail { Trail }
 

@@ -4,7 +4,8 @@ import icons { Icon }
 import extra/data_table { column }
 import ../drill
 import ../explaining
-import ../rules/callout { CallOut, Report }
+import ../rules/callout { CallOut }
+import ../rules/report { Report }
 import ../wording
 import ./verdict { outcome_name }
 

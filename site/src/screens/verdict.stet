@@ -2,7 +2,7 @@
 import icons { Icon }
 import ../drill
 import ../explaining
-import ../rules/callout { Report }
+import ../rules/report { Report }
 import ../wording
 
 pub view Outcome(report: Report) {
