@@ -9,6 +9,7 @@ import ./question { MapKind, Task }
 import ./recall { Board }
 import ./report { Opening, Report }
 import ./slips { Practisable, Slip }
+import ./turns { would_open }
 
 pub const length = 10
 
@@ -43,7 +44,7 @@ pub fn CallOut.open_next(edit self, board: Board) {
 
   // A slip that's due is always what comes next, unless another is being practised and it can wait.
   claim if old @open is none and @reports.size < length {
-    @open is some(call) and board.would_open(call.trap, @opening, call.question.has_tenths())
+    @open is some(call) and would_open(board, call.trap, @opening, call.question.has_tenths())
   }
 
   // A call is practice just if it tempts the slip that the volunteer chose.

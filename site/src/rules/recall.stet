@@ -3,6 +3,7 @@ import json { Json }
 import ./call { Call }
 import ./marking { Leg, Verdict }
 import ./question { Task }
+import ./recording
 import ./report { Opening, Report }
 import ./slips { Slip }
 
@@ -58,6 +59,10 @@ pub fn Board.new() -> Board { Board {} }
 // Whether a slip has waited long enough, and the next call could test it.
 pub spec fn Board.is_due_by_rule(self, slip: Slip, has_tenths: Bool) -> Bool {
   @recalls.get(slip)?.wait == some(0) and (slip != :misjudged_tenths or has_tenths)
+}
+
+pub spec fn Board.times_passed_over(self, slip: Slip) -> Int {
+  @recalls.get(slip)?.passed_over else 0
 }
 
 pub fn Board.due_slips(self, has_tenths: Bool) -> List<Slip> {
@@ -160,210 +165,20 @@ pub fn Board.furthest_first(self) -> List<(Slip, Recall)> {
 // Takes account of one answered call, and returns whether that cleared the slip that it tested.
 // Whether it was a retest is asked afresh, since the report may have been made from an older board.
 pub fn Board.record(edit self, report: Report) -> ignorable Bool {
-  spec call = report.call
-  spec opening = report.opening
-  spec verdict = report.verdict
-  spec has_tenths = call.question.map == :paper and call.question.precision == :six
-  spec is_retest = (old self).is_retest_by_rule(call.trap, opening)
-  claim result
-    == (is_retest and verdict is :found and (old @recalls).get(call.trap)?.owed == some(1))
+  claim result == recording.clears_its_slip(old self, report)
+  claim recording.settles_the_retest(old self, self, report)
+  claim recording.shortens_the_waits(old self, self, report)
+  claim recording.starts_slips_over(old self, self, report)
+  claim recording.counts_those_passed_over(old self, self, report)
+  claim recording.lets_nobody_off(old self, self, report)
+  claim recording.adds_only_what_was_made(old self, self, report)
 
-  // Nothing but a right answer to a fair test of a slip does anything to clear it.
-  claim every slip, before in old @recalls {
-    (slip == call.trap and is_retest and verdict is :found)
-      or (@recalls.get(slip) is some(after)
-        and after.owed >= before.owed
-        and after.metres >= before.metres)
-  }
-
-  // A right answer passes one retest, and a slip stays until it has none left.
-  claim if is_retest and verdict is :found and (old @recalls).get(call.trap) is some(before) {
-    (@recalls.get(call.trap)?.owed else 0) == before.owed - 1
-  }
-
-  // After a retest, the wait for the next is the one that the slip's distance asks.
-  claim if is_retest and @recalls.get(call.trap) is some(recall) {
-    recall.wait == gravity_of(recall.metres).wait
-  }
-
-  // Every call brings nearer the turns of the slips that it doesn't retest, unless they've just
-  // been made again. But one that has no tenths to judge leaves misjudged tenths just as it was.
-  claim every slip, before in old @recalls {
-    (slip == call.trap and is_retest)
-      or is_blamed(slip, verdict)
-      or if slip == :misjudged_tenths and not has_tenths {
-        @recalls.get(slip) == some(before)
-      } else {
-        @recalls.get(slip)?.wait == some(max(before.wait - 1, 0))
-      }
-  }
-
-  // Each slip that's made will come back at least as soon and as often as its distance asks.
-  claim if verdict is :missed(miss) {
-    every leg in miss.legs {
-      @recalls.get(leg.slip) is some(recall)
-        and recall.metres >= leg.metres()
-        and recall.owed >= gravity_of(leg.metres()).owed
-        and recall.wait <= gravity_of(leg.metres()).wait
-    }
-  }
-
-  // Nobody is given a slip that they didn't make, or more to do for an old one.
-  claim every slip, after in @recalls {
-    is_blamed(slip, verdict)
-      or ((old @recalls).get(slip) is some(before)
-        and after.owed <= before.owed
-        and after.metres == before.metres
-        and after.task == before.task)
-  }
-
-  // A slip that's made starts over, in this call's task, at the furthest that it has sent the team.
-  claim if verdict is :missed(miss) {
-    every slip, after in @recalls {
-      if is_blamed(slip, verdict) {
-        starts_over(slip, (old @recalls).get(slip), after, call.question.task, miss.legs)
-      }
-    }
-  }
-
-  // A count starts again when its slip is retested or made. It grows if the slip was passed over,
-  // unless another tab has given it a new wait since.
-  claim every slip, after in @recalls {
-    if (slip == call.trap and is_retest) or is_blamed(slip, verdict) {
-      after.passed_over == 0
-    } else {
-      (old @recalls).get(slip) is some(before)
-        and after.passed_over
-          == if opening.due.has(slip) and (old self).is_due_by_rule(slip, has_tenths) {
-            one_more(before.passed_over)
-          } else {
-            before.passed_over
-          }
-    }
-  }
-
-  // No slip is left waiting for ever. See `every_slip_gets_its_turn`.
-  claim if (old self).is_fair() and (old self).would_open(call.trap, opening, has_tenths) {
-    @is_fair()
-  }
-
-  spec at_first = self
   (trap, question) = (report.call.trap, report.call.question)
-  was_retest = @is_retest(trap, report.opening)
+  is_retest = @is_retest(trap, report.opening)
   @note_call(report.opening.due, question.has_tenths())
-  if was_retest { @note_retest(trap, is_passed: report.verdict is :found) }
-  spec tested = @recalls
-  prove every slip, after in tested {
-    if slip == call.trap and is_retest {
-      after.passed_over == 0
-    } else {
-      at_first.recalls.get(slip) is some(before)
-        and after == before.after_call(slip, opening.due, has_tenths)
-    }
-  }
-
-  if report.verdict is :missed(miss) {
-    for at, leg in miss.legs {
-      invariant every slip: Slip {
-        if miss.legs[..at].any(done => done.slip == slip) {
-          @recalls.get(slip) is some(after)
-            and starts_over(slip, tested.get(slip), after, call.question.task, miss.legs[..at])
-        } else {
-          @recalls.get(slip) == tested.get(slip)
-        }
-      }
-
-      @note_slip(leg.slip, question.task, leg.metres())
-    }
-  }
-
-  prove every slip, after in @recalls {
-    if is_blamed(slip, verdict) { after.passed_over == 0 } else { tested.get(slip) == some(after) }
-  }
-
-  prove every slip, before in at_first.recalls {
-    (slip == call.trap and is_retest)
-      or is_blamed(slip, verdict)
-      or @recalls.get(slip) == some(before.after_call(slip, opening.due, has_tenths))
-  }
-
-  prove if at_first.is_fair() and at_first.would_open(call.trap, opening, has_tenths) {
-    @is_fair()
-  } by {
-    stays_fair(at_first, self, call.trap, opening, has_tenths)
-  }
-
-  was_retest and not @recalls.has(trap)
-}
-
-// Counts of nought are fair, and `record` keeps them so while calls are answered one at a time. So
-// no slip is passed over more than seven times, and one that's due is retested within eight of the
-// calls that could test it.
-pub proof fn every_slip_gets_its_turn(board: Board) {
-  claim if every slip: Slip { board.times_passed_over(slip) == 0 } { board.is_fair() }
-  claim if board.is_fair() {
-    every slip: Slip { board.times_passed_over(slip) <= 7 }
-  }
-}
-
-// Whether this board would open a call that tests `trap`, in this way.
-pub spec fn Board.would_open(self, trap: Slip, opening: Opening, has_tenths: Bool) -> Bool {
-  is_next = if opening.is_practice {
-    trap != :misjudged_tenths and @next_in_practice(trap, has_tenths) == trap
-  } else {
-    @first_due(has_tenths) is none or @first_due(has_tenths) == some(trap)
-  }
-
-  is_next and every slip: Slip { opening.due.has(slip) == @is_due_by_rule(slip, has_tenths) }
-}
-
-proof fn stays_fair(before: Board, after: Board, trap: Slip, opening: Opening, has_tenths: Bool) {
-  require before.is_fair() and before.would_open(trap, opening, has_tenths)
-  require not after.is_due_by_rule(trap, true)
-    or (opening.is_practice and before.recalls.get(trap)?.wait == some(1))
-  require every slip, recall in after.recalls {
-    recall.passed_over == 0
-      or (slip == :misjudged_tenths and not has_tenths and before.recalls.get(slip) == some(recall))
-      or (recall.wait == 0
-        and slip != trap
-        and opening.due.has(slip)
-        and recall.passed_over == before.times_passed_over(slip) + 1)
-  }
-
-  claim after.is_fair()
-}
-
-// Whether each slip that's overdue has time to wait for all of those that might go before it. While
-// four are about to be overdue together, the fifth isn't due, so it can't keep them all waiting.
-pub spec fn Board.is_fair(self) -> Bool {
-  (Slip.all.count(slip => @times_passed_over(slip) >= 4) < 4
-      or (any slip: Slip { not @is_due_by_rule(slip, true) }))
-    and every slip, recall in @recalls {
-      ahead =
-        Slip.all.count(other => other != slip and @times_passed_over(other) >= recall.passed_over)
-      (recall.wait == 0 or recall.passed_over == 0)
-        and (recall.passed_over < 5 or recall.passed_over + ahead <= 7)
-    }
-}
-
-pub spec fn Board.times_passed_over(self, slip: Slip) -> Int {
-  @recalls.get(slip)?.passed_over else 0
-}
-
-// Only a save that was edited could have a count that's too large to add to.
-fn one_more(count: Size) -> Size { Size.of(count + 1) else count }
-
-spec fn is_blamed(slip: Slip, verdict: Verdict) -> Bool {
-  verdict is :missed(miss) and miss.legs.any(leg => leg.slip == slip)
-}
-
-spec fn starts_over(slip: Slip, before: Recall?, after: Recall, task: Task, legs: [Leg]) -> Bool {
-  after.task == task
-    and after.passed_over == 0
-    and after.wait == gravity_of(after.metres).wait
-    and after.owed == max(gravity_of(after.metres).owed, before?.owed else 1)
-    and (before?.metres == some(after.metres)
-      or any leg in legs { leg.slip == slip and leg.metres() == after.metres })
+  if is_retest { @note_retest(trap, is_passed: report.verdict is :found) }
+  if report.verdict is :missed(miss) { @note_slips(miss.legs, question.task) }
+  is_retest and not @recalls.has(trap)
 }
 
 fn Board.note_call(edit self, due: [Slip], has_tenths: Bool) {
@@ -392,13 +207,53 @@ fn Recall.after_call(self, slip: Slip, due: [Slip], has_tenths: Bool) -> Recall 
   Recall { ..self, wait: max(@wait - 1, 0), passed_over: count }
 }
 
+// Only a save that was edited could have a count that's too large to add to.
+pub fn one_more(count: Size) -> Size { Size.of(count + 1) else count }
+
 fn Board.note_retest(edit self, slip: Slip, is_passed: Bool) {
-  recall = @recalls.get(slip) else return
-  owed = if is_passed { recall.owed - 1 } else { recall.owed }
-  if owed == 0 {
-    _ = @recalls.swap_remove(slip)
+  claim every other: Slip {
+    @recalls.get(other)
+      == if other == slip {
+        (old @recalls).get(slip)?.after_retest(is_passed)
+      } else {
+        (old @recalls).get(other)
+      }
+  }
+
+  if @recalls.get(slip)?.after_retest(is_passed) is some(recall) {
+    @recalls[slip] = recall
   } else {
-    @recalls[slip] = Recall { ..recall, owed, wait: gravity_of(recall.metres).wait, passed_over: 0 }
+    _ = @recalls.swap_remove(slip)
+  }
+}
+
+// Returns none once the slip is cleared.
+fn Recall.after_retest(self, is_passed: Bool) -> Recall? {
+  owed = try Owed.of(if is_passed { @owed - 1 } else { @owed })
+  Recall { ..self, owed, wait: gravity_of(@metres).wait, passed_over: 0 }
+}
+
+fn Board.note_slips(edit self, legs: [Leg], task: Task) {
+  claim @has_started_over(old self, legs, task)
+
+  for at, leg in legs {
+    invariant @has_started_over(old self, legs[..at], task)
+
+    @note_slip(leg.slip, task, leg.metres())
+  }
+}
+
+// Whether the slips of these legs have started over, and no other has changed.
+spec fn Board.has_started_over(self, before: Board, legs: [Leg], task: Task) -> Bool {
+  every slip: Slip {
+    if legs.any(leg => leg.slip == slip) {
+      @recalls.get(slip) is some(now)
+        and recording.starts_over(slip, before.recalls.get(slip), now, task, legs)
+        and now.metres >= (before.recalls.get(slip)?.metres else 0)
+        and every leg in legs { leg.slip != slip or now.metres >= leg.metres() }
+    } else {
+      @recalls.get(slip) == before.recalls.get(slip)
+    }
   }
 }
 
