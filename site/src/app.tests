@@ -1,8 +1,7 @@
-import test_tabs { BrowserTab, css, open_tab, role, wait }
-import ./volunteer {
-  about_to_retest, answer_rightly, asked_to_read, called_out, halves, is_plotting, outcome,
-  place_of, ruler, tap,
-}
+import test_tabs { BrowserTab, css, role, wait }
+import ./rules/saves { due }
+import ./tabs { asked_to_read, called_out, opened }
+import ./volunteer { answer_rightly, halves, is_plotting, metres_of, outcome, place_of, ruler, tap }
 
 with test_tabs
 
@@ -68,8 +67,7 @@ test "sending twice doesn't skip the outcome" {
 }
 
 test "an Enter that's held down doesn't skip the outcome" {
-  tab = about_to_retest("rounded_up", "read", "Six")
-  tab.click("Start a call-out")
+  tab = called_out(["Six"], [due(:rounded_up, :read)])
   (east, north) = halves(tab)
   tab.type("Grid reference", "{east} {north}")
   tab.key_down("enter")
@@ -85,8 +83,7 @@ test "an Enter that's held down doesn't skip the outcome" {
 }
 
 test "a right click puts no pin, and 0 leaves the pin and the view as they are" {
-  tab = about_to_retest("rounded_up", "plot", "Six")
-  tab.click("Start a call-out")
+  tab = called_out(["Six"], [due(:rounded_up, :plot)])
   tab.right_click(css("#map"))
   expect tab.count(css(".pin")) == 0
 
@@ -126,10 +123,10 @@ test "a call can be answered with the keys alone" {
   tab = called_out()
   (east, north) = halves(tab)
   tab.press("up")
-  while place_of(tab, ".pin").0 < volunteer.metres_of(east) { tab.press("right") }
-  while place_of(tab, ".pin").0 > volunteer.metres_of(east) + 1000.0 { tab.press("left") }
-  while place_of(tab, ".pin").1 < volunteer.metres_of(north) { tab.press("up") }
-  while place_of(tab, ".pin").1 > volunteer.metres_of(north) + 1000.0 { tab.press("down") }
+  while place_of(tab, ".pin").0 < metres_of(east) { tab.press("right") }
+  while place_of(tab, ".pin").0 > metres_of(east) + 1000.0 { tab.press("left") }
+  while place_of(tab, ".pin").1 < metres_of(north) { tab.press("up") }
+  while place_of(tab, ".pin").1 > metres_of(north) + 1000.0 { tab.press("down") }
   tab.press("enter")
   wait(1s)
   expect outcome(tab) == "Found"
@@ -138,10 +135,7 @@ test "a call can be answered with the keys alone" {
 }
 
 test "zooming in by key makes the pin's steps finer" {
-  tab = open_tab("/")
-  tab.set_frame_rate(5)
-  tab.click("Eight")
-  tab.click("Start a call-out")
+  tab = called_out(["Eight"])
   tab.press("up")
   var steps = List<F64>()
   for zooms in [0, 1, 2] {
@@ -200,8 +194,7 @@ test "zooming in keeps a pin at the edge of the sheet in sight" {
 
 test "wherever the pin is in the view, it's still in sight after zooming" {
   set_time_limit(120s)
-  tab = open_tab("/")
-  tab.set_frame_rate(2)
+  tab = opened()
   tab.click(css(".readings button", showing: each("1\u{a0}km square", "10\u{a0}m square")))
   wait(1s)
   for x in [2.0, 500.0, 998.0] {
@@ -236,7 +229,7 @@ test "the wheel zooms in, and Show all comes back out" {
 
 test "nothing that's done at random breaks the page" {
   set_time_limit(120s)
-  tab = if each(true, false) { called_out() } else { open_tab("/") }
+  tab = if each(true, false) { called_out() } else { opened() }
   tab.run_random_steps(60)
 }
 

@@ -1,7 +1,6 @@
-import test_tabs { BrowserTab, css, open_tab, role, wait }
-import ./volunteer {
-  answer_rightly, asked_to_read, called_out, halves, metres_of, outcome, plus, ruler,
-}
+import test_tabs { BrowserTab, css, role, wait }
+import ./tabs { asked_to_read, called_out, opened }
+import ./volunteer { answer_rightly, halves, metres_of, outcome, pin, plus, ruler }
 
 with test_tabs
 
@@ -22,7 +21,7 @@ test "a pin that isn't sent in time isn't marked, whether it's right or wrong" {
   tab = called_out()
   (east, north) = halves(tab)
   inward = if metres_of(east) < ruler(tab, "south").start + 2500.0 { 1 } else { -1 }
-  volunteer.pin(tab, plus(east, each(0, inward)), north)
+  pin(tab, plus(east, each(0, inward)), north)
   expect tab.count(css(".pin")) == 1
   wait(30s)
   expect outcome(tab) == "Too late" and tab.count(css(".board li")) == 0
@@ -95,7 +94,7 @@ test "standing down stops the clock" {
 }
 
 test "the choices are kept, and finer references are given longer" {
-  tab = open_tab("/")
+  tab = opened()
   (level, digits, time) = each(("Six", 3, "45 s of daylight"), ("Eight", 4, "75 s of daylight"))
   tab.click(level)
   tab.reload()
@@ -104,9 +103,7 @@ test "the choices are kept, and finer references are given longer" {
 }
 
 test "without the clock, a call waits" {
-  tab = open_tab("/")
-  tab.click("Against the clock")
-  tab.click("Start a call-out")
+  tab = called_out(["Against the clock"])
   wait(5m)
   expect timer(tab) == "" and tab.is_visible("Send the team")
 }

@@ -1,8 +1,10 @@
 // A hand that's still on the map as that turns to something else.
 import test_tabs { BrowserTab, css, wait }
+import ./rules/saves { due }
+import ./tabs { called_out, opened, retested_on_paper }
 import ./volunteer {
-  Ruler, about_to_retest, answer_rightly, halves, metres_of, outcome, place_of, position_of,
-  retested_on_paper, romer_corner, ruler, tap,
+  Ruler, answer_rightly, halves, metres_of, outcome, place_of, position_of, romer_corner, ruler,
+  tap,
 }
 
 with test_tabs
@@ -44,8 +46,7 @@ fn go_on_too_late(tab: BrowserTab, carry_on: fn(Int)) {
 
 test "if the light goes during a drag, the map goes to the casualty, and a new drag moves it" {
   set_time_limit(120s)
-  tab = about_to_retest("rounded_up", "plot", "Eight")
-  tab.click("Start a call-out")
+  tab = called_out(["Eight"], [due(:rounded_up, :plot)])
   look_in_the_wrong_place(tab)
   wait_for_dusk(tab)
   tab.point_at(css("#map"), 400.0, 400.0)
@@ -65,7 +66,7 @@ test "if the light goes during a drag, the map goes to the casualty, and a new d
 
 test "if the light goes during a drag of the romer, the map goes to the casualty, with no pin" {
   set_time_limit(120s)
-  tab = retested_on_paper("misjudged_tenths", "plot")
+  tab = retested_on_paper(:misjudged_tenths, :plot)
   tab.resize(390, 800)
   look_in_the_wrong_place(tab)
   wait_for_dusk(tab)
@@ -125,7 +126,7 @@ SameDice is Random {
 
 // Where the map and its marks end up, if this gesture begins before the turn and goes on after it.
 fn settled(turn: Turn, gesture: Gesture?) -> (Ruler, Ruler, Int) {
-  tab = about_to_retest("rounded_up", if turn == :sending { "read" } else { "plot" }, "Six")
+  tab = opened(["Six"], [due(:rounded_up, if turn == :sending { :read } else { :plot })])
   if turn != :example { tab.click("Start a call-out") }
   match turn {
     :dusk => wait_for_dusk(tab)
@@ -166,8 +167,7 @@ test "a gesture has no effect on anything that the map turns to after it began"
 test "a fresh gesture moves an outcome's map, after one that began during the call" {
   set_time_limit(120s)
   gesture = each(Gesture.drag, :finger_drag, :pinch, :wheel)
-  tab = about_to_retest("rounded_up", "read", "Six")
-  tab.click("Start a call-out")
+  tab = called_out(["Six"], [due(:rounded_up, :read)])
   (east, north) = halves(tab)
   tab.type("Grid reference", "{east} {north}")
   gesture.begin(tab)

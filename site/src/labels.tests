@@ -1,6 +1,10 @@
 // Where the map's labels really are, in Chromium.
 import test_tabs { BrowserTab, css, wait }
-import ./volunteer { about_to_retest, answer, halves, metres_of, outcome, plus, ruler, tap }
+import ./rules/question { Task }
+import ./rules/saves { due }
+import ./rules/slips { Slip }
+import ./tabs { Device, opened, save_board }
+import ./volunteer { answer, halves, metres_of, outcome, plus, ruler, tap }
 
 with test_tabs
 
@@ -10,7 +14,7 @@ fn labels_on_the_dot(tab: BrowserTab) -> Int {
 }
 
 test "the corner's dot can be seen on a phone, after a miss by one square" {
-  tab = about_to_retest("wrong_corner", "read", "Six")
+  tab = opened(["Six"], [due(:wrong_corner, :read)])
   tab.resize(390, 800)
   tab.click("Start a call-out")
   (east, north) = halves(tab)
@@ -51,14 +55,13 @@ fn expect_clear_labels(tab: BrowserTab) {
 }
 
 // Makes the first call of a new call-out a retest of this slip.
-fn next_call(tab: BrowserTab, slip: Str, task: Str) {
-  recall = "\{\"task\":\"{task}\",\"metres\":50,\"owed\":1,\"wait\":0}"
-  tab.store(:local, "recalls", "\{\"recalls\":[[\"{slip}\",{recall}]]}")
+fn start_retest(tab: BrowserTab, slip: Slip, task: Task) {
+  save_board(tab, [due(slip, task)])
   tab.click("Start a call-out")
 }
 
-fn near_slip(number: Int) -> Literal {
-  if number % 2 == 0 { "wrong_corner" } else { "rounded_up" }
+fn near_slip(number: Int) -> Slip {
+  if number % 2 == 0 { :wrong_corner } else { :rounded_up }
 }
 
 const ways = [(-1, -1), (-1, 0), (-1, 1), (0, -1), (0, 0), (0, 1), (1, -1), (1, 0), (1, 1)]
@@ -66,9 +69,9 @@ const ways = [(-1, -1), (-1, 0), (-1, 1), (0, -1), (0, 0), (0, 1), (1, -1), (1, 
 test "no label covers the dot, whichever way and however far the figures are out" {
   set_time_limit(120s)
   (level, squares) = each(("Four", 1), ("Six", 1), ("Eight", 3))
-  tab = about_to_retest("wrong_corner", "read", level)
+  tab = opened([level])
   for number, (across, up) in ways {
-    next_call(tab, near_slip(number), "read")
+    start_retest(tab, near_slip(number), :read)
     (east, north) = halves(tab)
     answer(tab, moved(east, across * squares), moved(north, up * squares))
     expect_clear_labels(tab)
@@ -84,9 +87,9 @@ fn moved(half: Str, lines: Int) -> Text {
 test "no label covers the dot, wherever a pin is in the squares round it" {
   set_time_limit(120s)
   reach = each(0.55, 1.45)
-  tab = about_to_retest("wrong_corner", "plot", "Four")
+  tab = opened(["Four"])
   for number, (across, up) in ways {
-    next_call(tab, near_slip(number), "plot")
+    start_retest(tab, near_slip(number), :plot)
     (east, north) = halves(tab)
     (eastings, northings) = (ruler(tab, "south"), ruler(tab, "west"))
     x = metres_of("{east}5") + F64(across) * reach * 1000.0 - eastings.start
@@ -101,7 +104,7 @@ test "no label covers the dot, wherever a pin is in the squares round it" {
 
 test "no label covers the dot in the lesson's examples" {
   set_time_limit(120s)
-  tab = about_to_retest("wrong_corner", "read", "Six")
+  tab = opened()
   for slip in ["Swapped halves", "Wrong corner", "Rounding up", "Dropped zeros"] {
     tab.click(css(".slips button", text: slip))
     wait(2s)
@@ -112,11 +115,10 @@ test "no label covers the dot in the lesson's examples" {
 test "every label of a long miss is whole and clear, whether it has one slip or two" {
   set_time_limit(120s)
   (map, level) = each(("Training grid", "Eight"), ("Training grid", "Four"), ("Paper map", "Six"))
-  tab = about_to_retest("dropped_zeros", "read", level)
-  tab.click(map)
+  tab = opened([level, map])
   var slips_labelled = 0
   for number in 0..9 {
-    next_call(tab, "dropped_zeros", "read")
+    start_retest(tab, :dropped_zeros, :read)
     (east, north) = halves(tab)
     (short_east, short_north) = (east.trim_prefix("0"), north.trim_prefix("0"))
     match number % 3 {
@@ -135,8 +137,7 @@ test "every label of a long miss is whole and clear, whether it has one slip or 
 
 // This is the first screen on the smallest phone, with its whole sheet in sight.
 fn lesson_on_a_phone() -> BrowserTab {
-  tab = about_to_retest("wrong_corner", "read", "Six")
-  tab.resize(320, 568)
+  tab = opened(device: Device { width: 320, height: 568 })
   tab.set_reduced_motion(true)
   tab
 }

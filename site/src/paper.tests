@@ -1,8 +1,9 @@
 // Call-outs on the paper map.
-import test_tabs { BrowserTab, css, open_blank_tab, open_tab, role, wait }
+import test_tabs { BrowserTab, css, role, wait }
+import ./rules/question { Task }
+import ./tabs { called_out, opened, retested_on_paper }
 import ./volunteer {
-  answer_rightly, halves, leading, metres_of, outcome, place_of, retested_on_paper, ruler,
-  shows_square, tap, tap_at,
+  answer_rightly, halves, leading, metres_of, outcome, place_of, ruler, shows_square, steer, tap_at,
 }
 
 with test_tabs
@@ -15,15 +16,14 @@ fn timer(tab: BrowserTab) -> Text { tab.texts(role(:timer)).join("") }
 
 test "old choices open on the training grid, and paper has six figures where that has eight" {
   set_time_limit(120s)
-  tab = open_blank_tab()
+  tab = opened()
   tab.store(:local, "settings", `{"level":{"only":"eight"},"is_timed":true}`)
-  tab.visit("/")
+  tab.reload()
   expect chosen(tab) == ["Training grid", "Eight"] and tab.is_checked("Against the clock")
   expect not tab.is_visible(no_eight)
 
   tab.click("Paper map")
   tab.reload()
-  tab.set_frame_rate(2)
   expect chosen(tab) == ["Paper map", "Eight"] and tab.is_visible(no_eight)
   tab.click("Start a call-out")
   for number in 1..=10 {
@@ -42,12 +42,8 @@ test "old choices open on the training grid, and paper has six figures where tha
 }
 
 test "a call-out keeps its map when another tab chooses the other" {
-  tab = open_tab("/")
-  tab.set_frame_rate(2)
-  tab.click("Paper map")
-  tab.click("Six")
-  tab.click("Start a call-out")
-  open_tab("/").click("Training grid")
+  tab = called_out(["Paper map", "Six"])
+  opened().click("Training grid")
   answer_rightly(tab)
   tab.click("Next call")
   expect timer(tab) == "60 s of daylight"
@@ -63,7 +59,7 @@ fn has_only_kilometres(tab: BrowserTab) -> Bool {
 
 test "a reading opens on its kilometre square, and no zoom brings a finer line until it's marked" {
   set_time_limit(120s)
-  tab = retested_on_paper("dropped_zeros", "read", level: each("Four", "Six"))
+  tab = retested_on_paper(:dropped_zeros, :read, level: each("Four", "Six"))
   (east, north) = halves(tab)
   expect shows_square(tab, east, north) and has_only_kilometres(tab)
   while tab.is_enabled("Zoom in") {
@@ -87,7 +83,7 @@ test "a reading opens on its kilometre square, and no zoom brings a finer line u
 
 test "a tap closes in on the pin's whole square, which isn't lit, and the pin stays where it's put" {
   set_time_limit(120s)
-  tab = retested_on_paper("swapped_halves", "plot")
+  tab = retested_on_paper(:swapped_halves, :plot)
   (west, south) = (ruler(tab, "south").start, ruler(tab, "west").start)
   for (across, up) in [(20.0, 20.0), (4980.0, 4980.0), (1020.0, 3980.0), (3910.0, 1110.0)] {
     (east, north) = (west + across, south + up)
@@ -108,7 +104,7 @@ test "a tap closes in on the pin's whole square, which isn't lit, and the pin st
 
 test "the keys move the pin by steps that aren't tenths, and can still find the casualty" {
   set_time_limit(120s)
-  tab = retested_on_paper("swapped_halves", "plot")
+  tab = retested_on_paper(:swapped_halves, :plot)
   tab.press("up")
   var steps = List<F64>()
   for (zoom, key) in [("-", "up"), ("-", "shift+up"), ("+", "up"), ("+", "shift+up")] {
@@ -122,16 +118,14 @@ test "the keys move the pin by steps that aren't tenths, and can still find the 
 
   expect steps == [59.0, 354.0, 23.0, 138.0]
   (east, north) = halves(tab)
-  volunteer.steer(tab, metres_of("{east}5"), metres_of("{north}5"))
+  steer(tab, metres_of("{east}5"), metres_of("{north}5"))
   expect shows_square(tab, east, north) and has_only_kilometres(tab)
   tab.press("enter")
   expect outcome(tab) == "Found"
 }
 
 test "the first screen's map follows the choice" {
-  tab = open_tab("/")
-  tab.set_frame_rate(2)
-  tab.click("Paper map")
+  tab = opened(["Paper map"])
   expect tab.texts(css(".readings b")) == ["04 06", "044 062"]
   for (map, spacing) in [("Paper map", "1\u{a0}km"), ("Training grid", "100\u{a0}m")] {
     tab.click(map)
@@ -143,6 +137,6 @@ test "the first screen's map follows the choice" {
 
 test "nothing that's done at random breaks the page, on paper" {
   set_time_limit(120s)
-  tab = retested_on_paper("misjudged_tenths", each("plot", "read"))
+  tab = retested_on_paper(:misjudged_tenths, each(Task.all))
   tab.run_random_steps(60)
 }

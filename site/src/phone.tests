@@ -1,21 +1,16 @@
-import test_tabs { BrowserTab, css, open_blank_tab, wait }
-import ./volunteer { about_to_retest, answer, answer_rightly, halves, outcome, ruler }
+import test_tabs { BrowserTab, css, wait }
+import ./rules/saves { due }
+import ./tabs { Device, called_out, opened }
+import ./volunteer { answer, answer_rightly, halves, outcome, ruler }
 
 with test_tabs
 
-fn on_a_phone() -> BrowserTab {
-  tab = open_blank_tab()
-  tab.add_touch_screen()
-  tab.resize(360, 700)
-  tab.visit("/")
-  tab.set_frame_rate(5)
-  tab
-}
+const phone = Device { width: 360, height: 700, has_touch: true }
 
 fn fits(tab: BrowserTab) -> Bool { not tab.overflows_horizontally(css("html, .radio, .answer")) }
 
 test "the numbers are beside the map, and the call and the map share one screen" {
-  tab = on_a_phone()
+  tab = opened(device: phone)
   expect fits(tab)
   tab.click("Eight")
   tab.click("Start a call-out")
@@ -35,8 +30,7 @@ test "the numbers are beside the map, and the call and the map share one screen"
 }
 
 test "a pinch zooms, and drops no pin" {
-  tab = on_a_phone()
-  tab.click("Start a call-out")
+  tab = called_out(device: phone)
   tab.finger_down(css("#map"), 400.0, 500.0)
   tab.finger_down(css("#map"), 600.0, 500.0, finger: 2)
   tab.finger_move(css("#map"), 800.0, 500.0, finger: 2)
@@ -47,7 +41,7 @@ test "a pinch zooms, and drops no pin" {
 }
 
 test "the figures are in sight on a small phone that's held sideways" {
-  tab = on_a_phone()
+  tab = opened(device: phone)
   tab.resize(740, 360)
   tab.click("Start a call-out")
   wait(1s)
@@ -55,7 +49,7 @@ test "the figures are in sight on a small phone that's held sideways" {
 }
 
 test "a line can't break inside the 10 m of a call's hint, or of the legend" {
-  tab = on_a_phone()
+  tab = opened(device: phone)
   tab.resize(320, 568)
   tab.click("Eight")
   tab.click("Start a call-out")
@@ -80,7 +74,7 @@ fn breakable_distances(tab: BrowserTab) -> List<Text> {
 
 test "no distance can be parted from its unit, on any screen" {
   set_time_limit(120s)
-  tab = on_a_phone()
+  tab = opened(device: phone)
   tab.click(css(".slips button", text: "Rounding up"))
   expect breakable_distances(tab) == []
   tab.click("Four")
@@ -102,7 +96,7 @@ test "no distance can be parted from its unit, on any screen" {
 }
 
 test "the outcome of a far miss fits the narrowest phone" {
-  tab = about_to_retest("dropped_zeros", "read", "Six")
+  tab = opened(["Six"], [due(:dropped_zeros, :read)])
   tab.resize(320, 568)
   tab.click("Start a call-out")
   (east, north) = halves(tab)

@@ -1,8 +1,10 @@
 // Practising one slip, from the lesson.
-import test_tabs { BrowserTab, css, open_tab, role, wait }
+import test_tabs { BrowserTab, css, role, wait }
+import ./rules/saves { Saved }
+import ./tabs { opened, save_board }
 import ./volunteer {
   answer, answer_rightly, halves, is_plotting, is_romer_out, metres_of, outcome, place_of, plus,
-  practising,
+  practise,
 }
 
 with test_tabs
@@ -19,9 +21,7 @@ fn go_on(tab: BrowserTab, number: Int) {
 
 test "each example but that of misjudged tenths can be practised" {
   set_time_limit(120s)
-  tab = open_tab("/")
-  tab.set_frame_rate(2)
-  tab.click("Paper map")
+  tab = opened(["Paper map"])
   for slip in ["Swapped halves", "Wrong corner", "Rounding up", "Dropped zeros"] {
     expect not tab.is_visible("Practise this slip")
     tab.click(css(".slips button", text: slip))
@@ -36,7 +36,8 @@ test "each example but that of misjudged tenths can be practised" {
 
 test "practice is against the clock only if that was chosen" {
   is_timed = each(true, false)
-  tab = practising("Rounding up", if is_timed { ["Four"] } else { ["Four", "Against the clock"] })
+  tab = opened(if is_timed { ["Four"] } else { ["Four", "Against the clock"] })
+  practise(tab, "Rounding up")
   expect tab.count(role(:timer)) == (if is_timed { 1 } else { 0 })
   wait(31s)
   expect outcome(tab) == (if is_timed { "Too late" } else { "" })
@@ -44,7 +45,8 @@ test "practice is against the clock only if that was chosen" {
 
 test "dropped zeros are practised for ten calls, and ten more, until the volunteer stands down" {
   set_time_limit(240s)
-  tab = practising("Dropped zeros", ["Training grid", "Six"])
+  tab = opened(["Training grid", "Six"])
+  practise(tab, "Dropped zeros")
   for round in 1..=2 {
     for number in 1..=10 {
       (east, north) = halves(tab)
@@ -68,7 +70,8 @@ test "dropped zeros are practised for ten calls, and ten more, until the volunte
 
 test "at four figures, practice of dropped zeros is all reading" {
   set_time_limit(120s)
-  tab = practising("Dropped zeros", ["Four"])
+  tab = opened(["Four"])
+  practise(tab, "Dropped zeros")
   for number in 1..=10 {
     expect not is_plotting(tab)
     answer_rightly(tab)
@@ -80,11 +83,11 @@ test "at four figures, practice of dropped zeros is all reading" {
 
 test "a practised slip that's due is retested every other call, until it's cleared" {
   set_time_limit(120s)
-  tab = practising(
-    "Swapped halves",
+  tab = opened(
     ["Six"],
-    recalls: `["swapped_halves",{"task":"read","metres":60000,"owed":4,"wait":0}]`,
+    [Saved { slip: :swapped_halves, task: :read, metres: 60_000, owed: 4, wait: 0 }],
   )
+  practise(tab, "Swapped halves")
   for number in 1..=10 {
     (east, north) = halves(tab)
     expect east != north and is_plotting(tab) == (number % 2 == 0)
@@ -102,7 +105,8 @@ test "a practised slip that's due is retested every other call, until it's clear
 
 test "a slip that's made in practice waits five calls for its retest, which clears it" {
   set_time_limit(120s)
-  tab = practising("Rounding up", ["Training grid", "Six"])
+  tab = opened(["Training grid", "Six"])
+  practise(tab, "Rounding up")
   answer_rightly(tab)
   tab.click("Next call")
   (east, north) = halves(tab)
@@ -129,7 +133,8 @@ test "a slip that's made in practice waits five calls for its retest, which clea
 
 test "practice of the wrong corner lends the romer at six figures, and other call-outs don't" {
   set_time_limit(240s)
-  tab = practising("Wrong corner", ["Paper map", "Mixed"])
+  tab = opened(["Paper map", "Mixed"])
+  practise(tab, "Wrong corner")
   for is_practice in [true, false] {
     for number in 1..=10 {
       (east, north) = halves(tab)
@@ -148,13 +153,15 @@ test "practice of the wrong corner lends the romer at six figures, and other cal
 test "practice of rounding up lends the romer too, and that of the other two doesn't" {
   set_time_limit(120s)
   slip = each("Rounding up", "Swapped halves", "Dropped zeros")
-  tab = practising(slip, ["Paper map", "Six"])
+  tab = opened(["Paper map", "Six"])
+  practise(tab, slip)
   expect tab.is_visible("Romer") and is_romer_out(tab) == (slip == "Rounding up")
 }
 
 test "another slip that's made in practice goes on the board, alone" {
   set_time_limit(120s)
-  tab = practising("Dropped zeros", ["Six"])
+  tab = opened(["Six"])
+  practise(tab, "Dropped zeros")
   for _ in 1..=9 {
     answer_rightly(tab)
     tab.click("Next call")
@@ -169,11 +176,11 @@ test "another slip that's made in practice goes on the board, alone" {
 
 test "a retest that interrupts practice says why, and practice then goes on" {
   set_time_limit(120s)
-  tab = practising(
-    "Dropped zeros",
+  tab = opened(
     ["Four"],
-    recalls: `["rounded_up",{"task":"plot","metres":150,"owed":2,"wait":0,"passed_over":4}]`,
+    [Saved { slip: :rounded_up, task: :plot, metres: 150, owed: 2, wait: 0, passed_over: 4 }],
   )
+  practise(tab, "Dropped zeros")
   for number in 1..=3 {
     expect is_plotting(tab) == (number == 2) and heading(tab) == "Practising dropped zeros"
     answer_rightly(tab)
@@ -189,10 +196,10 @@ test "a retest that interrupts practice says why, and practice then goes on" {
 }
 
 test "a right answer clears nothing if another tab has made the practised slip again meanwhile" {
-  recall = `["dropped_zeros",{"task":"read","metres":80,"owed":1,"wait":0}]`
-  tab = practising("Dropped zeros", ["Four"], recalls: recall)
-  waiting = recall.replace(`"wait":0`, `"wait":5`)
-  tab.store(:local, "recalls", "\{\"recalls\":[{waiting}]}", is_heard: each(true, false))
+  zeros = Saved { slip: :dropped_zeros, task: :read, metres: 80, owed: 1, wait: 0 }
+  tab = opened(["Four"], [zeros])
+  practise(tab, "Dropped zeros")
+  save_board(tab, [Saved { ..zeros, wait: 5 }], is_heard: each(true, false))
   answer_rightly(tab)
   expect outcome(tab) == "Found" and not tab.has_text(css(".notes"), "cleared")
   expect entries(tab) == ["Dropped zeros 80 m 1 retest to pass"]

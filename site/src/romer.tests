@@ -1,8 +1,12 @@
 // Working the romer. screen.tests measures what it then reads.
-import test_tabs { BrowserTab, css, open_blank_tab, wait }
+import test_tabs { BrowserTab, css, wait }
+import ./rules/question { Task }
+import ./rules/saves { Saved }
+import ./rules/slips { Slip }
+import ./tabs { called_out, retested_on_paper }
 import ./volunteer {
-  answer, answer_rightly, halves, is_romer_out, metres_of, outcome, place_of, position_of, plus,
-  retested_on_paper, romer_corner, ruler, shows_square, steer, tap_at,
+  answer, answer_rightly, halves, is_romer_out, metres_of, outcome, place_of, plus, position_of,
+  romer_corner, ruler, shows_square, steer, tap, tap_at,
 }
 
 with test_tabs
@@ -18,7 +22,7 @@ fn go_on(tab: BrowserTab) {
 
 test "only six figures on paper have a romer, and not once they're marked" {
   set_time_limit(120s)
-  tab = retested_on_paper("swapped_halves", "read")
+  tab = retested_on_paper(:swapped_halves, :read)
   tab.click("Romer")
   expect is_romer_out(tab) and tab.attribute("Romer", "aria-pressed") == "true"
   answer_rightly(tab)
@@ -34,7 +38,7 @@ test "only six figures on paper have a romer, and not once they're marked" {
 
 test "the romer is away at first, and then as it was last chosen" {
   set_time_limit(120s)
-  tab = retested_on_paper("swapped_halves", "read")
+  tab = retested_on_paper(:swapped_halves, :read)
   expect not is_romer_out(tab)
   tab.click("Romer")
   go_on(tab)
@@ -49,25 +53,17 @@ test "the romer is away at first, and then as it was last chosen" {
 
 test "a retest that needs the romer opens with it out, for that call alone" {
   set_time_limit(120s)
-  slip = each("misjudged_tenths", "rounded_up", "wrong_corner", "swapped_halves", "dropped_zeros")
-  tab = retested_on_paper(slip, "read")
-  expect is_romer_out(tab) == (slip is "misjudged_tenths" | "rounded_up" | "wrong_corner")
+  slip = each(Slip.all)
+  tab = retested_on_paper(slip, :read)
+  expect is_romer_out(tab) == (slip is :misjudged_tenths | :rounded_up | :wrong_corner)
   go_on(tab)
   expect not is_romer_out(tab)
 }
 
 test "a mixed call-out on paper retests misjudged tenths at calls 3 and 7, with the romer" {
   set_time_limit(120s)
-  tab = open_blank_tab()
-  tab.store(
-    :local,
-    "recalls",
-    `{"recalls":[["misjudged_tenths",{"task":"read","metres":122,"owed":2,"wait":0}]]}`,
-  )
-  tab.visit("/")
-  tab.set_frame_rate(2)
-  tab.click("Paper map")
-  tab.click("Start a call-out")
+  tenths = Saved { slip: :misjudged_tenths, task: :read, metres: 122, owed: 2, wait: 0 }
+  tab = called_out(["Paper map"], [tenths])
   for number in 1..=10 {
     expect (number, is_romer_out(tab)) == (number, number is 3 | 7)
     expect tab.is_visible("Romer") == (number > 2)
@@ -87,7 +83,7 @@ test "a mixed call-out on paper retests misjudged tenths at calls 3 and 7, with 
 
 test "a romer that was out and put away again still lets the wrong corner be told" {
   set_time_limit(120s)
-  tab = retested_on_paper("swapped_halves", "read")
+  tab = retested_on_paper(:swapped_halves, :read)
   for _ in 0..2 { tab.click("Romer") }
   (east, north) = halves(tab)
   (lines, slip) = each((1, "Wrong corner"), (-1, "Misjudged tenths"))
@@ -104,7 +100,7 @@ test "a romer that was out and put away again still lets the wrong corner be tol
 
 test "it never comes out on the casualty, and a tap puts its corner just there" {
   set_time_limit(120s)
-  tab = retested_on_paper("swapped_halves", "read")
+  tab = retested_on_paper(:swapped_halves, :read)
   tab.click(each("Zoom in", "Zoom out", "Show all"))
   wait(2s)
   tab.click("Romer")
@@ -121,7 +117,7 @@ test "it never comes out on the casualty, and a tap puts its corner just there" 
 
 test "while plotting, it comes out on the pin and takes it along, and leaves it behind" {
   set_time_limit(120s)
-  tab = retested_on_paper("swapped_halves", "plot")
+  tab = retested_on_paper(:swapped_halves, :plot)
   (east, north) = halves(tab)
   rough = (metres_of("{east[..2]}5"), metres_of("{north[..2]}5"))
   exact = (metres_of("{east}5"), metres_of("{north}5"))
@@ -163,7 +159,7 @@ fn slide_to(tab: BrowserTab, hand: Hand, place: (F64, F64)) {
 
 test "dragging the romer leaves the map still, and typing goes on where it left off" {
   set_time_limit(120s)
-  tab = retested_on_paper("misjudged_tenths", "read")
+  tab = retested_on_paper(:misjudged_tenths, :read)
   (east, north) = halves(tab)
   (casualty, across, up) = (place_of(tab, ".casualty"), ruler(tab, "south"), ruler(tab, "west"))
   for key in east[..2].chars { tab.press("{key}") }
@@ -183,9 +179,9 @@ test "dragging the romer leaves the map still, and typing goes on where it left 
 
 test "a nudge isn't taken for a tap, and a drag beside the romer moves the map" {
   set_time_limit(120s)
-  (tab, hand) = (retested_on_paper("misjudged_tenths", "read"), each(Hand.all))
+  (tab, hand) = (retested_on_paper(:misjudged_tenths, :read), each(Hand.all))
   tab.resize(390, 800)
-  volunteer.tap(tab, 500.0, 500.0)
+  tap(tab, 500.0, 500.0)
   corner = romer_corner(tab)
 
   // That's four pixels.
@@ -199,7 +195,7 @@ test "a nudge isn't taken for a tap, and a drag beside the romer moves the map" 
 }
 
 test "a pinch that begins on the romer zooms the map, and leaves the romer where it is" {
-  tab = retested_on_paper("misjudged_tenths", "read")
+  tab = retested_on_paper(:misjudged_tenths, :read)
   (corner, span) = (romer_corner(tab), ruler(tab, "south").span)
   tab.finger_down(css("#map"), 400.0, 400.0)
   tab.finger_down(css("#map"), 800.0, 400.0, finger: 2)
@@ -211,7 +207,7 @@ test "a pinch that begins on the romer zooms the map, and leaves the romer where
 
 test "a plotting can be dragged into its square, by mouse or by touch" {
   set_time_limit(120s)
-  tab = retested_on_paper("misjudged_tenths", "plot")
+  tab = retested_on_paper(:misjudged_tenths, :plot)
   (east, north) = halves(tab)
   slide_to(tab, each(Hand.all), (metres_of("{east}5"), metres_of("{north}5")))
   expect is_at(place_of(tab, ".pin"), romer_corner(tab))
@@ -221,10 +217,10 @@ test "a plotting can be dragged into its square, by mouse or by touch" {
 
 test "the romer can be worked by the keys alone" {
   set_time_limit(120s)
-  task = each("plot", "read")
-  tab = retested_on_paper("swapped_halves", task)
+  task = each(Task.all)
+  tab = retested_on_paper(:swapped_halves, task)
   (east, north) = halves(tab)
-  if task == "plot" { tab.press("+") }
+  if task == :plot { tab.press("+") }
   wait(2s)
   while not tab.is_focused("Romer") { tab.press("tab") }
   tab.press("space")
@@ -232,7 +228,7 @@ test "the romer can be worked by the keys alone" {
   steer(tab, place.0, place.1)
   expect (romer_corner(tab).0 - place.0).hypot(romer_corner(tab).1 - place.1) < 20.0
   expect shows_square(tab, east, north)
-  if task == "read" {
+  if task == :read {
     for key in "{east}{north}".chars { tab.press("{key}") }
   }
 

@@ -1,7 +1,9 @@
 // Where things really are on the screen. The stand-in volunteer reads the positions that the page
 // asks for, but the style sheets have the last word, so these tests measure pixels in Chromium.
-import test_tabs { BoundingBox, BrowserTab, css, open_blank_tab, wait }
-import ./volunteer { halves, leading, metres_of, outcome, place_of }
+import test_tabs { BoundingBox, BrowserTab, css, wait }
+import ./rules/saves { due }
+import ./tabs { Device, called_out, opened }
+import ./volunteer { halves, leading, metres_of, outcome, place_of, shows_square }
 
 with test_tabs
 
@@ -12,13 +14,7 @@ table Screen     | width: Int | height: Int {
   sideways_phone | 844        | 390
 }
 
-fn opened_on(screen: Screen) -> BrowserTab {
-  tab = open_blank_tab()
-  tab.resize(screen.width, screen.height)
-  tab.visit("/")
-  tab.set_frame_rate(3)
-  tab
-}
+fn Screen.device(self) -> Device { Device { width: @width, height: @height } }
 
 data Pixel { x: F64, y: F64 }
 
@@ -124,7 +120,7 @@ fn click_on(tab: BrowserTab, pixel: Pixel) {
 test "every number is level with its own grid line, in every margin and at every zoom" {
   set_time_limit(120s)
   screen = each(Screen.all)
-  tab = opened_on(screen)
+  tab = opened(device: screen.device())
   margins: List<Text> = if screen is :phone | :sideways_phone {
     ["south", "west"]
   } else {
@@ -158,7 +154,7 @@ test "every number is level with its own grid line, in every margin and at every
 
 test "the numbers are clear of the map and of each other" {
   set_time_limit(120s)
-  tab = opened_on(each(Screen.all))
+  tab = opened(device: each(Screen.all).device())
   for square in ["1\u{a0}km square", "100\u{a0}m square", "10\u{a0}m square"] {
     tab.click(css(".readings button", showing: square))
     wait(1s)
@@ -171,7 +167,7 @@ test "the numbers are clear of the map and of each other" {
 
 test "the pin's point is where the map was clicked" {
   set_time_limit(120s)
-  tab = opened_on(each(Screen.all))
+  tab = opened(device: each(Screen.all).device())
   for (east, north, reference) in [(2300.0, 7800.0, "02 07"), (6900.0, 3100.0, "06 03")] {
     click_on(tab, pixel_at(tab, east, north))
     expect pin_tip(tab).is_on(pixel_at(tab, east, north))
@@ -181,7 +177,7 @@ test "the pin's point is where the map was clicked" {
 
 test "someone who goes by the screen alone finds the casualty, by plotting and by reading" {
   set_time_limit(120s)
-  tab = opened_on(each(Screen.all))
+  tab = opened(device: each(Screen.all).device())
   tab.click(each("Four", "Six", "Eight"))
   tab.click("Start a call-out")
 
@@ -212,7 +208,7 @@ test "someone who goes by the screen alone finds the casualty, by plotting and b
 
 test "the way back is drawn from the team to the casualty, and each has its label beside it" {
   set_time_limit(120s)
-  tab = opened_on(each(Screen.all))
+  tab = opened(device: each(Screen.all).device())
   tab.click(css(".slips button", text: "Swapped halves"))
   wait(1s)
   (team, casualty) = (pixel_at(tab, 6250.5, 4450.5), pixel_at(tab, 4470.5, 6230.5))
@@ -265,14 +261,10 @@ fn romer_reading(tab: BrowserTab) -> Text {
 
 test "with its corner on the cross, the romer gives the right figures at any zoom" {
   set_time_limit(120s)
-  screen = each(Screen.all)
-  tab = volunteer.about_to_retest("misjudged_tenths", "read", "Six")
-  tab.resize(screen.width, screen.height)
-  tab.click("Paper map")
-  tab.click("Start a call-out")
+  tab = called_out(["Six", "Paper map"], [due(:misjudged_tenths, :read)], each(Screen.all).device())
   wait(2s)
   (east, north) = halves(tab)
-  expect volunteer.shows_square(tab, east, north)
+  expect shows_square(tab, east, north)
   click_on(tab, middle_of(tab, ".casualty circle"))
   for button in ["Zoom in", "Zoom out", "Show all"] {
     expect romer_reading(tab) == "{east} {north}"

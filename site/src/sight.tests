@@ -1,7 +1,10 @@
 // The clock is running from the moment that a call opens, so all that it takes to answer has to be
 // in the window without scrolling.
 import test_tabs { BoundingBox, BrowserTab, css, wait }
-import ./volunteer { about_to_retest, answer, halves, plus }
+import ./rules/question { Task }
+import ./rules/saves { due }
+import ./tabs { called_out, opened, retested_on_paper }
+import ./volunteer { answer, halves, plus, practise }
 
 with test_tabs
 
@@ -22,7 +25,7 @@ fn windows() -> List<WindowSize> {
 }
 
 // Eight figures are the widest.
-fn about_to(task: Str) -> BrowserTab { about_to_retest("rounded_up", task, "Eight") }
+const widest = "Eight"
 
 fn out_of_sight(tab: BrowserTab, window: WindowSize) -> List<Text> {
   parts: List<Text> = [".radio", ".window", ".margin.south", ".margin.west"]
@@ -31,8 +34,7 @@ fn out_of_sight(tab: BrowserTab, window: WindowSize) -> List<Text> {
 
 test "a call, its map and the margins' numbers are in sight together, in a window of any shape" {
   set_time_limit(120s)
-  tab = about_to(each("plot", "read"))
-  tab.click("Start a call-out")
+  tab = called_out([widest], [due(:rounded_up, each(Task.all))])
   for window in windows() {
     tab.resize(window.width, window.height)
     expect (window, out_of_sight(tab, window)) == (window, [])
@@ -47,8 +49,7 @@ test "a call, its map and the margins' numbers are in sight together, in a windo
 
 test "the outcome of the furthest miss fits across a window of any shape" {
   set_time_limit(120s)
-  tab = about_to("read")
-  tab.click("Start a call-out")
+  tab = called_out([widest], [due(:rounded_up, :read)])
   (east, north) = halves(tab)
   answer(tab, if east < "5" { "9999" } else { "0000" }, if north < "5" { "9999" } else { "0000" })
   for window in windows() {
@@ -60,7 +61,7 @@ test "the outcome of the furthest miss fits across a window of any shape" {
 
 test "the next call is in sight, even if the page was scrolled down to read about the last" {
   set_time_limit(120s)
-  tab = about_to("read")
+  tab = opened([widest], [due(:rounded_up, :read)])
   window = each(WindowSize { width: 700, height: 1000 }, WindowSize { width: 844, height: 390 })
   tab.resize(window.width, window.height)
   tab.click("Start a call-out")
@@ -75,7 +76,7 @@ test "the next call is in sight, even if the page was scrolled down to read abou
 
 test "the romer's button is in sight with a paper call and its map, in a window of any shape" {
   set_time_limit(120s)
-  tab = volunteer.retested_on_paper("rounded_up", each("plot", "read"))
+  tab = retested_on_paper(:rounded_up, each(Task.all))
   for window in windows() {
     tab.resize(window.width, window.height)
     expect (window, out_of_sight(tab, window)) == (window, [])
@@ -90,7 +91,8 @@ test "the romer's button is in sight with a paper call and its map, in a window 
 
 test "a practice call is in sight with its map and the slip's name, in a window of any shape" {
   set_time_limit(120s)
-  tab = volunteer.practising("Swapped halves", ["Paper map", "Six"])
+  tab = opened(["Paper map", "Six"])
+  practise(tab, "Swapped halves")
   for window in windows() {
     tab.resize(window.width, window.height)
     expect (window, out_of_sight(tab, window)) == (window, [])

@@ -1,6 +1,6 @@
 // A stand-in for the person at the page. It knows none of the drill's rules, and finds its way by
 // what's shown: the figures in the call, and the numbers in the map's margins.
-import test_tabs { BrowserTab, css, open_blank_tab, open_tab, wait }
+import test_tabs { BrowserTab, css, wait }
 
 // How the numbers in one margin turn a share of the frame into metres.
 pub data Ruler { start: F64, span: F64 }
@@ -92,52 +92,11 @@ pub fn plus(half: Str, lines: Int) -> Text {
   ((half.to_int() else panic("not figures")) + lines).zero_pad(half.size)
 }
 
-pub fn called_out() -> BrowserTab {
-  tab = open_tab("/")
-  tab.set_frame_rate(5)
-  tab.click("Start a call-out")
-  tab
-}
-
-// The second call is always one to read, at four figures.
-pub fn asked_to_read() -> BrowserTab {
-  tab = called_out()
-  answer_rightly(tab)
-  tab.click("Next call")
-  tab
-}
-
-// A slip is due, so that the first call tests it in this task, at the level with this button.
-pub fn about_to_retest(slip: Str, task: Str, level: Str) -> BrowserTab {
-  tab = open_blank_tab()
-  recall = "\{\"task\":\"{task}\",\"metres\":50,\"owed\":1,\"wait\":0}"
-  tab.store(:local, "recalls", "\{\"recalls\":[[\"{slip}\",{recall}]]}")
-  tab.visit("/")
-  tab.set_frame_rate(2)
-  tab.click(level)
-  tab
-}
-
-// A call-out on paper has begun, and its first call is a retest of this slip.
-pub fn retested_on_paper(slip: Str, task: Str, level: Str = "Six") -> BrowserTab {
-  tab = about_to_retest(slip, task, level)
-  tab.click("Paper map")
-  tab.click("Start a call-out")
-  wait(2s)
-  tab
-}
-
-// The volunteer has made these choices, opened this slip's example, and chosen to practise it.
-pub fn practising(slip: Str, choices: [Str], recalls: Str = "") -> BrowserTab {
-  tab = open_blank_tab()
-  tab.store(:local, "recalls", "\{\"recalls\":[{recalls}]}")
-  tab.visit("/")
-  tab.set_frame_rate(2)
-  for choice in choices { tab.click(choice) }
+// Opens this slip's example on the first screen, and chooses to practise it.
+pub fn practise(tab: BrowserTab, slip: Str) {
   tab.click(css(".slips button", text: slip))
   tab.click("Practise this slip")
   wait(1s)
-  tab
 }
 
 // Whether the numbers of all four lines round these halves' kilometre square are in the margins.

@@ -1,5 +1,6 @@
 import ./dealing { answer_with, four_slips }
 import ./recall { closed, slipped }
+import ./saves { Saved, board_json, due }
 
 fn right_answer(call: Call) -> Answer {
   match call.question.task {
@@ -76,8 +77,8 @@ test "a slip that costs kilometres comes back more than one that costs metres" (
   var board = Board()
   callout = play(:only(:eight), seed, [Slip.dropped_zeros, Slip.rounded_up], edit board)
   expect callout.costliest_slip() == Slip.dropped_zeros
-  zeros = board.recalls.get(:dropped_zeros) else panic("the slip should be on the board")
-  expect board.recalls.get(:rounded_up)?.owed == 1 and zeros.owed > 1
+  recall = board.recalls.get(:dropped_zeros) else panic("the slip should be on the board")
+  expect board.recalls.get(:rounded_up)?.owed == 1 and recall.owed > 1
   expect callout.reports.count(report => report.is_retest and report.call.trap == :rounded_up) <= 1
 }
 
@@ -154,15 +155,16 @@ test "a second answer to the same call is ignored" {
 
 const grave_slips = [Slip.swapped_halves, Slip.dropped_zeros]
 
-// A board as it was saved before there were counts, with two grave slips and these others.
-fn crowded(others: Str) -> Board {
-  grave = `["swapped_halves",{"task":"read","metres":60000,"owed":4,"wait":0}],`
-    + `["dropped_zeros",{"task":"read","metres":40000,"owed":4,"wait":1}]`
-  json.decode<Board>("\{\"recalls\":[{grave},{others}]}")
-}
+fn board_of(slips: [Saved]) -> Board { json.decode<Board>(board_json(slips)) }
 
-const rounding = `["rounded_up",{"task":"plot","metres":150,"owed":2,"wait":0}]`
-const corner = `["wrong_corner",{"task":"read","metres":120,"owed":2,"wait":0}]`
+const swapping = Saved { slip: :swapped_halves, task: :read, metres: 60_000, owed: 4, wait: 0 }
+const zeros = Saved { slip: :dropped_zeros, task: :read, metres: 40_000, owed: 4, wait: 1 }
+const rounding = Saved { slip: :rounded_up, task: :plot, metres: 150, owed: 2, wait: 0 }
+const corner = Saved { slip: :wrong_corner, task: :read, metres: 120, owed: 2, wait: 0 }
+const tenths = Saved { slip: :misjudged_tenths, task: :plot, metres: 150, owed: 2, wait: 0 }
+
+// A board with the two grave slips, and these others.
+fn crowded(others: [Saved]) -> Board { board_of([swapping, zeros].list() + others.list()) }
 
 // The initial of the slip that each call tested.
 fn initials(callout: CallOut) -> Text {
@@ -170,26 +172,23 @@ fn initials(callout: CallOut) -> Text {
 }
 
 test "a slip that has been passed over five times goes next" (seed: u64, level: Level) {
-  var board = crowded(rounding)
+  var board = crowded([rounding])
   expect board.recalls.size == 3 and board.recalls.all((_, recall) => recall.passed_over == 0)
   expect initials(play(level, seed, grave_slips, edit board))[..6] == "sdsdsr"
 }
 
 test "of two that have been passed over as often, the furthest goes first" (seed: u64) {
-  var board = crowded(each("{rounding},{corner}", "{corner},{rounding}"))
+  var board = crowded(each([rounding, corner], [corner, rounding]))
   expect initials(play(:mixed, seed, grave_slips, edit board))[..7] == "sdsdsrw"
 }
 
 test "the slip that has been passed over most goes before one that went further" {
-  var board = crowded(
-    `["rounded_up",{"task":"plot","metres":150,"owed":2,"wait":0,"passed_over":5}],`
-      + `["wrong_corner",{"task":"read","metres":120,"owed":2,"wait":0,"passed_over":6}]`
-  )
+  var board = crowded([Saved { ..rounding, passed_over: 5 }, Saved { ..corner, passed_over: 6 }])
   expect initials(play(:mixed, 1, grave_slips, edit board))[..3] == "wrs"
 }
 
 test "a call only passes over what was due as it opened, when two tabs share the board" {
-  var board = crowded(rounding)
+  var board = crowded([rounding])
   var first = CallOut(:mixed, 1, :training, practised: none)
   var second = CallOut(:mixed, 2, :training, practised: none)
   first.open_next(board)
@@ -197,14 +196,13 @@ test "a call only passes over what was due as it opened, when two tabs share the
   finish(edit first, [], edit board)
   finish(edit second, [], edit board)
   expect board.recalls.get(:rounded_up)?.passed_over == 2
-  expect board.recalls.get(:dropped_zeros) is some(zeros)
-    and zeros.wait == 0
-    and zeros.passed_over == 0
+  expect board.recalls.get(:dropped_zeros) is some(recall)
+    and recall.wait == 0
+    and recall.passed_over == 0
 }
 
 test "a slip that another tab has just retested isn't passed over by an older call" {
-  var board =
-    crowded(`["rounded_up",{"task":"plot","metres":150,"owed":2,"wait":0,"passed_over":4}]`)
+  var board = crowded([Saved { ..rounding, passed_over: 4 }])
   var slow = CallOut(:mixed, 1, :training, practised: none)
   var quick = CallOut(:mixed, 2, :training, practised: none)
   slow.open_next(board)
@@ -232,12 +230,8 @@ test "whatever was saved, a slip that's due is retested within eight calls" (
   expect saved.recalls.all((slip, recall) => recall.wait > 0 or on_paper.has(slip))
 }
 
-fn board_of(recalls: Str) -> Board { json.decode<Board>("\{\"recalls\":[{recalls}]}") }
-
-const tenths = `["misjudged_tenths",{"task":"plot","metres":150,"owed":2,"wait":0}]`
-
 test "misjudged tenths waits for six figures on paper, and only those calls count" (seed: u64) {
-  saved = board_of(`["misjudged_tenths",{"task":"read","metres":122,"owed":2,"wait":0}]`)
+  saved = board_of([Saved { ..tenths, task: :read, metres: 122 }])
   var board = copy saved
   expect not initials(play(:mixed, seed, [], edit board)).has('m') and board == saved
 
@@ -257,7 +251,7 @@ test "a call with no tenths to judge is dealt as if that slip weren't there" (
   habits: List<Slip>,
 ) {
   (map, chosen) = each((MapKind.training, level), (MapKind.paper, Level.only(:four)))
-  saved = board_of(tenths.replace(`"wait":0`, "\"wait\":{wait},\"passed_over\":{count}"))
+  saved = board_of([Saved { ..tenths, wait, passed_over: Int(count) }])
   var without = Board(), beside = copy saved
   expect play(chosen, seed, habits, edit beside, map: map).reports
     == play(chosen, seed, habits, edit without, map: map).reports
@@ -276,32 +270,36 @@ fn spell(map: MapKind, calls: Int, seed: u64, edit board: Board) -> Text {
 }
 
 test "misjudged tenths goes next after five calls that could have tested it" (seed: u64) {
-  var board = crowded(tenths)
+  var board = crowded([tenths])
   expect spell(:paper, 6, seed, edit board) == "sdsdsm"
 
-  board = crowded(tenths)
+  board = crowded([tenths])
   expect spell(:paper, 3, seed, edit board) == "sds"
   expect spell(:training, 4, seed, edit board) == "dsds"
   expect spell(:paper, 3, seed, edit board) == "dsm"
 }
 
 test "three slips that fall due together are all retested by the eighth call" (seed: u64) {
-  var board = crowded("{corner},{tenths},{rounding.replace("150", "130")}")
+  var board = crowded([corner, tenths, Saved { ..rounding, metres: 130 }])
   expect spell(:paper, 8, seed, edit board) == "sdsdsmrw"
 }
 
 test "misjudged tenths never comes early, though it went furthest" {
-  waiting = Slip.all.map(
-    slip => "[\"{slip.name}\",\{\"task\":\"read\",\"metres\":{100 + Int(slip)},\"owed\":2,\"wait\":2}]"
-  )
-  var board = board_of(waiting.join(","))
+  var board = board_of(Slip.all.map(slip => Saved {
+    slip,
+    task: :read,
+    metres: 100 + Int(slip),
+    owed: 2,
+    wait: 2,
+  }))
+
   expect spell(:paper, 1, 1, edit board) == "d"
 }
 
 test "rounding with the lent romer leaves misjudged tenths due, and by eye starts it over" (
   seed: u64,
 ) {
-  var board = board_of("{tenths},{rounding.replace("150", "160")}")
+  var board = board_of([tenths, Saved { ..rounding, metres: 160 }])
   var callout = CallOut(:only(:six), seed, :paper, practised: none)
   callout.open_next(board)
   call = callout.open else panic("a call should be open")
@@ -383,23 +381,20 @@ test "practice of swapped halves at four figures always leaves room for a swap" 
 }
 
 test "a practised slip is retested in its own task, and only when it's due" (seed: u64) {
-  var board = board_of(`["swapped_halves",{"task":"read","metres":60000,"owed":4,"wait":0}]`)
+  var board = board_of([swapping])
   callout = play(:only(:six), seed, [], edit board, practised: :swapped_halves)
   expect tasks(callout) == "RpRpRpRprp" and initials(callout) == "ssssssssss"
   expect board.recalls.size == 0
 }
 
 test "a practised slip doesn't come early, though all four are waiting" (slip: Practisable) {
-  waiting = four_slips.map(
-    each_slip => "[\"{each_slip.name}\",\{\"task\":\"read\",\"metres\":50,\"owed\":1,\"wait\":5}]"
-  )
-  var board = board_of(waiting.join(","))
+  var board = board_of(four_slips.map(waiting => Saved { ..due(waiting, :read), wait: 5 }))
   expect tasks(play(:only(:six), 1, [], edit board, practised: slip)) == "prprpRprpr"
   expect board.recalls.size == 3 and not board.recalls.has(slip)
 }
 
 test "two tabs that practise a slip pass one retest between them each time that it's due" {
-  var board = board_of(`["swapped_halves",{"task":"read","metres":60000,"owed":4,"wait":0}]`)
+  var board = board_of([swapping])
   var first = CallOut(:mixed, 1, :training, practised: :swapped_halves)
   var second = CallOut(:mixed, 2, :training, practised: :swapped_halves)
   first.open_next(board)
@@ -413,7 +408,7 @@ test "two tabs that practise a slip pass one retest between them each time that 
 test "practice gives way to a slip that it has passed over five times, and then goes on" (
   seed: u64,
 ) {
-  var board = board_of(rounding)
+  var board = board_of([rounding])
   callout = play(:only(:six), seed, [], edit board, practised: :dropped_zeros)
   expect initials(callout) == "dddddrdddd" and tasks(callout) == "prprpPrprp"
   expect board.recalls.get(:rounded_up) is some(recall)
@@ -423,22 +418,24 @@ test "practice gives way to a slip that it has passed over five times, and then 
 
 test "practice gives way to misjudged tenths only where there are tenths to judge" (seed: u64) {
   (map, expected) = each((MapKind.paper, "sssssmssss"), (MapKind.training, "ssssssssss"))
-  var board = board_of(tenths)
+  var board = board_of([tenths])
   expect initials(play(:only(:six), seed, [], edit board, map: map, practised: :swapped_halves))
     == expected
-  expect map == :paper or board == board_of(tenths)
+  expect map == :paper or board == board_of([tenths])
 }
 
 // Four slips that are due. They went furthest in the order swapped, tenths, rounding, corner.
-fn four_due() -> Text {
-  swapping = `["swapped_halves",{"task":"read","metres":900,"owed":2,"wait":0}]`
-  "{swapping},{corner},{tenths},{rounding.replace("150", "130")}"
-}
+const four_due: List<Saved> = [
+  Saved { ..swapping, metres: 900, owed: 2 },
+  corner,
+  tenths,
+  Saved { ..rounding, metres: 130 },
+]
 
 test "four slips that are due together are all retested by the eighth call of a practice" (
   seed: u64,
 ) {
-  var board = board_of(four_due())
+  var board = board_of(four_due)
   callout = play(:only(:six), seed, [], edit board, map: :paper, practised: :dropped_zeros)
   expect initials(callout) == "ddddsmrwdd"
 }
@@ -446,8 +443,7 @@ test "four slips that are due together are all retested by the eighth call of a 
 test "practice that's abandoned as its slip falls due doesn't put four others off too long" (
   seed: u64,
 ) {
-  var board =
-    board_of(`["dropped_zeros",{"task":"read","metres":990,"owed":2,"wait":4}],` + four_due())
+  var board = board_of([Saved { ..zeros, metres: 990, owed: 2, wait: 4 }].list() + four_due)
   var callout = CallOut(:only(:six), seed, :paper, practised: :dropped_zeros)
   for _ in 0..4 {
     callout.open_next(board)
@@ -466,9 +462,7 @@ test "however practice and other call-outs are mixed, a due slip is retested wit
   wait: recall.Wait,
   seed: u64,
 ) {
-  var board = board_of(
-    "[\"dropped_zeros\",\{\"task\":\"read\",\"metres\":60000,\"owed\":4,\"wait\":{wait}}],{four_due()}"
-  )
+  var board = board_of([Saved { ..zeros, metres: 60_000, wait }].list() + four_due)
   var missed_turns = List.filled(Slip.all.size, 0)
   for outing in outings {
     var callout = CallOut(outing.level, seed, outing.map, outing.practised)

@@ -1,13 +1,11 @@
 import test_tabs { BrowserTab, css, wait }
-import ../volunteer { about_to_retest, halves, outcome, plus, ruler, tap }
+import ../rules/saves { due }
+import ../tabs { called_out }
+import ../volunteer { halves, outcome, plus, ruler, tap }
 
 with test_tabs
 
-fn reading() -> BrowserTab {
-  tab = about_to_retest("dropped_zeros", "read", "Six")
-  tab.click("Start a call-out")
-  tab
-}
+fn reading() -> BrowserTab { called_out(["Six"], [due(:dropped_zeros, :read)]) }
 
 fn press_each(tab: BrowserTab, keys: Str) {
   for key in keys.chars {

@@ -1,17 +1,11 @@
-import test_tabs { BrowserTab, css, open_blank_tab, open_tab }
-import ../volunteer { answer, answer_rightly, asked_to_read, halves, is_plotting, outcome, plus }
+import test_tabs { BrowserTab, css }
+import ../rules/saves { Saved }
+import ../tabs { asked_to_read, called_out, opened, save_board }
+import ../volunteer { answer, answer_rightly, halves, is_plotting, outcome, plus }
 
 with test_tabs
 
 fn entries(tab: BrowserTab) -> List<Text> { tab.texts(css(".board li")) }
-
-fn opened_with(recalls: Str) -> BrowserTab {
-  tab = open_blank_tab()
-  tab.store(:local, "recalls", "\{\"recalls\":[{recalls}]}")
-  tab.visit("/")
-  tab.set_frame_rate(5)
-  tab
-}
 
 test "a slip of some kilometres is back every third call, until it has been got right three times" {
   set_time_limit(120s)
@@ -37,10 +31,10 @@ test "a slip of some kilometres is back every third call, until it has been got 
 }
 
 test "the slip that went furthest is listed first, and tested first" {
-  tab = opened_with(
-    `["rounded_up",{"task":"read","metres":80,"owed":1,"wait":0}],`
-      + `["dropped_zeros",{"task":"read","metres":61000,"owed":1,"wait":0}]`
-  )
+  tab = opened(board: [
+    Saved { slip: :rounded_up, task: :read, metres: 80, owed: 1, wait: 0 },
+    Saved { slip: :dropped_zeros, task: :read, metres: 61_000, owed: 1, wait: 0 },
+  ])
   expect entries(tab)
     == ["Dropped zeros 61.0 km 1 retest to pass", "Rounding up 80 m 1 retest to pass"]
 
@@ -55,8 +49,9 @@ test "the slip that went furthest is listed first, and tested first" {
 }
 
 test "dropping the zeros again puts the slip back to the start" {
-  tab = opened_with(`["dropped_zeros",{"task":"read","metres":99000,"owed":1,"wait":0}]`)
-  tab.click("Start a call-out")
+  tab = called_out(board: [
+    Saved { slip: :dropped_zeros, task: :read, metres: 99_000, owed: 1, wait: 0 },
+  ])
   (east, north) = halves(tab)
   answer(tab, east.trim_prefix("0"), north.trim_prefix("0"))
   expect tab.texts(css(".recall-note"))
@@ -74,7 +69,7 @@ test "a slip that's made in one tab is kept when another tab answers" {
 }
 
 test "a damaged save doesn't stop the drill" {
-  tab = opened_with(`["rounded_up",{"task":"read","metres":80,"owed":0,"wait":77}]`)
+  tab = opened(board: [Saved { slip: :rounded_up, task: :read, metres: 80, owed: 0, wait: 77 }])
   expect entries(tab).is_empty()
   tab.click("Start a call-out")
   answer_rightly(tab)
@@ -82,7 +77,9 @@ test "a damaged save doesn't stop the drill" {
 }
 
 test "damaged choices are put back to the usual ones, and the board is kept" {
-  tab = opened_with(`["swapped_halves",{"task":"read","metres":60000,"owed":4,"wait":0}]`)
+  tab = opened(board: [
+    Saved { slip: :swapped_halves, task: :read, metres: 60_000, owed: 4, wait: 0 },
+  ])
   tab.store(:local, "settings", `{"level":{"only":"ten"},"is_timed":false,"map":"paper"}`)
   tab.reload()
   expect tab.texts(css(".setup [aria-pressed=true]")) == ["Training grid", "Mixed"]
@@ -91,14 +88,14 @@ test "damaged choices are put back to the usual ones, and the board is kept" {
 }
 
 test "slips can be forgotten on the first screen, and not during a call" {
-  tab = opened_with(`["rounded_up",{"task":"read","metres":80,"owed":1,"wait":3}]`)
+  tab = opened(board: [Saved { slip: :rounded_up, task: :read, metres: 80, owed: 1, wait: 3 }])
   expect tab.is_visible("Forget these slips")
   tab.click("Start a call-out")
   expect entries(tab).size == 1 and not tab.is_visible("Forget these slips")
 }
 
 test "slips are forgotten only once that's confirmed" {
-  tab = opened_with(`["rounded_up",{"task":"read","metres":80,"owed":1,"wait":3}]`)
+  tab = opened(board: [Saved { slip: :rounded_up, task: :read, metres: 80, owed: 1, wait: 3 }])
   tab.click("Forget these slips")
   tab.press("escape")
   expect entries(tab).size == 1
@@ -122,13 +119,14 @@ test "a slip still comes back when it can't be saved" {
 }
 
 test "a failed retest isn't called cleared when another tab forgets the slips" {
-  tab = opened_with(`["swapped_halves",{"task":"read","metres":80,"owed":1,"wait":0}]`)
-  tab.click("Start a call-out")
+  tab = called_out(board: [
+    Saved { slip: :swapped_halves, task: :read, metres: 80, owed: 1, wait: 0 },
+  ])
   (east, north) = halves(tab)
   answer(tab, east, plus(north, 2))
   expect tab.has_text(css(".recall-note"), "It'll be back again.")
 
-  other = open_tab("/")
+  other = opened()
   other.click("Forget these slips")
   other.click("Forget them")
   expect entries(tab).is_empty()
@@ -136,32 +134,30 @@ test "a failed retest isn't called cleared when another tab forgets the slips" {
     == ["That was a retest for swapped halves. It's no longer coming back."]
 }
 
-// Saves a board as another tab would. With nothing owed, the slip is gone.
-fn save_elsewhere(tab: BrowserTab, owed: Int, is_heard: Bool = true) {
-  recall = "[\"swapped_halves\",\{\"task\":\"read\",\"metres\":500,\"owed\":{owed},\"wait\":0}]"
-  tab.store(
-    :local,
-    "recalls",
-    "\{\"recalls\":[{if owed > 0 { recall } else { "" }}]}",
-    is_heard: is_heard,
-  )
+// A board with swapped halves due. With nothing owed, the slip is gone.
+fn owing(owed: Int) -> List<Saved> {
+  if owed == 0 {
+    []
+  } else {
+    [Saved { slip: :swapped_halves, task: :read, metres: 500, owed, wait: 0 }]
+  }
 }
 
 test "only an answer that passes the last retest is said to clear it, whatever other tabs do" {
   set_time_limit(120s)
   (is_right, is_heard) = (each(true, false), each(true, false))
-  tab = opened_with("")
+  tab = opened()
   for owed in [0, 1, 2] {
     // The call opens with the other number of retests left, so the page can't go by that.
-    save_elsewhere(tab, if owed == 1 { 2 } else { 1 })
+    save_board(tab, owing(if owed == 1 { 2 } else { 1 }))
     tab.click("Start a call-out")
     (east, north) = halves(tab)
-    save_elsewhere(tab, owed, is_heard: is_heard)
+    save_board(tab, owing(owed), is_heard: is_heard)
     answer(tab, east, if is_right { north } else { plus(north, 2) })
 
     is_cleared = is_right and owed == 1
     expect (owed, tab.has_text(css(".notes"), "cleared")) == (owed, is_cleared)
-    save_elsewhere(tab, 0)
+    save_board(tab, [])
     expect (owed, tab.has_text(css(".notes"), "cleared")) == (owed, is_cleared)
     tab.click("Stand down")
   }
@@ -169,11 +165,11 @@ test "only an answer that passes the last retest is said to clear it, whatever o
 
 test "a slip's count lasts through a reload, and a call that's abandoned doesn't add to it" {
   set_time_limit(120s)
-  tab = opened_with(
-    `["swapped_halves",{"task":"read","metres":60000,"owed":4,"wait":0}],`
-      + `["dropped_zeros",{"task":"read","metres":40000,"owed":4,"wait":1}],`
-      + `["rounded_up",{"task":"plot","metres":150,"owed":2,"wait":0}]`
-  )
+  tab = opened(board: [
+    Saved { slip: :swapped_halves, task: :read, metres: 60_000, owed: 4, wait: 0 },
+    Saved { slip: :dropped_zeros, task: :read, metres: 40_000, owed: 4, wait: 1 },
+    Saved { slip: :rounded_up, task: :plot, metres: 150, owed: 2, wait: 0 },
+  ])
 
   var tested = List<Text>()
   for _ in 0..2 {
@@ -200,7 +196,9 @@ test "a slip's count lasts through a reload, and a call that's abandoned doesn't
 }
 
 test "the board says that misjudged tenths only comes back on paper, at six figures" {
-  tab = opened_with(`["misjudged_tenths",{"task":"read","metres":122,"owed":2,"wait":0}]`)
+  tab = opened(board: [
+    Saved { slip: :misjudged_tenths, task: :read, metres: 122, owed: 2, wait: 0 },
+  ])
   entry = "Misjudged tenths 122 m 2 retests to pass Comes back only on paper, at six figures."
   expect entries(tab) == [entry]
   tab.click("Six")

@@ -1,15 +1,8 @@
-import test_tabs { BrowserTab, css, open_tab, wait }
+import test_tabs { BrowserTab, css, wait }
+import ../tabs { called_out }
 import ../volunteer { answer, answer_rightly, halves, metres_of, outcome, place_of, plus }
 
 with test_tabs
-
-fn at_four_figures() -> BrowserTab {
-  tab = open_tab("/")
-  tab.set_frame_rate(4)
-  tab.click("Four")
-  tab.click("Start a call-out")
-  tab
-}
 
 fn kilometres(metres: F64) -> Text { "{(metres / 1000.0).to_fixed(1)} km" }
 
@@ -22,7 +15,7 @@ fn miss_with(tab: BrowserTab, east: Str, north: Str) -> F64 {
 
 test "the debrief adds up the call-out, and opens on its worst miss" {
   set_time_limit(120s)
-  tab = at_four_figures()
+  tab = called_out(["Four"])
   var log = List<Text>(), references = List<Text>(), swapped = 0.0, miscounted = 0.0
   for number in 1..=10 {
     (east, north) = halves(tab)
@@ -69,7 +62,7 @@ test "the debrief adds up the call-out, and opens on its worst miss" {
 
 test "a call-out in which nothing is answered has a debrief too" {
   set_time_limit(120s)
-  tab = at_four_figures()
+  tab = called_out(["Four"])
   for number in 1..=10 {
     wait(31s)
     tab.click(if number < 10 { "Next call" } else { "Debrief" })
@@ -86,7 +79,7 @@ test "ten found wastes no step, and a miscount alone has no costliest slip" {
     (true, "The team was sent 2.8 km astray in all."),
   )
 
-  tab = at_four_figures()
+  tab = called_out(["Four"])
   for number in 1..=10 {
     (east, north) = halves(tab)
     if is_miscounted and number == 2 {

@@ -1,7 +1,8 @@
 import test_tabs { css }
+import ../rules/saves { due }
+import ../tabs { asked_to_read, called_out, retested_on_paper }
 import ../volunteer {
-  about_to_retest, answer, answer_rightly, asked_to_read, halves, metres_of, outcome, place_of,
-  plus, retested_on_paper, ruler, tap,
+  answer, answer_rightly, halves, metres_of, outcome, place_of, plus, ruler, tap,
 }
 
 with test_tabs
@@ -55,8 +56,7 @@ test "a right answer has nothing to work back from" {
 }
 
 test "a pin whose northing is right is only too far east, wherever it is in its square" {
-  tab = about_to_retest("rounded_up", "plot", "Four")
-  tab.click("Start a call-out")
+  tab = called_out(["Four"], [due(:rounded_up, :plot)])
   (east, north) = halves(tab)
   (across, up) = (ruler(tab, "south"), ruler(tab, "west"))
   x = (metres_of(east) + 1020.0 - across.start) / across.span
@@ -67,7 +67,7 @@ test "a pin whose northing is right is only too far east, wherever it is in its 
 }
 
 test "by eye, the wrong corner is only said to fit, and misjudged tenths goes on the board" {
-  tab = retested_on_paper("swapped_halves", "read")
+  tab = retested_on_paper(:swapped_halves, :read)
   (east, north) = halves(tab)
   answer(tab, plus(east, 1), north)
   expect east[2..] != "9" and place_of(tab, ".casualty").0 - metres_of(east) < 50.0
@@ -89,15 +89,14 @@ test "by eye, the wrong corner is only said to fit, and misjudged tenths goes on
 }
 
 test "a miscount on paper is none of five slips" {
-  tab = retested_on_paper("dropped_zeros", "read")
+  tab = retested_on_paper(:dropped_zeros, :read)
   (east, north) = halves(tab)
   answer(tab, east, plus(north, 20))
   expect tab.texts(css(".cause h4")) == ["None of the five slips leads there"]
 }
 
 test "a zero that's dropped after a swap is traced to its half of the right reference" {
-  tab = about_to_retest("dropped_zeros", "read", "Six")
-  tab.click("Start a call-out")
+  tab = called_out(["Six"], [due(:dropped_zeros, :read)])
   (east, north) = halves(tab)
   expect north.starts_with("0")
   answer(tab, north[1..], east)

@@ -1,13 +1,8 @@
-import test_tabs { BrowserTab, css, open_tab, wait }
+import test_tabs { BrowserTab, css, wait }
+import ../tabs { opened }
 import ../volunteer { is_romer_out, place_of, romer_corner, shows_square, tap, tap_at }
 
 with test_tabs
-
-fn opened() -> BrowserTab {
-  tab = open_tab("/")
-  tab.set_frame_rate(5)
-  tab
-}
 
 fn readings(tab: BrowserTab) -> List<Text> { tab.texts(css(".readings b")) }
 
@@ -71,12 +66,6 @@ test "the lesson's sheet is back after a call-out" {
   expect tab.count(css(".cause")) == 0
 }
 
-fn on_paper() -> BrowserTab {
-  tab = opened()
-  tab.click("Paper map")
-  tab
-}
-
 test "choosing paper goes back to four figures and the whole sheet" {
   tab = opened()
   tab.click(css(".readings button", showing: "10\u{a0}m square"))
@@ -91,7 +80,7 @@ test "choosing paper goes back to four figures and the whole sheet" {
 
 test "on paper, there's an example of each of five slips" {
   set_time_limit(120s)
-  tab = on_paper()
+  tab = opened(["Paper map"])
   for (slip, distance) in [
     ("Swapped halves", "2.5 km"), ("Wrong corner", "144 m"), ("Rounding up", "82 m"),
     ("Dropped zeros", "69.1 km"), ("Misjudged tenths", "221 m"),
@@ -108,7 +97,7 @@ test "on paper, there's an example of each of five slips" {
 }
 
 test "the lesson says how to read and plot the pin's place with the romer" {
-  tab = on_paper()
+  tab = opened(["Paper map"])
   tab.click("Show it on the pin")
   wait(1s)
   expect romer_corner(tab).0.is_near(4470.5, 1.0) and romer_corner(tab).1.is_near(6230.5, 1.0)
@@ -127,7 +116,7 @@ test "the lesson says how to read and plot the pin's place with the romer" {
 
 test "the romer's own button is a choice for the calls, and being shown it isn't" {
   set_time_limit(120s)
-  tab = on_paper()
+  tab = opened(["Paper map"])
   button = each("Romer", "Show it on the pin")
   tab.click(button)
   expect is_romer_out(tab)
@@ -141,7 +130,7 @@ test "the romer's own button is a choice for the calls, and being shown it isn't
 }
 
 test "an arrow key that puts an example away takes the romer along with the pin" {
-  tab = on_paper()
+  tab = opened(["Paper map"])
   tab.click("Romer")
   tab.click(css(".slips button", text: "Misjudged tenths"))
   wait(1s)

@@ -1,7 +1,6 @@
 import test_tabs { BrowserTab, css, wait }
-import ../volunteer {
-  answer, answer_rightly, asked_to_read, called_out, halves, metres_of, place_of, plus, ruler,
-}
+import ../tabs { asked_to_read, called_out }
+import ../volunteer { answer, answer_rightly, halves, metres_of, pin, place_of, plus, ruler }
 
 with test_tabs
 
@@ -48,7 +47,7 @@ test "every grid line is drawn where the margins say that it is" {
 test "the pin's square is outlined as it's chosen" {
   tab = called_out()
   (east, north) = halves(tab)
-  volunteer.pin(tab, east, north)
+  pin(tab, east, north)
   expect is_square(tab, ".square.chosen", east, north)
 }
 
