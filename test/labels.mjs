@@ -3,6 +3,7 @@
 // here a seed does. labels.tests tries many others.
 import assert from "node:assert/strict"
 import { withTab } from "./support/chromium.mjs"
+import { withDue } from "./support/saves.mjs"
 
 const misses = [
   { seed: 16_368, right: "057 383", sent: "57 383", width: 667, height: 375 },
@@ -34,7 +35,7 @@ async function labels() {
 await withTab(process.env.SITE, async tab => {
   for (const { seed, right, sent, width, height } of misses) {
     await tab.resize(width, height, 16)
-    await tab.visit({ recalls: { recalls: [["dropped_zeros", { task: "read", metres: 50, owed: 1, wait: 0 }]] } }, seed)
+    await tab.visit(withDue("dropped_zeros", "read"), seed)
     for (const label of ["Six", "Start a call-out"]) await tab.click(label)
     await tab.waitFor("#figures:focus")
     await tab.type(sent)

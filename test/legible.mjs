@@ -2,6 +2,7 @@
 // Every figure of a call can be read before the team is sent, with larger text as with the usual.
 import assert from "node:assert/strict"
 import { withTab } from "./support/chromium.mjs"
+import { withDue } from "./support/saves.mjs"
 
 const smallWindows = [[360, 640, 20], [390, 800, 24], [288, 512, 16]]
 const usualWindows = [[1024, 768, 16], [320, 568, 16], [568, 320, 16], [667, 375, 16], [360, 700, 16]]
@@ -14,7 +15,7 @@ const everyWindow = [16, 18, 20, 22, 24].flatMap(font => widths
 
 // The first call is a retest, so it's in this task.
 async function startCall(tab, task, choices) {
-  await tab.visit({ recalls: { recalls: [["rounded_up", { task, metres: 50, owed: 1, wait: 0 }]] } })
+  await tab.visit(withDue("rounded_up", task))
   for (const label of [...choices, "Against the clock", "Start a call-out"]) await tab.click(label)
   await tab.waitFor(".answer")
 

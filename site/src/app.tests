@@ -1,7 +1,9 @@
 import test_tabs { BrowserTab, css, role, wait }
 import ./rules/saves { due }
 import ./tabs { asked_to_read, called_out, opened }
-import ./volunteer { answer_rightly, halves, is_plotting, metres_of, outcome, place_of, ruler, tap }
+import ./volunteer {
+  answer_rightly, drag, halves, is_plotting, metres_of, outcome, place_of, ruler, tap,
+}
 
 with test_tabs
 
@@ -102,10 +104,7 @@ test "a drag moves the map and not the pin" {
   tab.click("Zoom in")
   wait(1s)
   (before, start) = (place_of(tab, ".pin"), ruler(tab, "south").start)
-  tab.point_at(css("#map"), 600.0, 300.0)
-  tab.pointer_down()
-  tab.point_at(css("#map"), 400.0, 300.0)
-  tab.pointer_up()
+  drag(tab, :mouse, (600.0, 300.0), (400.0, 300.0))
   expect ruler(tab, "south").start.is_near(start + 500.0, 5.0)
   expect place_of(tab, ".pin").0.is_near(before.0, 1.0)
 }

@@ -1,10 +1,8 @@
-import test_tabs { BrowserTab, css, role, wait }
+import test_tabs { BrowserTab, css, wait }
 import ./tabs { asked_to_read, called_out, opened }
-import ./volunteer { answer_rightly, halves, metres_of, outcome, pin, plus, ruler }
+import ./volunteer { answer_rightly, halves, metres_of, outcome, pin, plus, ruler, timer }
 
 with test_tabs
-
-fn timer(tab: BrowserTab) -> Text { tab.texts(role(:timer)).join("") }
 
 test "a call that isn't sent in time is lost, and blames no slip" {
   tab = asked_to_read()

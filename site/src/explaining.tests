@@ -3,16 +3,21 @@ import ./rules/marking { Answer, mark }
 import ./rules/question { MapKind, on_grid, on_paper }
 import ./rules/recall { gravity_of }
 
-// What's said about this answer to a casualty at 004 027, who is well to the east of that square.
+fn missed(question: Question, answer: Answer) -> Miss {
+  :missed(miss) = mark(question, answer, had_romer: false) else panic("the answer should be a miss")
+  miss
+}
+
+// Each slip that's blamed for this answer at six figures, and what's said of it.
+fn blamed(task: Task, casualty: Point, answer: Str) -> List<(Slip, Text)> {
+  (question, made) = (on_grid(task, :six, casualty.east, casualty.north), reference(answer))
+  miss = missed(question, if task == :plot { :pin(made.middle()) } else { :figures(made) })
+  miss.legs.map(leg => (leg.slip, what_happened(question, leg)))
+}
+
+// Just the words, for a casualty at 004 027 who is well to the east of that square.
 fn said(task: Task, answer: Str) -> Text {
-  question = on_grid(task, :six, 480, 2720)
-  made = reference(answer)
-  :missed(miss) = mark(
-    question,
-    if task == :plot { :pin(made.middle()) } else { :figures(made) },
-    had_romer: false,
-  ) else panic("the answer should be a miss")
-  miss.legs.map(leg => what_happened(question, leg)).join(" ")
+  blamed(task, Point { east: 480, north: 2720 }, answer).map(((_, words)) => words).join(" ")
 }
 
 expect said(:plot, "003 027") == "You took the point for the square's south-east corner."
@@ -39,8 +44,7 @@ expect miscount(reference("004 027"), reference("014 027"))
   == "The easting is 10 too high, and the northing is right."
 
 fn way(question: Question, answer: Answer) -> Text {
-  :missed(miss) = mark(question, answer, had_romer: false) else panic("the answer should be a miss")
-  way_astray(question, miss)
+  way_astray(question, missed(question, answer))
 }
 
 test "a pin in the south-west of 72 23, for 71 23, is too far east" {
@@ -82,8 +86,7 @@ test "a half that has lost a zero is wrong in the way that it sent the team" {
 
 test "430 597, for 043 597, is dropped zeros that send the team 38.7 km too far east" {
   question = on_grid(:read, :six, 4330, 59_730)
-  :missed(miss) = mark(question, :figures(reference("430 597")), had_romer: false)
-    else panic("it should be a miss")
+  miss = missed(question, :figures(reference("430 597")))
   expect cause(miss) == "Dropped zeros" and way_astray(question, miss) == "east"
   expect wording.distance(miss.metres) == "38.7\u{a0}km" and gravity_of(miss.metres).owed == 4
 }
@@ -97,8 +100,7 @@ test "03 05, for a casualty at 03300 02700, is a miscount of 2.8 km" {
 
 test "042 597, for 043 597 on paper, is a tenth too far west, with one retest to pass" {
   question = on_paper(:read, 4330, 59_730)
-  :missed(miss) = mark(question, :figures(reference("042 597")), had_romer: false)
-    else panic("it should be a miss")
+  miss = missed(question, :figures(reference("042 597")))
   expect cause(miss) == "Misjudged tenths" and way_astray(question, miss) == "west"
   expect wording.distance(miss.metres) == "82\u{a0}m" and gravity_of(miss.metres).owed == 1
   expect what_happened(question, miss.legs[0]) == "The easting's tenth was given as 2 and is 3."
@@ -106,25 +108,9 @@ test "042 597, for 043 597 on paper, is a tenth too far west, with one retest to
 
 test "each wrong tenth is given, as it was before any swap" {
   question = on_paper(:plot, 26_270, 81_730)
-  :missed(miss) = mark(
-    question,
-    :pin(reference(each("265 810", "810 265")).middle()),
-    had_romer: false,
-  ) else panic("it should be a miss")
+  miss = missed(question, :pin(reference(each("265 810", "810 265")).middle()))
   expect what_happened(question, miss.legs[0])
     == "The easting's tenth was plotted as 5 and is 2. The northing's tenth was plotted as 0 and is 7."
-}
-
-// Each slip that's blamed for this answer at six figures, and what's said of it.
-fn blamed(task: Task, right: Str, answer: Str) -> List<(Slip, Text)> {
-  question = Question { task, precision: :six, casualty: reference(right).middle(), map: :training }
-  made = reference(answer)
-  :missed(miss) = mark(
-    question,
-    if task == :plot { :pin(made.middle()) } else { :figures(made) },
-    had_romer: false,
-  ) else panic("the answer should be a miss")
-  miss.legs.map(leg => (leg.slip, what_happened(question, leg)))
 }
 
 test "after a swap, a zero is said to be left out of the half that had it" {
@@ -135,15 +121,16 @@ test "after a swap, a zero is said to be left out of the half that had it" {
     ("039 081", "81 39", "both halves"),
   )
 
-  [(first, _), (second, words)] = blamed(:read, right, answer) else panic("it should be two slips")
+  [(first, _), (second, words)] =
+    blamed(:read, reference(right).middle(), answer) else panic("it should be two slips")
   expect (first, second) == (:swapped_halves, :dropped_zeros)
   expect words.cut('.').0 == "You left a zero out of {halves}"
 }
 
-expect blamed(:read, "039 381", "39 381")
+expect blamed(:read, reference("039 381").middle(), "39 381")
   == [(:dropped_zeros, "You left a zero out of the easting.")]
 
-expect blamed(:plot, "004 038", "038 040") == [
+expect blamed(:plot, reference("004 038").middle(), "038 040") == [
   (:swapped_halves, "You took the first half up the map, and the second along it."),
   (:dropped_zeros, "That's where the figures lead with a zero missing from the easting."),
 ]

@@ -3,8 +3,8 @@ import test_tabs { BrowserTab, css, wait }
 import ./rules/saves { due }
 import ./tabs { called_out, opened, retested_on_paper }
 import ./volunteer {
-  Ruler, answer_rightly, halves, metres_of, outcome, place_of, position_of, romer_corner, ruler,
-  tap,
+  Ruler, answer_rightly, drag, halves, metres_of, outcome, place_of, position_of, romer_corner,
+  ruler, tap,
 }
 
 with test_tabs
@@ -57,10 +57,7 @@ test "if the light goes during a drag, the map goes to the casualty, and a new d
   expect shows_casualty(tab)
 
   before = ruler(tab, "south")
-  tab.point_at(css("#map"), 400.0, 400.0)
-  tab.pointer_down()
-  tab.point_at(css("#map"), 600.0, 400.0)
-  tab.pointer_up()
+  drag(tab, :mouse, (400.0, 400.0), (600.0, 400.0))
   expect ruler(tab, "south").start.is_near(before.start - before.span / 5.0, 1.0)
 }
 

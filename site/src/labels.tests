@@ -3,24 +3,10 @@ import test_tabs { BrowserTab, css, wait }
 import ./rules/question { Task }
 import ./rules/saves { due }
 import ./rules/slips { Slip }
-import ./tabs { Device, opened, save_board }
+import ./tabs { Device, called_out, opened, save_board }
 import ./volunteer { answer, halves, metres_of, outcome, plus, ruler, tap }
 
 with test_tabs
-
-fn labels_on_the_dot(tab: BrowserTab) -> Int {
-  dot = tab.bounding_box(css(".corner i"))
-  tab.bounding_boxes(css(".tag, .leg-label")).count(label => label.overlaps(dot))
-}
-
-test "the corner's dot can be seen on a phone, after a miss by one square" {
-  tab = opened(["Six"], [due(:wrong_corner, :read)])
-  tab.resize(390, 800)
-  tab.click("Start a call-out")
-  (east, north) = halves(tab)
-  answer(tab, east, plus(north, 1))
-  expect labels_on_the_dot(tab) == 0
-}
 
 // What's wrong with each label that shows.
 fn faults(tab: BrowserTab) -> List<Text> {
@@ -39,6 +25,13 @@ fn faults(tab: BrowserTab) -> List<Text> {
   }
 
   found
+}
+
+test "the labels of a miss by one square are whole and clear, on a phone" {
+  tab = called_out(["Six"], [due(:wrong_corner, :read)], Device { width: 390, height: 800 })
+  (east, north) = halves(tab)
+  answer(tab, east, plus(north, 1))
+  expect faults(tab) == []
 }
 
 // Resizing leaves the view as it opened, so one outcome can be tried in each window. A label that
@@ -66,7 +59,7 @@ fn near_slip(number: Int) -> Slip {
 
 const ways = [(-1, -1), (-1, 0), (-1, 1), (0, -1), (0, 0), (0, 1), (1, -1), (1, 0), (1, 1)]
 
-test "no label covers the dot, whichever way and however far the figures are out" {
+test "every label is whole and clear, whichever way and however far the figures are out" {
   set_time_limit(120s)
   (level, squares) = each(("Four", 1), ("Six", 1), ("Eight", 3))
   tab = opened([level])
@@ -84,7 +77,7 @@ fn moved(half: Str, lines: Int) -> Text {
   plus(half, if plus(half, lines).has('-') { -lines } else { lines })
 }
 
-test "no label covers the dot, wherever a pin is in the squares round it" {
+test "every label is whole and clear, wherever a pin is in the squares round it" {
   set_time_limit(120s)
   reach = each(0.55, 1.45)
   tab = opened(["Four"])
@@ -102,7 +95,7 @@ test "no label covers the dot, wherever a pin is in the squares round it" {
   }
 }
 
-test "no label covers the dot in the lesson's examples" {
+test "every label is whole and clear in the lesson's examples" {
   set_time_limit(120s)
   tab = opened()
   for slip in ["Swapped halves", "Wrong corner", "Rounding up", "Dropped zeros"] {

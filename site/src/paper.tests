@@ -1,9 +1,10 @@
 // Call-outs on the paper map.
-import test_tabs { BrowserTab, css, role, wait }
+import test_tabs { BrowserTab, css, wait }
 import ./rules/question { Task }
 import ./tabs { called_out, opened, retested_on_paper }
 import ./volunteer {
   answer_rightly, halves, leading, metres_of, outcome, place_of, ruler, shows_square, steer, tap_at,
+  timer,
 }
 
 with test_tabs
@@ -11,8 +12,6 @@ with test_tabs
 const no_eight = "Paper has no eight-figure calls. Eight and Mixed give six instead."
 
 fn chosen(tab: BrowserTab) -> List<Text> { tab.texts(css(".setup [aria-pressed=true]")) }
-
-fn timer(tab: BrowserTab) -> Text { tab.texts(role(:timer)).join("") }
 
 test "old choices open on the training grid, and paper has six figures where that has eight" {
   set_time_limit(120s)

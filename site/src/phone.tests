@@ -1,7 +1,7 @@
 import test_tabs { BrowserTab, css, wait }
 import ./rules/saves { due }
 import ./tabs { Device, called_out, opened }
-import ./volunteer { answer, answer_rightly, halves, outcome, ruler }
+import ./volunteer { answer, answer_rightly, go_on, halves, outcome, ruler }
 
 with test_tabs
 
@@ -89,7 +89,7 @@ test "no distance can be parted from its unit, on any screen" {
     }
 
     expect breakable_distances(tab) == []
-    tab.click(if number < 10 { "Next call" } else { "Debrief" })
+    go_on(tab, number)
   }
 
   expect breakable_distances(tab) == [] and tab.has_text(css(".radio"), "\u{a0}km astray in all")

@@ -3,21 +3,15 @@ import test_tabs { BrowserTab, css, role, wait }
 import ./rules/saves { Saved }
 import ./tabs { opened, save_board }
 import ./volunteer {
-  answer, answer_rightly, halves, is_plotting, is_romer_out, metres_of, outcome, place_of, plus,
-  practise,
+  answer, answer_rightly, entries, go_on, halves, is_plotting, is_romer_out, metres_of, outcome,
+  place_of, plus, practise,
 }
 
 with test_tabs
 
 fn heading(tab: BrowserTab) -> Text { tab.texts(css("h1")).join("") }
 
-fn entries(tab: BrowserTab) -> List<Text> { tab.texts(css(".board li")) }
-
 fn note(tab: BrowserTab) -> Text { tab.texts(css(".recall-note")).join("") }
-
-fn go_on(tab: BrowserTab, number: Int) {
-  tab.click(if number < 10 { "Next call" } else { "Debrief" })
-}
 
 test "each example but that of misjudged tenths can be practised" {
   set_time_limit(120s)

@@ -5,17 +5,13 @@ import ./rules/saves { Saved }
 import ./rules/slips { Slip }
 import ./tabs { called_out, retested_on_paper }
 import ./volunteer {
-  answer, answer_rightly, halves, is_romer_out, metres_of, outcome, place_of, plus, position_of,
-  romer_corner, ruler, shows_square, steer, tap, tap_at,
+  Hand, answer, answer_rightly, drag, halves, is_at, is_romer_out, metres_of, outcome, place_of,
+  plus, position_of, romer_corner, ruler, shows_square, steer, tap, tap_at,
 }
 
 with test_tabs
 
-fn is_at(place: (F64, F64), wanted: (F64, F64)) -> Bool {
-  place.0.is_near(wanted.0, 8.0) and place.1.is_near(wanted.1, 8.0)
-}
-
-fn go_on(tab: BrowserTab) {
+fn pass_the_call(tab: BrowserTab) {
   answer_rightly(tab)
   tab.click("Next call")
 }
@@ -41,13 +37,13 @@ test "the romer is away at first, and then as it was last chosen" {
   tab = retested_on_paper(:swapped_halves, :read)
   expect not is_romer_out(tab)
   tab.click("Romer")
-  go_on(tab)
+  pass_the_call(tab)
   expect is_romer_out(tab) and tab.count(css(".pin")) == 0
   tab.reload()
   tab.click("Start a call-out")
   expect is_romer_out(tab)
   tab.click("Romer")
-  go_on(tab)
+  pass_the_call(tab)
   expect not is_romer_out(tab)
 }
 
@@ -56,7 +52,7 @@ test "a retest that needs the romer opens with it out, for that call alone" {
   slip = each(Slip.all)
   tab = retested_on_paper(slip, :read)
   expect is_romer_out(tab) == (slip is :misjudged_tenths | :rounded_up | :wrong_corner)
-  go_on(tab)
+  pass_the_call(tab)
   expect not is_romer_out(tab)
 }
 
@@ -130,24 +126,6 @@ test "while plotting, it comes out on the pin and takes it along, and leaves it 
   expect not is_romer_out(tab) and is_at(place_of(tab, ".pin"), exact)
   tab.press("enter")
   expect outcome(tab) == "Found"
-}
-
-type Hand = mouse | finger
-
-// Drags from one position in the drawing to another.
-fn drag(tab: BrowserTab, hand: Hand, from: (F64, F64), to: (F64, F64)) {
-  if hand == :finger {
-    tab.finger_down(css("#map"), from.0, from.1)
-    tab.finger_move(css("#map"), to.0, to.1)
-    tab.finger_up()
-  } else {
-    tab.point_at(css("#map"), from.0, from.1)
-    tab.pointer_down()
-    tab.point_at(css("#map"), to.0, to.1)
-    tab.pointer_up()
-  }
-
-  wait(1s)
 }
 
 // Takes hold of the romer a little inside its corner, and brings that to a place.

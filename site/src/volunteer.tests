@@ -1,6 +1,6 @@
 // A stand-in for the person at the page. It knows none of the drill's rules, and finds its way by
 // what's shown: the figures in the call, and the numbers in the map's margins.
-import test_tabs { BrowserTab, css, wait }
+import test_tabs { BrowserTab, css, role, wait }
 
 // How the numbers in one margin turn a share of the frame into metres.
 pub data Ruler { start: F64, span: F64 }
@@ -31,6 +31,11 @@ pub fn place_of(tab: BrowserTab, mark: Str) -> (F64, F64) {
   (across, up) = (ruler(tab, "south"), ruler(tab, "west"))
   east = across.start + share(tab, mark, "left") * across.span
   (east, up.start + (1.0 - share(tab, mark, "top")) * up.span)
+}
+
+// Whether two places are as near as a hand and the margins can make them, in metres.
+pub fn is_at(place: (F64, F64), wanted: (F64, F64)) -> Bool {
+  place.0.is_near(wanted.0, 8.0) and place.1.is_near(wanted.1, 8.0)
 }
 
 pub fn is_plotting(tab: BrowserTab) -> Bool { tab.count(css("h2.figures")) == 1 }
@@ -68,6 +73,24 @@ pub fn tap(tab: BrowserTab, x: F64, y: F64) {
   wait(1s)
 }
 
+pub type Hand = mouse | finger
+
+// Drags from one position in the drawing to another.
+pub fn drag(tab: BrowserTab, hand: Hand, from: (F64, F64), to: (F64, F64)) {
+  if hand == :finger {
+    tab.finger_down(css("#map"), from.0, from.1)
+    tab.finger_move(css("#map"), to.0, to.1)
+    tab.finger_up()
+  } else {
+    tab.point_at(css("#map"), from.0, from.1)
+    tab.pointer_down()
+    tab.point_at(css("#map"), to.0, to.1)
+    tab.pointer_up()
+  }
+
+  wait(1s)
+}
+
 // Answers the open call with these halves, by pin or by typing.
 pub fn answer(tab: BrowserTab, east: Str, north: Str) {
   if is_plotting(tab) {
@@ -84,6 +107,16 @@ pub fn answer_rightly(tab: BrowserTab) {
   (east, north) = halves(tab)
   answer(tab, east, north)
 }
+
+// Leaves the outcome of the call with this number.
+pub fn go_on(tab: BrowserTab, number: Int) {
+  tab.click(if number < 10 { "Next call" } else { "Debrief" })
+}
+
+pub fn timer(tab: BrowserTab) -> Text { tab.texts(role(:timer)).join("") }
+
+// The slips that are listed as coming back.
+pub fn entries(tab: BrowserTab) -> List<Text> { tab.texts(css(".board li")) }
 
 pub fn outcome(tab: BrowserTab) -> Text { tab.texts(css("#outcome")).join("") }
 
@@ -106,12 +139,7 @@ pub fn shows_square(tab: BrowserTab, east: Str, north: Str) -> Bool {
   [0, 1].all(line => eastings.has(plus(east[..2], line)) and northings.has(plus(north[..2], line)))
 }
 
-// Moves the pointer to so many metres east and north, going by the margins.
-pub fn point_to(tab: BrowserTab, east: F64, north: F64) {
-  (x, y) = position_of(tab, east, north)
-  tab.point_at(css("#map"), x, y)
-}
-
+// Where so many metres east and north are in the drawing, going by the margins.
 pub fn position_of(tab: BrowserTab, east: F64, north: F64) -> (F64, F64) {
   (across, up) = (ruler(tab, "south"), ruler(tab, "west"))
   ((east - across.start) / across.span * 1000.0, (1.0 - (north - up.start) / up.span) * 1000.0)

@@ -1,7 +1,7 @@
 import test_tabs { BrowserTab, css, wait }
 import ../rules/saves { due }
 import ../tabs { called_out }
-import ../volunteer { halves, outcome, plus, ruler, tap }
+import ../volunteer { drag, halves, outcome, plus, ruler, tap }
 
 with test_tabs
 
@@ -32,12 +32,7 @@ type Touch = click | drag | margin | zoom_in | zoom_out
 fn touch_map(tab: BrowserTab, touch: Touch) {
   match touch {
     :click => tap(tab, 500.0, 500.0)
-    :drag => {
-      tab.point_at(css("#map"), 600.0, 300.0)
-      tab.pointer_down()
-      tab.point_at(css("#map"), 400.0, 300.0)
-      tab.pointer_up()
-    }
+    :drag => drag(tab, :mouse, (600.0, 300.0), (400.0, 300.0))
     :margin => tab.click(css(".margin.south"))
     :zoom_in => tab.click("Zoom in")
     :zoom_out => tab.click("Zoom out")

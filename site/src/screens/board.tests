@@ -1,11 +1,9 @@
-import test_tabs { BrowserTab, css }
+import test_tabs { css }
 import ../rules/saves { Saved }
 import ../tabs { asked_to_read, called_out, opened, save_board }
-import ../volunteer { answer, answer_rightly, halves, is_plotting, outcome, plus }
+import ../volunteer { answer, answer_rightly, entries, halves, is_plotting, outcome, plus }
 
 with test_tabs
-
-fn entries(tab: BrowserTab) -> List<Text> { tab.texts(css(".board li")) }
 
 test "a slip of some kilometres is back every third call, until it has been got right three times" {
   set_time_limit(120s)
@@ -60,6 +58,7 @@ test "dropping the zeros again puts the slip back to the start" {
 }
 
 test "a slip that's made in one tab is kept when another tab answers" {
+  set_time_limit(120s)
   first = asked_to_read()
   second = asked_to_read()
   (east, north) = halves(first)
@@ -106,6 +105,7 @@ test "slips are forgotten only once that's confirmed" {
 }
 
 test "a slip still comes back when it can't be saved" {
+  set_time_limit(120s)
   tab = asked_to_read()
   tab.set_storage_full(true)
   (east, north) = halves(tab)

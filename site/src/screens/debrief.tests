@@ -1,6 +1,6 @@
 import test_tabs { BrowserTab, css, wait }
 import ../tabs { called_out }
-import ../volunteer { answer, answer_rightly, halves, metres_of, outcome, place_of, plus }
+import ../volunteer { answer, answer_rightly, go_on, halves, metres_of, outcome, place_of, plus }
 
 with test_tabs
 
@@ -35,7 +35,7 @@ test "the debrief adds up the call-out, and opens on its worst miss" {
     }
 
     log.push("{number} {east} {north} {ending}")
-    tab.click(if number < 10 { "Next call" } else { "Debrief" })
+    go_on(tab, number)
   }
 
   wait(1s)
@@ -65,7 +65,7 @@ test "a call-out in which nothing is answered has a debrief too" {
   tab = called_out(["Four"])
   for number in 1..=10 {
     wait(31s)
-    tab.click(if number < 10 { "Next call" } else { "Debrief" })
+    go_on(tab, number)
   }
 
   expect outcome(tab) == "0 of 10 found"
@@ -90,7 +90,7 @@ test "ten found wastes no step, and a miscount alone has no costliest slip" {
       answer(tab, east, north)
     }
 
-    tab.click(if number < 10 { "Next call" } else { "Debrief" })
+    go_on(tab, number)
   }
 
   expect tab.texts(css(".message")) == [summary]

@@ -1,6 +1,6 @@
 import test_tabs { BrowserTab, css, wait }
 import ../tabs { asked_to_read, called_out }
-import ../volunteer { answer, answer_rightly, halves, metres_of, pin, place_of, plus, ruler }
+import ../volunteer { answer, answer_rightly, halves, is_at, metres_of, pin, place_of, plus, ruler }
 
 with test_tabs
 
@@ -14,17 +14,13 @@ fn ground(tab: BrowserTab, x: F64, y: F64) -> (F64, F64) {
   (across.start + across.span * x / 1000.0, up.start + up.span * (1.0 - y / 1000.0))
 }
 
-fn is_at(place: (F64, F64), east: F64, north: F64) -> Bool {
-  place.0.is_near(east, 10.0) and place.1.is_near(north, 10.0)
-}
-
 // Whether this shape is the kilometre square north and east of these lines.
 fn is_square(tab: BrowserTab, shape: Str, east: Str, north: Str) -> Bool {
   (x, y) = (number(tab, shape, "x"), number(tab, shape, "y"))
   south_west = ground(tab, x, y + number(tab, shape, "height"))
   north_east = ground(tab, x + number(tab, shape, "width"), y)
-  is_at(south_west, metres_of(east), metres_of(north))
-    and is_at(north_east, metres_of(east) + 1000.0, metres_of(north) + 1000.0)
+  is_at(south_west, (metres_of(east), metres_of(north)))
+    and is_at(north_east, (metres_of(east) + 1000.0, metres_of(north) + 1000.0))
 }
 
 test "every grid line is drawn where the margins say that it is" {
@@ -56,8 +52,8 @@ test "a right answer shows the square and the corner that names it" {
   (east, north) = halves(tab)
   answer_rightly(tab)
   expect is_square(tab, ".square.is-right", east, north)
-  expect is_at(place_of(tab, ".pin"), metres_of("{east}5"), metres_of("{north}5"))
-  expect is_at(place_of(tab, ".corner"), metres_of(east), metres_of(north))
+  expect is_at(place_of(tab, ".pin"), (metres_of("{east}5"), metres_of("{north}5")))
+  expect is_at(place_of(tab, ".corner"), (metres_of(east), metres_of(north)))
   expect number(tab, ".bearing:first-of-type", "x1") == number(tab, ".square.is-right", "x")
   expect ground(tab, 0.0, number(tab, ".bearing:last-of-type", "y1")).1
     .is_near(metres_of(north), 1.0)
@@ -72,11 +68,11 @@ test "the map pulls back to show a team that's far off the sheet, and the way ba
   team = (metres_of(east) + 40_500.0, metres_of(north) + 500.0)
   expect tab.texts(css(".tag")) == ["Team {plus(east, 40)} {north}", "Casualty {east} {north}"]
   expect is_square(tab, ".square.is-wrong", plus(east, 40), north)
-  expect is_at(place_of(tab, ".pin"), team.0, team.1)
+  expect is_at(place_of(tab, ".pin"), team)
 
   start = ground(tab, number(tab, ".way-back", "x1"), number(tab, ".way-back", "y1"))
   end = ground(tab, number(tab, ".way-back", "x2"), number(tab, ".way-back", "y2"))
-  expect is_at(start, team.0, team.1) and is_at(end, casualty.0, casualty.1)
+  expect is_at(start, team) and is_at(end, casualty)
   expect tab.count(css(".far-country")) == 1
 
   tab.click("Next call")
