@@ -134,9 +134,9 @@ The claims are in site/src/rules, with three exceptions. Paper's lines are in ma
 - That what's said of a slip names just the halves that it spoilt, with a swap or without.
 - That plottings of dropped zeros come at varied places, with the zero in either half, and that counts last through a reload.
 - All that the page shows and does: the map, the margins, the marks, the wording, the keys, the clock, the debrief and saving. Most page tests use a stand-in volunteer, which finds its way by the numbers in the margins, and by the positions that the page asks for.
-- Where things are really drawn. screen.tests measures the numbers, the grid lines, the pin, the cross, the squares and the way back in Chromium, to a pixel, on four sizes of screen. It also plots and reads at each precision by those pixels alone. labels.tests measures the labels against the map's edges, the marks and each other, for near and far misses and the lesson, in six windows. test/labels.mjs does so for four chosen calls.
-- The romer. romer.tests works it by mouse, touch and keys, and screen.tests reads the figures off its pixels, on four sizes of screen and at four zooms.
-- That a call, its map, the margins' numbers and the romer's button open in sight together. sight.tests tries windows from a small phone's, held either way, to a laptop's.
+- Where things are really drawn. positions.tests measures the numbers, the grid lines, the pin, the cross, the squares and the way back in Chromium, to a pixel, on four sizes of screen. It also plots and reads at each precision by those pixels alone. labels.tests measures the labels against the map's edges, the marks and each other, for near and far misses and the lesson, in six windows. test/labels.mjs does so for four chosen calls.
+- The romer. romer.tests works it by mouse, touch and keys, and positions.tests reads the figures off its pixels, on four sizes of screen and at four zooms.
+- That a call, its map, the margins' numbers and the romer's button open in sight together. fitting.tests tries windows from a small phone's, held either way, to a laptop's.
 - That no gesture carries over. holding.tests keeps each kind going as the light goes, an answer is sent, a call opens and an example is chosen.
 - That every figure can be read. test/legible.mjs drives Chromium itself, to change its default font, and tries 17 widths with five fonts.
 - That there are hills, and new ones for each place.

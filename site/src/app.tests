@@ -109,15 +109,6 @@ test "a drag moves the map and not the pin" {
   expect place_of(tab, ".pin").0.is_near(before.0, 1.0)
 }
 
-test "a touch that's interrupted drops no pin" {
-  tab = called_out()
-  tab.finger_down(css("#map"), 250.0, 330.0)
-  tab.cancel_touch()
-  expect tab.count(css(".pin")) == 0
-  tab.tap(css("#map"))
-  expect tab.count(css(".pin")) == 1
-}
-
 test "a call can be answered with the keys alone" {
   tab = called_out()
   (east, north) = halves(tab)

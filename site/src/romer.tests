@@ -1,4 +1,4 @@
-// Working the romer. screen.tests measures what it then reads.
+// Working the romer. positions.tests measures what it then reads.
 import test_tabs { BrowserTab, css, wait }
 import ./rules/question { Task }
 import ./rules/saves { Saved }

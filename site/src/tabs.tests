@@ -11,6 +11,8 @@ const frames_a_second = 5
 
 pub data Device { width: Int, height: Int, has_touch: Bool = false }
 
+pub const phone = Device { width: 360, height: 700, has_touch: true }
+
 // The first screen, after these buttons have been clicked. With no `board`, the tab has whatever
 // the test's other tabs have saved.
 pub fn opened(choices: [Str] = [], board: [Saved] = [], device: Device? = none) -> BrowserTab {

@@ -1,5 +1,6 @@
-// Where things really are on the screen. The stand-in volunteer reads the positions that the page
-// asks for, but the style sheets have the last word, so these tests measure pixels in Chromium.
+// Whether each thing on the map is drawn at its true position. The stand-in volunteer reads the
+// positions that the page asks for, but the style sheets have the last word, so these tests measure
+// pixels in Chromium.
 import test_tabs { BoundingBox, BrowserTab, css, wait }
 import ./rules/saves { due }
 import ./tabs { Device, called_out, opened }

@@ -1,10 +1,10 @@
-// The clock is running from the moment that a call opens, so all that it takes to answer has to be
-// in the window without scrolling.
+// Whether the page fits its window. The clock is running from the moment that a call opens, so all
+// that it takes to answer has to be in sight without scrolling.
 import test_tabs { BoundingBox, BrowserTab, css, wait }
 import ./rules/question { Task }
 import ./rules/saves { due }
-import ./tabs { called_out, opened, retested_on_paper }
-import ./volunteer { answer, halves, plus, practise }
+import ./tabs { Device, called_out, opened, phone, retested_on_paper }
+import ./volunteer { answer, answer_rightly, halves, outcome, plus, practise }
 
 with test_tabs
 
@@ -99,4 +99,40 @@ test "a practice call is in sight with its map and the slip's name, in a window 
     expect (window, window.holds(tab.bounding_box(css("h1 span")))) == (window, true)
     expect (window, tab.overflows_horizontally(css("html, h1"))) == (window, false)
   }
+}
+
+fn fits(tab: BrowserTab) -> Bool { not tab.overflows_horizontally(css("html, .radio, .answer")) }
+
+test "the numbers are beside the map, and the call and the map share one screen" {
+  tab = opened(device: phone)
+  expect fits(tab)
+  tab.click("Eight")
+  tab.click("Start a call-out")
+  map = tab.bounding_box(css("#map"))
+  (south, west) = (tab.bounding_box(css(".margin.south")), tab.bounding_box(css(".margin.west")))
+  expect south.x == map.x and south.width == map.width and south.y.is_near(map.y + map.height, 1.0)
+  expect west.y == map.y and west.height == map.height and (west.x + west.width).is_near(map.x, 1.0)
+  expect fits(tab) and map.width > 290.0 and south.y + south.height < 700.0
+
+  answer_rightly(tab)
+  expect outcome(tab) == "Found"
+  tab.click("Next call")
+  expect not tab.is_focused("Grid reference")
+  (east, north) = halves(tab)
+  answer(tab, north, east)
+  expect fits(tab)
+}
+
+test "the figures are in sight on a small phone that's held sideways" {
+  tab = opened(device: Device { ..phone, width: 740, height: 360 })
+  tab.click("Start a call-out")
+  wait(1s)
+  expect 0.0 <= tab.bounding_box(css("h2.figures")).y < 300.0
+}
+
+test "the outcome of a far miss fits the narrowest phone" {
+  tab = called_out(["Six"], [due(:dropped_zeros, :read)], Device { width: 320, height: 568 })
+  (east, north) = halves(tab)
+  answer(tab, east.trim_prefix("0"), north.trim_prefix("0"))
+  expect tab.has_text(css(".message"), "Dropped zeros") and fits(tab)
 }
