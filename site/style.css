@@ -84,8 +84,8 @@ button.primary:hover { background: #ffa162 }
     width: min(100%, max(100svh - var(--call-height), 15rem));
   }
 
-  /* The romer's button is under the map, and has to be in sight too. */
-  .drill.has-romer > .map { width: min(100%, max(100svh - var(--call-height) - 2.1rem, 13rem)) }
+  /* A call with tenths to judge has the romer's button under its map, and that has to be in sight too. */
+  .drill.has-tenths > .map { width: min(100%, max(100svh - var(--call-height) - 2.1rem, 13rem)) }
 }
 
 /* On the narrowest phones, the call's sentences run on to more lines. */

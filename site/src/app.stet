@@ -23,9 +23,9 @@ claim before Board.record(_, recorded) {
 claim before drill.forget_slips() { dialog.confirm returned true }
 
 view Page() {
-  live has_romer = drill.call_on_show?.question.has_tenths() == true
+  live has_tenths = drill.call_on_show?.question.has_tenths() == true
 
-  <main class="drill dark" class.has-romer={@has_romer} on.keydown={catch_typing(event)}>
+  <main class="drill dark" class.has-tenths={@has_tenths} on.keydown={catch_typing(event)}>
     <header>
       <h1>
         <Icon name={icons.mountain}/>

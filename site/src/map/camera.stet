@@ -43,7 +43,14 @@ pub fn Camera.ground_at(self, x: F64, y: F64) -> (Int, Int) {
 
 // Somewhere in sight for the romer's corner. The middle won't do, since the casualty may be there.
 pub fn Camera.off_middle(self) -> (Int, Int) {
-  reach = min(0.43 * frame, 640.0 * @scale())
+  // A reading opens on the middle of the casualty's kilometre square, and this is well outside it.
+  // At the sheet's edge the view stops 250 m short, and it's still past any casualty's tenth.
+  metres = 640.0
+
+  // From closer in, it stops at this share of the frame, which is inside what `shows` allows.
+  share = 0.43
+
+  reach = min(share * frame, metres * @scale())
   @ground_at(frame / 2.0 + reach, frame / 2.0 - reach)
 }
 

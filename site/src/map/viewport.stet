@@ -86,9 +86,10 @@ pub fn follow(motion: Motion, width: F64) {
   cut_to(dragged.zoomed_at(motion.x * units, motion.y * units, span))
 }
 
-// A factor of zero shows the whole sheet. Otherwise `subject` is kept in sight, if it's there now.
+pub fn show_all() { fly_to(@home) }
+
+// `subject` is kept in sight, if it's there now.
 pub fn zoom(factor: F64, subject: Point?) {
-  if factor == 0.0 { return fly_to(@home) }
   span = allowed(@destination.span / factor)
   if subject is some(point) and @destination.holds(point) {
     closer = Camera.centred_on(point, span)

@@ -2,11 +2,13 @@
 import ../daylight
 import ../drill
 import ../land/land
+import ../map/controls { Mode }
 import ../map/map { MapFrame }
 import ../map/marks { Casualty, Overlay, Pin, Square }
 import ../map/terrain
 import ../rules/call { Call }
 import ../rules/grid { Point, Reference }
+import ../rules/question { Question }
 import ../rules/report { Report }
 import ../rules/sheet { Sheet }
 import ./trail { Trail }
@@ -14,16 +16,13 @@ import ./trail { Trail }
 // `report` is none while the call is open.
 pub view Chart(call: Call, report: Report?) {
   live hills = hills_round(call.question.casualty, call.sheet)
-  live is_plotting = report is none and call.question.task == :plot
-  live precision = call.question.precision
+  live mode = mode_of(call.question, report, drill.pin)
 
   <MapFrame
     land={@hills}
     sheet={call.sheet}
-    subject={if @is_plotting { drill.pin } else { some(call.question.casualty) }}
-    pin_precision={if @is_plotting { some(@precision) } else { none }}
-    is_typing={report is none and not @is_plotting}
-    has_romer={report is none and call.question.has_tenths()}
+    mode={@mode}
+    offers_romer={report is none and call.question.has_tenths()}
     on.pin={drill.move_pin(value)}
     on.enter={drill.send()}
   >
@@ -32,15 +31,23 @@ pub view Chart(call: Call, report: Report?) {
     }
     if report is some(marked) {
       <Trail question={call.question} answer={marked.answer} verdict={marked.verdict}/>
-    } else if not @is_plotting {
-      <Casualty point={call.question.casualty}/>
-    } else if drill.pin is some(pin) {
+    } else if @mode is :reading(casualty) {
+      <Casualty point={casualty}/>
+    } else if @mode is :plotting(some(pin), precision) {
       if call.question.map == :training {
-        <Overlay><Square reference={Reference.to(pin, @precision)} class="chosen"/></Overlay>
+        <Overlay><Square reference={Reference.to(pin, precision)} class="chosen"/></Overlay>
       }
       <Pin point={pin}/>
     }
   </MapFrame>
+}
+
+fn mode_of(question: Question, report: Report?, pin: Point?) -> Mode {
+  if report is not none { return :showing_outcome(question.casualty) }
+  match question.task {
+    :plot => :plotting(pin, question.precision)
+    :read => :reading(question.casualty)
+  }
 }
 
 // The casualty's place is the seed, so a call has the same hills whenever it's looked at.

@@ -89,9 +89,8 @@ pub view LessonChart() {
   <MapFrame
     land={@hills}
     sheet={lesson_sheet}
-    subject={if @verdict is none { @pin } else { casualty }}
-    pin_precision={@precision}
-    has_romer={settings.map == :paper and @verdict is none}
+    mode={:plotting(if @verdict is none { @pin } else { casualty }, @precision)}
+    offers_romer={settings.map == :paper and @verdict is none}
     on.pin={move_pin(value)}
     on.enter={}
   >
