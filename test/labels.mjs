@@ -18,7 +18,7 @@ async function labels() {
   const box = element => element.getBoundingClientRect()
   const meet = (a, b) => a.left < b.right && b.left < a.right && a.top < b.bottom && b.top < a.bottom
   const [map, dot] = ["#map", ".corner i"].map(it => box(document.querySelector(it)))
-  const shown = [...document.querySelectorAll(".tag, .leg-label")]
+  const shown = [...document.querySelectorAll(".label")]
     .filter(label => label.checkVisibility({ visibilityProperty: true }))
 
   return shown.map(label => {

@@ -1,6 +1,8 @@
 import test_tabs { BrowserTab, css, wait }
 import ./tabs { asked_to_read, called_out, opened }
-import ./volunteer { answer_rightly, halves, metres_of, outcome, pin, plus, ruler, timer }
+import ./volunteer {
+  answer_rightly, halves, metres_of, outcome, pin, plus, point_labels, ruler, timer,
+}
 
 with test_tabs
 
@@ -12,7 +14,7 @@ test "a call that isn't sent in time is lost, and blames no slip" {
   expect timer(tab) == "1 s of daylight"
   wait(1500ms)
   expect outcome(tab) == "Too late" and tab.count(css(".board li")) == 0
-  expect tab.texts(css(".tag")) == ["Casualty {east} {north}"]
+  expect point_labels(tab) == ["Casualty {east} {north}"]
 }
 
 test "a pin that isn't sent in time isn't marked, whether it's right or wrong" {

@@ -11,7 +11,7 @@ with test_tabs
 
 fn shows_casualty(tab: BrowserTab) -> Bool {
   map = tab.bounding_box(css("#map"))
-  [".casualty circle", ".square.is-right", ".tag.for-casualty"].all(part => {
+  [".casualty circle", ".square.is-right", ".label.for-casualty"].all(part => {
     tab.count(css(part)) == 1 and tab.bounding_box(css(part)).overlaps(map)
   })
 }

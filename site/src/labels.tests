@@ -4,13 +4,13 @@ import ./rules/question { Task }
 import ./rules/saves { due }
 import ./rules/slips { Slip }
 import ./tabs { Device, called_out, opened, save_board }
-import ./volunteer { answer, halves, metres_of, outcome, plus, ruler, tap }
+import ./volunteer { answer, halves, metres_of, outcome, plus, point_labels, ruler, tap }
 
 with test_tabs
 
 // What's wrong with each label that shows.
 fn faults(tab: BrowserTab) -> List<Text> {
-  target = css(".tag, .leg-label")
+  target = css(".label")
   (texts, labels) = (tab.texts(target), tab.bounding_boxes(target))
   map = tab.bounding_box(css("#map"))
   pin = if outcome(tab) == "Found" { "" } else { ", .pin path" }
@@ -41,7 +41,7 @@ fn expect_clear_labels(tab: BrowserTab) {
   for (width, height) in [(1280, 800), (320, 568), (390, 800), (568, 320), (667, 375), (844, 390)] {
     tab.resize(width, height)
     wait(500ms)
-    shown = tab.texts(css(".tag, .leg-label"))
+    shown = tab.texts(css(".label"))
     if wanted.is_empty() { wanted = shown }
     expect (width, shown, faults(tab)) == (width, wanted, [])
   }
@@ -121,7 +121,7 @@ test "every label of a long miss is whole and clear, whether it has one slip or 
     }
 
     expect_clear_labels(tab)
-    slips_labelled += tab.count(css(".leg-label"))
+    slips_labelled += tab.count(css(".label.for-slip"))
     tab.click("Stand down")
   }
 
@@ -149,7 +149,7 @@ test "the lesson's labels are whole after a tap in any square, at each precision
       [along, up] =
         tab.texts(css(".readings b"))[digits - 2].split_text(" ") else panic("no halves")
       expect along.starts_with("0{east}") and up.starts_with("0{north}")
-      expect tab.texts(css(".tag")) == ["then north to {up}", "East to {along}"]
+      expect point_labels(tab) == ["then north to {up}", "East to {along}"]
       expect faults(tab) == []
     }
   }
@@ -161,7 +161,7 @@ test "the lesson's labels are whole after a tap at its map's very edge, however 
   tab.click(css(".readings button", showing: each("1\u{a0}km", "100\u{a0}m", "10\u{a0}m")))
   for (across, up) in ways {
     tap(tab, 500.0 + 490.0 * F64(across), 500.0 - 490.0 * F64(up))
-    expect (across, up, tab.count(css(".tag"))) == (across, up, 2)
+    expect (across, up, tab.count(css(".label"))) == (across, up, 2)
     expect_clear_labels(tab)
   }
 }

@@ -223,7 +223,7 @@ test "the way back is drawn from the team to the casualty, and each has its labe
   )
 
   // The team's label has the pin's height to clear.
-  for (label, place) in [(".tag.for-team", team), (".tag.for-casualty", casualty)] {
+  for (label, place) in [(".label.for-team", team), (".label.for-casualty", casualty)] {
     box = tab.bounding_box(css(label))
     expect box.x <= place.x <= box.x + box.width
     expect 0.0 < max(box.y - place.y, place.y - box.y - box.height) < 45.0

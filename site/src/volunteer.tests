@@ -115,6 +115,9 @@ pub fn go_on(tab: BrowserTab, number: Int) {
 
 pub fn timer(tab: BrowserTab) -> Text { tab.texts(role(:timer)).join("") }
 
+// What the map's labels say, apart from those of slips.
+pub fn point_labels(tab: BrowserTab) -> List<Text> { tab.texts(css(".label:not(.for-slip)")) }
+
 // The slips that are listed as coming back.
 pub fn entries(tab: BrowserTab) -> List<Text> { tab.texts(css(".board li")) }
 

@@ -7,7 +7,7 @@
 .route { fill: none; stroke: var(--way); stroke-width: 4; stroke-linecap: round }
 path.casing { fill: none; stroke-width: 8; stroke-linejoin: round }
 
-.tag:is(.eastward, .northward) { background: var(--way) }
+.label:is(.eastward, .northward) { background: var(--way) }
 
 .choices { display: grid; gap: 0.4rem }
 .choices button { height: auto; min-height: 2.3rem; padding: 0.35rem 0.3rem; border: 1px solid var(--line); background: none }

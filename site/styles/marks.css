@@ -3,6 +3,7 @@
 .square { stroke-width: 2.5; fill-opacity: 0.18 }
 .square.chosen { fill: #ff7a1a; stroke: #d95400 }
 
+/* Labels are kept off the pin by `pin_extent`, in src/map/drawing.stet, which is this size. */
 .pin svg {
   width: 26px;
   height: 37px;
@@ -14,6 +15,8 @@
 .pin path { fill: #ff6a00; stroke: #fff; stroke-width: 1.5 }
 .pin circle { fill: #fff }
 
+/* Labels are kept off the cross and the dot by `mark_reach`, in src/map/drawing.stet. Neither may be
+   more than twice that across. */
 .casualty svg { width: clamp(11px, 2.4cqw, 17px); max-width: none; translate: -50% -50% }
 .casualty circle { fill: #fff; stroke: #c8102e; stroke-width: 1.5 }
 .casualty path { stroke: #c8102e; stroke-width: 3.5 }
@@ -40,6 +43,7 @@
 
 .bearing { stroke: #0b7a42; stroke-width: 3; stroke-opacity: 0.75 }
 
+/* `mark_reach` has to cover this too. */
 .corner i {
   width: 11px;
   height: 11px;
@@ -65,11 +69,11 @@
 }
 
 .label.left-out { visibility: hidden }
-.tag b { font-family: var(--font-figures) }
-.tag.for-team { background: #c8102e }
-.tag.for-casualty { background: #0b7a42 }
-.leg-label { background: #26221c; text-align: center }
-.leg-label b { display: block; color: #ffb27a }
+.label:not(.for-slip) b { font-family: var(--font-figures) }
+.label.for-team { background: #c8102e }
+.label.for-casualty { background: #0b7a42 }
+.label.for-slip { background: #26221c; text-align: center }
+.label.for-slip b { display: block; color: #ffb27a }
 
 /* The dashes run from the team back to the casualty. */
 @media (prefers-reduced-motion: no-preference) {

@@ -1,4 +1,4 @@
-// Invents the hills on a sheet. What comes out is ready to draw: SVG paths, and labels.
+// Invents the hills on a sheet. What comes out is ready to draw: SVG paths, and names.
 import extra/perlin { Noise }
 import ../rules/grid { ground_size }
 import ../rules/sheet { sheet_size }
@@ -15,7 +15,7 @@ const lattice = Lattice.covering(sheet_size, 50)
 const tarn_depth = 14.0
 
 pub data Contour { key height: Int, path: Text }
-pub data Label { kind: Kind, spot: Spot, name: Text, height: Int }
+pub data PlaceName { kind: Kind, spot: Spot, name: Text, height: Int }
 
 pub data Land {
   contours: List<Contour>,
@@ -25,7 +25,7 @@ pub data Land {
   becks: Text,
   rivers: Text,
   tarns: Text,
-  labels: List<Label>,
+  place_names: List<PlaceName>,
 }
 
 // Hills in which `dry_spot` isn't under water. The same seed always gives the same ones.
@@ -83,7 +83,7 @@ fn survey(rough: Field, drainage: Drainage, seed: u64) -> Land {
     becks: streams_path(drainage.streams(70)),
     rivers: streams_path(drainage.streams(600)),
     tarns: outline(drainage.depth, tarn_depth),
-    labels: label_features(heights, drainage.depth, trees, seed),
+    place_names: name_features(heights, drainage.depth, trees, seed),
   }
 }
 
@@ -124,7 +124,7 @@ fn plant_trees(heights: Field, seed: u64) -> Field {
   })
 }
 
-fn label_features(heights: Field, depth: Field, trees: Field, seed: u64) -> List<Label> {
+fn name_features(heights: Field, depth: Field, trees: Field, seed: u64) -> List<PlaceName> {
   dry_trees = lattice.fill(node => trees.at(node) - depth.at(node))
 
   // A tarn may have several deep places, so only the deepest of all gets a name.
@@ -132,15 +132,15 @@ fn label_features(heights: Field, depth: Field, trees: Field, seed: u64) -> List
     + peaks(heights, 480.0, most: 12).map(node => (Kind.summit, node))
     + peaks(dry_trees, 0.25, most: 3).map(node => (Kind.wood, node))
 
-  var labels = List<Label>(), namer = Namer(seed)
+  var named = List<PlaceName>(), namer = Namer(seed)
   for (kind, node) in features {
     spot = lattice.spot_of(node)
-    if not has_room(spot, labels) { continue }
+    if not is_clear(spot, named) { continue }
     height = heights.at(node).round().to_int_clamped()
-    labels.push(Label { kind, spot, name: namer.name(kind), height })
+    named.push(PlaceName { kind, spot, name: namer.name(kind), height })
   }
 
-  labels
+  named
 }
 
 // The highest few nodes that are above `least` and above all their neighbours.
@@ -158,9 +158,10 @@ fn peaks(values: Field, least: F64, most: Size = 1) -> List<Node> {
   found
 }
 
-fn has_room(spot: Spot, labels: [Label]) -> Bool {
+// Whether a name here would be away from the sheet's edges, and from the other names.
+fn is_clear(spot: Spot, named: [PlaceName]) -> Bool {
   far_edge = F64(sheet_size) - 450.0
   450.0 < spot.x < far_edge
     and 300.0 < spot.y < far_edge + 150.0
-    and labels.all(label => label.spot.distance_to(spot) > 950.0)
+    and named.all(other => other.spot.distance_to(spot) > 950.0)
 }

@@ -34,6 +34,11 @@ pub fn Camera.position_of(self, point: Point) -> (F64, F64) {
   (@x_of(F64(point.east) + 0.5), @y_of(F64(point.north) + 0.5))
 }
 
+// The point that a reference names is where two lines cross, so it isn't drawn as a place is.
+pub fn Camera.corner_of(self, reference: Reference) -> (F64, F64) {
+  (@x_of(F64(reference.corner().east)), @y_of(F64(reference.corner().north)))
+}
+
 // The whole metres east and north of what's drawn here. They may be off the ground.
 pub fn Camera.ground_at(self, x: F64, y: F64) -> (Int, Int) {
   east = @west() + x / @scale()

@@ -1,13 +1,17 @@
 // Draws a label where room has been found for it, and measures what that takes.
 import browser
+import ./drawing { Drawing }
 import ./room { Boxes, Extent, Name }
+import ./viewport
 
 // The pixels that are kept clear all round a label.
 const clearance = 1
 
 // The style sheets size the map and the labels by the window, so they're measured, in pixels.
-pub var map_side = 0
-pub var extents = Map<Name, Extent>()
+var map_side = 0
+var extents = Map<Name, Extent>()
+
+pub live measured = Drawing { camera: viewport.view, side: @map_side, extents: @extents }
 
 pub fn measure_map(element: Element) {
   ResizeObserver(_ => {

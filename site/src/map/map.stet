@@ -54,11 +54,11 @@ pub view MapFrame(
 }
 
 view PlaceNames(land: Land, sheet: Sheet) {
-  for label in land.labels key label.name {
-    <Placed point={terrain.point_of(label.spot, sheet)} aria-hidden="true">
-      <span class="place-name is-{label.kind.name}">
-        {label.name}
-        if label.kind == :summit { <small>"{label.height}\u{a0}m"</small> }
+  for place in land.place_names key place.name {
+    <Placed point={terrain.point_of(place.spot, sheet)} aria-hidden="true">
+      <span class="place-name is-{place.kind.name}">
+        {place.name}
+        if place.kind == :summit { <small>"{place.height}\u{a0}m"</small> }
       </span>
     </Placed>
   }

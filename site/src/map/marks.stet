@@ -22,13 +22,9 @@ pub view Casualty(point: Point) {
   </Placed>
 }
 
-// The point that a reference names. It's where two lines cross, and not in the middle of a square
-// metre as a place is.
+// The dot on the point that a reference names.
 pub view Corner(reference: Reference) {
-  live x = viewport.view.x_of(F64(reference.corner().east))
-  live y = viewport.view.y_of(F64(reference.corner().north))
-
-  <PlacedAt position={(@x, @y)} class="corner"><i></i></PlacedAt>
+  <PlacedAt position={viewport.view.corner_of(reference)} class="corner"><i></i></PlacedAt>
 }
 
 // A sheet of film over the map, for squares and lines.

@@ -45,7 +45,7 @@ test "the debrief adds up the call-out, and opens on its worst miss" {
   ]
 
   expect swapped > miscounted
-    and tab.texts(css(".tag.for-casualty")) == ["Casualty {references[9]}"]
+    and tab.texts(css(".label.for-casualty")) == ["Casualty {references[9]}"]
 
   expect tab.texts(css(".log .is-missed")) == ["Miscounted", "Swapped halves"]
 
@@ -53,7 +53,7 @@ test "the debrief adds up the call-out, and opens on its worst miss" {
   tab.click("Astray")
   tab.click("Show call 2, at {references[1]}")
   wait(1s)
-  expect tab.texts(css(".tag.for-casualty")) == ["Casualty {references[1]}"]
+  expect tab.texts(css(".label.for-casualty")) == ["Casualty {references[1]}"]
   expect tab.is_visible("The easting is right, and the northing is 2 too high.")
 
   tab.click("Go out again")

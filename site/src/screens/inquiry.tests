@@ -19,7 +19,7 @@ test "swapped figures are traced, and measured to the middle of the square that 
   expect tab.is_visible(
     "The casualty was at {east} {north}, {(metres / 4000.0 * 60.0).round()} minutes away on foot."
   )
-  expect tab.texts(css(".leg-label")) == ["Swapped halves {distance}"]
+  expect tab.texts(css(".label.for-slip")) == ["Swapped halves {distance}"]
   expect tab.texts(css(".stop")) == ["{north} {east} What you sent", "{east} {north} The casualty"]
   expect tab.texts(css(".cause h4")) == ["Swapped halves {distance}"]
   expect tab.texts(css(".tests li")) == [

@@ -17,7 +17,7 @@ import ../rules/slips { Practisable, Slip }
 import ../settings
 import ../wording
 import ./inquiry { WorkingBack }
-import ./labelling { Drawing }
+import ./labelling
 import ./trail { Trail }
 
 const lesson_sheet = Sheet { west: 2, south: 3 }
@@ -109,8 +109,7 @@ pub view LessonChart() {
 
 // The way to a square's corner: east along the bottom of the map, and then north.
 view Route(reference: Reference) {
-  live x = viewport.view.x_of(F64(reference.corner().east))
-  live y = viewport.view.y_of(F64(reference.corner().north))
+  live (x, y) = viewport.view.corner_of(reference)
   live floor = max(frame - 14.0, @y)
 
   <Overlay>
@@ -126,13 +125,12 @@ view Route(reference: Reference) {
 }
 
 view RouteLabels(reference: Reference) {
-  live drawing = Drawing { camera: viewport.view, side: label.map_side, extents: label.extents }
-  live boxes = labelling.lay_out_route(@drawing, reference, @pin)
+  live boxes = labelling.lay_out_route(label.measured, reference, @pin)
 
-  <Label name={:north} boxes={@boxes} class="tag northward">
+  <Label name={:north} boxes={@boxes} class="northward">
     "then north to " <b>{reference.north.text()}</b>
   </Label>
-  <Label name={:east} boxes={@boxes} class="tag eastward">
+  <Label name={:east} boxes={@boxes} class="eastward">
     "East to " <b>{reference.east.text()}</b>
   </Label>
 }

@@ -1,6 +1,8 @@
 import test_tabs { BrowserTab, css, wait }
 import ../tabs { opened }
-import ../volunteer { is_romer_out, place_of, romer_corner, shows_square, tap, tap_at }
+import ../volunteer {
+  is_romer_out, place_of, point_labels, romer_corner, shows_square, tap, tap_at,
+}
 
 with test_tabs
 
@@ -18,12 +20,12 @@ test "a tap gives that place's reference at each precision" {
 
 test "choosing a precision shows the way to that square" {
   tab = opened()
-  expect tab.texts(css(".tag")) == ["then north to 06", "East to 04"]
+  expect point_labels(tab) == ["then north to 06", "East to 04"]
   expect tab.attribute(css(".route.eastward"), "d") == "M0 986H400"
   expect tab.attribute(css(".route.northward"), "d") == "M400 986V400"
   tab.click(css(".readings button", showing: "10\u{a0}m square"))
   wait(1s)
-  expect tab.texts(css(".tag")) == ["then north to 0623", "East to 0447"]
+  expect point_labels(tab) == ["then north to 0623", "East to 0447"]
   expect tab.is_visible("Lines every 10\u{a0}m")
 }
 
@@ -39,7 +41,7 @@ test "each example is diagnosed as the slip on its button" {
   tab.click(css(".slips button", text: slip))
   wait(1s)
   expect tab.texts(css(".cause h4")) == ["{slip} {distance}"]
-  expect tab.texts(css(".tag")) == ["Team {team}", "Casualty 044 062"]
+  expect point_labels(tab) == ["Team {team}", "Casualty 044 062"]
 
   tab.click(css(".slips button", text: slip))
   wait(1s)

@@ -7,12 +7,11 @@ import ../rules/grid { Point, Reference }
 import ../rules/marking { Answer, Miss, Verdict }
 import ../rules/question { Question }
 import ../wording
-import ./labelling { Drawing }
+import ./labelling
 
 pub view Trail(question: Question, answer: Answer?, verdict: Verdict) {
   live right = question.reference()
-  live drawing = Drawing { camera: viewport.view, side: label.map_side, extents: label.extents }
-  live boxes = labelling.lay_out(@drawing, question, verdict)
+  live boxes = labelling.lay_out(label.measured, question, verdict)
 
   <Overlay>
     <Bearings reference={@right}/>
@@ -22,28 +21,26 @@ pub view Trail(question: Question, answer: Answer?, verdict: Verdict) {
   <Corner reference={@right}/>
   <Casualty point={question.casualty}/>
   for leg in labelling.long_legs(viewport.view, verdict) key leg.slip {
-    <Label name={:slip(leg.slip)} boxes={@boxes} class="leg-label">
+    <Label name={:slip(leg.slip)} boxes={@boxes} class="for-slip">
       {leg.slip.title} <b>{wording.distance(leg.metres())}</b>
     </Label>
   }
   if verdict is :missed(miss) {
     <Pin point={miss.team}/>
-    <Label name={:team} boxes={@boxes} class="tag for-team">
+    <Label name={:team} boxes={@boxes} class="for-team">
       "Team " <b>{miss.made.text()}</b>
     </Label>
   } else if answer is some(:pin(pin)) {
     <Pin point={pin}/>
   }
-  <Label name={:casualty} boxes={@boxes} class="tag for-casualty">
+  <Label name={:casualty} boxes={@boxes} class="for-casualty">
     "Casualty " <b>{@right.text()}</b>
   </Label>
 }
 
 // The two lines that a reference names, followed in from the margins to the corner where they meet.
 view Bearings(reference: Reference) {
-  live corner = reference.corner()
-  live x = viewport.view.x_of(F64(@corner.east))
-  live y = viewport.view.y_of(F64(@corner.north))
+  live (x, y) = viewport.view.corner_of(reference)
 
   if viewport.view.shows(reference.middle()) {
     <line class="bearing" x1={@x} y1={frame} x2={@x} y2={@y}/>

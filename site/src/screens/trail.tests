@@ -1,6 +1,8 @@
 import test_tabs { BrowserTab, css, wait }
 import ../tabs { asked_to_read, called_out }
-import ../volunteer { answer, answer_rightly, halves, is_at, metres_of, pin, place_of, plus, ruler }
+import ../volunteer {
+  answer, answer_rightly, halves, is_at, metres_of, pin, place_of, plus, point_labels, ruler,
+}
 
 with test_tabs
 
@@ -57,7 +59,7 @@ test "a right answer shows the square and the corner that names it" {
   expect number(tab, ".bearing:first-of-type", "x1") == number(tab, ".square.is-right", "x")
   expect ground(tab, 0.0, number(tab, ".bearing:last-of-type", "y1")).1
     .is_near(metres_of(north), 1.0)
-  expect tab.texts(css(".tag")) == ["Casualty {east} {north}"] and tab.count(css(".way-back")) == 0
+  expect point_labels(tab) == ["Casualty {east} {north}"] and tab.count(css(".way-back")) == 0
 }
 
 test "the map pulls back to show a team that's far off the sheet, and the way back" {
@@ -66,7 +68,7 @@ test "the map pulls back to show a team that's far off the sheet, and the way ba
   casualty = place_of(tab, ".casualty")
   answer(tab, plus(east, 40), north)
   team = (metres_of(east) + 40_500.0, metres_of(north) + 500.0)
-  expect tab.texts(css(".tag")) == ["Team {plus(east, 40)} {north}", "Casualty {east} {north}"]
+  expect point_labels(tab) == ["Team {plus(east, 40)} {north}", "Casualty {east} {north}"]
   expect is_square(tab, ".square.is-wrong", plus(east, 40), north)
   expect is_at(place_of(tab, ".pin"), team)
 
