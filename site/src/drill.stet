@@ -9,7 +9,7 @@ import ./rules/grid { Point }
 import ./rules/marking { Answer }
 import ./rules/recall { Board }
 import ./rules/report { Report }
-import ./rules/slips { Practisable }
+import ./rules/slips { GridSlip }
 import ./rules/typing { Unclear, read_figures }
 import ./settings
 
@@ -58,7 +58,7 @@ task race_the_light {
   close_call(none)
 }
 
-pub fn start(practised: Practisable? = none) {
+pub fn start(practised: GridSlip? = none) {
   (@is_timed, @reviewed) = (settings.is_timed, none)
   @run = CallOut(settings.level, Random.bytes(8).load_le64(0), settings.map, practised)
   open_call()

@@ -2,7 +2,7 @@
 import ./rules/grid { Reference }
 import ./rules/marking { Leg, Miss }
 import ./rules/question { Question, Task }
-import ./rules/slips { Slip, has_padded_half, slip_between, squares_moved }
+import ./rules/slips { Slip, has_padded_half, squares_moved }
 import ./wording
 
 pub fn cause(miss: Miss) -> Text {
@@ -25,8 +25,8 @@ pub fn way_astray(question: Question, miss: Miss) -> Text {
   wording.direction(from, to)
 }
 
-pub fn what_happened(question: Question, leg: Leg) -> Text {
-  (task, halves) = (question.task, changed_halves(question, leg))
+pub fn what_happened(task: Task, miss: Miss, leg: Leg) -> Text {
+  halves = changed_halves(miss, leg)
   match (leg.slip, task) {
     (:swapped_halves, :read) => "You gave the distance north first."
     (:swapped_halves, :plot) => "You took the first half up the map, and the second along it."
@@ -74,8 +74,8 @@ pub fn would_fit(slip: Slip) -> Text {
 }
 
 // The halves are those of the right reference, though an earlier slip may have swapped them.
-fn changed_halves(question: Question, leg: Leg) -> Literal {
-  (meant, made) = if slip_between(question, question.reference(), leg.meant) == :swapped_halves {
+fn changed_halves(miss: Miss, leg: Leg) -> Literal {
+  (meant, made) = if miss.was_swapped_before(leg) {
     (leg.meant.swapped(), leg.made.swapped())
   } else {
     (leg.meant, leg.made)

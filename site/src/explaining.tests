@@ -12,7 +12,7 @@ fn missed(question: Question, answer: Answer) -> Miss {
 fn blamed(task: Task, casualty: Point, answer: Str) -> List<(Slip, Text)> {
   (question, made) = (on_grid(task, :six, casualty.east, casualty.north), reference(answer))
   miss = missed(question, if task == :plot { :pin(made.middle()) } else { :figures(made) })
-  miss.legs.map(leg => (leg.slip, what_happened(question, leg)))
+  miss.legs.map(leg => (leg.slip, what_happened(question.task, miss, leg)))
 }
 
 // Just the words, for a casualty at 004 027 who is well to the east of that square.
@@ -93,8 +93,7 @@ test "430 597, for 043 597, is dropped zeros that send the team 38.7 km too far 
 
 test "03 05, for a casualty at 03300 02700, is a miscount of 2.8 km" {
   question = on_grid(:read, :four, 3300, 2700)
-  :missed(miss) =
-    mark(question, :figures(reference("03 05")), had_romer: false) else panic("it should be a miss")
+  miss = missed(question, :figures(reference("03 05")))
   expect cause(miss) == "Miscounted" and wording.distance(miss.metres) == "2.8\u{a0}km"
 }
 
@@ -103,13 +102,14 @@ test "042 597, for 043 597 on paper, is a tenth too far west, with one retest to
   miss = missed(question, :figures(reference("042 597")))
   expect cause(miss) == "Misjudged tenths" and way_astray(question, miss) == "west"
   expect wording.distance(miss.metres) == "82\u{a0}m" and gravity_of(miss.metres).owed == 1
-  expect what_happened(question, miss.legs[0]) == "The easting's tenth was given as 2 and is 3."
+  expect what_happened(question.task, miss, miss.legs[0])
+    == "The easting's tenth was given as 2 and is 3."
 }
 
 test "each wrong tenth is given, as it was before any swap" {
   question = on_paper(:plot, 26_270, 81_730)
   miss = missed(question, :pin(reference(each("265 810", "810 265")).middle()))
-  expect what_happened(question, miss.legs[0])
+  expect what_happened(question.task, miss, miss.legs[0])
     == "The easting's tenth was plotted as 5 and is 2. The northing's tenth was plotted as 0 and is 7."
 }
 
@@ -184,7 +184,7 @@ test "a slip names just the halves of the right reference that it spoilt, swappe
         is_swapped = miss.legs.size == 2
         sent = if is_swapped { miss.made.swapped() } else { miss.made }
         case = (right.text(), miss.made.text())
-        expect (case, halves_named(what_happened(question, leg)))
+        expect (case, halves_named(what_happened(question.task, miss, leg)))
           == (case, (sent.east != right.east, sent.north != right.north))
         if is_swapped and leg.slip == :dropped_zeros { zeros_after_swaps += 1 }
       }

@@ -8,7 +8,7 @@ import ./marking { Answer, Verdict, mark }
 import ./question { MapKind, Task }
 import ./recall { Board }
 import ./report { Opening, Report }
-import ./slips { Practisable, Slip }
+import ./slips { GridSlip, Slip, grid_slips }
 import ./turns { would_open }
 
 pub const length = 10
@@ -19,7 +19,7 @@ pub Level is Json
 pub type CallOut {
   level: Level,
   map: MapKind,
-  pub readonly practised: Practisable?,
+  pub readonly practised: GridSlip?,
   dice: Rng,
   pub readonly reports: List<Report> = [],
   // The call that's waiting for its answer, if one is, and how things stood as it opened.
@@ -32,7 +32,7 @@ pub type CallOut {
     call.question.map == @map and (@map == :training or call.question.precision != :eight)
   }
 
-pub fn CallOut.new(level: Level, seed: u64, map: MapKind, practised: Practisable?) -> CallOut {
+pub fn CallOut.new(level: Level, seed: u64, map: MapKind, practised: GridSlip?) -> CallOut {
   CallOut { level, map, practised, dice: random.new(seed) }
 }
 
@@ -163,9 +163,8 @@ pub fn CallOut.costliest_slip(self) -> Slip? {
 }
 
 // New calls go round the slips that aren't waiting their turn, and prefer one that lets plotting
-// and reading alternate. If all four are waiting, the worst comes early. Misjudged tenths needs no
-// call of its own, since any with tenths to judge can catch it.
-fn CallOut.fresh_trap(edit self, board: Board, precision: Precision) -> Slip {
+// and reading alternate. If all four are waiting, the worst comes early.
+fn CallOut.fresh_trap(edit self, board: Board, precision: Precision) -> GridSlip {
   claim if board.recalls.get(result) is some(chosen) {
     every slip: Slip {
       slip == :misjudged_tenths
@@ -173,11 +172,12 @@ fn CallOut.fresh_trap(edit self, board: Board, precision: Precision) -> Slip {
     }
   }
 
-  var free = Slip.all.filter(slip => slip != :misjudged_tenths and not board.recalls.has(slip))
+  var free = grid_slips.filter(slip => not board.recalls.has(slip))
   @dice.shuffle(edit free)
   task = @fresh_task()
   free.min_by(slip => (@times_tested(slip), task_to_test(slip, precision, task) != task))
-    else board.furthest_first().filter(((slip, _)) => slip != :misjudged_tenths)[0].0
+    else board.furthest_grid_slip()
+    else panic("a slip that isn't free is on the board")
 }
 
 fn CallOut.times_tested(self, slip: Slip) -> Size {

@@ -1,4 +1,4 @@
-import ./dealing { answer_with, four_slips }
+import ./dealing { answer_with }
 import ./recall { closed, slipped }
 import ./saves { Saved, board_json, due }
 
@@ -16,7 +16,7 @@ fn play(
   habits: [Slip],
   edit board: Board,
   map: MapKind = :training,
-  practised: Practisable? = none,
+  practised: GridSlip? = none,
 ) -> CallOut {
   var callout = CallOut(level, seed, map, practised)
   while not callout.is_over() {
@@ -46,7 +46,7 @@ test "a clean call-out tries every slip, both tasks and each precision" (seed: u
   expect callout.costliest_slip() is none
   expect callout.reports.map(report => report.call.question.precision.digits)
     == [2, 2, 3, 3, 3, 3, 3, 3, 4, 4]
-  expect four_slips.all(slip => callout.reports.count(report => report.call.trap == slip) >= 2)
+  expect grid_slips.all(slip => callout.reports.count(report => report.call.trap == slip) >= 2)
   expect callout.reports.map(report => report.call.question.task.name).join(" ")
     == "plot read plot read plot read plot read plot read"
 }
@@ -85,7 +85,7 @@ test "a slip that costs kilometres comes back more than one that costs metres" (
 test "every slip is cleared in the end by answering rightly" (saved: Board, seed: u32) {
   var board = copy saved
   for round in 0..4 { _ = play(:mixed, u64(seed + round), [], edit board) }
-  expect four_slips.all(slip => not board.recalls.has(slip))
+  expect grid_slips.all(slip => not board.recalls.has(slip))
   for round in 0..3 {
     _ = play(:only(:six), u64(seed + round), [], edit board, map: :paper)
   }
@@ -120,10 +120,10 @@ test "a slip comes back in the task that it was made in" {
 }
 
 test "when all four slips are waiting, the furthest comes early" {
-  furthest = each(four_slips)
+  furthest = each(grid_slips)
   var dice = random.new(1), board = Board()
   call = deal(:swapped_halves, :read, :six, edit dice, :training)
-  for slip in four_slips.filter(slip => slip != furthest) {
+  for slip in grid_slips.filter(slip => slip != furthest) {
     board.record(closed(call, slipped(slip, 10 + Int(slip))))
   }
 
@@ -222,7 +222,7 @@ test "whatever was saved, a slip that's due is retested within eight calls" (
 ) {
   var board = copy saved
   tested = play(:mixed, seed, habits, edit board).reports[..8].map(report => report.call.trap)
-  expect four_slips.all(slip => saved.recalls.get(slip)?.wait != 0 or tested.has(slip))
+  expect grid_slips.all(slip => saved.recalls.get(slip)?.wait != 0 or tested.has(slip))
 
   board = copy saved
   on_paper = play(:only(:six), seed, habits, edit board, map: :paper).reports[..8]
@@ -331,7 +331,7 @@ fn tasks(callout: CallOut) -> Text {
 
 test "practice tempts one slip ten times, and plotting and reading take turns" (
   seed: u64,
-  slip: Practisable,
+  slip: GridSlip,
   level: Level,
   map: MapKind,
 ) {
@@ -348,7 +348,7 @@ test "practice tempts one slip ten times, and plotting and reading take turns" (
 
 test "whoever has the practised slip is caught by all ten calls, and told which it was" (
   seed: u64,
-  slip: Practisable,
+  slip: GridSlip,
   level: Level,
   map: MapKind,
 ) {
@@ -387,8 +387,8 @@ test "a practised slip is retested in its own task, and only when it's due" (see
   expect board.recalls.size == 0
 }
 
-test "a practised slip doesn't come early, though all four are waiting" (slip: Practisable) {
-  var board = board_of(four_slips.map(waiting => Saved { ..due(waiting, :read), wait: 5 }))
+test "a practised slip doesn't come early, though all four are waiting" (slip: GridSlip) {
+  var board = board_of(grid_slips.map(waiting => Saved { ..due(waiting, :read), wait: 5 }))
   expect tasks(play(:only(:six), 1, [], edit board, practised: slip)) == "prprpRprpr"
   expect board.recalls.size == 3 and not board.recalls.has(slip)
 }
@@ -454,7 +454,7 @@ test "practice that's abandoned as its slip falls due doesn't put four others of
 }
 
 // Some calls of one call-out, after which the volunteer stands down.
-data Outing { map: MapKind, level: Level, practised: Practisable?, calls: recall.Wait }
+data Outing { map: MapKind, level: Level, practised: GridSlip?, calls: recall.Wait }
 
 test "however practice and other call-outs are mixed, a due slip is retested within eight calls" (
   outings: List<Outing>,

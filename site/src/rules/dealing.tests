@@ -1,8 +1,6 @@
 import ./grid { Half, Reference }
 import ./marking { Answer, mark }
-
-// The slips that a call on either map can test.
-pub const four_slips = [Slip.swapped_halves, Slip.wrong_corner, Slip.rounded_up, Slip.dropped_zeros]
+import ./slips { grid_slips }
 
 // What someone who always makes this slip would answer, worked out without the drill's own rules.
 pub fn answer_with(slip: Slip, question: Question) -> Answer {
@@ -36,7 +34,7 @@ fn as_plain_numbers(right: Reference) -> Reference {
 
 test "whoever has the slip that a call tests is caught, and told which it was" (seed: u32) {
   var dice = random.new(seed)
-  for trap in four_slips {
+  for trap in grid_slips {
     for task in Task.all {
       for precision in Precision.all {
         call = deal(trap, task, precision, edit dice, :training)

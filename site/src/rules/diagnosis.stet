@@ -2,12 +2,66 @@
 import ./grid { Reference }
 import ./question { Question, Task }
 import ./slips { Slip, has_only_dropped_zeros, is_one_off, slip_between }
+import ./tenths { is_misjudged, is_misjudged_by_rule }
 
 // A slip, and what it left the reference as.
 pub data Step { slip: Slip, made: Reference }
 
-// The steps from the right reference to `made`. It's empty if no slips account for that.
-pub fn diagnose(question: Question, made: Reference) -> List<Step> {
+// The steps from the right reference to `made`, on either map. It's empty if no slips account for
+// that. `had_romer` says that the romer was out at some time in the call.
+pub fn diagnose(question: Question, made: Reference, had_romer: Bool) -> List<Step> {
+  spec on_grid = diagnose_on_grid(question, made)
+  spec is_alone = is_misjudged_by_rule(question, made, had_romer)
+  spec is_swapped_too =
+    not is_alone and on_grid.size != 1 and is_misjudged_by_rule(question, made.swapped(), had_romer)
+
+  claim if is_alone {
+    result is [step] and step.slip == :misjudged_tenths and step.made == made
+  }
+
+  claim if is_swapped_too {
+    result is [first, second]
+      and first.slip == :misjudged_tenths
+      and first.made == made.swapped()
+      and second.slip == :swapped_halves
+      and second.made == made
+  }
+
+  // Every other miss is as it is on the training grid.
+  claim if not is_alone and not is_swapped_too { result == on_grid }
+
+  // That includes every answer of the wrong length, which is all that typing.stet asks about.
+  claim if made.east.digits + made.north.digits != 2 * question.precision.digits {
+    result == on_grid
+  }
+
+  // Nobody is given a slip that their map couldn't show, or that they'd never be able to clear.
+  claim if question.map == :training or question.precision != :six {
+    every step in result { step.slip != :misjudged_tenths }
+  }
+
+  // A poor guess never hides a slip that would cost kilometres.
+  claim if on_grid is [step] and step.slip is :swapped_halves | :dropped_zeros { result == on_grid }
+
+  // Nobody is told that they swapped two halves that are the same.
+  claim if question.reference().east == question.reference().north {
+    every step in result { step.slip != :swapped_halves }
+  }
+
+  proof tenths.zeros_leave_the_square(question, made, had_romer)
+  if is_misjudged(question, made, had_romer) { return [Step { slip: :misjudged_tenths, made }] }
+  steps = diagnose_on_grid(question, made)
+  if steps.size == 1 or not is_misjudged(question, made.swapped(), had_romer) { return steps }
+  [Step { slip: :misjudged_tenths, made: made.swapped() }, Step { slip: :swapped_halves, made }]
+}
+
+// The slip that would have been blamed in place of misjudged tenths, had the romer been out.
+pub fn also_fits(question: Question, slip: Slip, made: Reference) -> Slip? {
+  if slip == :misjudged_tenths { slip_between(question, question.reference(), made) } else { none }
+}
+
+// The steps that the training grid would blame, where there are no tenths to misjudge.
+pub fn diagnose_on_grid(question: Question, made: Reference) -> List<Step> {
   spec meant = question.reference()
 
   // Making the slips that are blamed, in order, leads to exactly the answer that was given.
@@ -27,7 +81,10 @@ pub fn diagnose(question: Question, made: Reference) -> List<Step> {
 
   // Otherwise two are blamed if any two that go together lead there, so a miscount is a last
   // resort.
-  claim if result.size == 2 { go_together(result[0].slip, result[1].slip, question.task) }
+  claim if result.size == 2 {
+    can_follow_by_rule(result[0].slip, result[1].slip, question.task)
+  }
+
   claim if result.is_empty() and made != meant {
     every halfway: Reference { not is_halfway(question, halfway, made) }
   }
@@ -56,14 +113,7 @@ pub fn diagnose(question: Question, made: Reference) -> List<Step> {
 pub spec fn is_halfway(question: Question, halfway: Reference, made: Reference) -> Bool {
   slip_between(question, question.reference(), halfway) is some(first)
     and slip_between(question, halfway, made) is some(second)
-    and go_together(first, second, question.task)
-}
-
-// A swap goes with any other slip. Zeros go with a square next door only in typed figures.
-pub spec fn go_together(first: Slip, second: Slip, task: Task) -> Bool {
-  is_next_door = first is :wrong_corner | :rounded_up
-  (is_next_door and second == :swapped_halves)
-    or (second == :dropped_zeros and (first == :swapped_halves or (is_next_door and task == :read)))
+    and can_follow_by_rule(first, second, question.task)
 }
 
 // What a first slip may have left: the same halves swapped, or one of the squares next door.
@@ -79,6 +129,13 @@ fn one_slip_from(right: Reference) -> List<Reference> {
   }
 
   found
+}
+
+// A swap goes with any other slip. Zeros go with a square next door only in typed figures.
+pub spec fn can_follow_by_rule(first: Slip, second: Slip, task: Task) -> Bool {
+  is_next_door = first is :wrong_corner | :rounded_up
+  (is_next_door and second == :swapped_halves)
+    or (second == :dropped_zeros and (first == :swapped_halves or (is_next_door and task == :read)))
 }
 
 // A square is chosen, then its halves are put in order, and then they're written down. Nearly any

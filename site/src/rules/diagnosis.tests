@@ -3,7 +3,7 @@ import ./question { on_grid }
 
 fn story(task: Task, east: grid.Metres, north: grid.Metres, answer: Str) -> Text {
   question = on_grid(task, :six, east, north)
-  diagnose(question, reference(answer))
+  diagnose_on_grid(question, reference(answer))
     .map(step => "{step.slip.name} {step.made.text()}")
     .join(", ")
 }
@@ -49,6 +49,6 @@ test "a swap isn't blamed where the halves are the same" (
 ) {
   question = on_grid(task, precision, metres, metres)
   for made in one_slip_from(question.reference()) {
-    expect diagnose(question, made).all(step => step.slip != :swapped_halves)
+    expect diagnose_on_grid(question, made).all(step => step.slip != :swapped_halves)
   }
 }

@@ -1,9 +1,8 @@
 // Says whether an answer is right, and otherwise where it sent the team and why.
-import ./diagnosis { Step }
+import ./diagnosis { Step, diagnose }
 import ./grid { Point, Reference }
 import ./question { Question }
 import ./slips { Slip }
-import ./tenths { blame }
 
 pub type Answer = pin(Point) | figures(Reference)
 
@@ -14,6 +13,11 @@ pub fn Leg.metres(self) -> Size { @from.distance_to(@to) }
 
 // The legs run from the casualty to the team, and there are none if no slip accounts for the miss.
 pub data Miss { made: Reference, team: Point, metres: Size, legs: List<Leg> }
+
+// Whether an earlier slip of this miss had swapped the halves that this leg began with.
+pub fn Miss.was_swapped_before(self, leg: Leg) -> Bool {
+  @legs.any(earlier => earlier.slip == :swapped_halves and earlier.made == leg.meant)
+}
 
 pub type Verdict = found | missed(Miss) | unanswered
 
@@ -57,7 +61,7 @@ pub fn mark(question: Question, answer: Answer?, had_romer: Bool) -> Verdict {
   // A miss is blamed on just the slips that lead to the square that was given.
   claim if result is :missed(miss) and answer is some(given) {
     miss.made == square_of(question, given)
-      and follows(miss.legs, blame(question, miss.made, had_romer))
+      and follows(miss.legs, diagnose(question, miss.made, had_romer))
   }
 
   // The team goes to the pin, or to the middle of the square that the figures name.
@@ -108,11 +112,11 @@ spec fn lead_to(legs: [Leg], question: Question, team: Point) -> Bool {
 }
 
 fn legs_to(question: Question, made: Reference, team: Point, had_romer: Bool) -> List<Leg> {
-  claim follows(result, blame(question, made, had_romer))
+  claim follows(result, diagnose(question, made, had_romer))
   claim lead_to(result, question, team)
 
   var legs = List<Leg>(), meant = question.reference(), from = question.casualty
-  for step in blame(question, made, had_romer) {
+  for step in diagnose(question, made, had_romer) {
     to = if step.made == made { team } else { step.made.middle() }
     legs.push(Leg { slip: step.slip, meant, made: step.made, from, to })
     (meant, from) = (step.made, to)

@@ -5,7 +5,7 @@ import ./marking { Leg, Verdict }
 import ./question { Task }
 import ./recording
 import ./report { Opening, Report }
-import ./slips { Slip }
+import ./slips { GridSlip, Slip, grid_slips }
 
 pub type Owed = Int where 1 <= it <= 4
 pub type Wait = Int where 0 <= it <= 5
@@ -160,6 +160,16 @@ pub fn Board.lends_romer(self, call: Call, opening: Opening) -> Bool {
 
 pub fn Board.furthest_first(self) -> List<(Slip, Recall)> {
   @recalls.map((slip, recall) => (slip, recall)).sorted_by(((_, recall)) => -recall.metres)
+}
+
+pub fn Board.furthest_grid_slip(self) -> GridSlip? {
+  claim every slip in grid_slips {
+    if @recalls.get(slip) is some(other) {
+      result is some(furthest) and @recalls.get(furthest) is some(it) and other.metres <= it.metres
+    }
+  }
+
+  @recalls.keys().filter_map(slip => GridSlip.of(slip)).max_by(slip => @recalls[slip].metres)
 }
 
 // Takes account of one answered call, and returns whether that cleared the slip that it tested.

@@ -10,8 +10,11 @@ pub table Slip     | title: Str {
   misjudged_tenths | "Misjudged tenths"
 }
 
-// Misjudged tenths needs no practice of its own, since any call with tenths to judge tempts it.
-pub type Practisable = Slip where it != :misjudged_tenths
+// The four slips that either map can test. Fresh calls and practice are set to tempt only these,
+// since any call with tenths to judge tempts the fifth.
+pub type GridSlip = Slip where it != :misjudged_tenths
+
+pub const grid_slips: List<GridSlip> = Slip.all.filter_map(slip => GridSlip.of(slip))
 
 // Whether a call can test this slip, or be blamed on it.
 pub fn Slip.is_in_play(self, has_tenths: Bool) -> Bool { has_tenths or self != :misjudged_tenths }

@@ -1,6 +1,8 @@
 import ./grid { Point, reference }
 import ./question { on_grid }
 
+expect grid_slips == [:swapped_halves, :wrong_corner, :rounded_up, :dropped_zeros]
+
 // The slip behind a six-figure answer to a casualty at this place.
 fn blamed(task: Task, east: grid.Metres, north: grid.Metres, answer: Str) -> Slip? {
   question = on_grid(task, :six, east, north)

@@ -1,8 +1,10 @@
 import random
 import ./dealing { answer_with, deal }
+import ./diagnosis { also_fits }
 import ./grid { Point, reference }
 import ./marking { Answer, mark }
 import ./question { on_paper }
+import ./slips { Slip }
 import ./typing { Unclear, read_figures }
 
 // Each slip that's blamed, with the metres that it answers for.

@@ -1,5 +1,6 @@
-// Reads the figures that someone has typed.
-import ./diagnosis { diagnose }
+// Reads the figures that someone has typed. It only asks for a diagnosis of the wrong number of
+// figures, which `diagnose` claims is the training grid's on either map, with the romer or without.
+import ./diagnosis { diagnose_on_grid }
 import ./grid { Half, Reference }
 import ./question { Question }
 import ./slips { has_only_dropped_zeros, has_padded_half }
@@ -25,7 +26,7 @@ pub fn read_figures(question: Question, typed: Str) -> Reference {
 
   // Any other number of figures is marked if slips account for it, and the last is dropped zeros.
   claim if succeeds and question.task == :read and not is_full_length {
-    diagnose(question, result).last() is some(step) and step.slip == :dropped_zeros
+    diagnose_on_grid(question, result).last() is some(step) and step.slip == :dropped_zeros
   }
 
   // Nobody is told that they sent halves other than the ones that they typed.
@@ -36,8 +37,9 @@ pub fn read_figures(question: Question, typed: Str) -> Reference {
     every made: Reference {
       if figures_of(made) == heard
           and is_as_typed(made, gaps)
-          and not diagnose(question, made).is_empty() {
-        succeeds and diagnose(question, result).size <= diagnose(question, made).size
+          and not diagnose_on_grid(question, made).is_empty() {
+        succeeds
+          and diagnose_on_grid(question, result).size <= diagnose_on_grid(question, made).size
       }
     }
   }
@@ -50,8 +52,8 @@ pub fn read_figures(question: Question, typed: Str) -> Reference {
         and has_only_dropped_zeros(made, right)
         and figures_of(made) == heard
         and is_as_typed(made, gaps) {
-      if diagnose(question, made) returns _ {
-        succeeds and diagnose(question, result) is [step] and step.slip == :dropped_zeros
+      if diagnose_on_grid(question, made) returns _ {
+        succeeds and diagnose_on_grid(question, result) is [step] and step.slip == :dropped_zeros
       }
     }
   }
@@ -115,14 +117,15 @@ fn explained_split(question: Question, figures: [u8], places: [Size]) -> Referen
   claim if result is some(made) {
     figures_of(made) == figures
       and places.has(made.east.digits)
-      and not diagnose(question, made).is_empty()
+      and not diagnose_on_grid(question, made).is_empty()
   }
 
   claim every other: Reference {
     if figures_of(other) == figures
         and places.has(other.east.digits)
-        and not diagnose(question, other).is_empty() {
-      result is some(made) and diagnose(question, made).size <= diagnose(question, other).size
+        and not diagnose_on_grid(question, other).is_empty() {
+      result is some(made)
+        and diagnose_on_grid(question, made).size <= diagnose_on_grid(question, other).size
     }
   }
 
@@ -132,16 +135,16 @@ fn explained_split(question: Question, figures: [u8], places: [Size]) -> Referen
       candidates.has(made)
         == (figures_of(made) == figures
           and places[..i].has(made.east.digits)
-          and not diagnose(question, made).is_empty())
+          and not diagnose_on_grid(question, made).is_empty())
     }
 
     candidate = split(figures, at) else continue
-    if not diagnose(question, candidate).is_empty() { candidates.push(candidate) }
+    if not diagnose_on_grid(question, candidate).is_empty() { candidates.push(candidate) }
   }
 
   middle = figures.size / 2
   candidates.min_by(made => {
-    steps = diagnose(question, made)
+    steps = diagnose_on_grid(question, made)
     meant = if steps is [first, _] { first.made } else { question.reference() }
     (steps.size, has_padded_half(meant, made), (made.east.digits - middle).abs())
   })

@@ -66,7 +66,13 @@ test "the right reference always reads back" (precision: Precision, casualty: Po
   expect read_figures(question, each(right.text(), right.text().replace(" ", ""))) == right
 }
 
-test "what's taken has just the digits that were typed" (question: Question, typed: Text) {
+test "what's taken has just the digits that were typed" (
+  question: Question,
+  anything: Text,
+  figures: Reference,
+) {
+  // Random text is hardly ever taken.
+  typed = each(anything, figures.text())
   made = read_figures(question, typed) catch Unclear(_) { return }
   expect made.text().replace(" ", "").bytes == typed.bytes.filter(byte => byte.is_digit())
 }

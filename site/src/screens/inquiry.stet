@@ -1,11 +1,11 @@
 // Works back from where the team went to where it should have gone.
 import icons { Icon }
 import ../explaining
+import ../rules/diagnosis { also_fits }
 import ../rules/grid { Reference }
 import ../rules/marking { Miss }
 import ../rules/question { Question }
 import ../rules/slips { Slip }
-import ../rules/tenths { also_fits }
 import ../wording
 
 pub view Inquiry(question: Question, miss: Miss) {
@@ -32,7 +32,7 @@ pub view WorkingBack(question: Question, miss: Miss) {
     for leg in miss.legs.reversed() key leg.slip {
       <li class="cause">
         <h4>{leg.slip.title} <small>" {wording.distance(leg.metres())}"</small></h4>
-        <p>{explaining.what_happened(question, leg)}</p>
+        <p>{explaining.what_happened(question.task, miss, leg)}</p>
         if also_fits(question, leg.slip, leg.made) is some(other) {
           <p>{explaining.would_fit(other)}</p>
         }

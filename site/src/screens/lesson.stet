@@ -13,7 +13,7 @@ import ../rules/grid { Half, Point, Precision, Reference }
 import ../rules/marking { Verdict, mark }
 import ../rules/question { Question }
 import ../rules/sheet { Sheet }
-import ../rules/slips { Practisable, Slip }
+import ../rules/slips { GridSlip, Slip }
 import ../settings
 import ../wording
 import ./inquiry { WorkingBack }
@@ -171,7 +171,7 @@ pub view Lesson() {
     </div>
   </section>
   if @verdict is some(:missed(miss)) { <WorkingBack question={@example} miss={miss}/> }
-  if @shown_slip is some(shown) and Practisable.of(shown) is some(slip) {
+  if @shown_slip is some(shown) and GridSlip.of(shown) is some(slip) {
     <button class="practise" on.click={drill.start(practised: slip)}>
       "Practise this slip" <Icon name={icons.arrow_right}/>
     </button>
