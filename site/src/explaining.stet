@@ -2,7 +2,8 @@
 import ./rules/grid { Reference }
 import ./rules/marking { Leg, Miss }
 import ./rules/question { Question, Task }
-import ./rules/slips { Slip, has_padded_half, squares_moved }
+import ./rules/slips { Slip, squares_moved }
+import ./rules/zeros { moves_zeros }
 import ./wording
 
 pub fn cause(miss: Miss) -> Text {
@@ -34,7 +35,7 @@ pub fn what_happened(task: Task, miss: Miss, leg: Leg) -> Text {
     (:wrong_corner, :plot) => "You took the point for the square's {corner_used(leg)} corner."
     (:rounded_up, :read) => "You rounded {halves} up to the nearer line."
     (:rounded_up, :plot) => "You ran on to the next line for {halves}."
-    (:dropped_zeros, :read) if has_padded_half(leg.meant, leg.made) =>
+    (:dropped_zeros, :read) if moves_zeros(leg.meant, leg.made) =>
       "You left a zero out of {halves}. One at the end doesn't make up for one at the front."
     (:dropped_zeros, :read) => "You left a zero out of {halves}."
     (:dropped_zeros, :plot) => "That's where the figures lead with a zero missing from {halves}."

@@ -3,6 +3,7 @@ import ./grid { Half, Point, Precision, Reference }
 import ./question { Question, Task }
 import ./sheet { Sheet }
 import ./slips { Slip, is_one_off, is_past_halfway, slip_between }
+import ./zeros { is_trimmed_by_rule, trimmed }
 
 // Only `Call.new` can make one, so nothing else has to keep these claims.
 pub type Call {
@@ -52,22 +53,11 @@ pub spec fn has_room_for(trap: Slip, right: Reference, sheet: Sheet) -> Bool {
       :rounded_up =>
         is_one_off(right, made, 1) and made.east != right.east and made.north != right.north
       :dropped_zeros =>
-        has_lost_leading_zeros(made, right) and right.east.number > 0 and right.north.number > 0
+        is_trimmed_by_rule(right, made) and right.east.number > 0 and right.north.number > 0
       :misjudged_tenths =>
         made.east.start() / 1000 == right.east.start() / 1000 and made.north == right.north
     }
   }
-}
-
-// Whether one leading zero has been dropped from every half that has one.
-pub spec fn has_lost_leading_zeros(made: Reference, right: Reference) -> Bool {
-  is_without_leading_zero(made.east, right.east)
-    and is_without_leading_zero(made.north, right.north)
-}
-
-pub spec fn is_without_leading_zero(short: Half, full: Half) -> Bool {
-  short.number == full.number
-    and short.digits == full.digits - (if full.figures()[0] == '0' { 1 } else { 0 })
 }
 
 // Returns none if someone could have this slip and still get the question right.
@@ -138,7 +128,7 @@ fn can_test_by_plotting(trap: Slip, right: Reference, sheet: Sheet) -> Bool {
     :swapped_halves => is_on(sheet, right.swapped())
     :wrong_corner => is_on(sheet, right.moved(-1, -1))
     :rounded_up => is_on(sheet, right.moved(1, 1))
-    :dropped_zeros => is_on(sheet, without_leading_zeros(right))
+    :dropped_zeros => is_on(sheet, trimmed(right))
     :misjudged_tenths => true
   }
 }
@@ -147,26 +137,12 @@ fn is_on(sheet: Sheet, square: Reference?) -> Bool {
   sheet.holds((square else return false).middle())
 }
 
-// Where someone who drops leading zeros would go, or none if that makes no difference.
-fn without_leading_zeros(right: Reference) -> Reference? {
-  (east, north) = (try without_leading_zero(right.east), try without_leading_zero(right.north))
-  if east == right.east and north == right.north { none } else { Reference { east, north } }
-}
-
-// Returns none for a half that's all zeros. It leads to the same line without one, so a pin could
-// show no sign of the slip.
-fn without_leading_zero(half: Half) -> Half? {
-  if half.number == 0 { return none }
-  if half.start() >= 10_000 { return half }
-  Half { number: half.number, digits: half.digits - 1 }
-}
-
 // Whoever drops a leading zero from every half that has one misses, and it's put down to that.
 pub proof fn dropped_zeros_are_caught(call: Call, short: Reference, pin: Point) {
   spec (question, right) = (call.question, call.question.reference())
   spec made = Reference.to(pin, question.precision)
 
-  require call.trap == :dropped_zeros and has_lost_leading_zeros(short, right)
+  require call.trap == :dropped_zeros and is_trimmed_by_rule(right, short)
 
   claim if question.task == :read { shows_the_slip(question, short) }
   claim if question.task == :plot and short.holds(pin) {
@@ -174,8 +150,8 @@ pub proof fn dropped_zeros_are_caught(call: Call, short: Reference, pin: Point) 
   }
 
   // Each half is right or is short of a zero, and a pin where a short one leads isn't next door.
-  is_short_without_leading_zero(short.east, right.east)
-  is_short_without_leading_zero(short.north, right.north)
+  zeros.trimming_only_drops_a_zero(right.east, short.east)
+  zeros.trimming_only_drops_a_zero(right.north, short.north)
   if question.task == :plot and short.holds(pin) {
     prove right.east.number > 0 and right.north.number > 0
     prove if short.east == right.east {
@@ -194,11 +170,6 @@ pub proof fn dropped_zeros_are_caught(call: Call, short: Reference, pin: Point) 
         and made.north.number > right.north.number + 1
     }
   }
-}
-
-proof fn is_short_without_leading_zero(short: Half, full: Half) {
-  require is_without_leading_zero(short, full)
-  claim short == full or slips.is_short_of_zeros(short, full)
 }
 
 pub spec fn shows_the_slip(question: Question, made: Reference) -> Bool {

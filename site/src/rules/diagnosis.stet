@@ -1,8 +1,9 @@
 // Works back from a wrong answer to the slip, or the two slips, that would have led to it.
 import ./grid { Reference }
 import ./question { Question, Task }
-import ./slips { Slip, has_only_dropped_zeros, is_one_off, slip_between }
+import ./slips { Slip, is_one_off, slip_between }
 import ./tenths { is_misjudged, is_misjudged_by_rule }
+import ./zeros { drops_zeros_by_rule }
 
 // A slip, and what it left the reference as.
 pub data Step { slip: Slip, made: Reference }
@@ -75,7 +76,7 @@ pub fn diagnose_on_grid(question: Question, made: Reference) -> List<Step> {
   // If one slip is enough, it's found, and no other is blamed.
   claim (result.size == 1) == (slip_between(question, meant, made) is not none)
   claim if made == meant { result.is_empty() }
-  claim if question.task == :read and has_only_dropped_zeros(made, meant) {
+  claim if question.task == :read and drops_zeros_by_rule(:read, meant, made) {
     result is [step] and step.slip == :dropped_zeros
   }
 

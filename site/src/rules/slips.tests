@@ -1,5 +1,5 @@
 import ./grid { Point, reference }
-import ./question { on_grid }
+import ./question { Task, on_grid }
 
 expect grid_slips == [:swapped_halves, :wrong_corner, :rounded_up, :dropped_zeros]
 

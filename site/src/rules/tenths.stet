@@ -3,6 +3,7 @@
 import ./grid { Half, Reference }
 import ./question { Question, Task }
 import ./slips { slip_between }
+import ./zeros { half_drops_zeros_by_rule }
 
 // This is the rule in README.md.
 pub spec fn is_misjudged_by_rule(question: Question, made: Reference, had_romer: Bool) -> Bool {
@@ -40,9 +41,9 @@ pub fn is_misjudged(question: Question, made: Reference, had_romer: Bool) -> Boo
 pub proof fn zeros_leave_the_square(question: Question, made: Reference, had_romer: Bool) {
   spec right = question.reference()
   claim if is_misjudged_by_rule(question, made, had_romer) {
-    (made.east == right.east or not slips.shows_lost_zeros(question.task, right.east, made.east))
+    (made.east == right.east or not half_drops_zeros_by_rule(question.task, right.east, made.east))
       and (made.north == right.north
-        or not slips.shows_lost_zeros(question.task, right.north, made.north))
+        or not half_drops_zeros_by_rule(question.task, right.north, made.north))
   }
 
   if is_misjudged_by_rule(question, made, had_romer) {
@@ -54,7 +55,7 @@ pub proof fn zeros_leave_the_square(question: Question, made: Reference, had_rom
 
 proof fn no_zero_is_lost(task: Task, meant: Half, made: Half) {
   require meant.digits == 3 and made.digits == 3 and made.number / 10 == meant.number / 10
-  claim not slips.shows_lost_zeros(task, meant, made)
+  claim not half_drops_zeros_by_rule(task, meant, made)
 
   grid.spell_out(made)
 }

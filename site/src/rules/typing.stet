@@ -3,7 +3,7 @@
 import ./diagnosis { diagnose_on_grid }
 import ./grid { Half, Reference }
 import ./question { Question }
-import ./slips { has_only_dropped_zeros, has_padded_half }
+import ./zeros { drops_zeros_by_rule, moves_zeros }
 
 // Why control can't take what was typed. None of these counts as a miss.
 pub type Unclear = blank | not_figures | wrong_count(Size)
@@ -49,7 +49,7 @@ pub fn read_figures(question: Question, typed: Str) -> Reference {
   claim if heard == figures_of(right) { succeeds and result == right }
   claim every made: Reference {
     if question.task == :read
-        and has_only_dropped_zeros(made, right)
+        and drops_zeros_by_rule(:read, right, made)
         and figures_of(made) == heard
         and is_as_typed(made, gaps) {
       if diagnose_on_grid(question, made) returns _ {
@@ -146,7 +146,7 @@ fn explained_split(question: Question, figures: [u8], places: [Size]) -> Referen
   candidates.min_by(made => {
     steps = diagnose_on_grid(question, made)
     meant = if steps is [first, _] { first.made } else { question.reference() }
-    (steps.size, has_padded_half(meant, made), (made.east.digits - middle).abs())
+    (steps.size, moves_zeros(meant, made), (made.east.digits - middle).abs())
   })
 }
 
