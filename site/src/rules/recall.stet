@@ -61,10 +61,6 @@ pub spec fn Board.is_due_by_rule(self, slip: Slip, has_tenths: Bool) -> Bool {
   @recalls.get(slip)?.wait == some(0) and (slip != :misjudged_tenths or has_tenths)
 }
 
-pub spec fn Board.times_passed_over(self, slip: Slip) -> Int {
-  @recalls.get(slip)?.passed_over else 0
-}
-
 pub fn Board.due_slips(self, has_tenths: Bool) -> List<Slip> {
   claim every slip: Slip { result.has(slip) == @is_due_by_rule(slip, has_tenths) }
 
@@ -91,8 +87,24 @@ pub fn Board.first_due(self, has_tenths: Bool) -> Slip? {
       }
   }
 
-  due = @due_slips(has_tenths)
-  @recalls.keys().filter(slip => due.has(slip)).max_by(slip => @recalls[slip].rank())
+  var first: (Slip, Recall)? = none
+  for slip, recall in @recalls {
+    invariant if first is some((chosen, best)) {
+      @recalls.get(chosen) == some(best) and @is_due_by_rule(chosen, has_tenths)
+    }
+
+    invariant every rival, other in @recalls {
+      _rest.has(rival)
+        or not @is_due_by_rule(rival, has_tenths)
+        or (first is some((_, best)) and best.rank() >= other.rank())
+    }
+
+    if not recall.is_due() or not slip.is_in_play(has_tenths) { continue }
+    if first is some((_, best)) and best.rank() >= recall.rank() { continue }
+    first = (slip, recall)
+  }
+
+  first?.0
 }
 
 // The slip that the next call of a practice has to tempt. That's the practised one, unless putting
@@ -126,6 +138,10 @@ pub fn Board.next_in_practice(self, practised: Slip, has_tenths: Bool) -> Slip {
   limit = if @recalls.get(practised)?.wait == 1 { patience - 2 } else { patience - 1 }
   is_crowded = Slip.all.all(slip => slip == practised or @has_been_passed_over(slip, limit))
   if is_crowded or @has_been_passed_over(first, patience) { first } else { practised }
+}
+
+pub spec fn Board.times_passed_over(self, slip: Slip) -> Int {
+  @recalls.get(slip)?.passed_over else 0
 }
 
 fn Board.has_been_passed_over(self, slip: Slip, times: Int) -> Bool {
