@@ -2,7 +2,7 @@ import test_tabs { BrowserTab, css, role, wait }
 import ./rules/saves { due }
 import ./tabs { asked_to_read, called_out, opened }
 import ./volunteer {
-  answer_rightly, drag, halves, is_plotting, metres_of, outcome, place_of, ruler, tap,
+  answer, answer_rightly, drag, halves, is_plotting, metres_of, outcome, place_of, ruler, tap,
 }
 
 with test_tabs
@@ -24,6 +24,14 @@ test "someone who goes by the margins finds all ten casualties" {
   expect tab.count(css(".progress .is-found")) == 10
   tab.click("Debrief")
   expect outcome(tab) == "10 of 10 found"
+}
+
+test "the example in README.md runs as it's shown" {
+  (north, told) = each(("003", "Found"), ("030", "Dropped zeros. 2.7 km astray"))
+  tab = called_out(["Six"])
+  expect tab.texts(css(".radio h2")) == ["396 003"]
+  answer(tab, "396", north)
+  expect tab.texts(css(".radio strong, .radio h2")).join(" ") == told
 }
 
 test "nothing is sent without a pin" {
