@@ -1,12 +1,7 @@
 import ./rules/grid { Metres, Point, Precision, Reference, reference }
-import ./rules/marking { Answer, mark }
+import ./rules/marking { Answer, mark, missed }
 import ./rules/question { MapKind, on_grid, on_paper }
 import ./rules/recall { gravity_of }
-
-fn missed(question: Question, answer: Answer) -> Miss {
-  :missed(miss) = mark(question, answer, had_romer: false) else panic("the answer should be a miss")
-  miss
-}
 
 // Each slip that's blamed for this answer at six figures, and what's said of it.
 fn blamed(task: Task, casualty: Point, answer: Str) -> List<(Slip, Text)> {

@@ -3,9 +3,9 @@ import ./question { Task, on_grid }
 
 fn asked(task: Task) -> Question { on_grid(task, :six, 3480, 6720) }
 
-fn missed(task: Task, answer: Answer) -> Miss {
-  :missed(miss) =
-    mark(asked(task), answer, had_romer: false) else panic("the answer should be a miss")
+// The miss that this answer makes, with the romer away.
+pub fn missed(question: Question, answer: Answer) -> Miss {
+  :missed(miss) = mark(question, answer, had_romer: false) else panic("the answer should be a miss")
   miss
 }
 
@@ -19,18 +19,18 @@ expect mark(asked(:read), :figures(reference("034 067")), had_romer: false) is :
 expect mark(asked(:read), none, had_romer: false) is :unanswered
 
 test "a pin sends the team to the pin" {
-  miss = missed(:plot, :pin(Point { east: 6780, north: 3420 }))
+  miss = missed(asked(:plot), :pin(Point { east: 6780, north: 3420 }))
   expect miss.made.text() == "067 034" and miss.metres == 4667
   expect miss.legs.map(leg => (leg.slip, leg.metres())) == [(Slip.swapped_halves, 4667)]
 }
 
 test "figures send the team to the middle of the square that they name" {
-  miss = missed(:read, :figures(reference("34 67")))
+  miss = missed(asked(:read), :figures(reference("34 67")))
   expect miss.team == Point { east: 34_500, north: 67_500 } and miss.metres == 68_238
 }
 
 test "each of two slips answers only for its own part of the way" {
-  miss = missed(:read, :figures(reference("067 035")))
+  miss = missed(asked(:read), :figures(reference("067 035")))
   expect miss.metres == 4554
   expect miss.legs.map(leg => (leg.slip, leg.metres()))
     == [(Slip.rounded_up, 76), (Slip.swapped_halves, 4525)]
@@ -43,6 +43,6 @@ test "the places to show are the casualty's, any between two slips, and the team
 }
 
 test "a miss that no slip explains still has a distance" {
-  miss = missed(:plot, :pin(Point { east: 3780, north: 7120 }))
+  miss = missed(asked(:plot), :pin(Point { east: 3780, north: 7120 }))
   expect miss.legs.is_empty() and miss.metres == 500
 }
