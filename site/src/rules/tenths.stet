@@ -56,6 +56,4 @@ pub proof fn zeros_leave_the_square(question: Question, made: Reference, had_rom
 proof fn no_zero_is_lost(task: Task, meant: Half, made: Half) {
   require meant.digits == 3 and made.digits == 3 and made.number / 10 == meant.number / 10
   claim not half_drops_zeros_by_rule(task, meant, made)
-
-  grid.spell_out(made)
 }
